@@ -1,0 +1,43 @@
+// These tests run the real server on a simulated network, disk and clock.
+import server/access_test { Customer }
+import server/request_search
+import server/scenarios { anonymous }
+import ./scene { log_in, put_person, sign_up }
+
+with scenarios
+
+fn with_server(steps: fn()) { scenarios.run(main, settings: scene.chief_settings, steps) }
+
+// ## People
+
+test "an editor records a person, with one spelling for each workplace" {
+  with_server(() => {
+    chief = log_in("chief")
+    body = `{"name":"Ann","workplaces":["Oslo  University"," oslo university"]}`
+    expect chief.put("/people/ann", body).json_at("workplaces") == `["oslo university"]`
+    expect chief.put("/people/ann", `{"name":"Ann"}`).status() == 400
+    expect chief.put("/people/Ann", body).status() == 404
+    expect sign_up("ann").put("/people/ann", body).status() == 403
+    expect anonymous().put("/people/ann", body).status() == 401
+  })
+}
+
+// ## Every route
+
+// Each "customer" is one referee. Editors serve them all.
+fn set_up_customer(name: Str) -> Customer {
+  (referee, chief) = (sign_up(name), log_in("chief"))
+  put_person(chief, name, "{name} lab")
+  Customer { people: [referee], staff: [chief], staff_only: ["/people/*"] }
+}
+
+test "each route keeps referees apart, and out of the editors' records" {
+  set_time_limit(5m)
+  access_test.run(with_server, set_up_customer)
+}
+
+// This sends thousands of generated requests, and fails if one breaks a rule in rules.stet, causes
+// a panic or gets a 500.
+test "no sequence of requests breaks a rule" (seed: request_search.Seed) {
+  request_search.run(with_server, seed, set_up_customer)
+}

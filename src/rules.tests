@@ -1,0 +1,32 @@
+// These tests break each rule on purpose. The routes never do, so nothing else would notice if a
+// rule were weakened.
+import server/saved_state
+import ./state { Person }
+
+const today = Moment.from_seconds(1_800_000_000)  // 2027-01-15
+
+// The name of the rule that stops `user` from making this edit, or "" if none does.
+fn broken_by(user: Str, make_edit: fn(edit State)) -> Text {
+  before = journal()
+  role = if user == "editor" { 1 } else { 0 }
+  var after = copy before, tx = saved_state.fake_tx(user, today, role)
+  make_edit(edit after)
+  saved_state.run_rules(before, after, edit tx)
+  tx.broken_rule?.text() else ""
+}
+
+fn journal() -> State {
+  var state = State {}
+  for person in ["author", "ann", "bo"] { move(edit state, person, "{person}'s lab") }
+  state
+}
+
+fn move(edit state: State, person: Str, workplace: Str) {
+  state.people.put(person, Person { name: "Someone", workplaces: [workplace] })
+}
+
+test "only an editor keeps the records" {
+  rule = "only an editor keeps the records"
+  expect broken_by("editor", state => move(edit state, "ann", "oslo")) == ""
+  expect broken_by("ann's account", state => move(edit state, "ann", "oslo")) == rule
+}

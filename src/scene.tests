@@ -1,0 +1,20 @@
+// The steps that the tests of the running server share.
+import json
+import server/scenarios { TestClient, anonymous, as_user }
+
+pub const chief_settings: [Str] = ["CHIEF_NAME=chief", "CHIEF_PASSWORD=chief password"]
+
+pub fn sign_up(name: Str) -> TestClient {
+  as_user(name).with_login(anonymous().post("/join", "name={name}&password={name}+password", :form))
+}
+
+pub fn log_in(name: Str) -> TestClient {
+  as_user(name)
+    .with_login(anonymous().post("/login", "name={name}&password={name}+password", :form))
+}
+
+pub fn put_person(editor: TestClient, id: Str, workplace: Str) {
+  workplaces: List<Text> = [workplace]
+  body = json.object().put("name", "Dr {id}").put("workplaces", workplaces).finish()
+  expect editor.put("/people/{id}", body).status() == 200
+}
