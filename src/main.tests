@@ -1,4 +1,5 @@
 // These tests run the real server on a simulated network, disk and clock.
+import json
 import server/access_test { Customer }
 import server/request_search
 import server/scenarios { anonymous }
@@ -7,6 +8,30 @@ import ./scene { log_in, put_person, sign_up }
 with scenarios
 
 fn with_server(steps: fn()) { scenarios.run(main, settings: scene.chief_settings, steps) }
+
+// ## Accounts
+
+test "only the chief appoints and dismisses editors" {
+  with_server(() => {
+    (chief, eve, bo) = (log_in("chief"), sign_up("eve"), sign_up("bo"))
+    expect chief.put("/editors/eve", "").status() == 204
+    put_person(eve, "ann", "Oslo")
+    expect eve.put("/editors/bo", "").status() == 403
+    expect bo.put("/editors/bo", "").status() == 403
+    expect chief.delete("/editors/chief").status() == 403
+    expect chief.delete("/editors/eve").status() == 204
+    expect eve.put("/people/ann", `{"name":"Ann","workplaces":[]}`).status() == 403
+  })
+}
+
+test "a new password replaces the old one" {
+  with_server(() => {
+    body = `{"old_password":"ann password","new_password":"a better password"}`
+    expect sign_up("ann").post("/password", body).status() == 200
+    expect anonymous().post("/login", "name=ann&password=ann+password", :form).status() == 401
+    expect anonymous().post("/login", "name=ann&password=a+better+password", :form).status() == 200
+  })
+}
 
 // ## People
 
@@ -26,9 +51,12 @@ test "an editor records a person, with one spelling for each workplace" {
 
 // Each "customer" is one referee. Editors serve them all.
 fn set_up_customer(name: Str) -> Customer {
-  (referee, chief) = (sign_up(name), log_in("chief"))
+  passwords =
+    json.object().put("old_password", "{name} password").put("new_password", "{name} password")
+  expect sign_up(name).post("/password", passwords.finish()).status() == 200
+  (referee, chief) = (log_in(name), log_in("chief"))
   put_person(chief, name, "{name} lab")
-  Customer { people: [referee], staff: [chief], staff_only: ["/people/*"] }
+  Customer { people: [referee], staff: [chief], staff_only: ["/editors/*", "/people/*"] }
 }
 
 test "each route keeps referees apart, and out of the editors' records" {
