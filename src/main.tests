@@ -3,7 +3,7 @@ import json
 import server/access_test { Customer }
 import server/request_search
 import server/scenarios { anonymous }
-import ./scene { log_in, put_person, sign_up }
+import ./scene { log_in, put_coauthors, put_person, sign_up }
 
 with scenarios
 
@@ -47,6 +47,37 @@ test "an editor records a person, with one spelling for each workplace" {
   })
 }
 
+test "people are listed a page at a time" {
+  with_server(() => {
+    chief = log_in("chief")
+    for id in ["cy", "ann", "bo"] { put_person(chief, id, "Oslo") }
+    first = chief.get("/people?limit=2")
+    expect first.text_at("items.1.id") == "bo"
+    second = chief.get("/people?from={first.text_at("next")}")
+    expect second.json_at("items") == "[{chief.get("/people/cy").body}]"
+    expect second.json_at("next") == "null"
+  })
+}
+
+test "a coauthorship keeps its latest date, for both people, until it's removed" {
+  with_server(() => {
+    chief = log_in("chief")
+    for id in ["ann", "bo"] { put_person(chief, id, "Oslo") }
+    put_coauthors(chief, ["ann", "bo"], "2026-05-01")
+    put_coauthors(chief, ["bo", "ann"], "2001-01-01")
+    expect chief.get("/people/bo/coauthors").json_at("items")
+      == `[{"person":"ann","last_on":"2026-05-01"}]`
+
+    mistyped = chief.post("/coauthorships", `{"people":["ann","boo"],"on":"2026-05-01"}`)
+    expect mistyped.status() == 400 and mistyped.text_at("field") == "people[1]"
+    expect chief.post("/coauthorships", `{"people":["ann","ann"],"on":"2026-05-01"}`).status()
+      == 400
+
+    expect chief.delete("/coauthorships/bo/ann").status() == 204
+    expect chief.get("/people/ann/coauthors").int_at("items.size") == 0
+  })
+}
+
 // ## Every route
 
 // Each "customer" is one referee. Editors serve them all.
@@ -56,7 +87,15 @@ fn set_up_customer(name: Str) -> Customer {
   expect sign_up(name).post("/password", passwords.finish()).status() == 200
   (referee, chief) = (log_in(name), log_in("chief"))
   put_person(chief, name, "{name} lab")
-  Customer { people: [referee], staff: [chief], staff_only: ["/editors/*", "/people/*"] }
+  put_person(chief, "{name}-friend", "{name} college")
+  put_coauthors(chief, [name, "{name}-friend"], "2026-01-01")
+  expect chief.delete("/coauthorships/{name}/{name}-friend").status() == 204
+  put_coauthors(chief, [name, "{name}-friend"], "2001-01-01")
+  Customer {
+    people: [referee],
+    staff: [chief],
+    staff_only: ["/editors/*", "/people/*", "/coauthorships/*"],
+  }
 }
 
 test "each route keeps referees apart, and out of the editors' records" {

@@ -1,12 +1,22 @@
-// The editors' records of people.
+// The editors' records of people, and of who has written with whom.
+import error
 import json { Json }
+import time { Date }
 import server/http { Request, Response }
 import server/verbs { Verbs }
 import ./access { Editor }
 import ./names { Name, PersonId }
-import ./state { database, Person }
+import ./paging { Listing, Wanted }
+import ./state { database, Person, State }
 
-pub fn add_routes(edit router: http.Router<Text>) { router.write("PUT /people/:person", save) }
+pub fn add_routes(edit router: http.Router<Text>) {
+  router.read("GET /people", list)
+  router.read("GET /people/:person", show)
+  router.write("PUT /people/:person", save)
+  router.read("GET /people/:person/coauthors", list_coauthors)
+  router.write("POST /coauthorships", add_coauthorship)
+  router.write("DELETE /coauthorships/:person/:other", remove_coauthorship)
+}
 
 type Workplaces = List<Name> where it.size <= 10, "must list at most 10"
 
@@ -18,10 +28,86 @@ fn view(id: Str, person: Person) -> PersonView {
   PersonView { id, name: person.name, workplaces: person.workplaces }
 }
 
+fn list(_: Editor, request: Request, wanted: Wanted) -> Listing<PersonView> {
+  database.read(request, state => {
+    page = state.people.all().page(wanted.from, wanted.limit, (id, person) => view(id, person))
+    Listing { items: page.items, next: page.next }
+  })
+}
+
+fn show(_: Editor, person: PersonId) -> PersonView {
+  view(person, error.found(database.state().people.get(person)))
+}
+
 fn save(editor: Editor, request: Request, person: PersonId, form: PersonForm) -> Response {
   record = Person { name: form.name, workplaces: names.keys(form.workplaces) }
   database.write(request, editor, (state, _) => {
     state.people.put(person, record)
     http.json_of(200, view(person, record))
+  })
+}
+
+// ## Coauthors
+
+pub type Authors = List<PersonId> where 1 <= it.size <= 100, "must list 1 to 100 people"
+
+// Returns the ids without repeats. An unknown one is refused, so that a typing mistake can't hide a
+// conflict.
+pub fn known(state: State, field: Str, ids: [PersonId]) -> List<Text> {
+  var found = List<Text>()
+  for at, id in ids {
+    if not state.people.has(id) {
+      unknown = error.bad_request("nobody has that id", code: "unknown_person")
+      fail error.with_field(unknown, "{field}[{at}]")
+    }
+
+    found.push_unique(id)
+  }
+
+  found
+}
+
+data CoauthorView is Json { person: Text, last_on: Date }
+
+fn list_coauthors(
+  _: Editor,
+  request: Request,
+  person: PersonId,
+  wanted: Wanted,
+) -> Listing<CoauthorView> {
+  database.read(request, state => {
+    _ = error.found(state.people.get(person))
+    rows = state.coauthors.all().under(person)
+    page = rows.page(wanted.from, wanted.limit, ((_, other), last_on) => CoauthorView {
+      person: other,
+      last_on,
+    })
+
+    Listing { items: page.items, next: page.next }
+  })
+}
+
+data CoauthorshipForm is Json { people: Authors, on: Date }
+
+fn add_coauthorship(editor: Editor, request: Request, form: CoauthorshipForm) -> Response {
+  database.write(request, editor, (state, _) => {
+    coauthors = known(state, "people", form.people)
+    error.check(coauthors.size >= 2, "a coauthorship takes two people")
+    state.record_coauthors(coauthors, form.on)
+    http.empty(204)
+  })
+}
+
+fn remove_coauthorship(
+  editor: Editor,
+  request: Request,
+  person: PersonId,
+  other: PersonId,
+) -> Response {
+  database.write(request, editor, (state, _) => {
+    _ = error.found(state.coauthors.get((person, other)))
+    state.coauthors.remove((person, other))
+    state.coauthors.remove((other, person))
+    http.empty(204)
   })
 }

@@ -5,7 +5,7 @@ import ./access
 import ./state { State }
 
 pub fn check_change(before: State, after: State, edit tx: Tx) {
-  State { people: _ } = after  // A new table won't compile until it's listed here.
+  State { people: _, coauthors: _ } = after  // A new table won't compile until it's listed here.
 
   check_records(before, after, edit tx)
 }
@@ -13,5 +13,12 @@ pub fn check_change(before: State, after: State, edit tx: Tx) {
 fn check_records(before: State, after: State, edit tx: Tx) {
   is_editor = tx.role >= access.editor_role
   by_editor = after.people.all_changes(before.people, (_, _, _) => is_editor)
+    and after.coauthors.all_changes(before.coauthors, (_, _, _) => is_editor)
   tx.guard_rule("only an editor keeps the records", by_editor)
+
+  is_mutual = after.coauthors.all_changes(before.coauthors, ((person, other), _, last_on) => {
+    after.coauthors.get((other, person)) == last_on
+  })
+
+  tx.guard_rule("coauthorship goes both ways", is_mutual)
 }

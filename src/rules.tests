@@ -1,5 +1,6 @@
 // These tests break each rule on purpose. The routes never do, so nothing else would notice if a
 // rule were weakened.
+import time
 import server/saved_state
 import ./state { Person }
 
@@ -29,4 +30,11 @@ test "only an editor keeps the records" {
   rule = "only an editor keeps the records"
   expect broken_by("editor", state => move(edit state, "ann", "oslo")) == ""
   expect broken_by("ann's account", state => move(edit state, "ann", "oslo")) == rule
+}
+
+test "coauthorship goes both ways" {
+  on = time.date(today)
+  expect broken_by("editor", state => state.record_coauthors(["ann", "bo"], on)) == ""
+  expect broken_by("editor", state => state.coauthors.put(("ann", "bo"), on))
+    == "coauthorship goes both ways"
 }

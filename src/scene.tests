@@ -18,3 +18,8 @@ pub fn put_person(editor: TestClient, id: Str, workplace: Str) {
   body = json.object().put("name", "Dr {id}").put("workplaces", workplaces).finish()
   expect editor.put("/people/{id}", body).status() == 200
 }
+
+pub fn put_coauthors(editor: TestClient, people: List<Text>, on: Str) {
+  body = json.object().put("people", people).put("on", on).finish()
+  expect editor.post("/coauthorships", body).status() == 204
+}

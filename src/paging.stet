@@ -1,0 +1,9 @@
+// Every list is sent a page at a time. To get the following page, pass `next` as `from`.
+import json { Json }
+import server/http
+
+pub type PageSize = Int where 1 <= it <= 200
+pub data Wanted is http.Query { from: Text = "", limit: PageSize = 50 }
+
+pub data Listing<T> { items: List<T>, next: Text? }
+pub Listing<T: Json> is Json { writes_null = true }
