@@ -1,0 +1,27 @@
+fn day(text: Str) -> Date { Date.parse(text) else panic("that's a date") }
+
+fn conflict_of(referee: Str, workplaces: [Text]) -> Conflict? {
+  coauthors: Map<Text, Date> =
+    Map.of_pairs([("ann", day("2026-01-01")), ("cy", day("2023-03-01")), ("di", day("2023-02-28"))])
+  authors = [
+    Author { id: "bo", workplaces: ["oslo", "cern"], coauthors },
+    Author { id: "ann", workplaces: [], coauthors: Map() },
+  ]
+
+  find(referee, workplaces, authors, day("2027-03-01"))
+}
+
+expect conflict_of("ann", []) == :author
+expect conflict_of("ed", ["lima", "cern"]) == :colleague("bo", "cern")
+expect conflict_of("cy", ["lima"]) == :coauthor("bo", day("2023-03-01"))
+expect conflict_of("di", ["lima"]) is none
+
+test "two people with no workplace aren't colleagues" { expect conflict_of("ed", []) is none }
+
+test "a date in the future is recent" { expect is_recent(day("9999-12-31"), day("2027-03-01")) }
+
+test "recent means 48 months by the calendar" (on: Date, days_off: i8) {
+  last_day = on.plus_months(48) else return
+  today = last_day.plus_days(days_off) else return
+  expect is_recent(on, today) == (days_off <= 0)
+}
