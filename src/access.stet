@@ -1,6 +1,8 @@
-// Who may do what. Editors see and keep all of the journal's records.
+// Who may do what. Editors see and keep all of the journal's records. A referee
+// acts through the account that an editor has linked to them.
 import error
 import server/http
+import ./state { State }
 
 pub const editor_role = 1
 pub const chief_role = 2
@@ -10,4 +12,13 @@ pub type Editor = http.Staff<Text>
 // Only the chief editor appoints and dismisses the others.
 pub fn require_chief(editor: Editor) {
   if editor.role < chief_role { fail error.forbidden("only the chief editor may do that") }
+}
+
+// Returns the id of the referee whom this account acts for.
+pub fn referee_for(state: State, account: Str) -> Text {
+  (id, _) = state.referees.find(it => it.account, account) else fail error.forbidden(
+    "no editor has linked this account to a referee",
+    code: "not_a_referee",
+  )
+  id
 }

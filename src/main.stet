@@ -13,11 +13,13 @@ import server/saved_state
 import ./access
 import ./accounts
 import ./people
+import ./referees
 import ./state { database }
 
 fn add_routes(edit router: http.Router<Text>) {
   accounts.add_routes(edit router)
   people.add_routes(edit router)
+  referees.add_routes(edit router)
   router.health("/healthz", () => true)
 }
 

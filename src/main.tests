@@ -3,7 +3,7 @@ import json
 import server/access_test { Customer }
 import server/request_search
 import server/scenarios { anonymous }
-import ./scene { log_in, put_coauthors, put_person, sign_up }
+import ./scene { enroll, link_account, log_in, new_referee, put_coauthors, put_person, sign_up }
 
 with scenarios
 
@@ -78,6 +78,39 @@ test "a coauthorship keeps its latest date, for both people, until it's removed"
   })
 }
 
+// ## Referees
+
+test "a known person is enrolled once, and then states their own limit" {
+  with_server(() => {
+    chief = log_in("chief")
+    body = `{"person":"ann","subjects":[],"limit":9}`
+    expect chief.post("/referees", body).text_at("error") == "unknown_person"
+    ann = new_referee(chief, "ann", ["Bees"])
+    expect chief.post("/referees", body).text_at("error") == "already_enrolled"
+    expect ann.get("/me").json_at("subjects") == `["bees"]`
+
+    expect ann.put("/me/availability", `{"limit":-1}`).status() == 400
+    expect ann.put("/me/availability", `{"limit":5}`).status() == 200
+    expect chief.put("/referees/ann/subjects", `{"subjects":["Ants"]}`).int_at("limit") == 5
+    expect chief.get("/referees").json_at("items.0.subjects") == `["ants"]`
+  })
+}
+
+test "an account acts for one referee, until an editor links another" {
+  with_server(() => {
+    chief = log_in("chief")
+    (ann, newer) = (new_referee(chief, "ann", []), sign_up("ann2"))
+    enroll(chief, "bo", [])
+    expect newer.get("/me").text_at("error") == "not_a_referee"
+    expect link_account(chief, "bo", "ann").text_at("error") == "account_in_use"
+    expect link_account(chief, "bo", "nobody").text_at("error") == "unknown_account"
+
+    expect link_account(chief, "ann", "ann2").status() == 200
+    expect newer.get("/me").text_at("person") == "ann"
+    expect ann.get("/me").status() == 403
+  })
+}
+
 // ## Every route
 
 // Each "customer" is one referee. Editors serve them all.
@@ -86,7 +119,8 @@ fn set_up_customer(name: Str) -> Customer {
     json.object().put("old_password", "{name} password").put("new_password", "{name} password")
   expect sign_up(name).post("/password", passwords.finish()).status() == 200
   (referee, chief) = (log_in(name), log_in("chief"))
-  put_person(chief, name, "{name} lab")
+  enroll(chief, name, ["{name} studies"])
+  expect link_account(chief, name, name).status() == 200
   put_person(chief, "{name}-friend", "{name} college")
   put_coauthors(chief, [name, "{name}-friend"], "2026-01-01")
   expect chief.delete("/coauthorships/{name}/{name}-friend").status() == 204
@@ -94,7 +128,7 @@ fn set_up_customer(name: Str) -> Customer {
   Customer {
     people: [referee],
     staff: [chief],
-    staff_only: ["/editors/*", "/people/*", "/coauthorships/*"],
+    staff_only: ["/editors/*", "/people/*", "/coauthorships/*", "/referees/*"],
   }
 }
 

@@ -56,15 +56,15 @@ pub type Authors = List<PersonId> where 1 <= it.size <= 100, "must list 1 to 100
 pub fn known(state: State, field: Str, ids: [PersonId]) -> List<Text> {
   var found = List<Text>()
   for at, id in ids {
-    if not state.people.has(id) {
-      unknown = error.bad_request("nobody has that id", code: "unknown_person")
-      fail error.with_field(unknown, "{field}[{at}]")
-    }
-
+    if not state.people.has(id) { fail unknown_person("{field}[{at}]") }
     found.push_unique(id)
   }
 
   found
+}
+
+pub fn unknown_person(field: Str) -> error.Error {
+  error.with_field(error.bad_request("nobody has that id", code: "unknown_person"), field)
 }
 
 data CoauthorView is Json { person: Text, last_on: Date }

@@ -5,15 +5,21 @@ import ./access
 import ./state { State }
 
 pub fn check_change(before: State, after: State, edit tx: Tx) {
-  State { people: _, coauthors: _ } = after  // A new table won't compile until it's listed here.
+  // A new table won't compile until it's listed here.
+  State { people: _, coauthors: _, referees: _ } = after
 
   check_records(before, after, edit tx)
+  check_limits(before, after, edit tx)
 }
 
 fn check_records(before: State, after: State, edit tx: Tx) {
   is_editor = tx.role >= access.editor_role
   by_editor = after.people.all_changes(before.people, (_, _, _) => is_editor)
     and after.coauthors.all_changes(before.coauthors, (_, _, _) => is_editor)
+    and after.referees.all_changes(before.referees, (_, was, now) => {
+      is_editor or (was?.subjects == now?.subjects and was?.account == now?.account)
+    })
+
   tx.guard_rule("only an editor keeps the records", by_editor)
 
   is_mutual = after.coauthors.all_changes(before.coauthors, ((person, other), _, last_on) => {
@@ -21,4 +27,12 @@ fn check_records(before: State, after: State, edit tx: Tx) {
   })
 
   tx.guard_rule("coauthorship goes both ways", is_mutual)
+}
+
+fn check_limits(before: State, after: State, edit tx: Tx) {
+  by_referee = after.referees.all_changes(before.referees, (_, was, now) => {
+    was is not some(referee) or now?.limit == referee.limit or referee.account == tx.user_id
+  })
+
+  tx.guard_rule("only a referee changes their limit", by_referee)
 }

@@ -2,7 +2,7 @@
 // rule were weakened.
 import time
 import server/saved_state
-import ./state { Person }
+import ./state { Person, Referee }
 
 const today = Moment.from_seconds(1_800_000_000)  // 2027-01-15
 
@@ -19,6 +19,10 @@ fn broken_by(user: Str, make_edit: fn(edit State)) -> Text {
 fn journal() -> State {
   var state = State {}
   for person in ["author", "ann", "bo"] { move(edit state, person, "{person}'s lab") }
+  for id in ["ann", "bo"] {
+    state.referees.put(id, Referee { subjects: ["bees"], limit: 1, account: "{id}'s account" })
+  }
+
   state
 }
 
@@ -26,10 +30,18 @@ fn move(edit state: State, person: Str, workplace: Str) {
   state.people.put(person, Person { name: "Someone", workplaces: [workplace] })
 }
 
+fn edit_referee(edit state: State, id: Str, change: fn(edit Referee)) {
+  expect state.referees.update(id, change)
+}
+
 test "only an editor keeps the records" {
   rule = "only an editor keeps the records"
   expect broken_by("editor", state => move(edit state, "ann", "oslo")) == ""
   expect broken_by("ann's account", state => move(edit state, "ann", "oslo")) == rule
+  expect broken_by(
+    "ann's account",
+    state => edit_referee(edit state, "ann", it => it.subjects.push("ants")),
+  ) == rule
 }
 
 test "coauthorship goes both ways" {
@@ -37,4 +49,10 @@ test "coauthorship goes both ways" {
   expect broken_by("editor", state => state.record_coauthors(["ann", "bo"], on)) == ""
   expect broken_by("editor", state => state.coauthors.put(("ann", "bo"), on))
     == "coauthorship goes both ways"
+}
+
+test "only a referee changes their limit" {
+  user = each("ann's account", "bo's account", "editor")
+  expect broken_by(user, state => edit_referee(edit state, "ann", it => it.limit = 5))
+    == if user == "ann's account" { "" } else { "only a referee changes their limit" }
 }

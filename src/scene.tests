@@ -1,6 +1,6 @@
 // The steps that the tests of the running server share.
 import json
-import server/scenarios { TestClient, anonymous, as_user }
+import server/scenarios { Reply, TestClient, anonymous, as_user }
 
 pub const chief_settings: [Str] = ["CHIEF_NAME=chief", "CHIEF_PASSWORD=chief password"]
 
@@ -22,4 +22,28 @@ pub fn put_person(editor: TestClient, id: Str, workplace: Str) {
 pub fn put_coauthors(editor: TestClient, people: List<Text>, on: Str) {
   body = json.object().put("people", people).put("on", on).finish()
   expect editor.post("/coauthorships", body).status() == 204
+}
+
+// Enrolls a referee who works alone and has no account.
+pub fn enroll(editor: TestClient, id: Str, subjects: List<Text>, limit: Int = 2) {
+  put_person(editor, id, "{id} lab")
+  body = json.object().put("person", id).put("subjects", subjects).put("limit", limit).finish()
+  expect editor.post("/referees", body).status() == 201
+}
+
+pub fn link_account(editor: TestClient, id: Str, name: Str) -> Reply {
+  editor.put("/referees/{id}/account", json.object().put("name", name).finish())
+}
+
+// Enrolls a referee, and returns them signed in.
+pub fn new_referee(
+  editor: TestClient,
+  id: Str,
+  subjects: List<Text>,
+  limit: Int = 2,
+) -> TestClient {
+  referee = sign_up(id)
+  enroll(editor, id, subjects, limit)
+  expect link_account(editor, id, id).status() == 200
+  referee
 }

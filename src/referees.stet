@@ -1,0 +1,136 @@
+// Editors enroll referees, and each referee says how much they'll take on.
+import error
+import json { Json }
+import server/http { Request, Response, SignedIn }
+import server/verbs { Verbs }
+import ./access { Editor }
+import ./names { Name, PersonId }
+import ./paging { Listing, Wanted }
+import ./people
+import ./state { database, EarlierCount, Limit, Referee, State }
+
+pub fn add_routes(edit router: http.Router<Text>) {
+  router.write("POST /referees", enroll)
+  router.read("GET /referees", list)
+  router.read("GET /referees/:person", show)
+  router.write("PUT /referees/:person/subjects", set_subjects)
+  router.write("PUT /referees/:person/account", set_account)
+  router.read("GET /me", show_self)
+  router.write("PUT /me/availability", set_availability)
+}
+
+data RefereeView is Json {
+  person: Text,
+  subjects: List<Text>,
+  limit: Int,
+  is_paused: Bool,
+  has_account: Bool,
+}
+
+fn view(state: State, id: Str) -> RefereeView {
+  referee = error.found(state.referees.get(id))
+  RefereeView {
+    person: id,
+    subjects: referee.subjects,
+    limit: referee.limit,
+    is_paused: referee.is_paused,
+    has_account: referee.account is not none,
+  }
+}
+
+// ## For editors
+
+type Expertise = List<Name> where it.size <= 50, "must list at most 50"
+
+data Enrollment is Json {
+  person: PersonId,
+  subjects: Expertise,
+  limit: Limit,
+  earlier_acceptances: EarlierCount = 0,
+  earlier_refusals: EarlierCount = 0,
+}
+
+fn enroll(editor: Editor, request: Request, form: Enrollment) -> Response {
+  database.write(request, editor, (state, _) => {
+    if not state.people.has(form.person) { fail people.unknown_person("person") }
+    if state.referees.has(form.person) {
+      fail error.conflict("they're already a referee", code: "already_enrolled")
+    }
+
+    state.referees.insert(form.person, Referee {
+      subjects: names.keys(form.subjects),
+      limit: form.limit,
+      earlier_acceptances: form.earlier_acceptances,
+      earlier_refusals: form.earlier_refusals,
+    })
+
+    http.json_of(201, view(state, form.person))
+  })
+}
+
+fn list(_: Editor, request: Request, wanted: Wanted) -> Listing<RefereeView> {
+  database.read(request, state => {
+    page = state.referees.all().page(wanted.from, wanted.limit, (id, _) => view(state, id))
+    Listing { items: page.items, next: page.next }
+  })
+}
+
+fn show(_: Editor, person: PersonId) -> RefereeView { view(database.state(), person) }
+
+data SubjectsForm is Json { subjects: Expertise }
+
+fn set_subjects(
+  editor: Editor,
+  request: Request,
+  person: PersonId,
+  form: SubjectsForm,
+) -> Response {
+  database.write(request, editor, (state, _) => {
+    var referee = error.found(state.referees.get(person))
+    referee.subjects = names.keys(form.subjects)
+    state.referees.put(person, referee)
+    http.json_of(200, view(state, person))
+  })
+}
+
+data AccountForm is Json { name: Name }
+
+// Lets that account act as the referee, in place of any that did before.
+fn set_account(editor: Editor, request: Request, person: PersonId, form: AccountForm) -> Response {
+  database.write(request, editor, (state, tx) => {
+    var referee = error.found(state.referees.get(person))
+    member = tx.members.by_name(form.name)
+      else fail error.bad_request("no account has that name", code: "unknown_account")
+    if referee.account is some(former) and former != member.id {
+      tx.withhold_stored_responses(former)
+    }
+
+    referee.account = member.id
+    if state.referees.has_conflict(person, referee) {
+      fail error.conflict("that account is another referee's", code: "account_in_use")
+    }
+
+    state.referees.put(person, referee)
+    http.json_of(200, view(state, person))
+  })
+}
+
+// ## For the referee
+
+fn show_self(caller: SignedIn<Text>) -> RefereeView {
+  state = database.state()
+  view(state, access.referee_for(state, caller.id))
+}
+
+data Availability is Json { limit: Limit, is_paused: Bool = false }
+
+fn set_availability(caller: SignedIn<Text>, request: Request, form: Availability) -> Response {
+  database.write(request, caller, (state, tx) => {
+    id = access.referee_for(state, tx.user_id)
+    var referee = state.referee(id)
+    referee.limit = form.limit
+    referee.is_paused = form.is_paused
+    state.referees.put(id, referee)
+    http.json_of(200, view(state, id))
+  })
+}
