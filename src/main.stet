@@ -12,6 +12,7 @@ import server/members
 import server/saved_state
 import ./access
 import ./accounts
+import ./manuscripts
 import ./people
 import ./referees
 import ./state { database }
@@ -20,6 +21,7 @@ fn add_routes(edit router: http.Router<Text>) {
   accounts.add_routes(edit router)
   people.add_routes(edit router)
   referees.add_routes(edit router)
+  manuscripts.add_routes(edit router)
   router.health("/healthz", () => true)
 }
 

@@ -3,7 +3,10 @@ import json
 import server/access_test { Customer }
 import server/request_search
 import server/scenarios { anonymous }
-import ./scene { enroll, link_account, log_in, new_referee, put_coauthors, put_person, sign_up }
+import ./scene {
+  enroll, enter, link_account, log_in, manuscript_form, new_referee, put_coauthors, put_person,
+  sign_up,
+}
 
 with scenarios
 
@@ -111,6 +114,35 @@ test "an account acts for one referee, until an editor links another" {
   })
 }
 
+// ## Manuscripts
+
+test "a manuscript needs known authors, a subject and a seat" {
+  with_server(() => {
+    chief = log_in("chief")
+    put_person(chief, "zed", "Lima")
+    expect chief.post("/manuscripts", manuscript_form(["zde"], ["bees"], 1)).text_at("field")
+      == "authors[0]"
+    expect chief.post("/manuscripts", manuscript_form([], ["bees"], 1)).status() == 400
+    expect chief.post("/manuscripts", manuscript_form(["zed"], [], 1)).status() == 400
+    expect chief.post("/manuscripts", manuscript_form(["zed"], ["bees"], 0)).status() == 400
+
+    id = enter(chief, ["zed", "zed"], ["Bees", "bees "], 1)
+    shown = chief.get("/manuscripts/{id}")
+    expect shown.json_at("authors") == `["zed"]` and shown.json_at("subjects") == `["bees"]`
+    newer = enter(chief, ["zed"], ["ants"], 1)
+    expect chief.get("/manuscripts").text_at("items.0.id") == newer
+  })
+}
+
+test "a manuscript's authors become coauthors" {
+  with_server(() => {
+    chief = log_in("chief")
+    for id in ["ann", "zed"] { put_person(chief, id, "{id} lab") }
+    _ = enter(chief, ["ann", "zed"], ["bees"], 1)
+    expect chief.get("/people/ann/coauthors").text_at("items.0.last_on") == "2027-03-01"
+  })
+}
+
 // ## Every route
 
 // Each "customer" is one referee. Editors serve them all.
@@ -125,10 +157,11 @@ fn set_up_customer(name: Str) -> Customer {
   put_coauthors(chief, [name, "{name}-friend"], "2026-01-01")
   expect chief.delete("/coauthorships/{name}/{name}-friend").status() == 204
   put_coauthors(chief, [name, "{name}-friend"], "2001-01-01")
+  _ = enter(chief, ["{name}-friend"], ["{name} studies"], 1)
   Customer {
     people: [referee],
     staff: [chief],
-    staff_only: ["/editors/*", "/people/*", "/coauthorships/*", "/referees/*"],
+    staff_only: ["/editors/*", "/people/*", "/coauthorships/*", "/referees/*", "/manuscripts/*"],
   }
 }
 

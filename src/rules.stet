@@ -6,7 +6,7 @@ import ./state { State }
 
 pub fn check_change(before: State, after: State, edit tx: Tx) {
   // A new table won't compile until it's listed here.
-  State { people: _, coauthors: _, referees: _ } = after
+  State { people: _, coauthors: _, referees: _, manuscripts: _ } = after
 
   check_records(before, after, edit tx)
   check_limits(before, after, edit tx)
@@ -16,6 +16,7 @@ fn check_records(before: State, after: State, edit tx: Tx) {
   is_editor = tx.role >= access.editor_role
   by_editor = after.people.all_changes(before.people, (_, _, _) => is_editor)
     and after.coauthors.all_changes(before.coauthors, (_, _, _) => is_editor)
+    and after.manuscripts.all_changes(before.manuscripts, (_, _, _) => is_editor)
     and after.referees.all_changes(before.referees, (_, was, now) => {
       is_editor or (was?.subjects == now?.subjects and was?.account == now?.account)
     })

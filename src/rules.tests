@@ -2,7 +2,7 @@
 // rule were weakened.
 import time
 import server/saved_state
-import ./state { Person, Referee }
+import ./state { Manuscript, Person, Referee }
 
 const today = Moment.from_seconds(1_800_000_000)  // 2027-01-15
 
@@ -23,7 +23,20 @@ fn journal() -> State {
     state.referees.put(id, Referee { subjects: ["bees"], limit: 1, account: "{id}'s account" })
   }
 
+  for id in ["first", "second"] { put_manuscript(edit state, id, ["author"]) }
   state
+}
+
+fn put_manuscript(edit state: State, id: Str, authors: List<Text>) {
+  state.manuscripts.put(id, Manuscript {
+    title: "On bees",
+    abstract: "",
+    link: none,
+    subjects: ["bees"],
+    authors,
+    panel_size: 1,
+    entered_at: today,
+  })
 }
 
 fn move(edit state: State, person: Str, workplace: Str) {
@@ -38,6 +51,7 @@ test "only an editor keeps the records" {
   rule = "only an editor keeps the records"
   expect broken_by("editor", state => move(edit state, "ann", "oslo")) == ""
   expect broken_by("ann's account", state => move(edit state, "ann", "oslo")) == rule
+  expect broken_by("ann's account", state => put_manuscript(edit state, "third", ["bo"])) == rule
   expect broken_by(
     "ann's account",
     state => edit_referee(edit state, "ann", it => it.subjects.push("ants")),

@@ -24,10 +24,17 @@ pub fn put_coauthors(editor: TestClient, people: List<Text>, on: Str) {
   expect editor.post("/coauthorships", body).status() == 204
 }
 
-// Enrolls a referee who works alone and has no account.
+// Enrolls a referee who works alone and has no account. Their chance of accepting is a half.
 pub fn enroll(editor: TestClient, id: Str, subjects: List<Text>, limit: Int = 2) {
   put_person(editor, id, "{id} lab")
-  body = json.object().put("person", id).put("subjects", subjects).put("limit", limit).finish()
+  body = json.object()
+    .put("person", id)
+    .put("subjects", subjects)
+    .put("limit", limit)
+    .put("earlier_acceptances", 2)
+    .put("earlier_refusals", 1)
+    .finish()
+
   expect editor.post("/referees", body).status() == 201
 }
 
@@ -46,4 +53,26 @@ pub fn new_referee(
   enroll(editor, id, subjects, limit)
   expect link_account(editor, id, id).status() == 200
   referee
+}
+
+pub fn manuscript_form(authors: List<Text>, subjects: List<Text>, panel_size: Int) -> Text {
+  json.object()
+    .put("title", "A paper by {authors.join(" and ")}")
+    .put("link", "https://example.org/paper.pdf")
+    .put("authors", authors)
+    .put("subjects", subjects)
+    .put("panel_size", panel_size)
+    .finish()
+}
+
+// Enters a manuscript, and returns its id.
+pub fn enter(
+  editor: TestClient,
+  authors: List<Text>,
+  subjects: List<Text>,
+  panel_size: Int,
+) -> Text {
+  reply = editor.post("/manuscripts", manuscript_form(authors, subjects, panel_size))
+  expect reply.status() == 201
+  reply.text_at("id")
 }

@@ -4,6 +4,7 @@ import time { Date }
 import server/saved_state { Tx }
 import server/store
 import ./names { Name }
+import ./panel { PanelSize }
 import ./rules
 
 // An author, a referee or both. `workplaces` are the current ones, as `names.keys` spells them.
@@ -31,12 +32,23 @@ pub RefereeIndexes is store.Indexes<Text, Referee> {
   }
 }
 
+pub data Manuscript {
+  title: Text,
+  abstract: Text,
+  link: Text?,  // to the full text
+  subjects: List<Text>,
+  authors: List<Text>,
+  panel_size: PanelSize,
+  entered_at: Moment,
+}
+
 pub type State {
   pub people: store.Table<Text, Person> = store.Table(),
   // When two people last wrote together. Each pair is stored both ways round.
   pub coauthors: store.Table<(Text, Text), Date> = store.Table(),
   // A referee has the same id as their person.
   pub referees: store.Table<Text, Referee, store.InMemory, RefereeIndexes> = store.Table(),
+  pub manuscripts: store.Table<Text, Manuscript> = store.Table(),
 }
 
 pub State is store.Tables
@@ -51,6 +63,10 @@ pub State is saved_state.Stored {
 
 // These look up an id that another row holds. None of these rows is ever removed.
 pub fn State.referee(self, id: Str) -> Referee { @referees.get(id) else panic("a referee is gone") }
+
+pub fn State.manuscript(self, id: Str) -> Manuscript {
+  @manuscripts.get(id) else panic("a manuscript is gone")
+}
 
 // Notes that these people wrote together. An older paper never hides a newer one.
 pub fn State.record_coauthors(edit self, people: [Text], on: Date) {

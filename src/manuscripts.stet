@@ -1,0 +1,95 @@
+// The editors' routes for manuscripts.
+import error
+import format
+import json { Json }
+import time
+import server/http { Request, Response }
+import server/verbs { Verbs }
+import ./access { Editor }
+import ./names { Name }
+import ./paging { Listing, Wanted }
+import ./panel { PanelSize }
+import ./people { Authors }
+import ./state { database, Manuscript, State }
+
+pub fn add_routes(edit router: http.Router<Text>) {
+  router.write("POST /manuscripts", enter)
+  router.read("GET /manuscripts", list)
+  router.read("GET /manuscripts/:id", show)
+}
+
+type Title = Text where not it.is_blank() and it.size <= 1000, "must be 1 to 1,000 bytes"
+type Abstract = Text where it.size <= 10_000, "must be at most 10,000 bytes"
+type Link = Text where it.starts_with("https://") and it.size <= 2000, "must be an https address"
+type Subjects = List<Name> where 1 <= it.size <= 10, "must list 1 to 10"
+
+data ManuscriptForm is Json {
+  title: Title,
+  abstract: Abstract = "",
+  link: Link? = none,
+  subjects: Subjects,
+  authors: Authors,
+  panel_size: PanelSize,
+}
+
+fn ManuscriptForm.checked(self, state: State, entered_at: Moment) -> Manuscript {
+  Manuscript {
+    title: @title,
+    abstract: @abstract,
+    link: @link,
+    subjects: names.keys(@subjects),
+    authors: people.known(state, "authors", @authors),
+    panel_size: @panel_size,
+    entered_at,
+  }
+}
+
+fn enter(editor: Editor, request: Request, form: ManuscriptForm) -> Response {
+  database.write(request, editor, (state, tx) => {
+    (id, manuscript) = (tx.new_id(), form.checked(state, tx.now))
+    state.manuscripts.insert(id, manuscript)
+
+    // Writing this manuscript makes its authors coauthors, whether or not it's ever published.
+    state.record_coauthors(manuscript.authors, time.date(tx.now))
+    http.json_of(201, summary(state, id))
+  })
+}
+
+fn list(_: Editor, request: Request, wanted: Wanted) -> Listing<Summary> {
+  database.read(request, state => {
+    rows = state.manuscripts.all().reversed()
+    page = rows.page(wanted.from, wanted.limit, (id, _) => summary(state, id))
+    Listing { items: page.items, next: page.next }
+  })
+}
+
+fn show(_: Editor, request: Request, id: Str) -> Details {
+  database.read(request, state => {
+    manuscript = error.found(state.manuscripts.get(id))
+    Details {
+      summary: format.Flat { value: summary(state, id) },
+      abstract: manuscript.abstract,
+      link: manuscript.link,
+      subjects: manuscript.subjects,
+      authors: manuscript.authors,
+      panel_size: manuscript.panel_size,
+      entered_at: manuscript.entered_at,
+    }
+  })
+}
+
+// ## Replies
+
+data Summary is Json { id: Text, title: Text }
+
+fn summary(state: State, id: Str) -> Summary { Summary { id, title: state.manuscript(id).title } }
+
+data Details is Json {
+  summary: format.Flat<Summary>,
+  abstract: Text,
+  link: Text?,
+  subjects: List<Text>,
+  authors: List<Text>,
+  panel_size: Int,
+  entered_at: Moment,
+}
