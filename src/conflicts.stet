@@ -1,8 +1,11 @@
 // Conflicts of interest between a referee and a manuscript's authors.
 import time { Date }
+import server/store
 
-// `coauthors` says when the author last wrote with each other person.
-pub data Author { id: Text, workplaces: List<Text>, coauthors: Map<Text, Date> }
+pub data Author { id: Text, workplaces: List<Text> }
+
+// When two people last wrote together. Each pair is stored both ways round.
+pub type Coauthors = store.Table<(Text, Text), Date>
 
 pub type Conflict =
   | author
@@ -20,16 +23,29 @@ pub fn is_recent(day: Date, today: Date) -> Bool {
   (Int(day.year) + 4, day.month, day.day) >= (Int(today.year), today.month, today.day)
 }
 
-pub spec fn is_independent(referee: Str, workplaces: [Text], author: Author, today: Date) -> Bool {
+pub spec fn is_independent(
+  referee: Str,
+  workplaces: [Text],
+  author: Author,
+  coauthors: Coauthors,
+  today: Date,
+) -> Bool {
   author.id != referee
     and (every workplace in workplaces { not author.workplaces.has(workplace) })
-    and not (author.coauthors.get(referee) is some(last_on) and is_recent(last_on, today))
+    and not (coauthors.row((referee, author.id)) is some(last_on) and is_recent(last_on, today))
 }
 
 // Returns a reason that the referee can't review these authors' work, if there is one.
-pub fn find(referee: Str, workplaces: [Text], authors: [Author], today: Date) -> Conflict? {
-  claim (result is none)
-    == every author in authors { is_independent(referee, workplaces, author, today) }
+pub fn find(
+  referee: Str,
+  workplaces: [Text],
+  authors: [Author],
+  coauthors: Coauthors,
+  today: Date,
+) -> Conflict? {
+  claim (result is none) == every author in authors {
+    is_independent(referee, workplaces, author, coauthors, today)
+  }
 
   // This comes first, since an author is also a coauthor of the others.
   if authors.any(author => author.id == referee) { return :author }
@@ -39,7 +55,7 @@ pub fn find(referee: Str, workplaces: [Text], authors: [Author], today: Date) ->
       return :colleague(author.id, workplace)
     }
 
-    if author.coauthors.get(referee) is some(last_on) and is_recent(last_on, today) {
+    if coauthors.get((referee, author.id)) is some(last_on) and is_recent(last_on, today) {
       return :coauthor(author.id, last_on)
     }
   }

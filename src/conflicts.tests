@@ -1,14 +1,16 @@
 fn day(text: Str) -> Date { Date.parse(text) else panic("that's a date") }
 
 fn conflict_of(referee: Str, workplaces: [Text]) -> Conflict? {
-  coauthors: Map<Text, Date> =
-    Map.of_pairs([("ann", day("2026-01-01")), ("cy", day("2023-03-01")), ("di", day("2023-02-28"))])
-  authors = [
-    Author { id: "bo", workplaces: ["oslo", "cern"], coauthors },
-    Author { id: "ann", workplaces: [], coauthors: Map() },
-  ]
+  var coauthors: Coauthors = store.Table()
+  for (other, on) in [("ann", "2026-01-01"), ("cy", "2023-03-01"), ("di", "2023-02-28")] {
+    coauthors.put((other, "bo"), day(on))
+  }
 
-  find(referee, workplaces, authors, day("2027-03-01"))
+  authors = [
+    Author { id: "bo", workplaces: ["oslo", "cern"] },
+    Author { id: "ann", workplaces: [] },
+  ]
+  find(referee, workplaces, authors, coauthors, day("2027-03-01"))
 }
 
 expect conflict_of("ann", []) == :author

@@ -2,10 +2,10 @@
 import json
 import server/access_test { Customer }
 import server/request_search
-import server/scenarios { anonymous }
+import server/scenarios { TestClient, anonymous }
 import ./scene {
-  enroll, enter, link_account, log_in, manuscript_form, new_referee, put_coauthors, put_person,
-  sign_up,
+  at_stage, enroll, enter, link_account, log_in, manuscript_form, new_referee, put_coauthors,
+  put_person, sign_up,
 }
 
 with scenarios
@@ -140,6 +140,52 @@ test "a manuscript's authors become coauthors" {
     for id in ["ann", "zed"] { put_person(chief, id, "{id} lab") }
     _ = enter(chief, ["ann", "zed"], ["bees"], 1)
     expect chief.get("/people/ann/coauthors").text_at("items.0.last_on") == "2027-03-01"
+  })
+}
+
+// ## Waves
+
+// Runs the steps with the chief signed in, and an author called zed who works in Lima.
+fn with_journal(steps: fn(TestClient)) {
+  with_server(() => {
+    chief = log_in("chief")
+    put_person(chief, "zed", "Lima")
+    steps(chief)
+  })
+}
+
+test "the first wave is just enough for the seats and for each subject" {
+  with_journal(chief => {
+    for id in ["a1", "a2", "a3"] { enroll(chief, id, ["ants"]) }
+    for id in ["b1", "b2", "b3"] { enroll(chief, id, ["Bees"]) }
+    enroll(chief, "c1", ["cats"])
+    id = enter(chief, ["zed"], ["ants", "bees"], 1)
+    expect at_stage(chief, id, "offered") == ["a1", "a2", "b1", "b2"]
+
+    shown = chief.get("/manuscripts/{id}")
+    expect shown.text_at("status") == "searching" and shown.int_at("waves") == 1
+    expect shown.json_at("subjects_without_reader") == `["ants","bees"]`
+    expect shown.int_at("empty_seats") == 1
+  })
+}
+
+test "authors, their colleagues and their recent coauthors aren't asked" {
+  with_journal(chief => {
+    for id in ["author", "colleague", "recent", "long-ago"] { enroll(chief, id, ["bees"]) }
+    put_person(chief, "colleague", " LIMA")
+    put_coauthors(chief, ["zed", "recent"], "2023-03-01")
+    put_coauthors(chief, ["zed", "long-ago"], "2023-02-28")
+    expect at_stage(chief, enter(chief, ["author", "zed"], ["bees"], 3), "offered") == ["long-ago"]
+  })
+}
+
+test "offers go round, and nobody has more than they could accept" {
+  with_journal(chief => {
+    for id in ["a", "b", "c"] { enroll(chief, id, ["bees"], limit: 2) }
+    expect at_stage(chief, enter(chief, ["zed"], ["bees"], 1), "offered") == ["a", "b"]
+    expect at_stage(chief, enter(chief, ["zed"], ["bees"], 1), "offered") == ["a", "c"]
+    expect at_stage(chief, enter(chief, ["zed"], ["bees"], 1), "offered") == ["b", "c"]
+    expect at_stage(chief, enter(chief, ["zed"], ["bees"], 1), "offered").is_empty()
   })
 }
 

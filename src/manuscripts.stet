@@ -10,7 +10,8 @@ import ./names { Name }
 import ./paging { Listing, Wanted }
 import ./panel { PanelSize }
 import ./people { Authors }
-import ./state { database, Manuscript, State }
+import ./recruiting
+import ./state { database, Manuscript, Search, Stage, State }
 
 pub fn add_routes(edit router: http.Router<Text>) {
   router.write("POST /manuscripts", enter)
@@ -48,41 +49,93 @@ fn enter(editor: Editor, request: Request, form: ManuscriptForm) -> Response {
   database.write(request, editor, (state, tx) => {
     (id, manuscript) = (tx.new_id(), form.checked(state, tx.now))
     state.manuscripts.insert(id, manuscript)
+    state.searches.insert(id, Search {})
 
     // Writing this manuscript makes its authors coauthors, whether or not it's ever published.
     state.record_coauthors(manuscript.authors, time.date(tx.now))
-    http.json_of(201, summary(state, id))
+    recruiting.advance(edit state, id, tx.now)
+    http.json_of(201, summary(state, id, tx.now))
   })
 }
 
 fn list(_: Editor, request: Request, wanted: Wanted) -> Listing<Summary> {
+  now = Clock.now()
   database.read(request, state => {
     rows = state.manuscripts.all().reversed()
-    page = rows.page(wanted.from, wanted.limit, (id, _) => summary(state, id))
+    page = rows.page(wanted.from, wanted.limit, (id, _) => summary(state, id, now))
     Listing { items: page.items, next: page.next }
   })
 }
 
 fn show(_: Editor, request: Request, id: Str) -> Details {
+  now = Clock.now()
   database.read(request, state => {
     manuscript = error.found(state.manuscripts.get(id))
     Details {
-      summary: format.Flat { value: summary(state, id) },
+      summary: format.Flat { value: summary(state, id, now) },
       abstract: manuscript.abstract,
       link: manuscript.link,
       subjects: manuscript.subjects,
       authors: manuscript.authors,
       panel_size: manuscript.panel_size,
       entered_at: manuscript.entered_at,
+      invitations: invitations(state, id, now),
     }
   })
 }
 
 // ## Replies
 
-data Summary is Json { id: Text, title: Text }
+type Status = searching | complete
 
-fn summary(state: State, id: Str) -> Summary { Summary { id, title: state.manuscript(id).title } }
+data Summary is Json {
+  id: Text,
+  title: Text,
+  status: Status,
+  panel: List<Text>,
+  empty_seats: Int,
+  subjects_without_reader: List<Text>,
+  open_offers: Int,
+  waves: Int,
+}
+
+fn summary(state: State, id: Str, now: Moment) -> Summary {
+  paper = recruiting.paper_at(state, id, now)
+  needs = paper.needs(state)
+  Summary {
+    id,
+    title: paper.manuscript.title,
+    status: if needs.is_empty() { :complete } else { :searching },
+    panel: paper.readers(state).map(reader => reader.id),
+    empty_seats: needs.sum(need => if need is :seats(count) { Int(count) } else { 0 }),
+    subjects_without_reader: needs.filter_map(need => if need is :reader(subject) {
+      subject
+    } else {
+      none
+    }),
+    open_offers: state.referees_at(id, :offered).size,
+    waves: state.search(id).waves,
+  }
+}
+
+data InvitationView is Json {
+  referee: Text,
+  stage: Stage,
+  wave: Int,
+  offered_at: Moment,
+  subjects: List<Text>,
+}
+
+fn invitations(state: State, id: Str, now: Moment) -> List<InvitationView> {
+  paper = recruiting.paper_at(state, id, now)
+  state.invitations.all().under(id).to_list().map((((_, referee), invitation)) => InvitationView {
+    referee,
+    stage: invitation.stage,
+    wave: invitation.wave,
+    offered_at: invitation.offered_at,
+    subjects: paper.known_to(state.referee(referee)),
+  })
+}
 
 data Details is Json {
   summary: format.Flat<Summary>,
@@ -92,4 +145,5 @@ data Details is Json {
   authors: List<Text>,
   panel_size: Int,
   entered_at: Moment,
+  invitations: List<InvitationView>,
 }

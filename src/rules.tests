@@ -2,7 +2,7 @@
 // rule were weakened.
 import time
 import server/saved_state
-import ./state { Manuscript, Person, Referee }
+import ./state { Invitation, Manuscript, Person, Referee, Stage }
 
 const today = Moment.from_seconds(1_800_000_000)  // 2027-01-15
 
@@ -18,8 +18,10 @@ fn broken_by(user: Str, make_edit: fn(edit State)) -> Text {
 
 fn journal() -> State {
   var state = State {}
-  for person in ["author", "ann", "bo"] { move(edit state, person, "{person}'s lab") }
-  for id in ["ann", "bo"] {
+  for person in ["author", "ann", "bo", "coauthor"] { move(edit state, person, "{person}'s lab") }
+  move(edit state, "colleague", "author's lab")
+  state.record_coauthors(["author", "coauthor"], time.date(today))
+  for id in ["ann", "bo", "colleague", "coauthor", "author"] {
     state.referees.put(id, Referee { subjects: ["bees"], limit: 1, account: "{id}'s account" })
   }
 
@@ -37,6 +39,10 @@ fn put_manuscript(edit state: State, id: Str, authors: List<Text>) {
     panel_size: 1,
     entered_at: today,
   })
+}
+
+fn put_invitation(edit state: State, manuscript: Str, referee: Str, stage: Stage) {
+  state.invitations.put((manuscript, referee), Invitation { stage, wave: 1, offered_at: today })
 }
 
 fn move(edit state: State, person: Str, workplace: Str) {
@@ -69,4 +75,12 @@ test "only a referee changes their limit" {
   user = each("ann's account", "bo's account", "editor")
   expect broken_by(user, state => edit_referee(edit state, "ann", it => it.limit = 5))
     == if user == "ann's account" { "" } else { "only a referee changes their limit" }
+}
+
+const conflict_rule = "nobody holds a paper that they have a conflict with"
+
+test "nobody with a conflict is offered a paper" {
+  referee = each("bo", "author", "colleague", "coauthor")
+  expect broken_by("editor", state => put_invitation(edit state, "first", referee, :offered))
+    == if referee == "bo" { "" } else { conflict_rule }
 }

@@ -76,3 +76,16 @@ pub fn enter(
   expect reply.status() == 201
   reply.text_at("id")
 }
+
+// The referees whose invitation to review the manuscript is at this stage.
+pub fn at_stage(editor: TestClient, id: Str, stage: Str) -> List<Text> {
+  reply = editor.get("/manuscripts/{id}")
+  var found = List<Text>()
+  for i in 0..reply.int_at("invitations.size") {
+    if reply.text_at("invitations.{i}.stage") == stage {
+      found.push(reply.text_at("invitations.{i}.referee"))
+    }
+  }
+
+  found
+}

@@ -3,6 +3,7 @@
 import time { Date }
 import server/saved_state { Tx }
 import server/store
+import ./conflicts { Coauthors }
 import ./names { Name }
 import ./panel { PanelSize }
 import ./rules
@@ -42,13 +43,44 @@ pub data Manuscript {
   entered_at: Moment,
 }
 
+// How far the search for a manuscript's referees has got.
+pub data Search { waves: Int = 0 }
+
+// Someone can be asked again only if it was the service that took the offer back.
+pub table Stage | may_ask_again: Bool {
+  offered       | false
+  accepted      | false
+  reported      | false
+  declined      | false
+  expired       | false
+  not_needed    | true
+}
+
+pub data Invitation { stage: Stage, wave: Int, offered_at: Moment }
+
+pub data InvitationIndexes {
+  stage: store.Index<(Text, Text)>,      // by referee, and the name of the stage
+  offered: store.Index<(Text, Moment)>,  // by referee
+}
+
+pub InvitationIndexes is store.Indexes<(Text, Text), Invitation> {
+  fn add_keys(edit self, key: (Text, Text), invitation: Invitation) {
+    (_, referee) = key
+    @stage.add((referee, invitation.stage.name))
+    @offered.add((referee, invitation.offered_at))
+  }
+}
+
 pub type State {
   pub people: store.Table<Text, Person> = store.Table(),
-  // When two people last wrote together. Each pair is stored both ways round.
-  pub coauthors: store.Table<(Text, Text), Date> = store.Table(),
+  pub coauthors: Coauthors = store.Table(),
   // A referee has the same id as their person.
   pub referees: store.Table<Text, Referee, store.InMemory, RefereeIndexes> = store.Table(),
   pub manuscripts: store.Table<Text, Manuscript> = store.Table(),
+  pub searches: store.Table<Text, Search> = store.Table(),  // by manuscript
+  // By manuscript and referee.
+  pub invitations: store.Table<(Text, Text), Invitation, store.InMemory, InvitationIndexes> =
+    store.Table(),
 }
 
 pub State is store.Tables
@@ -62,10 +94,27 @@ pub State is saved_state.Stored {
 }
 
 // These look up an id that another row holds. None of these rows is ever removed.
+pub fn State.person(self, id: Str) -> Person { @people.get(id) else panic("a person is gone") }
+pub fn State.search(self, id: Str) -> Search { @searches.get(id) else panic("a search is gone") }
 pub fn State.referee(self, id: Str) -> Referee { @referees.get(id) else panic("a referee is gone") }
 
 pub fn State.manuscript(self, id: Str) -> Manuscript {
   @manuscripts.get(id) else panic("a manuscript is gone")
+}
+
+// How many of the referee's invitations are at this stage.
+pub fn State.count(self, referee: Str, stage: Stage) -> Int {
+  @invitations.count_by(it => it.stage, (referee, stage.name))
+}
+
+pub fn State.offers_since(self, referee: Str, since: Moment) -> Size {
+  @invitations.all_by(it => it.offered).under(referee).from((referee, since)).count()
+}
+
+// Those whose invitation to review the manuscript is at this stage.
+pub fn State.referees_at(self, manuscript: Str, stage: Stage) -> List<Text> {
+  rows = @invitations.all().under(manuscript).to_list()
+  rows.filter(((_, invitation)) => invitation.stage == stage).map((((_, referee), _)) => referee)
 }
 
 // Notes that these people wrote together. An older paper never hides a newer one.

@@ -19,7 +19,7 @@ pub fn chance(accepted: u32, refused: u32) -> Chance {
 pub data Prospect { id: Text, expertise: List<Text>, chance: Chance }
 
 // How much of a need these people can be expected to meet.
-pub fn expected(need: Need, prospects: [Prospect]) -> Int {
+fn expected(need: Need, prospects: [Prospect]) -> Int {
   claim result == supply(need, prospects)
 
   prospects.sum(prospect => share(need, prospect))
@@ -34,6 +34,12 @@ fn wanted(need: Need) -> Int {
     :seats(count) => count * certain
     :reader(_) => certain
   }
+}
+
+pub fn is_enough(needs: [Need], invited: [Prospect]) -> Bool {
+  claim result == every need in needs { supply(need, invited) >= demand(need) }
+
+  needs.all(need => expected(need, invited) >= wanted(need))
 }
 
 // Returns the candidates to invite, on top of those who are `invited` already. It starts from all

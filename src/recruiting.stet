@@ -1,0 +1,133 @@
+// Keeps enough offers open for each manuscript. The decisions are made in conflicts.stet,
+// panel.stet and waves.stet, and this module gives them the stored facts and saves their answers.
+import time { Date }
+import ./conflicts { Author, Conflict }
+import ./panel { Need, Reader }
+import ./state { Invitation, Manuscript, Referee, Search, Stage, State }
+import ./waves { Prospect }
+
+const year = 365 * 24h
+
+// A manuscript, with what it takes to judge a referee for it on one day.
+pub data Paper { id: Text, manuscript: Manuscript, authors: List<Author>, today: Date }
+
+pub fn paper_at(state: State, id: Str, now: Moment) -> Paper {
+  manuscript = state.manuscript(id)
+  authors = manuscript.authors.map(author => Author {
+    id: author,
+    workplaces: state.person(author).workplaces,
+  })
+
+  Paper { id, manuscript, authors, today: time.date(now) }
+}
+
+pub fn Paper.conflict(self, state: State, referee: Str) -> Conflict? {
+  conflicts.find(referee, state.person(referee).workplaces, @authors, state.coauthors, @today)
+}
+
+// The manuscript's subjects that the referee is qualified to read.
+pub fn Paper.known_to(self, referee: Referee) -> List<Text> {
+  @manuscript.subjects.filter(subject => referee.subjects.has(subject))
+}
+
+// ## The panel
+
+pub fn Paper.readers(self, state: State) -> List<Reader> {
+  var found = List<Reader>()
+  for ((_, id), invitation) in state.invitations.all().under(@id).to_list() {
+    if invitation.stage is :accepted | :reported and @conflict(state, id) is none {
+      found.push(Reader { id, expertise: @known_to(state.referee(id)) })
+    }
+  }
+
+  found
+}
+
+pub fn Paper.needs(self, state: State) -> List<Need> {
+  panel.needs(@manuscript.panel_size, @manuscript.subjects, @readers(state))
+}
+
+// ## Who can be asked
+
+pub type Obstacle = already_asked(Stage) | paused | at_limit | awaiting_answers | conflict(Conflict)
+
+// Why this referee can't be sent an offer, if they can't.
+pub fn Paper.obstacle(self, state: State, id: Str, referee: Referee) -> Obstacle? {
+  claim if result is none { @conflict(state, id) is none }
+
+  if state.invitations.get((@id, id)) is some(earlier) and not earlier.stage.may_ask_again {
+    return :already_asked(earlier.stage)
+  }
+
+  if @conflict(state, id) is some(conflict) { return :conflict(conflict) }
+  if referee.is_paused { return :paused }
+
+  // Open offers count too, so that nobody is sent more than they could accept.
+  reviews = state.count(id, :accepted)
+  if reviews >= referee.limit { return :at_limit }
+  if reviews + state.count(id, :offered) >= referee.limit { return :awaiting_answers }
+  none
+}
+
+pub fn chance_of(state: State, id: Str, referee: Referee) -> waves.Chance {
+  accepted = referee.earlier_acceptances + state.count(id, :accepted) + state.count(id, :reported)
+  refused = referee.earlier_refusals + state.count(id, :declined) + state.count(id, :expired)
+  waves.chance(u32(accepted), u32(refused))
+}
+
+fn Paper.prospect(self, state: State, id: Str, referee: Referee) -> Prospect {
+  Prospect { id, expertise: @known_to(referee), chance: chance_of(state, id, referee) }
+}
+
+// Those who know one of the subjects and can be asked.
+fn Paper.candidates(self, state: State) -> List<Prospect> {
+  var experts = Set<Text>()
+  for subject in @manuscript.subjects {
+    experts.extend(state.referees.all_with_key(it => it.subject, subject).keys())
+  }
+
+  var found = List<Prospect>()
+  for id in experts {
+    referee = state.referee(id)
+    if @obstacle(state, id, referee) is none { found.push(@prospect(state, id, referee)) }
+  }
+
+  found
+}
+
+// Puts the best choices last. They meet the most needs, then were asked least in the past year,
+// which spreads the work, and then are likeliest to accept.
+fn ranked(state: State, needs: [Need], candidates: [Prospect], now: Moment) -> List<Prospect> {
+  scored = candidates.map(candidate => {
+    served = needs.count(need => need.is_served_by(candidate.expertise))
+    (served, state.offers_since(candidate.id, now - year), candidate)
+  })
+
+  scored
+    .sorted_by(((served, asked, it)) => (-served, asked, -it.chance, it.id[..]))
+    .reversed()
+    .map(entry => entry.2)
+}
+
+// ## Waves
+
+// Opens a wave, if the manuscript's open offers aren't enough to expect a panel.
+pub fn advance(edit state: State, id: Str, now: Moment) {
+  paper = paper_at(state, id, now)
+  needs = paper.needs(state)
+  invited = state.referees_at(id, :offered).map(it => paper.prospect(state, it, state.referee(it)))
+  if waves.is_enough(needs, invited) { return }
+
+  wave = waves.choose(needs, invited, ranked(state, needs, paper.candidates(state), now))
+  if wave.is_empty() { return }
+
+  number = state.search(id).waves + 1
+  state.searches.put(id, Search { waves: number })
+  for chosen in wave {
+    state.invitations.put((id, chosen.id), Invitation {
+      stage: :offered,
+      wave: number,
+      offered_at: now,
+    })
+  }
+}
