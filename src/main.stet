@@ -13,6 +13,7 @@ import server/saved_state
 import ./access
 import ./accounts
 import ./manuscripts
+import ./offers
 import ./people
 import ./referees
 import ./state { database }
@@ -22,6 +23,7 @@ fn add_routes(edit router: http.Router<Text>) {
   people.add_routes(edit router)
   referees.add_routes(edit router)
   manuscripts.add_routes(edit router)
+  offers.add_routes(edit router)
   router.health("/healthz", () => true)
 }
 

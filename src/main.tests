@@ -4,8 +4,8 @@ import server/access_test { Customer }
 import server/request_search
 import server/scenarios { TestClient, anonymous }
 import ./scene {
-  at_stage, enroll, enter, link_account, log_in, manuscript_form, new_referee, put_coauthors,
-  put_person, sign_up,
+  answer, report, at_stage, enroll, enter, link_account, log_in, manuscript_form, new_referee,
+  put_coauthors, put_person, sign_up,
 }
 
 with scenarios
@@ -189,6 +189,79 @@ test "offers go round, and nobody has more than they could accept" {
   })
 }
 
+// ## Answers
+
+test "a referee fetches an offer, accepts it and reports" {
+  with_journal(chief => {
+    ann = new_referee(chief, "ann", ["bees"])
+    id = enter(chief, ["zed"], ["bees"], 1)
+    offers = ann.get("/me/offers")
+    expect offers.text_at("items.0.manuscript") == id and not offers.contains("paper.pdf")
+    expect report(ann, id).text_at("error") == "not_due"
+
+    expect answer(ann, id, "accept").status() == 204
+    expect ann.get("/me/offers").int_at("items.size") == 0
+    expect ann.get("/me/offers?stage=accepted").contains("paper.pdf")
+    expect chief.get("/manuscripts/{id}").text_at("status") == "complete"
+
+    expect report(ann, id, "Count the bees again.").status() == 204
+    expect report(ann, id).status() == 409 and answer(ann, id, "decline").status() == 409
+    expect ann.get("/me/offers/{id}").text_at("report.recommendation") == "minor_revision"
+    shown = chief.get("/manuscripts/{id}")
+    expect shown.text_at("invitations.0.report.comments") == "Count the bees again."
+    expect shown.text_at("status") == "complete"
+  })
+}
+
+test "a decline opens the next wave, and lowers the referee's chance" {
+  with_journal(chief => {
+    (ann, di) = (new_referee(chief, "ann", ["bees"]), new_referee(chief, "di", ["bees"]))
+    for id in ["bo", "cy"] { enroll(chief, id, ["bees"]) }
+    id = enter(chief, ["zed"], ["bees"], 1)
+    expect answer(di, id, "accept").status() == 404 and di.get("/me/offers/{id}").status() == 404
+
+    expect answer(ann, id, "decline").status() == 204
+    expect at_stage(chief, id, "offered") == ["bo", "cy"]
+    expect chief.get("/manuscripts/{id}").int_at("waves") == 2
+    expect ann.get("/me").int_at("acceptance_per_thousand") == 429
+    expect answer(ann, id, "accept").status() == 409 and ann.get("/me/offers/{id}").status() == 404
+  })
+}
+
+test "a full panel keeps looking for a reader of its last subject, and for nobody else" {
+  with_journal(chief => {
+    (ann, cy) = (new_referee(chief, "ann", ["ants"]), new_referee(chief, "cy", ["bees"]))
+    enroll(chief, "bo", ["ants"])
+    id = enter(chief, ["zed"], ["ants", "bees"], 1)
+    expect answer(ann, id, "accept").status() == 204
+    shown = chief.get("/manuscripts/{id}")
+    expect shown.text_at("status") == "searching" and shown.int_at("empty_seats") == 0
+    expect shown.json_at("subjects_without_reader") == `["bees"]`
+    expect at_stage(chief, id, "not_needed") == ["bo"]
+
+    expect answer(cy, id, "accept").status() == 204
+    expect chief.get("/manuscripts/{id}").text_at("status") == "complete"
+
+    // When Ann gives the review back, Bo is needed after all.
+    expect answer(ann, id, "decline").status() == 204
+    expect chief.get("/manuscripts/{id}").json_at("panel") == `["cy"]`
+    expect at_stage(chief, id, "offered") == ["bo"]
+  })
+}
+
+test "a lowered limit holds back an acceptance until a report is in" {
+  with_journal(chief => {
+    ann = new_referee(chief, "ann", ["bees"], limit: 2)
+    (first, second) = (enter(chief, ["zed"], ["bees"], 1), enter(chief, ["zed"], ["bees"], 1))
+    expect ann.put("/me/availability", `{"limit":1}`).status() == 200
+    expect answer(ann, first, "accept").status() == 204
+    expect answer(ann, second, "accept").text_at("error") == "at_limit"
+    expect ann.put("/me/availability", `{"limit":0}`).text_at("error") == "over_limit"
+    expect report(ann, first).status() == 204
+    expect answer(ann, second, "accept").status() == 204
+  })
+}
+
 // ## Every route
 
 // Each "customer" is one referee. Editors serve them all.
@@ -196,18 +269,25 @@ fn set_up_customer(name: Str) -> Customer {
   passwords =
     json.object().put("old_password", "{name} password").put("new_password", "{name} password")
   expect sign_up(name).post("/password", passwords.finish()).status() == 200
-  (referee, chief) = (log_in(name), log_in("chief"))
-  enroll(chief, name, ["{name} studies"])
+  (referee, editor, chief) = (log_in(name), sign_up("{name}-editor"), log_in("chief"))
+  expect chief.put("/editors/{name}-editor", "").status() == 204
+  enroll(chief, name, ["{name} studies"], limit: 4)
   expect link_account(chief, name, name).status() == 200
   put_person(chief, "{name}-friend", "{name} college")
   put_coauthors(chief, [name, "{name}-friend"], "2026-01-01")
   expect chief.delete("/coauthorships/{name}/{name}-friend").status() == 204
   put_coauthors(chief, [name, "{name}-friend"], "2001-01-01")
-  _ = enter(chief, ["{name}-friend"], ["{name} studies"], 1)
+
+  // This leaves the referee a manuscript at each stage.
+  ids = List.filled_by(4, _ => enter(chief, ["{name}-friend"], ["{name} studies"], 1))
+  for id in ids[..2] { expect answer(referee, id, "accept").status() == 204 }
+  expect report(referee, ids[0], "A report by {name}").status() == 204
+  expect answer(referee, ids[2], "decline").status() == 204
   Customer {
     people: [referee],
     staff: [chief],
     staff_only: ["/editors/*", "/people/*", "/coauthorships/*", "/referees/*", "/manuscripts/*"],
+    leavers: [(editor, chief.new_request("DELETE", "/editors/{name}-editor", ""))],
   }
 }
 
@@ -219,5 +299,6 @@ test "each route keeps referees apart, and out of the editors' records" {
 // This sends thousands of generated requests, and fails if one breaks a rule in rules.stet, causes
 // a panic or gets a 500.
 test "no sequence of requests breaks a rule" (seed: request_search.Seed) {
+  set_time_limit(5m)
   request_search.run(with_server, seed, set_up_customer)
 }

@@ -11,7 +11,7 @@ import ./paging { Listing, Wanted }
 import ./panel { PanelSize }
 import ./people { Authors }
 import ./recruiting
-import ./state { database, Manuscript, Search, Stage, State }
+import ./state { database, Manuscript, Report, Search, Stage, State }
 
 pub fn add_routes(edit router: http.Router<Text>) {
   router.write("POST /manuscripts", enter)
@@ -124,6 +124,7 @@ data InvitationView is Json {
   wave: Int,
   offered_at: Moment,
   subjects: List<Text>,
+  report: Report?,
 }
 
 fn invitations(state: State, id: Str, now: Moment) -> List<InvitationView> {
@@ -134,6 +135,7 @@ fn invitations(state: State, id: Str, now: Moment) -> List<InvitationView> {
     wave: invitation.wave,
     offered_at: invitation.offered_at,
     subjects: paper.known_to(state.referee(referee)),
+    report: state.reports.get((id, referee)),
   })
 }
 

@@ -111,20 +111,40 @@ fn ranked(state: State, needs: [Need], candidates: [Prospect], now: Moment) -> L
 
 // ## Waves
 
-// Opens a wave, if the manuscript's open offers aren't enough to expect a panel.
+// Brings the manuscript's offers into line with what its panel needs. Call it whenever either has
+// changed.
 pub fn advance(edit state: State, id: Str, now: Moment) {
   paper = paper_at(state, id, now)
   needs = paper.needs(state)
-  invited = state.referees_at(id, :offered).map(it => paper.prospect(state, it, state.referee(it)))
+  paper.withdraw_needless(edit state, needs)
+  paper.open_wave(edit state, needs, now)
+}
+
+fn Paper.invited(self, state: State) -> List<Prospect> {
+  state.referees_at(@id, :offered).map(id => @prospect(state, id, state.referee(id)))
+}
+
+// Takes back each offer whose acceptance would add nothing.
+fn Paper.withdraw_needless(self, edit state: State, needs: [Need]) {
+  for invitee in @invited(state) {
+    helps =
+      not invitee.expertise.is_empty() and needs.any(need => need.is_served_by(invitee.expertise))
+    if not helps { state.set_stage(@id, invitee.id, :not_needed) }
+  }
+}
+
+// Opens a wave, if the offers that are open aren't enough to expect a panel.
+fn Paper.open_wave(self, edit state: State, needs: [Need], now: Moment) {
+  invited = @invited(state)
   if waves.is_enough(needs, invited) { return }
 
-  wave = waves.choose(needs, invited, ranked(state, needs, paper.candidates(state), now))
+  wave = waves.choose(needs, invited, ranked(state, needs, @candidates(state), now))
   if wave.is_empty() { return }
 
-  number = state.search(id).waves + 1
-  state.searches.put(id, Search { waves: number })
+  number = state.search(@id).waves + 1
+  state.searches.put(@id, Search { waves: number })
   for chosen in wave {
-    state.invitations.put((id, chosen.id), Invitation {
+    state.invitations.put((@id, chosen.id), Invitation {
       stage: :offered,
       wave: number,
       offered_at: now,

@@ -7,6 +7,7 @@ import ./access { Editor }
 import ./names { Name, PersonId }
 import ./paging { Listing, Wanted }
 import ./people
+import ./recruiting
 import ./state { database, EarlierCount, Limit, Referee, State }
 
 pub fn add_routes(edit router: http.Router<Text>) {
@@ -25,6 +26,9 @@ data RefereeView is Json {
   limit: Int,
   is_paused: Bool,
   has_account: Bool,
+  open_offers: Int,
+  open_reviews: Int,
+  acceptance_per_thousand: Int,
 }
 
 fn view(state: State, id: Str) -> RefereeView {
@@ -35,6 +39,9 @@ fn view(state: State, id: Str) -> RefereeView {
     limit: referee.limit,
     is_paused: referee.is_paused,
     has_account: referee.account is not none,
+    open_offers: state.count(id, :offered),
+    open_reviews: state.count(id, :accepted),
+    acceptance_per_thousand: recruiting.chance_of(state, id, referee),
   }
 }
 
@@ -127,6 +134,10 @@ data Availability is Json { limit: Limit, is_paused: Bool = false }
 fn set_availability(caller: SignedIn<Text>, request: Request, form: Availability) -> Response {
   database.write(request, caller, (state, tx) => {
     id = access.referee_for(state, tx.user_id)
+    if form.limit < state.count(id, :accepted) {
+      fail error.conflict("you have more reviews than that, so pause instead", code: "over_limit")
+    }
+
     var referee = state.referee(id)
     referee.limit = form.limit
     referee.is_paused = form.is_paused

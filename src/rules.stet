@@ -3,16 +3,24 @@
 import time
 import server/saved_state { Tx }
 import ./access
-import ./state { State }
+import ./state { Stage, State }
 
 pub fn check_change(before: State, after: State, edit tx: Tx) {
   // A new table won't compile until it's listed here.
-  State { people: _, coauthors: _, referees: _, manuscripts: _, searches: _, invitations: _ } =
-    after
+  State {
+    people: _,
+    coauthors: _,
+    referees: _,
+    manuscripts: _,
+    searches: _,
+    invitations: _,
+    reports: _,
+  } = after
 
   check_records(before, after, edit tx)
   check_limits(before, after, edit tx)
   check_conflicts(before, after, edit tx)
+  check_answers(before, after, edit tx)
 }
 
 fn check_records(before: State, after: State, edit tx: Tx) {
@@ -39,6 +47,18 @@ fn check_limits(before: State, after: State, edit tx: Tx) {
   })
 
   tx.guard_rule("only a referee changes their limit", by_referee)
+
+  // The limit can be broken from either side.
+  is_kept = after.invitations.all_changes(
+    before.invitations,
+    ((_, id), _, _) => is_within_limit(after, id),
+  ) and after.referees.all_changes(before.referees, (id, _, _) => is_within_limit(after, id))
+  tx.guard_rule("nobody has more reviews than their limit", is_kept)
+}
+
+fn is_within_limit(state: State, id: Str) -> Bool {
+  state.invitations.count_by(it => it.stage, (id, "accepted"))
+    <= (state.referees.get(id)?.limit else 0)
 }
 
 fn check_conflicts(before: State, after: State, edit tx: Tx) {
@@ -59,4 +79,47 @@ fn is_fair(state: State, key: (Text, Text), now: Moment) -> Bool {
       and (last_on.plus_months(48) is not some(last_day) or time.date(now) <= last_day)
     author != referee and not is_colleague and not is_coauthor
   })
+}
+
+fn check_answers(before: State, after: State, edit tx: Tx) {
+  by_referee = after.invitations.all_changes(before.invitations, ((_, id), was, now) => {
+    is_answer = now?.stage is some(:accepted | :declined | :reported) and now?.stage != was?.stage
+    not is_answer or before.referees.get(id)?.account == tx.user_id
+  })
+
+  tx.guard_rule("only the invited referee answers", by_referee)
+
+  in_order = after.invitations.all_changes(
+    before.invitations,
+    (_, was, now) => may_follow(was?.stage, now?.stage),
+  )
+  tx.guard_rule("an invitation goes through its stages in order", in_order)
+
+  are_final = after.reports.all_old_rows(before.reports, _ => false)
+  tx.guard_rule("a report is never changed or removed", are_final)
+
+  are_matched = after.reports.all_changes(
+    before.reports,
+    (key, _, _) => has_report_if_reported(after, key),
+  )
+    and after.invitations.all_changes(
+      before.invitations,
+      (key, _, _) => has_report_if_reported(after, key),
+    )
+  tx.guard_rule("a review ends with its report", are_matched)
+}
+
+fn may_follow(was: Stage?, now: Stage?) -> Bool {
+  stage = now else return false
+  match was {
+    none => stage is :offered
+    some(:offered) => stage is not :reported
+    some(:accepted) => stage is not :offered | :expired
+    some(:not_needed) => stage is :offered
+    some(:reported | :declined | :expired) => false
+  }
+}
+
+fn has_report_if_reported(state: State, key: (Text, Text)) -> Bool {
+  state.reports.has(key) == (state.invitations.get(key)?.stage == :reported)
 }

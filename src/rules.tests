@@ -2,7 +2,7 @@
 // rule were weakened.
 import time
 import server/saved_state
-import ./state { Invitation, Manuscript, Person, Referee, Stage }
+import ./state { Invitation, Manuscript, Person, Referee, Report, Stage }
 
 const today = Moment.from_seconds(1_800_000_000)  // 2027-01-15
 
@@ -26,6 +26,13 @@ fn journal() -> State {
   }
 
   for id in ["first", "second"] { put_manuscript(edit state, id, ["author"]) }
+  put_manuscript(edit state, "old", ["author"])
+  put_invitation(edit state, "first", "ann", :accepted)
+  put_invitation(edit state, "second", "ann", :offered)
+  put_invitation(edit state, "second", "bo", :offered)
+  put_invitation(edit state, "old", "bo", :declined)
+  put_invitation(edit state, "old", "ann", :reported)
+  put_report(edit state, "old", "Sound.")
   state
 }
 
@@ -43,6 +50,14 @@ fn put_manuscript(edit state: State, id: Str, authors: List<Text>) {
 
 fn put_invitation(edit state: State, manuscript: Str, referee: Str, stage: Stage) {
   state.invitations.put((manuscript, referee), Invitation { stage, wave: 1, offered_at: today })
+}
+
+fn put_report(edit state: State, manuscript: Str, comments: Str) {
+  state.reports.put((manuscript, "ann"), Report {
+    recommendation: :accept,
+    comments,
+    sent_at: today,
+  })
 }
 
 fn move(edit state: State, person: Str, workplace: Str) {
@@ -83,4 +98,34 @@ test "nobody with a conflict is offered a paper" {
   referee = each("bo", "author", "colleague", "coauthor")
   expect broken_by("editor", state => put_invitation(edit state, "first", referee, :offered))
     == if referee == "bo" { "" } else { conflict_rule }
+}
+
+test "nobody has more reviews than their limit" {
+  rule = "nobody has more reviews than their limit"
+  expect broken_by("ann's account", state => state.set_stage("second", "ann", :accepted)) == rule
+  expect broken_by("ann's account", state => edit_referee(edit state, "ann", it => it.limit = 0))
+    == rule
+}
+
+test "only the invited referee answers" {
+  (user, answer) =
+    (each("ann's account", "bo's account", "editor"), each(Stage.accepted, Stage.declined))
+  expect broken_by(user, state => state.set_stage("second", "bo", answer))
+    == if user == "bo's account" { "" } else { "only the invited referee answers" }
+}
+
+test "an invitation goes through its stages in order" {
+  rule = "an invitation goes through its stages in order"
+  expect broken_by("editor", state => state.set_stage("old", "bo", :offered)) == rule
+  expect broken_by("editor", state => state.invitations.remove(("old", "bo"))) == rule
+  expect broken_by("bo's account", state => put_invitation(edit state, "first", "bo", :accepted))
+    == rule
+}
+
+test "a review ends with its report, which is final" {
+  rule = "a review ends with its report"
+  expect broken_by("ann's account", state => state.set_stage("first", "ann", :reported)) == rule
+  expect broken_by("ann's account", state => put_report(edit state, "first", "Sound.")) == rule
+  expect broken_by("ann's account", state => put_report(edit state, "old", "Unsound."))
+    == "a report is never changed or removed"
 }

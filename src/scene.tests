@@ -89,3 +89,13 @@ pub fn at_stage(editor: TestClient, id: Str, stage: Str) -> List<Text> {
 
   found
 }
+
+// `verb` is "accept" or "decline".
+pub fn answer(referee: TestClient, id: Str, verb: Str) -> Reply {
+  referee.post("/me/offers/{id}/{verb}", "")
+}
+
+pub fn report(referee: TestClient, id: Str, comments: Str = "Sound.") -> Reply {
+  body = json.object().put("recommendation", "minor_revision").put("comments", comments).finish()
+  referee.post("/me/offers/{id}/report", body)
+}

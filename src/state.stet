@@ -1,5 +1,6 @@
 // The stored data. Each change is checked against rules.stet, and synced to disk before its
 // response is sent.
+import json { Json }
 import time { Date }
 import server/saved_state { Tx }
 import server/store
@@ -71,6 +72,9 @@ pub InvitationIndexes is store.Indexes<(Text, Text), Invitation> {
   }
 }
 
+pub type Recommendation = accept | minor_revision | major_revision | reject
+pub data Report is Json { recommendation: Recommendation, comments: Text, sent_at: Moment }
+
 pub type State {
   pub people: store.Table<Text, Person> = store.Table(),
   pub coauthors: Coauthors = store.Table(),
@@ -81,6 +85,7 @@ pub type State {
   // By manuscript and referee.
   pub invitations: store.Table<(Text, Text), Invitation, store.InMemory, InvitationIndexes> =
     store.Table(),
+  pub reports: store.Table<(Text, Text), Report> = store.Table(),  // under their invitations' keys
 }
 
 pub State is store.Tables
@@ -115,6 +120,12 @@ pub fn State.offers_since(self, referee: Str, since: Moment) -> Size {
 pub fn State.referees_at(self, manuscript: Str, stage: Stage) -> List<Text> {
   rows = @invitations.all().under(manuscript).to_list()
   rows.filter(((_, invitation)) => invitation.stage == stage).map((((_, referee), _)) => referee)
+}
+
+pub fn State.set_stage(edit self, manuscript: Str, referee: Str, stage: Stage) {
+  var invitation = @invitations.get((manuscript, referee)) else panic("an invitation is gone")
+  invitation.stage = stage
+  @invitations.put((manuscript, referee), invitation)
 }
 
 // Notes that these people wrote together. An older paper never hides a newer one.

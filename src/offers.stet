@@ -1,0 +1,131 @@
+// The referees' routes, for their own offers and reviews. In a path, :id is the manuscript's.
+import error
+import json { Json }
+import server/http { Request, Response, SignedIn }
+import server/verbs { Verbs }
+import ./access
+import ./paging { Listing, Wanted }
+import ./recruiting
+import ./state { database, Recommendation, Report, Stage, State }
+
+pub fn add_routes(edit router: http.Router<Text>) {
+  router.read("GET /me/offers", list)
+  router.read("GET /me/offers/:id", show)
+  router.write("POST /me/offers/:id/accept", accept)
+  router.write("POST /me/offers/:id/decline", decline)
+  router.write("POST /me/offers/:id/report", report)
+}
+
+// It names the authors, so that a referee can decline over a conflict that the records lack.
+data OfferView is Json {
+  manuscript: Text,
+  stage: Stage,
+  title: Text,
+  abstract: Text,
+  subjects: List<Text>,
+  authors: List<Text>,
+  link: Text?,
+  report: Report?,
+}
+
+// Returns none once the referee may no longer see the manuscript.
+fn view(state: State, id: Str, referee: Str) -> OfferView? {
+  invitation = try state.invitations.get((id, referee))
+  if invitation.stage is not :offered | :accepted | :reported { return none }
+
+  manuscript = state.manuscript(id)
+  OfferView {
+    manuscript: id,
+    stage: invitation.stage,
+    title: manuscript.title,
+    abstract: manuscript.abstract,
+    subjects: manuscript.subjects,
+    authors: manuscript.authors.map(author => state.person(author).name),
+    link: if invitation.stage is :accepted { manuscript.link } else { none },
+    report: state.reports.get((id, referee)),
+  }
+}
+
+type ShownStage = offered | accepted | reported
+data Filter is http.Query { stage: ShownStage = :offered }
+
+fn list(
+  caller: SignedIn<Text>,
+  request: Request,
+  filter: Filter,
+  wanted: Wanted,
+) -> Listing<OfferView> {
+  database.read(request, state => {
+    referee = access.referee_for(state, caller.id)
+    rows = state.invitations.all_with_key(it => it.stage, (referee, filter.stage.name))
+    page = rows.page(wanted.from, wanted.limit, ((id, _), _) => view(state, id, referee))
+    Listing { items: page.items, next: page.next }
+  })
+}
+
+fn show(caller: SignedIn<Text>, id: Str) -> OfferView {
+  state = database.state()
+  error.found(view(state, id, access.referee_for(state, caller.id)))
+}
+
+// ## Answers
+
+// A manuscript that they were never offered gets 404, as if it didn't exist.
+fn stage_of(state: State, id: Str, referee: Str) -> Stage {
+  error.found(state.invitations.get((id, referee))).stage
+}
+
+fn not_open() -> error.Error {
+  error.conflict("that offer is no longer open", code: "not_open")
+}
+
+fn accept(caller: SignedIn<Text>, request: Request, id: Str) -> Response {
+  database.write(request, caller, (state, tx) => {
+    referee = access.referee_for(state, tx.user_id)
+    if stage_of(state, id, referee) is not :offered { fail not_open() }
+    if recruiting.paper_at(state, id, tx.now).conflict(state, referee) is not none {
+      fail not_open()
+    }
+
+    if state.count(referee, :accepted) >= state.referee(referee).limit {
+      fail error.conflict("you have as many reviews as your limit allows", code: "at_limit")
+    }
+
+    state.set_stage(id, referee, :accepted)
+    recruiting.advance(edit state, id, tx.now)
+    http.empty(204)
+  })
+}
+
+// A referee may also give back a review that they've accepted.
+fn decline(caller: SignedIn<Text>, request: Request, id: Str) -> Response {
+  database.write(request, caller, (state, tx) => {
+    referee = access.referee_for(state, tx.user_id)
+    if stage_of(state, id, referee) is not :offered | :accepted { fail not_open() }
+
+    state.set_stage(id, referee, :declined)
+    recruiting.advance(edit state, id, tx.now)
+    http.empty(204)
+  })
+}
+
+type Comments = Text where not it.is_blank() and it.size <= 100_000, "must be 1 to 100,000 bytes"
+data ReportForm is Json { recommendation: Recommendation, comments: Comments }
+
+fn report(caller: SignedIn<Text>, request: Request, id: Str, form: ReportForm) -> Response {
+  database.write(request, caller, (state, tx) => {
+    referee = access.referee_for(state, tx.user_id)
+    if stage_of(state, id, referee) is not :accepted {
+      fail error.conflict("you have no report due on that manuscript", code: "not_due")
+    }
+
+    state.set_stage(id, referee, :reported)
+    state.reports.insert((id, referee), Report {
+      recommendation: form.recommendation,
+      comments: form.comments,
+      sent_at: tx.now,
+    })
+
+    http.empty(204)
+  })
+}
