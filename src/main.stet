@@ -15,6 +15,7 @@ import ./accounts
 import ./manuscripts
 import ./offers
 import ./people
+import ./recruiting
 import ./referees
 import ./state { database }
 
@@ -24,6 +25,7 @@ fn add_routes(edit router: http.Router<Text>) {
   referees.add_routes(edit router)
   manuscripts.add_routes(edit router)
   offers.add_routes(edit router)
+  router.background(() => recruiting.keep_advancing())
   router.health("/healthz", () => true)
 }
 

@@ -2,7 +2,9 @@
 import json
 import server/access_test { Customer }
 import server/request_search
-import server/scenarios { TestClient, anonymous }
+import server/scenarios {
+  TestClient, anonymous, day, hour, kill, minute, set_disk_fault, start, wait,
+}
 import ./scene {
   answer, report, at_stage, enroll, enter, link_account, log_in, manuscript_form, new_referee,
   put_coauthors, put_person, sign_up,
@@ -259,6 +261,59 @@ test "a lowered limit holds back an acceptance until a report is in" {
     expect ann.put("/me/availability", `{"limit":0}`).text_at("error") == "over_limit"
     expect report(ann, first).status() == 204
     expect answer(ann, second, "accept").status() == 204
+  })
+}
+
+// ## Time
+
+test "offers that get no answer run out after 14 days, even across a restart" {
+  with_journal(chief => {
+    ann = new_referee(chief, "ann", ["bees"])
+    for id in ["bo", "cy", "di"] { enroll(chief, id, ["bees"]) }
+    id = enter(chief, ["zed"], ["bees"], 1)
+    expect ann.get("/me/offers/{id}").is_time_near("answer_by", 14 * day)
+    wait(14 * day - minute)
+    expect at_stage(chief, id, "offered") == ["ann", "bo"]
+
+    kill()
+    start([])
+    wait(2 * minute)
+    expect at_stage(chief, id, "expired") == ["ann", "bo"]
+    expect at_stage(chief, id, "offered") == ["cy", "di"]
+    expect answer(ann, id, "accept").text_at("error") == "not_open"
+    expect ann.get("/me").int_at("acceptance_per_thousand") == 429
+  })
+}
+
+test "an offer ends at its deadline, even if that can't be saved yet" {
+  with_journal(chief => {
+    ann = new_referee(chief, "ann", ["bees"])
+    enroll(chief, "bo", ["bees"])
+    id = enter(chief, ["zed"], ["bees"], 1)
+    wait(14 * day - minute)
+    set_disk_fault(:full)
+    wait(2 * minute)
+    expect ann.get("/me/offers").int_at("items.size") == 0
+    set_disk_fault(:ok)
+    expect answer(ann, id, "accept").status() == 409
+  })
+}
+
+test "a manuscript with too few referees tries again within the hour, or when an editor asks" {
+  with_journal(chief => {
+    ann = new_referee(chief, "ann", ["bees"])
+    expect ann.put("/me/availability", `{"limit":2,"is_paused":true}`).status() == 200
+    id = enter(chief, ["zed"], ["bees"], 1)
+    expect at_stage(chief, id, "offered").is_empty()
+
+    expect ann.put("/me/availability", `{"limit":2}`).status() == 200
+    wait(hour + minute)
+    expect at_stage(chief, id, "offered") == ["ann"]
+
+    for other in ["bo", "cy"] { enroll(chief, other, ["bees"]) }
+    for _ in 0..2 {
+      expect chief.post("/manuscripts/{id}/advance", "").int_at("open_offers") == 2
+    }
   })
 }
 

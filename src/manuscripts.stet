@@ -17,6 +17,7 @@ pub fn add_routes(edit router: http.Router<Text>) {
   router.write("POST /manuscripts", enter)
   router.read("GET /manuscripts", list)
   router.read("GET /manuscripts/:id", show)
+  router.write("POST /manuscripts/:id/advance", advance)
 }
 
 type Title = Text where not it.is_blank() and it.size <= 1000, "must be 1 to 1,000 bytes"
@@ -55,6 +56,15 @@ fn enter(editor: Editor, request: Request, form: ManuscriptForm) -> Response {
     state.record_coauthors(manuscript.authors, time.date(tx.now))
     recruiting.advance(edit state, id, tx.now)
     http.json_of(201, summary(state, id, tx.now))
+  })
+}
+
+// Looks for referees at once, as after enrolling some, and doesn't wait for the next retry.
+fn advance(editor: Editor, request: Request, id: Str) -> Response {
+  database.write(request, editor, (state, tx) => {
+    _ = error.found(state.manuscripts.get(id))
+    recruiting.advance(edit state, id, tx.now)
+    http.json_of(200, summary(state, id, tx.now))
   })
 }
 

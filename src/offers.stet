@@ -20,6 +20,7 @@ pub fn add_routes(edit router: http.Router<Text>) {
 data OfferView is Json {
   manuscript: Text,
   stage: Stage,
+  answer_by: Moment?,
   title: Text,
   abstract: Text,
   subjects: List<Text>,
@@ -29,14 +30,15 @@ data OfferView is Json {
 }
 
 // Returns none once the referee may no longer see the manuscript.
-fn view(state: State, id: Str, referee: Str) -> OfferView? {
+fn view(state: State, id: Str, referee: Str, now: Moment) -> OfferView? {
   invitation = try state.invitations.get((id, referee))
-  if invitation.stage is not :offered | :accepted | :reported { return none }
+  if invitation.stage_at(now) is not :offered | :accepted | :reported { return none }
 
   manuscript = state.manuscript(id)
   OfferView {
     manuscript: id,
     stage: invitation.stage,
+    answer_by: if invitation.stage is :offered { invitation.deadline() } else { none },
     title: manuscript.title,
     abstract: manuscript.abstract,
     subjects: manuscript.subjects,
@@ -55,24 +57,25 @@ fn list(
   filter: Filter,
   wanted: Wanted,
 ) -> Listing<OfferView> {
+  now = Clock.now()
   database.read(request, state => {
     referee = access.referee_for(state, caller.id)
     rows = state.invitations.all_with_key(it => it.stage, (referee, filter.stage.name))
-    page = rows.page(wanted.from, wanted.limit, ((id, _), _) => view(state, id, referee))
+    page = rows.page(wanted.from, wanted.limit, ((id, _), _) => view(state, id, referee, now))
     Listing { items: page.items, next: page.next }
   })
 }
 
 fn show(caller: SignedIn<Text>, id: Str) -> OfferView {
   state = database.state()
-  error.found(view(state, id, access.referee_for(state, caller.id)))
+  error.found(view(state, id, access.referee_for(state, caller.id), Clock.now()))
 }
 
 // ## Answers
 
 // A manuscript that they were never offered gets 404, as if it didn't exist.
-fn stage_of(state: State, id: Str, referee: Str) -> Stage {
-  error.found(state.invitations.get((id, referee))).stage
+fn stage_of(state: State, id: Str, referee: Str, now: Moment) -> Stage {
+  error.found(state.invitations.get((id, referee))).stage_at(now)
 }
 
 fn not_open() -> error.Error {
@@ -82,7 +85,7 @@ fn not_open() -> error.Error {
 fn accept(caller: SignedIn<Text>, request: Request, id: Str) -> Response {
   database.write(request, caller, (state, tx) => {
     referee = access.referee_for(state, tx.user_id)
-    if stage_of(state, id, referee) is not :offered { fail not_open() }
+    if stage_of(state, id, referee, tx.now) is not :offered { fail not_open() }
     if recruiting.paper_at(state, id, tx.now).conflict(state, referee) is not none {
       fail not_open()
     }
@@ -101,7 +104,7 @@ fn accept(caller: SignedIn<Text>, request: Request, id: Str) -> Response {
 fn decline(caller: SignedIn<Text>, request: Request, id: Str) -> Response {
   database.write(request, caller, (state, tx) => {
     referee = access.referee_for(state, tx.user_id)
-    if stage_of(state, id, referee) is not :offered | :accepted { fail not_open() }
+    if stage_of(state, id, referee, tx.now) is not :offered | :accepted { fail not_open() }
 
     state.set_stage(id, referee, :declined)
     recruiting.advance(edit state, id, tx.now)
@@ -115,7 +118,7 @@ data ReportForm is Json { recommendation: Recommendation, comments: Comments }
 fn report(caller: SignedIn<Text>, request: Request, id: Str, form: ReportForm) -> Response {
   database.write(request, caller, (state, tx) => {
     referee = access.referee_for(state, tx.user_id)
-    if stage_of(state, id, referee) is not :accepted {
+    if stage_of(state, id, referee, tx.now) is not :accepted {
       fail error.conflict("you have no report due on that manuscript", code: "not_due")
     }
 

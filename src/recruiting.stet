@@ -1,12 +1,16 @@
 // Keeps enough offers open for each manuscript. The decisions are made in conflicts.stet,
 // panel.stet and waves.stet, and this module gives them the stored facts and saves their answers.
 import time { Date }
+import server/jobs
 import ./conflicts { Author, Conflict }
 import ./panel { Need, Reader }
-import ./state { Invitation, Manuscript, Referee, Search, Stage, State }
+import ./state { database, Invitation, Manuscript, Referee, Search, Stage, State }
 import ./waves { Prospect }
 
 const year = 365 * 24h
+
+// How soon to look again when there were too few people to ask.
+const retry_after = 1h
 
 // A manuscript, with what it takes to judge a referee for it on one day.
 pub data Paper { id: Text, manuscript: Manuscript, authors: List<Author>, today: Date }
@@ -115,9 +119,26 @@ fn ranked(state: State, needs: [Need], candidates: [Prospect], now: Moment) -> L
 // changed.
 pub fn advance(edit state: State, id: Str, now: Moment) {
   paper = paper_at(state, id, now)
+  paper.expire_offers(edit state, now)
   needs = paper.needs(state)
   paper.withdraw_needless(edit state, needs)
   paper.open_wave(edit state, needs, now)
+  state.look_at(id, paper.next_look(state, needs, now))
+}
+
+// Advances each manuscript when its time comes, for as long as the server runs.
+pub fn keep_advancing() {
+  jobs.when_due(
+    database,
+    state => state.searches.times(it => it.next_look),
+    (state, tx, id) => advance(edit state, id, tx.now),
+  )
+}
+
+fn Paper.expire_offers(self, edit state: State, now: Moment) {
+  for id in state.referees_at(@id, :offered) {
+    if state.invitation(@id, id).stage_at(now) is :expired { state.set_stage(@id, id, :expired) }
+  }
 }
 
 fn Paper.invited(self, state: State) -> List<Prospect> {
@@ -142,7 +163,7 @@ fn Paper.open_wave(self, edit state: State, needs: [Need], now: Moment) {
   if wave.is_empty() { return }
 
   number = state.search(@id).waves + 1
-  state.searches.put(@id, Search { waves: number })
+  state.searches.put(@id, Search { ..state.search(@id), waves: number })
   for chosen in wave {
     state.invitations.put((@id, chosen.id), Invitation {
       stage: :offered,
@@ -150,4 +171,10 @@ fn Paper.open_wave(self, edit state: State, needs: [Need], now: Moment) {
       offered_at: now,
     })
   }
+}
+
+fn Paper.next_look(self, state: State, needs: [Need], now: Moment) -> Moment? {
+  var times = state.referees_at(@id, :offered).map(id => state.invitation(@id, id).deadline())
+  if not waves.is_enough(needs, @invited(state)) { times.push(now + retry_after) }
+  times.min()
 }

@@ -44,8 +44,15 @@ pub data Manuscript {
   entered_at: Moment,
 }
 
-// How far the search for a manuscript's referees has got.
-pub data Search { waves: Int = 0 }
+// How far the search for a manuscript's referees has got. It's next looked at when an offer
+// runs out, or sooner if there were too few people to ask.
+pub data Search { waves: Int = 0, next_look: Moment? = none }
+
+pub data SearchIndexes { next_look: store.Due }
+
+pub SearchIndexes is store.Indexes<Text, Search> {
+  fn add_keys(edit self, _id: Text, search: Search) { @next_look.add(search.next_look) }
+}
 
 // Someone can be asked again only if it was the service that took the offer back.
 pub table Stage | may_ask_again: Bool {
@@ -58,6 +65,15 @@ pub table Stage | may_ask_again: Bool {
 }
 
 pub data Invitation { stage: Stage, wave: Int, offered_at: Moment }
+
+const time_to_answer = 14 * 24h
+
+pub fn Invitation.deadline(self) -> Moment { @offered_at + time_to_answer }
+
+// An offer is over at its deadline, even before that has been saved.
+pub fn Invitation.stage_at(self, now: Moment) -> Stage {
+  if @stage is :offered and now >= @deadline() { :expired } else { @stage }
+}
 
 pub data InvitationIndexes {
   stage: store.Index<(Text, Text)>,      // by referee, and the name of the stage
@@ -81,7 +97,8 @@ pub type State {
   // A referee has the same id as their person.
   pub referees: store.Table<Text, Referee, store.InMemory, RefereeIndexes> = store.Table(),
   pub manuscripts: store.Table<Text, Manuscript> = store.Table(),
-  pub searches: store.Table<Text, Search> = store.Table(),  // by manuscript
+  // by manuscript
+  pub searches: store.Table<Text, Search, store.InMemory, SearchIndexes> = store.Table(),
   // By manuscript and referee.
   pub invitations: store.Table<(Text, Text), Invitation, store.InMemory, InvitationIndexes> =
     store.Table(),
@@ -107,6 +124,10 @@ pub fn State.manuscript(self, id: Str) -> Manuscript {
   @manuscripts.get(id) else panic("a manuscript is gone")
 }
 
+pub fn State.invitation(self, manuscript: Str, referee: Str) -> Invitation {
+  @invitations.get((manuscript, referee)) else panic("an invitation is gone")
+}
+
 // How many of the referee's invitations are at this stage.
 pub fn State.count(self, referee: Str, stage: Stage) -> Int {
   @invitations.count_by(it => it.stage, (referee, stage.name))
@@ -122,8 +143,12 @@ pub fn State.referees_at(self, manuscript: Str, stage: Stage) -> List<Text> {
   rows.filter(((_, invitation)) => invitation.stage == stage).map((((_, referee), _)) => referee)
 }
 
+pub fn State.look_at(edit self, manuscript: Str, when: Moment?) {
+  @searches.put(manuscript, Search { ..@search(manuscript), next_look: when })
+}
+
 pub fn State.set_stage(edit self, manuscript: Str, referee: Str, stage: Stage) {
-  var invitation = @invitations.get((manuscript, referee)) else panic("an invitation is gone")
+  var invitation = @invitation(manuscript, referee)
   invitation.stage = stage
   @invitations.put((manuscript, referee), invitation)
 }
