@@ -317,6 +317,38 @@ test "a manuscript with too few referees tries again within the hour, or when an
   })
 }
 
+// ## Editors step in
+
+test "a referee whom an editor removes is replaced, and isn't asked again" {
+  with_journal(chief => {
+    ann = new_referee(chief, "ann", ["bees"])
+    enroll(chief, "bo", ["bees"])
+    id = enter(chief, ["zed"], ["bees"], 1)
+    expect answer(ann, id, "accept").status() == 204
+    expect chief.delete("/manuscripts/{id}/referees/ann").text_at("status") == "searching"
+    expect at_stage(chief, id, "offered") == ["bo"]
+    expect report(ann, id).status() == 409 and ann.get("/me/offers/{id}").status() == 404
+  })
+}
+
+test "closing a manuscript frees its referees and keeps its reports" {
+  with_journal(chief => {
+    (ann, bo) = (new_referee(chief, "ann", ["bees"]), new_referee(chief, "bo", ["bees"]))
+    enroll(chief, "cy", ["bees"])
+    id = enter(chief, ["zed"], ["bees"], 3)
+    for referee in [ann, bo] { expect answer(referee, id, "accept").status() == 204 }
+    expect report(ann, id).status() == 204
+    expect chief.delete("/manuscripts/{id}/referees/ann").status() == 409
+
+    expect chief.post("/manuscripts/{id}/close", "").text_at("status") == "closed"
+    wait(2 * hour)
+    expect at_stage(chief, id, "not_needed") == ["bo", "cy"]
+    expect at_stage(chief, id, "reported") == ["ann"]
+    expect bo.get("/me").int_at("open_reviews") == 0
+    expect chief.post("/manuscripts/{id}/advance", "").text_at("error") == "closed"
+  })
+}
+
 // ## Every route
 
 // Each "customer" is one referee. Editors serve them all.

@@ -6,7 +6,7 @@ import time
 import server/http { Request, Response }
 import server/verbs { Verbs }
 import ./access { Editor }
-import ./names { Name }
+import ./names { Name, PersonId }
 import ./paging { Listing, Wanted }
 import ./panel { PanelSize }
 import ./people { Authors }
@@ -18,6 +18,8 @@ pub fn add_routes(edit router: http.Router<Text>) {
   router.read("GET /manuscripts", list)
   router.read("GET /manuscripts/:id", show)
   router.write("POST /manuscripts/:id/advance", advance)
+  router.write("POST /manuscripts/:id/close", close)
+  router.write("DELETE /manuscripts/:id/referees/:person", remove_referee)
 }
 
 type Title = Text where not it.is_blank() and it.size <= 1000, "must be 1 to 1,000 bytes"
@@ -59,10 +61,41 @@ fn enter(editor: Editor, request: Request, form: ManuscriptForm) -> Response {
   })
 }
 
+fn still_open(state: State, id: Str) -> Manuscript {
+  manuscript = error.found(state.manuscripts.get(id))
+  if manuscript.is_closed {
+    fail error.conflict("that manuscript is closed", code: "closed")
+  }
+
+  manuscript
+}
+
 // Looks for referees at once, as after enrolling some, and doesn't wait for the next retry.
 fn advance(editor: Editor, request: Request, id: Str) -> Response {
   database.write(request, editor, (state, tx) => {
-    _ = error.found(state.manuscripts.get(id))
+    _ = still_open(state, id)
+    recruiting.advance(edit state, id, tx.now)
+    http.json_of(200, summary(state, id, tx.now))
+  })
+}
+
+// Ends the search for good, and frees the referees who haven't reported.
+fn close(editor: Editor, request: Request, id: Str) -> Response {
+  database.write(request, editor, (state, tx) => {
+    state.manuscripts.put(id, Manuscript { ..still_open(state, id), is_closed: true })
+    recruiting.advance(edit state, id, tx.now)
+    http.json_of(200, summary(state, id, tx.now))
+  })
+}
+
+// This is how an editor replaces someone who accepted and then went quiet.
+fn remove_referee(editor: Editor, request: Request, id: Str, person: PersonId) -> Response {
+  database.write(request, editor, (state, tx) => {
+    if error.found(state.invitations.get((id, person))).stage is not :offered | :accepted {
+      fail error.conflict("they have no open offer or review", code: "not_open")
+    }
+
+    state.set_stage(id, person, :removed)
     recruiting.advance(edit state, id, tx.now)
     http.json_of(200, summary(state, id, tx.now))
   })
@@ -96,7 +129,7 @@ fn show(_: Editor, request: Request, id: Str) -> Details {
 
 // ## Replies
 
-type Status = searching | complete
+type Status = searching | complete | closed
 
 data Summary is Json {
   id: Text,
@@ -115,7 +148,13 @@ fn summary(state: State, id: Str, now: Moment) -> Summary {
   Summary {
     id,
     title: paper.manuscript.title,
-    status: if needs.is_empty() { :complete } else { :searching },
+    status: if paper.manuscript.is_closed {
+      :closed
+    } else if needs.is_empty() {
+      :complete
+    } else {
+      :searching
+    },
     panel: paper.readers(state).map(reader => reader.id),
     empty_seats: needs.sum(need => if need is :seats(count) { Int(count) } else { 0 }),
     subjects_without_reader: needs.filter_map(need => if need is :reader(subject) {

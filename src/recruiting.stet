@@ -120,6 +120,12 @@ fn ranked(state: State, needs: [Need], candidates: [Prospect], now: Moment) -> L
 pub fn advance(edit state: State, id: Str, now: Moment) {
   paper = paper_at(state, id, now)
   paper.expire_offers(edit state, now)
+  if paper.manuscript.is_closed {
+    for referee in state.holders(id) { state.set_stage(id, referee, :not_needed) }
+    state.look_at(id, none)
+    return
+  }
+
   needs = paper.needs(state)
   paper.withdraw_needless(edit state, needs)
   paper.open_wave(edit state, needs, now)

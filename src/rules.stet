@@ -95,6 +95,12 @@ fn check_answers(before: State, after: State, edit tx: Tx) {
   )
   tx.guard_rule("an invitation goes through its stages in order", in_order)
 
+  by_editor = after.invitations.all_changes(before.invitations, (_, _, now) => {
+    now?.stage != :removed or tx.role >= access.editor_role
+  })
+
+  tx.guard_rule("only an editor removes a referee", by_editor)
+
   are_final = after.reports.all_old_rows(before.reports, _ => false)
   tx.guard_rule("a report is never changed or removed", are_final)
 
@@ -116,7 +122,7 @@ fn may_follow(was: Stage?, now: Stage?) -> Bool {
     some(:offered) => stage is not :reported
     some(:accepted) => stage is not :offered | :expired
     some(:not_needed) => stage is :offered
-    some(:reported | :declined | :expired) => false
+    some(:reported | :declined | :expired | :removed) => false
   }
 }
 

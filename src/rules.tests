@@ -114,6 +114,12 @@ test "only the invited referee answers" {
     == if user == "bo's account" { "" } else { "only the invited referee answers" }
 }
 
+test "only an editor removes a referee" {
+  user = each("editor", "bo's account")
+  expect broken_by(user, state => state.set_stage("first", "ann", :removed))
+    == if user == "editor" { "" } else { "only an editor removes a referee" }
+}
+
 test "an invitation goes through its stages in order" {
   rule = "an invitation goes through its stages in order"
   expect broken_by("editor", state => state.set_stage("old", "bo", :offered)) == rule

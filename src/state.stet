@@ -42,6 +42,7 @@ pub data Manuscript {
   authors: List<Text>,
   panel_size: PanelSize,
   entered_at: Moment,
+  is_closed: Bool = false,
 }
 
 // How far the search for a manuscript's referees has got. It's next looked at when an offer
@@ -61,6 +62,7 @@ pub table Stage | may_ask_again: Bool {
   reported      | false
   declined      | false
   expired       | false
+  removed       | false  // by an editor
   not_needed    | true
 }
 
@@ -141,6 +143,11 @@ pub fn State.offers_since(self, referee: Str, since: Moment) -> Size {
 pub fn State.referees_at(self, manuscript: Str, stage: Stage) -> List<Text> {
   rows = @invitations.all().under(manuscript).to_list()
   rows.filter(((_, invitation)) => invitation.stage == stage).map((((_, referee), _)) => referee)
+}
+
+// Those who have an open offer of the manuscript, or owe a report on it.
+pub fn State.holders(self, manuscript: Str) -> List<Text> {
+  @referees_at(manuscript, :offered) + @referees_at(manuscript, :accepted)
 }
 
 pub fn State.look_at(edit self, manuscript: Str, when: Moment?) {
