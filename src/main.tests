@@ -349,6 +349,67 @@ test "closing a manuscript frees its referees and keeps its reports" {
   })
 }
 
+// ## When the records change
+
+type NewConflict = referee_moves | author_moves | old_paper_found | joint_manuscript | made_author
+
+test "a conflict that comes up later takes the paper away at once, and someone else is asked" {
+  (cause, has_accepted) = (each(NewConflict.all), each(false, true))
+  with_journal(chief => {
+    ann = new_referee(chief, "ann", ["bees"])
+    for id in ["bo", "cy"] { enroll(chief, id, ["bees"]) }
+    id = enter(chief, ["zed"], ["bees"], 1)
+    if has_accepted { expect answer(ann, id, "accept").status() == 204 }
+
+    match cause {
+      :referee_moves => put_person(chief, "ann", "Lima")
+      :author_moves => put_person(chief, "zed", "ann lab")
+      :old_paper_found => put_coauthors(chief, ["zed", "ann"], "2025-01-01")
+      :joint_manuscript => _ = enter(chief, ["ann", "zed"], ["ants"], 1)
+      :made_author =>
+        expect chief.put("/manuscripts/{id}", manuscript_form(["ann"], ["bees"], 1)).status() == 200
+    }
+
+    expect ann.get("/me/offers/{id}").status() == 404 and answer(ann, id, "accept").status() == 409
+    expect at_stage(chief, id, "conflicted") == ["ann"]
+    wait(5s)
+    expect at_stage(chief, id, "offered") == ["bo", "cy"]
+  })
+}
+
+test "a report is kept, but its writer is off the panel for as long as they have a conflict" {
+  with_journal(chief => {
+    ann = new_referee(chief, "ann", ["bees"])
+    enroll(chief, "bo", ["bees"])
+    id = enter(chief, ["zed"], ["bees"], 1)
+    expect answer(ann, id, "accept").status() == 204 and report(ann, id).status() == 204
+
+    put_coauthors(chief, ["zed", "ann"], "2025-01-01")
+    shown = chief.get("/manuscripts/{id}")
+    expect shown.text_at("status") == "searching" and shown.contains("Sound.")
+    wait(5s)
+    expect at_stage(chief, id, "offered") == ["bo"]
+
+    expect chief.delete("/coauthorships/zed/ann").status() == 204
+    wait(5s)
+    expect chief.get("/manuscripts/{id}").text_at("status") == "complete"
+    expect at_stage(chief, id, "offered").is_empty()
+  })
+}
+
+test "a panel isn't complete once its reader turns out not to know the subject" {
+  with_journal(chief => {
+    ann = new_referee(chief, "ann", ["ants", "bees"])
+    enroll(chief, "bo", ["bees"])
+    id = enter(chief, ["zed"], ["ants", "bees"], 1)
+    expect answer(ann, id, "accept").status() == 204
+    expect chief.put("/referees/ann/subjects", `{"subjects":["ants"]}`).status() == 200
+    expect chief.get("/manuscripts/{id}").json_at("subjects_without_reader") == `["bees"]`
+    wait(5s)
+    expect at_stage(chief, id, "offered") == ["bo"]
+  })
+}
+
 // ## Every route
 
 // Each "customer" is one referee. Editors serve them all.

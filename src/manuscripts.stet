@@ -17,6 +17,7 @@ pub fn add_routes(edit router: http.Router<Text>) {
   router.write("POST /manuscripts", enter)
   router.read("GET /manuscripts", list)
   router.read("GET /manuscripts/:id", show)
+  router.write("PUT /manuscripts/:id", correct)
   router.write("POST /manuscripts/:id/advance", advance)
   router.write("POST /manuscripts/:id/close", close)
   router.write("DELETE /manuscripts/:id/referees/:person", remove_referee)
@@ -50,15 +51,27 @@ fn ManuscriptForm.checked(self, state: State, entered_at: Moment) -> Manuscript 
 
 fn enter(editor: Editor, request: Request, form: ManuscriptForm) -> Response {
   database.write(request, editor, (state, tx) => {
-    (id, manuscript) = (tx.new_id(), form.checked(state, tx.now))
-    state.manuscripts.insert(id, manuscript)
+    id = tx.new_id()
     state.searches.insert(id, Search {})
-
-    // Writing this manuscript makes its authors coauthors, whether or not it's ever published.
-    state.record_coauthors(manuscript.authors, time.date(tx.now))
-    recruiting.advance(edit state, id, tx.now)
+    save(edit state, id, form.checked(state, tx.now), tx.now)
     http.json_of(201, summary(state, id, tx.now))
   })
+}
+
+fn correct(editor: Editor, request: Request, id: Str, form: ManuscriptForm) -> Response {
+  database.write(request, editor, (state, tx) => {
+    save(edit state, id, form.checked(state, still_open(state, id).entered_at), tx.now)
+    http.json_of(200, summary(state, id, tx.now))
+  })
+}
+
+fn save(edit state: State, id: Str, manuscript: Manuscript, now: Moment) {
+  state.manuscripts.put(id, manuscript)
+
+  // Writing this manuscript makes its authors coauthors, whether or not it's ever published.
+  state.record_coauthors(manuscript.authors, time.date(manuscript.entered_at))
+  recruiting.recheck_referees(edit state, manuscript.authors, now)
+  recruiting.advance(edit state, id, now)
 }
 
 fn still_open(state: State, id: Str) -> Manuscript {

@@ -7,6 +7,7 @@ import server/verbs { Verbs }
 import ./access { Editor }
 import ./names { Name, PersonId }
 import ./paging { Listing, Wanted }
+import ./recruiting
 import ./state { database, Person, State }
 
 pub fn add_routes(edit router: http.Router<Text>) {
@@ -41,8 +42,10 @@ fn show(_: Editor, person: PersonId) -> PersonView {
 
 fn save(editor: Editor, request: Request, person: PersonId, form: PersonForm) -> Response {
   record = Person { name: form.name, workplaces: names.keys(form.workplaces) }
-  database.write(request, editor, (state, _) => {
+  database.write(request, editor, (state, tx) => {
     state.people.put(person, record)
+    recruiting.recheck_referees(edit state, [person], tx.now)
+    recruiting.recheck_author(edit state, person, tx.now)
     http.json_of(200, view(person, record))
   })
 }
@@ -90,10 +93,11 @@ fn list_coauthors(
 data CoauthorshipForm is Json { people: Authors, on: Date }
 
 fn add_coauthorship(editor: Editor, request: Request, form: CoauthorshipForm) -> Response {
-  database.write(request, editor, (state, _) => {
+  database.write(request, editor, (state, tx) => {
     coauthors = known(state, "people", form.people)
     error.check(coauthors.size >= 2, "a coauthorship takes two people")
     state.record_coauthors(coauthors, form.on)
+    recruiting.recheck_referees(edit state, coauthors, tx.now)
     http.empty(204)
   })
 }
@@ -104,10 +108,11 @@ fn remove_coauthorship(
   person: PersonId,
   other: PersonId,
 ) -> Response {
-  database.write(request, editor, (state, _) => {
+  database.write(request, editor, (state, tx) => {
     _ = error.found(state.coauthors.get((person, other)))
     state.coauthors.remove((person, other))
     state.coauthors.remove((other, person))
+    recruiting.recheck_referees(edit state, [person, other], tx.now)
     http.empty(204)
   })
 }

@@ -126,6 +126,7 @@ pub fn advance(edit state: State, id: Str, now: Moment) {
     return
   }
 
+  paper.withdraw_conflicted(edit state)
   needs = paper.needs(state)
   paper.withdraw_needless(edit state, needs)
   paper.open_wave(edit state, needs, now)
@@ -144,6 +145,12 @@ pub fn keep_advancing() {
 fn Paper.expire_offers(self, edit state: State, now: Moment) {
   for id in state.referees_at(@id, :offered) {
     if state.invitation(@id, id).stage_at(now) is :expired { state.set_stage(@id, id, :expired) }
+  }
+}
+
+fn Paper.withdraw_conflicted(self, edit state: State) {
+  for id in state.holders(@id) {
+    if @conflict(state, id) is not none { state.set_stage(@id, id, :conflicted) }
   }
 }
 
@@ -183,4 +190,26 @@ fn Paper.next_look(self, state: State, needs: [Need], now: Moment) -> Moment? {
   var times = state.referees_at(@id, :offered).map(id => state.invitation(@id, id).deadline())
   if not waves.is_enough(needs, @invited(state)) { times.push(now + retry_after) }
   times.min()
+}
+
+// ## When the records change
+
+// Call this when these people's workplaces, coauthors or subjects have changed.
+pub fn recheck_referees(edit state: State, people: [Text], now: Moment) {
+  ids = people.flat_map(person => state.manuscripts_at(person, [:offered, :accepted, :reported]))
+  for id in Set.of(ids) { recheck(edit state, id, now) }
+}
+
+// Call this when someone's workplaces have changed.
+pub fn recheck_author(edit state: State, author: Str, now: Moment) {
+  for id in state.manuscripts_by(author) { recheck(edit state, id, now) }
+}
+
+// A conflict takes effect in this change. One edit can touch many manuscripts, so their next waves
+// are left to `keep_advancing`, which gives each a change of its own.
+fn recheck(edit state: State, id: Str, now: Moment) {
+  if state.manuscript(id).is_closed { return }
+
+  paper_at(state, id, now).withdraw_conflicted(edit state)
+  state.look_at(id, now)
 }

@@ -92,10 +92,11 @@ fn set_subjects(
   person: PersonId,
   form: SubjectsForm,
 ) -> Response {
-  database.write(request, editor, (state, _) => {
+  database.write(request, editor, (state, tx) => {
     var referee = error.found(state.referees.get(person))
     referee.subjects = names.keys(form.subjects)
     state.referees.put(person, referee)
+    recruiting.recheck_referees(edit state, [person], tx.now)
     http.json_of(200, view(state, person))
   })
 }

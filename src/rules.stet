@@ -1,5 +1,5 @@
 // What every change to the stored data has to obey, whichever route or job made it. A change that
-// breaks a rule saves nothing. The rules call none of the code that they judge.
+// breaks a rule saves nothing. The rules call none of the code that makes the decisions.
 import time
 import server/saved_state { Tx }
 import ./access
@@ -61,10 +61,41 @@ fn is_within_limit(state: State, id: Str) -> Bool {
     <= (state.referees.get(id)?.limit else 0)
 }
 
+// A conflict can come from a new invitation, or from a change to the records behind an old one.
 fn check_conflicts(before: State, after: State, edit tx: Tx) {
-  are_fair =
-    after.invitations.all_changes(before.invitations, (key, _, _) => is_fair(after, key, tx.now))
+  are_fair = after.invitations.all_changes(
+    before.invitations,
+    (key, _, _) => is_fair(after, key, tx.now),
+  )
+    and after.manuscripts.all_changes(
+      before.manuscripts,
+      (id, _, _) => has_fair_referees(after, id, tx.now),
+    )
+    and after.people.all_changes(before.people, (id, _, _) => {
+      holds_fairly(after, id, tx.now)
+        and after.manuscripts_by(id).all(it => has_fair_referees(after, it, tx.now))
+    })
+    and people_with_new_coauthors(before, after).all(id => holds_fairly(after, id, tx.now))
   tx.guard_rule("nobody holds a paper that they have a conflict with", are_fair)
+}
+
+// One paper changes a row for every pair of its authors, so this names each of them just once.
+fn people_with_new_coauthors(before: State, after: State) -> Set<Text> {
+  var people = Set<Text>()
+  _ = after.coauthors.all_changes(before.coauthors, ((person, _), _, _) => {
+    people.add(person)
+    true
+  })
+
+  people
+}
+
+fn has_fair_referees(state: State, manuscript: Str, now: Moment) -> Bool {
+  state.invitations.all().under(manuscript).keys().all(key => is_fair(state, key, now))
+}
+
+fn holds_fairly(state: State, referee: Str, now: Moment) -> Bool {
+  state.manuscripts_at(referee, [:offered, :accepted]).all(id => is_fair(state, (id, referee), now))
 }
 
 // Whether this invitation has ended, or is free of conflicts.
@@ -121,7 +152,7 @@ fn may_follow(was: Stage?, now: Stage?) -> Bool {
     none => stage is :offered
     some(:offered) => stage is not :reported
     some(:accepted) => stage is not :offered | :expired
-    some(:not_needed) => stage is :offered
+    some(:not_needed | :conflicted) => stage is :offered
     some(:reported | :declined | :expired | :removed) => false
   }
 }

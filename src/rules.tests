@@ -100,6 +100,14 @@ test "nobody with a conflict is offered a paper" {
     == if referee == "bo" { "" } else { conflict_rule }
 }
 
+test "no change to the records leaves someone holding a paper that they have a conflict with" {
+  expect broken_by("editor", state => move(edit state, "ann", "author's lab")) == conflict_rule
+  expect broken_by("editor", state => move(edit state, "author", "bo's lab")) == conflict_rule
+  expect broken_by("editor", state => put_manuscript(edit state, "first", ["ann"])) == conflict_rule
+  expect broken_by("editor", state => state.record_coauthors(["author", "ann"], time.date(today)))
+    == conflict_rule
+}
+
 test "nobody has more reviews than their limit" {
   rule = "nobody has more reviews than their limit"
   expect broken_by("ann's account", state => state.set_stage("second", "ann", :accepted)) == rule

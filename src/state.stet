@@ -45,6 +45,14 @@ pub data Manuscript {
   is_closed: Bool = false,
 }
 
+pub data ManuscriptIndexes { author: store.Index<Text> }
+
+pub ManuscriptIndexes is store.Indexes<Text, Manuscript> {
+  fn add_keys(edit self, _id: Text, manuscript: Manuscript) {
+    for author in manuscript.authors { @author.add(author) }
+  }
+}
+
 // How far the search for a manuscript's referees has got. It's next looked at when an offer
 // runs out, or sooner if there were too few people to ask.
 pub data Search { waves: Int = 0, next_look: Moment? = none }
@@ -63,6 +71,7 @@ pub table Stage | may_ask_again: Bool {
   declined      | false
   expired       | false
   removed       | false  // by an editor
+  conflicted    | true
   not_needed    | true
 }
 
@@ -98,7 +107,7 @@ pub type State {
   pub coauthors: Coauthors = store.Table(),
   // A referee has the same id as their person.
   pub referees: store.Table<Text, Referee, store.InMemory, RefereeIndexes> = store.Table(),
-  pub manuscripts: store.Table<Text, Manuscript> = store.Table(),
+  pub manuscripts: store.Table<Text, Manuscript, store.InMemory, ManuscriptIndexes> = store.Table(),
   // by manuscript
   pub searches: store.Table<Text, Search, store.InMemory, SearchIndexes> = store.Table(),
   // By manuscript and referee.
@@ -143,6 +152,18 @@ pub fn State.offers_since(self, referee: Str, since: Moment) -> Size {
 pub fn State.referees_at(self, manuscript: Str, stage: Stage) -> List<Text> {
   rows = @invitations.all().under(manuscript).to_list()
   rows.filter(((_, invitation)) => invitation.stage == stage).map((((_, referee), _)) => referee)
+}
+
+// The manuscripts for which the referee's invitation is at one of these stages.
+pub fn State.manuscripts_at(self, referee: Str, stages: [Stage]) -> List<Text> {
+  keys = stages.flat_map(
+    stage => @invitations.all_with_key(it => it.stage, (referee, stage.name)).keys()
+  )
+  keys.map(((manuscript, _)) => manuscript)
+}
+
+pub fn State.manuscripts_by(self, author: Str) -> List<Text> {
+  @manuscripts.all_with_key(it => it.author, author).keys()
 }
 
 // Those who have an open offer of the manuscript, or owe a report on it.
