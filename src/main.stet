@@ -12,6 +12,7 @@ import server/members
 import server/saved_state
 import ./access
 import ./accounts
+import ./candidates
 import ./manuscripts
 import ./offers
 import ./people
@@ -24,6 +25,7 @@ fn add_routes(edit router: http.Router<Text>) {
   people.add_routes(edit router)
   referees.add_routes(edit router)
   manuscripts.add_routes(edit router)
+  candidates.add_routes(edit router)
   offers.add_routes(edit router)
   router.background(() => recruiting.keep_advancing())
   router.health("/healthz", () => true)

@@ -6,6 +6,7 @@ import time
 import server/http { Request, Response }
 import server/verbs { Verbs }
 import ./access { Editor }
+import ./candidates { ConflictView }
 import ./names { Name, PersonId }
 import ./paging { Listing, Wanted }
 import ./panel { PanelSize }
@@ -186,6 +187,7 @@ data InvitationView is Json {
   wave: Int,
   offered_at: Moment,
   subjects: List<Text>,
+  conflict: ConflictView?,
   report: Report?,
 }
 
@@ -197,6 +199,7 @@ fn invitations(state: State, id: Str, now: Moment) -> List<InvitationView> {
     wave: invitation.wave,
     offered_at: invitation.offered_at,
     subjects: paper.known_to(state.referee(referee)),
+    conflict: paper.conflict(state, referee).map(conflict => candidates.conflict_view(conflict)),
     report: state.reports.get((id, referee)),
   })
 }

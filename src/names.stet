@@ -21,7 +21,7 @@ pub fn keys(names: [Name]) -> List<Text> {
   found
 }
 
-fn key(name: Str) -> Text {
+pub fn key(name: Str) -> Text {
   var spaced = ""
   for char in unicode.name_key(name).chars {
     spaced.push_char(if char.is_space() { ' ' } else { char })

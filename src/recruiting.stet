@@ -53,7 +53,7 @@ pub fn Paper.needs(self, state: State) -> List<Need> {
 
 // ## Who can be asked
 
-pub type Obstacle = already_asked(Stage) | paused | at_limit | awaiting_answers | conflict(Conflict)
+pub type Obstacle = already_asked(Stage) | paused | at_limit | has_other_offers | conflict(Conflict)
 
 // Why this referee can't be sent an offer, if they can't.
 pub fn Paper.obstacle(self, state: State, id: Str, referee: Referee) -> Obstacle? {
@@ -69,7 +69,7 @@ pub fn Paper.obstacle(self, state: State, id: Str, referee: Referee) -> Obstacle
   // Open offers count too, so that nobody is sent more than they could accept.
   reviews = state.count(id, :accepted)
   if reviews >= referee.limit { return :at_limit }
-  if reviews + state.count(id, :offered) >= referee.limit { return :awaiting_answers }
+  if reviews + state.count(id, :offered) >= referee.limit { return :has_other_offers }
   none
 }
 
@@ -77,6 +77,10 @@ pub fn chance_of(state: State, id: Str, referee: Referee) -> waves.Chance {
   accepted = referee.earlier_acceptances + state.count(id, :accepted) + state.count(id, :reported)
   refused = referee.earlier_refusals + state.count(id, :declined) + state.count(id, :expired)
   waves.chance(u32(accepted), u32(refused))
+}
+
+pub fn recent_offers(state: State, id: Str, now: Moment) -> Size {
+  state.offers_since(id, now - year)
 }
 
 fn Paper.prospect(self, state: State, id: Str, referee: Referee) -> Prospect {
@@ -104,7 +108,7 @@ fn Paper.candidates(self, state: State) -> List<Prospect> {
 fn ranked(state: State, needs: [Need], candidates: [Prospect], now: Moment) -> List<Prospect> {
   scored = candidates.map(candidate => {
     served = needs.count(need => need.is_served_by(candidate.expertise))
-    (served, state.offers_since(candidate.id, now - year), candidate)
+    (served, recent_offers(state, candidate.id, now), candidate)
   })
 
   scored

@@ -1,0 +1,89 @@
+// Tells editors where each expert stands with a manuscript today, and so why any were passed over.
+import error
+import json { Json }
+import time { Date }
+import server/http { Request }
+import server/verbs { Verbs }
+import ./access { Editor }
+import ./conflicts { Conflict }
+import ./names { Name }
+import ./paging { Listing, Wanted }
+import ./panel { Need }
+import ./recruiting { Paper }
+import ./state { database, Referee, State }
+
+pub fn add_routes(edit router: http.Router<Text>) {
+  router.read("GET /manuscripts/:id/candidates", list)
+}
+
+data Filter is http.Query { subject: Name? = none }
+
+// The last three fields are what a wave ranks people by.
+data CandidateView is Json {
+  referee: Text,
+  standing: Text,
+  conflict: ConflictView?,
+  subjects: List<Text>,
+  offers_in_past_year: Int,
+  acceptance_per_thousand: Int,
+}
+
+fn list(
+  _: Editor,
+  request: Request,
+  id: Str,
+  filter: Filter,
+  wanted: Wanted,
+) -> Listing<CandidateView> {
+  now = Clock.now()
+  subject = filter.subject.map(name => names.key(name))
+  database.read(request, state => {
+    _ = error.found(state.manuscripts.get(id))
+    paper = recruiting.paper_at(state, id, now)
+    needs = paper.needs(state)
+    page = state.referees.all().page(wanted.from, wanted.limit, (person, referee) => {
+      subjects = paper.known_to(referee)
+      if subjects.is_empty() or (subject is some(key) and not subjects.has(key)) { return none }
+
+      CandidateView {
+        referee: person,
+        standing: standing(state, paper, needs, person, referee),
+        conflict: paper.conflict(state, person).map(conflict => conflict_view(conflict)),
+        subjects,
+        offers_in_past_year: recruiting.recent_offers(state, person, now),
+        acceptance_per_thousand: recruiting.chance_of(state, person, referee),
+      }
+    })
+
+    Listing { items: page.items, next: page.next }
+  })
+}
+
+fn standing(state: State, paper: Paper, needs: [Need], id: Str, referee: Referee) -> Str {
+  match paper.obstacle(state, id, referee) {
+    some(:already_asked(stage)) => stage.name
+    some(:conflict(_)) => "conflict"
+    some(:paused) => "paused"
+    some(:at_limit) => "at_limit"
+    some(:has_other_offers) => "has_other_offers"
+    none => {
+      could_help = needs.any(need => need.is_served_by(referee.subjects))
+      if could_help and not paper.manuscript.is_closed { "in_reserve" } else { "not_needed" }
+    }
+  }
+}
+
+pub data ConflictView is Json {
+  kind: Text,
+  author: Text? = none,
+  workplace: Text? = none,
+  last_on: Date? = none,
+}
+
+pub fn conflict_view(conflict: Conflict) -> ConflictView {
+  match conflict {
+    :author => ConflictView { kind: "author" }
+    :colleague(author, workplace) => ConflictView { kind: "colleague", author, workplace }
+    :coauthor(author, last_on) => ConflictView { kind: "coauthor", author, last_on }
+  }
+}
