@@ -1,30 +1,120 @@
-// Tries the built server, on real sockets and files. It runs in an empty folder, with the program's
-// path in PROGRAM and its address in URL.
+// Tries the built server on real sockets and files, with the largest manuscript that it takes and
+// thousands of referees who all know every subject and hardly ever accept. It runs in an empty
+// folder, with the program's path in PROGRAM and its address in URL.
 import exec
-import json { Json }
+import json
 import settings
+import tasks
 import web
 
-data Login is Json { name: Text, password: Text }
-data Session is Json { token: Text }
+const referee_count = 5000
+const author_count = 100
 
 // Starts the server, and waits until it says that it's ready.
 fn start() -> exec.Child {
   program = settings.program("PROGRAM") else panic("PROGRAM isn't set")
-  options = exec.Start { output: :pipe, error: :inherit, overrides: exec.any_environment() }
+  options = exec.Start {
+    output: :pipe,
+    overrides: exec.any_environment(),
+    settings: [
+      exec.EnvVar { name: "CHIEF_NAME", value: "chief" },
+      exec.EnvVar { name: "CHIEF_PASSWORD", value: "a long password" },
+    ],
+  }
+
   :started(server) = exec.start(program, options) else panic("the server didn't start")
   if Exec.stream(server, :output)?.next() is none { panic("the server didn't start") }
   server
 }
 
+// Fails unless the reply is a 2xx.
+fn send(api: web.Client, method: Str, path: Url, body: Str = "\{}") -> web.Response {
+  api.request(path, web.Request { method, body: :bytes("application/json", body) })
+}
+
+fn timed(api: web.Client, label: Str, method: Str, path: Url, body: Str = "\{}") -> web.Response {
+  began = Clock.monotonic()
+  reply = if method == "GET" { api.get(path) } else { send(api, method, path, body) }
+  Console.print("{label}: {Clock.monotonic() - began}")
+  reply
+}
+
+fn signed_in(url: Url, path: Url, name: Str) -> web.Client {
+  var api = web.Client { site: web.site(url) }
+  login = json.object().put("name", name).put("password", "a long password").finish()
+  api.auth = web.bearer_from_secret(send(api, "POST", path, login).json().at("token").text(), url)
+  api
+}
+
+fn numbered(count: Int, word: Str) -> List<Text> { List.filled_by(count, i => "{word}{i}") }
+
+// Names that are as long as they may be.
+fn long_names(count: Int, word: Str) -> List<Text> {
+  numbered(count, word).map(name => name.pad_start(200, 'x'))
+}
+
+fn person(id: Str) -> Text {
+  json.object().put("name", id).put("workplaces", long_names(10, "{id}-lab")).finish()
+}
+
+fn fill(chief: web.Client) {
+  for id in numbered(author_count, "author") { _ = send(chief, "PUT", "/people/{id}", person(id)) }
+
+  _ = tasks.map_index(20, lane => {
+    for i in lane..referee_count by 20 {
+      id = "referee{i}"
+      _ = send(chief, "PUT", "/people/{id}", person(id))
+      enrollment = json.object()
+        .put("person", id)
+        .put("subjects", long_names(50, "subject"))
+        .put("limit", 1000)
+        .put("earlier_refusals", 100_000)
+      _ = send(chief, "POST", "/referees", enrollment.finish())
+    }
+  })
+}
+
+fn largest_manuscript() -> Text {
+  json.object()
+    .put("title", "t".repeat(1000))
+    .put("abstract", "a".repeat(10_000))
+    .put("subjects", long_names(50, "subject")[40..])
+    .put("authors", numbered(author_count, "author"))
+    .put("panel_size", 10)
+    .finish()
+}
+
 fn main() {
   url = settings.url("URL") else panic("URL isn't set")
-  var api = web.Client { site: web.site(url) }, server = start()
-  login = json.encode(Login { name: "ann", password: "a long password" })
-  _ = api.post_json<Session>("/join", login)
+  var server = start()
+  (chief, referee) = (signed_in(url, "/login", "chief"), signed_in(url, "/join", "ann"))
+  fill(chief)
+  _ = send(chief, "PUT", "/referees/referee0/account", `{"name":"ann"}`)
+
+  var ids = List<Text>()
+  for _ in 0..3 {
+    entered = timed(chief, "enter", "POST", "/manuscripts", largest_manuscript()).json()
+    if entered.at("open_offers").int() != 200 { panic("ten seats at 5% take 200 offers") }
+    ids.push(entered.at("id").text())
+  }
+
+  id = ids[0]
+  _ = timed(referee, "accept", "POST", "/me/offers/{id}/accept")
+  comments = "c".repeat(100_000)
+  report = json.object().put("recommendation", "reject").put("comments", comments).finish()
+  _ = timed(referee, "report", "POST", "/me/offers/{id}/report", report)
+  _ = timed(chief, "correct", "PUT", "/manuscripts/{id}", largest_manuscript())
+  _ = timed(chief, "move an author", "PUT", "/people/author0", person("referee1"))
+  paper = json.object().put("people", numbered(100, "referee")).put("on", "2001-01-01").finish()
+  _ = timed(chief, "add coauthors", "POST", "/coauthorships", paper)
+  _ = timed(chief, "candidates", "GET", "/manuscripts/{id}/candidates?limit=200")
+  _ = timed(chief, "referees", "GET", "/referees?limit=200")
+  _ = timed(chief, "manuscripts", "GET", "/manuscripts?limit=200")
 
   _ = exec.stop(server, :kill, 0s)
   server = start()
-  _ = api.post_json<Session>("/login", login)
+  shown = timed(chief, "show", "GET", "/manuscripts/{id}")
+  if not shown.text().contains(comments) { panic("the report is lost") }
+  _ = timed(chief, "close", "POST", "/manuscripts/{id}/close")
   if exec.stop(server, :term, 10s) is not :exited(0) { panic("the server didn't stop cleanly") }
 }
