@@ -4,6 +4,24 @@ import server/store
 
 pub data Author { id: Text, workplaces: List<Text> }
 
+// A manuscript's authors, with one of them for each of their workplaces. A wave tests thousands of
+// referees, which would be slow if each were compared with every workplace of every author.
+pub type Byline { pub readonly authors: List<Author>, employed_at: Map<Text, Text> }
+  claim every place: Text {
+    @employed_at.has(place) == any author in @authors { author.workplaces.has(place) }
+  }
+
+pub fn Byline.new(authors: [Author]) -> Byline {
+  claim result.authors == authors
+
+  var employed_at = Map<Text, Text>()
+  for author in authors {
+    for place in author.workplaces { employed_at[place] = author.id }
+  }
+
+  Byline { authors, employed_at }
+}
+
 // When two people last wrote together. Each pair is stored both ways round.
 pub type Coauthors = store.Table<(Text, Text), Date>
 
@@ -39,22 +57,22 @@ pub spec fn is_independent(
 pub fn find(
   referee: Str,
   workplaces: [Text],
-  authors: [Author],
+  byline: Byline,
   coauthors: Coauthors,
   today: Date,
 ) -> Conflict? {
-  claim (result is none) == every author in authors {
+  claim (result is none) == every author in byline.authors {
     is_independent(referee, workplaces, author, coauthors, today)
   }
 
   // This comes first, since an author is also a coauthor of the others.
-  if authors.any(author => author.id == referee) { return :author }
+  if byline.authors.any(author => author.id == referee) { return :author }
 
-  for author in authors {
-    if workplaces.first_where(place => author.workplaces.has(place)) is some(workplace) {
-      return :colleague(author.id, workplace)
-    }
+  for workplace in workplaces {
+    if byline.employed_at.get(workplace) is some(author) { return :colleague(author, workplace) }
+  }
 
+  for author in byline.authors {
     if coauthors.get((referee, author.id)) is some(last_on) and is_recent(last_on, today) {
       return :coauthor(author.id, last_on)
     }

@@ -10,7 +10,7 @@ fn conflict_of(referee: Str, workplaces: [Text]) -> Conflict? {
     Author { id: "bo", workplaces: ["oslo", "cern"] },
     Author { id: "ann", workplaces: [] },
   ]
-  find(referee, workplaces, authors, coauthors, day("2027-03-01"))
+  find(referee, workplaces, Byline(authors), coauthors, day("2027-03-01"))
 }
 
 expect conflict_of("ann", []) == :author

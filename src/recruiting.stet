@@ -2,7 +2,7 @@
 // panel.stet and waves.stet, and this module gives them the stored facts and saves their answers.
 import time { Date }
 import server/jobs
-import ./conflicts { Author, Conflict }
+import ./conflicts { Author, Byline, Conflict }
 import ./panel { Need, Reader }
 import ./state { database, Invitation, Manuscript, Referee, Search, Stage, State }
 import ./waves { Prospect }
@@ -13,7 +13,7 @@ const year = 365 * 24h
 const retry_after = 1h
 
 // A manuscript, with what it takes to judge a referee for it on one day.
-pub data Paper { id: Text, manuscript: Manuscript, authors: List<Author>, today: Date }
+pub data Paper { id: Text, manuscript: Manuscript, byline: Byline, today: Date }
 
 pub fn paper_at(state: State, id: Str, now: Moment) -> Paper {
   manuscript = state.manuscript(id)
@@ -22,11 +22,11 @@ pub fn paper_at(state: State, id: Str, now: Moment) -> Paper {
     workplaces: state.person(author).workplaces,
   })
 
-  Paper { id, manuscript, authors, today: time.date(now) }
+  Paper { id, manuscript, byline: Byline(authors), today: time.date(now) }
 }
 
 pub fn Paper.conflict(self, state: State, referee: Str) -> Conflict? {
-  conflicts.find(referee, state.person(referee).workplaces, @authors, state.coauthors, @today)
+  conflicts.find(referee, state.person(referee).workplaces, @byline, state.coauthors, @today)
 }
 
 // The manuscript's subjects that the referee is qualified to read.
