@@ -12,7 +12,7 @@ import ./paging { Listing, Wanted }
 import ./panel { PanelSize }
 import ./people { Authors }
 import ./recruiting
-import ./state { database, Manuscript, Report, Search, Stage, State }
+import ./state { adds_no_reviews, database, Manuscript, Report, Search, Stage, State }
 
 pub fn add_routes(edit router: http.Router<Text>) {
   router.write("POST /manuscripts", enter)
@@ -67,6 +67,8 @@ fn correct(editor: Editor, request: Request, id: Str, form: ManuscriptForm) -> R
 }
 
 fn save(edit state: State, id: Str, manuscript: Manuscript, now: Moment) {
+  claim adds_no_reviews(old state, state)
+
   state.manuscripts.put(id, manuscript)
 
   // Writing this manuscript makes its authors coauthors, whether or not it's ever published.

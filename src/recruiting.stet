@@ -4,7 +4,7 @@ import time { Date }
 import server/jobs
 import ./conflicts { Author, Byline, Conflict }
 import ./panel { Need, Reader }
-import ./state { database, Invitation, Manuscript, Referee, Search, Stage, State }
+import ./state { adds_no_reviews, database, Invitation, Manuscript, Referee, Search, Stage, State }
 import ./waves { Prospect }
 
 const year = 365 * 24h
@@ -122,6 +122,8 @@ fn ranked(state: State, needs: [Need], candidates: [Prospect], now: Moment) -> L
 // Brings the manuscript's offers into line with what its panel needs. Call it whenever either has
 // changed.
 pub fn advance(edit state: State, id: Str, now: Moment) {
+  claim adds_no_reviews(old state, state)
+
   paper = paper_at(state, id, now)
   paper.expire_offers(edit state, now)
   if paper.manuscript.is_closed {
@@ -147,12 +149,16 @@ pub fn keep_advancing() {
 }
 
 fn Paper.expire_offers(self, edit state: State, now: Moment) {
+  claim adds_no_reviews(old state, state)
+
   for id in state.referees_at(@id, :offered) {
     if state.invitation(@id, id).stage_at(now) is :expired { state.set_stage(@id, id, :expired) }
   }
 }
 
 fn Paper.withdraw_conflicted(self, edit state: State) {
+  claim adds_no_reviews(old state, state)
+
   for id in state.holders(@id) {
     if @conflict(state, id) is not none { state.set_stage(@id, id, :conflicted) }
   }
@@ -164,6 +170,8 @@ fn Paper.invited(self, state: State) -> List<Prospect> {
 
 // Takes back each offer whose acceptance would add nothing.
 fn Paper.withdraw_needless(self, edit state: State, needs: [Need]) {
+  claim adds_no_reviews(old state, state)
+
   for invitee in @invited(state) {
     helps =
       not invitee.expertise.is_empty() and needs.any(need => need.is_served_by(invitee.expertise))
@@ -173,6 +181,8 @@ fn Paper.withdraw_needless(self, edit state: State, needs: [Need]) {
 
 // Opens a wave, if the offers that are open aren't enough to expect a panel.
 fn Paper.open_wave(self, edit state: State, needs: [Need], now: Moment) {
+  claim adds_no_reviews(old state, state)
+
   invited = @invited(state)
   if waves.is_enough(needs, invited) { return }
 
@@ -181,13 +191,7 @@ fn Paper.open_wave(self, edit state: State, needs: [Need], now: Moment) {
 
   number = state.search(@id).waves + 1
   state.searches.put(@id, Search { ..state.search(@id), waves: number })
-  for chosen in wave {
-    state.invitations.put((@id, chosen.id), Invitation {
-      stage: :offered,
-      wave: number,
-      offered_at: now,
-    })
-  }
+  for chosen in wave { state.offer(@id, chosen.id, number, now) }
 }
 
 fn Paper.next_look(self, state: State, needs: [Need], now: Moment) -> Moment? {
@@ -200,18 +204,24 @@ fn Paper.next_look(self, state: State, needs: [Need], now: Moment) -> Moment? {
 
 // Call this when these people's workplaces, coauthors or subjects have changed.
 pub fn recheck_referees(edit state: State, people: [Text], now: Moment) {
+  claim adds_no_reviews(old state, state)
+
   ids = people.flat_map(person => state.manuscripts_at(person, [:offered, :accepted, :reported]))
   for id in Set.of(ids) { recheck(edit state, id, now) }
 }
 
 // Call this when someone's workplaces have changed.
 pub fn recheck_author(edit state: State, author: Str, now: Moment) {
+  claim adds_no_reviews(old state, state)
+
   for id in state.manuscripts_by(author) { recheck(edit state, id, now) }
 }
 
 // A conflict takes effect in this change. One edit can touch many manuscripts, so their next waves
 // are left to `keep_advancing`, which gives each a change of its own.
 fn recheck(edit state: State, id: Str, now: Moment) {
+  claim adds_no_reviews(old state, state)
+
   if state.manuscript(id).is_closed { return }
 
   paper_at(state, id, now).withdraw_conflicted(edit state)

@@ -1,59 +1,44 @@
-// What every change to the stored data has to obey, whichever route or job made it. A change that
-// breaks a rule saves nothing. The rules call none of the code that makes the decisions.
+// The tests behind `State.rules`. Each judges one change, from the data before and after it, and
+// calls none of the code that makes the decisions.
 import time
 import server/saved_state { Tx }
 import ./access
 import ./state { Stage, State }
 
-pub fn check_change(before: State, after: State, edit tx: Tx) {
-  // A new table won't compile until it's listed here.
-  State {
-    people: _,
-    coauthors: _,
-    referees: _,
-    manuscripts: _,
-    searches: _,
-    invitations: _,
-    reports: _,
-  } = after
+// ## Records
 
-  check_records(before, after, edit tx)
-  check_limits(before, after, edit tx)
-  check_conflicts(before, after, edit tx)
-  check_answers(before, after, edit tx)
-}
-
-fn check_records(before: State, after: State, edit tx: Tx) {
+pub fn editor_keeps_records(before: State, after: State, tx: Tx) -> Bool {
   is_editor = tx.role >= access.editor_role
-  by_editor = after.people.all_changes(before.people, (_, _, _) => is_editor)
+  after.people.all_changes(before.people, (_, _, _) => is_editor)
     and after.coauthors.all_changes(before.coauthors, (_, _, _) => is_editor)
     and after.manuscripts.all_changes(before.manuscripts, (_, _, _) => is_editor)
     and after.referees.all_changes(before.referees, (_, was, now) => {
       is_editor or (was?.subjects == now?.subjects and was?.account == now?.account)
     })
-
-  tx.guard_rule("only an editor keeps the records", by_editor)
-
-  is_mutual = after.coauthors.all_changes(before.coauthors, ((person, other), _, last_on) => {
-    after.coauthors.get((other, person)) == last_on
-  })
-
-  tx.guard_rule("coauthorship goes both ways", is_mutual)
 }
 
-fn check_limits(before: State, after: State, edit tx: Tx) {
-  by_referee = after.referees.all_changes(before.referees, (_, was, now) => {
+pub fn coauthorship_is_mutual(before: State, after: State) -> Bool {
+  after.coauthors.all_changes(before.coauthors, ((person, other), _, last_on) => {
+    after.coauthors.get((other, person)) == last_on
+  })
+}
+
+// ## Limits
+
+pub fn referee_sets_limit(before: State, after: State, tx: Tx) -> Bool {
+  after.referees.all_changes(before.referees, (_, was, now) => {
     was is not some(referee) or now?.limit == referee.limit or referee.account == tx.user_id
   })
+}
 
-  tx.guard_rule("only a referee changes their limit", by_referee)
-
-  // The limit can be broken from either side.
-  is_kept = after.invitations.all_changes(
-    before.invitations,
-    ((_, id), _, _) => is_within_limit(after, id),
-  ) and after.referees.all_changes(before.referees, (id, _, _) => is_within_limit(after, id))
-  tx.guard_rule("nobody has more reviews than their limit", is_kept)
+// A limit can be broken from either side.
+pub fn limits_are_kept(before: State, after: State) -> Bool {
+  after.invitations.all_changes(before.invitations, ((_, id), _, now) => {
+    now?.stage != :accepted or is_within_limit(after, id)
+  })
+    and after.referees.all_changes(before.referees, (id, was, now) => {
+      (now?.limit else 0) >= (was?.limit else 0) or is_within_limit(after, id)
+    })
 }
 
 fn is_within_limit(state: State, id: Str) -> Bool {
@@ -61,12 +46,11 @@ fn is_within_limit(state: State, id: Str) -> Bool {
     <= (state.referees.get(id)?.limit else 0)
 }
 
+// ## Conflicts
+
 // A conflict can come from a new invitation, or from a change to the records behind an old one.
-fn check_conflicts(before: State, after: State, edit tx: Tx) {
-  are_fair = after.invitations.all_changes(
-    before.invitations,
-    (key, _, _) => is_fair(after, key, tx.now),
-  )
+pub fn has_no_conflicts(before: State, after: State, tx: Tx) -> Bool {
+  after.invitations.all_changes(before.invitations, (key, _, _) => is_fair(after, key, tx.now))
     and after.manuscripts.all_changes(
       before.manuscripts,
       (id, _, _) => has_fair_referees(after, id, tx.now),
@@ -76,7 +60,6 @@ fn check_conflicts(before: State, after: State, edit tx: Tx) {
         and after.manuscripts_by(id).all(it => has_fair_referees(after, it, tx.now))
     })
     and people_with_new_coauthors(before, after).all(id => holds_fairly(after, id, tx.now))
-  tx.guard_rule("nobody holds a paper that they have a conflict with", are_fair)
 }
 
 // One paper changes a row for every pair of its authors, so this names each of them just once.
@@ -112,38 +95,26 @@ fn is_fair(state: State, key: (Text, Text), now: Moment) -> Bool {
   })
 }
 
-fn check_answers(before: State, after: State, edit tx: Tx) {
-  by_referee = after.invitations.all_changes(before.invitations, ((_, id), was, now) => {
+// ## Invitations
+
+pub fn referee_answers(before: State, after: State, tx: Tx) -> Bool {
+  after.invitations.all_changes(before.invitations, ((_, id), was, now) => {
     is_answer = now?.stage is some(:accepted | :declined | :reported) and now?.stage != was?.stage
     not is_answer or before.referees.get(id)?.account == tx.user_id
   })
+}
 
-  tx.guard_rule("only the invited referee answers", by_referee)
+pub fn editor_removes(before: State, after: State, tx: Tx) -> Bool {
+  after.invitations.all_changes(before.invitations, (_, _, now) => {
+    now?.stage != :removed or tx.role >= access.editor_role
+  })
+}
 
-  in_order = after.invitations.all_changes(
+pub fn stages_are_in_order(before: State, after: State) -> Bool {
+  after.invitations.all_changes(
     before.invitations,
     (_, was, now) => may_follow(was?.stage, now?.stage),
   )
-  tx.guard_rule("an invitation goes through its stages in order", in_order)
-
-  by_editor = after.invitations.all_changes(before.invitations, (_, _, now) => {
-    now?.stage != :removed or tx.role >= access.editor_role
-  })
-
-  tx.guard_rule("only an editor removes a referee", by_editor)
-
-  are_final = after.reports.all_old_rows(before.reports, _ => false)
-  tx.guard_rule("a report is never changed or removed", are_final)
-
-  are_matched = after.reports.all_changes(
-    before.reports,
-    (key, _, _) => has_report_if_reported(after, key),
-  )
-    and after.invitations.all_changes(
-      before.invitations,
-      (key, _, _) => has_report_if_reported(after, key),
-    )
-  tx.guard_rule("a review ends with its report", are_matched)
 }
 
 fn may_follow(was: Stage?, now: Stage?) -> Bool {
@@ -155,6 +126,20 @@ fn may_follow(was: Stage?, now: Stage?) -> Bool {
     some(:not_needed | :conflicted) => stage is :offered
     some(:reported | :declined | :expired | :removed) => false
   }
+}
+
+// ## Reports
+
+pub fn reports_are_final(before: State, after: State) -> Bool {
+  after.reports.all_old_rows(before.reports, _ => false)
+}
+
+pub fn reports_match_stages(before: State, after: State) -> Bool {
+  after.reports.all_changes(before.reports, (key, _, _) => has_report_if_reported(after, key))
+    and after.invitations.all_changes(
+      before.invitations,
+      (key, _, _) => has_report_if_reported(after, key),
+    )
 }
 
 fn has_report_if_reported(state: State, key: (Text, Text)) -> Bool {

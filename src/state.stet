@@ -123,7 +123,50 @@ pub const database = saved_state.Database<State>.new()
 pub State is saved_state.Stored {
   keeps_members = true
 
-  fn rules(before: State, after: State, edit tx: Tx) { rules.check_change(before, after, edit tx) }
+  // This runs after every change, whichever route or job made it. If a rule is broken, nothing is
+  // saved.
+  fn rules(before: State, after: State, edit tx: Tx) {
+    // A new table won't compile until it's listed here. Give it a rule too.
+    State {
+      people: _,
+      coauthors: _,
+      referees: _,
+      manuscripts: _,
+      searches: _,
+      invitations: _,
+      reports: _,
+    } = after
+
+    tx.guard_rule("only an editor keeps the records", rules.editor_keeps_records(before, after, tx))
+    tx.guard_rule("coauthorship goes both ways", rules.coauthorship_is_mutual(before, after))
+
+    tx.guard_rule("only a referee changes their limit", rules.referee_sets_limit(before, after, tx))
+
+    within_limit = tx.keeps_rule(
+      "nobody has more reviews than their limit",
+      rules.limits_are_kept(before, after),
+    )
+    proved require within_limit
+
+    tx.guard_rule(
+      "nobody holds a paper that they have a conflict with",
+      rules.has_no_conflicts(before, after, tx),
+    )
+
+    tx.guard_rule("only the invited referee answers", rules.referee_answers(before, after, tx))
+
+    tx.guard_rule(
+      "an invitation goes through its stages in order",
+      rules.stages_are_in_order(before, after),
+    )
+    tx.guard_rule("only an editor removes a referee", rules.editor_removes(before, after, tx))
+
+    final_reports =
+      tx.keeps_rule("a report is never changed or removed", rules.reports_are_final(before, after))
+    proved require final_reports
+
+    tx.guard_rule("a review ends with its report", rules.reports_match_stages(before, after))
+  }
 }
 
 // These look up an id that another row holds. None of these rows is ever removed.
@@ -175,7 +218,15 @@ pub fn State.look_at(edit self, manuscript: Str, when: Moment?) {
   @searches.put(manuscript, Search { ..@search(manuscript), next_look: when })
 }
 
+pub fn State.offer(edit self, manuscript: Str, referee: Str, wave: Int, now: Moment) {
+  claim adds_no_reviews(old self, self)
+
+  @invitations.put((manuscript, referee), Invitation { stage: :offered, wave, offered_at: now })
+}
+
 pub fn State.set_stage(edit self, manuscript: Str, referee: Str, stage: Stage) {
+  claim if stage is not :accepted { adds_no_reviews(old self, self) }
+
   var invitation = @invitation(manuscript, referee)
   invitation.stage = stage
   @invitations.put((manuscript, referee), invitation)
@@ -190,4 +241,20 @@ pub fn State.record_coauthors(edit self, people: [Text], on: Date) {
       @coauthors.put((person, other), on)
     }
   }
+}
+
+// Whether an edit left the referees alone, and gave none of them a review. The proof of their
+// limits uses this to pass over everything but an acceptance.
+pub spec fn adds_no_reviews(before: State, after: State) -> Bool {
+  identical(after.referees, before.referees)
+    and (every key: (Text, Text) {
+      if after.invitations.row(key)?.stage == :accepted {
+        after.invitations.row(key) == before.invitations.row(key)
+      }
+    })
+    and every id: Text { review_count(after, id) <= review_count(before, id) }
+}
+
+spec fn review_count(state: State, referee: Text) -> Int {
+  state.invitations.rows_with(it => it.stage, (referee, "accepted")).size()
 }
