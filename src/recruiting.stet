@@ -16,6 +16,8 @@ const retry_after = 1h
 pub data Paper { id: Text, manuscript: Manuscript, byline: Byline, today: Date }
 
 pub fn paper_at(state: State, id: Str, now: Moment) -> Paper {
+  claim result.id == id and result.today == time.date(now) and result.is_drawn_from(state)
+
   manuscript = state.manuscript(id)
   authors = manuscript.authors.map(author => Author {
     id: author,
@@ -25,7 +27,33 @@ pub fn paper_at(state: State, id: Str, now: Moment) -> Paper {
   Paper { id, manuscript, byline: Byline(authors), today: time.date(now) }
 }
 
+spec fn Paper.is_drawn_from(self, state: State) -> Bool {
+  state.manuscripts.row(@id) == @manuscript
+    and @byline.authors.size == @manuscript.authors.size
+    and every i, author in @byline.authors {
+      author.id == @manuscript.authors[i]
+        and state.people.row(author.id)?.workplaces == author.workplaces
+    }
+}
+
+// The rule on conflicts, in terms of the stored records alone.
+spec fn is_impartial(state: State, id: Text, referee: Text, today: Date) -> Bool {
+  state.manuscripts.row(id) is some(manuscript)
+    and state.people.row(referee) is some(person)
+    and every author in manuscript.authors {
+      author != referee
+        and state.people.row(author) is some(writer)
+        and (every place in person.workplaces { not writer.workplaces.has(place) })
+        and not (state.coauthors.row((referee, author)) is some(last_on)
+          and conflicts.is_recent(last_on, today))
+    }
+}
+
 pub fn Paper.conflict(self, state: State, referee: Str) -> Conflict? {
+  claim if @is_drawn_from(state) {
+    (result is none) == is_impartial(state, @id, referee, @today)
+  }
+
   conflicts.find(referee, state.person(referee).workplaces, @byline, state.coauthors, @today)
 }
 
@@ -57,7 +85,7 @@ pub type Obstacle = already_asked(Stage) | paused | at_limit | has_other_offers 
 
 // Why this referee can't be sent an offer, if they can't.
 pub fn Paper.obstacle(self, state: State, id: Str, referee: Referee) -> Obstacle? {
-  claim if result is none { @conflict(state, id) is none }
+  claim if result is none and @is_drawn_from(state) { is_impartial(state, @id, id, @today) }
 
   if state.invitations.get((@id, id)) is some(earlier) and not earlier.stage.may_ask_again {
     return :already_asked(earlier.stage)
@@ -89,6 +117,10 @@ fn Paper.prospect(self, state: State, id: Str, referee: Referee) -> Prospect {
 
 // Those who know one of the subjects and can be asked.
 fn Paper.candidates(self, state: State) -> List<Prospect> {
+  claim if @is_drawn_from(state) {
+    every it in result { is_impartial(state, @id, it.id, @today) }
+  }
+
   var experts = Set<Text>()
   for subject in @manuscript.subjects {
     experts.extend(state.referees.all_with_key(it => it.subject, subject).keys())
@@ -106,6 +138,8 @@ fn Paper.candidates(self, state: State) -> List<Prospect> {
 // Puts the best choices last. They meet the most needs, then were asked least in the past year,
 // which spreads the work, and then are likeliest to accept.
 fn ranked(state: State, needs: [Need], candidates: [Prospect], now: Moment) -> List<Prospect> {
+  claim every candidate in result { candidates.has(candidate) }
+
   scored = candidates.map(candidate => {
     served = needs.count(need => need.is_served_by(candidate.expertise))
     (served, recent_offers(state, candidate.id, now), candidate)
@@ -122,6 +156,7 @@ fn ranked(state: State, needs: [Need], candidates: [Prospect], now: Moment) -> L
 // Brings the manuscript's offers into line with what its panel needs. Call it whenever either has
 // changed.
 pub fn advance(edit state: State, id: Str, now: Moment) {
+  claim offers_are_impartial(old state, state, time.date(now))
   claim adds_no_reviews(old state, state)
 
   paper = paper_at(state, id, now)
@@ -139,6 +174,23 @@ pub fn advance(edit state: State, id: Str, now: Moment) {
   state.look_at(id, paper.next_look(state, needs, now))
 }
 
+spec fn offers_are_impartial(before: State, after: State, today: Date) -> Bool {
+  every key: (Text, Text) {
+    if after.invitations.row(key)?.stage == :offered
+        and after.invitations.row(key) != before.invitations.row(key) {
+      is_impartial(before, key.0, key.1, today)
+    }
+  }
+}
+
+spec fn offers_nothing(before: State, after: State) -> Bool {
+  identical(after, State { ..before, invitations: after.invitations }) and every key: (Text, Text) {
+    if after.invitations.row(key)?.stage == :offered {
+      after.invitations.row(key) == before.invitations.row(key)
+    }
+  }
+}
+
 // Advances each manuscript when its time comes, for as long as the server runs.
 pub fn keep_advancing() {
   jobs.when_due(
@@ -149,6 +201,7 @@ pub fn keep_advancing() {
 }
 
 fn Paper.expire_offers(self, edit state: State, now: Moment) {
+  claim offers_nothing(old state, state)
   claim adds_no_reviews(old state, state)
 
   for id in state.referees_at(@id, :offered) {
@@ -157,6 +210,7 @@ fn Paper.expire_offers(self, edit state: State, now: Moment) {
 }
 
 fn Paper.withdraw_conflicted(self, edit state: State) {
+  claim offers_nothing(old state, state)
   claim adds_no_reviews(old state, state)
 
   for id in state.holders(@id) {
@@ -170,6 +224,7 @@ fn Paper.invited(self, state: State) -> List<Prospect> {
 
 // Takes back each offer whose acceptance would add nothing.
 fn Paper.withdraw_needless(self, edit state: State, needs: [Need]) {
+  claim offers_nothing(old state, state)
   claim adds_no_reviews(old state, state)
 
   for invitee in @invited(state) {
@@ -181,6 +236,7 @@ fn Paper.withdraw_needless(self, edit state: State, needs: [Need]) {
 
 // Opens a wave, if the offers that are open aren't enough to expect a panel.
 fn Paper.open_wave(self, edit state: State, needs: [Need], now: Moment) {
+  claim if @is_drawn_from(old state) { offers_are_impartial(old state, state, @today) }
   claim adds_no_reviews(old state, state)
 
   invited = @invited(state)
