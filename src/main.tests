@@ -1,10 +1,13 @@
 // These tests run the real server on a simulated network, disk and clock.
 import json
+import tasks
 import server/access_test { Customer }
 import server/request_search
 import server/scenarios {
   TestClient, anonymous, day, hour, kill, minute, set_disk_fault, start, wait,
 }
+import server/two_worlds
+import ./history
 import ./scene {
   answer, report, at_stage, enroll, enter, link_account, log_in, manuscript_form, new_referee,
   put_coauthors, put_person, sign_up,
@@ -458,6 +461,80 @@ test "editors see where each expert stands" {
     expect chief.get("/manuscripts/{id}/candidates?subject=bees&limit=1").text_at("items.0.referee")
       == "away"
   })
+}
+
+// ## Races and failures
+
+test "of three acceptances at once, only as many succeed as the limit allows" {
+  with_journal(chief => {
+    ann = new_referee(chief, "ann", ["bees"], limit: 3)
+    ids = List.filled_by(3, _ => enter(chief, ["zed"], ["bees"], 1))
+    expect ann.put("/me/availability", `{"limit":2}`).status() == 200
+    statuses =
+      simulate(only: [], () => tasks.map_index(3, i => answer(ann, ids[i], "accept").status()))
+    expect statuses.sorted() == [204, 204, 409]
+  })
+}
+
+test "when two referees accept the last seat at once, one gets it" {
+  with_journal(chief => {
+    referees = [new_referee(chief, "ann", ["bees"]), new_referee(chief, "bo", ["bees"])]
+    id = enter(chief, ["zed"], ["bees"], 1)
+    statuses =
+      simulate(only: [], () => tasks.map_index(2, i => answer(referees[i], id, "accept").status()))
+    expect statuses.sorted() == [204, 409]
+    expect chief.get("/manuscripts/{id}").int_at("panel.size") == 1
+  })
+}
+
+test "an acceptance that races a new conflict doesn't stand" {
+  with_journal(chief => {
+    ann = new_referee(chief, "ann", ["bees"])
+    id = enter(chief, ["zed"], ["bees"], 1)
+    _ = simulate(only: [], () => tasks.map_index(2, i => {
+      if i == 0 { _ = answer(ann, id, "accept") } else { put_person(chief, "ann", "Lima") }
+    }))
+
+    expect at_stage(chief, id, "conflicted") == ["ann"]
+  })
+}
+
+test "whatever fails, a decline is saved together with the wave that it opens" {
+  with_journal(chief => {
+    ann = new_referee(chief, "ann", ["bees"]).with_header("idempotency-key", "k")
+    for id in ["bo", "cy", "di"] { enroll(chief, id, ["bees"]) }
+    id = enter(chief, ["zed"], ["bees"], 1)
+    reply = simulate(() => answer(ann, id, "decline"))
+
+    has_declined = at_stage(chief, id, "declined") == ["ann"]
+    if reply.end is :status(204) { expect has_declined }
+    expect at_stage(chief, id, "offered") == if has_declined { ["bo", "cy"] } else { ["ann", "bo"] }
+
+    expect answer(ann, id, "decline").status() == 204
+    expect at_stage(chief, id, "offered") == ["bo", "cy"]
+  })
+}
+
+// ## Secrets
+
+test "nobody else can tell that a referee has reported, not even on the same panel" {
+  two_worlds.run(with_server, worlds => {
+    chief = log_in("chief")
+    put_person(chief, "zed", "Lima")
+    (ann, bo) = (new_referee(chief, "ann", ["bees"]), new_referee(chief, "bo", ["bees"]))
+    author = new_referee(chief, "author", ["bees"])
+    id = enter(chief, ["zed", "author"], ["bees"], 2)
+    for referee in [ann, bo] { expect answer(referee, id, "accept").status() == 204 }
+    expect not bo.get("/me/offers/{id}").body.contains("ann")
+    _ = worlds.secretly(owner: ann, outsiders: [bo, author, anonymous()], () => report(ann, id))
+  })
+}
+
+// ## Generated histories
+
+test "the rules hold after every step of any history" (steps: history.Steps) {
+  set_time_limit(5m)
+  with_server(() => history.play(steps))
 }
 
 // ## Every route

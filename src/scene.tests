@@ -79,7 +79,10 @@ pub fn enter(
 
 // The referees whose invitation to review the manuscript is at this stage.
 pub fn at_stage(editor: TestClient, id: Str, stage: Str) -> List<Text> {
-  reply = editor.get("/manuscripts/{id}")
+  listed_at(editor.get("/manuscripts/{id}"), stage)
+}
+
+pub fn listed_at(reply: Reply, stage: Str) -> List<Text> {
   var found = List<Text>()
   for i in 0..reply.int_at("invitations.size") {
     if reply.text_at("invitations.{i}.stage") == stage {
