@@ -24,3 +24,50 @@
 4. A wave is enough to expect such a panel, if there are enough referees, and has nobody to spare.
 5. Only the invited referee can accept, decline or report, and a report is never changed or lost.
 6. A referee sees only the papers offered to them, and never who else was asked or what they wrote.
+
+## Other rules
+
+**Waves**
+- A referee's chance is (acceptances + 1) / (answers + 3), rounded up to a thousandth, and at least
+  5%. An expired offer counts as a refusal, and one that was taken back doesn't count.
+- A wave prefers those who meet the most of the panel's needs, then those with the fewest offers in
+  the past year, then the likeliest to accept.
+- A wave is opened as soon as the open offers aren't enough. If there are too few people to ask,
+  the service looks again every hour.
+- An offer is open for 14 days. An accepted review has no deadline, but an editor can remove the
+  referee, and the referee can still decline.
+- An offer is taken back (`not_needed`) once accepting it would add nothing to the panel.
+- Someone who declined, didn't answer or was removed is never asked about that manuscript again.
+  Someone whose offer the service took back may be.
+- The service sends no mail. A referee is sent offers even before they have an account, so an
+  editor has to tell them.
+
+**Limits**
+- An editor enters the first limit, and after that only the referee changes it.
+- A new offer goes only to someone whose reviews and open offers together are under their limit.
+- A limit can't be lowered below the reviews that the referee holds. They can pause new offers
+  instead. Lowering a limit or pausing leaves open offers open, and they still count toward a wave.
+
+**Conflicts and panels**
+- A conflict that comes up later takes back an offer or an accepted review at once (`conflicted`).
+  A report is kept, but its writer doesn't count toward the panel while the conflict lasts.
+- A manuscript's authors become coauthors on the day that it's entered. Correcting its authors
+  doesn't undo that.
+- Authors and coauthors have to be recorded as people first.
+- Workplaces and subjects are compared without regard to case or spacing, and stored in lower case.
+- Panels and reasons are worked out from today's records, so a complete panel can reopen until its
+  manuscript is closed.
+- Closing a manuscript is final, and takes back its offers and its unreported reviews.
+
+**Access**
+- Anyone can make an account, which opens nothing until an editor links it to a referee or the
+  chief makes it an editor's. The editor has to find out whose account it is first.
+- A referee who forgets their password makes a new account, and an editor links that instead. So
+  editors are trusted not to link an account of their own.
+- A referee sees the authors' names with an offer, and the link to the full text only between
+  accepting and reporting.
+
+**Sizes**
+- A manuscript has up to 100 authors, 10 subjects and 10 seats. A person has up to 10 workplaces,
+  and a referee up to 50 subjects and a limit of up to 1,000. A report has up to 100,000 bytes, and
+  a request up to 256 KiB.

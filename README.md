@@ -1,4 +1,108 @@
 # Finding Enough Referees
 
-An HTTP service that offers a journal's manuscripts to referees in waves. SPEC.md describes it, and
-NOTES.md has its rules.
+An HTTP service that offers a journal's manuscripts to referees in waves. It opens just enough
+offers, judging by who has accepted before, to expect a panel that covers every subject, and opens
+more as people decline or stay silent. It passes over anyone who has a conflict of interest or
+enough to do already. NOTES.md has the rules in detail, and the open questions.
+
+## Running it
+
+    stet build
+    CHIEF_NAME=chief CHIEF_PASSWORD='a long password' tmp/main
+
+That makes the chief editor's account, listens on 127.0.0.1:8080 and keeps its data in data/. HOST,
+PORT and DATA change those. Then, in another shell:
+
+    call() { curl -s -H "Authorization: Bearer $1" -X "$2" "127.0.0.1:8080$3" ${4:+--json} ${4:+"$4"}; echo; }
+    field() { sed "s/.*\"$1\":\"\([^\"]*\)\".*/\1/"; }
+
+    chief=$(curl -s 127.0.0.1:8080/login --json '{"name":"chief","password":"a long password"}' | field token)
+    ann=$(curl -s 127.0.0.1:8080/join --json '{"name":"ann","password":"another password"}' | field token)
+
+    call $chief PUT /people/zed@example.org '{"name":"Zed Ruiz","workplaces":["University of Lima"]}'
+    call $chief PUT /people/ann@example.org '{"name":"Ann Berg","workplaces":["University of Oslo"]}'
+    call $chief POST /referees '{"person":"ann@example.org","subjects":["bees"],"limit":2}'
+    call $chief PUT /referees/ann@example.org/account '{"name":"ann"}'
+    id=$(call $chief POST /manuscripts '{"title":"Do bees count?","authors":["zed@example.org"],
+      "subjects":["bees","statistics"],"panel_size":2}' | field id)
+
+    call $ann GET /me/offers
+    call $ann POST /me/offers/$id/accept
+    call $ann POST /me/offers/$id/report '{"recommendation":"accept","comments":"They do."}'
+    call $chief GET /manuscripts/$id    # one seat is empty, and statistics lacks a reader
+
+## Routes
+
+Bodies are JSON, and a field in brackets is optional. A list is `{"items": […], "next": …}`, and
+takes `?limit=` and `?from=NEXT`. An error is `{"error": CODE, "message": …}`.
+
+| Anyone | |
+|-|-|
+| `POST /join`, `POST /login` | `name`, `password`. Returns a `token` |
+| `POST /logout`, `POST /password` | The second takes `old_password`, `new_password` |
+| `GET /healthz` | |
+
+| A referee | |
+|-|-|
+| `GET /me` | Their subjects, limit and load |
+| `PUT /me/availability` | `limit`, [`is_paused`] |
+| `GET /me/offers`, `GET /me/offers/:id` | Open offers, or with `?stage=` those `accepted` or `reported` |
+| `POST /me/offers/:id/accept`, `…/decline` | |
+| `POST /me/offers/:id/report` | `comments`, `recommendation` (`accept`, `minor_revision`, `major_revision` or `reject`) |
+
+| An editor | |
+|-|-|
+| `PUT /people/:person` | `name`, `workplaces` (the current ones). Choose an id, such as an ORCID or an email address, in lower case |
+| `GET /people`, `…/:person`, `…/:person/coauthors` | |
+| `POST /coauthorships` | `people` (a paper's authors), `on` (its date) |
+| `DELETE /coauthorships/:person/:other` | Removes one that was a mistake |
+| `POST /referees` | `person`, `subjects`, `limit`, [`earlier_acceptances`, `earlier_refusals`] |
+| `GET /referees`, `…/:person` | |
+| `PUT /referees/:person/subjects` | `subjects` |
+| `PUT /referees/:person/account` | `name`, of the account that acts as this referee |
+| `POST /manuscripts`, `PUT /manuscripts/:id` | `title`, `authors`, `subjects`, `panel_size`, [`abstract`, `link`] |
+| `GET /manuscripts`, `…/:id` | `status`, `panel`, `empty_seats` and `subjects_without_reader`. The second adds invitations and reports |
+| `GET /manuscripts/:id/candidates` | The `standing` of everyone who knows one of its subjects, or the one in `?subject=` |
+| `POST /manuscripts/:id/advance` | Looks for referees now |
+| `DELETE /manuscripts/:id/referees/:person` | Takes back an offer or a review |
+| `POST /manuscripts/:id/close` | Ends the search |
+| `PUT /editors/:name`, `DELETE /editors/:name` | The chief appoints or dismisses an editor |
+
+A candidate who was asked is `offered`, `accepted`, `reported`, `declined`, `expired` or `removed`.
+Anyone else was passed over for one of these reasons:
+
+| `standing` | Why |
+|-|-|
+| `conflict` | They're an author, a colleague or a recent coauthor. The `conflict` field says whose, and where or when |
+| `paused` | They've asked for no new offers |
+| `at_limit` | They have as many reviews as their limit allows |
+| `has_other_offers` | Their open offers would take them to their limit |
+| `in_reserve` | They could help, but others ranked higher, or the next wave hasn't been opened yet |
+| `not_needed` | The panel lacks nothing that they would add |
+
+## How sure it is
+
+**Proved**
+- A wave goes to nobody whom the stored records show to be an author, an author's colleague or a
+  recent coauthor. Giving each workplace one spelling is only tested.
+- No route or job gives a referee more accepted reviews than their limit, or lowers a limit below
+  the reviews that they hold.
+- No route or job changes or removes a report.
+- Given its readers, a panel lacks nothing exactly when there are enough of them and each subject
+  has one. Finding the readers, and showing the result, are only tested.
+- Given the candidates and their chances, a wave is enough to expect each seat and subject to be
+  filled, or else has everyone who could help with it. It has nobody to spare. Finding and ranking
+  the candidates, and working out their chances, are only tested.
+
+**Checked on every change,** which isn't saved if it fails
+- No change to a workplace, a coauthorship or a manuscript leaves someone with an offer or a review
+  that they have a conflict with.
+- Only the referee's own account answers, reports or changes their limit, and only editors keep the
+  records.
+- An invitation goes through its stages in order.
+
+**Only tested**
+- Who may see what, the reasons that editors are given, deadlines, races and crashes.
+- Size. With 5,000 referees who all know its ten subjects, entering a manuscript by 100 authors
+  takes about a quarter of a second, and other writes wait for it. A change gets about a second, so
+  it would be refused at roughly four times that many.

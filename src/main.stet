@@ -1,6 +1,8 @@
 // A service that offers a journal's manuscripts to referees, in waves.
 //
-// NOTES.md lists what must never happen, and rules.stet checks every change against that.
+// NOTES.md lists what must never happen, and `State.rules` checks every change against that. The
+// decisions are made in conflicts.stet, panel.stet and waves.stet, and recruiting.stet acts on
+// them.
 
 import cores
 import settings
