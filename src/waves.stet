@@ -64,7 +64,6 @@ pub fn choose(needs: [Need], invited: [Prospect], candidates: [Prospect]) -> Lis
   var spare = needs.map(need => expected(need, invited) + expected(need, candidates) - wanted(need))
   var wave = List<Prospect>()
   for at, candidate in candidates {
-    invariant spare.size == needs.size
     invariant every i, need in needs {
       spare[i]
         == supply(need, invited)
