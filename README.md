@@ -104,5 +104,5 @@ Anyone else was passed over for one of these reasons:
 **Only tested**
 - Who may see what, the reasons that editors are given, deadlines, races and crashes.
 - Size. With 5,000 referees who all know its ten subjects, entering a manuscript by 100 authors
-  takes about a quarter of a second, and other writes wait for it. A change gets about a second, so
-  it would be refused at roughly four times that many.
+  takes about a quarter of a second, and other writes wait for it. With 20,000 it takes a second,
+  which is about as long as a change may run.
