@@ -8,12 +8,12 @@ const people: [Str] = ["p0", "p1", "p2", "p3", "p4"]
 const subjects: [Str] = ["ants", "bees"]
 
 // There are few of everything, so that steps often touch the same things.
-type Who = Int where 0 <= it < 5
-type Few = Int where 0 <= it < 3
-type Topics = ants | bees | both
+pub type Who = Int where 0 <= it < 5
+pub type Few = Int where 0 <= it < 3
+pub type Topics = ants | bees | both
 
 // The first four pick from the offers or reviews that are open.
-type Step =
+pub type Step =
   | accept(u8)
   | decline(u8)
   | report(u8)
@@ -101,7 +101,13 @@ fn Journal.take_step(edit self, step: Step) {
       expect reply.status() == if fits { 200 } else { 409 }
       if fits { @people[people[who]].limit = limit }
     }
-    :wait_a_week => wait(7 * day)
+    :wait_a_week => {
+      wait(7 * day)
+
+      // A session lasts 30 days, and a history can be longer.
+      @chief = scene.log_in("chief")
+      for id in people { @people[id].client = scene.log_in(id) }
+    }
   }
 }
 

@@ -537,6 +537,11 @@ test "the rules hold after every step of any history" (steps: history.Steps) {
   with_server(() => history.play(steps))
 }
 
+test "the rules hold through months in which nobody answers" {
+  set_time_limit(5m)
+  with_server(() => history.play([history.Step.wait_a_week; 16]))
+}
+
 // ## Every route
 
 // Each "customer" is one referee. Editors serve them all.
