@@ -551,7 +551,7 @@ fn set_up_customer(name: Str) -> Customer {
   expect sign_up(name).post("/password", passwords.finish()).status() == 200
   (referee, editor, chief) = (log_in(name), sign_up("{name}-editor"), log_in("chief"))
   expect chief.put("/editors/{name}-editor", "").status() == 204
-  enroll(chief, name, ["{name} studies"], limit: 4)
+  enroll(chief, name, ["{name} studies"], limit: 5)
   expect link_account(chief, name, name).status() == 200
   put_person(chief, "{name}-friend", "{name} college")
   put_coauthors(chief, [name, "{name}-friend"], "2026-01-01")
@@ -559,10 +559,11 @@ fn set_up_customer(name: Str) -> Customer {
   put_coauthors(chief, [name, "{name}-friend"], "2001-01-01")
 
   // This leaves the referee a manuscript at each stage.
-  ids = List.filled_by(4, _ => enter(chief, ["{name}-friend"], ["{name} studies"], 1))
+  ids = List.filled_by(5, _ => enter(chief, ["{name}-friend"], ["{name} studies"], 1))
   for id in ids[..2] { expect answer(referee, id, "accept").status() == 204 }
   expect report(referee, ids[0], "A report by {name}").status() == 204
   expect answer(referee, ids[2], "decline").status() == 204
+  expect chief.delete("/manuscripts/{ids[3]}/referees/{name}").status() == 200
   Customer {
     people: [referee],
     staff: [chief],
@@ -580,5 +581,5 @@ test "each route keeps referees apart, and out of the editors' records" {
 // a panic or gets a 500.
 test "no sequence of requests breaks a rule" (seed: request_search.Seed) {
   set_time_limit(5m)
-  request_search.run(with_server, seed, set_up_customer, requests: 300)
+  request_search.run(with_server, seed, set_up_customer)
 }
