@@ -88,8 +88,10 @@ Anyone else was passed over for one of these reasons:
 - No route or job gives a referee more accepted reviews than their limit, or lowers a limit below
   the reviews that they hold.
 - No route or job changes or removes a report.
-- Given its readers, a panel lacks nothing exactly when there are enough of them and each subject
-  has one. Finding the readers, and showing the result, are only tested.
+- A manuscript's `panel` is everyone who has accepted or reported and has no conflict, once each. An
+  open manuscript is `complete` exactly when they fill its seats and each subject is known to one of
+  them. `empty_seats` and `subjects_without_reader` follow from the stored records too. That the
+  routes send this summary is only tested.
 - Given the candidates and their chances, a wave is enough to expect each seat and subject to be
   filled, or else has everyone who could help with it. It has nobody to spare. Finding and ranking
   the candidates, and working out their chances, are only tested.

@@ -13,6 +13,7 @@ import ./panel { PanelSize }
 import ./people { Authors }
 import ./recruiting
 import ./state { adds_no_reviews, database, Manuscript, Report, Search, Stage, State }
+import ./terms { has_reader, lists_panel }
 
 pub fn add_routes(edit router: http.Router<Text>) {
   router.write("POST /manuscripts", enter)
@@ -159,6 +160,23 @@ data Summary is Json {
 }
 
 fn summary(state: State, id: Str, now: Moment) -> Summary {
+  spec today = time.date(now)
+  claim lists_panel(state, id, today, result.panel)
+  claim state.manuscripts.row(id) is some(manuscript)
+    and (result.status is :closed) == manuscript.is_closed
+    and (result.status is :complete)
+      == (not manuscript.is_closed
+        and result.panel.size >= manuscript.panel_size
+        and every subject in manuscript.subjects { has_reader(state, id, subject, today) })
+
+  claim state.manuscripts.row(id) is some(manuscript)
+    and result.empty_seats == max(manuscript.panel_size - result.panel.size, 0)
+
+  claim state.manuscripts.row(id) is some(manuscript) and every subject: Text {
+    result.subjects_without_reader.has(subject)
+      == (manuscript.subjects.has(subject) and not has_reader(state, id, subject, today))
+  }
+
   paper = recruiting.paper_at(state, id, now)
   needs = paper.needs(state)
   Summary {
@@ -178,7 +196,7 @@ fn summary(state: State, id: Str, now: Moment) -> Summary {
     } else {
       none
     }),
-    open_offers: state.referees_at(id, :offered).size,
+    open_offers: state.referees_at(id, [:offered]).size,
     waves: state.search(id).waves,
   }
 }

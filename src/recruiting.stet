@@ -3,8 +3,9 @@
 import time { Date }
 import server/jobs
 import ./conflicts { Author, Byline, Conflict }
-import ./panel { Need, Reader }
+import ./panel { Need, PanelSize, Reader }
 import ./state { adds_no_reviews, database, Invitation, Manuscript, Referee, Search, Stage, State }
+import ./terms { has_reader, is_impartial, has_expertise, lists_panel }
 import ./waves { Prospect }
 
 const year = 365 * 24h
@@ -27,25 +28,12 @@ pub fn paper_at(state: State, id: Str, now: Moment) -> Paper {
   Paper { id, manuscript, byline: Byline(authors), today: time.date(now) }
 }
 
-spec fn Paper.is_drawn_from(self, state: State) -> Bool {
+pub spec fn Paper.is_drawn_from(self, state: State) -> Bool {
   state.manuscripts.row(@id) == @manuscript
     and @byline.authors.size == @manuscript.authors.size
     and every i, author in @byline.authors {
       author.id == @manuscript.authors[i]
         and state.people.row(author.id)?.workplaces == author.workplaces
-    }
-}
-
-// The rule on conflicts, in terms of the stored records alone.
-spec fn is_impartial(state: State, id: Text, referee: Text, today: Date) -> Bool {
-  state.manuscripts.row(id) is some(manuscript)
-    and state.people.row(referee) is some(person)
-    and every author in manuscript.authors {
-      author != referee
-        and state.people.row(author) is some(writer)
-        and (every place in person.workplaces { not writer.workplaces.has(place) })
-        and not (state.coauthors.row((referee, author)) is some(last_on)
-          and conflicts.is_recent(last_on, today))
     }
 }
 
@@ -59,23 +47,41 @@ pub fn Paper.conflict(self, state: State, referee: Str) -> Conflict? {
 
 // The manuscript's subjects that the referee is qualified to read.
 pub fn Paper.known_to(self, referee: Referee) -> List<Text> {
+  claim every subject: Text {
+    result.has(subject) == (@manuscript.subjects.has(subject) and referee.subjects.has(subject))
+  }
+
   @manuscript.subjects.filter(subject => referee.subjects.has(subject))
 }
 
 // ## The panel
 
 pub fn Paper.readers(self, state: State) -> List<Reader> {
-  var found = List<Reader>()
-  for ((_, id), invitation) in state.invitations.all().under(@id).to_list() {
-    if invitation.stage is :accepted | :reported and @conflict(state, id) is none {
-      found.push(Reader { id, expertise: @known_to(state.referee(id)) })
-    }
+  claim if @is_drawn_from(state) {
+    lists_panel(state, @id, @today, result.map(reader => reader.id))
   }
 
-  found
+  claim if @is_drawn_from(state) {
+    every reader in result { has_expertise(state, @id, reader.id, reader.expertise) }
+  }
+
+  state.referees_at(@id, [:accepted, :reported])
+    .filter(id => @conflict(state, id) is none)
+    .map(id => Reader { id, expertise: @known_to(state.referee(id)) })
 }
 
 pub fn Paper.needs(self, state: State) -> List<Need> {
+  claim if @is_drawn_from(state) {
+    every subject: Text {
+      result.has(:reader(subject))
+        == (@manuscript.subjects.has(subject) and not has_reader(state, @id, subject, @today))
+    }
+  }
+
+  claim every empty: PanelSize {
+    result.has(:seats(empty)) == (@readers(state).size + empty == @manuscript.panel_size)
+  }
+
   panel.needs(@manuscript.panel_size, @manuscript.subjects, @readers(state))
 }
 
@@ -204,7 +210,7 @@ fn Paper.expire_offers(self, edit state: State, now: Moment) {
   claim offers_nothing(old state, state)
   claim adds_no_reviews(old state, state)
 
-  for id in state.referees_at(@id, :offered) {
+  for id in state.referees_at(@id, [:offered]) {
     if state.invitation(@id, id).stage_at(now) is :expired { state.set_stage(@id, id, :expired) }
   }
 }
@@ -219,7 +225,7 @@ fn Paper.withdraw_conflicted(self, edit state: State) {
 }
 
 fn Paper.invited(self, state: State) -> List<Prospect> {
-  state.referees_at(@id, :offered).map(id => @prospect(state, id, state.referee(id)))
+  state.referees_at(@id, [:offered]).map(id => @prospect(state, id, state.referee(id)))
 }
 
 // Takes back each offer whose acceptance would add nothing.
@@ -251,7 +257,7 @@ fn Paper.open_wave(self, edit state: State, needs: [Need], now: Moment) {
 }
 
 fn Paper.next_look(self, state: State, needs: [Need], now: Moment) -> Moment? {
-  var times = state.referees_at(@id, :offered).map(id => state.invitation(@id, id).deadline())
+  var times = state.referees_at(@id, [:offered]).map(id => state.invitation(@id, id).deadline())
   if not waves.is_enough(needs, @invited(state)) { times.push(now + retry_after) }
   times.min()
 }

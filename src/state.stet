@@ -191,10 +191,30 @@ pub fn State.offers_since(self, referee: Str, since: Moment) -> Size {
   @invitations.all_by(it => it.offered).under(referee).from((referee, since)).count()
 }
 
-// Those whose invitation to review the manuscript is at this stage.
-pub fn State.referees_at(self, manuscript: Str, stage: Stage) -> List<Text> {
+// Those whose invitation to review the manuscript is at one of these stages.
+pub fn State.referees_at(self, manuscript: Str, stages: [Stage]) -> List<Text> {
+  claim result.all_distinct(referee => referee)
+  claim every referee: Text {
+    result.has(referee)
+      == (@invitations.row((manuscript, referee)) is some(it) and stages.has(it.stage))
+  }
+
   rows = @invitations.all().under(manuscript).to_list()
-  rows.filter(((_, invitation)) => invitation.stage == stage).map((((_, referee), _)) => referee)
+  prove every row in rows { row.0.0 == manuscript }
+  prove every row in rows { @invitations.row((manuscript, row.0.1)) == row.1 }
+  prove every referee: Text {
+    if @invitations.row((manuscript, referee)) is not none {
+      rows.map(row => row.0).has((manuscript, referee))
+    }
+  }
+
+  prove every referee: Text {
+    if @invitations.row((manuscript, referee)) is not none {
+      any row in rows { row.0.1 == referee }
+    }
+  }
+
+  rows.filter(((_, invitation)) => stages.has(invitation.stage)).map((((_, referee), _)) => referee)
 }
 
 // The manuscripts for which the referee's invitation is at one of these stages.
@@ -211,7 +231,7 @@ pub fn State.manuscripts_by(self, author: Str) -> List<Text> {
 
 // Those who have an open offer of the manuscript, or owe a report on it.
 pub fn State.holders(self, manuscript: Str) -> List<Text> {
-  @referees_at(manuscript, :offered) + @referees_at(manuscript, :accepted)
+  @referees_at(manuscript, [:offered, :accepted])
 }
 
 pub fn State.look_at(edit self, manuscript: Str, when: Moment?) {
