@@ -92,9 +92,11 @@ Anyone else was passed over for one of these reasons:
   open manuscript is `complete` exactly when they fill its seats and each subject is known to one of
   them. `empty_seats` and `subjects_without_reader` follow from the stored records too. That the
   routes send this summary is only tested.
-- Given the candidates and their chances, a wave is enough to expect each seat and subject to be
-  filled, or else has everyone who could help with it. It has nobody to spare. Finding and ranking
-  the candidates, and working out their chances, are only tested.
+- A wave goes only to experts who have no conflict, aren't paused, have room under their limit and
+  may be asked again. With the open offers, it's enough to expect each seat and subject to be filled,
+  or else has every such expert who could help with it. It has nobody twice and nobody to spare. The
+  needs, the candidates and their chances all come from the stored records. That a wave is opened
+  whenever one is due, and whom it prefers, are only tested.
 
 **Checked on every change,** which isn't saved if it fails
 - No change to a workplace, a coauthorship or a manuscript leaves someone with an offer or a review

@@ -5,8 +5,11 @@ import server/jobs
 import ./conflicts { Author, Byline, Conflict }
 import ./panel { Need, PanelSize, Reader }
 import ./state { adds_no_reviews, database, Invitation, Manuscript, Referee, Search, Stage, State }
-import ./terms { has_reader, is_impartial, has_expertise, lists_panel }
-import ./waves { Prospect }
+import ./terms {
+  can_be_asked, describes, has_chance, has_expertise, has_reader, is_candidate, is_impartial,
+  is_qualified, lists_panel, would_help,
+}
+import ./waves { demand, has_nobody_to_spare, Prospect, supply }
 
 const year = 365 * 24h
 
@@ -91,7 +94,9 @@ pub type Obstacle = already_asked(Stage) | paused | at_limit | has_other_offers 
 
 // Why this referee can't be sent an offer, if they can't.
 pub fn Paper.obstacle(self, state: State, id: Str, referee: Referee) -> Obstacle? {
-  claim if result is none and @is_drawn_from(state) { is_impartial(state, @id, id, @today) }
+  claim if @is_drawn_from(state) and state.referees.row(id) == referee {
+    (result is none) == can_be_asked(state, @id, id, @today)
+  }
 
   if state.invitations.get((@id, id)) is some(earlier) and not earlier.stage.may_ask_again {
     return :already_asked(earlier.stage)
@@ -108,6 +113,8 @@ pub fn Paper.obstacle(self, state: State, id: Str, referee: Referee) -> Obstacle
 }
 
 pub fn chance_of(state: State, id: Str, referee: Referee) -> waves.Chance {
+  claim if state.referees.row(id) == referee { has_chance(state, id, result) }
+
   accepted = referee.earlier_acceptances + state.count(id, :accepted) + state.count(id, :reported)
   refused = referee.earlier_refusals + state.count(id, :declined) + state.count(id, :expired)
   waves.chance(u32(accepted), u32(refused))
@@ -118,22 +125,46 @@ pub fn recent_offers(state: State, id: Str, now: Moment) -> Size {
 }
 
 fn Paper.prospect(self, state: State, id: Str, referee: Referee) -> Prospect {
+  claim result.id == id
+  claim if @is_drawn_from(state) and state.referees.row(id) == referee {
+    describes(state, @id, result)
+  }
+
   Prospect { id, expertise: @known_to(referee), chance: chance_of(state, id, referee) }
+}
+
+fn Paper.experts(self, state: State) -> Set<Text> {
+  proved require @is_drawn_from(state)
+  claim every referee: Text {
+    result.has(referee) == any subject: Text { is_qualified(state, @id, referee, subject) }
+  }
+
+  var found = Set<Text>()
+  for subject in @manuscript.subjects { found.extend(state.experts_in(subject)) }
+  found
 }
 
 // Those who know one of the subjects and can be asked.
 fn Paper.candidates(self, state: State) -> List<Prospect> {
-  claim if @is_drawn_from(state) {
-    every it in result { is_impartial(state, @id, it.id, @today) }
+  proved require @is_drawn_from(state)
+  claim result.all_distinct(it => it.id)
+  claim every it in result {
+    is_candidate(state, @id, it.id, @today) and describes(state, @id, it)
   }
 
-  var experts = Set<Text>()
-  for subject in @manuscript.subjects {
-    experts.extend(state.referees.all_with_key(it => it.subject, subject).keys())
+  claim every referee: Text {
+    if is_candidate(state, @id, referee, @today) {
+      any it in result { it.id == referee }
+    }
   }
+
+  experts = @experts(state)
 
   var found = List<Prospect>()
   for id in experts {
+    invariant found.all_distinct(it => it.id)
+    invariant every it in found { not _rest.has(it.id) }
+
     referee = state.referee(id)
     if @obstacle(state, id, referee) is none { found.push(@prospect(state, id, referee)) }
   }
@@ -144,17 +175,19 @@ fn Paper.candidates(self, state: State) -> List<Prospect> {
 // Puts the best choices last. They meet the most needs, then were asked least in the past year,
 // which spreads the work, and then are likeliest to accept.
 fn ranked(state: State, needs: [Need], candidates: [Prospect], now: Moment) -> List<Prospect> {
-  claim every candidate in result { candidates.has(candidate) }
+  claim is_permutation(result, candidates)
 
   scored = candidates.map(candidate => {
     served = needs.count(need => need.is_served_by(candidate.expertise))
     (served, recent_offers(state, candidate.id, now), candidate)
   })
 
-  scored
-    .sorted_by(((served, asked, it)) => (-served, asked, -it.chance, it.id[..]))
-    .reversed()
-    .map(entry => entry.2)
+  prove scored.map(entry => entry.2) == candidates
+  spec unsorted = scored
+  best_first = scored.sorted_by(((served, asked, it)) => (-served, asked, -it.chance, it.id[..]))
+  proof permutation_map(best_first, unsorted, entry => entry.2)
+  prove is_permutation(best_first.map(entry => entry.2), candidates)
+  best_first.map(entry => entry.2).reversed()
 }
 
 // ## Waves
@@ -176,7 +209,7 @@ pub fn advance(edit state: State, id: Str, now: Moment) {
   paper.withdraw_conflicted(edit state)
   needs = paper.needs(state)
   paper.withdraw_needless(edit state, needs)
-  paper.open_wave(edit state, needs, now)
+  paper.open_wave(edit state, now)
   state.look_at(id, paper.next_look(state, needs, now))
 }
 
@@ -225,6 +258,15 @@ fn Paper.withdraw_conflicted(self, edit state: State) {
 }
 
 fn Paper.invited(self, state: State) -> List<Prospect> {
+  claim result.all_distinct(it => it.id)
+  claim if @is_drawn_from(state) {
+    every it in result { describes(state, @id, it) }
+  }
+
+  claim every referee: Text {
+    result.any(it => it.id == referee) == (state.invitations.row((@id, referee))?.stage == :offered)
+  }
+
   state.referees_at(@id, [:offered]).map(id => @prospect(state, id, state.referee(id)))
 }
 
@@ -240,20 +282,63 @@ fn Paper.withdraw_needless(self, edit state: State, needs: [Need]) {
   }
 }
 
-// Opens a wave, if the offers that are open aren't enough to expect a panel.
-fn Paper.open_wave(self, edit state: State, needs: [Need], now: Moment) {
-  claim if @is_drawn_from(old state) { offers_are_impartial(old state, state, @today) }
+// Whom to ask now. It's nobody if the offers that are open are enough to expect a panel.
+fn Paper.next_wave(self, state: State, now: Moment) -> List<Prospect> {
+  proved require @is_drawn_from(state)
+  claim result.all_distinct(it => it.id)
+  claim every it in result {
+    is_candidate(state, @id, it.id, @today) and describes(state, @id, it)
+  }
+
+  claim has_nobody_to_spare(result, @needs(state), @invited(state))
+
+  // Each need can be expected to be met, or else everyone who could help is asked.
+  claim every need in @needs(state) {
+    supply(need, @invited(state)) + supply(need, result) >= demand(need) or every referee: Text {
+      if is_candidate(state, @id, referee, @today) and would_help(state, @id, referee, need) {
+        any it in result { it.id == referee }
+      }
+    }
+  }
+
+  (needs, invited) = (@needs(state), @invited(state))
+  if waves.is_enough(needs, invited) { return [] }
+
+  candidates = @candidates(state)
+  in_order = ranked(state, needs, candidates, now)
+  proof permutation_distinct(in_order, candidates, it => it.id)
+  prove every it in candidates { in_order.has(it) }
+  prove every it in in_order { candidates.has(it) }
+  prove every need in needs {
+    every referee: Text {
+      if is_candidate(state, @id, referee, @today) and would_help(state, @id, referee, need) {
+        any it in in_order { it.id == referee and need.is_served_by(it.expertise) }
+      }
+    }
+  }
+
+  waves.choose(needs, invited, in_order)
+}
+
+fn Paper.open_wave(self, edit state: State, now: Moment) {
+  proved require @is_drawn_from(state)
+  claim offers_are_impartial(old state, state, @today)
   claim adds_no_reviews(old state, state)
 
-  invited = @invited(state)
-  if waves.is_enough(needs, invited) { return }
+  // The wave is sent its offers, and no other invitation changes.
+  spec chosen = @next_wave(old state, now)
+  claim every it in chosen { state.invitations.row((@id, it.id))?.stage == :offered }
+  claim every key: (Text, Text) {
+    state.invitations.row(key) == (old state).invitations.row(key)
+      or (key.0 == @id and any it in chosen { it.id == key.1 })
+  }
 
-  wave = waves.choose(needs, invited, ranked(state, needs, @candidates(state), now))
+  wave = @next_wave(state, now)
   if wave.is_empty() { return }
 
   number = state.search(@id).waves + 1
   state.searches.put(@id, Search { ..state.search(@id), waves: number })
-  for chosen in wave { state.offer(@id, chosen.id, number, now) }
+  for invitee in wave { state.offer(@id, invitee.id, number, now) }
 }
 
 fn Paper.next_look(self, state: State, needs: [Need], now: Moment) -> Moment? {

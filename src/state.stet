@@ -29,6 +29,10 @@ pub data RefereeIndexes { account: store.Index<Text>, subject: store.Index<Text>
 
 pub RefereeIndexes is store.Indexes<Text, Referee> {
   fn add_keys(edit self, _id: Text, referee: Referee) {
+    claim every subject: Text {
+      @subject.has(subject) == ((old @subject).has(subject) or referee.subjects.has(subject))
+    }
+
     if referee.account is some(account) { @account.add_unique(account) }
     for subject in referee.subjects { @subject.add(subject) }
   }
@@ -223,6 +227,14 @@ pub fn State.manuscripts_at(self, referee: Str, stages: [Stage]) -> List<Text> {
     stage => @invitations.all_with_key(it => it.stage, (referee, stage.name)).keys()
   )
   keys.map(((manuscript, _)) => manuscript)
+}
+
+pub fn State.experts_in(self, subject: Str) -> List<Text> {
+  claim every id: Text {
+    result.has(id) == (@referees.row(id) is some(referee) and referee.subjects.has(subject))
+  }
+
+  @referees.all_with_key(it => it.subject, subject).keys()
 }
 
 pub fn State.manuscripts_by(self, author: Str) -> List<Text> {

@@ -2,7 +2,9 @@
 // with these, and no running code uses them.
 import time { Date }
 import ./conflicts
+import ./panel { Need }
 import ./state { State }
+import ./waves { Prospect }
 
 // ## Conflicts
 
@@ -51,4 +53,47 @@ pub spec fn has_reader(state: State, id: Text, subject: Text, today: Date) -> Bo
   any referee: Text {
     is_on_panel(state, id, referee, today) and is_qualified(state, id, referee, subject)
   }
+}
+
+// ## Waves
+
+// How many of the referee's invitations are at the stage with this name. The store counts no higher
+// than 2^50.
+spec fn tally(state: State, referee: Text, stage: Text) -> Int {
+  min(state.invitations.rows_with(it => it.stage, (referee, stage)).size(), 1 << 50)
+}
+
+// Whether nothing stands in the way of sending the referee an offer.
+pub spec fn can_be_asked(state: State, id: Text, referee: Text, today: Date) -> Bool {
+  state.referees.row(referee) is some(record)
+    and not record.is_paused
+    and tally(state, referee, "accepted") + tally(state, referee, "offered") < record.limit
+    and state.invitations.row((id, referee))?.stage is none | some(:conflicted | :not_needed)
+    and is_impartial(state, id, referee, today)
+}
+
+pub spec fn is_candidate(state: State, id: Text, referee: Text, today: Date) -> Bool {
+  can_be_asked(state, id, referee, today)
+    and any subject: Text { is_qualified(state, id, referee, subject) }
+}
+
+// Whether the panel would have less of this need if the referee accepted.
+pub spec fn would_help(state: State, id: Text, referee: Text, need: Need) -> Bool {
+  if need is :reader(subject) { is_qualified(state, id, referee, subject) } else { true }
+}
+
+// Whether this is the referee's chance of accepting, in thousandths.
+pub spec fn has_chance(state: State, referee: Text, chance: Int) -> Bool {
+  record = state.referees.row(referee) else return false
+  accepted = record.earlier_acceptances
+    + tally(state, referee, "accepted")
+    + tally(state, referee, "reported")
+  refused =
+    record.earlier_refusals + tally(state, referee, "declined") + tally(state, referee, "expired")
+  chance == waves.estimate(accepted, refused)
+}
+
+pub spec fn describes(state: State, id: Text, prospect: Prospect) -> Bool {
+  has_expertise(state, id, prospect.id, prospect.expertise)
+    and has_chance(state, prospect.id, prospect.chance)
 }

@@ -12,6 +12,8 @@ pub type Chance = Int where least_chance <= it <= certain
 // Everyone starts as if they had accepted one offer of three, since most people don't accept. It's
 // rounded up, so that three such newcomers add up to one acceptance.
 pub fn chance(accepted: u32, refused: u32) -> Chance {
+  claim result == estimate(accepted, refused)
+
   max(((Int(accepted) + 1) * certain).ceil_div(Int(accepted) + refused + 3), least_chance)
 }
 
@@ -46,20 +48,16 @@ pub fn is_enough(needs: [Need], invited: [Prospect]) -> Bool {
 // of them and drops whoever can be spared, in order, so list the best choices last.
 pub fn choose(needs: [Need], invited: [Prospect], candidates: [Prospect]) -> List<Prospect> {
   claim every chosen in result { candidates.has(chosen) }
+  claim if candidates.all_distinct(it => it.id) { result.all_distinct(it => it.id) }
 
   // Each need can be expected to be met, or else everyone who could help is asked.
   claim every need in needs {
-    supply(need, invited) + supply(need, result) >= demand(need)
-      or supply(need, result) == supply(need, candidates)
-  }
-
-  // Without any one of them, a need that they serve would fall short.
-  claim every chosen in result {
-    any need in needs {
-      need.is_served_by(chosen.expertise)
-        and supply(need, invited) + supply(need, result) - chosen.chance < demand(need)
+    supply(need, invited) + supply(need, result) >= demand(need) or every candidate in candidates {
+      result.has(candidate) or not need.is_served_by(candidate.expertise)
     }
   }
+
+  claim has_nobody_to_spare(result, needs, invited)
 
   var spare = needs.map(need => expected(need, invited) + expected(need, candidates) - wanted(need))
   var wave = List<Prospect>()
@@ -73,9 +71,13 @@ pub fn choose(needs: [Need], invited: [Prospect], candidates: [Prospect]) -> Lis
     }
 
     invariant every i, need in needs {
-      spare[i] >= 0
-        or supply(need, wave) + supply(need, candidates[at..]) == supply(need, candidates)
+      spare[i] >= 0 or every j in 0..at {
+        wave.has(candidates[j]) or not need.is_served_by(candidates[j].expertise)
+      }
     }
+
+    invariant every chosen in wave { candidates[..at].has(chosen) }
+    invariant if candidates.all_distinct(it => it.id) { wave.all_distinct(it => it.id) }
 
     invariant every chosen in wave { not can_spare(chosen, needs, spare) }
 
@@ -95,7 +97,22 @@ fn can_spare(candidate: Prospect, needs: [Need], spare: [Int]) -> Bool {
   }
 }
 
-spec fn supply(need: Need, prospects: [Prospect]) -> Int {
+pub spec fn estimate(accepted: Int, refused: Int) -> Int {
+  opaque
+  max((1000 * (accepted + 1)).ceil_div(max(accepted + refused, 0) + 3), 50)
+}
+
+// Without any one of them, a need that they serve would fall short.
+pub spec fn has_nobody_to_spare(wave: [Prospect], needs: [Need], invited: [Prospect]) -> Bool {
+  every chosen in wave {
+    any need in needs {
+      need.is_served_by(chosen.expertise)
+        and supply(need, invited) + supply(need, wave) - chosen.chance < demand(need)
+    }
+  }
+}
+
+pub spec fn supply(need: Need, prospects: [Prospect]) -> Int {
   prospects.sum(prospect => if need.is_served_by(prospect.expertise) {
     Int(prospect.chance)
   } else {
@@ -103,6 +120,6 @@ spec fn supply(need: Need, prospects: [Prospect]) -> Int {
   })
 }
 
-spec fn demand(need: Need) -> Int {
+pub spec fn demand(need: Need) -> Int {
   if need is :seats(count) { 1000 * count } else { 1000 }
 }
