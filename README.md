@@ -83,8 +83,11 @@ Anyone else was passed over for one of these reasons:
 ## How sure it is
 
 **Proved**
-- A wave goes to nobody whom the stored records show to be an author, an author's colleague or a
-  recent coauthor. Giving each workplace one spelling is only tested.
+- No route or job leaves an offer or an unreported review with someone whom the stored records show
+  to be an author, an author's colleague or a recent coauthor, or with anyone once the manuscript is
+  closed. A change that brings a conflict takes the paper away, and is never refused for it. This
+  supposes that the clock isn't set back past midnight. That the routes store what the editor sent,
+  with one spelling for each workplace, is only tested.
 - No route or job gives a referee more accepted reviews than their limit, or lowers a limit below
   the reviews that they hold.
 - No route or job changes or removes a report.
@@ -99,8 +102,6 @@ Anyone else was passed over for one of these reasons:
   whenever one is due, and whom it prefers, are only tested.
 
 **Checked on every change,** which isn't saved if it fails
-- No change to a workplace, a coauthorship or a manuscript leaves someone with an offer or a review
-  that they have a conflict with.
 - Only the referee's own account answers, reports or changes their limit, and only editors keep the
   records.
 - An invitation goes through its stages in order.

@@ -6,8 +6,8 @@ import ./conflicts { Author, Byline, Conflict }
 import ./panel { Need, PanelSize, Reader }
 import ./state { adds_no_reviews, database, Invitation, Manuscript, Referee, Search, Stage, State }
 import ./terms {
-  can_be_asked, describes, has_chance, has_expertise, has_reader, is_candidate, is_impartial,
-  is_qualified, lists_panel, would_help,
+  holds, is_open, keeps_records, only_withdraws, can_be_asked, describes, has_chance, has_expertise,
+  has_reader, is_candidate, is_impartial, is_qualified, lists_panel, would_help,
 }
 import ./waves { demand, has_nobody_to_spare, Prospect, supply }
 
@@ -197,11 +197,23 @@ fn ranked(state: State, needs: [Need], candidates: [Prospect], now: Moment) -> L
 pub fn advance(edit state: State, id: Str, now: Moment) {
   claim offers_are_impartial(old state, state, time.date(now))
   claim adds_no_reviews(old state, state)
+  claim keeps_records(old state, state)
+  claim every referee: Text {
+    if holds(state, id, referee) {
+      is_open(old state, id) and is_impartial(old state, id, referee, time.date(now))
+    }
+  }
+
+  claim every other: Text {
+    every referee: Text {
+      if other != id and holds(state, other, referee) { holds(old state, other, referee) }
+    }
+  }
 
   paper = paper_at(state, id, now)
   paper.expire_offers(edit state, now)
   if paper.manuscript.is_closed {
-    for referee in state.holders(id) { state.set_stage(id, referee, :not_needed) }
+    withdraw(edit state, id, state.holders(id), :not_needed)
     state.look_at(id, none)
     return
   }
@@ -222,14 +234,6 @@ spec fn offers_are_impartial(before: State, after: State, today: Date) -> Bool {
   }
 }
 
-spec fn offers_nothing(before: State, after: State) -> Bool {
-  identical(after, State { ..before, invitations: after.invitations }) and every key: (Text, Text) {
-    if after.invitations.row(key)?.stage == :offered {
-      after.invitations.row(key) == before.invitations.row(key)
-    }
-  }
-}
-
 // Advances each manuscript when its time comes, for as long as the server runs.
 pub fn keep_advancing() {
   jobs.when_due(
@@ -240,7 +244,7 @@ pub fn keep_advancing() {
 }
 
 fn Paper.expire_offers(self, edit state: State, now: Moment) {
-  claim offers_nothing(old state, state)
+  claim only_withdraws(old state, state)
   claim adds_no_reviews(old state, state)
 
   for id in state.referees_at(@id, [:offered]) {
@@ -248,13 +252,43 @@ fn Paper.expire_offers(self, edit state: State, now: Moment) {
   }
 }
 
+// Takes the manuscript back from these referees, for this reason.
+fn withdraw(edit state: State, id: Str, referees: [Text], reason: Stage) {
+  require reason is :conflicted | :not_needed
+  claim only_withdraws(old state, state)
+  claim adds_no_reviews(old state, state)
+  claim every referee: Text {
+    holds(state, id, referee) == (holds(old state, id, referee) and not referees.has(referee))
+  }
+
+  for done, withdrawn in referees {
+    invariant every referee: Text {
+      holds(state, id, referee)
+        == (holds(old state, id, referee) and not referees[..done].has(referee))
+    }
+
+    state.set_stage(id, withdrawn, reason)
+  }
+}
+
 fn Paper.withdraw_conflicted(self, edit state: State) {
-  claim offers_nothing(old state, state)
+  proved require @is_drawn_from(state)
+  claim only_withdraws(old state, state)
   claim adds_no_reviews(old state, state)
 
-  for id in state.holders(@id) {
-    if @conflict(state, id) is not none { state.set_stage(@id, id, :conflicted) }
+  // It takes the paper from everyone who has a conflict, and from nobody else.
+  claim every referee: Text {
+    holds(state, @id, referee)
+      == (holds(old state, @id, referee) and is_impartial(old state, @id, referee, @today))
   }
+
+  conflicted = state.holders(@id).filter(id => @conflict(state, id) is not none)
+  prove every referee: Text {
+    conflicted.has(referee)
+      == (holds(state, @id, referee) and not is_impartial(state, @id, referee, @today))
+  }
+
+  withdraw(edit state, @id, conflicted, :conflicted)
 }
 
 fn Paper.invited(self, state: State) -> List<Prospect> {
@@ -272,7 +306,7 @@ fn Paper.invited(self, state: State) -> List<Prospect> {
 
 // Takes back each offer whose acceptance would add nothing.
 fn Paper.withdraw_needless(self, edit state: State, needs: [Need]) {
-  claim offers_nothing(old state, state)
+  claim only_withdraws(old state, state)
   claim adds_no_reviews(old state, state)
 
   for invitee in @invited(state) {
@@ -323,6 +357,7 @@ fn Paper.next_wave(self, state: State, now: Moment) -> List<Prospect> {
 fn Paper.open_wave(self, edit state: State, now: Moment) {
   proved require @is_drawn_from(state)
   claim offers_are_impartial(old state, state, @today)
+  claim keeps_records(old state, state)
   claim adds_no_reviews(old state, state)
 
   // The wave is sent its offers, and no other invitation changes.
@@ -352,25 +387,70 @@ fn Paper.next_look(self, state: State, needs: [Need], now: Moment) -> Moment? {
 // Call this when these people's workplaces, coauthors or subjects have changed.
 pub fn recheck_referees(edit state: State, people: [Text], now: Moment) {
   claim adds_no_reviews(old state, state)
+  claim only_withdraws(old state, state)
+  claim every id: Text {
+    every person in people {
+      if holds(state, id, person) and is_open(old state, id) {
+        is_impartial(old state, id, person, time.date(now))
+      }
+    }
+  }
 
   ids = people.flat_map(person => state.manuscripts_at(person, [:offered, :accepted, :reported]))
-  for id in Set.of(ids) { recheck(edit state, id, now) }
+  prove every id: Text {
+    every person in people {
+      if holds(state, id, person) { ids.has(id) }
+    }
+  }
+
+  recheck_each(edit state, Set.of(ids).keys(), now)
 }
 
 // Call this when someone's workplaces have changed.
 pub fn recheck_author(edit state: State, author: Str, now: Moment) {
   claim adds_no_reviews(old state, state)
+  claim only_withdraws(old state, state)
+  claim every id: Text {
+    if (old state).manuscripts.row(id) is some(manuscript) and manuscript.authors.has(author) {
+      is_rechecked(old state, state, id, time.date(now))
+    }
+  }
 
-  for id in state.manuscripts_by(author) { recheck(edit state, id, now) }
+  recheck_each(edit state, state.manuscripts_by(author), now)
+}
+
+fn recheck_each(edit state: State, ids: [Text], now: Moment) {
+  claim adds_no_reviews(old state, state)
+  claim only_withdraws(old state, state)
+  claim every id in ids { is_rechecked(old state, state, id, time.date(now)) }
+
+  for done, id in ids {
+    invariant only_withdraws(old state, state)
+    invariant every i in 0..done { is_rechecked(old state, state, ids[i], time.date(now)) }
+
+    proof terms.conflicts_follow_records(old state, state, time.date(now))
+    recheck(edit state, id, now)
+  }
 }
 
 // A conflict takes effect in this change. One edit can touch many manuscripts, so their next waves
 // are left to `keep_advancing`, which gives each a change of its own.
 fn recheck(edit state: State, id: Str, now: Moment) {
   claim adds_no_reviews(old state, state)
+  claim only_withdraws(old state, state)
+  claim is_rechecked(old state, state, id, time.date(now))
 
   if state.manuscript(id).is_closed { return }
 
   paper_at(state, id, now).withdraw_conflicted(edit state)
   state.look_at(id, now)
+}
+
+// Whether everyone who still holds the manuscript is impartial. Nobody holds one that's closed.
+spec fn is_rechecked(before: State, after: State, id: Text, today: Date) -> Bool {
+  every referee: Text {
+    if holds(after, id, referee) and is_open(before, id) {
+      is_impartial(before, id, referee, today)
+    }
+  }
 }

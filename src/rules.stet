@@ -4,6 +4,7 @@ import time
 import server/saved_state { Tx }
 import ./access
 import ./state { Stage, State }
+import ./terms { is_sound }
 
 // ## Records
 
@@ -50,6 +51,8 @@ fn is_within_limit(state: State, id: Str) -> Bool {
 
 // A conflict can come from a new invitation, or from a change to the records behind an old one.
 pub fn has_no_conflicts(before: State, after: State, tx: Tx) -> Bool {
+  claim if is_sound(after, time.date(tx.now)) { result }
+
   after.invitations.all_changes(before.invitations, (key, _, _) => is_fair(after, key, tx.now))
     and after.manuscripts.all_changes(
       before.manuscripts,
@@ -83,6 +86,8 @@ fn holds_fairly(state: State, referee: Str, now: Moment) -> Bool {
 
 // Whether this invitation has ended, or is free of conflicts.
 fn is_fair(state: State, key: (Text, Text), now: Moment) -> Bool {
+  claim if is_sound(state, time.date(now)) { result }
+
   if state.invitations.get(key)?.stage is not some(:offered | :accepted) { return true }
 
   (manuscript, referee) = key

@@ -8,6 +8,7 @@ import ./conflicts { Coauthors }
 import ./names { Name }
 import ./panel { PanelSize }
 import ./rules
+import ./terms { is_sound }
 
 // An author, a referee or both. `workplaces` are the current ones, as `names.keys` spells them.
 pub data Person { name: Name, workplaces: List<Text> }
@@ -53,6 +54,10 @@ pub data ManuscriptIndexes { author: store.Index<Text> }
 
 pub ManuscriptIndexes is store.Indexes<Text, Manuscript> {
   fn add_keys(edit self, _id: Text, manuscript: Manuscript) {
+    claim every author: Text {
+      @author.has(author) == ((old @author).has(author) or manuscript.authors.has(author))
+    }
+
     for author in manuscript.authors { @author.add(author) }
   }
 }
@@ -152,10 +157,8 @@ pub State is saved_state.Stored {
     )
     proved require within_limit
 
-    tx.guard_rule(
-      "nobody holds a paper that they have a conflict with",
-      rules.has_no_conflicts(before, after, tx),
-    )
+    has_no_conflicts = rules.has_no_conflicts(before, after, tx)
+    tx.guard_rule("nobody holds a paper that they have a conflict with", has_no_conflicts)
 
     tx.guard_rule("only the invited referee answers", rules.referee_answers(before, after, tx))
 
@@ -170,6 +173,14 @@ pub State is saved_state.Stored {
     proved require final_reports
 
     tx.guard_rule("a review ends with its report", rules.reports_match_stages(before, after))
+
+    // Every change takes a paper away from anyone whom it gives a conflict, so that guard never has
+    // to refuse an editor's correction.
+    if not tx.skips_proof {
+      spec today = time.date(tx.now)
+      proved require if is_sound(before, today) { is_sound(after, today) }
+      proved require if is_sound(after, today) { has_no_conflicts }
+    }
   }
 }
 
@@ -223,10 +234,29 @@ pub fn State.referees_at(self, manuscript: Str, stages: [Stage]) -> List<Text> {
 
 // The manuscripts for which the referee's invitation is at one of these stages.
 pub fn State.manuscripts_at(self, referee: Str, stages: [Stage]) -> List<Text> {
-  keys = stages.flat_map(
-    stage => @invitations.all_with_key(it => it.stage, (referee, stage.name)).keys()
-  )
-  keys.map(((manuscript, _)) => manuscript)
+  claim every manuscript: Text {
+    if @invitations.row((manuscript, referee)) is some(it) and stages.has(it.stage) {
+      result.has(manuscript)
+    }
+  }
+
+  var found = List<Text>()
+  for done, stage in stages {
+    invariant every manuscript: Text {
+      if @invitations.row((manuscript, referee)) is some(it) and stages[..done].has(it.stage) {
+        found.has(manuscript)
+      }
+    }
+
+    keys = @invitations.all_with_key(it => it.stage, (referee, stage.name)).keys()
+    prove every manuscript: Text {
+      if @invitations.row((manuscript, referee))?.stage == stage { keys.has((manuscript, referee)) }
+    }
+
+    found.append(keys.map(((manuscript, _)) => manuscript))
+  }
+
+  found
 }
 
 pub fn State.experts_in(self, subject: Str) -> List<Text> {
@@ -238,6 +268,10 @@ pub fn State.experts_in(self, subject: Str) -> List<Text> {
 }
 
 pub fn State.manuscripts_by(self, author: Str) -> List<Text> {
+  claim every id: Text {
+    result.has(id) == (@manuscripts.row(id) is some(manuscript) and manuscript.authors.has(author))
+  }
+
   @manuscripts.all_with_key(it => it.author, author).keys()
 }
 
@@ -266,13 +300,42 @@ pub fn State.set_stage(edit self, manuscript: Str, referee: Str, stage: Stage) {
 
 // Notes that these people wrote together. An older paper never hides a newer one.
 pub fn State.record_coauthors(edit self, people: [Text], on: Date) {
-  for person in people {
-    for other in people {
+  claim identical(self, State { ..old self, coauthors: @coauthors })
+  claim records_pairs(old @coauthors, @coauthors, people, people, on)
+
+  for done, person in people {
+    invariant records_pairs(old @coauthors, @coauthors, people[..done], people, on)
+
+    spec before = @coauthors
+    for at, other in people {
+      invariant records_pairs(before, @coauthors, [person], people[..at], on)
+
       if person == other { continue }
       if @coauthors.get((person, other)) is some(latest) and latest >= on { continue }
       @coauthors.put((person, other), on)
     }
   }
+}
+
+// Whether each of `people` is now a coauthor of each of `others`, and no other pair has changed.
+spec fn records_pairs(
+  before: Coauthors,
+  after: Coauthors,
+  people: [Text],
+  others: [Text],
+  on: Date,
+) -> Bool {
+  every pair: (Text, Text) {
+    if people.has(pair.0) and others.has(pair.1) and pair.0 != pair.1 {
+      after.row(pair) == latest_of(before.row(pair), on)
+    } else {
+      after.row(pair) == before.row(pair)
+    }
+  }
+}
+
+spec fn latest_of(recorded: Date?, on: Date) -> Date {
+  if recorded is some(day) and day >= on { day } else { on }
 }
 
 // Whether an edit left the referees alone, and gave none of them a review. The proof of their

@@ -22,6 +22,71 @@ pub spec fn is_impartial(state: State, id: Text, referee: Text, today: Date) -> 
     }
 }
 
+// Whether the referee has an open offer of the manuscript, or owes a report on it.
+pub spec fn holds(state: State, id: Text, referee: Text) -> Bool {
+  state.invitations.row((id, referee))?.stage is some(:offered | :accepted)
+}
+
+pub spec fn is_open(state: State, id: Text) -> Bool {
+  state.manuscripts.row(id)?.is_closed == false
+}
+
+// Nobody holds a paper that they have a conflict with, or one that's closed. A coauthorship is only
+// looked up one way round, so it has to be stored both ways.
+pub spec fn is_sound(state: State, today: Date) -> Bool {
+  coauthors_are_mutual(state) and every id: Text {
+    every referee: Text {
+      if holds(state, id, referee) {
+        is_open(state, id) and is_impartial(state, id, referee, today)
+      }
+    }
+  }
+}
+
+pub spec fn coauthors_are_mutual(state: State) -> Bool {
+  every one: Text {
+    every other: Text {
+      state.coauthors.row((one, other)) == state.coauthors.row((other, one))
+    }
+  }
+}
+
+// A new server is sound, and `State.rules` has every change keep it so.
+pub proof fn new_state_is_sound(today: Date) { claim is_sound(State {}, today) }
+
+// No conflict comes about just because time passes between two changes.
+pub proof fn stays_sound(state: State, today: Date, later: Date) {
+  require is_sound(state, today), today <= later
+  claim is_sound(state, later)
+}
+
+// ## Edits
+
+// Whether an edit changed nothing but invitations and searches.
+pub spec fn keeps_records(before: State, after: State) -> Bool {
+  identical(after, State { ..before, invitations: after.invitations, searches: after.searches })
+}
+
+pub proof fn conflicts_follow_records(before: State, after: State, today: Date) {
+  require keeps_records(before, after)
+  claim every id: Text {
+    every referee: Text {
+      is_impartial(after, id, referee, today) == is_impartial(before, id, referee, today)
+    }
+  }
+}
+
+// Whether it also gave nobody a paper that they didn't hold.
+pub spec fn only_withdraws(before: State, after: State) -> Bool {
+  keeps_records(before, after) and every id: Text {
+    every referee: Text {
+      if holds(after, id, referee) {
+        after.invitations.row((id, referee)) == before.invitations.row((id, referee))
+      }
+    }
+  }
+}
+
 // ## Panels
 
 // Whether this is one of the manuscript's subjects, and the referee knows it.
