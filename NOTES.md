@@ -32,8 +32,9 @@
   5%. An expired offer counts as a refusal, and one that was taken back doesn't count.
 - A wave prefers those who meet the most of the panel's needs, then those with the fewest offers in
   the past year, then the likeliest to accept.
-- A wave is opened as soon as the open offers aren't enough. If there are too few people to ask,
-  the service looks again every hour.
+- A wave is opened as soon as one of a manuscript's offers ends or its needs change, if the open
+  offers then aren't enough. If there are too few people to ask, the service looks again every hour.
+  A chance that falls because of another manuscript only counts from the next look.
 - An offer is open for 14 days. An accepted review has no deadline, but an editor can remove the
   referee, and the referee can still decline.
 - An offer is taken back (`not_needed`) once accepting it would add nothing to the panel.

@@ -1,55 +1,65 @@
-// Plays a history against the running server. After each step, it checks what editors are shown
-// against its own record of what was entered, by the words of the spec.
+// Plays a history against the running server and against model.tests. After each step, it checks
+// each new wave, and that editors and referees are shown what the model holds.
 import json
 import server/scenarios { Reply, TestClient, day, wait }
+import ./model { Invitation, Model, Paper, Person }
 import ./scene
 
-const people: [Str] = ["p0", "p1", "p2", "p3", "p4"]
-const subjects: [Str] = ["ants", "bees"]
+const people: [Str] = ["p0", "p1", "p2", "p3", "p4", "p5", "p6"]
 
 // There are few of everything, so that steps often touch the same things.
-pub type Who = Int where 0 <= it < 5
+pub type Who = Int where 0 <= it < 7
 pub type Few = Int where 0 <= it < 3
 pub type Topics = ants | bees | both
 
-// The first four pick from the offers or reviews that are open.
+pub data Draft { author: Who, coauthor: Who?, topics: Topics, extra_seats: Few }
+
+// A u8 picks from the offers, reviews, manuscripts or coauthorships that there are.
 pub type Step =
   | accept(u8)
   | decline(u8)
   | report(u8)
   | remove(u8)
-  | enter(author: Who, topics: Topics, extra_seats: Few)
+  | enter(Draft)
+  | correct(u8, Draft)
+  | close(u8)
   | move(Who, lab: Few)
   | write_together(Who, Who)
+  | remove_coauthorship(u8)
   | retrain(Who, Topics)
-  | set_limit(Who, Few)
+  | set_availability(Who, limit: Few, is_paused: Bool)
   | wait_a_week
 
-pub type Steps = [Step; 16]
+pub type Steps = [Step; 24]
 
-data Person { client: TestClient, lab: Text, knows: List<Text>, limit: Int }
-data Paper { id: Text, author: Text, subjects: List<Text>, seats: Int }
+data Journal { chief: TestClient, clients: Map<Text, TestClient> = Map(), model: Model = Model {} }
 
-data Journal {
-  chief: TestClient,
-  people: Map<Text, Person> = Map(),
-  papers: List<Paper> = [],
-  coauthors: Set<(Text, Text)> = Set(),
-}
-
-pub fn play(steps: Steps) {
+pub fn play(steps: [Step]) {
   var journal = Journal { chief: scene.log_in("chief") }
   for i, id in people {
-    knows = Topics.all[i % 3].subjects()
-    client = scene.new_referee(journal.chief, id, knows, limit: 2)
-    journal.people[id] = Person { client, lab: "{id} lab", knows, limit: 2 }
+    journal.enroll(id, Topics.all[i % 3].subjects(), acceptances: 2 + 3 * i)
   }
 
-  journal.take_step(:enter(0, :both, 1))
-  for step in steps {
+  // Most steps need a review or a report to act on, so every history starts with some.
+  opening: List<Step> = [
+    :enter(Draft { author: 0, coauthor: none, topics: :both, extra_seats: 2 }),
+    :enter(Draft { author: 5, coauthor: 6, topics: :bees, extra_seats: 0 }),
+    :accept(0),
+    :report(0),
+    :accept(0),
+  ]
+
+  for step in opening + steps {
+    before = journal.model
     journal.take_step(step)
+    journal.model.withdraw()
     wait(5s)  // for the waves that are opened in the background
-    journal.check_rules()
+    journal.check_manuscripts()
+
+    // In a week, one manuscript's expiries may lower the chances that another's wave counted on.
+    if step is not :wait_a_week { journal.check_unprompted_waves(before) }
+    journal.check_prompted_waves()
+    journal.check_referees()
   }
 }
 
@@ -57,125 +67,240 @@ fn Topics.subjects(self) -> List<Text> {
   if self is :both { ["ants", "bees"] } else { [@name] }
 }
 
+fn Draft.authors(self) -> List<Text> {
+  var authors: List<Text> = [people[@author]]
+  if @coauthor is some(who) { authors.push_unique(people[who]) }
+  authors
+}
+
+fn Journal.enroll(edit self, id: Str, knows: List<Text>, acceptances: Int) {
+  @clients[id] = scene.sign_up(id)
+  scene.enroll(@chief, id, knows, limit: 2, acceptances: acceptances)
+  expect scene.link_account(@chief, id, id).status() == 200
+  @model.people[id] = Person {
+    lab: "{id} lab",
+    knows,
+    limit: 2,
+    earlier_acceptances: acceptances,
+    earlier_refusals: 1,
+  }
+}
+
 // ## Steps
 
 fn Journal.take_step(edit self, step: Step) {
   match step {
-    :accept(pick) => if @pick("offered", pick) is some((id, who)) {
-      has_room = @reviews_of(who) < @people[who].limit
-      expect scene.answer(@people[who].client, id, "accept").status()
+    :accept(pick) => if @pick("offered", pick) is some((at, who)) {
+      has_room = @model.count(who, "accepted") < @model.people[who].limit
+      expect scene.answer(@clients[who], @model.papers[at].id, "accept").status()
         == if has_room { 204 } else { 409 }
+      if has_room { @model.papers[at].invitations[who].stage = "accepted" }
     }
-    :decline(pick) => if @pick(if pick % 2 == 0 { "offered" } else { "accepted" }, pick / 2)
-        is some((id, who)) {
-      expect scene.answer(@people[who].client, id, "decline").status() == 204
+    :decline(pick) => if @pick_offer_or_review(pick) is some((at, who)) {
+      expect scene.answer(@clients[who], @model.papers[at].id, "decline").status() == 204
+      @model.papers[at].invitations[who].stage = "declined"
     }
-    :report(pick) => if @pick("accepted", pick) is some((id, who)) {
-      expect scene.report(@people[who].client, id).status() == 204
+    :report(pick) => if @pick("accepted", pick) is some((at, who)) {
+      comments = "What {who} thinks of paper {at}"
+      expect scene.report(@clients[who], @model.papers[at].id, comments).status() == 204
+      @model.papers[at].invitations[who].stage = "reported"
+      @model.papers[at].invitations[who].comments = comments
     }
-    :remove(pick) => if @pick("accepted", pick) is some((id, who)) {
-      expect @chief.delete("/manuscripts/{id}/referees/{who}").status() == 200
+    :remove(pick) => if @pick_offer_or_review(pick) is some((at, who)) {
+      expect @chief.delete("/manuscripts/{@model.papers[at].id}/referees/{who}").status() == 200
+      @model.papers[at].invitations[who].stage = "removed"
     }
-    :enter(who, topics, extra_seats) => {
-      (author, seats) = (people[who], 1 + extra_seats)
-      id = scene.enter(@chief, [author], topics.subjects(), seats)
-      @papers.push(Paper { id, author, subjects: topics.subjects(), seats })
+    :enter(draft) => {
+      (authors, subjects, seats) = (draft.authors(), draft.topics.subjects(), 1 + draft.extra_seats)
+      id = scene.enter(@chief, authors, subjects, seats)
+      @model.papers.push(Paper { id, authors, subjects, seats })
+      @model.write_together(authors)
+    }
+    :correct(pick, draft) => @correct(pick % @model.papers.size, draft)
+    :close(pick) => {
+      edit paper = @model.papers[pick % @model.papers.size]
+      expect @chief.post("/manuscripts/{paper.id}/close", "").status()
+        == if paper.is_closed { 409 } else { 200 }
+      paper.is_closed = true
     }
     :move(who, lab) => {
-      scene.put_person(@chief, people[who], "lab {lab}")
-      @people[people[who]].lab = "lab {lab}"
+      // These are the labs that the first three people start in.
+      scene.put_person(@chief, people[who], "p{lab} lab")
+      @model.people[people[who]].lab = "p{lab} lab"
     }
     :write_together(one, other) => if one != other {
       scene.put_coauthors(@chief, [people[one], people[other]], "2027-01-01")
-      @coauthors.add((people[one], people[other]))
-      @coauthors.add((people[other], people[one]))
+      @model.write_together([people[one], people[other]])
     }
+    :remove_coauthorship(pick) => @remove_coauthorship(pick)
     :retrain(who, topics) => {
       body = json.object().put("subjects", topics.subjects()).finish()
       expect @chief.put("/referees/{people[who]}/subjects", body).status() == 200
-      @people[people[who]].knows = topics.subjects()
+      @model.people[people[who]].knows = topics.subjects()
     }
-    :set_limit(who, limit) => {
-      fits = @reviews_of(people[who]) <= limit
-      reply = @people[people[who]].client.put("/me/availability", "\{\"limit\":{limit}}")
-      expect reply.status() == if fits { 200 } else { 409 }
-      if fits { @people[people[who]].limit = limit }
-    }
-    :wait_a_week => {
-      wait(7 * day)
-
-      // A session lasts 30 days, and a history can be longer.
-      @chief = scene.log_in("chief")
-      for id in people { @people[id].client = scene.log_in(id) }
-    }
+    :set_availability(who, limit, is_paused) => @set_availability(people[who], limit, is_paused)
+    :wait_a_week => @wait_a_week()
   }
 }
 
-// Each manuscript and referee whose invitation is at this stage.
-fn Journal.at_stage(self, stage: Str) -> List<(Text, Text)> {
-  @papers.flat_map(paper => scene.at_stage(@chief, paper.id, stage).map(who => (paper.id, who)))
-}
+// A manuscript's position, and a referee whose invitation to it is at this stage.
+fn Journal.pick(self, stage: Str, pick: Int) -> (Int, Text)? {
+  var choices = List<(Int, Text)>()
+  for at, paper in @model.papers {
+    for who in paper.at_stage(stage) { choices.push((at, who)) }
+  }
 
-fn Journal.pick(self, stage: Str, pick: Int) -> (Text, Text)? {
-  choices = @at_stage(stage)
   if choices.is_empty() { none } else { choices[pick % choices.size] }
 }
 
-fn Journal.reviews_of(self, id: Str) -> Int { @at_stage("accepted").count(((_, who)) => who == id) }
-
-// ## Rules
-
-fn Journal.has_conflict(self, paper: Paper, who: Str) -> Bool {
-  @people[who].lab == @people[paper.author].lab or @coauthors.has((who, paper.author))
+fn Journal.pick_offer_or_review(self, pick: Int) -> (Int, Text)? {
+  @pick(if pick % 2 == 0 { "offered" } else { "accepted" }, pick / 2)
 }
 
-fn Journal.check_rules(self) {
-  reviews = @at_stage("accepted")
-  for id, person in @people {
-    expect reviews.count(((_, who)) => who == id) <= person.limit
+fn Journal.correct(edit self, at: Int, draft: Draft) {
+  (authors, subjects, seats) = (draft.authors(), draft.topics.subjects(), 1 + draft.extra_seats)
+  paper = @model.papers[at]
+  reply = @chief.put("/manuscripts/{paper.id}", scene.manuscript_form(authors, subjects, seats))
+  expect reply.status() == if paper.is_closed { 409 } else { 200 }
+  if paper.is_closed { return }
+
+  @model.papers[at] = Paper { ..paper, authors, subjects, seats }
+  @model.write_together(authors)
+}
+
+fn Journal.remove_coauthorship(edit self, pick: Int) {
+  pairs = @model.coauthors.keys().filter(((one, other)) => one != other)
+  if pairs.is_empty() { return }
+
+  (one, other) = pairs[pick % pairs.size]
+  expect @chief.delete("/coauthorships/{one}/{other}").status() == 204
+  @model.coauthors.retain(pair => pair != (one, other) and pair != (other, one))
+}
+
+fn Journal.set_availability(edit self, who: Str, limit: Int, is_paused: Bool) {
+  fits = @model.count(who, "accepted") <= limit
+  body = json.object().put("limit", limit).put("is_paused", is_paused).finish()
+  expect @clients[who].put("/me/availability", body).status() == if fits { 200 } else { 409 }
+  if fits {
+    @model.people[who] = Person { ..@model.people[who], limit, is_paused }
+  }
+}
+
+fn Journal.wait_a_week(edit self) {
+  wait(7 * day)
+  for edit paper in @model.papers {
+    for who in paper.invitations.keys() { paper.invitations[who].weeks_old += 1 }
   }
 
-  for paper in @papers { @check_paper(paper) }
+  // A session lasts 30 days, and a history can be longer.
+  @chief = scene.log_in("chief")
+  for id in people { @clients[id] = scene.log_in(id) }
 }
 
-fn Journal.check_paper(self, paper: Paper) {
-  shown = @chief.get("/manuscripts/{paper.id}")
-  (offered, accepted) = (scene.listed_at(shown, "offered"), scene.listed_at(shown, "accepted"))
-  expect not (offered + accepted).any(who => @has_conflict(paper, who))
+// ## Checks
 
-  panel = accepted + scene.listed_at(shown, "reported").filter(who => not @has_conflict(paper, who))
-  unread = paper.subjects.filter(subject => not panel.any(who => @people[who].knows.has(subject)))
-  is_complete = panel.size >= paper.seats and unread.is_empty()
-  expect shown.text_at("status") == if is_complete { "complete" } else { "searching" }
-  expect shown.json_at("subjects_without_reader") == json.encode(unread)
+// The model learns of new offers here. Everything else that editors see, it has to predict.
+fn Journal.check_manuscripts(edit self) {
+  for at in 0..@model.papers.size {
+    shown = @chief.get("/manuscripts/{@model.papers[at].id}")
+    @take_new_offers(at, shown)
 
-  // Nobody holds an offer that it would be no use for them to accept.
-  useful = if panel.size < paper.seats { paper.subjects } else { unread }
-  expect offered.all(who => @people[who].knows.any(subject => useful.has(subject)))
+    paper = @model.papers[at]
+    expect shown.int_at("invitations.size") == paper.invitations.size
+    for i, who in paper.invitations.keys().sorted() {
+      expect shown.text_at("invitations.{i}.referee") == who
+      expect shown.text_at("invitations.{i}.stage") == paper.stage_of(who)
+      if paper.invitations[who].comments is some(comments) {
+        expect shown.text_at("invitations.{i}.report.comments") == comments
+      }
 
-  // After a look, anyone who is still in reserve isn't needed to expect a panel.
-  expect @chief.post("/manuscripts/{paper.id}/advance", "").status() == 200
-  candidates = @chief.get("/manuscripts/{paper.id}/candidates")
-  expect @is_enough(candidates, subjects, paper.seats - panel.size)
-  for subject in unread { expect @is_enough(candidates, [subject], 1) }
+      expect not (paper.is_held_by(who) and @model.has_conflict(paper, who))
+    }
+
+    expect shown.text_at("status") == @model.status(paper)
+    expect shown.json_at("panel") == json.encode(@model.panel(paper))
+    expect shown.int_at("empty_seats") == @model.empty_seats(paper)
+    expect shown.json_at("subjects_without_reader") == json.encode(@model.unread(paper))
+    expect shown.int_at("open_offers") == paper.at_stage("offered").size
+  }
 }
 
-// Whether the open offers to those who know one of `topics` can expect this many acceptances, or
-// else none of them is left to ask.
-fn Journal.is_enough(self, candidates: Reply, topics: [Str], wanted: Int) -> Bool {
-  var expected = 0, has_reserve = false
-  for i in 0..candidates.int_at("items.size") {
-    if not @people[candidates.text_at("items.{i}.referee")].knows.any(it => topics.has(it)) {
-      continue
-    }
+// Each new offer goes to someone who could be asked, and whom their wave can't spare.
+fn Journal.take_new_offers(edit self, at: Int, shown: Reply) {
+  var invited = List<Text>()
+  for i in 0..shown.int_at("invitations.size") {
+    who = shown.text_at("invitations.{i}.referee")
+    if shown.text_at("invitations.{i}.stage") != "offered" { continue }
+    if @model.papers[at].stage_of(who) == "offered" { continue }
 
-    standing = candidates.text_at("items.{i}.standing")
-    if standing == "offered" {
-      expected += candidates.int_at("items.{i}.acceptance_per_thousand")
-    }
-
-    if standing == "in_reserve" { has_reserve = true }
+    expect @model.standing(@model.papers[at], who) == "in_reserve"
+    wave = shown.int_at("invitations.{i}.wave")
+    @model.papers[at].invitations[who] = Invitation { stage: "offered", wave }
+    invited.push(who)
   }
 
-  expected >= 1000 * wanted or not has_reserve
+  paper = @model.papers[at]
+  for who in invited {
+    others = paper.at_stage("offered").filter(other => {
+      other != who and paper.invitations[other].wave <= paper.invitations[who].wave
+    })
+
+    expect @model.is_wanted(paper, who, others)
+  }
+}
+
+// A step that changes a manuscript's needs or ends one of its offers opens a wave by itself. That
+// wave may miss someone whom the same step freed from another manuscript.
+fn Journal.check_unprompted_waves(self, before: Model) {
+  var freed = Set<Text>()
+  for at, was in before.papers {
+    for who in people {
+      if was.is_held_by(who) and not @model.papers[at].is_held_by(who) { freed.add(who) }
+    }
+  }
+
+  for at, paper in @model.papers {
+    is_unchanged = before.papers.get(at) is some(was)
+      and before.needs(was) == @model.needs(paper)
+      and was.at_stage("offered") == paper.at_stage("offered")
+    if not is_unchanged { expect @model.overlooked(paper).all(who => freed.has(who)) }
+  }
+}
+
+// After a look, the open offers are enough to expect a panel, or nobody is left who could help.
+fn Journal.check_prompted_waves(edit self) {
+  for paper in @model.papers {
+    expect @chief.post("/manuscripts/{paper.id}/advance", "").status()
+      == if paper.is_closed { 409 } else { 200 }
+  }
+
+  @check_manuscripts()
+  for paper in @model.papers {
+    expect @model.overlooked(paper).is_empty()
+    @check_candidates(paper)
+  }
+}
+
+fn Journal.check_candidates(self, paper: Paper) {
+  shown = @chief.get("/manuscripts/{paper.id}/candidates")
+  experts = people.filter(who => @model.knows_any(who, paper.subjects))
+  expect shown.int_at("items.size") == experts.size
+  for i, who in experts {
+    expect shown.text_at("items.{i}.referee") == who
+    expect shown.text_at("items.{i}.standing") == @model.standing(paper, who)
+    expect shown.int_at("items.{i}.acceptance_per_thousand") == @model.chance(who)
+    expect shown.int_at("items.{i}.offers_in_past_year")
+      == @model.papers.count(it => it.invitations.has(who))
+  }
+}
+
+// Each referee is within their limit, and is shown their own open offers and no others.
+fn Journal.check_referees(self) {
+  for who, person in @model.people {
+    expect @model.count(who, "accepted") <= person.limit
+
+    shown = @clients[who].get("/me/offers")
+    listed = List.filled_by(shown.int_at("items.size"), i => shown.text_at("items.{i}.manuscript"))
+    expect listed == @model.papers.filter(it => it.stage_of(who) == "offered").map(it => it.id)
+  }
 }

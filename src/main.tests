@@ -542,6 +542,12 @@ test "the rules hold through months in which nobody answers" {
   with_server(() => history.play([history.Step.wait_a_week; 16]))
 }
 
+// Generated histories seldom remove the very coauthorship that kept someone off a paper.
+test "the rules hold when a conflict with an author turns out to be a mistake" {
+  who = each(1..7)
+  with_server(() => history.play([:accept(0), :write_together(0, who), :remove_coauthorship(2)]))
+}
+
 // ## Every route
 
 // Each "customer" is one referee. Editors serve them all.

@@ -24,14 +24,21 @@ pub fn put_coauthors(editor: TestClient, people: List<Text>, on: Str) {
   expect editor.post("/coauthorships", body).status() == 204
 }
 
-// Enrolls a referee who works alone and has no account. Their chance of accepting is a half.
-pub fn enroll(editor: TestClient, id: Str, subjects: List<Text>, limit: Int = 2) {
+// Enrolls a referee who works alone and has no account. They've refused once before, so with two
+// acceptances their chance is a half.
+pub fn enroll(
+  editor: TestClient,
+  id: Str,
+  subjects: List<Text>,
+  limit: Int = 2,
+  acceptances: Int = 2,
+) {
   put_person(editor, id, "{id} lab")
   body = json.object()
     .put("person", id)
     .put("subjects", subjects)
     .put("limit", limit)
-    .put("earlier_acceptances", 2)
+    .put("earlier_acceptances", acceptances)
     .put("earlier_refusals", 1)
     .finish()
 
@@ -79,10 +86,7 @@ pub fn enter(
 
 // The referees whose invitation to review the manuscript is at this stage.
 pub fn at_stage(editor: TestClient, id: Str, stage: Str) -> List<Text> {
-  listed_at(editor.get("/manuscripts/{id}"), stage)
-}
-
-pub fn listed_at(reply: Reply, stage: Str) -> List<Text> {
+  reply = editor.get("/manuscripts/{id}")
   var found = List<Text>()
   for i in 0..reply.int_at("invitations.size") {
     if reply.text_at("invitations.{i}.stage") == stage {

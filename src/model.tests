@@ -1,0 +1,152 @@
+// A slow, plain model of the journal, written from SPEC.md and NOTES.md. It uses none of the
+// server's code. It doesn't choose waves, but can say whether one is right.
+
+pub data Person {
+  lab: Text,
+  knows: List<Text>,
+  limit: Int,
+  earlier_acceptances: Int,
+  earlier_refusals: Int,
+  is_paused: Bool = false,
+}
+
+pub data Invitation { stage: Text, wave: Int, weeks_old: Int = 0, comments: Text? = none }
+
+pub data Paper {
+  id: Text,
+  authors: List<Text>,
+  subjects: List<Text>,
+  seats: Int,
+  is_closed: Bool = false,
+  invitations: Map<Text, Invitation> = Map(),
+}
+
+// The panel lacks this many people who know one of these subjects.
+pub data Need { subjects: List<Text>, people: Int }
+
+// A history is too short for a coauthorship to stop being recent, or for an offer to be a year old.
+pub data Model {
+  people: Map<Text, Person> = Map(),
+  papers: List<Paper> = [],
+  coauthors: Set<(Text, Text)> = Set(),
+}
+
+pub fn Paper.stage_of(self, who: Str) -> Text { @invitations.get(who)?.stage else "never_asked" }
+
+pub fn Paper.at_stage(self, stage: Str) -> List<Text> {
+  @invitations.keys().filter(who => @stage_of(who) == stage).sorted()
+}
+
+pub fn Paper.is_held_by(self, who: Str) -> Bool { @stage_of(who) is "offered" | "accepted" }
+
+pub fn Model.count(self, who: Str, stage: Str) -> Int {
+  @papers.count(paper => paper.stage_of(who) == stage)
+}
+
+// ## Conflicts
+
+pub fn Model.write_together(edit self, people: [Text]) {
+  for one in people {
+    for other in people { @coauthors.add((one, other)) }
+  }
+}
+
+pub fn Model.has_conflict(self, paper: Paper, who: Str) -> Bool {
+  paper.authors.any(author => {
+    author == who or @people[author].lab == @people[who].lab or @coauthors.has((who, author))
+  })
+}
+
+// ## Panels
+
+pub fn Model.panel(self, paper: Paper) -> List<Text> {
+  readers = paper.at_stage("accepted") + paper.at_stage("reported")
+  readers.filter(who => not @has_conflict(paper, who)).sorted()
+}
+
+pub fn Model.unread(self, paper: Paper) -> List<Text> {
+  paper.subjects.filter(subject => not @panel(paper).any(who => @people[who].knows.has(subject)))
+}
+
+pub fn Model.empty_seats(self, paper: Paper) -> Int { max(paper.seats - @panel(paper).size, 0) }
+
+pub fn Model.status(self, paper: Paper) -> Text {
+  if paper.is_closed { return "closed" }
+  if @empty_seats(paper) == 0 and @unread(paper).is_empty() { "complete" } else { "searching" }
+}
+
+pub fn Model.needs(self, paper: Paper) -> List<Need> {
+  if paper.is_closed { return [] }
+
+  var needs = @unread(paper).map(subject => Need { subjects: [subject], people: 1 })
+  if @empty_seats(paper) > 0 {
+    needs.push(Need { subjects: paper.subjects, people: @empty_seats(paper) })
+  }
+
+  needs
+}
+
+pub fn Model.knows_any(self, who: Str, subjects: [Text]) -> Bool {
+  @people[who].knows.any(subject => subjects.has(subject))
+}
+
+fn Model.could_help(self, paper: Paper, who: Str) -> Bool {
+  @needs(paper).any(need => @knows_any(who, need.subjects))
+}
+
+// Ends each offer or review that the service should take back by itself.
+pub fn Model.withdraw(edit self) {
+  for at in 0..@papers.size {
+    for who in @people.keys() {
+      if @reason_to_withdraw(@papers[at], who) is some(stage) {
+        @papers[at].invitations[who].stage = stage
+      }
+    }
+  }
+}
+
+fn Model.reason_to_withdraw(self, paper: Paper, who: Str) -> Text? {
+  if not paper.is_held_by(who) { return none }
+  if paper.is_closed { return "not_needed" }
+  if @has_conflict(paper, who) { return "conflicted" }
+  if paper.stage_of(who) == "accepted" { return none }
+  if paper.invitations[who].weeks_old >= 2 { return "expired" }
+  if @could_help(paper, who) { none } else { "not_needed" }
+}
+
+// ## Waves
+
+pub fn Model.chance(self, who: Str) -> Int {
+  person = @people[who]
+  accepted = person.earlier_acceptances + @count(who, "accepted") + @count(who, "reported")
+  refused = person.earlier_refusals + @count(who, "declined") + @count(who, "expired")
+  max((1000 * (accepted + 1)).ceil_div(accepted + refused + 3), 50)
+}
+
+// Only someone who is "in_reserve" may be sent an offer.
+pub fn Model.standing(self, paper: Paper, who: Str) -> Text {
+  stage = paper.stage_of(who)
+  if stage is not "never_asked" | "conflicted" | "not_needed" { return stage }
+  if @has_conflict(paper, who) { return "conflict" }
+  if @people[who].is_paused { return "paused" }
+
+  room = @people[who].limit - @count(who, "accepted")
+  if room <= 0 { return "at_limit" }
+  if room <= @count(who, "offered") { return "has_other_offers" }
+  if @could_help(paper, who) { "in_reserve" } else { "not_needed" }
+}
+
+// Whether offers to these people would be too few to expect a need that `who` could meet.
+pub fn Model.is_wanted(self, paper: Paper, who: Str, offered: [Text]) -> Bool {
+  @needs(paper).any(need => {
+    helpers = offered.filter(other => @knows_any(other, need.subjects))
+    @knows_any(who, need.subjects) and helpers.sum(other => @chance(other)) < 1000 * need.people
+  })
+}
+
+// Those who haven't been asked, though they could be and the open offers aren't enough.
+pub fn Model.overlooked(self, paper: Paper) -> List<Text> {
+  @people.keys().filter(who => {
+    @standing(paper, who) == "in_reserve" and @is_wanted(paper, who, paper.at_stage("offered"))
+  })
+}
