@@ -32,6 +32,8 @@
   5%. An expired offer counts as a refusal, and one that was taken back doesn't count.
 - A wave prefers those who meet the most of the panel's needs, then those with the fewest offers in
   the past year, then the likeliest to accept.
+- An offer counts toward the past year for 365 days, however it ended. Being asked twice about one
+  manuscript counts once, from the later offer.
 - A wave is opened as soon as one of a manuscript's offers ends or its needs change, if the open
   offers then aren't enough. If there are too few people to ask, the service looks again every hour.
   A chance that falls because of another manuscript only counts from the next look.

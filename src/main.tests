@@ -194,6 +194,55 @@ test "offers go round, and nobody has more than they could accept" {
   })
 }
 
+test "a wave prefers those who meet more needs, then those asked less, then the likelier" {
+  with_journal(chief => {
+    // Each is sure enough that any two of them make a wave. Their ids would rank them the other
+    // way.
+    enroll(chief, "a-unlikely", ["bees"], acceptances: 2)
+    enroll(chief, "b-asked", ["bees", "cats"], acceptances: 20)
+    enroll(chief, "c-likely", ["bees"], acceptances: 5)
+    enroll(chief, "d-likely", ["bees"], acceptances: 5)
+    expect at_stage(chief, enter(chief, ["zed"], ["cats"], 1), "offered") == ["b-asked"]
+    expect at_stage(chief, enter(chief, ["zed"], ["bees"], 1), "offered")
+      == ["c-likely", "d-likely"]
+
+    for id in ["ant1", "ant2"] { enroll(chief, id, ["ants"], acceptances: 20) }
+    for id in ["dog1", "dog2"] { enroll(chief, id, ["dogs"], acceptances: 20) }
+    for id in ["wide1", "wide2"] { enroll(chief, id, ["ants", "dogs", "eels"]) }
+    expect at_stage(chief, enter(chief, ["zed"], ["eels"], 1), "offered") == ["wide1", "wide2"]
+    expect at_stage(chief, enter(chief, ["zed"], ["ants", "dogs"], 1), "offered")
+      == ["wide1", "wide2"]
+  })
+}
+
+// What editors are told of each expert on the manuscript, in the order of their ids.
+fn offers_in_past_year(editor: TestClient, id: Str) -> List<Int> {
+  shown = editor.get("/manuscripts/{id}/candidates")
+  List.filled_by(shown.int_at("items.size"), i => shown.int_at("items.{i}.offers_in_past_year"))
+}
+
+test "an offer counts against its referee for a year, however it ended" {
+  is_over = each(false, true)
+  with_journal(chief => {
+    // One id begins with another, and their counts mustn't mix.
+    ann = new_referee(chief, "ann", ["ants", "bees"], limit: 5)
+    enroll(chief, "anna", ["bees"])
+    enroll(chief, "bo", ["bees"])
+    (reviewed, closed) = (enter(chief, ["zed"], ["ants"], 1), enter(chief, ["zed"], ["ants"], 1))
+    expect answer(ann, reviewed, "accept").status() == 204
+    expect chief.post("/manuscripts/{closed}/close", "").status() == 200
+    expect offers_in_past_year(chief, closed) == [2]
+
+    wait(365 * day + if is_over { minute } else { -minute })
+    editor = log_in("chief")
+    expect offers_in_past_year(editor, closed) == if is_over { [0] } else { [2] }
+
+    id = enter(editor, ["zed"], ["bees"], 1)
+    expect at_stage(editor, id, "offered") == if is_over { ["ann", "anna"] } else { ["anna", "bo"] }
+    expect offers_in_past_year(editor, id) == if is_over { [1, 1, 0] } else { [2, 1, 1] }
+  })
+}
+
 // ## Answers
 
 test "a referee fetches an offer, accepts it and reports" {
