@@ -67,6 +67,8 @@
   chief makes it an editor's. The editor has to find out whose account it is first.
 - A referee who forgets their password makes a new account, and an editor links that instead. So
   editors are trusted not to link an account of their own.
+- A referee can tell that their own offer was taken back, or that it came late, and so guess that
+  someone has answered. They can't tell who.
 - A referee sees the authors' names with an offer, and the link to the full text only between
   accepting and reporting.
 
