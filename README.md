@@ -90,7 +90,8 @@ Anyone else was passed over for one of these reasons:
   with one spelling for each workplace, is only tested.
 - No route or job gives a referee more accepted reviews than their limit, or lowers a limit below
   the reviews that they hold.
-- No route or job changes or removes a report.
+- Only the account that's linked to a referee accepts, declines or reports for them, or changes
+  their limit. No route or job changes or removes a report.
 - A manuscript's `panel` is everyone who has accepted or reported and has no conflict, once each. An
   open manuscript is `complete` exactly when they fill its seats and each subject is known to one of
   them. `empty_seats` and `subjects_without_reader` follow from the stored records too. That the
@@ -102,9 +103,8 @@ Anyone else was passed over for one of these reasons:
   whenever one is due, and whom it prefers, are only tested.
 
 **Checked on every change,** which isn't saved if it fails
-- Only the referee's own account answers, reports or changes their limit, and only editors keep the
-  records.
-- An invitation goes through its stages in order.
+- Only editors keep the records, and remove a referee.
+- An invitation goes through its stages in order, and has a report exactly when it's `reported`.
 
 **Only tested**
 - Who may see what, the reasons that editors are given, deadlines, races and crashes.

@@ -16,6 +16,8 @@ pub fn require_chief(editor: Editor) {
 
 // Returns the id of the referee whom this account acts for.
 pub fn referee_for(state: State, account: Str) -> Text {
+  claim if succeeds { state.referees.row(result)?.account == account }
+
   (id, _) = state.referees.find(it => it.account, account) else fail error.forbidden(
     "no editor has linked this account to a referee",
     code: "not_a_referee",

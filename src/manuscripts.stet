@@ -13,7 +13,7 @@ import ./panel { PanelSize }
 import ./people { Authors }
 import ./recruiting
 import ./state { adds_no_reviews, database, Manuscript, Report, Search, Stage, State }
-import ./terms { has_reader, is_sound, lists_panel }
+import ./terms { answers_nothing, has_reader, is_sound, lists_panel }
 
 pub fn add_routes(edit router: http.Router<Text>) {
   router.write("POST /manuscripts", enter)
@@ -69,6 +69,7 @@ fn correct(editor: Editor, request: Request, id: Str, form: ManuscriptForm) -> R
 
 fn save(edit state: State, id: Str, manuscript: Manuscript, now: Moment) {
   claim adds_no_reviews(old state, state)
+  claim answers_nothing(old state, state)
   claim if is_sound(old state, time.date(now)) { is_sound(state, time.date(now)) }
 
   state.manuscripts.put(id, manuscript)

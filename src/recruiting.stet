@@ -6,8 +6,9 @@ import ./conflicts { Author, Byline, Conflict }
 import ./panel { Need, PanelSize, Reader }
 import ./state { adds_no_reviews, database, Invitation, Manuscript, Referee, Search, Stage, State }
 import ./terms {
-  holds, is_open, keeps_records, only_withdraws, can_be_asked, describes, has_chance, has_expertise,
-  has_reader, is_candidate, is_impartial, is_qualified, lists_panel, would_help,
+  answers_nothing, holds, is_open, keeps_records, only_withdraws, can_be_asked, describes,
+  has_chance, has_expertise, has_reader, is_candidate, is_impartial, is_qualified, lists_panel,
+  would_help,
 }
 import ./waves { demand, has_nobody_to_spare, Prospect, supply }
 
@@ -197,7 +198,7 @@ fn ranked(state: State, needs: [Need], candidates: [Prospect], now: Moment) -> L
 pub fn advance(edit state: State, id: Str, now: Moment) {
   claim offers_are_impartial(old state, state, time.date(now))
   claim adds_no_reviews(old state, state)
-  claim keeps_records(old state, state)
+  claim keeps_records(old state, state) and answers_nothing(old state, state)
   claim every referee: Text {
     if holds(state, id, referee) {
       is_open(old state, id) and is_impartial(old state, id, referee, time.date(now))
@@ -357,7 +358,7 @@ fn Paper.next_wave(self, state: State, now: Moment) -> List<Prospect> {
 fn Paper.open_wave(self, edit state: State, now: Moment) {
   proved require @is_drawn_from(state)
   claim offers_are_impartial(old state, state, @today)
-  claim keeps_records(old state, state)
+  claim keeps_records(old state, state) and answers_nothing(old state, state)
   claim adds_no_reviews(old state, state)
 
   // The wave is sent its offers, and no other invitation changes.

@@ -30,6 +30,10 @@ pub data RefereeIndexes { account: store.Index<Text>, subject: store.Index<Text>
 
 pub RefereeIndexes is store.Indexes<Text, Referee> {
   fn add_keys(edit self, _id: Text, referee: Referee) {
+    claim every account: Text {
+      @account.has(account) == ((old @account).has(account) or referee.account == account)
+    }
+
     claim every subject: Text {
       @subject.has(subject) == ((old @subject).has(subject) or referee.subjects.has(subject))
     }
@@ -149,7 +153,11 @@ pub State is saved_state.Stored {
     tx.guard_rule("only an editor keeps the records", rules.editor_keeps_records(before, after, tx))
     tx.guard_rule("coauthorship goes both ways", rules.coauthorship_is_mutual(before, after))
 
-    tx.guard_rule("only a referee changes their limit", rules.referee_sets_limit(before, after, tx))
+    sets_own_limit = tx.keeps_rule(
+      "only a referee changes their limit",
+      rules.referee_sets_limit(before, after, tx),
+    )
+    proved require sets_own_limit
 
     within_limit = tx.keeps_rule(
       "nobody has more reviews than their limit",
@@ -160,7 +168,9 @@ pub State is saved_state.Stored {
     has_no_conflicts = rules.has_no_conflicts(before, after, tx)
     tx.guard_rule("nobody holds a paper that they have a conflict with", has_no_conflicts)
 
-    tx.guard_rule("only the invited referee answers", rules.referee_answers(before, after, tx))
+    answers_own_offer =
+      tx.keeps_rule("only the invited referee answers", rules.referee_answers(before, after, tx))
+    proved require answers_own_offer
 
     tx.guard_rule(
       "an invitation goes through its stages in order",

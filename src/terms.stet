@@ -76,13 +76,22 @@ pub proof fn conflicts_follow_records(before: State, after: State, today: Date) 
   }
 }
 
-// Whether it also gave nobody a paper that they didn't hold.
+// Whether an edit did nothing but end offers and reviews, and plan the next look.
 pub spec fn only_withdraws(before: State, after: State) -> Bool {
-  keeps_records(before, after) and every id: Text {
+  keeps_records(before, after) and answers_nothing(before, after) and every id: Text {
     every referee: Text {
       if holds(after, id, referee) {
         after.invitations.row((id, referee)) == before.invitations.row((id, referee))
       }
+    }
+  }
+}
+
+// Whether an edit accepted, declined or reported on nobody's behalf.
+pub spec fn answers_nothing(before: State, after: State) -> Bool {
+  every key: (Text, Text) {
+    if after.invitations.row(key)?.stage is some(:accepted | :declined | :reported) {
+      after.invitations.row(key) == before.invitations.row(key)
     }
   }
 }
