@@ -4,7 +4,7 @@ import tasks
 import server/access_test { Customer }
 import server/request_search
 import server/scenarios {
-  TestClient, anonymous, day, hour, kill, minute, set_disk_fault, start, wait,
+  TestClient, anonymous, day, hour, kill, minute, power_loss, set_disk_fault, start, wait,
 }
 import server/two_worlds
 import ./history
@@ -561,6 +561,23 @@ test "whatever fails, a decline is saved together with the wave that it opens" {
 
     expect answer(ann, id, "decline").status() == 204
     expect at_stage(chief, id, "offered") == ["bo", "cy"]
+  })
+}
+
+test "whatever fails, a report that was acknowledged is kept, and a repeat doesn't change it" {
+  with_journal(chief => {
+    ann = new_referee(chief, "ann", ["bees"])
+    id = enter(chief, ["zed"], ["bees"], 1)
+    expect answer(ann, id, "accept").status() == 204
+    reply = simulate(() => report(ann, id, "First thoughts."))
+    power_loss()
+    start([])
+
+    has_reported = at_stage(chief, id, "reported") == ["ann"]
+    if reply.end is :status(204) { expect has_reported }
+    expect report(ann, id, "Second thoughts.").status() == if has_reported { 409 } else { 204 }
+    expect chief.get("/manuscripts/{id}").text_at("invitations.0.report.comments")
+      == if has_reported { "First thoughts." } else { "Second thoughts." }
   })
 }
 
