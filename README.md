@@ -101,6 +101,11 @@ Anyone else was passed over for one of these reasons:
   or else has every such expert who could help with it. It has nobody twice and nobody to spare. The
   needs, the candidates and their chances all come from the stored records. That a wave is opened
   whenever one is due, and whom it prefers, are only tested.
+- A referee is only shown papers that they have an open offer of or have accepted, the link only
+  while their report is due, and no report but their own. Changing another referee's invitation or
+  report makes no difference to `GET /me` or `GET /me/offers/:id`, or to their refusals. The same is
+  only tested of the list of offers, of the replies to writes, and of the waves that follow someone's
+  answer. That the handlers pass on the real caller is only tested.
 
 **Checked on every change,** which isn't saved if it fails
 - Only editors keep the records, and remove a referee.

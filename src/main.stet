@@ -18,6 +18,7 @@ import ./candidates
 import ./manuscripts
 import ./offers
 import ./people
+import ./privacy
 import ./recruiting
 import ./referees
 import ./state { database }

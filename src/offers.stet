@@ -17,7 +17,7 @@ pub fn add_routes(edit router: http.Router<Text>) {
 }
 
 // It names the authors, so that a referee can decline over a conflict that the records lack.
-data OfferView is Json {
+pub data OfferView is Json {
   manuscript: Text,
   stage: Stage,
   answer_by: Moment?,
@@ -31,6 +31,10 @@ data OfferView is Json {
 
 // Returns none once the referee may no longer see the manuscript.
 fn view(state: State, id: Str, referee: Str, now: Moment) -> OfferView? {
+  claim if result is some(shown) {
+    shown.manuscript == id and may_see(state, referee, shown, now)
+  }
+
   invitation = try state.invitations.get((id, referee))
   if invitation.stage_at(now) is not :offered | :accepted | :reported { return none }
 
@@ -48,6 +52,22 @@ fn view(state: State, id: Str, referee: Str, now: Moment) -> OfferView? {
   }
 }
 
+// The paper is on offer to the referee, or they've accepted it. The link only comes while their
+// report is due, and any report is their own.
+spec fn may_see(state: State, referee: Text, shown: OfferView, now: Moment) -> Bool {
+  state.invitations.row((shown.manuscript, referee)) is some(invitation)
+    and (invitation.stage is :accepted | :reported
+      or (invitation.stage is :offered and now < invitation.deadline()))
+    and (shown.link is none or invitation.stage is :accepted)
+    and shown.report == state.reports.row((shown.manuscript, referee))
+}
+
+spec fn is_meant_for(state: State, account: Text, shown: OfferView, now: Moment) -> Bool {
+  any referee: Text {
+    state.referees.row(referee)?.account == account and may_see(state, referee, shown, now)
+  }
+}
+
 type ShownStage = offered | accepted | reported
 data Filter is http.Query { stage: ShownStage = :offered }
 
@@ -58,17 +78,35 @@ fn list(
   wanted: Wanted,
 ) -> Listing<OfferView> {
   now = Clock.now()
-  database.read(request, state => {
-    referee = access.referee_for(state, caller.id)
-    rows = state.invitations.all_with_key(it => it.stage, (referee, filter.stage.name))
-    page = rows.page(wanted.from, wanted.limit, ((id, _), _) => view(state, id, referee, now))
-    Listing { items: page.items, next: page.next }
-  })
+  database.read(request, state => page_for(state, caller.id, filter, wanted, now))
+}
+
+fn page_for(
+  state: State,
+  account: Str,
+  filter: Filter,
+  wanted: Wanted,
+  now: Moment,
+) -> Listing<OfferView> {
+  claim if succeeds {
+    every item in result.items { is_meant_for(state, account, item, now) }
+  }
+
+  referee = access.referee_for(state, account)
+  rows = state.invitations.all_with_key(it => it.stage, (referee, filter.stage.name))
+  page = rows.page(wanted.from, wanted.limit, ((id, _), _) => view(state, id, referee, now))
+  Listing { items: page.items, next: page.next }
 }
 
 fn show(caller: SignedIn<Text>, id: Str) -> OfferView {
-  state = database.state()
-  error.found(view(state, id, access.referee_for(state, caller.id), Clock.now()))
+  offer_for(database.state(), caller.id, id, Clock.now())
+}
+
+// privacy.stet covers this function and not its handler, so put any new logic here.
+pub fn offer_for(state: State, account: Str, id: Str, now: Moment) -> OfferView {
+  claim if succeeds { is_meant_for(state, account, result, now) }
+
+  error.found(view(state, id, access.referee_for(state, account), now))
 }
 
 // ## Answers

@@ -20,7 +20,7 @@ pub fn add_routes(edit router: http.Router<Text>) {
   router.write("PUT /me/availability", set_availability)
 }
 
-data RefereeView is Json {
+pub data RefereeView is Json {
   person: Text,
   subjects: List<Text>,
   limit: Int,
@@ -125,9 +125,11 @@ fn set_account(editor: Editor, request: Request, person: PersonId, form: Account
 
 // ## For the referee
 
-fn show_self(caller: SignedIn<Text>) -> RefereeView {
-  state = database.state()
-  view(state, access.referee_for(state, caller.id))
+fn show_self(caller: SignedIn<Text>) -> RefereeView { record_for(database.state(), caller.id) }
+
+// privacy.stet covers this function and not its handler, so put any new logic here.
+pub fn record_for(state: State, account: Str) -> RefereeView {
+  view(state, access.referee_for(state, account))
 }
 
 data Availability is Json { limit: Limit, is_paused: Bool = false }
