@@ -4,7 +4,8 @@ import tasks
 import server/access_test { Customer }
 import server/request_search
 import server/scenarios {
-  TestClient, anonymous, day, hour, kill, minute, power_loss, set_disk_fault, start, wait,
+  TestClient, anonymous, day, hour, kill, minute, move_clock, power_loss, set_disk_fault, start,
+  wait,
 }
 import server/two_worlds
 import ./history
@@ -366,6 +367,22 @@ test "a manuscript with too few referees tries again within the hour, or when an
     for _ in 0..2 {
       expect chief.post("/manuscripts/{id}/advance", "").int_at("open_offers") == 2
     }
+  })
+}
+
+// The proof about conflicts leaves this case out.
+test "a coauthorship that's recent again because the clock was set back still ends the offer" {
+  with_journal(chief => {
+    ann = new_referee(chief, "ann", ["bees"])
+    put_coauthors(chief, ["zed", "ann"], "2023-03-01")
+    wait(day)
+    id = enter(chief, ["zed"], ["bees"], 1)
+    expect at_stage(chief, id, "offered") == ["ann"]
+
+    move_clock(-day)
+    expect answer(ann, id, "accept").text_at("error") == "not_open"
+    expect chief.post("/manuscripts/{id}/advance", "").status() == 200
+    expect at_stage(chief, id, "conflicted") == ["ann"]
   })
 }
 

@@ -142,4 +142,6 @@ test "a review ends with its report, which is final" {
   expect broken_by("ann's account", state => put_report(edit state, "first", "Sound.")) == rule
   expect broken_by("ann's account", state => put_report(edit state, "old", "Unsound."))
     == "a report is never changed or removed"
+  expect broken_by("editor", state => state.reports.remove(("old", "ann")))
+    == "a report is never changed or removed"
 }
