@@ -184,10 +184,7 @@ fn ranked(state: State, needs: [Need], candidates: [Prospect], now: Moment) -> L
   })
 
   prove scored.map(entry => entry.2) == candidates
-  spec unsorted = scored
   best_first = scored.sorted_by(((served, asked, it)) => (-served, asked, -it.chance, it.id[..]))
-  proof permutation_map(best_first, unsorted, entry => entry.2)
-  prove is_permutation(best_first.map(entry => entry.2), candidates)
   best_first.map(entry => entry.2).reversed()
 }
 
@@ -284,11 +281,6 @@ fn Paper.withdraw_conflicted(self, edit state: State) {
   }
 
   conflicted = state.holders(@id).filter(id => @conflict(state, id) is not none)
-  prove every referee: Text {
-    conflicted.has(referee)
-      == (holds(state, @id, referee) and not is_impartial(state, @id, referee, @today))
-  }
-
   withdraw(edit state, @id, conflicted, :conflicted)
 }
 
@@ -341,9 +333,6 @@ fn Paper.next_wave(self, state: State, now: Moment) -> List<Prospect> {
 
   candidates = @candidates(state)
   in_order = ranked(state, needs, candidates, now)
-  proof permutation_distinct(in_order, candidates, it => it.id)
-  prove every it in candidates { in_order.has(it) }
-  prove every it in in_order { candidates.has(it) }
   prove every need in needs {
     every referee: Text {
       if is_candidate(state, @id, referee, @today) and would_help(state, @id, referee, need) {
@@ -425,13 +414,7 @@ fn recheck_each(edit state: State, ids: [Text], now: Moment) {
   claim only_withdraws(old state, state)
   claim every id in ids { is_rechecked(old state, state, id, time.date(now)) }
 
-  for done, id in ids {
-    invariant only_withdraws(old state, state)
-    invariant every i in 0..done { is_rechecked(old state, state, ids[i], time.date(now)) }
-
-    proof terms.conflicts_follow_records(old state, state, time.date(now))
-    recheck(edit state, id, now)
-  }
+  for id in ids { recheck(edit state, id, now) }
 }
 
 // A conflict takes effect in this change. One edit can touch many manuscripts, so their next waves

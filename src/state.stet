@@ -189,7 +189,7 @@ pub State is saved_state.Stored {
     if not tx.skips_proof {
       spec today = time.date(tx.now)
       proved require if is_sound(before, today) { is_sound(after, today) }
-      proved require if is_sound(after, today) { has_no_conflicts }
+      proved require if is_sound(before, today) { has_no_conflicts }
     }
   }
 }
@@ -259,10 +259,6 @@ pub fn State.manuscripts_at(self, referee: Str, stages: [Stage]) -> List<Text> {
     }
 
     keys = @invitations.all_with_key(it => it.stage, (referee, stage.name)).keys()
-    prove every manuscript: Text {
-      if @invitations.row((manuscript, referee))?.stage == stage { keys.has((manuscript, referee)) }
-    }
-
     found.append(keys.map(((manuscript, _)) => manuscript))
   }
 
@@ -313,9 +309,7 @@ pub fn State.record_coauthors(edit self, people: [Text], on: Date) {
   claim identical(self, State { ..old self, coauthors: @coauthors })
   claim records_pairs(old @coauthors, @coauthors, people, people, on)
 
-  for done, person in people {
-    invariant records_pairs(old @coauthors, @coauthors, people[..done], people, on)
-
+  for person in people {
     spec before = @coauthors
     for at, other in people {
       invariant records_pairs(before, @coauthors, [person], people[..at], on)

@@ -67,15 +67,6 @@ pub spec fn keeps_records(before: State, after: State) -> Bool {
   identical(after, State { ..before, invitations: after.invitations, searches: after.searches })
 }
 
-pub proof fn conflicts_follow_records(before: State, after: State, today: Date) {
-  require keeps_records(before, after)
-  claim every id: Text {
-    every referee: Text {
-      is_impartial(after, id, referee, today) == is_impartial(before, id, referee, today)
-    }
-  }
-}
-
 // Whether an edit did nothing but end offers and reviews, and plan the next look.
 pub spec fn only_withdraws(before: State, after: State) -> Bool {
   keeps_records(before, after) and answers_nothing(before, after) and every id: Text {

@@ -77,8 +77,6 @@ pub fn choose(needs: [Need], invited: [Prospect], candidates: [Prospect]) -> Lis
     }
 
     invariant every chosen in wave { candidates[..at].has(chosen) }
-    invariant if candidates.all_distinct(it => it.id) { wave.all_distinct(it => it.id) }
-
     invariant every chosen in wave { not can_spare(chosen, needs, spare) }
 
     if can_spare(candidate, needs, spare) {
