@@ -58,7 +58,10 @@ spec fn may_see(state: State, referee: Text, shown: OfferView, now: Moment) -> B
   state.invitations.row((shown.manuscript, referee)) is some(invitation)
     and (invitation.stage is :accepted | :reported
       or (invitation.stage is :offered and now < invitation.deadline()))
-    and (shown.link is none or invitation.stage is :accepted)
+    and state.manuscripts.row(shown.manuscript) is some(manuscript)
+    and shown.title == manuscript.title
+    and shown.abstract == manuscript.abstract
+    and shown.link == (if invitation.stage is :accepted { manuscript.link } else { none })
     and shown.report == state.reports.row((shown.manuscript, referee))
 }
 
