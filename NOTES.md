@@ -12,6 +12,9 @@
 - **Who is the same person, and what is the same workplace?** Editors give each person one id and
   each workplace one name. The service can't tell that "MIT" is also spelled out in full elsewhere,
   and would miss that conflict.
+- **What if a mistaken coauthorship hides a real one?** Only the latest date is kept for two
+  people, so removing the mistake forgets their earlier papers too. The editor has to enter those
+  again, and until then one of them may be offered the other's manuscript.
 - **May an editor be an author?** Every editor sees every manuscript and its referees, so an
   editor's own paper should be handled somewhere else.
 

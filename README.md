@@ -82,37 +82,43 @@ Anyone else was passed over for one of these reasons:
 
 ## How sure it is
 
-**Proved**
-- No route or job leaves an offer or an unreported review with someone whom the stored records show
-  to be an author, an author's colleague or a recent coauthor, or with anyone once the manuscript is
-  closed. A change that brings a conflict takes the paper away, and is never refused for it. This
-  supposes that the clock isn't set back past midnight. That the routes store what the editor sent,
-  with one spelling for each workplace, is only tested.
-- No route or job gives a referee more accepted reviews than their limit, or lowers a limit below
-  the reviews that they hold.
-- Only the account that's linked to a referee accepts, declines or reports for them, or changes
-  their limit. No route or job changes or removes a report.
-- A manuscript's `panel` is everyone who has accepted or reported and has no conflict, once each. An
-  open manuscript is `complete` exactly when they fill its seats and each subject is known to one of
-  them. `empty_seats` and `subjects_without_reader` follow from the stored records too. That the
-  routes send this summary is only tested.
-- A wave goes only to experts who have no conflict, aren't paused, have room under their limit and
-  may be asked again. With the open offers, it's enough to expect each seat and subject to be filled,
-  or else has every such expert who could help with it. It has nobody twice and nobody to spare. The
-  needs, the candidates and their chances all come from the stored records. That a wave is opened
-  whenever one is due, and whom it prefers, are only tested.
-- A referee is only shown papers that they have an open offer of or have accepted, the link only
-  while their report is due, and no report but their own. Changing another referee's invitation or
-  report makes no difference to `GET /me` or `GET /me/offers/:id`, or to their refusals. The same is
-  only tested of the list of offers, of the replies to writes, and of the waves that follow someone's
-  answer. That the handlers pass on the real caller is only tested.
+The numbers are those of the rules in NOTES.md. src/terms.stet defines the words that the claims use.
+
+**Proved,** taking the store library's word for how its tables and indexes work
+1. No route or job leaves an offer or an unreported review with someone whom the stored records show
+   to be an author, an author's colleague or a recent coauthor, or with anyone once the manuscript
+   is closed. So a change that brings a conflict takes the paper away, and the guard on conflicts
+   never has to refuse it. This supposes that the clock isn't set back past midnight. That the routes
+   store what the editor sent, with one spelling for each workplace, is only tested.
+2. No route or job gives a referee more accepted reviews than their limit, or lowers a limit below
+   the reviews that they hold.
+3. A manuscript's `panel` is everyone who has accepted or reported and has no conflict, once each.
+   An open manuscript is `complete` exactly when they fill its seats and each subject is known to
+   one of them. `empty_seats` and `subjects_without_reader` follow from the stored records too. That
+   the routes send this summary is only tested.
+4. A wave goes only to experts who have no conflict, aren't paused, have room under their limit and
+   may be asked. With the open offers, it's enough to expect each seat and subject to be filled, or
+   else has every such expert who could help with it. It has nobody twice and nobody to spare. The
+   needs, the candidates and their chances all follow from the stored records. That a wave is opened
+   whenever one is due, and whom it prefers, are only tested.
+5. Only the account that's linked to a referee accepts, declines or reports for them, or changes
+   their limit. No route or job changes or removes a report. That a report outlasts a crash is only
+   tested.
+6. The offers that a referee is shown are their own open offers, reviews and reports, with the link
+   only while a report is due. Changing another referee's invitation or report makes no difference
+   to `GET /me` or `GET /me/offers/:id`, or to their refusals. That the list of offers, the replies
+   to writes and later waves don't give away who else was asked is only tested. So is that the
+   handlers pass on the real caller.
 
 **Checked on every change,** which isn't saved if it fails
-- Only editors keep the records, and remove a referee.
+- Only editors keep the records, or remove a referee.
 - An invitation goes through its stages in order, and has a report exactly when it's `reported`.
 
 **Only tested**
-- Who may see what, the reasons that editors are given, deadlines, races and crashes.
+- That valid requests are accepted, and the reasons that editors are given. Generated histories
+  compare those, and every stage, panel and wave, with a plain model of the journal.
+- Signing in, keeping others out of the editors' routes, deadlines, the count of offers in the past
+  year, races and crashes.
 - Size. With 5,000 referees who all know its ten subjects, entering a manuscript by 100 authors
   takes about a quarter of a second, and other writes wait for it. With 20,000 it takes a second,
   which is about as long as a change may run.
