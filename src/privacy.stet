@@ -49,6 +49,13 @@ pub fn other_referees_change_no_reply(
     none => state.reports.remove((manuscript, other))
   }
 
+  // Everyone else's counts are as they were.
+  prove every key: (Text, Text) {
+    key.0 == other
+      or state.invitations.rows_with(it => it.stage, key).size()
+        == (old state).invitations.rows_with(it => it.stage, key).size()
+  }
+
   after = outcome_of(state, account, get, now)
   proof_only(identical(before, after))
 }
