@@ -480,6 +480,22 @@ test "a panel isn't complete once its reader turns out not to know the subject" 
   })
 }
 
+test "removing a mistaken coauthorship leaves the pair's real paper" {
+  is_manuscript = each(false, true)
+  with_journal(chief => {
+    enroll(chief, "ann", ["bees"])
+    if is_manuscript {
+      _ = enter(chief, ["ann", "zed"], ["ants"], 1)
+    } else {
+      put_coauthors(chief, ["ann", "zed"], "2026-05-01")
+    }
+
+    put_coauthors(chief, ["ann", "zed"], "2062-05-01")
+    expect chief.delete("/coauthorships/ann/zed?on=2062-05-01").status() == 204
+    expect at_stage(chief, enter(chief, ["zed"], ["bees"], 1), "offered").is_empty()
+  })
+}
+
 // ## Why people were passed over
 
 test "editors see where each expert stands" {
