@@ -9,6 +9,7 @@ import server/scenarios {
 }
 import server/two_worlds
 import ./history
+import ./papers
 import ./scene {
   answer, report, at_stage, enroll, enter, link_account, log_in, manuscript_form, new_referee,
   put_coauthors, put_person, sign_up,
@@ -726,6 +727,11 @@ test "the rules hold through months in which nobody answers" {
 test "the rules hold when a conflict with an author turns out to be a mistake" {
   who = each(1..7)
   with_server(() => history.play([:accept(0), :write_together(0, who), :remove_coauthorship(2)]))
+}
+
+test "two people are coauthors as of their latest paper that wasn't removed" (steps: papers.Steps) {
+  set_time_limit(5m)
+  with_server(() => papers.play(steps))
 }
 
 // ## Every route
