@@ -12,9 +12,6 @@
 - **Who is the same person, and what is the same workplace?** Editors give each person one id and
   each workplace one name. The service can't tell that "MIT" is also spelled out in full elsewhere,
   and would miss that conflict.
-- **What if a mistaken coauthorship hides a real one?** Only the latest date is kept for two
-  people, so removing the mistake forgets their earlier papers too. The editor has to enter those
-  again, and until then one of them may be offered the other's manuscript.
 - **May an editor be an author?** Every editor sees every manuscript and its referees, so an
   editor's own paper should be handled somewhere else.
 
@@ -58,7 +55,10 @@
 - A conflict that comes up later takes back an offer or an accepted review at once (`conflicted`).
   A report is kept, but its writer doesn't count toward the panel while the conflict lasts.
 - A manuscript's authors become coauthors on the day that it's entered. Correcting its authors
-  doesn't undo that.
+  doesn't undo that. An editor can remove that coauthorship, but not while the manuscript is open
+  and lists both people.
+- Removing a coauthorship leaves the pair's other papers, even on the same day. One that's entered
+  twice has to be removed twice. Data from the first release has only each pair's latest paper.
 - Authors and coauthors have to be recorded as people first.
 - Workplaces and subjects are compared without regard to case or spacing, and stored in lower case.
 - Panels and reasons are worked out from today's records, so a complete panel can reopen until its

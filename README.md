@@ -55,7 +55,8 @@ takes `?limit=` and `?from=NEXT`. An error is `{"error": CODE, "message": …}`.
 | `PUT /people/:person` | `name`, `workplaces` (the current ones). Choose an id, such as an ORCID or an email address, in lower case |
 | `GET /people`, `…/:person`, `…/:person/coauthors` | |
 | `POST /coauthorships` | `people` (a paper's authors), `on` (its date) |
-| `DELETE /coauthorships/:person/:other` | Removes one that was a mistake |
+| `GET /coauthorships/:person/:other` | The `dates` of the papers that they wrote together |
+| `DELETE /coauthorships/:person/:other` | Removes one that was a mistake, for those two. If they have several, give its date as `?on=` |
 | `POST /referees` | `person`, `subjects`, `limit`, [`earlier_acceptances`, `earlier_refusals`] |
 | `GET /referees`, `…/:person` | |
 | `PUT /referees/:person/subjects` | `subjects` |

@@ -113,8 +113,9 @@ fn Journal.take_step(edit self, step: Step) {
     :enter(draft) => {
       (authors, subjects, seats) = (draft.authors(), draft.topics.subjects(), 1 + draft.extra_seats)
       id = scene.enter(@chief, authors, subjects, seats)
-      @model.papers.push(Paper { id, authors, subjects, seats })
-      @model.write_together(authors)
+      entered_on = @chief.get("/manuscripts/{id}").text_at("entered_at").first_bytes(10)
+      @model.papers.push(Paper { id, authors, subjects, seats, entered_on })
+      @model.write_together(authors, entered_on)
     }
     :correct(pick, draft) => @correct(pick % @model.papers.size, draft)
     :close(pick) => {
@@ -130,7 +131,7 @@ fn Journal.take_step(edit self, step: Step) {
     }
     :write_together(one, other) => if one != other {
       scene.put_coauthors(@chief, [people[one], people[other]], "2027-01-01")
-      @model.write_together([people[one], people[other]])
+      @model.write_together([people[one], people[other]], "2027-01-01")
     }
     :remove_coauthorship(pick) => @remove_coauthorship(pick)
     :retrain(who, topics) => {
@@ -165,16 +166,19 @@ fn Journal.correct(edit self, at: Int, draft: Draft) {
   if paper.is_closed { return }
 
   @model.papers[at] = Paper { ..paper, authors, subjects, seats }
-  @model.write_together(authors)
+  if authors.sorted() != paper.authors.sorted() { @model.write_together(authors, paper.entered_on) }
 }
 
 fn Journal.remove_coauthorship(edit self, pick: Int) {
-  pairs = @model.coauthors.keys().filter(((one, other)) => one != other)
-  if pairs.is_empty() { return }
+  if @model.coauthorships.is_empty() { return }
 
-  (one, other) = pairs[pick % pairs.size]
-  expect @chief.delete("/coauthorships/{one}/{other}").status() == 204
-  @model.coauthors.retain(pair => pair != (one, other) and pair != (other, one))
+  at = pick % @model.coauthorships.size
+  mistake = @model.coauthorships[at]
+  is_needed = @model.is_needed(mistake)
+  expect @chief.delete("/coauthorships/{mistake.people[0]}/{mistake.people[1]}?on={mistake.on}")
+      .status()
+    == if is_needed { 409 } else { 204 }
+  if not is_needed { _ = @model.coauthorships.remove(at) }
 }
 
 fn Journal.set_availability(edit self, who: Str, limit: Int, is_paused: Bool) {

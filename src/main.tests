@@ -83,7 +83,12 @@ test "a coauthorship keeps its latest date, for both people, until it's removed"
     expect chief.post("/coauthorships", `{"people":["ann","ann"],"on":"2026-05-01"}`).status()
       == 400
 
+    expect chief.delete("/coauthorships/bo/ann").text_at("error") == "several_papers"
+    expect chief.delete("/coauthorships/bo/ann?on=2026-05-02").status() == 404
+    expect chief.delete("/coauthorships/bo/ann?on=2026-05-01").status() == 204
+    expect chief.get("/people/ann/coauthors").text_at("items.0.last_on") == "2001-01-01"
     expect chief.delete("/coauthorships/bo/ann").status() == 204
+    expect chief.delete("/coauthorships/bo/ann").status() == 404
     expect chief.get("/people/ann/coauthors").int_at("items.size") == 0
   })
 }
@@ -141,12 +146,15 @@ test "a manuscript needs known authors, a subject and a seat" {
   })
 }
 
-test "a manuscript's authors become coauthors" {
+test "a manuscript's authors become coauthors, and stay so while it's open" {
   with_server(() => {
     chief = log_in("chief")
     for id in ["ann", "zed"] { put_person(chief, id, "{id} lab") }
-    _ = enter(chief, ["ann", "zed"], ["bees"], 1)
+    id = enter(chief, ["ann", "zed"], ["bees"], 1)
     expect chief.get("/people/ann/coauthors").text_at("items.0.last_on") == "2027-03-01"
+    expect chief.delete("/coauthorships/ann/zed").text_at("error") == "joint_manuscript"
+    expect chief.post("/manuscripts/{id}/close", "").status() == 200
+    expect chief.delete("/coauthorships/ann/zed").status() == 204
   })
 }
 
@@ -726,7 +734,7 @@ test "the rules hold through months in which nobody answers" {
 // Generated histories seldom remove the very coauthorship that kept someone off a paper.
 test "the rules hold when a conflict with an author turns out to be a mistake" {
   who = each(1..7)
-  with_server(() => history.play([:accept(0), :write_together(0, who), :remove_coauthorship(2)]))
+  with_server(() => history.play([:accept(0), :write_together(0, who), :remove_coauthorship(1)]))
 }
 
 test "two people are coauthors as of their latest paper that wasn't removed" (steps: papers.Steps) {
@@ -747,7 +755,7 @@ fn set_up_customer(name: Str) -> Customer {
   expect link_account(chief, name, name).status() == 200
   put_person(chief, "{name}-friend", "{name} college")
   put_coauthors(chief, [name, "{name}-friend"], "2026-01-01")
-  expect chief.delete("/coauthorships/{name}/{name}-friend").status() == 204
+  expect chief.delete("/coauthorships/{name}/{name}-friend?on=2026-01-01").status() == 204
   put_coauthors(chief, [name, "{name}-friend"], "2001-01-01")
 
   // This leaves the referee a manuscript at each stage.

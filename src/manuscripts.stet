@@ -72,10 +72,15 @@ fn save(edit state: State, id: Str, manuscript: Manuscript, now: Moment) {
   claim answers_nothing(old state, state)
   claim if is_sound(old state, time.date(now)) { is_sound(state, time.date(now)) }
 
+  former_authors = state.manuscripts.get(id)?.authors else []
   state.manuscripts.put(id, manuscript)
 
   // Writing this manuscript makes its authors coauthors, whether or not it's ever published.
-  state.record_coauthors(manuscript.authors, time.date(manuscript.entered_at))
+  state.record_coauthors(
+    manuscript.authors,
+    time.date(manuscript.entered_at),
+    counted: former_authors,
+  )
   recruiting.recheck_referees(edit state, manuscript.authors, now)
   recruiting.advance(edit state, id, now)
 }

@@ -17,9 +17,13 @@ pub data Paper {
   authors: List<Text>,
   subjects: List<Text>,
   seats: Int,
+  entered_on: Text,
   is_closed: Bool = false,
   invitations: Map<Text, Invitation> = Map(),
 }
+
+// One paper by two people, whose ids are in order.
+pub data Coauthorship { people: List<Text>, on: Text }
 
 // The panel lacks this many people who know one of these subjects.
 pub data Need { subjects: List<Text>, people: Int }
@@ -28,7 +32,7 @@ pub data Need { subjects: List<Text>, people: Int }
 pub data Model {
   people: Map<Text, Person> = Map(),
   papers: List<Paper> = [],
-  coauthors: Set<(Text, Text)> = Set(),
+  coauthorships: List<Coauthorship> = [],
 }
 
 pub fn Paper.stage_of(self, who: Str) -> Text { @invitations.get(who)?.stage else "never_asked" }
@@ -45,15 +49,26 @@ pub fn Model.count(self, who: Str, stage: Str) -> Int {
 
 // ## Conflicts
 
-pub fn Model.write_together(edit self, people: [Text]) {
-  for one in people {
-    for other in people { @coauthors.add((one, other)) }
+pub fn Model.write_together(edit self, people: [Text], on: Str) {
+  if people.size == 2 {
+    @coauthorships.push(Coauthorship { people: people.sorted(), on })
   }
+}
+
+// Whether it's all that is left to record an open manuscript.
+pub fn Model.is_needed(self, coauthorship: Coauthorship) -> Bool {
+  @coauthorships.count(it => it == coauthorship) == 1 and @papers.any(paper => {
+    not paper.is_closed
+      and paper.authors.sorted() == coauthorship.people
+      and paper.entered_on == coauthorship.on
+  })
 }
 
 pub fn Model.has_conflict(self, paper: Paper, who: Str) -> Bool {
   paper.authors.any(author => {
-    author == who or @people[author].lab == @people[who].lab or @coauthors.has((who, author))
+    author == who
+      or @people[author].lab == @people[who].lab
+      or @coauthorships.any(it => it.people.has(who) and it.people.has(author))
   })
 }
 

@@ -108,4 +108,10 @@ fn Records.check(self) {
 
     expect @chief.get("/people/{person}/coauthors").json_at("items") == "[{expected.join(",")}]"
   }
+
+  for (one, other) in pairs(none) {
+    (shown, dates) = (@chief.get("/coauthorships/{other}/{one}"), @days_of(one, other))
+    expect shown.status() == if dates.is_empty() { 404 } else { 200 }
+    if not dates.is_empty() { expect shown.json_at("dates") == json.encode(dates) }
+  }
 }

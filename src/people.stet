@@ -16,6 +16,7 @@ pub fn add_routes(edit router: http.Router<Text>) {
   router.write("PUT /people/:person", save)
   router.read("GET /people/:person/coauthors", list_coauthors)
   router.write("POST /coauthorships", add_coauthorship)
+  router.read("GET /coauthorships/:person/:other", show_coauthorship)
   router.write("DELETE /coauthorships/:person/:other", remove_coauthorship)
 }
 
@@ -102,17 +103,52 @@ fn add_coauthorship(editor: Editor, request: Request, form: CoauthorshipForm) ->
   })
 }
 
+data SharedPapers is Json { dates: List<Date> }
+
+fn show_coauthorship(_: Editor, person: PersonId, other: PersonId) -> SharedPapers {
+  dates = database.state().paper_days(person, other)
+  _ = error.found(dates.first())
+  SharedPapers { dates }
+}
+
+data WhichPaper is http.Query { on: Date? = none }
+
+// Removes one of the pair's papers. If they have several, the editor has to say which.
 fn remove_coauthorship(
   editor: Editor,
   request: Request,
   person: PersonId,
   other: PersonId,
+  which: WhichPaper,
 ) -> Response {
   database.write(request, editor, (state, tx) => {
-    _ = error.found(state.coauthors.get((person, other)))
-    state.coauthors.remove((person, other))
-    state.coauthors.remove((other, person))
+    days = state.paper_days(person, other)
+    if which.on is none and days.size > 1 {
+      fail error.conflict(
+        "they have several papers, so give its date as ?on=",
+        code: "several_papers",
+      )
+    }
+
+    on = which.on else error.found(days.first())
+    _ = error.found(days.find(on))
+    state.remove_paper(person, other, on)
+    if not has_open_manuscripts_recorded(state, person, other) {
+      fail error.conflict("they're both authors of an open manuscript", code: "joint_manuscript")
+    }
+
     recruiting.recheck_referees(edit state, [person, other], tx.now)
     http.empty(204)
+  })
+}
+
+// Whether the two have a paper on the day of each open manuscript that they wrote together.
+fn has_open_manuscripts_recorded(state: State, one: Str, other: Str) -> Bool {
+  days = state.paper_days(one, other)
+  state.manuscripts_by(one).all(id => {
+    manuscript = state.manuscript(id)
+    manuscript.is_closed
+      or not manuscript.authors.has(other)
+      or days.has(time.date(manuscript.entered_at))
   })
 }

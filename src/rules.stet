@@ -12,6 +12,7 @@ pub fn editor_keeps_records(before: State, after: State, tx: Tx) -> Bool {
   is_editor = tx.role >= access.editor_role
   after.people.all_changes(before.people, (_, _, _) => is_editor)
     and after.coauthors.all_changes(before.coauthors, (_, _, _) => is_editor)
+    and after.earlier_papers.all_changes(before.earlier_papers, (_, _, _) => is_editor)
     and after.manuscripts.all_changes(before.manuscripts, (_, _, _) => is_editor)
     and after.referees.all_changes(before.referees, (_, was, now) => {
       is_editor or (was?.subjects == now?.subjects and was?.account == now?.account)

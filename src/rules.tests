@@ -75,6 +75,10 @@ test "only an editor keeps the records" {
   expect broken_by("ann's account", state => put_manuscript(edit state, "third", ["bo"])) == rule
   expect broken_by(
     "ann's account",
+    state => state.record_coauthors(["author", "coauthor"], time.date(today)),
+  ) == rule
+  expect broken_by(
+    "ann's account",
     state => edit_referee(edit state, "ann", it => it.subjects.push("ants")),
   ) == rule
 }
