@@ -194,6 +194,21 @@ test "authors, their colleagues and their recent coauthors aren't asked" {
   })
 }
 
+test "a colleague isn't asked because their workplace was typed or pasted another way" {
+  (typed, pasted) = each(
+    ("King's College London", "King\u{2019}s College London"),
+    ("Wisconsin-Madison", "Wisconsin\u{2013}Madison"),
+    ("University of Oslo", "University of Oslo\u{200b}"),
+    ("istanbul teknik", "\u{130}stanbul Teknik"),
+  )
+  with_journal(chief => {
+    enroll(chief, "ann", ["bees"])
+    put_person(chief, "ann", typed)
+    put_person(chief, "zed", pasted)
+    expect at_stage(chief, enter(chief, ["zed"], ["bees"], 1), "offered").is_empty()
+  })
+}
+
 test "offers go round, and nobody has more than they could accept" {
   with_journal(chief => {
     for id in ["a", "b", "c"] { enroll(chief, id, ["bees"], limit: 2) }
