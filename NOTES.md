@@ -11,7 +11,9 @@
   a reader.
 - **Who is the same person, and what is the same workplace?** Editors give each person one id and
   each workplace one name. The service can't tell that "MIT" is also spelled out in full elsewhere,
-  and would miss that conflict.
+  and would miss that conflict. Accents, punctuation and a missing space count too, so "Université
+  Laval" isn't "Universite Laval", and "A&M" isn't "A & M". Ignoring those would find more
+  colleagues, and now and then a false one.
 - **May an editor be an author?** Every editor sees every manuscript and its referees, so an
   editor's own paper should be handled somewhere else.
 
@@ -60,7 +62,9 @@
 - Removing a coauthorship leaves the pair's other papers, even on the same day. One that's entered
   twice has to be removed twice. Data from the first release has only each pair's latest paper.
 - Authors and coauthors have to be recorded as people first.
-- Workplaces and subjects are compared without regard to case or spacing, and stored in lower case.
+- Workplaces and subjects are compared without regard to case, extra spaces, invisible characters,
+  full-width letters or the style of an apostrophe, a quote or a dash. The Turkish ı and İ count as
+  i. They're stored in that plain spelling, in lower case.
 - Panels and reasons are worked out from today's records, so a complete panel can reopen until its
   manuscript is closed.
 - Closing a manuscript is final, and takes back its offers and its unreported reviews.

@@ -6,7 +6,7 @@ import server/http { Request }
 import server/verbs { Verbs }
 import ./access { Editor }
 import ./conflicts { Conflict }
-import ./names { Name }
+import ./names { Label }
 import ./paging { Listing, Wanted }
 import ./panel { Need }
 import ./recruiting { Paper }
@@ -16,7 +16,7 @@ pub fn add_routes(edit router: http.Router<Text>) {
   router.read("GET /manuscripts/:id/candidates", list)
 }
 
-data Filter is http.Query { subject: Name? = none }
+data Filter is http.Query { subject: Label? = none }
 
 // The last three fields are what a wave ranks people by.
 data CandidateView is Json {

@@ -7,7 +7,7 @@ import server/http { Request, Response }
 import server/verbs { Verbs }
 import ./access { Editor }
 import ./candidates { ConflictView }
-import ./names { Name, PersonId }
+import ./names { Label, PersonId }
 import ./paging { Listing, Wanted }
 import ./panel { PanelSize }
 import ./people { Authors }
@@ -28,7 +28,7 @@ pub fn add_routes(edit router: http.Router<Text>) {
 type Title = Text where not it.is_blank() and it.size <= 1000, "must be 1 to 1,000 bytes"
 type Abstract = Text where it.size <= 10_000, "must be at most 10,000 bytes"
 type Link = Text where it.starts_with("https://") and it.size <= 2000, "must be an https address"
-type Subjects = List<Name> where 1 <= it.size <= 10, "must list 1 to 10"
+type Subjects = List<Label> where 1 <= it.size <= 10, "must list 1 to 10"
 
 data ManuscriptForm is Json {
   title: Title,

@@ -9,28 +9,51 @@ pub type PersonId = Text
   where 1 <= it.size <= 254 and it.skip(0, id_characters) == it.size,
     "must be up to 254 lower-case letters, digits or . - _ + @"
 
-// A person's name, a workplace or a subject, as it was typed.
+// A person's name, or an account's.
 pub type Name = Text
   where it.size <= 200 and not unicode.trim(it).is_empty(), "must be 1 to 200 bytes, and not blank"
 
-// The stored spelling of each name, without repeats. It ignores case, spacing and how an accent was
-// typed.
-pub fn keys(names: [Name]) -> List<Text> {
+// A workplace or a subject, as it was typed.
+pub type Label = Text
+  where it.size <= 200 and not key(it).is_empty(), "must be 1 to 200 bytes, and not blank"
+
+// The stored spelling of each label, without repeats.
+pub fn keys(labels: [Text]) -> List<Text> {
   var found = List<Text>()
-  for name in names { found.push_unique(key(name)) }
+  for label in labels { found.push_unique(key(label)) }
   found
 }
 
-pub fn key(name: Str) -> Text {
-  var spaced = ""
-  for char in unicode.name_key(name).chars {
-    spaced.push_char(if char.is_space() { ' ' } else { char })
+const dot_above = '\u{307}'
+
+// Labels that read the same get the same spelling, since an editor couldn't see why they didn't
+// match. If this changes, the rows that hold its answers need a new version (old_rows.stet).
+pub fn key(label: Str) -> Text {
+  // An acute accent is often typed for an apostrophe, and `nfkd` would take it apart.
+  folded = unicode.name_key(unicode.nfkd(label.replace("\u{b4}", "'")))
+
+  var plain = ""
+  for char in unicode.nfkd(folded).chars {
+    // The Turkish capital İ folds to an i with a second dot.
+    if char == dot_above and plain.ends_with("i") { continue }
+    if not unicode.is_default_ignorable(char) { plain.push_char(plainly_typed(char)) }
   }
 
-  spaced.words().list().join(" ")
+  unicode.nfc(plain.words().list().join(" "))
+}
+
+fn plainly_typed(char: Char) -> Char {
+  match char {
+    '‘' | '’' | 'ʻ' | 'ʼ' | '`' => '\''
+    '“' | '”' | '„' => '"'
+    '\u{2010}'..='\u{2015}' | '\u{2212}' => '-'  // hyphens, dashes and the minus sign
+    'ı' => 'i'                                   // Its capital is I.
+    else => if char.is_space() { ' ' } else { char }
+  }
 }
 
 expect keys(["Oslo  University ", "oslo\u{a0}university", "MIT"]) == ["oslo university", "mit"]
 expect keys(["\u{c9}cole", "e\u{301}cole"]).size == 1
 expect PersonId.of("Ann") is none and PersonId.of("ann@example.org") is not none
 expect Name.of(" \u{a0}") is none
+expect Label.of(" \u{200b}") is none

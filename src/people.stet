@@ -5,7 +5,7 @@ import time { Date }
 import server/http { Request, Response }
 import server/verbs { Verbs }
 import ./access { Editor }
-import ./names { Name, PersonId }
+import ./names { Label, Name, PersonId }
 import ./paging { Listing, Wanted }
 import ./recruiting
 import ./state { database, Person, State }
@@ -20,7 +20,7 @@ pub fn add_routes(edit router: http.Router<Text>) {
   router.write("DELETE /coauthorships/:person/:other", remove_coauthorship)
 }
 
-type Workplaces = List<Name> where it.size <= 10, "must list at most 10"
+type Workplaces = List<Label> where it.size <= 10, "must list at most 10"
 
 // `workplaces` has no default, since leaving it out by mistake would hide conflicts.
 data PersonForm is Json { name: Name, workplaces: Workplaces }

@@ -4,7 +4,7 @@ import json { Json }
 import server/http { Request, Response, SignedIn }
 import server/verbs { Verbs }
 import ./access { Editor }
-import ./names { Name, PersonId }
+import ./names { Label, Name, PersonId }
 import ./paging { Listing, Wanted }
 import ./people
 import ./recruiting
@@ -47,7 +47,7 @@ fn view(state: State, id: Str) -> RefereeView {
 
 // ## For editors
 
-type Expertise = List<Name> where it.size <= 50, "must list at most 50"
+type Expertise = List<Label> where it.size <= 50, "must list at most 50"
 
 data Enrollment is Json {
   person: PersonId,

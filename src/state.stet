@@ -6,12 +6,18 @@ import server/saved_state { Tx }
 import server/store
 import ./conflicts { Coauthors }
 import ./names { Name }
+import ./old_rows
 import ./panel { PanelSize }
 import ./rules
 import ./terms { is_sound }
 
 // An author, a referee or both. `workplaces` are the current ones, as `names.keys` spells them.
 pub data Person { name: Name, workplaces: List<Text> }
+
+pub Person is store.Row {
+  version = 2
+  fn upgrade(take old: old_rows.PersonV1) -> Person { old.upgraded() }
+}
 
 pub type Limit = Int where 0 <= it <= 1000
 pub type EarlierCount = Int where 0 <= it <= 100_000
@@ -24,6 +30,11 @@ pub data Referee {
   // How they answered the journal before they were enrolled here.
   earlier_acceptances: EarlierCount = 0,
   earlier_refusals: EarlierCount = 0,
+}
+
+pub Referee is store.Row {
+  version = 2
+  fn upgrade(take old: old_rows.RefereeV1) -> Referee { old.upgraded() }
 }
 
 pub data RefereeIndexes { account: store.Index<Text>, subject: store.Index<Text> }
@@ -54,6 +65,11 @@ pub data Manuscript {
   is_closed: Bool = false,
 }
 
+pub Manuscript is store.Row {
+  version = 2
+  fn upgrade(take old: old_rows.ManuscriptV1) -> Manuscript { old.upgraded() }
+}
+
 pub data ManuscriptIndexes { author: store.Index<Text> }
 
 pub ManuscriptIndexes is store.Indexes<Text, Manuscript> {
@@ -69,6 +85,11 @@ pub ManuscriptIndexes is store.Indexes<Text, Manuscript> {
 // How far the search for a manuscript's referees has got. It's next looked at when an offer
 // runs out, or sooner if there were too few people to ask.
 pub data Search { waves: Int = 0, next_look: Moment? = none }
+
+pub Search is store.Row {
+  version = 2
+  fn upgrade(take old: old_rows.SearchV1) -> Search { old.upgraded() }
+}
 
 pub data SearchIndexes { next_look: store.Due }
 
