@@ -74,14 +74,38 @@ fn fill(chief: web.Client) {
   })
 }
 
-fn largest_manuscript() -> Text {
+fn largest_manuscript(subjects: List<Text>) -> Text {
   json.object()
     .put("title", "t".repeat(1000))
     .put("abstract", "a".repeat(10_000))
-    .put("subjects", long_names(50, "subject")[40..])
+    .put("subjects", subjects)
     .put("authors", numbered(author_count, "author"))
     .put("panel_size", 10)
     .finish()
+}
+
+// A hundred of the largest manuscripts by the same authors, each with 200 open offers, mustn't keep
+// an editor from recording that one of the authors is now a referee's colleague.
+fn move_a_busy_author(chief: web.Client) {
+  for id in numbered(200, "referee") {
+    _ = send(chief, "PUT", "/referees/{id}/subjects", `{"subjects":["bees"]}`)
+  }
+
+  var ids = List<Text>()
+  for _ in 0..100 {
+    entered = send(chief, "POST", "/manuscripts", largest_manuscript(["bees"])).json()
+    ids.push(entered.at("id").text())
+  }
+
+  _ = timed(chief, "move a busy author", "PUT", "/people/author0", person("referee2"))
+  _ = timed(chief, "move a busy referee", "PUT", "/people/referee3", person("author1"))
+  for id in ids {
+    invitations = chief.get("/manuscripts/{id}").json().at("invitations").items()
+    ended = invitations.filter(it => it.at("stage").text() == "conflicted")
+    if ended.map(it => it.at("referee").text()) != ["referee2", "referee3"] {
+      panic("just the two new colleagues lose the paper")
+    }
+  }
 }
 
 fn main() {
@@ -91,9 +115,10 @@ fn main() {
   fill(chief)
   _ = send(chief, "PUT", "/referees/referee0/account", `{"name":"ann"}`)
 
+  subjects = copy long_names(50, "subject")[40..]
   var ids = List<Text>()
   for _ in 0..3 {
-    entered = timed(chief, "enter", "POST", "/manuscripts", largest_manuscript()).json()
+    entered = timed(chief, "enter", "POST", "/manuscripts", largest_manuscript(subjects)).json()
     if entered.at("open_offers").int() != 200 { panic("ten seats at 5% take 200 offers") }
     ids.push(entered.at("id").text())
   }
@@ -103,7 +128,7 @@ fn main() {
   comments = "c".repeat(100_000)
   report = json.object().put("recommendation", "reject").put("comments", comments).finish()
   _ = timed(referee, "report", "POST", "/me/offers/{id}/report", report)
-  _ = timed(chief, "correct", "PUT", "/manuscripts/{id}", largest_manuscript())
+  _ = timed(chief, "correct", "PUT", "/manuscripts/{id}", largest_manuscript(subjects))
   _ = timed(chief, "move an author", "PUT", "/people/author0", person("referee1"))
   paper = json.object().put("people", numbered(100, "referee")).put("on", "2001-01-01").finish()
   _ = timed(chief, "add coauthors", "POST", "/coauthorships", paper)
@@ -116,5 +141,6 @@ fn main() {
   shown = timed(chief, "show", "GET", "/manuscripts/{id}")
   if not shown.text().contains(comments) { panic("the report is lost") }
   _ = timed(chief, "close", "POST", "/manuscripts/{id}/close")
+  move_a_busy_author(chief)
   if exec.stop(server, :term, 10s) is not :exited(0) { panic("the server didn't stop cleanly") }
 }
