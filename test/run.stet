@@ -85,8 +85,8 @@ fn largest_manuscript(subjects: List<Text>) -> Text {
 }
 
 // A hundred of the largest manuscripts by the same authors, each with 200 open offers, mustn't keep
-// an editor from recording that one of the authors is now a referee's colleague.
-fn move_a_busy_author(chief: web.Client) {
+// an editor from making any kind of edit to the records of those authors and referees.
+fn edit_busy_people(chief: web.Client) {
   for id in numbered(200, "referee") {
     _ = send(chief, "PUT", "/referees/{id}/subjects", `{"subjects":["bees"]}`)
   }
@@ -99,11 +99,20 @@ fn move_a_busy_author(chief: web.Client) {
 
   _ = timed(chief, "move a busy author", "PUT", "/people/author0", person("referee2"))
   _ = timed(chief, "move a busy referee", "PUT", "/people/referee3", person("author1"))
+  _ = timed(chief, "retrain", "PUT", "/referees/referee4/subjects", `{"subjects":["bees","ants"]}`)
+  for on in ["2002-02-02", "2999-01-01"] {
+    people: List<Text> = ["author2", "referee5"]
+    paper = json.object().put("people", people).put("on", on).finish()
+    _ = timed(chief, "add busy coauthors", "POST", "/coauthorships", paper)
+  }
+
+  _ = timed(chief, "remove one", "DELETE", "/coauthorships/author2/referee5?on=2002-02-02")
+  _ = timed(chief, "correct again", "PUT", "/manuscripts/{ids[0]}", largest_manuscript(["bees"]))
   for id in ids {
     invitations = chief.get("/manuscripts/{id}").json().at("invitations").items()
     ended = invitations.filter(it => it.at("stage").text() == "conflicted")
-    if ended.map(it => it.at("referee").text()) != ["referee2", "referee3"] {
-      panic("just the two new colleagues lose the paper")
+    if ended.map(it => it.at("referee").text()) != ["referee2", "referee3", "referee5"] {
+      panic("just the new colleagues and the new coauthor lose the paper")
     }
   }
 }
@@ -141,6 +150,6 @@ fn main() {
   shown = timed(chief, "show", "GET", "/manuscripts/{id}")
   if not shown.text().contains(comments) { panic("the report is lost") }
   _ = timed(chief, "close", "POST", "/manuscripts/{id}/close")
-  move_a_busy_author(chief)
+  edit_busy_people(chief)
   if exec.stop(server, :term, 10s) is not :exited(0) { panic("the server didn't stop cleanly") }
 }
