@@ -6,9 +6,9 @@ import ./conflicts { Author, Byline, Conflict }
 import ./panel { Need, PanelSize, Reader }
 import ./state { adds_no_reviews, database, Invitation, Manuscript, Referee, Search, Stage, State }
 import ./terms {
-  answers_nothing, holds, is_open, keeps_records, only_withdraws, can_be_asked, describes,
-  has_chance, has_expertise, has_reader, is_candidate, is_impartial, is_qualified, lists_panel,
-  would_help,
+  answers_nothing, are_colleagues, holds, is_open, keeps_records, only_withdraws, can_be_asked,
+  describes, has_chance, has_expertise, has_reader, is_candidate, is_impartial, is_qualified,
+  lists_panel, would_help,
 }
 import ./waves { demand, has_nobody_to_spare, Prospect, supply }
 
@@ -216,7 +216,7 @@ pub fn advance(edit state: State, id: Str, now: Moment) {
     return
   }
 
-  paper.withdraw_conflicted(edit state)
+  paper.withdraw_conflicted(edit state, state.holders(id))
   needs = paper.needs(state)
   paper.withdraw_needless(edit state, needs)
   paper.open_wave(edit state, now)
@@ -269,18 +269,20 @@ fn withdraw(edit state: State, id: Str, referees: [Text], reason: Stage) {
   }
 }
 
-fn Paper.withdraw_conflicted(self, edit state: State) {
+fn Paper.withdraw_conflicted(self, edit state: State, suspects: [Text]) {
   proved require @is_drawn_from(state)
   claim only_withdraws(old state, state)
   claim adds_no_reviews(old state, state)
 
-  // It takes the paper from everyone who has a conflict, and from nobody else.
+  // It takes the paper from every suspect who has a conflict, and from nobody else.
   claim every referee: Text {
     holds(state, @id, referee)
-      == (holds(old state, @id, referee) and is_impartial(old state, @id, referee, @today))
+      == (holds(old state, @id, referee)
+        and (not suspects.has(referee) or is_impartial(old state, @id, referee, @today)))
   }
 
-  conflicted = state.holders(@id).filter(id => @conflict(state, id) is not none)
+  conflicted =
+    state.holders(@id).filter(id => suspects.has(id) and @conflict(state, id) is not none)
   withdraw(edit state, @id, conflicted, :conflicted)
 }
 
@@ -393,7 +395,7 @@ pub fn recheck_referees(edit state: State, people: [Text], now: Moment) {
     }
   }
 
-  recheck_each(edit state, Set.of(ids).keys(), now)
+  for id in Set.of(ids).keys() { recheck(edit state, id, people, now) }
 }
 
 // Call this when someone's workplaces have changed.
@@ -402,39 +404,53 @@ pub fn recheck_author(edit state: State, author: Str, now: Moment) {
   claim only_withdraws(old state, state)
   claim every id: Text {
     if (old state).manuscripts.row(id) is some(manuscript) and manuscript.authors.has(author) {
-      is_rechecked(old state, state, id, time.date(now))
+      is_free_of_colleagues(old state, state, id, author)
     }
   }
 
-  recheck_each(edit state, state.manuscripts_by(author), now)
+  ids = state.manuscripts_by(author)
+  for done, id in ids {
+    invariant only_withdraws(old state, state)
+    invariant every earlier in ids[..done] {
+      is_free_of_colleagues(old state, state, earlier, author)
+    }
+
+    colleagues = state.holders(id).filter(referee => share_a_workplace(state, referee, author))
+    recheck(edit state, id, colleagues, now)
+  }
 }
 
-fn recheck_each(edit state: State, ids: [Text], now: Moment) {
-  claim adds_no_reviews(old state, state)
-  claim only_withdraws(old state, state)
-  claim every id in ids { is_rechecked(old state, state, id, time.date(now)) }
+fn share_a_workplace(state: State, one: Str, other: Str) -> Bool {
+  claim result == are_colleagues(state, one, other)
 
-  for id in ids { recheck(edit state, id, now) }
+  workplaces = state.person(other).workplaces
+  state.person(one).workplaces.any(place => workplaces.has(place))
 }
 
-// A conflict takes effect in this change. One edit can touch many manuscripts, so their next waves
-// are left to `keep_advancing`, which gives each a change of its own.
-fn recheck(edit state: State, id: Str, now: Moment) {
+spec fn is_free_of_colleagues(before: State, after: State, id: Text, author: Text) -> Bool {
+  every referee: Text {
+    if holds(after, id, referee) and is_open(before, id) {
+      not are_colleagues(before, referee, author)
+    }
+  }
+}
+
+// A conflict takes effect in this change. One edit can touch many manuscripts, so only the
+// `suspects`, whom it may have given a conflict, are compared with all of the authors. The next
+// waves are left to `keep_advancing`, which gives each a change of its own.
+fn recheck(edit state: State, id: Str, suspects: [Text], now: Moment) {
   claim adds_no_reviews(old state, state)
   claim only_withdraws(old state, state)
-  claim is_rechecked(old state, state, id, time.date(now))
+
+  // Nobody holds a manuscript that's closed.
+  claim every referee in suspects {
+    if holds(state, id, referee) and is_open(old state, id) {
+      is_impartial(old state, id, referee, time.date(now))
+    }
+  }
 
   if state.manuscript(id).is_closed { return }
 
-  paper_at(state, id, now).withdraw_conflicted(edit state)
+  paper_at(state, id, now).withdraw_conflicted(edit state, suspects)
   state.look_at(id, now)
-}
-
-// Whether everyone who still holds the manuscript is impartial. Nobody holds one that's closed.
-spec fn is_rechecked(before: State, after: State, id: Text, today: Date) -> Bool {
-  every referee: Text {
-    if holds(after, id, referee) and is_open(before, id) {
-      is_impartial(before, id, referee, today)
-    }
-  }
 }

@@ -60,8 +60,7 @@ pub fn has_no_conflicts(before: State, after: State, tx: Tx) -> Bool {
       (id, _, _) => has_fair_referees(after, id, tx.now),
     )
     and after.people.all_changes(before.people, (id, _, _) => {
-      holds_fairly(after, id, tx.now)
-        and after.manuscripts_by(id).all(it => has_fair_referees(after, it, tx.now))
+      holds_fairly(after, id, tx.now) and no_colleague_holds_work_by(after, id)
     })
     and people_with_new_coauthors(before, after).all(id => holds_fairly(after, id, tx.now))
 }
@@ -79,6 +78,16 @@ fn people_with_new_coauthors(before: State, after: State) -> Set<Text> {
 
 fn has_fair_referees(state: State, manuscript: Str, now: Moment) -> Bool {
   state.invitations.all().under(manuscript).keys().all(key => is_fair(state, key, now))
+}
+
+// A change to one author can't affect how a referee stands with the others, so this skips them.
+fn no_colleague_holds_work_by(state: State, author: Str) -> Bool {
+  workplaces = state.person(author).workplaces
+  state.manuscripts_by(author).all(manuscript => {
+    state.holders(manuscript).all(referee => {
+      not state.person(referee).workplaces.any(place => workplaces.has(place))
+    })
+  })
 }
 
 fn holds_fairly(state: State, referee: Str, now: Moment) -> Bool {

@@ -22,6 +22,12 @@ pub spec fn is_impartial(state: State, id: Text, referee: Text, today: Date) -> 
     }
 }
 
+pub spec fn are_colleagues(state: State, one: Text, other: Text) -> Bool {
+  state.people.row(one) is some(person)
+    and state.people.row(other) is some(colleague)
+    and any place in person.workplaces { colleague.workplaces.has(place) }
+}
+
 // Whether the referee has an open offer of the manuscript, or owes a report on it.
 pub spec fn holds(state: State, id: Text, referee: Text) -> Bool {
   state.invitations.row((id, referee))?.stage is some(:offered | :accepted)
