@@ -3,7 +3,7 @@
 import time
 import server/saved_state { Tx }
 import ./access
-import ./state { Stage, State }
+import ./state { Referee, Stage, State }
 import ./terms { is_sound }
 
 // ## Records
@@ -15,8 +15,14 @@ pub fn editor_keeps_records(before: State, after: State, tx: Tx) -> Bool {
     and after.earlier_papers.all_changes(before.earlier_papers, (_, _, _) => is_editor)
     and after.manuscripts.all_changes(before.manuscripts, (_, _, _) => is_editor)
     and after.referees.all_changes(before.referees, (_, was, now) => {
-      is_editor or (was?.subjects == now?.subjects and was?.account == now?.account)
+      is_editor or differs_only_in_availability(was, now)
     })
+}
+
+fn differs_only_in_availability(was: Referee?, now: Referee?) -> Bool {
+  was is some(earlier)
+    and now is some(later)
+    and later == Referee { ..earlier, limit: later.limit, is_paused: later.is_paused }
 }
 
 pub fn coauthorship_is_mutual(before: State, after: State) -> Bool {
@@ -29,7 +35,9 @@ pub fn coauthorship_is_mutual(before: State, after: State) -> Bool {
 
 pub fn referee_sets_limit(before: State, after: State, tx: Tx) -> Bool {
   after.referees.all_changes(before.referees, (_, was, now) => {
-    was is not some(referee) or now?.limit == referee.limit or referee.account == tx.user_id
+    was is not some(referee)
+      or (now?.limit == referee.limit and now?.is_paused == referee.is_paused)
+      or referee.account == tx.user_id
   })
 }
 

@@ -81,6 +81,10 @@ test "only an editor keeps the records" {
     "ann's account",
     state => edit_referee(edit state, "ann", it => it.subjects.push("ants")),
   ) == rule
+  expect broken_by(
+    "ann's account",
+    state => edit_referee(edit state, "ann", it => it.earlier_acceptances = 9),
+  ) == rule
 }
 
 test "coauthorship goes both ways" {
@@ -90,10 +94,17 @@ test "coauthorship goes both ways" {
     == "coauthorship goes both ways"
 }
 
-test "only a referee changes their limit" {
+test "only a referee changes their limit, or pauses" {
   user = each("ann's account", "bo's account", "editor")
-  expect broken_by(user, state => edit_referee(edit state, "ann", it => it.limit = 5))
-    == if user == "ann's account" { "" } else { "only a referee changes their limit" }
+  broken = if user == "ann's account" {
+    ""
+  } else {
+    "only a referee changes their limit, or pauses"
+  }
+
+  expect broken_by(user, state => edit_referee(edit state, "ann", it => it.limit = 5)) == broken
+  expect broken_by(user, state => edit_referee(edit state, "ann", it => it.is_paused = true))
+    == broken
 }
 
 const conflict_rule = "nobody holds a paper that they have a conflict with"

@@ -179,7 +179,7 @@ pub State is saved_state.Stored {
     tx.guard_rule("coauthorship goes both ways", rules.coauthorship_is_mutual(before, after))
 
     sets_own_limit = tx.keeps_rule(
-      "only a referee changes their limit",
+      "only a referee changes their limit, or pauses",
       rules.referee_sets_limit(before, after, tx),
     )
     proved require sets_own_limit
