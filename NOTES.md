@@ -14,8 +14,17 @@
   and would miss that conflict. Accents, punctuation and a missing space count too, so "Université
   Laval" isn't "Universite Laval", and "A&M" isn't "A & M". Ignoring those would find more
   colleagues, and now and then a false one.
-- **May an editor be an author?** Every editor sees every manuscript and its referees, so an
-  editor's own paper should be handled somewhere else.
+- **May an editor be an author?** Every editor sees every manuscript and its referees, and can
+  remove them, so an editor's own paper should be handled somewhere else. The alternative is to link
+  editors to people, and hide a manuscript from those who have a conflict.
+- **Should an offer count if it can't be accepted?** It does, so a referee who lowers their limit
+  to 0 can hold up a search for the rest of the 14 days, as one who never answers does. The
+  alternative is to take the offer back, or to ask someone else as well.
+- **May an editor act as a referee?** Any editor can link their own account to a referee, and then
+  raise that referee's limit or report in their name. A link can be replaced but not removed. The
+  alternative is to have the referee confirm it, which takes mail.
+- **What about more than 100 authors?** Such a manuscript is refused. If the editor leaves some
+  out, their conflicts are missed.
 
 ## Rules that must always hold
 1. Nobody is offered, or goes on reviewing, a paper by themselves, a current colleague or a recent
@@ -51,7 +60,7 @@
 - An editor enters the first limit, and after that only the referee changes it.
 - A new offer goes only to someone whose reviews and open offers together are under their limit.
 - A limit can't be lowered below the reviews that the referee holds. They can pause new offers
-  instead. Lowering a limit or pausing leaves open offers open, and they still count toward a wave.
+  instead. Lowering a limit or pausing leaves open offers open.
 
 **Conflicts and panels**
 - A conflict that comes up later takes back an offer or an accepted review at once (`conflicted`).
@@ -72,8 +81,7 @@
 **Access**
 - Anyone can make an account, which opens nothing until an editor links it to a referee or the
   chief makes it an editor's. The editor has to find out whose account it is first.
-- A referee who forgets their password makes a new account, and an editor links that instead. So
-  editors are trusted not to link an account of their own.
+- A referee who forgets their password makes a new account, and an editor links that instead.
 - A referee can tell that their own offer was taken back, or that it came late, and so guess that
   someone has answered. They can't tell who.
 - A referee sees the authors' names with an offer, and the link to the full text only between

@@ -11,7 +11,8 @@ enough to do already. NOTES.md has the rules in detail, and the open questions.
     CHIEF_NAME=chief CHIEF_PASSWORD='a long password' tmp/main
 
 That makes the chief editor's account, listens on 127.0.0.1:8080 and keeps its data in data/. HOST,
-PORT and DATA change those. Then, in another shell:
+PORT and DATA change those. It upgrades an earlier release's data, so keep a backup if you may go
+back. Then, in another shell:
 
     call() { curl -s -H "Authorization: Bearer $1" -X "$2" "127.0.0.1:8080$3" ${4:+--json} ${4:+"$4"}; echo; }
     field() { sed "s/.*\"$1\":\"\([^\"]*\)\".*/\1/"; }
@@ -89,8 +90,9 @@ The numbers are those of the rules in NOTES.md. src/terms.stet defines the words
 1. No route or job leaves an offer or an unreported review with someone whom the stored records show
    to be an author, an author's colleague or a recent coauthor, or with anyone once the manuscript
    is closed. So a change that brings a conflict takes the paper away, and the guard on conflicts
-   never has to refuse it. This supposes that the clock isn't set back past midnight. That the routes
-   store what the editor sent, with one spelling for each workplace, is only tested.
+   never has to refuse it. This supposes that the clock isn't set back past midnight. That the
+   records are right is only tested: that the routes store what the editor sent, that a workplace
+   has one spelling, and that a coauthorship is kept until that very one is removed.
 2. No route or job gives a referee more accepted reviews than their limit, or lowers a limit below
    the reviews that they hold.
 3. A manuscript's `panel` is everyone who has accepted or reported and has no conflict, once each.
@@ -100,16 +102,18 @@ The numbers are those of the rules in NOTES.md. src/terms.stet defines the words
 4. A wave goes only to experts who have no conflict, aren't paused, have room under their limit and
    may be asked. With the open offers, it's enough to expect each seat and subject to be filled, or
    else has every such expert who could help with it. It has nobody twice and nobody to spare. The
-   needs, the candidates and their chances all follow from the stored records. That a wave is opened
-   whenever one is due, and whom it prefers, are only tested.
-5. Only the account that's linked to a referee accepts, declines or reports for them, or changes
-   their limit. No route or job changes or removes a report. That a report outlasts a crash is only
-   tested.
+   needs, the candidates and their chances all follow from the stored records. An open offer counts
+   even if its referee has since lowered their limit and can't accept it. That a wave is opened
+   whenever one is due, whom it prefers, and that an offer which is still needed isn't taken back,
+   are only tested.
+5. Only the account that's linked to a referee accepts, declines or reports for them, changes their
+   limit or pauses them. Any editor can change which account that is. No route or job changes or
+   removes a report. That a report outlasts a crash is only tested.
 6. The offers that a referee is shown are their own open offers, reviews and reports, with the link
    only while a report is due. Changing another referee's invitation or report makes no difference
    to `GET /me` or `GET /me/offers/:id`, or to their refusals. That the list of offers, the replies
    to writes and later waves don't give away who else was asked is only tested. So is that the
-   handlers pass on the real caller.
+   handlers pass on the real caller. A referee who is also an editor sees everything.
 
 **Checked on every change,** which isn't saved if it fails
 - Only editors keep the records, or remove a referee.
@@ -122,4 +126,7 @@ The numbers are those of the rules in NOTES.md. src/terms.stet defines the words
   year, races and crashes.
 - Size. With 5,000 referees who all know its ten subjects, entering a manuscript by 100 authors
   takes about a quarter of a second, and other writes wait for it. With 20,000 it takes a second,
-  which is about as long as a change may run.
+  which is about as long as a change may run. Changing the workplace of someone who has a hundred
+  such manuscripts open takes about a tenth of a second. Recording a paper by 100 referees who each
+  hold a hundred of them takes nearly a second, and beyond that it gets 422 and has to be entered in
+  smaller groups.
