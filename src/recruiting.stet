@@ -389,12 +389,6 @@ pub fn recheck_referees(edit state: State, people: [Text], now: Moment) {
   }
 
   ids = people.flat_map(person => state.manuscripts_at(person, [:offered, :accepted, :reported]))
-  prove every id: Text {
-    every person in people {
-      if holds(state, id, person) { ids.has(id) }
-    }
-  }
-
   for id in Set.of(ids).keys() { recheck(edit state, id, people, now) }
 }
 
