@@ -1,30 +1,11 @@
 # Notes
 
 ## Open questions about the spec
-- **How recent is a recent coauthor?** Taken as 48 months, counting the day itself. A date in the
-  future is recent.
-- **What does a referee's limit count?** Taken as the reviews that they have accepted and not yet
-  reported, and not reviews in a year.
-- **What does it mean to expect a panel?** Taken as an average: the chances of the open offers add
-  up to the empty seats, and to one reader for each subject that lacks one.
-- **May a panel be larger than required?** Yes, when its seats are taken and a subject still lacks
-  a reader.
 - **Who is the same person, and what is the same workplace?** Editors give each person one id and
   each workplace one name. The service can't tell that "MIT" is also spelled out in full elsewhere,
   and would miss that conflict. Accents, punctuation and a missing space count too, so "Université
   Laval" isn't "Universite Laval", and "A&M" isn't "A & M". Ignoring those would find more
   colleagues, and now and then a false one.
-- **May an editor be an author?** Every editor sees every manuscript and its referees, and can
-  remove them, so an editor's own paper should be handled somewhere else. The alternative is to link
-  editors to people, and hide a manuscript from those who have a conflict.
-- **Should an offer count if it can't be accepted?** It does, so a referee who lowers their limit
-  to 0 can hold up a search for the rest of the 14 days, as one who never answers does. The
-  alternative is to take the offer back, or to ask someone else as well.
-- **May an editor act as a referee?** Any editor can link their own account to a referee, and then
-  raise that referee's limit or report in their name. A link can be replaced but not removed. The
-  alternative is to have the referee confirm it, which takes mail.
-- **What about more than 100 authors?** Such a manuscript is refused. If the editor leaves some
-  out, their conflicts are missed.
 
 ## Rules that must always hold
 1. Nobody is offered, or goes on reviewing, a paper by themselves, a current colleague or a recent
@@ -35,10 +16,15 @@
 4. A wave is enough to expect such a panel, if there are enough referees, and has nobody to spare.
 5. Only the invited referee can accept, decline or report, and a report is never changed or lost.
 6. A referee sees only the papers offered to them, and never who else was asked or what they wrote.
+7. No editors' route for manuscripts shows or changes a manuscript at the request of someone
+   recorded as its author.
+8. Nobody whose accepted reviews are at their limit has an open offer.
 
 ## Other rules
 
 **Waves**
+- A panel is expected on average: the chances of the open offers add up to the empty seats, and to
+  one reader for each subject that lacks one.
 - A referee's chance is (acceptances + 1) / (answers + 3), rounded up to a thousandth, and at least
   5%. An expired offer counts as a refusal, and one that was taken back doesn't count.
 - A wave prefers those who meet the most of the panel's needs, then those with the fewest offers in
@@ -57,12 +43,18 @@
   editor has to tell them.
 
 **Limits**
+- A limit counts the reviews that a referee has accepted and not yet reported.
 - An editor enters the first limit, and after that only the referee changes it.
 - A new offer goes only to someone whose reviews and open offers together are under their limit.
 - A limit can't be lowered below the reviews that the referee holds. They can pause new offers
-  instead. Lowering a limit or pausing leaves open offers open.
+  instead. Pausing, or lowering a limit so that room remains, leaves open offers open.
+- When a referee's reviews come to equal their limit, all their open offers are taken back at once
+  (`no_room`), and those manuscripts get any wave that they need within seconds. An offer that's
+  already past its deadline expires instead.
 
 **Conflicts and panels**
+- A coauthor is recent for 48 months, counting the day itself. A date in the future is recent.
+- A panel may be larger than required, when its seats are taken and a subject still lacks a reader.
 - A conflict that comes up later takes back an offer or an accepted review at once (`conflicted`).
   A report is kept, but its writer doesn't count toward the panel while the conflict lasts.
 - A manuscript's authors become coauthors on the day that it's entered. Correcting its authors
@@ -81,6 +73,16 @@
 **Access**
 - Anyone can make an account, which opens nothing until an editor links it to a referee or the
   chief makes it an editor's. The editor has to find out whose account it is first.
+- An editor may link any account to a referee, even their own, or remove the link. Removing it ends
+  the account's access at once, and leaves the referee's offers, reviews and reports.
+- Only the chief says which person an account is, the chief's own included. That outlasts dismissal
+  and reappointment, and may come before the appointment. Several accounts may be one person. A link
+  to a referee doesn't say who an account is.
+- To an editor, a manuscript that lists their person as an author doesn't exist, open or closed, and
+  they can't enter or correct one so that it lists them. Their colleagues' papers stay visible.
+- Editors are trusted with the records of people and referees, their counts and links included.
+  What an editor does to those, or to another manuscript, still brings their own paper any conflict
+  or wave that follows from it.
 - A referee who forgets their password makes a new account, and an editor links that instead.
 - A referee can tell that their own offer was taken back, or that it came late, and so guess that
   someone has answered. They can't tell who.
@@ -91,3 +93,4 @@
 - A manuscript has up to 100 authors, 10 subjects and 10 seats. A person has up to 10 workplaces,
   and a referee up to 50 subjects and a limit of up to 1,000. A report has up to 100,000 bytes, and
   a request up to 256 KiB.
+- A huge coauthorship of busy referees may get 422, and then has to be entered in smaller groups.
