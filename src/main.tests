@@ -4,8 +4,8 @@ import tasks
 import server/access_test { Customer }
 import server/request_search
 import server/scenarios {
-  TestClient, anonymous, day, hour, kill, minute, move_clock, power_loss, set_disk_fault, start,
-  wait,
+  Reply, TestClient, anonymous, day, hour, kill, minute, move_clock, power_loss, set_disk_fault,
+  start, wait,
 }
 import server/two_worlds
 import ./history
@@ -206,6 +206,46 @@ test "a colleague isn't asked because their workplace was typed or pasted anothe
     put_person(chief, "ann", typed)
     put_person(chief, "zed", pasted)
     expect at_stage(chief, enter(chief, ["zed"], ["bees"], 1), "offered").is_empty()
+  })
+}
+
+// Enters a paper by Zed, and returns its candidates, of whom Ann is the only one.
+fn candidates_at(chief: TestClient, zed_at: Str, ann_at: Str) -> Reply {
+  enroll(chief, "ann", ["bees"])
+  put_person(chief, "ann", ann_at)
+  put_person(chief, "zed", zed_at)
+  chief.get("/manuscripts/{enter(chief, ["zed"], ["bees"], 1)}/candidates")
+}
+
+test "workplaces match despite spaces, punctuation and accents, and keep their spellings" {
+  (zed_at, ann_at, spelling) = each(
+    ("Université Laval", "Universite Laval", "université laval"),
+    ("Texas A&M", "Texas A & M", "texas a&m"),
+    ("St. Mary's", "St Marys", "st. mary's"),
+    ("Max-Planck-Institut", "Max Planck Institut", "max-planck-institut"),
+    ("Tromsø", "Tromso", "tromsø"),
+  )
+  with_journal(chief => {
+    shown = candidates_at(chief, zed_at, ann_at)
+    expect shown.text_at("items.0.standing") == "conflict"
+    expect shown.text_at("items.0.conflict.workplace") == spelling
+    expect chief.get("/people/zed").text_at("workplaces.0") == spelling
+  })
+}
+
+test "workplaces that differ in anything else don't match" {
+  (zed_at, ann_at) =
+    each(("Paris 1", "Paris 11"), ("東京大学", "京都大学"), ("Zürich", "Zuerich"), ("?", "-"))
+  with_journal(chief => {
+    expect candidates_at(chief, zed_at, ann_at).text_at("items.0.standing") == "offered"
+  })
+}
+
+test "spaces, punctuation and accents count in subjects, unlike workplaces" {
+  (known, wanted) = each(("C", "C++"), ("C", "C#"), ("pate", "pâté"), ("a bc", "ab c"))
+  with_journal(chief => {
+    enroll(chief, "ann", [known])
+    expect at_stage(chief, enter(chief, ["zed"], [wanted], 1), "offered").is_empty()
   })
 }
 
