@@ -14,6 +14,7 @@ import ./scene {
   answer, report, at_stage, enroll, enter, link_account, log_in, manuscript_form, new_referee,
   put_coauthors, put_person, sign_up,
 }
+import ./workplaces
 
 with scenarios
 
@@ -795,6 +796,11 @@ test "the rules hold when a conflict with an author turns out to be a mistake" {
 test "two people are coauthors as of their latest paper that wasn't removed" (steps: papers.Steps) {
   set_time_limit(5m)
   with_server(() => papers.play(steps))
+}
+
+test "two people are colleagues exactly when their workplaces match" (pairs: workplaces.Pairs) {
+  set_time_limit(5m)
+  with_server(() => workplaces.play(pairs))
 }
 
 // ## Every route
