@@ -1,11 +1,8 @@
 # Notes
 
 ## Open questions about the spec
-- **Who is the same person, and what is the same workplace?** Editors give each person one id and
-  each workplace one name. The service can't tell that "MIT" is also spelled out in full elsewhere,
-  and would miss that conflict. Accents, punctuation and a missing space count too, so "Université
-  Laval" isn't "Universite Laval", and "A&M" isn't "A & M". Ignoring those would find more
-  colleagues, and now and then a false one.
+- **Is a symbol punctuation?** In a workplace it's taken to be, so "Canal+" matches "Canal", since a
+  false colleague does less harm than a missed one.
 
 ## Rules that must always hold
 1. Nobody is offered, or goes on reviewing, a paper by themselves, a current colleague or a recent
@@ -62,10 +59,13 @@
   and lists both people.
 - Removing a coauthorship leaves the pair's other papers, even on the same day. One that's entered
   twice has to be removed twice. Data from the first release has only each pair's latest paper.
-- Authors and coauthors have to be recorded as people first.
+- Authors and coauthors have to be recorded as people first. Editors give each person one id.
 - Workplaces and subjects are compared without regard to case, extra spaces, invisible characters,
   full-width letters or the style of an apostrophe, a quote or a dash. The Turkish ı and İ count as
   i. They're stored in that plain spelling, in lower case.
+- Workplaces, but not subjects, also match when they differ only in spaces, punctuation or accents
+  on Latin letters, with ø, ł and đ counting as o, l and d. One that's all punctuation is compared
+  by its plain spelling. Each is shown in that spelling, and a conflict gives the author's.
 - Panels and reasons are worked out from today's records, so a complete panel can reopen until its
   manuscript is closed.
 - Closing a manuscript is final, and takes back its offers and its unreported reviews.

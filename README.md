@@ -5,6 +5,10 @@ offers, judging by who has accepted before, to expect a panel that covers every 
 more as people decline or stay silent. It passes over anyone who has a conflict of interest or
 enough to do already. NOTES.md has the rules in detail, and the open questions.
 
+Colleagues are found by the names of their workplaces, ignoring case, spaces, punctuation and
+accents on Latin letters. Abbreviations and other spellings are still missed: "MIT" doesn't match
+its full name, and "Zürich" doesn't match "Zuerich". So give each workplace one name.
+
 ## Running it
 
     stet build

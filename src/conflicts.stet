@@ -1,22 +1,28 @@
 // Conflicts of interest between a referee and a manuscript's authors.
 import time { Date }
 import server/store
+import ./names { Workplace }
 
-pub data Author { id: Text, workplaces: List<Text> }
+pub data Author { id: Text, workplaces: List<Workplace> }
 
-// A manuscript's authors, with one of them for each of their workplaces. A wave tests thousands of
-// referees, which would be slow if each were compared with every workplace of every author.
-pub type Byline { pub readonly authors: List<Author>, employed_at: Map<Text, Text> }
-  claim every place: Text {
-    @employed_at.has(place) == any author in @authors { author.workplaces.has(place) }
+pub spec fn includes(workplaces: [Workplace], match_key: Text) -> Bool {
+  any place in workplaces { place.match_key == match_key }
+}
+
+// A manuscript's authors. Under the match key of each of their workplaces is one who works there,
+// and their spelling of it. A wave tests thousands of referees, which would be slow if each were
+// compared with every workplace of every author.
+pub type Byline { pub readonly authors: List<Author>, employed_at: Map<Text, (Text, Text)> }
+  claim every key: Text {
+    @employed_at.has(key) == any author in @authors { includes(author.workplaces, key) }
   }
 
 pub fn Byline.new(authors: [Author]) -> Byline {
   claim result.authors == authors
 
-  var employed_at = Map<Text, Text>()
+  var employed_at = Map<Text, (Text, Text)>()
   for author in authors {
-    for place in author.workplaces { employed_at[place] = author.id }
+    for place in author.workplaces { employed_at[place.match_key] = (author.id, place.spelling) }
   }
 
   Byline { authors, employed_at }
@@ -43,20 +49,20 @@ pub fn is_recent(day: Date, today: Date) -> Bool {
 
 pub spec fn is_independent(
   referee: Str,
-  workplaces: [Text],
+  workplaces: [Workplace],
   author: Author,
   coauthors: Coauthors,
   today: Date,
 ) -> Bool {
   author.id != referee
-    and (every workplace in workplaces { not author.workplaces.has(workplace) })
+    and (every place in workplaces { not includes(author.workplaces, place.match_key) })
     and not (coauthors.row((referee, author.id)) is some(last_on) and is_recent(last_on, today))
 }
 
 // Returns a reason that the referee can't review these authors' work, if there is one.
 pub fn find(
   referee: Str,
-  workplaces: [Text],
+  workplaces: [Workplace],
   byline: Byline,
   coauthors: Coauthors,
   today: Date,
@@ -68,8 +74,10 @@ pub fn find(
   // This comes first, since an author is also a coauthor of the others.
   if byline.authors.any(author => author.id == referee) { return :author }
 
-  for workplace in workplaces {
-    if byline.employed_at.get(workplace) is some(author) { return :colleague(author, workplace) }
+  for place in workplaces {
+    if byline.employed_at.get(place.match_key) is some((author, spelling)) {
+      return :colleague(author, spelling)
+    }
   }
 
   for author in byline.authors {

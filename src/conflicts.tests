@@ -7,14 +7,15 @@ fn conflict_of(referee: Str, workplaces: [Text]) -> Conflict? {
   }
 
   authors = [
-    Author { id: "bo", workplaces: ["oslo", "cern"] },
+    Author { id: "bo", workplaces: names.workplaces(["oslo", "cern"]) },
     Author { id: "ann", workplaces: [] },
   ]
-  find(referee, workplaces, Byline(authors), coauthors, day("2027-03-01"))
+  find(referee, names.workplaces(workplaces), Byline(authors), coauthors, day("2027-03-01"))
 }
 
 expect conflict_of("ann", []) == :author
 expect conflict_of("ed", ["lima", "cern"]) == :colleague("bo", "cern")
+expect conflict_of("ed", ["c.e.r.n."]) == :colleague("bo", "cern")
 expect conflict_of("cy", ["lima"]) == :coauthor("bo", day("2023-03-01"))
 expect conflict_of("di", ["lima"]) is none
 

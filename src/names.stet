@@ -1,5 +1,5 @@
 // How people, workplaces and subjects are named. Conflicts and expertise are found by comparing
-// these names, so each has a single stored spelling.
+// these names, so each has a single stored spelling. Workplaces match more loosely than that.
 import unicode
 
 const id_characters = ascii_set("abcdefghijklmnopqrstuvwxyz0123456789.-_+@")
@@ -57,3 +57,45 @@ expect keys(["\u{c9}cole", "e\u{301}cole"]).size == 1
 expect PersonId.of("Ann") is none and PersonId.of("ann@example.org") is not none
 expect Name.of(" \u{a0}") is none
 expect Label.of(" \u{200b}") is none
+
+// ## Workplaces
+
+// It's shown by its `spelling`. Two are the same place if they have the same `match_key`.
+pub data Workplace { spelling: Text, match_key: Text }
+
+// `spellings` are as `keys` returns them.
+pub fn workplaces(spellings: [Text]) -> List<Workplace> {
+  spellings.map(spelling => Workplace { spelling, match_key: match_key(spelling) })
+}
+
+pub fn has_match(places: [Workplace], wanted: Workplace) -> Bool {
+  places.any(place => place.match_key == wanted.match_key)
+}
+
+// Leaves out spaces, punctuation and the accents on Latin letters, unless nothing would be left. If
+// this changes, Person needs a new version (old_rows.stet).
+fn match_key(spelling: Str) -> Text {
+  var kept = "", keeps_marks = true
+  for char in unicode.nfd(spelling).chars {
+    if unicode.category(char) is :nonspacing_mark {
+      if keeps_marks { kept.push_char(char) }
+    } else if char.is_space() or unicode.is_punctuation_or_symbol(char) {
+      keeps_marks = false
+    } else {
+      kept.push_char(without_stroke(char))
+      keeps_marks = unicode.script(char) is not :latin
+    }
+  }
+
+  if kept.is_empty() { spelling } else { kept }
+}
+
+// `nfd` doesn't take these apart.
+fn without_stroke(char: Char) -> Char {
+  match char {
+    'ø' => 'o'
+    'ł' => 'l'
+    'đ' => 'd'
+    else => char
+  }
+}

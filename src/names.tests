@@ -34,3 +34,20 @@ test "no character's case or width matters, and no invisible one does" {
     if 0xff01 <= code <= 0xff5e { expect stored == key("x{Char(u8(code - 0xfee0))}y") }
   }
 }
+
+expect match_key(key("Łódź, Đà Nẵng & Tromsø")) == "lodzdanangtromso"
+
+test "a workplace that's all punctuation is matched by its spelling" {
+  spelling = each("?", "-", "--", "- -", "≠")
+  expect match_key(spelling) == spelling
+}
+
+test "no punctuation matters in a workplace, and every letter and digit does" {
+  for code in 0..0x20000 {
+    char = Char.of(u32(code)) else continue
+    spelling = "x{char}y"
+    if key(spelling) != spelling { continue }
+    if unicode.category(char).label.starts_with("P") { expect match_key(spelling) == "xy" }
+    if unicode.is_letter(char) or unicode.is_digit(char) { expect match_key(spelling) != "xy" }
+  }
+}

@@ -1,5 +1,5 @@
-// Rows as the first release saved them, when `names.key` only ignored case and spacing. The store
-// upgrades each as it's read.
+// Rows as earlier releases saved them. The store upgrades each as it's read. In version 1,
+// `names.key` only ignored case and spacing.
 import server/store
 import ./names { Name }
 import ./panel { PanelSize }
@@ -8,8 +8,19 @@ import ./state { EarlierCount, Limit, Manuscript, Person, Referee, Search }
 pub data PersonV1 { name: Name, workplaces: List<Text> }
 pub PersonV1 is store.Row
 
-pub fn PersonV1.upgraded(self) -> Person {
-  Person { name: @name, workplaces: names.keys(@workplaces) }
+pub fn PersonV1.upgraded(self) -> PersonV2 {
+  PersonV2 { name: @name, workplaces: names.keys(@workplaces) }
+}
+
+pub data PersonV2 { name: Name, workplaces: List<Text> }
+
+pub PersonV2 is store.Row {
+  version = 2
+  fn upgrade(take old: PersonV1) -> PersonV2 { old.upgraded() }
+}
+
+pub fn PersonV2.upgraded(self) -> Person {
+  Person { name: @name, workplaces: names.workplaces(@workplaces) }
 }
 
 pub data RefereeV1 {

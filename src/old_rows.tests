@@ -5,7 +5,8 @@ fn first_key(label: Str) -> Text { unicode.words(unicode.name_key(label)).join("
 
 test "an upgraded workplace matches the same one typed today" (typed: Text) {
   old = PersonV1 { name: "Ann", workplaces: [first_key(typed)] }
-  expect old.upgraded() == Person { name: "Ann", workplaces: [names.key(typed)] }
+  expect old.upgraded().upgraded()
+    == Person { name: "Ann", workplaces: names.workplaces([names.key(typed)]) }
 }
 
 test "upgraded subjects are respelled, and merged if they read the same" (

@@ -27,7 +27,7 @@ data PersonForm is Json { name: Name, workplaces: Workplaces }
 data PersonView is Json { id: Text, name: Text, workplaces: List<Text> }
 
 fn view(id: Str, person: Person) -> PersonView {
-  PersonView { id, name: person.name, workplaces: person.workplaces }
+  PersonView { id, name: person.name, workplaces: person.workplaces.map(place => place.spelling) }
 }
 
 fn list(_: Editor, request: Request, wanted: Wanted) -> Listing<PersonView> {
@@ -42,7 +42,7 @@ fn show(_: Editor, person: PersonId) -> PersonView {
 }
 
 fn save(editor: Editor, request: Request, person: PersonId, form: PersonForm) -> Response {
-  record = Person { name: form.name, workplaces: names.keys(form.workplaces) }
+  record = Person { name: form.name, workplaces: names.workplaces(names.keys(form.workplaces)) }
   database.write(request, editor, (state, tx) => {
     state.people.put(person, record)
     recruiting.recheck_referees(edit state, [person], tx.now)

@@ -3,6 +3,7 @@
 import time { Date }
 import server/jobs
 import ./conflicts { Author, Byline, Conflict }
+import ./names
 import ./panel { Need, PanelSize, Reader }
 import ./state { adds_no_reviews, database, Invitation, Manuscript, Referee, Search, Stage, State }
 import ./terms {
@@ -418,7 +419,7 @@ fn share_a_workplace(state: State, one: Str, other: Str) -> Bool {
   claim result == are_colleagues(state, one, other)
 
   workplaces = state.person(other).workplaces
-  state.person(one).workplaces.any(place => workplaces.has(place))
+  state.person(one).workplaces.any(place => names.has_match(workplaces, place))
 }
 
 spec fn is_free_of_colleagues(before: State, after: State, id: Text, author: Text) -> Bool {

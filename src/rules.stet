@@ -3,6 +3,7 @@
 import time
 import server/saved_state { Tx }
 import ./access
+import ./names
 import ./state { Referee, Stage, State }
 import ./terms { is_sound }
 
@@ -93,7 +94,7 @@ fn no_colleague_holds_work_by(state: State, author: Str) -> Bool {
   workplaces = state.person(author).workplaces
   state.manuscripts_by(author).all(manuscript => {
     state.holders(manuscript).all(referee => {
-      not state.person(referee).workplaces.any(place => workplaces.has(place))
+      not state.person(referee).workplaces.any(place => names.has_match(workplaces, place))
     })
   })
 }
@@ -111,7 +112,7 @@ fn is_fair(state: State, key: (Text, Text), now: Moment) -> Bool {
   (manuscript, referee) = key
   workplaces = state.person(referee).workplaces
   state.manuscript(manuscript).authors.all(author => {
-    is_colleague = state.person(author).workplaces.any(place => workplaces.has(place))
+    is_colleague = state.person(author).workplaces.any(place => names.has_match(workplaces, place))
     is_coauthor = state.coauthors.get((author, referee)) is some(last_on)
       and (last_on.plus_months(48) is not some(last_day) or time.date(now) <= last_day)
     author != referee and not is_colleague and not is_coauthor

@@ -19,7 +19,7 @@ fn broken_by(user: Str, make_edit: fn(edit State)) -> Text {
 fn journal() -> State {
   var state = State {}
   for person in ["author", "ann", "bo", "coauthor"] { move(edit state, person, "{person}'s lab") }
-  move(edit state, "colleague", "author's lab")
+  move(edit state, "colleague", "authors-lab")
   state.record_coauthors(["author", "coauthor"], time.date(today))
   for id in ["ann", "bo", "colleague", "coauthor", "author"] {
     state.referees.put(id, Referee { subjects: ["bees"], limit: 1, account: "{id}'s account" })
@@ -61,7 +61,7 @@ fn put_report(edit state: State, manuscript: Str, comments: Str) {
 }
 
 fn move(edit state: State, person: Str, workplace: Str) {
-  state.people.put(person, Person { name: "Someone", workplaces: [workplace] })
+  state.people.put(person, Person { name: "Someone", workplaces: names.workplaces([workplace]) })
 }
 
 fn edit_referee(edit state: State, id: Str, change: fn(edit Referee)) {

@@ -5,18 +5,18 @@ import time { Date }
 import server/saved_state { Tx }
 import server/store
 import ./conflicts { Coauthors }
-import ./names { Name }
+import ./names { Name, Workplace }
 import ./old_rows
 import ./panel { PanelSize }
 import ./rules
 import ./terms { is_sound }
 
-// An author, a referee or both. `workplaces` are the current ones, as `names.keys` spells them.
-pub data Person { name: Name, workplaces: List<Text> }
+// An author, a referee or both. `workplaces` are the current ones.
+pub data Person { name: Name, workplaces: List<Workplace> }
 
 pub Person is store.Row {
-  version = 2
-  fn upgrade(take old: old_rows.PersonV1) -> Person { old.upgraded() }
+  version = 3
+  fn upgrade(take old: old_rows.PersonV2) -> Person { old.upgraded() }
 }
 
 pub type Limit = Int where 0 <= it <= 1000

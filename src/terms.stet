@@ -1,7 +1,7 @@
 // What the words in the rules mean, in terms of the stored records alone. The claims are written
 // with these, and no running code uses them.
 import time { Date }
-import ./conflicts
+import ./conflicts { includes }
 import ./panel { Need }
 import ./state { State }
 import ./waves { Prospect }
@@ -16,7 +16,7 @@ pub spec fn is_impartial(state: State, id: Text, referee: Text, today: Date) -> 
     and every author in manuscript.authors {
       author != referee
         and state.people.row(author) is some(writer)
-        and (every place in person.workplaces { not writer.workplaces.has(place) })
+        and (every place in person.workplaces { not includes(writer.workplaces, place.match_key) })
         and not (state.coauthors.row((referee, author)) is some(last_on)
           and conflicts.is_recent(last_on, today))
     }
@@ -25,7 +25,7 @@ pub spec fn is_impartial(state: State, id: Text, referee: Text, today: Date) -> 
 pub spec fn are_colleagues(state: State, one: Text, other: Text) -> Bool {
   state.people.row(one) is some(person)
     and state.people.row(other) is some(colleague)
-    and any place in person.workplaces { colleague.workplaces.has(place) }
+    and any place in person.workplaces { includes(colleague.workplaces, place.match_key) }
 }
 
 // Whether the referee has an open offer of the manuscript, or owes a report on it.
