@@ -54,6 +54,7 @@
 - A panel may be larger than required, when its seats are taken and a subject still lacks a reader.
 - A conflict that comes up later takes back an offer or an accepted review at once (`conflicted`).
   A report is kept, but its writer doesn't count toward the panel while the conflict lasts.
+- After an upgrade, colleagues who were missed lose the paper before any request is served.
 - A manuscript's authors become coauthors on the day that it's entered. Correcting its authors
   doesn't undo that. An editor can remove that coauthorship, but not while the manuscript is open
   and lists both people.

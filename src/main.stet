@@ -17,6 +17,7 @@ import ./accounts
 import ./candidates
 import ./manuscripts
 import ./offers
+import ./old_data
 import ./people
 import ./privacy
 import ./recruiting
@@ -52,6 +53,7 @@ fn main() {
   http_config.validate(host)
   with saved_state.Store = database.open() {
     members.add_admin_from_env("CHIEF_NAME", "CHIEF_PASSWORD", database, role: access.chief_role)
+    old_data.mend()
     cores.each(config.core_count(port), _ => {
       http.serve(
         host,

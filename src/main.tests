@@ -9,6 +9,7 @@ import server/scenarios {
 }
 import server/two_worlds
 import ./history
+import ./last_release
 import ./papers
 import ./scene {
   answer, report, at_stage, enroll, enter, link_account, log_in, manuscript_form, new_referee,
@@ -558,6 +559,30 @@ test "removing a mistaken coauthorship leaves the pair's real paper" {
     put_coauthors(chief, ["ann", "zed"], "2062-05-01")
     expect chief.delete("/coauthorships/ann/zed?on=2062-05-01").status() == 204
     expect at_stage(chief, enter(chief, ["zed"], ["bees"], 1), "offered").is_empty()
+  })
+}
+
+// ## Upgrading
+
+fn either_release() -> u8 {
+  if Env.args().is_empty() { main() } else { last_release.main() }
+}
+
+// Runs the steps on a server that has just started on the last release's data.
+fn after_upgrade(steps: fn(TestClient)) {
+  scenarios.run(either_release, autostart: false, settings: scene.chief_settings, () => {
+    expect scenarios.run_command("last").exit_code == 0
+    start([])
+    steps(log_in("chief"))
+  })
+}
+
+test "after an upgrade, a colleague who was missed has lost the paper" {
+  after_upgrade(chief => {
+    expect at_stage(chief, "ants", "conflicted") == ["ann"]
+    shown = chief.get("/manuscripts/ants")
+    expect shown.int_at("empty_seats") == 1
+    expect shown.text_at("invitations.0.conflict.workplace") == "université laval"
   })
 }
 

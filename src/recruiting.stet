@@ -433,7 +433,7 @@ spec fn is_free_of_colleagues(before: State, after: State, id: Text, author: Tex
 // A conflict takes effect in this change. One edit can touch many manuscripts, so only the
 // `suspects`, whom it may have given a conflict, are compared with all of the authors. The next
 // waves are left to `keep_advancing`, which gives each a change of its own.
-fn recheck(edit state: State, id: Str, suspects: [Text], now: Moment) {
+pub fn recheck(edit state: State, id: Str, suspects: [Text], now: Moment) {
   claim adds_no_reviews(old state, state)
   claim only_withdraws(old state, state)
 

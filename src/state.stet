@@ -151,6 +151,7 @@ pub type State {
   pub invitations: store.Table<(Text, Text), Invitation, store.InMemory, InvitationIndexes> =
     store.Table(),
   pub reports: store.Table<(Text, Text), Report> = store.Table(),  // under their invitations' keys
+  pub mended_to: Int = 0,  // the revision of old_data.stet that last ran
 }
 
 pub State is store.Tables
@@ -173,6 +174,7 @@ pub State is saved_state.Stored {
       searches: _,
       invitations: _,
       reports: _,
+      mended_to: _,
     } = after
 
     tx.guard_rule("only an editor keeps the records", rules.editor_keeps_records(before, after, tx))

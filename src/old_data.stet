@@ -1,0 +1,22 @@
+// Brings an earlier release's data into line with today's rules, which only judge what a change
+// edits.
+import server/rules { no_caller }
+import ./recruiting
+import ./state { database }
+
+// Raise this when `mend` has something new to do.
+const revision = 1
+
+// Call this before serving, so that no request finds a rule broken. It leaves every open manuscript
+// due for a look. If it's cut short, the next start does it again.
+pub fn mend() {
+  if database.state().mended_to >= revision { return }
+
+  for id in database.state().manuscripts.all().keys() {
+    database.change(no_caller(), (state, tx) => {
+      recruiting.recheck(edit state, id, state.holders(id), tx.now)
+    })
+  }
+
+  database.change(no_caller(), (state, _) => state.mended_to = revision)
+}
