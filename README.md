@@ -66,6 +66,7 @@ takes `?limit=` and `?from=NEXT`. An error is `{"error": CODE, "message": …}`.
 | `GET /referees`, `…/:person` | |
 | `PUT /referees/:person/subjects` | `subjects` |
 | `PUT /referees/:person/account` | `name`, of the account that acts as this referee |
+| `DELETE /referees/:person/account` | Removes that link, if there is one |
 | `POST /manuscripts`, `PUT /manuscripts/:id` | `title`, `authors`, `subjects`, `panel_size`, [`abstract`, `link`] |
 | `GET /manuscripts`, `…/:id` | `status`, `panel`, `empty_seats` and `subjects_without_reader`. The second adds invitations and reports |
 | `GET /manuscripts/:id/candidates` | The `standing` of everyone who knows one of its subjects, or the one in `?subject=` |

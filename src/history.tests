@@ -28,6 +28,7 @@ pub type Step =
   | remove_coauthorship(u8)
   | retrain(Who, Topics)
   | set_availability(Who, limit: Few, is_paused: Bool)
+  | unlink_and_relink(Who)
   | wait_a_week
 
 pub type Steps = [Step; 24]
@@ -140,6 +141,7 @@ fn Journal.take_step(edit self, step: Step) {
       @model.people[people[who]].knows = topics.subjects()
     }
     :set_availability(who, limit, is_paused) => @set_availability(people[who], limit, is_paused)
+    :unlink_and_relink(who) => @unlink_and_relink(people[who])
     :wait_a_week => @wait_a_week()
   }
 }
@@ -188,6 +190,12 @@ fn Journal.set_availability(edit self, who: Str, limit: Int, is_paused: Bool) {
   if fits {
     @model.people[who] = Person { ..@model.people[who], limit, is_paused }
   }
+}
+
+fn Journal.unlink_and_relink(self, who: Str) {
+  expect @chief.delete("/referees/{who}/account").status() == 200
+  expect @clients[who].get("/me/offers").status() == 403
+  expect scene.link_account(@chief, who, who).status() == 200
 }
 
 fn Journal.wait_a_week(edit self) {

@@ -466,6 +466,35 @@ test "a referee whom an editor removes is replaced, and isn't asked again" {
   })
 }
 
+test "an account that's unlinked loses its access, and the referee keeps their work" {
+  with_journal(chief => {
+    ann = new_referee(chief, "ann", ["bees"], limit: 3)
+    [due, reported, _] =
+      List.filled_by(3, _ => enter(chief, ["zed"], ["bees"], 1)) else panic("there are three")
+    for id in [due, reported] { expect answer(ann, id, "accept").status() == 204 }
+    expect report(ann, reported).status() == 204
+    repeater = ann.with_header("idempotency-key", "k")
+    expect repeater.put("/me/availability", `{"limit":3}`).status() == 200
+    expect ann.delete("/referees/ann/account").status() == 403
+    expect chief.delete("/referees/zed/account").status() == 404
+
+    for _ in 0..2 {
+      reply = chief.delete("/referees/ann/account")
+      expect reply.status() == 200 and reply.json_at("has_account") == "false"
+      expect reply.int_at("open_reviews") == 1 and reply.int_at("open_offers") == 1
+    }
+
+    for reply in [ann.get("/me/offers"), ann.get("/me/offers/{due}"), report(ann, due)] {
+      expect reply.status() == 403 and reply.text_at("error") == "not_a_referee"
+    }
+
+    expect repeater.put("/me/availability", `{"limit":3}`).text_at("error") == "already_done"
+    expect link_account(chief, "ann", "ann").status() == 200
+    expect ann.get("/me/offers/{reported}").text_at("report.comments") == "Sound."
+    expect report(ann, due).status() == 204
+  })
+}
+
 test "closing a manuscript frees its referees and keeps its reports" {
   with_journal(chief => {
     (ann, bo) = (new_referee(chief, "ann", ["bees"]), new_referee(chief, "bo", ["bees"]))
@@ -712,6 +741,7 @@ fn pry(outsiders: [TestClient], id: Str) {
     for verb in ["advance", "close"] { _ = outsider.post("/manuscripts/{id}/{verb}", "") }
     _ = outsider.delete("/manuscripts/{id}/referees/ann")
     _ = outsider.delete("/coauthorships/ann/zed")
+    _ = outsider.delete("/referees/ann/account")
     _ = outsider.put("/editors/ann", "")
     _ = outsider.delete("/editors/ann")
   }

@@ -16,6 +16,7 @@ pub fn add_routes(edit router: http.Router<Text>) {
   router.read("GET /referees/:person", show)
   router.write("PUT /referees/:person/subjects", set_subjects)
   router.write("PUT /referees/:person/account", set_account)
+  router.write("DELETE /referees/:person/account", remove_account)
   router.read("GET /me", show_self)
   router.write("PUT /me/availability", set_availability)
 }
@@ -119,6 +120,15 @@ fn set_account(editor: Editor, request: Request, person: PersonId, form: Account
     }
 
     state.referees.put(person, referee)
+    http.json_of(200, view(state, person))
+  })
+}
+
+fn remove_account(editor: Editor, request: Request, person: PersonId) -> Response {
+  database.write(request, editor, (state, tx) => {
+    referee = error.found(state.referees.get(person))
+    if referee.account is some(former) { tx.withhold_stored_responses(former) }
+    state.referees.put(person, Referee { ..referee, account: none })
     http.json_of(200, view(state, person))
   })
 }
