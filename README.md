@@ -74,6 +74,7 @@ takes `?limit=` and `?from=NEXT`. An error is `{"error": CODE, "message": …}`.
 | `DELETE /manuscripts/:id/referees/:person` | Takes back an offer or a review |
 | `POST /manuscripts/:id/close` | Ends the search |
 | `PUT /editors/:name`, `DELETE /editors/:name` | The chief appoints or dismisses an editor |
+| `PUT /editors/:name/person` | The chief says which `person` that account is, or clears it with `null` |
 
 A candidate who was asked is `offered`, `accepted`, `reported`, `declined`, `expired` or `removed`.
 Anyone else was passed over for one of these reasons:

@@ -9,7 +9,7 @@ pub const chief_role = 2
 
 pub type Editor = http.Staff<Text>
 
-// Only the chief editor appoints and dismisses the others.
+// Only the chief editor appoints and dismisses the others, and says who they are.
 pub fn require_chief(editor: Editor) {
   if editor.role < chief_role { fail error.forbidden("only the chief editor may do that") }
 }

@@ -6,12 +6,15 @@ import server/http { Anyone, NoLimit, Request, Response, SignedIn }
 import server/members
 import server/verbs { Verbs }
 import ./access { Editor }
+import ./names { PersonId }
+import ./people
 import ./state { database }
 
 pub fn add_routes(edit router: http.Router<Text>) {
   router.write("POST /logout", log_out)
   router.write("PUT /editors/:name", appoint_editor)
   router.write("DELETE /editors/:name", dismiss_editor)
+  router.write("PUT /editors/:name/person", set_person)
 
   // These hash a password, so they get a longer time limit.
   router.with(members.slow, group => {
@@ -60,6 +63,26 @@ fn set_role(editor: Editor, request: Request, name: Str, role: Int) -> Response 
   database.write(request, editor, (_, tx) => {
     member = error.found(tx.members.by_name(name))
     members.set_role(edit tx, member.id, role, members.as_staff(editor), database)
+    http.empty(204)
+  })
+}
+
+// Null clears `person`. Leaving it out doesn't, since that slip would show an editor their own
+// papers.
+data IdentityForm is Json { person: PersonId?? }
+
+fn set_person(editor: Editor, request: Request, name: Str, form: IdentityForm) -> Response {
+  access.require_chief(editor)
+  person = error.check_field("person", form.person, "is needed")
+  database.write(request, editor, (state, tx) => {
+    member = error.found(tx.members.by_name(name))
+    if person is some(id) {
+      if not state.people.has(id) { fail people.unknown_person("person") }
+      state.identities.put(member.id, id)
+    } else {
+      state.identities.remove(member.id)
+    }
+
     http.empty(204)
   })
 }

@@ -12,8 +12,8 @@ import ./history
 import ./last_release
 import ./papers
 import ./scene {
-  answer, report, at_stage, enroll, enter, link_account, log_in, manuscript_form, new_referee,
-  put_coauthors, put_person, sign_up,
+  answer, report, at_stage, enroll, enter, identify, new_editor, link_account, log_in,
+  manuscript_form, new_referee, put_coauthors, put_person, sign_up,
 }
 import ./workplaces
 
@@ -33,6 +33,25 @@ test "only the chief appoints and dismisses editors" {
     expect chief.delete("/editors/chief").status() == 403
     expect chief.delete("/editors/eve").status() == 204
     expect eve.put("/people/ann", `{"name":"Ann","workplaces":[]}`).status() == 403
+  })
+}
+
+test "only the chief says who an account is" {
+  with_server(() => {
+    chief = log_in("chief")
+    eve = new_editor(chief, "eve")
+    put_person(chief, "eve", "Oslo")
+    for name in ["eve", "chief"] {
+      expect identify(eve, name, "eve").status() == 403
+      expect identify(chief, name, "eve").status() == 204
+      expect identify(eve, name, none).status() == 403
+    }
+
+    expect identify(chief, "nobody", "eve").status() == 404
+    unknown = identify(chief, "eve", "nobody")
+    expect unknown.status() == 400 and unknown.text_at("error") == "unknown_person"
+    expect chief.put("/editors/eve/person", `{}`).status() == 400
+    for _ in 0..2 { expect identify(chief, "eve", none).status() == 204 }
   })
 }
 
@@ -744,6 +763,7 @@ fn pry(outsiders: [TestClient], id: Str) {
     _ = outsider.delete("/referees/ann/account")
     _ = outsider.put("/editors/ann", "")
     _ = outsider.delete("/editors/ann")
+    _ = identify(outsider, "ann", "zed")
   }
 }
 
@@ -870,6 +890,7 @@ fn set_up_customer(name: Str) -> Customer {
   enroll(chief, name, ["{name} studies"], limit: 5)
   expect link_account(chief, name, name).status() == 200
   put_person(chief, "{name}-friend", "{name} college")
+  expect identify(chief, "{name}-editor", "{name}-friend").status() == 204
   put_coauthors(chief, [name, "{name}-friend"], "2026-01-01")
   expect chief.delete("/coauthorships/{name}/{name}-friend?on=2026-01-01").status() == 204
   put_coauthors(chief, [name, "{name}-friend"], "2001-01-01")

@@ -26,6 +26,10 @@ fn differs_only_in_availability(was: Referee?, now: Referee?) -> Bool {
     and later == Referee { ..earlier, limit: later.limit, is_paused: later.is_paused }
 }
 
+pub fn chief_identifies(before: State, after: State, tx: Tx) -> Bool {
+  after.identities.all_changes(before.identities, (_, _, _) => tx.role >= access.chief_role)
+}
+
 pub fn coauthorship_is_mutual(before: State, after: State) -> Bool {
   after.coauthors.all_changes(before.coauthors, ((person, other), _, last_on) => {
     after.coauthors.get((other, person)) == last_on

@@ -9,7 +9,7 @@ const today = Moment.from_seconds(1_800_000_000)  // 2027-01-15
 // The name of the rule that stops `user` from making this edit, or "" if none does.
 fn broken_by(user: Str, make_edit: fn(edit State)) -> Text {
   before = journal()
-  role = if user == "editor" { 1 } else { 0 }
+  role = if user == "chief" { 2 } else if user == "editor" { 1 } else { 0 }
   var after = copy before, tx = saved_state.fake_tx(user, today, role)
   make_edit(edit after)
   saved_state.run_rules(before, after, edit tx)
@@ -85,6 +85,12 @@ test "only an editor keeps the records" {
     "ann's account",
     state => edit_referee(edit state, "ann", it => it.earlier_acceptances = 9),
   ) == rule
+}
+
+test "only the chief says who an account is" {
+  user = each("chief", "editor")
+  expect broken_by(user, state => state.identities.put("editor", "ann"))
+    == if user == "chief" { "" } else { "only the chief says who an account is" }
 }
 
 test "coauthorship goes both ways" {

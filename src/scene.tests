@@ -13,6 +13,20 @@ pub fn log_in(name: Str) -> TestClient {
     .with_login(anonymous().post("/login", "name={name}&password={name}+password", :form))
 }
 
+pub fn new_editor(chief: TestClient, name: Str) -> TestClient {
+  editor = sign_up(name)
+  expect chief.put("/editors/{name}", "").status() == 204
+  editor
+}
+
+// Says which person the account with this name is.
+pub fn identify(chief: TestClient, name: Str, person: Str?) -> Reply {
+  chief.put(
+    "/editors/{name}/person",
+    "\{\"person\":{person.map(id => json.quote(id)) else "null"}}",
+  )
+}
+
 pub fn put_person(editor: TestClient, id: Str, workplace: Str) {
   workplaces: List<Text> = [workplace]
   body = json.object().put("name", "Dr {id}").put("workplaces", workplaces).finish()

@@ -136,6 +136,12 @@ pub InvitationIndexes is store.Indexes<(Text, Text), Invitation> {
 pub type Recommendation = accept | minor_revision | major_revision | reject
 pub data Report is Json { recommendation: Recommendation, comments: Text, sent_at: Moment }
 
+pub data IdentityIndexes { person: store.Index<Text> }
+
+pub IdentityIndexes is store.Indexes<Text, Text> {
+  fn add_keys(edit self, _account: Text, person: Text) { @person.add(person) }
+}
+
 pub type State {
   pub people: store.Table<Text, Person> = store.Table(),
   pub coauthors: Coauthors = store.Table(),
@@ -151,6 +157,8 @@ pub type State {
   pub invitations: store.Table<(Text, Text), Invitation, store.InMemory, InvitationIndexes> =
     store.Table(),
   pub reports: store.Table<(Text, Text), Report> = store.Table(),  // under their invitations' keys
+  // Which person an account is, as the chief has said. It's kept whether or not they're an editor.
+  pub identities: store.Table<Text, Text, store.InMemory, IdentityIndexes> = store.Table(),
   pub mended_to: Int = 0,  // the revision of old_data.stet that last ran
 }
 
@@ -174,10 +182,15 @@ pub State is saved_state.Stored {
       searches: _,
       invitations: _,
       reports: _,
+      identities: _,
       mended_to: _,
     } = after
 
     tx.guard_rule("only an editor keeps the records", rules.editor_keeps_records(before, after, tx))
+    tx.guard_rule(
+      "only the chief says who an account is",
+      rules.chief_identifies(before, after, tx),
+    )
     tx.guard_rule("coauthorship goes both ways", rules.coauthorship_is_mutual(before, after))
 
     sets_own_limit = tx.keeps_rule(
