@@ -76,6 +76,12 @@ takes `?limit=` and `?from=NEXT`. An error is `{"error": CODE, "message": …}`.
 | `PUT /editors/:name`, `DELETE /editors/:name` | The chief appoints or dismisses an editor |
 | `PUT /editors/:name/person` | The chief says which `person` that account is, or clears it with `null` |
 
+Once the chief has said who an editor is, that person's manuscripts are left out of the editor's
+list, and their routes answer as for an unknown id. Entering or correcting a manuscript so that it
+lists them gets 403 `own_manuscript`. Editors are still trusted with the records of people and
+referees, their counts and links included. So one who tries can work out who has their paper, take
+it away by recording a conflict, or link an account to its referee.
+
 A candidate who was asked is `offered`, `accepted`, `reported`, `declined`, `expired` or `removed`.
 Anyone else was passed over for one of these reasons:
 

@@ -1,8 +1,9 @@
-// Who may do what. Editors see and keep all of the journal's records. A referee
-// acts through the account that an editor has linked to them.
+// Who may do what. Editors see and keep all of the journal's records, apart from their own
+// manuscripts. A referee acts through the account that an editor has linked to them.
 import error
 import server/http
-import ./state { State }
+import ./state { Manuscript, State }
+import ./terms { wrote }
 
 pub const editor_role = 1
 pub const chief_role = 2
@@ -12,6 +13,26 @@ pub type Editor = http.Staff<Text>
 // Only the chief editor appoints and dismisses the others, and says who they are.
 pub fn require_chief(editor: Editor) {
   if editor.role < chief_role { fail error.forbidden("only the chief editor may do that") }
+}
+
+pub fn is_author(state: State, account: Str, manuscript: Manuscript) -> Bool {
+  state.identities.get(account) is some(person) and manuscript.authors.has(person)
+}
+
+// Looks up a manuscript for an editor. One of their own gets 404, as if it didn't exist.
+pub fn manuscript_for(state: State, account: Str, id: Str) -> Manuscript {
+  claim succeeds == (state.manuscripts.row(id) is not none and not wrote(state, account, id))
+  claim if succeeds { state.manuscripts.row(id) == result }
+
+  found = state.manuscripts.get(id)
+  is_own = found is some(manuscript) and is_author(state, account, manuscript)
+  error.found(if is_own { none } else { found })
+}
+
+pub fn require_not_author(state: State, account: Str, manuscript: Manuscript) {
+  if is_author(state, account, manuscript) {
+    fail error.forbidden("another editor has to handle your own manuscript", code: "own_manuscript")
+  }
 }
 
 // Returns the id of the referee whom this account acts for.

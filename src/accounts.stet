@@ -78,6 +78,9 @@ fn set_person(editor: Editor, request: Request, name: Str, form: IdentityForm) -
     member = error.found(tx.members.by_name(name))
     if person is some(id) {
       if not state.people.has(id) { fail people.unknown_person("person") }
+
+      // The replies to their earlier writes may show that person's manuscripts.
+      if state.identities.get(member.id) != id { tx.withhold_stored_responses(member.id) }
       state.identities.put(member.id, id)
     } else {
       state.identities.remove(member.id)

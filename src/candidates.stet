@@ -1,5 +1,4 @@
 // Tells editors where each expert stands with a manuscript today, and so why any were passed over.
-import error
 import json { Json }
 import time { Date }
 import server/http { Request }
@@ -11,6 +10,7 @@ import ./paging { Listing, Wanted }
 import ./panel { Need }
 import ./recruiting { Paper }
 import ./state { database, Referee, State }
+import ./terms { wrote }
 
 pub fn add_routes(edit router: http.Router<Text>) {
   router.read("GET /manuscripts/:id/candidates", list)
@@ -29,34 +29,45 @@ data CandidateView is Json {
 }
 
 fn list(
-  _: Editor,
+  editor: Editor,
   request: Request,
   id: Str,
   filter: Filter,
   wanted: Wanted,
 ) -> Listing<CandidateView> {
   now = Clock.now()
+  database.read(request, state => page_for(state, editor.id, id, filter, wanted, now))
+}
+
+fn page_for(
+  state: State,
+  account: Str,
+  id: Str,
+  filter: Filter,
+  wanted: Wanted,
+  now: Moment,
+) -> Listing<CandidateView> {
+  claim if wrote(state, account, id) { fails }
+
+  _ = access.manuscript_for(state, account, id)
   subject = filter.subject.map(name => names.key(name))
-  database.read(request, state => {
-    _ = error.found(state.manuscripts.get(id))
-    paper = recruiting.paper_at(state, id, now)
-    needs = paper.needs(state)
-    page = state.referees.all().page(wanted.from, wanted.limit, (person, referee) => {
-      subjects = paper.known_to(referee)
-      if subjects.is_empty() or (subject is some(key) and not subjects.has(key)) { return none }
+  paper = recruiting.paper_at(state, id, now)
+  needs = paper.needs(state)
+  page = state.referees.all().page(wanted.from, wanted.limit, (person, referee) => {
+    subjects = paper.known_to(referee)
+    if subjects.is_empty() or (subject is some(key) and not subjects.has(key)) { return none }
 
-      CandidateView {
-        referee: person,
-        standing: standing(state, paper, needs, person, referee),
-        conflict: paper.conflict(state, person).map(conflict => conflict_view(conflict)),
-        subjects,
-        offers_in_past_year: recruiting.recent_offers(state, person, now),
-        acceptance_per_thousand: recruiting.chance_of(state, person, referee),
-      }
-    })
-
-    Listing { items: page.items, next: page.next }
+    CandidateView {
+      referee: person,
+      standing: standing(state, paper, needs, person, referee),
+      conflict: paper.conflict(state, person).map(conflict => conflict_view(conflict)),
+      subjects,
+      offers_in_past_year: recruiting.recent_offers(state, person, now),
+      acceptance_per_thousand: recruiting.chance_of(state, person, referee),
+    }
   })
+
+  Listing { items: page.items, next: page.next }
 }
 
 fn standing(state: State, paper: Paper, needs: [Need], id: Str, referee: Referee) -> Str {

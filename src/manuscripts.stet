@@ -4,6 +4,7 @@ import format
 import json { Json }
 import time
 import server/http { Request, Response }
+import server/saved_state { Edit }
 import server/verbs { Verbs }
 import ./access { Editor }
 import ./candidates { ConflictView }
@@ -13,7 +14,7 @@ import ./panel { PanelSize }
 import ./people { Authors }
 import ./recruiting
 import ./state { adds_no_reviews, database, Manuscript, Report, Search, Stage, State }
-import ./terms { answers_nothing, has_reader, is_sound, lists_panel }
+import ./terms { answers_nothing, has_reader, is_sound, lists_panel, wrote }
 
 pub fn add_routes(edit router: http.Router<Text>) {
   router.write("POST /manuscripts", enter)
@@ -39,8 +40,8 @@ data ManuscriptForm is Json {
   panel_size: PanelSize,
 }
 
-fn ManuscriptForm.checked(self, state: State, entered_at: Moment) -> Manuscript {
-  Manuscript {
+fn ManuscriptForm.checked(self, state: State, account: Str, entered_at: Moment) -> Manuscript {
+  manuscript = Manuscript {
     title: @title,
     abstract: @abstract,
     link: @link,
@@ -49,20 +50,39 @@ fn ManuscriptForm.checked(self, state: State, entered_at: Moment) -> Manuscript 
     panel_size: @panel_size,
     entered_at,
   }
+
+  access.require_not_author(state, account, manuscript)
+  manuscript
 }
 
 fn enter(editor: Editor, request: Request, form: ManuscriptForm) -> Response {
   database.write(request, editor, (state, tx) => {
     id = tx.new_id()
+    if state.manuscripts.has(id) { panic("a new id is in use") }
     state.searches.insert(id, Search {})
-    save(edit state, id, form.checked(state, tx.now), tx.now)
+    save(edit state, id, form.checked(state, tx.user_id, tx.now), tx.now)
     http.json_of(201, summary(state, id, tx.now))
   })
 }
 
+// A repeated request skips `change` and its checks, so this first refuses one for a manuscript that
+// has since become the editor's own.
+fn write_to(id: Str, request: Request, editor: Editor, change: Edit<State, Response>) -> Response {
+  _ = access.manuscript_for(database.state(), editor.id, id)
+  database.write(request, editor, change)
+}
+
 fn correct(editor: Editor, request: Request, id: Str, form: ManuscriptForm) -> Response {
-  database.write(request, editor, (state, tx) => {
-    save(edit state, id, form.checked(state, still_open(state, id).entered_at), tx.now)
+  write_to(id, request, editor, (state, tx) => {
+    former = still_open(state, tx.user_id, id)
+    corrected = form.checked(state, tx.user_id, former.entered_at)
+
+    // A new author may be the editor who entered it, and mustn't be sent that reply again.
+    for author in corrected.authors.filter(author => not former.authors.has(author)) {
+      for account in state.accounts_of(author) { tx.withhold_stored_responses(account) }
+    }
+
+    save(edit state, id, corrected, tx.now)
     http.json_of(200, summary(state, id, tx.now))
   })
 }
@@ -70,6 +90,8 @@ fn correct(editor: Editor, request: Request, id: Str, form: ManuscriptForm) -> R
 fn save(edit state: State, id: Str, manuscript: Manuscript, now: Moment) {
   claim adds_no_reviews(old state, state)
   claim answers_nothing(old state, state)
+  claim state.manuscripts.row(id) == manuscript
+  claim state.manuscripts.differs_only_at((old state).manuscripts, id)
   claim if is_sound(old state, time.date(now)) { is_sound(state, time.date(now)) }
 
   former_authors = state.manuscripts.get(id)?.authors else []
@@ -85,8 +107,8 @@ fn save(edit state: State, id: Str, manuscript: Manuscript, now: Moment) {
   recruiting.advance(edit state, id, now)
 }
 
-fn still_open(state: State, id: Str) -> Manuscript {
-  manuscript = error.found(state.manuscripts.get(id))
+fn still_open(state: State, account: Str, id: Str) -> Manuscript {
+  manuscript = access.manuscript_for(state, account, id)
   if manuscript.is_closed {
     fail error.conflict("that manuscript is closed", code: "closed")
   }
@@ -96,8 +118,8 @@ fn still_open(state: State, id: Str) -> Manuscript {
 
 // Looks for referees at once, as after enrolling some, and doesn't wait for the next retry.
 fn advance(editor: Editor, request: Request, id: Str) -> Response {
-  database.write(request, editor, (state, tx) => {
-    _ = still_open(state, id)
+  write_to(id, request, editor, (state, tx) => {
+    _ = still_open(state, tx.user_id, id)
     recruiting.advance(edit state, id, tx.now)
     http.json_of(200, summary(state, id, tx.now))
   })
@@ -105,8 +127,8 @@ fn advance(editor: Editor, request: Request, id: Str) -> Response {
 
 // Ends the search for good, and frees the referees who haven't reported.
 fn close(editor: Editor, request: Request, id: Str) -> Response {
-  database.write(request, editor, (state, tx) => {
-    state.manuscripts.put(id, Manuscript { ..still_open(state, id), is_closed: true })
+  write_to(id, request, editor, (state, tx) => {
+    state.manuscripts.put(id, Manuscript { ..still_open(state, tx.user_id, id), is_closed: true })
     recruiting.advance(edit state, id, tx.now)
     http.json_of(200, summary(state, id, tx.now))
   })
@@ -114,7 +136,8 @@ fn close(editor: Editor, request: Request, id: Str) -> Response {
 
 // This is how an editor replaces someone who accepted and then went quiet.
 fn remove_referee(editor: Editor, request: Request, id: Str, person: PersonId) -> Response {
-  database.write(request, editor, (state, tx) => {
+  write_to(id, request, editor, (state, tx) => {
+    _ = access.manuscript_for(state, tx.user_id, id)
     if error.found(state.invitations.get((id, person))).stage is not :offered | :accepted {
       fail error.conflict("they have no open offer or review", code: "not_open")
     }
@@ -125,30 +148,41 @@ fn remove_referee(editor: Editor, request: Request, id: Str, person: PersonId) -
   })
 }
 
-fn list(_: Editor, request: Request, wanted: Wanted) -> Listing<Summary> {
+fn list(editor: Editor, request: Request, wanted: Wanted) -> Listing<Summary> {
   now = Clock.now()
-  database.read(request, state => {
-    rows = state.manuscripts.all().reversed()
-    page = rows.page(wanted.from, wanted.limit, (id, _) => summary(state, id, now))
-    Listing { items: page.items, next: page.next }
-  })
+  database.read(request, state => page_for(state, editor.id, wanted, now))
 }
 
-fn show(_: Editor, request: Request, id: Str) -> Details {
-  now = Clock.now()
-  database.read(request, state => {
-    manuscript = error.found(state.manuscripts.get(id))
-    Details {
-      summary: format.Flat { value: summary(state, id, now) },
-      abstract: manuscript.abstract,
-      link: manuscript.link,
-      subjects: manuscript.subjects,
-      authors: manuscript.authors,
-      panel_size: manuscript.panel_size,
-      entered_at: manuscript.entered_at,
-      invitations: invitations(state, id, now),
-    }
+fn page_for(state: State, account: Str, wanted: Wanted, now: Moment) -> Listing<Summary> {
+  claim every item in result.items { not wrote(state, account, item.id) }
+
+  page = state.manuscripts.all().reversed().page(wanted.from, wanted.limit, (id, manuscript) => {
+    if access.is_author(state, account, manuscript) { return none }
+    id
   })
+
+  Listing { items: page.items.map(id => summary(state, id, now)), next: page.next }
+}
+
+fn show(editor: Editor, request: Request, id: Str) -> Details {
+  now = Clock.now()
+  database.read(request, state => details_for(state, editor.id, id, now))
+}
+
+fn details_for(state: State, account: Str, id: Str, now: Moment) -> Details {
+  claim if wrote(state, account, id) { fails }
+
+  manuscript = access.manuscript_for(state, account, id)
+  Details {
+    summary: format.Flat { value: summary(state, id, now) },
+    abstract: manuscript.abstract,
+    link: manuscript.link,
+    subjects: manuscript.subjects,
+    authors: manuscript.authors,
+    panel_size: manuscript.panel_size,
+    entered_at: manuscript.entered_at,
+    invitations: invitations(state, id, now),
+  }
 }
 
 // ## Replies
@@ -168,7 +202,7 @@ data Summary is Json {
 
 fn summary(state: State, id: Str, now: Moment) -> Summary {
   spec today = time.date(now)
-  claim lists_panel(state, id, today, result.panel)
+  claim result.id == id and lists_panel(state, id, today, result.panel)
   claim state.manuscripts.row(id) is some(manuscript)
     and (result.status is :closed) == manuscript.is_closed
     and (result.status is :complete)

@@ -4,7 +4,7 @@ import time
 import server/saved_state { Tx }
 import ./access
 import ./names
-import ./state { Referee, Stage, State }
+import ./state { Manuscript, Referee, Stage, State }
 import ./terms { is_sound }
 
 // ## Records
@@ -28,6 +28,22 @@ fn differs_only_in_availability(was: Referee?, now: Referee?) -> Bool {
 
 pub fn chief_identifies(before: State, after: State, tx: Tx) -> Bool {
   after.identities.all_changes(before.identities, (_, _, _) => tx.role >= access.chief_role)
+}
+
+// A conflict or a wave may still follow from what its author does to other records.
+pub fn author_leaves_manuscript_alone(before: State, after: State, tx: Tx) -> Bool {
+  after.manuscripts.all_changes(before.manuscripts, (id, _, _) => {
+    not is_by(before, tx.user_id, id) and not is_by(after, tx.user_id, id)
+  })
+    and after.invitations.all_changes(before.invitations, ((id, _), _, now) => {
+      now?.stage != :removed or not is_by(before, tx.user_id, id)
+    })
+}
+
+fn is_by(state: State, account: Str, id: Str) -> Bool {
+  state.identities.get(account) is some(person)
+    and state.manuscripts.get(id) is some(manuscript)
+    and manuscript.authors.has(person)
 }
 
 pub fn coauthorship_is_mutual(before: State, after: State) -> Bool {

@@ -9,7 +9,7 @@ const today = Moment.from_seconds(1_800_000_000)  // 2027-01-15
 // The name of the rule that stops `user` from making this edit, or "" if none does.
 fn broken_by(user: Str, make_edit: fn(edit State)) -> Text {
   before = journal()
-  role = if user == "chief" { 2 } else if user == "editor" { 1 } else { 0 }
+  role = if user == "chief" { 2 } else if user.starts_with("editor") { 1 } else { 0 }
   var after = copy before, tx = saved_state.fake_tx(user, today, role)
   make_edit(edit after)
   saved_state.run_rules(before, after, edit tx)
@@ -33,6 +33,7 @@ fn journal() -> State {
   put_invitation(edit state, "old", "bo", :declined)
   put_invitation(edit state, "old", "ann", :reported)
   put_report(edit state, "old", "Sound.")
+  state.identities.put("editor and author", "author")
   state
 }
 
@@ -91,6 +92,14 @@ test "only the chief says who an account is" {
   user = each("chief", "editor")
   expect broken_by(user, state => state.identities.put("editor", "ann"))
     == if user == "chief" { "" } else { "only the chief says who an account is" }
+}
+
+test "no editor changes their own manuscript" {
+  user = each("editor", "editor and author")
+  broken = if user == "editor" { "" } else { "no editor changes their own manuscript" }
+  expect broken_by(user, state => put_manuscript(edit state, "third", ["bo", "author"])) == broken
+  expect broken_by(user, state => put_manuscript(edit state, "first", ["bo"])) == broken
+  expect broken_by(user, state => state.set_stage("first", "ann", :removed)) == broken
 }
 
 test "coauthorship goes both ways" {

@@ -120,3 +120,28 @@ pub fn report(referee: TestClient, id: Str, comments: Str = "Sound.") -> Reply {
   body = json.object().put("recommendation", "minor_revision").put("comments", comments).finish()
   referee.post("/me/offers/{id}/report", body)
 }
+
+// Expects each of the editors' routes for this manuscript to answer as for an unknown id.
+pub fn expect_hidden(editor: TestClient, id: Str, referee: Str) {
+  unknown = try_each_route(editor, "unknown", referee)
+  expect unknown.all(((status, _)) => status == 404)
+  expect try_each_route(editor, id, referee) == unknown
+}
+
+fn try_each_route(editor: TestClient, id: Str, referee: Str) -> List<(Int, Text)> {
+  replies = [
+    editor.get("/manuscripts/{id}"),
+    editor.get("/manuscripts/{id}/candidates"),
+    editor.put("/manuscripts/{id}", manuscript_form([referee], ["bees"], 1)),
+    editor.post("/manuscripts/{id}/advance", ""),
+    editor.delete("/manuscripts/{id}/referees/{referee}"),
+    editor.post("/manuscripts/{id}/close", ""),
+  ]
+  replies.map(reply => (Int(reply.status()), copy reply.body))
+}
+
+// The ids in the editor's list of manuscripts, oldest first.
+pub fn listed(editor: TestClient) -> List<Text> {
+  shown = editor.get("/manuscripts")
+  List.filled_by(shown.int_at("items.size"), i => shown.text_at("items.{i}.id")).reversed()
+}

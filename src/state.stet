@@ -193,6 +193,12 @@ pub State is saved_state.Stored {
     )
     tx.guard_rule("coauthorship goes both ways", rules.coauthorship_is_mutual(before, after))
 
+    leaves_own_alone = tx.keeps_rule(
+      "no editor changes their own manuscript",
+      rules.author_leaves_manuscript_alone(before, after, tx),
+    )
+    proved require leaves_own_alone
+
     sets_own_limit = tx.keeps_rule(
       "only a referee changes their limit, or pauses",
       rules.referee_sets_limit(before, after, tx),
@@ -319,6 +325,11 @@ pub fn State.manuscripts_by(self, author: Str) -> List<Text> {
   }
 
   @manuscripts.all_with_key(it => it.author, author).keys()
+}
+
+// The accounts that the chief has said are this person.
+pub fn State.accounts_of(self, person: Str) -> List<Text> {
+  @identities.all_with_key(it => it.person, person).keys()
 }
 
 // Those who have an open offer of the manuscript, or owe a report on it.

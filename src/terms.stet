@@ -66,6 +66,15 @@ pub proof fn stays_sound(state: State, today: Date, later: Date) {
   claim is_sound(state, later)
 }
 
+// ## Editors
+
+// Whether the chief has said that this account is one of the manuscript's authors.
+pub spec fn wrote(state: State, account: Text, id: Text) -> Bool {
+  state.identities.row(account) is some(person)
+    and state.manuscripts.row(id) is some(manuscript)
+    and manuscript.authors.has(person)
+}
+
 // ## Edits
 
 // Whether an edit changed nothing but invitations and searches.
@@ -84,10 +93,10 @@ pub spec fn only_withdraws(before: State, after: State) -> Bool {
   }
 }
 
-// Whether an edit accepted, declined or reported on nobody's behalf.
+// Whether an edit accepted, declined or reported on nobody's behalf, and removed nobody.
 pub spec fn answers_nothing(before: State, after: State) -> Bool {
   every key: (Text, Text) {
-    if after.invitations.row(key)?.stage is some(:accepted | :declined | :reported) {
+    if after.invitations.row(key)?.stage is some(:accepted | :declined | :reported | :removed) {
       after.invitations.row(key) == before.invitations.row(key)
     }
   }
