@@ -29,14 +29,21 @@ pub type Step =
   | retrain(Who, Topics)
   | set_availability(Who, limit: Few, is_paused: Bool)
   | unlink_and_relink(Who)
+  | identify_editor(Who?)
   | wait_a_week
 
 pub type Steps = [Step; 24]
 
-data Journal { chief: TestClient, clients: Map<Text, TestClient> = Map(), model: Model = Model {} }
+data Journal {
+  chief: TestClient,
+  editor: TestClient,
+  clients: Map<Text, TestClient> = Map(),
+  model: Model = Model {},
+}
 
 pub fn play(steps: [Step]) {
-  var journal = Journal { chief: scene.log_in("chief") }
+  chief = scene.log_in("chief")
+  var journal = Journal { chief, editor: scene.new_editor(chief, "eve") }
   for i, id in people {
     journal.enroll(id, Topics.all[i % 3].subjects(), acceptances: 2 + 3 * i)
   }
@@ -61,6 +68,7 @@ pub fn play(steps: [Step]) {
     if step is not :wait_a_week { journal.check_unprompted_waves(before) }
     journal.check_prompted_waves()
     journal.check_referees()
+    journal.check_editor()
   }
 }
 
@@ -142,6 +150,10 @@ fn Journal.take_step(edit self, step: Step) {
     }
     :set_availability(who, limit, is_paused) => @set_availability(people[who], limit, is_paused)
     :unlink_and_relink(who) => @unlink_and_relink(people[who])
+    :identify_editor(who) => {
+      @model.editor_is = who.map(it => copy people[it])
+      expect scene.identify(@chief, "eve", @model.editor_is).status() == 204
+    }
     :wait_a_week => @wait_a_week()
   }
 }
@@ -206,6 +218,7 @@ fn Journal.wait_a_week(edit self) {
 
   // A session lasts 30 days, and a history can be longer.
   @chief = scene.log_in("chief")
+  @editor = scene.log_in("eve")
   for id in people { @clients[id] = scene.log_in(id) }
 }
 
@@ -315,4 +328,18 @@ fn Journal.check_referees(self) {
     listed = List.filled_by(shown.int_at("items.size"), i => shown.text_at("items.{i}.manuscript"))
     expect listed == @model.papers.filter(it => it.stage_of(who) == "offered").map(it => it.id)
   }
+}
+
+// The editor sees every manuscript but their own.
+fn Journal.check_editor(self) {
+  var others = List<Text>()
+  for paper in @model.papers {
+    if @model.editor_is is some(who) and paper.authors.has(who) {
+      scene.expect_hidden(@editor, paper.id, paper.at_stage("offered").first() else who)
+    } else {
+      others.push(paper.id)
+    }
+  }
+
+  expect scene.listed(@editor) == others
 }

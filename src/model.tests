@@ -33,6 +33,7 @@ pub data Model {
   people: Map<Text, Person> = Map(),
   papers: List<Paper> = [],
   coauthorships: List<Coauthorship> = [],
+  editor_is: Text? = none,  // the person, for the one editor who isn't the chief
 }
 
 pub fn Paper.stage_of(self, who: Str) -> Text { @invitations.get(who)?.stage else "never_asked" }
