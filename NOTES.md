@@ -47,7 +47,7 @@
   instead. Pausing, or lowering a limit so that room remains, leaves open offers open.
 - When a referee's reviews come to equal their limit, all their open offers are taken back at once
   (`no_room`), and those manuscripts get any wave that they need within seconds. An offer that's
-  already past its deadline expires instead.
+  already past its deadline expires instead. An upgrade does the same for stored offers.
 
 **Conflicts and panels**
 - A coauthor is recent for 48 months, counting the day itself. A date in the future is recent.

@@ -100,10 +100,8 @@ fn Journal.enroll(edit self, id: Str, knows: List<Text>, acceptances: Int) {
 fn Journal.take_step(edit self, step: Step) {
   match step {
     :accept(pick) => if @pick("offered", pick) is some((at, who)) {
-      has_room = @model.count(who, "accepted") < @model.people[who].limit
-      expect scene.answer(@clients[who], @model.papers[at].id, "accept").status()
-        == if has_room { 204 } else { 409 }
-      if has_room { @model.papers[at].invitations[who].stage = "accepted" }
+      expect scene.answer(@clients[who], @model.papers[at].id, "accept").status() == 204
+      @model.papers[at].invitations[who].stage = "accepted"
     }
     :decline(pick) => if @pick_offer_or_review(pick) is some((at, who)) {
       expect scene.answer(@clients[who], @model.papers[at].id, "decline").status() == 204
@@ -323,6 +321,7 @@ fn Journal.check_candidates(self, paper: Paper) {
 fn Journal.check_referees(self) {
   for who, person in @model.people {
     expect @model.count(who, "accepted") <= person.limit
+    expect @model.count(who, "accepted") < person.limit or @model.count(who, "offered") == 0
 
     shown = @clients[who].get("/me/offers")
     listed = List.filled_by(shown.int_at("items.size"), i => shown.text_at("items.{i}.manuscript"))

@@ -29,10 +29,17 @@ pub fn main() {
 
 fn OldState.fill(edit self, now: Moment) {
   @people.put("zed", PersonV2 { name: "Zed", workplaces: ["université laval"] })
+  @people.put("yan", PersonV2 { name: "Yan", workplaces: ["lima"] })
 
-  // Ann is a colleague who was missed.
-  @enroll("ann", "universite laval", ["ants"], limit: 3)
-  @enter("ants", [("ann", :accepted)], now)
+  // Ann is a colleague of Zed's who was missed, and his paper fills her limit.
+  @enroll("ann", "universite laval", ["ants", "cats"], limit: 1)
+  @enter("ants", "zed", [("ann", :accepted)], now)
+  @enter("cats", "yan", [("ann", :offered)], now)
+
+  // Bo has an offer that he can't accept.
+  @enroll("bo", "oslo", ["bees"], limit: 0)
+  @enroll("cy", "oslo", ["bees"], limit: 3)
+  @enter("bees", "zed", [("bo", :offered)], now)
 }
 
 fn OldState.enroll(edit self, id: Str, workplace: Str, subjects: List<Text>, limit: Limit) {
@@ -40,14 +47,14 @@ fn OldState.enroll(edit self, id: Str, workplace: Str, subjects: List<Text>, lim
   @referees.put(id, Referee { subjects, limit })
 }
 
-// Adds a manuscript by Zed with one seat. Its id is its subject.
-fn OldState.enter(edit self, id: Str, invited: [(Str, Stage)], now: Moment) {
+// Adds a manuscript with one seat. Its id is its subject.
+fn OldState.enter(edit self, id: Str, author: Str, invited: [(Str, Stage)], now: Moment) {
   @manuscripts.put(id, Manuscript {
     title: "On {id}",
     abstract: "",
     link: none,
     subjects: [id],
-    authors: ["zed"],
+    authors: [author],
     panel_size: 1,
     entered_at: now,
   })

@@ -13,7 +13,7 @@ import ./last_release
 import ./papers
 import ./scene {
   answer, report, at_stage, enroll, enter, identify, new_editor, link_account, log_in,
-  manuscript_form, new_referee, put_coauthors, put_person, sign_up,
+  manuscript_form, new_referee, newcomer, put_coauthors, put_person, sign_up,
 }
 import ./workplaces
 
@@ -389,16 +389,53 @@ test "a full panel keeps looking for a reader of its last subject, and for nobod
   })
 }
 
-test "a lowered limit holds back an acceptance until a report is in" {
+// ## Room under a limit
+
+test "an acceptance that fills a lowered limit takes back the other offer, until a report is in" {
   with_journal(chief => {
     ann = new_referee(chief, "ann", ["bees"], limit: 2)
     (first, second) = (enter(chief, ["zed"], ["bees"], 1), enter(chief, ["zed"], ["bees"], 1))
     expect ann.put("/me/availability", `{"limit":1}`).status() == 200
     expect answer(ann, first, "accept").status() == 204
-    expect answer(ann, second, "accept").text_at("error") == "at_limit"
+    expect answer(ann, second, "accept").text_at("error") == "not_open"
     expect ann.put("/me/availability", `{"limit":0}`).text_at("error") == "over_limit"
     expect report(ann, first).status() == 204
+    wait(hour + minute)
     expect answer(ann, second, "accept").status() == 204
+  })
+}
+
+test "an offer with no room goes to someone else, isn't a refusal, and may be made again" {
+  with_journal(chief => {
+    ann = newcomer(chief, "ann", ["ants"])
+    [a, b, c] =
+      List.filled_by(3, _ => enter(chief, ["zed"], ["ants"], 1)) else panic("there are three")
+    expect answer(ann, a, "accept").status() == 204
+    expect ann.put("/me/availability", `{"limit":2}`).int_at("open_offers") == 2
+    _ = newcomer(chief, "bo", ["ants"])
+    expect answer(ann, b, "accept").status() == 204
+
+    expect at_stage(chief, c, "no_room") == ["ann"]
+    expect chief.get("/manuscripts/{c}/candidates").text_at("items.0.standing") == "at_limit"
+    expect ann.get("/me").int_at("acceptance_per_thousand") == 600
+    wait(5s)
+    expect at_stage(chief, c, "offered") == ["bo"]
+    expect answer(ann, c, "accept").status() == 409 and ann.get("/me/offers/{c}").status() == 404
+
+    expect ann.put("/me/availability", `{"limit":3}`).status() == 200
+    expect chief.post("/manuscripts/{c}/advance", "").status() == 200
+    expect at_stage(chief, c, "offered") == ["ann", "bo"]
+  })
+}
+
+test "pausing leaves an offer open, and a limit of 0 takes it back" {
+  with_journal(chief => {
+    ann = newcomer(chief, "ann", ["ants"])
+    id = enter(chief, ["zed"], ["ants"], 1)
+    expect ann.put("/me/availability", `{"limit":3,"is_paused":true}`).int_at("open_offers") == 1
+    reply = ann.put("/me/availability", `{"limit":0}`)
+    expect reply.int_at("open_offers") == 0 and reply.int_at("acceptance_per_thousand") == 334
+    expect at_stage(chief, id, "no_room") == ["ann"]
   })
 }
 
@@ -713,9 +750,10 @@ fn either_release() -> u8 {
 }
 
 // Runs the steps on a server that has just started on the last release's data.
-fn after_upgrade(steps: fn(TestClient)) {
+fn after_upgrade(downtime: Duration = 0s, steps: fn(TestClient)) {
   scenarios.run(either_release, autostart: false, settings: scene.chief_settings, () => {
     expect scenarios.run_command("last").exit_code == 0
+    move_clock(downtime)
     start([])
     steps(log_in("chief"))
   })
@@ -727,6 +765,22 @@ test "after an upgrade, a colleague who was missed has lost the paper" {
     shown = chief.get("/manuscripts/ants")
     expect shown.int_at("empty_seats") == 1
     expect shown.text_at("invitations.0.conflict.workplace") == "université laval"
+  })
+}
+
+test "after an upgrade, an offer with no room has been taken back, unless it ran out first" {
+  is_late = each(false, true)
+  after_upgrade(downtime: if is_late { 15 * day } else { 0s }, chief => {
+    expect at_stage(chief, "bees", if is_late { "expired" } else { "no_room" }) == ["bo"]
+    wait(5s)
+    expect at_stage(chief, "bees", "offered") == ["cy"]
+  })
+}
+
+test "after an upgrade, an offer stays open if a conflict has made room for it" {
+  after_upgrade(chief => {
+    expect at_stage(chief, "cats", "offered") == ["ann"]
+    expect chief.get("/manuscripts/cats").int_at("waves") == 1
   })
 }
 
@@ -789,6 +843,21 @@ test "of three acceptances at once, only as many succeed as the limit allows" {
     statuses =
       simulate(only: [], () => tasks.map_index(3, i => answer(ann, ids[i], "accept").status()))
     expect statuses.sorted() == [204, 204, 409]
+  })
+}
+
+test "an offer that races a limit of 0 doesn't stay open" {
+  with_journal(chief => {
+    ann = new_referee(chief, "ann", ["bees"])
+    (id, lowered) = simulate(
+      only: [],
+      () => tasks.all(
+        () => enter(chief, ["zed"], ["bees"], 1),
+        () => ann.put("/me/availability", `{"limit":0}`),
+      ),
+    )
+
+    expect lowered.status() == 200 and at_stage(chief, id, "offered").is_empty()
   })
 }
 

@@ -127,6 +127,7 @@ fn Model.reason_to_withdraw(self, paper: Paper, who: Str) -> Text? {
   if @has_conflict(paper, who) { return "conflicted" }
   if paper.stage_of(who) == "accepted" { return none }
   if paper.invitations[who].weeks_old >= 2 { return "expired" }
+  if @count(who, "accepted") == @people[who].limit { return "no_room" }
   if @could_help(paper, who) { none } else { "not_needed" }
 }
 
@@ -142,7 +143,7 @@ pub fn Model.chance(self, who: Str) -> Int {
 // Only someone who is "in_reserve" may be sent an offer.
 pub fn Model.standing(self, paper: Paper, who: Str) -> Text {
   stage = paper.stage_of(who)
-  if stage is not "never_asked" | "conflicted" | "not_needed" { return stage }
+  if stage is not "never_asked" | "conflicted" | "not_needed" | "no_room" { return stage }
   if @has_conflict(paper, who) { return "conflict" }
   if @people[who].is_paused { return "paused" }
 

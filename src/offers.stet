@@ -132,10 +132,11 @@ fn accept(caller: SignedIn<Text>, request: Request, id: Str) -> Response {
     }
 
     if state.count(referee, :accepted) >= state.referee(referee).limit {
-      fail error.conflict("you have as many reviews as your limit allows", code: "at_limit")
+      panic("a referee at their limit has an open offer")
     }
 
     state.set_stage(id, referee, :accepted)
+    recruiting.recheck_room(edit state, referee, tx.now)
     recruiting.advance(edit state, id, tx.now)
     http.empty(204)
   })

@@ -18,5 +18,10 @@ pub fn mend() {
     })
   }
 
+  // This comes second, since losing a paper to a conflict makes room.
+  for id in database.state().referees.all().keys() {
+    database.change(no_caller(), (state, tx) => recruiting.recheck_room(edit state, id, tx.now))
+  }
+
   database.change(no_caller(), (state, _) => state.mended_to = revision)
 }

@@ -375,6 +375,23 @@ fn Paper.next_look(self, state: State, needs: [Need], now: Moment) -> Moment? {
   times.min()
 }
 
+// ## When a referee's load changes
+
+// Call this when the referee has accepted a review or changed their limit. If that leaves no room,
+// it takes back their offers. The next waves are left to `keep_advancing`.
+pub fn recheck_room(edit state: State, referee: Str, now: Moment) {
+  claim adds_no_reviews(old state, state)
+  claim only_withdraws(old state, state)
+
+  if state.count(referee, :accepted) < state.referee(referee).limit { return }
+
+  for id in state.manuscripts_at(referee, [:offered]) {
+    has_run_out = state.invitation(id, referee).stage_at(now) is :expired
+    state.set_stage(id, referee, if has_run_out { :expired } else { :no_room })
+    state.look_at(id, now)
+  }
+}
+
 // ## When the records change
 
 // Call this when these people's workplaces, coauthors or subjects have changed.

@@ -155,6 +155,7 @@ fn set_availability(caller: SignedIn<Text>, request: Request, form: Availability
     referee.limit = form.limit
     referee.is_paused = form.is_paused
     state.referees.put(id, referee)
+    recruiting.recheck_room(edit state, id, tx.now)
     http.json_of(200, view(state, id))
   })
 }

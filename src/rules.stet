@@ -77,6 +77,21 @@ fn is_within_limit(state: State, id: Str) -> Bool {
     <= (state.referees.get(id)?.limit else 0)
 }
 
+// A new offer, an acceptance or a lower limit could each leave an offer without room.
+pub fn offers_have_room(before: State, after: State) -> Bool {
+  after.invitations.all_changes(before.invitations, ((_, id), _, now) => {
+    now?.stage is not some(:offered | :accepted) or has_room_or_no_offers(after, id)
+  })
+    and after.referees.all_changes(before.referees, (id, was, now) => {
+      (now?.limit else 0) >= (was?.limit else 0) or has_room_or_no_offers(after, id)
+    })
+}
+
+fn has_room_or_no_offers(state: State, id: Str) -> Bool {
+  state.count(id, :accepted) < (state.referees.get(id)?.limit else 0)
+    or state.count(id, :offered) == 0
+}
+
 // ## Conflicts
 
 // A conflict can come from a new invitation, or from a change to the records behind an old one.
@@ -166,8 +181,8 @@ fn may_follow(was: Stage?, now: Stage?) -> Bool {
   match was {
     none => stage is :offered
     some(:offered) => stage is not :reported
-    some(:accepted) => stage is not :offered | :expired
-    some(:not_needed | :conflicted) => stage is :offered
+    some(:accepted) => stage is not :offered | :expired | :no_room
+    some(:not_needed | :conflicted | :no_room) => stage is :offered
     some(:reported | :declined | :expired | :removed) => false
   }
 }

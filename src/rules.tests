@@ -18,10 +18,13 @@ fn broken_by(user: Str, make_edit: fn(edit State)) -> Text {
 
 fn journal() -> State {
   var state = State {}
-  for person in ["author", "ann", "bo", "coauthor"] { move(edit state, person, "{person}'s lab") }
+  for person in ["author", "ann", "bo", "cy", "coauthor"] {
+    move(edit state, person, "{person}'s lab")
+  }
+
   move(edit state, "colleague", "authors-lab")
   state.record_coauthors(["author", "coauthor"], time.date(today))
-  for id in ["ann", "bo", "colleague", "coauthor", "author"] {
+  for id in ["ann", "bo", "cy", "colleague", "coauthor", "author"] {
     state.referees.put(id, Referee { subjects: ["bees"], limit: 1, account: "{id}'s account" })
   }
 
@@ -30,6 +33,7 @@ fn journal() -> State {
   put_invitation(edit state, "first", "ann", :accepted)
   put_invitation(edit state, "second", "ann", :offered)
   put_invitation(edit state, "second", "bo", :offered)
+  for id in ["first", "second"] { put_invitation(edit state, id, "cy", :offered) }
   put_invitation(edit state, "old", "bo", :declined)
   put_invitation(edit state, "old", "ann", :reported)
   put_report(edit state, "old", "Sound.")
@@ -145,6 +149,23 @@ test "nobody has more reviews than their limit" {
     == rule
 }
 
+test "nobody at their limit has an open offer" {
+  rule = "nobody at their limit has an open offer"
+  expect broken_by("bo's account", state => edit_referee(edit state, "bo", it => it.limit = 0))
+    == rule
+  expect broken_by("cy's account", state => state.set_stage("first", "cy", :accepted)) == rule
+  expect broken_by("editor", state => {
+    state.set_stage("second", "ann", :no_room)
+    put_manuscript(edit state, "third", ["author"])
+    put_invitation(edit state, "third", "ann", :offered)
+  }) == rule
+
+  expect broken_by("cy's account", state => {
+    state.set_stage("first", "cy", :accepted)
+    state.set_stage("second", "cy", :no_room)
+  }) == ""
+}
+
 test "only the invited referee answers" {
   (user, answer) =
     (each("ann's account", "bo's account", "editor"), each(Stage.accepted, Stage.declined))
@@ -161,6 +182,7 @@ test "only an editor removes a referee" {
 test "an invitation goes through its stages in order" {
   rule = "an invitation goes through its stages in order"
   expect broken_by("editor", state => state.set_stage("old", "bo", :offered)) == rule
+  expect broken_by("editor", state => state.set_stage("first", "ann", :no_room)) == rule
   expect broken_by("editor", state => state.invitations.remove(("old", "bo"))) == rule
   expect broken_by("bo's account", state => put_invitation(edit state, "first", "bo", :accepted))
     == rule

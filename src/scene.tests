@@ -76,6 +76,16 @@ pub fn new_referee(
   referee
 }
 
+// The same for one who has no earlier answers, and a limit of 3.
+pub fn newcomer(editor: TestClient, id: Str, subjects: List<Text>) -> TestClient {
+  referee = sign_up(id)
+  put_person(editor, id, "{id} lab")
+  body = json.object().put("person", id).put("subjects", subjects).put("limit", 3).finish()
+  expect editor.post("/referees", body).status() == 201
+  expect link_account(editor, id, id).status() == 200
+  referee
+}
+
 pub fn manuscript_form(authors: List<Text>, subjects: List<Text>, panel_size: Int) -> Text {
   json.object()
     .put("title", "A paper by {authors.join(" and ")}")

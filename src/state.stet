@@ -107,6 +107,7 @@ pub table Stage | may_ask_again: Bool {
   removed       | false  // by an editor
   conflicted    | true
   not_needed    | true
+  no_room       | true  // under the referee's limit
 }
 
 pub data Invitation { stage: Stage, wave: Int, offered_at: Moment }
@@ -229,6 +230,9 @@ pub State is saved_state.Stored {
     proved require final_reports
 
     tx.guard_rule("a review ends with its report", rules.reports_match_stages(before, after))
+
+    have_room = rules.offers_have_room(before, after)
+    tx.guard_rule("nobody at their limit has an open offer", have_room)
 
     // Every change takes a paper away from anyone whom it gives a conflict, so that guard never has
     // to refuse an editor's correction.

@@ -148,7 +148,8 @@ pub spec fn can_be_asked(state: State, id: Text, referee: Text, today: Date) -> 
   state.referees.row(referee) is some(record)
     and not record.is_paused
     and tally(state, referee, "accepted") + tally(state, referee, "offered") < record.limit
-    and state.invitations.row((id, referee))?.stage is none | some(:conflicted | :not_needed)
+    and state.invitations.row((id, referee))?.stage is none
+      | some(:conflicted | :not_needed | :no_room)
     and is_impartial(state, id, referee, today)
 }
 
