@@ -368,6 +368,22 @@ test "a decline opens the next wave, and lowers the referee's chance" {
   })
 }
 
+test "a chance that falls because of another manuscript opens the next wave" {
+  with_journal(chief => {
+    ann = newcomer(chief, "ann", ["bees", "cats"])
+    for id in ["bo", "cy"] { _ = newcomer(chief, id, ["bees"]) }
+    (a, b) = (enter(chief, ["zed"], ["bees"], 1), enter(chief, ["zed"], ["cats"], 1))
+    _ = newcomer(chief, "di", ["bees"])
+    expect chief.get("/manuscripts/{a}/candidates").text_at("items.3.standing") == "in_reserve"
+
+    expect answer(ann, b, "decline").status() == 204
+    expect ann.get("/me").int_at("acceptance_per_thousand") == 250
+    wait(5s)
+    expect at_stage(chief, a, "offered") == ["ann", "bo", "cy", "di"]
+    expect chief.get("/manuscripts/{a}").int_at("invitations.3.wave") == 2
+  })
+}
+
 test "a full panel keeps looking for a reader of its last subject, and for nobody else" {
   with_journal(chief => {
     (ann, cy) = (new_referee(chief, "ann", ["ants"]), new_referee(chief, "cy", ["bees"]))
