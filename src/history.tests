@@ -63,9 +63,7 @@ pub fn play(steps: [Step]) {
     journal.model.withdraw()
     wait(5s)  // for the waves that are opened in the background
     journal.check_manuscripts()
-
-    // In a week, one manuscript's expiries may lower the chances that another's wave counted on.
-    if step is not :wait_a_week { journal.check_unprompted_waves(before) }
+    journal.check_unprompted_waves(before)
     journal.check_prompted_waves()
     journal.check_referees()
     journal.check_editor()
@@ -272,8 +270,9 @@ fn Journal.take_new_offers(edit self, at: Int, shown: Reply) {
   }
 }
 
-// A step that changes a manuscript's needs or ends one of its offers opens a wave by itself. That
-// wave may miss someone whom the same step freed from another manuscript.
+// A step that changes a manuscript's needs, ends one of its offers or lowers the chance of one
+// opens a wave by itself. That wave may miss someone whom the same step freed from another
+// manuscript.
 fn Journal.check_unprompted_waves(self, before: Model) {
   var freed = Set<Text>()
   for at, was in before.papers {
@@ -286,6 +285,7 @@ fn Journal.check_unprompted_waves(self, before: Model) {
     is_unchanged = before.papers.get(at) is some(was)
       and before.needs(was) == @model.needs(paper)
       and was.at_stage("offered") == paper.at_stage("offered")
+      and paper.at_stage("offered").all(who => @model.chance(who) >= before.chance(who))
     if not is_unchanged { expect @model.overlooked(paper).all(who => freed.has(who)) }
   }
 }

@@ -384,6 +384,48 @@ test "a chance that falls because of another manuscript opens the next wave" {
   })
 }
 
+// Each way that a referee's chance can fall. In all but the first two, they had accepted.
+type Fall =
+  | declines
+  | stays_silent
+  | gives_back
+  | is_removed
+  | is_closed
+  | gets_colleague
+  | is_made_author
+
+test "a wave is opened whatever made a chance fall" {
+  cause = each(Fall.all)
+  has_accepted = cause is not :declines | :stays_silent
+  with_journal(chief => {
+    put_person(chief, "yan", "Quito")
+    ann = newcomer(chief, "ann", ["bees", "cats"])
+    other = enter(chief, ["yan"], ["cats"], 1)
+    if has_accepted { expect answer(ann, other, "accept").status() == 204 }
+    wait(14 * day - minute)
+
+    // Ann and Bo are just enough.
+    enroll(chief, "bo", ["bees"], acceptances: if has_accepted { 2 } else { 5 })
+    id = enter(chief, ["zed"], ["bees"], 1)
+    enroll(chief, "cy", ["bees"])
+    expect chief.post("/manuscripts/{id}/advance", "").int_at("open_offers") == 2
+
+    path = "/manuscripts/{other}"
+    match cause {
+      :declines | :gives_back => expect answer(ann, other, "decline").status() == 204
+      :stays_silent => wait(minute)
+      :is_removed => expect chief.delete("{path}/referees/ann").status() == 200
+      :is_closed => expect chief.post("{path}/close", "").status() == 200
+      :gets_colleague => put_person(chief, "yan", "ann lab")
+      :is_made_author =>
+        expect chief.put(path, manuscript_form(["ann"], ["cats"], 1)).status() == 200
+    }
+
+    wait(5s)
+    expect at_stage(chief, id, "offered") == ["ann", "bo", "cy"]
+  })
+}
+
 test "a full panel keeps looking for a reader of its last subject, and for nobody else" {
   with_journal(chief => {
     (ann, cy) = (new_referee(chief, "ann", ["ants"]), new_referee(chief, "cy", ["bees"]))
