@@ -28,9 +28,9 @@
   the past year, then the likeliest to accept.
 - An offer counts toward the past year for 365 days, however it ended. Being asked twice about one
   manuscript counts once, from the later offer.
-- A wave is opened as soon as one of a manuscript's offers ends or its needs change, if the open
-  offers then aren't enough. If there are too few people to ask, the service looks again every hour.
-  A chance that falls because of another manuscript only counts from the next look.
+- A wave is opened as soon as the open offers aren't enough, whether an offer ended, the needs
+  changed or a chance fell, and whatever made it fall. It may follow within seconds. If there are
+  too few people to ask, the service looks again every hour.
 - An offer is open for 14 days. An accepted review has no deadline, but an editor can remove the
   referee, and the referee can still decline.
 - An offer is taken back (`not_needed`) once accepting it would add nothing to the panel.

@@ -40,6 +40,11 @@ fn OldState.fill(edit self, now: Moment) {
   @enroll("bo", "oslo", ["bees"], limit: 0)
   @enroll("cy", "oslo", ["bees"], limit: 3)
   @enter("bees", "zed", [("bo", :offered)], now)
+
+  // Di's refusal has left three offers short of a seat.
+  for id in ["di", "ed", "flo", "gus"] { @enroll(id, "oslo", ["dogs"], limit: 3) }
+  @enter("dogs", "zed", [("di", :offered), ("ed", :offered), ("flo", :offered)], now)
+  @enter("eels", "zed", [("di", :declined)], now)
 }
 
 fn OldState.enroll(edit self, id: Str, workplace: Str, subjects: List<Text>, limit: Limit) {

@@ -842,6 +842,13 @@ test "after an upgrade, an offer stays open if a conflict has made room for it" 
   })
 }
 
+test "after an upgrade, a wave that was overdue is opened" {
+  after_upgrade(chief => {
+    wait(5s)
+    expect at_stage(chief, "dogs", "offered") == ["di", "ed", "flo", "gus"]
+  })
+}
+
 // ## Why people were passed over
 
 test "editors see where each expert stands" {

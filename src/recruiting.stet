@@ -375,7 +375,7 @@ fn Paper.next_look(self, state: State, needs: [Need], now: Moment) -> Moment? {
   times.min()
 }
 
-// ## When a referee's load changes
+// ## When a referee's room or chance changes
 
 // Call this when the referee has accepted a review or changed their limit. If that leaves no room,
 // it takes back their offers. The next waves are left to `keep_advancing`.
@@ -390,6 +390,32 @@ pub fn recheck_room(edit state: State, referee: Str, now: Moment) {
     state.set_stage(id, referee, if has_run_out { :expired } else { :no_room })
     state.look_at(id, now)
   }
+}
+
+// If a change has lowered a referee's chance, the manuscripts that are on offer to them may no
+// longer have enough offers. This has `keep_advancing` look at each.
+pub fn recheck_chances(before: State, edit after: State, now: Moment) {
+  claim identical(after, State { ..old after, searches: after.searches })
+
+  var due = Set<Text>()
+  for id in referees_with_changed_invitations(before, after) {
+    referee = after.referee(id)
+    if chance_of(after, id, referee) < chance_of(before, id, referee) {
+      due.extend(after.manuscripts_at(id, [:offered]))
+    }
+  }
+
+  for id in due { after.look_at(id, now) }
+}
+
+fn referees_with_changed_invitations(before: State, after: State) -> Set<Text> {
+  var referees = Set<Text>()
+  _ = after.invitations.all_changes(before.invitations, ((_, referee), _, _) => {
+    referees.add(referee)
+    true
+  })
+
+  referees
 }
 
 // ## When the records change

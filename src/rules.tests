@@ -2,7 +2,7 @@
 // rule were weakened.
 import time
 import server/saved_state
-import ./state { Invitation, Manuscript, Person, Referee, Report, Stage }
+import ./state { Invitation, Manuscript, Person, Referee, Report, Search, Stage }
 
 const today = Moment.from_seconds(1_800_000_000)  // 2027-01-15
 
@@ -42,6 +42,7 @@ fn journal() -> State {
 }
 
 fn put_manuscript(edit state: State, id: Str, authors: List<Text>) {
+  state.searches.put(id, Search {})
   state.manuscripts.put(id, Manuscript {
     title: "On bees",
     abstract: "",

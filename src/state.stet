@@ -8,6 +8,7 @@ import ./conflicts { Coauthors }
 import ./names { Name, Workplace }
 import ./old_rows
 import ./panel { PanelSize }
+import ./recruiting
 import ./rules
 import ./terms { is_sound }
 
@@ -169,6 +170,11 @@ pub const database = saved_state.Database<State>.new()
 
 pub State is saved_state.Stored {
   keeps_members = true
+
+  // Many routes and jobs can lower a chance, so it's noticed here and not in each of them.
+  fn add_to_change(before: State, edit after: State, edit tx: Tx) {
+    recruiting.recheck_chances(before, edit after, tx.now)
+  }
 
   // This runs after every change, whichever route or job made it. If a rule is broken, nothing is
   // saved.
