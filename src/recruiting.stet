@@ -9,7 +9,7 @@ import ./state { adds_no_reviews, database, Invitation, Manuscript, Referee, Sea
 import ./terms {
   answers_nothing, are_colleagues, holds, is_open, keeps_records, only_withdraws, can_be_asked,
   describes, has_chance, has_expertise, has_reader, is_candidate, is_impartial, is_qualified,
-  lists_panel, would_help,
+  lists_panel, would_help, new_offers_fit, has_room, is_offered,
 }
 import ./waves { demand, has_nobody_to_spare, Prospect, supply }
 
@@ -195,6 +195,7 @@ fn ranked(state: State, needs: [Need], candidates: [Prospect], now: Moment) -> L
 // changed.
 pub fn advance(edit state: State, id: Str, now: Moment) {
   claim offers_are_impartial(old state, state, time.date(now))
+  claim new_offers_fit(old state, state)
   claim adds_no_reviews(old state, state)
   claim keeps_records(old state, state) and answers_nothing(old state, state)
   claim every referee: Text {
@@ -350,6 +351,7 @@ fn Paper.next_wave(self, state: State, now: Moment) -> List<Prospect> {
 fn Paper.open_wave(self, edit state: State, now: Moment) {
   proved require @is_drawn_from(state)
   claim offers_are_impartial(old state, state, @today)
+  claim new_offers_fit(old state, state)
   claim keeps_records(old state, state) and answers_nothing(old state, state)
   claim adds_no_reviews(old state, state)
 
@@ -362,11 +364,21 @@ fn Paper.open_wave(self, edit state: State, now: Moment) {
   }
 
   wave = @next_wave(state, now)
+  prove every it in wave { has_room(state, it.id) }
   if wave.is_empty() { return }
 
   number = state.search(@id).waves + 1
   state.searches.put(@id, Search { ..state.search(@id), waves: number })
-  for invitee in wave { state.offer(@id, invitee.id, number, now) }
+  for done, invitee in wave {
+    invariant every it in wave[..done] { is_offered(state, @id, it.id) }
+    invariant adds_no_reviews(old state, state)
+    invariant every key: (Text, Text) {
+      state.invitations.row(key) == (old state).invitations.row(key)
+        or (key.0 == @id and any it in wave[..done] { it.id == key.1 })
+    }
+
+    state.offer(@id, invitee.id, number, now)
+  }
 }
 
 fn Paper.next_look(self, state: State, needs: [Need], now: Moment) -> Moment? {
@@ -382,10 +394,20 @@ fn Paper.next_look(self, state: State, needs: [Need], now: Moment) -> Moment? {
 pub fn recheck_room(edit state: State, referee: Str, now: Moment) {
   claim adds_no_reviews(old state, state)
   claim only_withdraws(old state, state)
+  claim if has_room(old state, referee) {
+    identical(state, old state)
+  } else {
+    every id: Text { not is_offered(state, id, referee) }
+  }
 
   if state.count(referee, :accepted) < state.referee(referee).limit { return }
 
-  for id in state.manuscripts_at(referee, [:offered]) {
+  ids = state.manuscripts_at(referee, [:offered])
+  for done, id in ids {
+    invariant every other: Text {
+      if is_offered(state, other, referee) { ids[done..].has(other) }
+    }
+
     has_run_out = state.invitation(id, referee).stage_at(now) is :expired
     state.set_stage(id, referee, if has_run_out { :expired } else { :no_room })
     state.look_at(id, now)

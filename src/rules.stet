@@ -5,7 +5,7 @@ import server/saved_state { Tx }
 import ./access
 import ./names
 import ./state { Manuscript, Referee, Stage, State }
-import ./terms { is_sound }
+import ./terms { has_room, is_offered, is_sound }
 
 // ## Records
 
@@ -88,8 +88,15 @@ pub fn offers_have_room(before: State, after: State) -> Bool {
 }
 
 fn has_room_or_no_offers(state: State, id: Str) -> Bool {
-  state.count(id, :accepted) < (state.referees.get(id)?.limit else 0)
-    or state.count(id, :offered) == 0
+  claim if has_room(state, id) or every manuscript: Text { not is_offered(state, manuscript, id) } {
+    result
+  }
+
+  if state.count(id, :accepted) < (state.referees.get(id)?.limit else 0) { return true }
+
+  offers = state.invitations.all_with_key(it => it.stage, (id, "offered")).keys()
+  prove if offers.first() is some(key) { is_offered(state, key.0, id) }
+  offers.is_empty()
 }
 
 // ## Conflicts

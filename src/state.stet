@@ -237,8 +237,11 @@ pub State is saved_state.Stored {
 
     tx.guard_rule("a review ends with its report", rules.reports_match_stages(before, after))
 
-    have_room = rules.offers_have_room(before, after)
-    tx.guard_rule("nobody at their limit has an open offer", have_room)
+    have_room = tx.keeps_rule(
+      "nobody at their limit has an open offer",
+      rules.offers_have_room(before, after),
+    )
+    proved require have_room
 
     // Every change takes a paper away from anyone whom it gives a conflict, so that guard never has
     // to refuse an editor's correction.

@@ -178,3 +178,23 @@ pub spec fn describes(state: State, id: Text, prospect: Prospect) -> Bool {
   has_expertise(state, id, prospect.id, prospect.expertise)
     and has_chance(state, prospect.id, prospect.chance)
 }
+
+// ## Room
+
+pub spec fn is_offered(state: State, id: Text, referee: Text) -> Bool {
+  state.invitations.row((id, referee))?.stage == :offered
+}
+
+pub spec fn has_room(state: State, referee: Text) -> Bool {
+  state.referees.row(referee) is some(record) and tally(state, referee, "accepted") < record.limit
+}
+
+// Whether everyone whom an edit sent an offer has room for it.
+pub spec fn new_offers_fit(before: State, after: State) -> Bool {
+  every key: (Text, Text) {
+    if after.invitations.row(key)?.stage == :offered
+        and after.invitations.row(key) != before.invitations.row(key) {
+      has_room(after, key.1)
+    }
+  }
+}
