@@ -117,6 +117,22 @@ fn edit_busy_people(chief: web.Client) {
   }
 }
 
+// The referee has an offer of each of those manuscripts, so each of these steps touches them all.
+fn slow_down_busy_referee(chief: web.Client, referee: web.Client) {
+  if referee.get("/me").json().at("open_offers").int() < 100 { panic("the referee isn't busy") }
+  id = referee.get("/me/offers").json().at("items").item(0).at("manuscript").text()
+  _ = timed(referee, "decline one of many", "POST", "/me/offers/{id}/decline")
+  reply = timed(referee, "leave no room", "PUT", "/me/availability", `{"limit":0}`)
+  if reply.json().at("open_offers").int() != 0 { panic("an offer has no room") }
+  _ = timed(chief, "unlink", "DELETE", "/referees/referee0/account")
+}
+
+fn hide_every_manuscript(chief: web.Client) {
+  _ = timed(chief, "identify", "PUT", "/editors/chief/person", `{"person":"author99"}`)
+  listed = timed(chief, "list none", "GET", "/manuscripts?limit=200").json().at("items").items()
+  if listed.count() > 0 { panic("an editor sees their own manuscript") }
+}
+
 fn main() {
   url = settings.url("URL") else panic("URL isn't set")
   var server = start()
@@ -151,5 +167,7 @@ fn main() {
   if not shown.text().contains(comments) { panic("the report is lost") }
   _ = timed(chief, "close", "POST", "/manuscripts/{id}/close")
   edit_busy_people(chief)
+  slow_down_busy_referee(chief, referee)
+  hide_every_manuscript(chief)
   if exec.stop(server, :term, 10s) is not :exited(0) { panic("the server didn't stop cleanly") }
 }
