@@ -154,7 +154,11 @@ fn is_fair(state: State, key: (Text, Text), now: Moment) -> Bool {
   (manuscript, referee) = key
   workplaces = state.person(referee).workplaces
   state.manuscript(manuscript).authors.all(author => {
-    is_colleague = state.person(author).workplaces.any(place => names.has_match(workplaces, place))
+    // This runs for every author of every offer, so it doesn't copy their record.
+    is_colleague = state.people.read(author, writer => {
+      writer.workplaces.any(place => names.has_match(workplaces, place))
+    }) else panic("a person is gone")
+
     is_coauthor = state.coauthors.get((author, referee)) is some(last_on)
       and (last_on.plus_months(48) is not some(last_day) or time.date(now) <= last_day)
     author != referee and not is_colleague and not is_coauthor
