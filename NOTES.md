@@ -3,6 +3,9 @@
 ## Open questions about the spec
 - **Is a symbol punctuation?** In a workplace it's taken to be, so "Canal+" matches "Canal", since a
   false colleague does less harm than a missed one.
+- **May an editor's other work affect their own paper?** Entering a manuscript can make two people
+  coauthors, and so take the editor's own paper from one of them. Rule 1 is kept there, and rule 7
+  is taken to be about the manuscript that a request names.
 
 ## Rules that must always hold
 1. Nobody is offered, or goes on reviewing, a paper by themselves, a current colleague or a recent

@@ -103,10 +103,10 @@ The numbers are those of the rules in NOTES.md. src/terms.stet defines the words
    to be an author, an author's colleague or a recent coauthor, or with anyone once the manuscript
    is closed. So a change that brings a conflict takes the paper away, and the guard on conflicts
    never has to refuse it. This supposes that the clock isn't set back past midnight. That the
-   records are right is only tested: that the routes store what the editor sent, that a workplace
-   has one spelling, and that a coauthorship is kept until that very one is removed.
+   records are right is only tested: that the routes store what the editor sent, which workplaces
+   match, and that a coauthorship is kept until that very one is removed.
 2. No route or job gives a referee more accepted reviews than their limit, or lowers a limit below
-   the reviews that they hold.
+   the reviews that they hold. An acceptance checks that on every call.
 3. A manuscript's `panel` is everyone who has accepted or reported and has no conflict, once each.
    An open manuscript is `complete` exactly when they fill its seats and each subject is known to
    one of them. `empty_seats` and `subjects_without_reader` follow from the stored records too. That
@@ -114,10 +114,9 @@ The numbers are those of the rules in NOTES.md. src/terms.stet defines the words
 4. A wave goes only to experts who have no conflict, aren't paused, have room under their limit and
    may be asked. With the open offers, it's enough to expect each seat and subject to be filled, or
    else has every such expert who could help with it. It has nobody twice and nobody to spare. The
-   needs, the candidates and their chances all follow from the stored records. An open offer counts
-   even if its referee has since lowered their limit and can't accept it. That a wave is opened
-   whenever one is due, whom it prefers, and that an offer which is still needed isn't taken back,
-   are only tested.
+   needs, the candidates and their chances all follow from the stored records. That a wave is opened
+   whenever one is due, as when a chance falls, whom it prefers, and that an offer which is still
+   needed isn't taken back, are only tested.
 5. Only the account that's linked to a referee accepts, declines or reports for them, changes their
    limit or pauses them. Any editor can change which account that is. No route or job changes or
    removes a report. That a report outlasts a crash is only tested.
@@ -125,10 +124,16 @@ The numbers are those of the rules in NOTES.md. src/terms.stet defines the words
    only while a report is due. Changing another referee's invitation or report makes no difference
    to `GET /me` or `GET /me/offers/:id`, or to their refusals. That the list of offers, the replies
    to writes and later waves don't give away who else was asked is only tested. So is that the
-   handlers pass on the real caller. A referee who is also an editor sees everything.
+   handlers pass on the real caller. A referee who is also an editor sees all that an editor does.
+7. No route lets someone recorded as a manuscript's author enter, correct or close it, or remove
+   its referee. The list leaves it out, and its details and candidates are refused. That the
+   handlers pass on the real caller, that advancing it and repeating an earlier write are refused,
+   and that the refusals are those of an unknown id, are only tested.
+8. No route or job sends an offer to someone who is at their limit, or leaves one open when an
+   acceptance or a lower limit brings them to it.
 
 **Checked on every change,** which isn't saved if it fails
-- Only editors keep the records, or remove a referee.
+- Only editors keep the records, or remove a referee. Only the chief says who an account is.
 - An invitation goes through its stages in order, and has a report exactly when it's `reported`.
 
 **Only tested**
@@ -136,6 +141,7 @@ The numbers are those of the rules in NOTES.md. src/terms.stet defines the words
   compare those, and every stage, panel and wave, with a plain model of the journal.
 - Signing in, keeping others out of the editors' routes, deadlines, the count of offers in the past
   year, races and crashes.
+- That an upgrade brings earlier data into line with rules 1, 4 and 8.
 - Size. With 5,000 referees who all know its ten subjects, entering a manuscript by 100 authors
   takes about a quarter of a second, and other writes wait for it. With 20,000 it takes a second,
   which is about as long as a change may run. Changing the workplace of someone who has a hundred
