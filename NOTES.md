@@ -1,24 +1,23 @@
 # Notes
 
 ## Open questions about the spec
-- **Is a symbol punctuation?** In a workplace it's taken to be, so "Canal+" matches "Canal", since a
-  false colleague does less harm than a missed one.
-- **May an editor's other work affect their own paper?** Entering a manuscript can make two people
-  coauthors, and so take the editor's own paper from one of them. Rule 1 is kept there, and rule 7
-  is taken to be about the manuscript that a request names.
+None.
 
 ## Rules that must always hold
 1. Nobody is offered, or goes on reviewing, a paper by themselves, a current colleague or a recent
-   coauthor.
+   coauthor. A round is judged by its own authors, and an earlier round's authors can't review it.
 2. A referee never has more accepted reviews than the limit that they stated.
 3. A panel is complete only when it has the required number of people, and every subject has a
    qualified reader.
-4. A wave is enough to expect such a panel, if there are enough referees, and has nobody to spare.
+4. A wave is enough to expect such a panel, if there are enough referees. It has every returning
+   referee who can be asked, and nobody else to spare.
 5. Only the invited referee can accept, decline or report, and a report is never changed or lost.
 6. A referee sees only the papers offered to them, and never who else was asked or what they wrote.
 7. No editors' route for manuscripts shows or changes a manuscript at the request of someone
-   recorded as its author.
+   recorded as an author of any of its paper's rounds, earlier or later.
 8. Nobody whose accepted reviews are at their limit has an open offer.
+9. A paper's rounds form one unbranched line, and only the latest can be open.
+10. Nobody who declined, didn't answer or was removed in one round is offered a later one.
 
 ## Other rules
 
@@ -36,16 +35,33 @@
   too few people to ask, the service looks again every hour.
 - An offer is open for 14 days. An accepted review has no deadline, but an editor can remove the
   referee, and the referee can still decline.
-- An offer is taken back (`not_needed`) once accepting it would add nothing to the panel.
+- An offer is taken back (`not_needed`) once accepting it would add nothing to the panel. A
+  returning referee's stays open for as long as they know one of the subjects, unless it ends in
+  another way.
 - Someone who declined, didn't answer or was removed is never asked about that manuscript again.
   Someone whose offer the service took back may be.
 - The service sends no mail. A referee is sent offers even before they have an account, so an
   editor has to tell them.
 
+**Rounds**
+- Revising a manuscript closes it, if it's open, and enters the next round in the same step. Each
+  can be revised once, and a paper has up to ten rounds.
+- A round is a manuscript of its own. Its panel starts empty, its waves count from 1, its offers and
+  answers count in the referees' records, and its authors become coauthors on its day.
+- Someone who declined, didn't answer or was removed in an earlier round has that standing in every
+  later one, even if they once reported or now have a conflict. An offer that a revision takes back
+  before its deadline doesn't count as unanswered.
+- Anyone else who reported on an earlier round is returning, whether or not they can be asked, and
+  whatever they answer in this round. Their chance counts as 1,000 for this round alone.
+- A returning referee is asked whenever the open offers aren't enough, needed or not. So one who
+  becomes free while the offers are enough waits for the next wave.
+- With each round, a referee sees its number and their own reports on earlier rounds.
+
 **Limits**
 - A limit counts the reviews that a referee has accepted and not yet reported.
 - An editor enters the first limit, and after that only the referee changes it.
 - A new offer goes only to someone whose reviews and open offers together are under their limit.
+  For a returning referee, only the reviews count.
 - A limit can't be lowered below the reviews that the referee holds. They can pause new offers
   instead. Pausing, or lowering a limit so that room remains, leaves open offers open.
 - When a referee's reviews come to equal their limit, all their open offers are taken back at once
@@ -68,8 +84,9 @@
   full-width letters or the style of an apostrophe, a quote or a dash. The Turkish ı and İ count as
   i. They're stored in that plain spelling, in lower case.
 - Workplaces, but not subjects, also match when they differ only in spaces, punctuation or accents
-  on Latin letters, with ø, ł and đ counting as o, l and d. One that's all punctuation is compared
-  by its plain spelling. Each is shown in that spelling, and a conflict gives the author's.
+  on Latin letters, with ø, ł and đ counting as o, l and d. A symbol counts as punctuation, so
+  "Canal+" matches "Canal". One that's all punctuation is compared by its plain spelling. Each is
+  shown in that spelling, and a conflict gives the author's.
 - Panels and reasons are worked out from today's records, so a complete panel can reopen until its
   manuscript is closed.
 - Closing a manuscript is final, and takes back its offers and its unreported reviews.
@@ -83,10 +100,12 @@
   and reappointment, and may come before the appointment. Several accounts may be one person. A link
   to a referee doesn't say who an account is.
 - To an editor, a manuscript that lists their person as an author doesn't exist, open or closed, and
-  they can't enter or correct one so that it lists them. Their colleagues' papers stay visible.
+  nor do its other rounds. They can't enter, correct or revise one so that it lists them. Their
+  colleagues' papers stay visible.
 - Editors are trusted with the records of people and referees, their counts and links included.
   What an editor does to those, or to another manuscript, still brings their own paper any conflict
-  or wave that follows from it.
+  or wave that follows from it. Rule 7 is about the paper that a request names, so entering another
+  can make two people coauthors, and take the editor's own paper from one of them.
 - A referee who forgets their password makes a new account, and an editor links that instead.
 - A referee can tell that their own offer was taken back, or that it came late, and so guess that
   someone has answered. They can't tell who.
