@@ -13,7 +13,7 @@ import ./last_release
 import ./papers
 import ./scene {
   answer, report, at_stage, enroll, enter, identify, new_editor, link_account, log_in,
-  manuscript_form, new_referee, newcomer, put_coauthors, put_person, sign_up,
+  manuscript_form, new_referee, newcomer, put_coauthors, put_person, revise, sign_up,
 }
 import ./workplaces
 
@@ -801,6 +801,102 @@ test "removing a mistaken coauthorship leaves the pair's real paper" {
   })
 }
 
+// ## Revisions
+
+// Runs the steps after a first round that Cy declined, and that Ann and Bo reported on. Di, Ed, Flo
+// and Gus were enrolled afterward. The steps are given the chief, that round's id and the referees.
+fn after_first_round(steps: fn(TestClient, Str, Map<Text, TestClient>)) {
+  with_journal(chief => {
+    var referees = Map<Text, TestClient>()
+    for name in ["ann", "bo", "cy"] { referees[name] = newcomer(chief, name, ["bees"]) }
+    id = enter(chief, ["zed"], ["bees"], 2)
+    expect answer(referees["cy"], id, "decline").status() == 204
+    for name in ["ann", "bo"] {
+      expect answer(referees[name], id, "accept").status() == 204
+      expect report(referees[name], id, "{name} on round 1").status() == 204
+    }
+
+    for name in ["di", "ed", "flo", "gus"] { referees[name] = newcomer(chief, name, ["bees"]) }
+    steps(chief, id, referees)
+  })
+}
+
+fn try_revising(
+  editor: TestClient,
+  id: Str,
+  authors: List<Text> = ["zed"],
+  seats: Int = 2,
+) -> Reply {
+  editor.post("/manuscripts/{id}/revise", manuscript_form(authors, ["bees"], seats))
+}
+
+test "a revision closes the earlier round, and starts with an empty panel" {
+  after_first_round((chief, first, _) => {
+    reply = try_revising(chief, first)
+    expect reply.status() == 201 and reply.int_at("round") == 2
+    expect reply.text_at("revises") == first and not reply.contains("revised_as")
+    expect reply.text_at("status") == "searching" and reply.int_at("waves") == 1
+    expect reply.json_at("panel") == "[]" and reply.int_at("empty_seats") == 2
+
+    shown = chief.get("/manuscripts/{first}")
+    expect shown.text_at("status") == "closed" and shown.int_at("round") == 1
+    expect shown.text_at("revised_as") == reply.text_at("id") and not shown.contains("revises")
+    expect shown.contains("ann on round 1") and shown.contains("bo on round 1")
+    expect chief.get("/manuscripts").json_at("items.0") == reply.body
+  })
+}
+
+test "a revision that's refused changes nothing" {
+  after_first_round((chief, first, _) => {
+    before = chief.get("/manuscripts").body
+    expect try_revising(chief, first, seats: 0).status() == 400
+    expect try_revising(chief, first, ["nobody"]).text_at("error") == "unknown_person"
+    expect chief.get("/manuscripts").body == before
+  })
+}
+
+test "a round has one revision, even if it's closed, until there are ten rounds" {
+  after_first_round((chief, first, _) => {
+    expect chief.post("/manuscripts/{first}/close", "").status() == 200
+    var ids: List<Text> = [first]
+    for at in 0..9 { ids.push(revise(chief, ids[at])) }
+
+    before = chief.get("/manuscripts").body
+    for at, id in ids {
+      (shown, refusal) = (chief.get("/manuscripts/{id}"), try_revising(chief, id))
+      expect shown.int_at("round") == at + 1 and refusal.status() == 409
+      expect refusal.text_at("error") == if at < 9 { "already_revised" } else { "too_many_rounds" }
+      if at > 0 { expect shown.text_at("revises") == ids[at - 1] }
+      if at < 9 { expect shown.text_at("revised_as") == ids[at + 1] }
+    }
+
+    expect chief.get("/manuscripts").body == before
+  })
+}
+
+test "a revision's authors become coauthors on its day, and correcting it keeps its round" {
+  after_first_round((chief, first, _) => {
+    put_person(chief, "yan", "Quito")
+    second = revise(chief, first, ["zed", "yan"])
+    wait(day)
+    third = revise(chief, second, ["zed", "yan"])
+    expect chief.get("/coauthorships/yan/zed").json_at("dates") == `["2027-03-02","2027-03-01"]`
+
+    corrected = chief.put("/manuscripts/{third}", manuscript_form(["zed"], ["bees"], 1))
+    expect corrected.int_at("round") == 3 and corrected.text_at("revises") == second
+  })
+}
+
+test "a review that a revision takes back makes room for the new round" {
+  with_journal(chief => {
+    ann = new_referee(chief, "ann", ["bees"], limit: 1)
+    first = enter(chief, ["zed"], ["bees"], 1)
+    expect answer(ann, first, "accept").status() == 204
+    expect at_stage(chief, revise(chief, first), "offered") == ["ann"]
+    expect at_stage(chief, first, "not_needed") == ["ann"]
+  })
+}
+
 // ## Upgrading
 
 fn either_release() -> u8 {
@@ -949,6 +1045,31 @@ test "an acceptance that races a new conflict doesn't stand" {
   })
 }
 
+test "of three revisions at once, one succeeds" {
+  with_journal(chief => {
+    id = enter(chief, ["zed"], ["bees"], 1)
+    statuses = simulate(only: [], () => tasks.map_index(3, _ => try_revising(chief, id).status()))
+    expect statuses.sorted() == [201, 409, 409]
+    expect scene.listed(chief).size == 2
+  })
+}
+
+test "whatever fails, a round is closed together with its revision, which a repeat doesn't add to" {
+  with_journal(chief => {
+    enroll(chief, "ann", ["bees"])
+    (first, repeater) =
+      (enter(chief, ["zed"], ["bees"], 1), chief.with_header("idempotency-key", "k"))
+    reply = simulate(() => try_revising(repeater, first))
+
+    is_revised = scene.listed(chief).size == 2
+    if reply.end is :status(201) { expect is_revised }
+    expect at_stage(chief, first, if is_revised { "not_needed" } else { "offered" }) == ["ann"]
+
+    second = revise(repeater, first)
+    expect scene.listed(chief) == [first, second] and at_stage(chief, second, "offered") == ["ann"]
+  })
+}
+
 test "whatever fails, a decline is saved together with the wave that it opens" {
   with_journal(chief => {
     ann = new_referee(chief, "ann", ["bees"]).with_header("idempotency-key", "k")
@@ -988,6 +1109,7 @@ test "whatever fails, a report that was acknowledged is kept, and a repeat doesn
 fn pry(outsiders: [TestClient], id: Str) {
   for outsider in outsiders {
     for verb in ["advance", "close"] { _ = outsider.post("/manuscripts/{id}/{verb}", "") }
+    _ = try_revising(outsider, id)
     _ = outsider.delete("/manuscripts/{id}/referees/ann")
     _ = outsider.delete("/coauthorships/ann/zed")
     _ = outsider.delete("/referees/ann/account")
@@ -1131,6 +1253,7 @@ fn set_up_customer(name: Str) -> Customer {
   expect report(referee, ids[0], "A report by {name}").status() == 204
   expect answer(referee, ids[2], "decline").status() == 204
   expect chief.delete("/manuscripts/{ids[3]}/referees/{name}").status() == 200
+  _ = revise(chief, ids[3], ["{name}-friend"], ["{name} studies"])
   Customer {
     people: [referee],
     staff: [chief],

@@ -4,7 +4,7 @@ import format
 import json { Json }
 import time
 import server/http { Request, Response }
-import server/saved_state { Edit }
+import server/saved_state { Edit, Tx }
 import server/verbs { Verbs }
 import ./access { Editor }
 import ./candidates { ConflictView }
@@ -21,6 +21,7 @@ pub fn add_routes(edit router: http.Router<Text>) {
   router.read("GET /manuscripts", list)
   router.read("GET /manuscripts/:id", show)
   router.write("PUT /manuscripts/:id", correct)
+  router.write("POST /manuscripts/:id/revise", revise)
   router.write("POST /manuscripts/:id/advance", advance)
   router.write("POST /manuscripts/:id/close", close)
   router.write("DELETE /manuscripts/:id/referees/:person", remove_referee)
@@ -40,7 +41,13 @@ data ManuscriptForm is Json {
   panel_size: PanelSize,
 }
 
-fn ManuscriptForm.checked(self, state: State, account: Str, entered_at: Moment) -> Manuscript {
+fn ManuscriptForm.checked(
+  self,
+  state: State,
+  account: Str,
+  entered_at: Moment,
+  earlier_rounds: [Text],
+) -> Manuscript {
   manuscript = Manuscript {
     title: @title,
     abstract: @abstract,
@@ -49,6 +56,7 @@ fn ManuscriptForm.checked(self, state: State, account: Str, entered_at: Moment) 
     authors: people.known(state, "authors", @authors),
     panel_size: @panel_size,
     entered_at,
+    earlier_rounds,
   }
 
   access.require_not_author(state, account, manuscript)
@@ -58,9 +66,7 @@ fn ManuscriptForm.checked(self, state: State, account: Str, entered_at: Moment) 
 fn enter(editor: Editor, request: Request, form: ManuscriptForm) -> Response {
   database.write(request, editor, (state, tx) => {
     id = tx.new_id()
-    if state.manuscripts.has(id) { panic("a new id is in use") }
-    state.searches.insert(id, Search {})
-    save(edit state, id, form.checked(state, tx.user_id, tx.now), tx.now)
+    add(edit state, id, form.checked(state, tx.user_id, tx.now, earlier_rounds: []), tx.now)
     http.json_of(201, summary(state, id, tx.now))
   })
 }
@@ -75,16 +81,58 @@ fn write_to(id: Str, request: Request, editor: Editor, change: Edit<State, Respo
 fn correct(editor: Editor, request: Request, id: Str, form: ManuscriptForm) -> Response {
   write_to(id, request, editor, (state, tx) => {
     former = still_open(state, tx.user_id, id)
-    corrected = form.checked(state, tx.user_id, former.entered_at)
-
-    // A new author may be the editor who entered it, and mustn't be sent that reply again.
-    for author in corrected.authors.filter(author => not former.authors.has(author)) {
-      for account in state.accounts_of(author) { tx.withhold_stored_responses(account) }
-    }
-
+    corrected = form.checked(state, tx.user_id, former.entered_at, former.earlier_rounds)
+    withhold_from_new_authors(state, edit tx, former, corrected)
     save(edit state, id, corrected, tx.now)
     http.json_of(200, summary(state, id, tx.now))
   })
+}
+
+const max_rounds = 10
+
+// Enters the paper's next round, and closes this one if it's open.
+fn revise(editor: Editor, request: Request, id: Str, form: ManuscriptForm) -> Response {
+  write_to(id, request, editor, (state, tx) => {
+    former = revisable(state, tx.user_id, id)
+    revision = form.checked(state, tx.user_id, tx.now, former.earlier_rounds + [id])
+    withhold_from_new_authors(state, edit tx, former, revision)
+
+    // This comes first, so that the referees whom it frees have room for the new round.
+    if not former.is_closed { end_search(edit state, id, tx.now) }
+
+    new_id = tx.new_id()
+    add(edit state, new_id, revision, tx.now)
+    http.json_of(201, summary(state, new_id, tx.now))
+  })
+}
+
+fn revisable(state: State, account: Str, id: Str) -> Manuscript {
+  manuscript = access.manuscript_for(state, account, id)
+  if not state.later_rounds(id).is_empty() {
+    fail error.conflict("that manuscript has been revised already", code: "already_revised")
+  }
+
+  if manuscript.round() >= max_rounds {
+    fail error.conflict("a paper can have at most {max_rounds} rounds", code: "too_many_rounds")
+  }
+
+  manuscript
+}
+
+// A new author may be the editor who entered the paper, and mustn't be sent that reply again.
+fn withhold_from_new_authors(state: State, edit tx: Tx, former: Manuscript, latest: Manuscript) {
+  for author in latest.authors.filter(author => not former.authors.has(author)) {
+    for account in state.accounts_of(author) { tx.withhold_stored_responses(account) }
+  }
+}
+
+fn add(edit state: State, id: Str, manuscript: Manuscript, now: Moment) {
+  if state.manuscripts.has(id) or not state.later_rounds(id).is_empty() {
+    panic("a new id is in use")
+  }
+
+  state.searches.insert(id, Search {})
+  save(edit state, id, manuscript, now)
 }
 
 fn save(edit state: State, id: Str, manuscript: Manuscript, now: Moment) {
@@ -126,13 +174,18 @@ fn advance(editor: Editor, request: Request, id: Str) -> Response {
   })
 }
 
-// Ends the search for good, and frees the referees who haven't reported.
 fn close(editor: Editor, request: Request, id: Str) -> Response {
   write_to(id, request, editor, (state, tx) => {
-    state.manuscripts.put(id, Manuscript { ..still_open(state, tx.user_id, id), is_closed: true })
-    recruiting.advance(edit state, id, tx.now)
+    _ = still_open(state, tx.user_id, id)
+    end_search(edit state, id, tx.now)
     http.json_of(200, summary(state, id, tx.now))
   })
+}
+
+// Ends the search for good, and frees the referees who haven't reported.
+fn end_search(edit state: State, id: Str, now: Moment) {
+  state.manuscripts.put(id, Manuscript { ..state.manuscript(id), is_closed: true })
+  recruiting.advance(edit state, id, now)
 }
 
 // This is how an editor replaces someone who accepted and then went quiet.
@@ -193,6 +246,9 @@ type Status = searching | complete | closed
 data Summary is Json {
   id: Text,
   title: Text,
+  round: Int,
+  revises: Text?,
+  revised_as: Text?,
   status: Status,
   panel: List<Text>,
   empty_seats: Int,
@@ -224,6 +280,9 @@ fn summary(state: State, id: Str, now: Moment) -> Summary {
   Summary {
     id,
     title: paper.manuscript.title,
+    round: paper.manuscript.round(),
+    revises: paper.manuscript.earlier_rounds.last(),
+    revised_as: state.later_rounds(id).first(),
     status: if paper.manuscript.is_closed {
       :closed
     } else if needs.is_empty() {

@@ -52,6 +52,27 @@ pub fn coauthorship_is_mutual(before: State, after: State) -> Bool {
   })
 }
 
+// ## Rounds
+
+// A manuscript joins the end of a line, keeps its place, and doesn't change once it's been revised.
+pub fn rounds_form_a_line(before: State, after: State) -> Bool {
+  after.manuscripts.all_changes(before.manuscripts, (id, was, now) => {
+    manuscript = now else return false
+    before.later_rounds(id).is_empty() and match was {
+      some(former) => manuscript.earlier_rounds == former.earlier_rounds
+      none => extends_its_line(after, id, manuscript)
+    }
+  })
+}
+
+fn extends_its_line(state: State, id: Str, manuscript: Manuscript) -> Bool {
+  last = manuscript.earlier_rounds.last() else return true
+  state.manuscripts.get(last) is some(previous)
+    and previous.is_closed
+    and manuscript.earlier_rounds == previous.earlier_rounds + [last]
+    and state.later_rounds(last).all(later => later == id)
+}
+
 // ## Limits
 
 pub fn referee_sets_limit(before: State, after: State, tx: Tx) -> Bool {

@@ -18,7 +18,7 @@ fn broken_by(user: Str, make_edit: fn(edit State)) -> Text {
 
 fn journal() -> State {
   var state = State {}
-  for person in ["author", "ann", "bo", "cy", "coauthor"] {
+  for person in ["author", "ann", "bo", "cy", "coauthor", "successor"] {
     move(edit state, person, "{person}'s lab")
   }
 
@@ -38,6 +38,10 @@ fn journal() -> State {
   put_invitation(edit state, "old", "ann", :reported)
   put_report(edit state, "old", "Sound.")
   state.identities.put("editor and author", "author")
+
+  put_manuscript(edit state, "round 1", ["author"])
+  close(edit state, "round 1")
+  put_revision(edit state, "round 2", ["round 1"], "successor")
   state
 }
 
@@ -52,6 +56,15 @@ fn put_manuscript(edit state: State, id: Str, authors: List<Text>) {
     panel_size: 1,
     entered_at: today,
   })
+}
+
+fn put_revision(edit state: State, id: Str, earlier_rounds: List<Text>, author: Str = "author") {
+  put_manuscript(edit state, id, [author])
+  state.manuscripts.put(id, Manuscript { ..state.manuscript(id), earlier_rounds })
+}
+
+fn close(edit state: State, id: Str) {
+  expect state.manuscripts.update(id, it => it.is_closed = true)
 }
 
 fn put_invitation(edit state: State, manuscript: Str, referee: Str, stage: Stage) {
@@ -112,6 +125,25 @@ test "coauthorship goes both ways" {
   expect broken_by("editor", state => state.record_coauthors(["ann", "bo"], on)) == ""
   expect broken_by("editor", state => state.coauthors.put(("ann", "bo"), on))
     == "coauthorship goes both ways"
+}
+
+test "a paper's rounds form one line, and only the latest is open" {
+  rule = "a paper's rounds form one line, and only the latest is open"
+  (is_closed, skips_first) = (each(false, true), each(false, true))
+  expect broken_by("editor", state => {
+    if is_closed { close(edit state, "round 2") }
+    put_revision(
+      edit state,
+      "round 3",
+      if skips_first { ["round 2"] } else { ["round 1", "round 2"] },
+    )
+  }) == if is_closed and not skips_first { "" } else { rule }
+
+  expect broken_by("editor", state => put_revision(edit state, "branch", ["round 1"])) == rule
+  expect broken_by("editor", state => put_revision(edit state, "orphan", ["unknown"])) == rule
+  expect broken_by("editor", state => put_manuscript(edit state, "round 1", ["author"])) == rule
+  expect broken_by("editor", state => put_revision(edit state, "round 2", [])) == rule
+  expect broken_by("editor", state => state.manuscripts.remove("round 1")) == rule
 }
 
 test "only a referee changes their limit, or pauses" {

@@ -108,6 +108,19 @@ pub fn enter(
   reply.text_at("id")
 }
 
+// Revises a manuscript, and returns the id of the new round.
+pub fn revise(
+  editor: TestClient,
+  id: Str,
+  authors: List<Text> = ["zed"],
+  subjects: List<Text> = ["bees"],
+  panel_size: Int = 2,
+) -> Text {
+  reply = editor.post("/manuscripts/{id}/revise", manuscript_form(authors, subjects, panel_size))
+  expect reply.status() == 201
+  reply.text_at("id")
+}
+
 // The referees whose invitation to review the manuscript is at this stage.
 pub fn at_stage(editor: TestClient, id: Str, stage: Str) -> List<Text> {
   reply = editor.get("/manuscripts/{id}")
@@ -143,6 +156,7 @@ fn try_each_route(editor: TestClient, id: Str, referee: Str) -> List<(Int, Text)
     editor.get("/manuscripts/{id}"),
     editor.get("/manuscripts/{id}/candidates"),
     editor.put("/manuscripts/{id}", manuscript_form([referee], ["bees"], 1)),
+    editor.post("/manuscripts/{id}/revise", manuscript_form([referee], ["bees"], 1)),
     editor.post("/manuscripts/{id}/advance", ""),
     editor.delete("/manuscripts/{id}/referees/{referee}"),
     editor.post("/manuscripts/{id}/close", ""),

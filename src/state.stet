@@ -64,14 +64,17 @@ pub data Manuscript {
   panel_size: PanelSize,
   entered_at: Moment,
   is_closed: Bool = false,
+  earlier_rounds: List<Text> = [],  // the manuscripts that it's a revision of, oldest first
 }
+
+pub fn Manuscript.round(self) -> Int { @earlier_rounds.size + 1 }
 
 pub Manuscript is store.Row {
   version = 2
   fn upgrade(take old: old_rows.ManuscriptV1) -> Manuscript { old.upgraded() }
 }
 
-pub data ManuscriptIndexes { author: store.Index<Text> }
+pub data ManuscriptIndexes { author: store.Index<Text>, earlier_round: store.Index<Text> }
 
 pub ManuscriptIndexes is store.Indexes<Text, Manuscript> {
   fn add_keys(edit self, _id: Text, manuscript: Manuscript) {
@@ -79,7 +82,12 @@ pub ManuscriptIndexes is store.Indexes<Text, Manuscript> {
       @author.has(author) == ((old @author).has(author) or manuscript.authors.has(author))
     }
 
+    claim every id: Text {
+      @earlier_round.has(id) == ((old @earlier_round).has(id) or manuscript.earlier_rounds.has(id))
+    }
+
     for author in manuscript.authors { @author.add(author) }
+    for id in manuscript.earlier_rounds { @earlier_round.add(id) }
   }
 }
 
@@ -243,6 +251,12 @@ pub State is saved_state.Stored {
     )
     proved require have_room
 
+    in_line = tx.keeps_rule(
+      "a paper's rounds form one line, and only the latest is open",
+      rules.rounds_form_a_line(before, after),
+    )
+    proved require in_line
+
     // Every change takes a paper away from anyone whom it gives a conflict, so that guard never has
     // to refuse an editor's correction.
     if not tx.skips_proof {
@@ -338,6 +352,15 @@ pub fn State.manuscripts_by(self, author: Str) -> List<Text> {
   }
 
   @manuscripts.all_with_key(it => it.author, author).keys()
+}
+
+// The rounds that came after this one. They're oldest first, since later ids sort last.
+pub fn State.later_rounds(self, id: Str) -> List<Text> {
+  claim every later: Text {
+    result.has(later) == (@manuscripts.row(later) is some(it) and it.earlier_rounds.has(id))
+  }
+
+  @manuscripts.all_with_key(it => it.earlier_round, id).keys()
 }
 
 // The accounts that the chief has said are this person.
