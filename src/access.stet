@@ -15,8 +15,14 @@ pub fn require_chief(editor: Editor) {
   if editor.role < chief_role { fail error.forbidden("only the chief editor may do that") }
 }
 
-pub fn is_author(state: State, account: Str, manuscript: Manuscript) -> Bool {
-  state.identities.get(account) is some(person) and manuscript.authors.has(person)
+// Whether the account is an author of this manuscript, or of another round of its paper.
+pub fn is_author(state: State, account: Str, id: Str, manuscript: Manuscript) -> Bool {
+  claim if state.manuscripts.row(id) == manuscript { result == wrote(state, account, id) }
+
+  person = state.identities.get(account) else return false
+  manuscript.authors.has(person)
+    or manuscript.earlier_rounds.any(round => state.lists_author(round, person))
+    or state.later_rounds(id).any(round => state.lists_author(round, person))
 }
 
 // Looks up a manuscript for an editor. One of their own gets 404, as if it didn't exist.
@@ -25,12 +31,12 @@ pub fn manuscript_for(state: State, account: Str, id: Str) -> Manuscript {
   claim if succeeds { state.manuscripts.row(id) == result }
 
   found = state.manuscripts.get(id)
-  is_own = found is some(manuscript) and is_author(state, account, manuscript)
+  is_own = found is some(manuscript) and is_author(state, account, id, manuscript)
   error.found(if is_own { none } else { found })
 }
 
 pub fn require_not_author(state: State, account: Str, manuscript: Manuscript) {
-  if is_author(state, account, manuscript) {
+  if state.identities.get(account) is some(person) and manuscript.authors.has(person) {
     fail error.forbidden("another editor has to handle your own manuscript", code: "own_manuscript")
   }
 }

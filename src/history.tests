@@ -22,6 +22,7 @@ pub type Step =
   | remove(u8)
   | enter(Draft)
   | correct(u8, Draft)
+  | revise(u8, Draft?)  // With no draft, the new round is like the last.
   | close(u8)
   | move(Who, lab: Few)
   | write_together(Who, Who)
@@ -119,10 +120,11 @@ fn Journal.take_step(edit self, step: Step) {
       (authors, subjects, seats) = (draft.authors(), draft.topics.subjects(), 1 + draft.extra_seats)
       id = scene.enter(@chief, authors, subjects, seats)
       entered_on = @chief.get("/manuscripts/{id}").text_at("entered_at").first_bytes(10)
-      @model.papers.push(Paper { id, authors, subjects, seats, entered_on })
+      @model.papers.push(Paper { id, first_id: id, authors, subjects, seats, entered_on })
       @model.write_together(authors, entered_on)
     }
     :correct(pick, draft) => @correct(pick % @model.papers.size, draft)
+    :revise(pick, draft) => @revise(pick % @model.papers.size, draft)
     :close(pick) => {
       edit paper = @model.papers[pick % @model.papers.size]
       expect @chief.post("/manuscripts/{paper.id}/close", "").status()
@@ -177,6 +179,32 @@ fn Journal.correct(edit self, at: Int, draft: Draft) {
 
   @model.papers[at] = Paper { ..paper, authors, subjects, seats }
   if authors.sorted() != paper.authors.sorted() { @model.write_together(authors, paper.entered_on) }
+}
+
+// Revises the latest round of the paper that has a round at this position.
+fn Journal.revise(edit self, at: Int, draft: Draft?) {
+  former = @model.rounds(@model.papers[at]).last() else panic("a paper has a round")
+  (authors, subjects, seats) = if draft is some(it) {
+    (it.authors(), it.topics.subjects(), 1 + it.extra_seats)
+  } else {
+    (former.authors, former.subjects, former.seats)
+  }
+
+  form = scene.manuscript_form(authors, subjects, seats)
+  reply = @chief.post("/manuscripts/{former.id}/revise", form)
+  expect reply.status() == if former.round == 10 { 409 } else { 201 }
+  expect @chief.post("/manuscripts/{@model.papers[at].id}/revise", form).status() == 409
+  if former.round == 10 { return }
+
+  for edit paper in @model.papers {
+    if paper.id == former.id { paper.is_closed = true }
+  }
+
+  id = reply.text_at("id")
+  entered_on = @chief.get("/manuscripts/{id}").text_at("entered_at").first_bytes(10)
+  (first_id, round) = (former.first_id, former.round + 1)
+  @model.papers.push(Paper { id, first_id, round, authors, subjects, seats, entered_on })
+  @model.write_together(authors, entered_on)
 }
 
 fn Journal.remove_coauthorship(edit self, pick: Int) {
@@ -238,6 +266,7 @@ fn Journal.check_manuscripts(edit self) {
       expect not (paper.is_held_by(who) and @model.has_conflict(paper, who))
     }
 
+    expect shown.int_at("round") == paper.round
     expect shown.text_at("status") == @model.status(paper)
     expect shown.json_at("panel") == json.encode(@model.panel(paper))
     expect shown.int_at("empty_seats") == @model.empty_seats(paper)
@@ -329,11 +358,11 @@ fn Journal.check_referees(self) {
   }
 }
 
-// The editor sees every manuscript but their own.
+// The editor sees every manuscript but the rounds of their own papers.
 fn Journal.check_editor(self) {
   var others = List<Text>()
   for paper in @model.papers {
-    if @model.editor_is is some(who) and paper.authors.has(who) {
+    if @model.editor_is is some(who) and @model.rounds(paper).any(it => it.authors.has(who)) {
       scene.expect_hidden(@editor, paper.id, paper.at_stage("offered").first() else who)
     } else {
       others.push(paper.id)

@@ -897,6 +897,44 @@ test "a review that a revision takes back makes room for the new round" {
   })
 }
 
+test "an editor can't revise a paper to list themselves, and sees no round of one that does" {
+  after_first_round((chief, first, _) => {
+    eve = appoint_eve(chief)
+    expect identify(chief, "eve", "eve").status() == 204
+    refusal = try_revising(eve, first, ["zed", "eve"])
+    expect refusal.status() == 403 and refusal.text_at("error") == "own_manuscript"
+    expect eve.get("/manuscripts/{first}").text_at("status") == "complete"
+
+    second = revise(chief, first, ["zed", "eve"])
+    expect scene.listed(eve).is_empty()
+    for id in [first, second] { scene.expect_hidden(eve, id, "ann") }
+
+    third = revise(chief, second)
+    for id in [third, revise(chief, third)] { scene.expect_hidden(eve, id, "ann") }
+    expect scene.listed(eve).is_empty()
+  })
+}
+
+test "repeating a request doesn't show an editor the rounds before one that lists them" {
+  is_by_correction = each(false, true)
+  with_journal(chief => {
+    eve = appoint_eve(chief)
+    expect identify(chief, "eve", "eve").status() == 204
+    (entering, revising) =
+      (eve.with_header("idempotency-key", "enter"), eve.with_header("idempotency-key", "revise"))
+    first = enter(entering, ["zed"], ["bees"], 1)
+    third = revise(chief, revise(revising, first), if is_by_correction { ["zed"] } else { ["eve"] })
+    if is_by_correction {
+      expect chief.put("/manuscripts/{third}", manuscript_form(["eve"], ["bees"], 1)).status()
+        == 200
+    }
+
+    expect try_revising(revising, first).status() == 404
+    expect entering.post("/manuscripts", manuscript_form(["zed"], ["bees"], 1)).text_at("error")
+      == "already_done"
+  })
+}
+
 // ## Upgrading
 
 fn either_release() -> u8 {

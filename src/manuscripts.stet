@@ -211,7 +211,7 @@ fn page_for(state: State, account: Str, wanted: Wanted, now: Moment) -> Listing<
   claim every item in result.items { not wrote(state, account, item.id) }
 
   page = state.manuscripts.all().reversed().page(wanted.from, wanted.limit, (id, manuscript) => {
-    if access.is_author(state, account, manuscript) { return none }
+    if access.is_author(state, account, id, manuscript) { return none }
     id
   })
 

@@ -20,6 +20,8 @@ pub data Paper {
   entered_on: Text,
   is_closed: Bool = false,
   invitations: Map<Text, Invitation> = Map(),
+  first_id: Text,  // that of its first round, which all of its rounds share
+  round: Int = 1,
 }
 
 // One paper by two people, whose ids are in order.
@@ -46,6 +48,12 @@ pub fn Paper.is_held_by(self, who: Str) -> Bool { @stage_of(who) is "offered" | 
 
 pub fn Model.count(self, who: Str, stage: Str) -> Int {
   @papers.count(paper => paper.stage_of(who) == stage)
+}
+
+// ## Rounds
+
+pub fn Model.rounds(self, paper: Paper) -> List<Paper> {
+  @papers.filter(it => it.first_id == paper.first_id)
 }
 
 // ## Conflicts

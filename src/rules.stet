@@ -5,7 +5,7 @@ import server/saved_state { Tx }
 import ./access
 import ./names
 import ./state { Manuscript, Referee, Stage, State }
-import ./terms { has_room, is_offered, is_sound }
+import ./terms { has_room, is_offered, is_sound, wrote }
 
 // ## Records
 
@@ -41,9 +41,12 @@ pub fn author_leaves_manuscript_alone(before: State, after: State, tx: Tx) -> Bo
 }
 
 fn is_by(state: State, account: Str, id: Str) -> Bool {
-  state.identities.get(account) is some(person)
-    and state.manuscripts.get(id) is some(manuscript)
-    and manuscript.authors.has(person)
+  claim if result { wrote(state, account, id) }
+
+  person = state.identities.get(account) else return false
+  manuscript = state.manuscripts.get(id) else return false
+  rounds = manuscript.earlier_rounds + [id] + state.later_rounds(id)
+  rounds.any(round => state.lists_author(round, person))
 }
 
 pub fn coauthorship_is_mutual(before: State, after: State) -> Bool {

@@ -118,6 +118,7 @@ test "no editor changes their own manuscript" {
   expect broken_by(user, state => put_manuscript(edit state, "third", ["bo", "author"])) == broken
   expect broken_by(user, state => put_manuscript(edit state, "first", ["bo"])) == broken
   expect broken_by(user, state => state.set_stage("first", "ann", :removed)) == broken
+  expect broken_by(user, state => close(edit state, "round 2")) == broken
 }
 
 test "coauthorship goes both ways" {

@@ -10,7 +10,7 @@ import ./old_rows
 import ./panel { PanelSize }
 import ./recruiting
 import ./rules
-import ./terms { is_sound }
+import ./terms { is_sound, is_written_by }
 
 // An author, a referee or both. `workplaces` are the current ones.
 pub data Person { name: Name, workplaces: List<Workplace> }
@@ -352,6 +352,12 @@ pub fn State.manuscripts_by(self, author: Str) -> List<Text> {
   }
 
   @manuscripts.all_with_key(it => it.author, author).keys()
+}
+
+pub fn State.lists_author(self, id: Str, person: Str) -> Bool {
+  claim result == is_written_by(self, id, person)
+
+  @manuscripts.read(id, manuscript => manuscript.authors.has(person)) == true
 }
 
 // The rounds that came after this one. They're oldest first, since later ids sort last.

@@ -6,6 +6,17 @@ import ./panel { Need }
 import ./state { State }
 import ./waves { Prospect }
 
+// ## Rounds
+
+// Whether `earlier` is a round of the same paper as `id`, and came before it.
+pub spec fn precedes(state: State, earlier: Text, id: Text) -> Bool {
+  state.manuscripts.row(id) is some(manuscript) and manuscript.earlier_rounds.has(earlier)
+}
+
+pub spec fn is_written_by(state: State, id: Text, person: Text) -> Bool {
+  state.manuscripts.row(id) is some(manuscript) and manuscript.authors.has(person)
+}
+
 // ## Conflicts
 
 // Whether the referee is neither an author of the manuscript, nor an author's colleague or recent
@@ -68,11 +79,12 @@ pub proof fn stays_sound(state: State, today: Date, later: Date) {
 
 // ## Editors
 
-// Whether the chief has said that this account is one of the manuscript's authors.
+// Whether the chief has said that this account is an author of any round of the manuscript's paper.
 pub spec fn wrote(state: State, account: Text, id: Text) -> Bool {
-  state.identities.row(account) is some(person)
-    and state.manuscripts.row(id) is some(manuscript)
-    and manuscript.authors.has(person)
+  state.identities.row(account) is some(person) and any round: Text {
+    is_written_by(state, round, person)
+      and (round == id or precedes(state, round, id) or precedes(state, id, round))
+  }
 }
 
 // ## Edits
