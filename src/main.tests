@@ -12,7 +12,7 @@ import ./history
 import ./last_release
 import ./papers
 import ./scene {
-  answer, report, at_stage, enroll, enter, identify, new_editor, link_account, log_in,
+  answer, report, at_stage, candidate, enroll, enter, identify, new_editor, link_account, log_in,
   manuscript_form, new_referee, newcomer, put_coauthors, put_person, revise, sign_up,
 }
 import ./workplaces
@@ -894,6 +894,22 @@ test "a review that a revision takes back makes room for the new round" {
     expect answer(ann, first, "accept").status() == 204
     expect at_stage(chief, revise(chief, first), "offered") == ["ann"]
     expect at_stage(chief, first, "not_needed") == ["ann"]
+  })
+}
+
+test "an earlier round's author has a conflict, but their colleague doesn't" {
+  after_first_round((chief, first, _) => {
+    _ = newcomer(chief, "zed", ["bees"])
+    put_person(chief, "yan", "Quito")
+    second = revise(chief, first, ["yan"])
+    put_person(chief, "di", "zed lab")
+    third = revise(chief, second, ["yan"], panel_size: 10)
+    for id in [second, third] {
+      expect candidate(chief, id, "zed", "standing") == "conflict"
+      expect candidate(chief, id, "zed", "conflict.kind") == "author"
+    }
+
+    expect candidate(chief, third, "di", "standing") == "offered"
   })
 }
 

@@ -56,6 +56,10 @@ pub fn Model.rounds(self, paper: Paper) -> List<Paper> {
   @papers.filter(it => it.first_id == paper.first_id)
 }
 
+pub fn Model.earlier_rounds(self, paper: Paper) -> List<Paper> {
+  @papers.filter(it => it.first_id == paper.first_id and it.round < paper.round)
+}
+
 // ## Conflicts
 
 pub fn Model.write_together(edit self, people: [Text], on: Str) {
@@ -74,7 +78,7 @@ pub fn Model.is_needed(self, coauthorship: Coauthorship) -> Bool {
 }
 
 pub fn Model.has_conflict(self, paper: Paper, who: Str) -> Bool {
-  paper.authors.any(author => {
+  @earlier_rounds(paper).any(it => it.authors.has(who)) or paper.authors.any(author => {
     author == who
       or @people[author].lab == @people[who].lab
       or @coauthorships.any(it => it.people.has(who) and it.people.has(author))

@@ -9,7 +9,7 @@ import ./state { adds_no_reviews, database, Invitation, Manuscript, Referee, Sea
 import ./terms {
   answers_nothing, are_colleagues, holds, is_open, keeps_records, only_withdraws, can_be_asked,
   describes, has_chance, has_expertise, has_reader, is_candidate, is_impartial, is_qualified,
-  lists_panel, would_help, new_offers_fit, has_room, is_offered,
+  lists_panel, would_help, new_offers_fit, has_room, is_offered, wrote_earlier_round,
 }
 import ./waves { demand, has_nobody_to_spare, Prospect, supply }
 
@@ -19,7 +19,13 @@ const year = 365 * 24h
 const retry_after = 1h
 
 // A manuscript, with what it takes to judge a referee for it on one day.
-pub data Paper { id: Text, manuscript: Manuscript, byline: Byline, today: Date }
+pub data Paper {
+  id: Text,
+  manuscript: Manuscript,
+  byline: Byline,
+  earlier_authors: Set<Text>,
+  today: Date,
+}
 
 pub fn paper_at(state: State, id: Str, now: Moment) -> Paper {
   claim result.id == id and result.today == time.date(now) and result.is_drawn_from(state)
@@ -30,11 +36,16 @@ pub fn paper_at(state: State, id: Str, now: Moment) -> Paper {
     workplaces: state.person(author).workplaces,
   })
 
-  Paper { id, manuscript, byline: Byline(authors), today: time.date(now) }
+  earlier_authors =
+    Set.of(manuscript.earlier_rounds.flat_map(round => state.manuscript(round).authors))
+  Paper { id, manuscript, byline: Byline(authors), earlier_authors, today: time.date(now) }
 }
 
 pub spec fn Paper.is_drawn_from(self, state: State) -> Bool {
   state.manuscripts.row(@id) == @manuscript
+    and (every person: Text {
+      @earlier_authors.has(person) == wrote_earlier_round(state, @id, person)
+    })
     and @byline.authors.size == @manuscript.authors.size
     and every i, author in @byline.authors {
       author.id == @manuscript.authors[i]
@@ -47,6 +58,7 @@ pub fn Paper.conflict(self, state: State, referee: Str) -> Conflict? {
     (result is none) == is_impartial(state, @id, referee, @today)
   }
 
+  if @earlier_authors.has(referee) { return :author }
   conflicts.find(referee, state.person(referee).workplaces, @byline, state.coauthors, @today)
 }
 

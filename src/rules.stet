@@ -175,9 +175,12 @@ fn is_fair(state: State, key: (Text, Text), now: Moment) -> Bool {
 
   if state.invitations.get(key)?.stage is not some(:offered | :accepted) { return true }
 
-  (manuscript, referee) = key
+  (id, referee) = key
+  manuscript = state.manuscript(id)
+  if manuscript.earlier_rounds.any(round => state.lists_author(round, referee)) { return false }
+
   workplaces = state.person(referee).workplaces
-  state.manuscript(manuscript).authors.all(author => {
+  manuscript.authors.all(author => {
     // This runs for every author of every offer, so it doesn't copy their record.
     is_colleague = state.people.read(author, writer => {
       writer.workplaces.any(place => names.has_match(workplaces, place))

@@ -168,6 +168,12 @@ test "nobody with a conflict is offered a paper" {
     == if referee == "bo" { "" } else { conflict_rule }
 }
 
+test "an earlier round's author isn't offered a paper, though their colleagues and coauthors may be" {
+  referee = each("author", "colleague", "coauthor")
+  expect broken_by("editor", state => put_invitation(edit state, "round 2", referee, :offered))
+    == if referee == "author" { conflict_rule } else { "" }
+}
+
 test "no change to the records leaves someone holding a paper that they have a conflict with" {
   expect broken_by("editor", state => move(edit state, "ann", "author's lab")) == conflict_rule
   expect broken_by("editor", state => move(edit state, "author", "bo's lab")) == conflict_rule

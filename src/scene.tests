@@ -134,6 +134,18 @@ pub fn at_stage(editor: TestClient, id: Str, stage: Str) -> List<Text> {
   found
 }
 
+// A field of what editors are told about this candidate for the manuscript, without any quotes.
+pub fn candidate(editor: TestClient, id: Str, referee: Str, field: Str) -> Text {
+  reply = editor.get("/manuscripts/{id}/candidates")
+  for i in 0..reply.int_at("items.size") {
+    if reply.text_at("items.{i}.referee") == referee {
+      return reply.json_at("items.{i}.{field}").replace(`"`, "")
+    }
+  }
+
+  panic("they aren't a candidate")
+}
+
 // `verb` is "accept" or "decline".
 pub fn answer(referee: TestClient, id: Str, verb: Str) -> Reply {
   referee.post("/me/offers/{id}/{verb}", "")

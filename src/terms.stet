@@ -17,13 +17,28 @@ pub spec fn is_written_by(state: State, id: Text, person: Text) -> Bool {
   state.manuscripts.row(id) is some(manuscript) and manuscript.authors.has(person)
 }
 
+pub spec fn wrote_earlier_round(state: State, id: Text, person: Text) -> Bool {
+  any earlier: Text {
+    precedes(state, earlier, id) and is_written_by(state, earlier, person)
+  }
+}
+
+pub spec fn earlier_rounds_are_closed(state: State) -> Bool {
+  every id: Text {
+    every earlier: Text {
+      if precedes(state, earlier, id) { state.manuscripts.row(earlier)?.is_closed == true }
+    }
+  }
+}
+
 // ## Conflicts
 
 // Whether the referee is neither an author of the manuscript, nor an author's colleague or recent
-// coauthor.
+// coauthor, nor an author of an earlier round.
 pub spec fn is_impartial(state: State, id: Text, referee: Text, today: Date) -> Bool {
   state.manuscripts.row(id) is some(manuscript)
     and state.people.row(referee) is some(person)
+    and not wrote_earlier_round(state, id, referee)
     and every author in manuscript.authors {
       author != referee
         and state.people.row(author) is some(writer)
@@ -49,9 +64,10 @@ pub spec fn is_open(state: State, id: Text) -> Bool {
 }
 
 // Nobody holds a paper that they have a conflict with, or one that's closed. A coauthorship is only
-// looked up one way round, so it has to be stored both ways.
+// looked up one way round, so it has to be stored both ways. Earlier rounds have to be closed, so
+// that their authors can't change.
 pub spec fn is_sound(state: State, today: Date) -> Bool {
-  coauthors_are_mutual(state) and every id: Text {
+  coauthors_are_mutual(state) and earlier_rounds_are_closed(state) and every id: Text {
     every referee: Text {
       if holds(state, id, referee) {
         is_open(state, id) and is_impartial(state, id, referee, today)
