@@ -897,6 +897,27 @@ test "a review that a revision takes back makes room for the new round" {
   })
 }
 
+test "someone who dropped out of one round isn't asked about a later one, though they once reported" {
+  standing = each("declined", "expired", "removed")
+  after_first_round((chief, first, referees) => {
+    second = revise(chief, first, panel_size: 10)
+    match standing {
+      "declined" => expect answer(referees["ann"], second, "decline").status() == 204
+      "expired" => wait(14 * day)
+      else => expect chief.delete("/manuscripts/{second}/referees/ann").status() == 200
+    }
+
+    third = revise(chief, second, panel_size: 10)
+    for id in [third, revise(chief, third, panel_size: 10)] {
+      expect candidate(chief, id, "ann", "standing") == standing
+      expect candidate(chief, id, "cy", "standing") == "declined"
+      expect answer(referees["ann"], id, "accept").status() == 404
+    }
+
+    expect candidate(chief, enter(chief, ["zed"], ["bees"], 10), "ann", "standing") == "offered"
+  })
+}
+
 test "an earlier round's author has a conflict, but their colleague doesn't" {
   after_first_round((chief, first, _) => {
     _ = newcomer(chief, "zed", ["bees"])

@@ -14,7 +14,9 @@ import ./panel { PanelSize }
 import ./people { Authors }
 import ./recruiting
 import ./state { adds_no_reviews, database, Manuscript, Report, Search, Stage, State }
-import ./terms { answers_nothing, new_offers_fit, has_reader, is_sound, lists_panel, wrote }
+import ./terms {
+  answers_nothing, asks_no_dropouts, new_offers_fit, has_reader, is_sound, lists_panel, wrote,
+}
 
 pub fn add_routes(edit router: http.Router<Text>) {
   router.write("POST /manuscripts", enter)
@@ -141,7 +143,7 @@ fn save(edit state: State, id: Str, manuscript: Manuscript, now: Moment) {
   claim state.manuscripts.row(id) == manuscript
   claim state.manuscripts.differs_only_at((old state).manuscripts, id)
   claim if is_sound(old state, time.date(now)) { is_sound(state, time.date(now)) }
-  claim new_offers_fit(old state, state)
+  claim new_offers_fit(old state, state) and asks_no_dropouts(old state, state)
 
   former_authors = state.manuscripts.get(id)?.authors else []
   state.manuscripts.put(id, manuscript)

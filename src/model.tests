@@ -60,6 +60,12 @@ pub fn Model.earlier_rounds(self, paper: Paper) -> List<Paper> {
   @papers.filter(it => it.first_id == paper.first_id and it.round < paper.round)
 }
 
+// How they dropped out of an earlier round, if they did.
+fn Model.dropped_out(self, paper: Paper, who: Str) -> Text? {
+  stages = @earlier_rounds(paper).map(it => it.stage_of(who))
+  stages.first_where(stage => stage is "declined" | "expired" | "removed")
+}
+
 // ## Conflicts
 
 pub fn Model.write_together(edit self, people: [Text], on: Str) {
@@ -156,6 +162,7 @@ pub fn Model.chance(self, who: Str) -> Int {
 pub fn Model.standing(self, paper: Paper, who: Str) -> Text {
   stage = paper.stage_of(who)
   if stage is not "never_asked" | "conflicted" | "not_needed" | "no_room" { return stage }
+  if @dropped_out(paper, who) is some(how) { return how }
   if @has_conflict(paper, who) { return "conflict" }
   if @people[who].is_paused { return "paused" }
 

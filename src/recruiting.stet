@@ -10,6 +10,7 @@ import ./terms {
   answers_nothing, are_colleagues, holds, is_open, keeps_records, only_withdraws, can_be_asked,
   describes, has_chance, has_expertise, has_reader, is_candidate, is_impartial, is_qualified,
   lists_panel, would_help, new_offers_fit, has_room, is_offered, wrote_earlier_round,
+  has_dropped_out, asks_no_dropouts,
 }
 import ./waves { demand, has_nobody_to_spare, Prospect, supply }
 
@@ -102,6 +103,20 @@ pub fn Paper.needs(self, state: State) -> List<Need> {
   panel.needs(@manuscript.panel_size, @manuscript.subjects, @readers(state))
 }
 
+// ## Earlier rounds
+
+// How the referee dropped out of an earlier round, if they did.
+fn Paper.dropped_out_as(self, state: State, referee: Str) -> Stage? {
+  claim if @is_drawn_from(state) { (result is not none) == has_dropped_out(state, @id, referee) }
+
+  for round in @manuscript.earlier_rounds {
+    stage = state.invitations.get((round, referee))?.stage
+    if stage is some(:declined | :expired | :removed) { return stage }
+  }
+
+  none
+}
+
 // ## Who can be asked
 
 pub type Obstacle = already_asked(Stage) | paused | at_limit | has_other_offers | conflict(Conflict)
@@ -116,6 +131,7 @@ pub fn Paper.obstacle(self, state: State, id: Str, referee: Referee) -> Obstacle
     return :already_asked(earlier.stage)
   }
 
+  if @dropped_out_as(state, id) is some(stage) { return :already_asked(stage) }
   if @conflict(state, id) is some(conflict) { return :conflict(conflict) }
   if referee.is_paused { return :paused }
 
@@ -207,7 +223,7 @@ fn ranked(state: State, needs: [Need], candidates: [Prospect], now: Moment) -> L
 // changed.
 pub fn advance(edit state: State, id: Str, now: Moment) {
   claim offers_are_impartial(old state, state, time.date(now))
-  claim new_offers_fit(old state, state)
+  claim new_offers_fit(old state, state) and asks_no_dropouts(old state, state)
   claim adds_no_reviews(old state, state)
   claim keeps_records(old state, state) and answers_nothing(old state, state)
   claim every referee: Text {
@@ -363,7 +379,7 @@ fn Paper.next_wave(self, state: State, now: Moment) -> List<Prospect> {
 fn Paper.open_wave(self, edit state: State, now: Moment) {
   proved require @is_drawn_from(state)
   claim offers_are_impartial(old state, state, @today)
-  claim new_offers_fit(old state, state)
+  claim new_offers_fit(old state, state) and asks_no_dropouts(old state, state)
   claim keeps_records(old state, state) and answers_nothing(old state, state)
   claim adds_no_reviews(old state, state)
 

@@ -5,7 +5,7 @@ import server/saved_state { Tx }
 import ./access
 import ./names
 import ./state { Manuscript, Referee, Stage, State }
-import ./terms { has_room, is_offered, is_sound, wrote }
+import ./terms { has_dropped_out, has_room, is_offered, is_sound, wrote }
 
 // ## Records
 
@@ -74,6 +74,21 @@ fn extends_its_line(state: State, id: Str, manuscript: Manuscript) -> Bool {
     and previous.is_closed
     and manuscript.earlier_rounds == previous.earlier_rounds + [last]
     and state.later_rounds(last).all(later => later == id)
+}
+
+pub fn dropouts_are_not_asked(before: State, after: State) -> Bool {
+  after.invitations.all_changes(before.invitations, ((id, referee), _, now) => {
+    now?.stage != :offered or not dropped_out_earlier(after, id, referee)
+  })
+}
+
+fn dropped_out_earlier(state: State, id: Str, referee: Str) -> Bool {
+  claim result == has_dropped_out(state, id, referee)
+
+  rounds = state.manuscripts.read(id, it => it.earlier_rounds) else panic("a manuscript is gone")
+  rounds.any(round => {
+    state.invitations.get((round, referee))?.stage is some(:declined | :expired | :removed)
+  })
 }
 
 // ## Limits

@@ -39,8 +39,15 @@ fn journal() -> State {
   put_report(edit state, "old", "Sound.")
   state.identities.put("editor and author", "author")
 
+  // Each of this paper's referees is named for how their first round ended.
   put_manuscript(edit state, "round 1", ["author"])
   close(edit state, "round 1")
+  for stage in [Stage.declined, Stage.expired, Stage.removed, Stage.not_needed] {
+    move(edit state, stage.name, "oslo")
+    state.referees.put(stage.name, Referee { subjects: ["bees"], limit: 1 })
+    put_invitation(edit state, "round 1", stage.name, stage)
+  }
+
   put_revision(edit state, "round 2", ["round 1"], "successor")
   state
 }
@@ -145,6 +152,13 @@ test "a paper's rounds form one line, and only the latest is open" {
   expect broken_by("editor", state => put_manuscript(edit state, "round 1", ["author"])) == rule
   expect broken_by("editor", state => put_revision(edit state, "round 2", [])) == rule
   expect broken_by("editor", state => state.manuscripts.remove("round 1")) == rule
+}
+
+test "nobody who dropped out of a round is offered a later one" {
+  rule = "nobody who dropped out of a round is offered a later one"
+  referee = each("declined", "expired", "removed", "not_needed")
+  expect broken_by("editor", state => put_invitation(edit state, "round 2", referee, :offered))
+    == if referee == "not_needed" { "" } else { rule }
 }
 
 test "only a referee changes their limit, or pauses" {

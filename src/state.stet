@@ -257,6 +257,12 @@ pub State is saved_state.Stored {
     )
     proved require in_line
 
+    spares_dropouts = tx.keeps_rule(
+      "nobody who dropped out of a round is offered a later one",
+      rules.dropouts_are_not_asked(before, after),
+    )
+    proved require spares_dropouts
+
     // Every change takes a paper away from anyone whom it gives a conflict, so that guard never has
     // to refuse an editor's correction.
     if not tx.skips_proof {

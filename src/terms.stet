@@ -23,6 +23,24 @@ pub spec fn wrote_earlier_round(state: State, id: Text, person: Text) -> Bool {
   }
 }
 
+// Whether the referee declined, didn't answer or was removed in an earlier round.
+pub spec fn has_dropped_out(state: State, id: Text, referee: Text) -> Bool {
+  any earlier: Text {
+    precedes(state, earlier, id)
+      and state.invitations.row((earlier, referee))?.stage is some(:declined | :expired | :removed)
+  }
+}
+
+// Whether an edit sent no offer to anyone who has dropped out of that paper.
+pub spec fn asks_no_dropouts(before: State, after: State) -> Bool {
+  every key: (Text, Text) {
+    if after.invitations.row(key)?.stage == :offered
+        and after.invitations.row(key) != before.invitations.row(key) {
+      not has_dropped_out(after, key.0, key.1)
+    }
+  }
+}
+
 pub spec fn earlier_rounds_are_closed(state: State) -> Bool {
   every id: Text {
     every earlier: Text {
@@ -178,6 +196,7 @@ pub spec fn can_be_asked(state: State, id: Text, referee: Text, today: Date) -> 
     and tally(state, referee, "accepted") + tally(state, referee, "offered") < record.limit
     and state.invitations.row((id, referee))?.stage is none
       | some(:conflicted | :not_needed | :no_room)
+    and not has_dropped_out(state, id, referee)
     and is_impartial(state, id, referee, today)
 }
 
