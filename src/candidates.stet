@@ -22,6 +22,7 @@ data Filter is http.Query { subject: Label? = none }
 data CandidateView is Json {
   referee: Text,
   standing: Text,
+  is_returning: Bool,
   conflict: ConflictView?,
   subjects: List<Text>,
   offers_in_past_year: Int,
@@ -57,13 +58,15 @@ fn page_for(
     subjects = paper.known_to(referee)
     if subjects.is_empty() or (subject is some(key) and not subjects.has(key)) { return none }
 
+    prospect = paper.prospect(state, person, referee)
     CandidateView {
       referee: person,
       standing: standing(state, paper, needs, person, referee),
+      is_returning: prospect.is_returning,
       conflict: paper.conflict(state, person).map(conflict => conflict_view(conflict)),
       subjects,
       offers_in_past_year: recruiting.recent_offers(state, person, now),
-      acceptance_per_thousand: recruiting.chance_of(state, person, referee),
+      acceptance_per_thousand: prospect.chance,
     }
   })
 

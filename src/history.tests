@@ -275,7 +275,8 @@ fn Journal.check_manuscripts(edit self) {
   }
 }
 
-// Each new offer goes to someone who could be asked, and whom their wave can't spare.
+// Each new offer goes to someone who could be asked, and whom their wave can't spare. For a
+// returning referee, it's enough that the earlier waves fell short.
 fn Journal.take_new_offers(edit self, at: Int, shown: Reply) {
   var invited = List<Text>()
   for i in 0..shown.int_at("invitations.size") {
@@ -283,7 +284,7 @@ fn Journal.take_new_offers(edit self, at: Int, shown: Reply) {
     if shown.text_at("invitations.{i}.stage") != "offered" { continue }
     if @model.papers[at].stage_of(who) == "offered" { continue }
 
-    expect @model.standing(@model.papers[at], who) == "in_reserve"
+    expect @model.may_be_asked(@model.papers[at], who)
     wave = shown.int_at("invitations.{i}.wave")
     @model.papers[at].invitations[who] = Invitation { stage: "offered", wave }
     invited.push(who)
@@ -291,9 +292,9 @@ fn Journal.take_new_offers(edit self, at: Int, shown: Reply) {
 
   paper = @model.papers[at]
   for who in invited {
-    others = paper.at_stage("offered").filter(other => {
-      other != who and paper.invitations[other].wave <= paper.invitations[who].wave
-    })
+    last_wave = paper.invitations[who].wave - if @model.is_returning(paper, who) { 1 } else { 0 }
+    others = paper.at_stage("offered")
+      .filter(other => { other != who and paper.invitations[other].wave <= last_wave })
 
     expect @model.is_wanted(paper, who, others)
   }
@@ -314,7 +315,7 @@ fn Journal.check_unprompted_waves(self, before: Model) {
     is_unchanged = before.papers.get(at) is some(was)
       and before.needs(was) == @model.needs(paper)
       and was.at_stage("offered") == paper.at_stage("offered")
-      and paper.at_stage("offered").all(who => @model.chance(who) >= before.chance(who))
+      and paper.at_stage("offered").all(who => @model.chance(paper, who) >= before.chance(was, who))
     if not is_unchanged { expect @model.overlooked(paper).all(who => freed.has(who)) }
   }
 }
@@ -340,7 +341,8 @@ fn Journal.check_candidates(self, paper: Paper) {
   for i, who in experts {
     expect shown.text_at("items.{i}.referee") == who
     expect shown.text_at("items.{i}.standing") == @model.standing(paper, who)
-    expect shown.int_at("items.{i}.acceptance_per_thousand") == @model.chance(who)
+    expect shown.int_at("items.{i}.acceptance_per_thousand") == @model.chance(paper, who)
+    expect shown.json_at("items.{i}.is_returning") == "{@model.is_returning(paper, who)}"
     expect shown.int_at("items.{i}.offers_in_past_year")
       == @model.papers.count(it => it.invitations.has(who))
   }

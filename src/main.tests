@@ -897,6 +897,136 @@ test "a review that a revision takes back makes room for the new round" {
   })
 }
 
+test "a revision goes back to those who reported, who count as certain for that round alone" {
+  after_first_round((chief, first, _) => {
+    second = revise(chief, first)
+    expect_sent_back(chief, second)
+    other = enter(chief, ["zed"], ["bees"], 1)
+    for id in [first, other] {
+      expect candidate(chief, id, "ann", "acceptance_per_thousand") == "500"
+      expect candidate(chief, id, "ann", "is_returning") == "false"
+    }
+  })
+}
+
+fn expect_sent_back(chief: TestClient, second: Str) {
+  expect at_stage(chief, second, "offered") == ["ann", "bo"]
+  expect candidate(chief, second, "cy", "standing") == "declined"
+  expect candidate(chief, second, "di", "standing") == "in_reserve"
+  expect candidate(chief, second, "ann", "is_returning") == "true"
+  expect candidate(chief, second, "ann", "acceptance_per_thousand") == "1000"
+  expect candidate(chief, second, "ann", "offers_in_past_year") == "2"
+  expect chief.get("/referees/ann").int_at("acceptance_per_thousand") == 500
+}
+
+// Bo declines the second round, and Di, Ed and then Ann accept it. Returns its id.
+fn fill_second_round(chief: TestClient, first: Str, referees: Map<Text, TestClient>) -> Text {
+  id = revise(chief, first)
+  expect answer(referees["bo"], id, "decline").status() == 204
+  expect at_stage(chief, id, "offered") == ["ann", "di", "ed", "flo"]
+  for i in 2..5 {
+    expect chief.get("/manuscripts/{id}").int_at("invitations.{i}.wave") == 2
+  }
+
+  for name in ["di", "ed"] { expect answer(referees[name], id, "accept").status() == 204 }
+  expect chief.get("/manuscripts/{id}").text_at("status") == "complete"
+  expect at_stage(chief, id, "not_needed") == ["flo"] and at_stage(chief, id, "offered") == ["ann"]
+
+  expect answer(referees["ann"], id, "accept").status() == 204
+  id
+}
+
+test "a returning referee who declines is replaced, and one who is slow may join a full panel" {
+  after_first_round((chief, first, referees) => {
+    second = fill_second_round(chief, first, referees)
+    expect chief.get("/manuscripts/{second}").json_at("panel") == `["ann","di","ed"]`
+  })
+}
+
+test "a third round goes to those who reported on either of the others, and never declined" {
+  after_first_round((chief, first, referees) => {
+    second = fill_second_round(chief, first, referees)
+    for name in ["ann", "di"] { expect report(referees[name], second).status() == 204 }
+    third = revise(chief, second)
+    expect at_stage(chief, second, "not_needed") == ["ed", "flo"]
+    expect at_stage(chief, third, "offered") == ["ann", "di"]
+    for (name, standing) in [("bo", "declined"), ("cy", "declined"), ("ed", "in_reserve")] {
+      expect candidate(chief, third, name, "standing") == standing
+      expect candidate(chief, third, name, "is_returning") == "false"
+    }
+
+    // Offers that a revision takes back weren't left unanswered.
+    expect at_stage(chief, revise(chief, third), "offered") == ["ann", "di"]
+  })
+}
+
+test "a returning referee is asked despite their other offers, but not at their limit" {
+  has_accepted = each(false, true)
+  after_first_round((chief, first, referees) => {
+    ann = referees["ann"]
+    expect ann.put("/me/availability", `{"limit":1}`).status() == 200
+    expect chief.put("/referees/ann/subjects", `{"subjects":["bees","cats"]}`).status() == 200
+    other = enter(chief, ["zed"], ["cats"], 2)
+    if has_accepted { expect answer(ann, other, "accept").status() == 204 }
+
+    second = revise(chief, first)
+    if has_accepted {
+      expect candidate(chief, second, "ann", "standing") == "at_limit"
+      expect at_stage(chief, second, "offered") == ["bo", "di", "ed", "flo"]
+    } else {
+      expect at_stage(chief, second, "offered") == ["ann", "bo"]
+      expect answer(ann, second, "accept").status() == 204
+      expect at_stage(chief, other, "no_room") == ["ann"]
+    }
+  })
+}
+
+test "a returning referee isn't asked about a round that their colleague has joined" {
+  after_first_round((chief, first, _) => {
+    put_person(chief, "yan", "ann lab")
+    second = revise(chief, first, ["zed", "yan"])
+    expect candidate(chief, second, "ann", "standing") == "conflict"
+    expect at_stage(chief, second, "offered") == ["bo", "di", "ed", "flo"]
+    expect chief.get("/manuscripts/{first}").json_at("panel") == `["ann","bo"]`
+  })
+}
+
+test "a returning referee who was paused is asked when the offers next fall short" {
+  after_first_round((chief, first, referees) => {
+    expect referees["ann"].put("/me/availability", `{"limit":3,"is_paused":true}`).status() == 200
+    second = revise(chief, first)
+    expect referees["ann"].put("/me/availability", `{"limit":3}`).status() == 200
+    expect chief.post("/manuscripts/{second}/advance", "").status() == 200
+    expect at_stage(chief, second, "offered") == ["bo", "di", "ed", "flo"]
+
+    expect answer(referees["di"], second, "decline").status() == 204
+    expect at_stage(chief, second, "offered") == ["ann", "bo", "ed", "flo"]
+  })
+}
+
+test "others are added for a subject that the returning referees don't know" {
+  after_first_round((chief, first, _) => {
+    for name in ["ed", "flo", "gus"] {
+      expect chief.put("/referees/{name}/subjects", `{"subjects":["bees","cats"]}`).status() == 200
+    }
+
+    second = revise(chief, first, subjects: ["bees", "cats"])
+    expect at_stage(chief, second, "offered") == ["ann", "bo", "ed", "flo", "gus"]
+  })
+}
+
+test "every returning referee is offered a single seat, until they know none of its subjects" {
+  after_first_round((chief, first, _) => {
+    second = revise(chief, first, panel_size: 1)
+    expect at_stage(chief, second, "offered") == ["ann", "bo"]
+
+    expect chief.put("/referees/ann/subjects", `{"subjects":["cats"]}`).status() == 200
+    wait(5s)
+    expect at_stage(chief, second, "not_needed") == ["ann"]
+    expect at_stage(chief, revise(chief, second, panel_size: 1), "offered") == ["bo"]
+  })
+}
+
 test "someone who dropped out of one round isn't asked about a later one, though they once reported" {
   standing = each("declined", "expired", "removed")
   after_first_round((chief, first, referees) => {
@@ -1282,6 +1412,15 @@ test "those whom an answer affects can't tell whose it was" {
 test "the rules hold after every step of any history" (steps: history.Steps) {
   set_time_limit(5m)
   with_server(() => history.play(steps))
+}
+
+// Few generated histories would otherwise have a returning referee for long.
+test "the rules hold after every step of any history that starts with a revision" (
+  steps: [history.Step; 10],
+) {
+  set_time_limit(5m)
+  opening: List<history.Step> = [:report(0), :revise(0, none)]
+  with_server(() => history.play(opening + steps))
 }
 
 test "the rules hold through months in which nobody answers" {

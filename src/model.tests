@@ -66,6 +66,11 @@ fn Model.dropped_out(self, paper: Paper, who: Str) -> Text? {
   stages.first_where(stage => stage is "declined" | "expired" | "removed")
 }
 
+pub fn Model.is_returning(self, paper: Paper, who: Str) -> Bool {
+  @dropped_out(paper, who) is none
+    and @earlier_rounds(paper).any(it => it.stage_of(who) == "reported")
+}
+
 // ## Conflicts
 
 pub fn Model.write_together(edit self, people: [Text], on: Str) {
@@ -146,19 +151,21 @@ fn Model.reason_to_withdraw(self, paper: Paper, who: Str) -> Text? {
   if paper.stage_of(who) == "accepted" { return none }
   if paper.invitations[who].weeks_old >= 2 { return "expired" }
   if @count(who, "accepted") == @people[who].limit { return "no_room" }
+  if @is_returning(paper, who) and @knows_any(who, paper.subjects) { return none }
   if @could_help(paper, who) { none } else { "not_needed" }
 }
 
 // ## Waves
 
-pub fn Model.chance(self, who: Str) -> Int {
+pub fn Model.chance(self, paper: Paper, who: Str) -> Int {
+  if @is_returning(paper, who) { return 1000 }
+
   person = @people[who]
   accepted = person.earlier_acceptances + @count(who, "accepted") + @count(who, "reported")
   refused = person.earlier_refusals + @count(who, "declined") + @count(who, "expired")
   max((1000 * (accepted + 1)).ceil_div(accepted + refused + 3), 50)
 }
 
-// Only someone who is "in_reserve" may be sent an offer.
 pub fn Model.standing(self, paper: Paper, who: Str) -> Text {
   stage = paper.stage_of(who)
   if stage is not "never_asked" | "conflicted" | "not_needed" | "no_room" { return stage }
@@ -168,21 +175,32 @@ pub fn Model.standing(self, paper: Paper, who: Str) -> Text {
 
   room = @people[who].limit - @count(who, "accepted")
   if room <= 0 { return "at_limit" }
-  if room <= @count(who, "offered") { return "has_other_offers" }
+  if room <= @count(who, "offered") and not @is_returning(paper, who) { return "has_other_offers" }
   if @could_help(paper, who) { "in_reserve" } else { "not_needed" }
 }
 
-// Whether offers to these people would be too few to expect a need that `who` could meet.
+// Only someone who is "in_reserve" may be sent an offer, unless they're returning.
+pub fn Model.may_be_asked(self, paper: Paper, who: Str) -> Bool {
+  match @standing(paper, who) {
+    "in_reserve" => true
+    "not_needed" => @is_returning(paper, who) and @knows_any(who, paper.subjects)
+    else => false
+  }
+}
+
+// Whether offers to these people would be too few to expect a need that `who` could meet, or any
+// need at all if `who` is returning.
 pub fn Model.is_wanted(self, paper: Paper, who: Str, offered: [Text]) -> Bool {
   @needs(paper).any(need => {
     helpers = offered.filter(other => @knows_any(other, need.subjects))
-    @knows_any(who, need.subjects) and helpers.sum(other => @chance(other)) < 1000 * need.people
+    (@knows_any(who, need.subjects) or @is_returning(paper, who))
+      and helpers.sum(other => @chance(paper, other)) < 1000 * need.people
   })
 }
 
 // Those who haven't been asked, though they could be and the open offers aren't enough.
 pub fn Model.overlooked(self, paper: Paper) -> List<Text> {
   @people.keys().filter(who => {
-    @standing(paper, who) == "in_reserve" and @is_wanted(paper, who, paper.at_stage("offered"))
+    @may_be_asked(paper, who) and @is_wanted(paper, who, paper.at_stage("offered"))
   })
 }

@@ -10,7 +10,7 @@ import ./terms {
   answers_nothing, are_colleagues, holds, is_open, keeps_records, only_withdraws, can_be_asked,
   describes, has_chance, has_expertise, has_reader, is_candidate, is_impartial, is_qualified,
   lists_panel, would_help, new_offers_fit, has_room, is_offered, wrote_earlier_round,
-  has_dropped_out, asks_no_dropouts,
+  has_dropped_out, asks_no_dropouts, is_returning,
 }
 import ./waves { demand, has_nobody_to_spare, Prospect, supply }
 
@@ -117,6 +117,15 @@ fn Paper.dropped_out_as(self, state: State, referee: Str) -> Stage? {
   none
 }
 
+fn Paper.goes_back_to(self, state: State, referee: Str) -> Bool {
+  claim if @is_drawn_from(state) { result == is_returning(state, @id, referee) }
+
+  has_reported = @manuscript.earlier_rounds.any(
+    round => state.invitations.get((round, referee))?.stage == :reported
+  )
+  has_reported and @dropped_out_as(state, referee) is none
+}
+
 // ## Who can be asked
 
 pub type Obstacle = already_asked(Stage) | paused | at_limit | has_other_offers | conflict(Conflict)
@@ -135,9 +144,11 @@ pub fn Paper.obstacle(self, state: State, id: Str, referee: Referee) -> Obstacle
   if @conflict(state, id) is some(conflict) { return :conflict(conflict) }
   if referee.is_paused { return :paused }
 
-  // Open offers count too, so that nobody is sent more than they could accept.
   reviews = state.count(id, :accepted)
   if reviews >= referee.limit { return :at_limit }
+  if @goes_back_to(state, id) { return none }
+
+  // For anyone else, open offers count too, so that they aren't sent more than they could accept.
   if reviews + state.count(id, :offered) >= referee.limit { return :has_other_offers }
   none
 }
@@ -154,13 +165,15 @@ pub fn recent_offers(state: State, id: Str, now: Moment) -> Size {
   state.offers_since(id, now - year)
 }
 
-fn Paper.prospect(self, state: State, id: Str, referee: Referee) -> Prospect {
+pub fn Paper.prospect(self, state: State, id: Str, referee: Referee) -> Prospect {
   claim result.id == id
   claim if @is_drawn_from(state) and state.referees.row(id) == referee {
     describes(state, @id, result)
   }
 
-  Prospect { id, expertise: @known_to(referee), chance: chance_of(state, id, referee) }
+  is_back = @goes_back_to(state, id)
+  chance = if is_back { waves.certain } else { chance_of(state, id, referee) }
+  Prospect { id, expertise: @known_to(referee), chance, is_returning: is_back }
 }
 
 fn Paper.experts(self, state: State) -> Set<Text> {
@@ -329,14 +342,15 @@ fn Paper.invited(self, state: State) -> List<Prospect> {
   state.referees_at(@id, [:offered]).map(id => @prospect(state, id, state.referee(id)))
 }
 
-// Takes back each offer whose acceptance would add nothing.
+// Takes back each offer whose acceptance would add nothing. A returning referee is wanted whatever
+// the panel needs, so long as they know one of the subjects.
 fn Paper.withdraw_needless(self, edit state: State, needs: [Need]) {
   claim only_withdraws(old state, state)
   claim adds_no_reviews(old state, state)
 
   for invitee in @invited(state) {
-    helps =
-      not invitee.expertise.is_empty() and needs.any(need => need.is_served_by(invitee.expertise))
+    helps = not invitee.expertise.is_empty()
+      and (invitee.is_returning or needs.any(need => need.is_served_by(invitee.expertise)))
     if not helps { state.set_stage(@id, invitee.id, :not_needed) }
   }
 }
@@ -350,6 +364,17 @@ fn Paper.next_wave(self, state: State, now: Moment) -> List<Prospect> {
   }
 
   claim has_nobody_to_spare(result, @needs(state), @invited(state))
+
+  // Unless the open offers are enough, every returning referee who can be asked is.
+  claim if waves.is_enough(@needs(state), @invited(state)) {
+    result.is_empty()
+  } else {
+    every referee: Text {
+      if is_candidate(state, @id, referee, @today) and is_returning(state, @id, referee) {
+        any it in result { it.id == referee }
+      }
+    }
+  }
 
   // Each need can be expected to be met, or else everyone who could help is asked.
   claim every need in @needs(state) {

@@ -31,6 +31,12 @@ pub spec fn has_dropped_out(state: State, id: Text, referee: Text) -> Bool {
   }
 }
 
+pub spec fn is_returning(state: State, id: Text, referee: Text) -> Bool {
+  not has_dropped_out(state, id, referee) and any earlier: Text {
+    precedes(state, earlier, id) and state.invitations.row((earlier, referee))?.stage == :reported
+  }
+}
+
 // Whether an edit sent no offer to anyone who has dropped out of that paper.
 pub spec fn asks_no_dropouts(before: State, after: State) -> Bool {
   every key: (Text, Text) {
@@ -193,7 +199,9 @@ spec fn tally(state: State, referee: Text, stage: Text) -> Int {
 pub spec fn can_be_asked(state: State, id: Text, referee: Text, today: Date) -> Bool {
   state.referees.row(referee) is some(record)
     and not record.is_paused
-    and tally(state, referee, "accepted") + tally(state, referee, "offered") < record.limit
+    and tally(state, referee, "accepted") < record.limit
+    and (is_returning(state, id, referee)
+      or tally(state, referee, "accepted") + tally(state, referee, "offered") < record.limit)
     and state.invitations.row((id, referee))?.stage is none
       | some(:conflicted | :not_needed | :no_room)
     and not has_dropped_out(state, id, referee)
@@ -223,7 +231,12 @@ pub spec fn has_chance(state: State, referee: Text, chance: Int) -> Bool {
 
 pub spec fn describes(state: State, id: Text, prospect: Prospect) -> Bool {
   has_expertise(state, id, prospect.id, prospect.expertise)
-    and has_chance(state, prospect.id, prospect.chance)
+    and prospect.is_returning == is_returning(state, id, prospect.id)
+    and if prospect.is_returning {
+      prospect.chance == 1000
+    } else {
+      has_chance(state, prospect.id, prospect.chance)
+    }
 }
 
 // ## Room

@@ -18,7 +18,7 @@ pub fn chance(accepted: u32, refused: u32) -> Chance {
 }
 
 // Someone who has an open offer, or could be sent one.
-pub data Prospect { id: Text, expertise: List<Text>, chance: Chance }
+pub data Prospect { id: Text, expertise: List<Text>, chance: Chance, is_returning: Bool = false }
 
 // How much of a need these people can be expected to meet.
 fn expected(need: Need, prospects: [Prospect]) -> Int {
@@ -45,7 +45,8 @@ pub fn is_enough(needs: [Need], invited: [Prospect]) -> Bool {
 }
 
 // Returns the candidates to invite, on top of those who are `invited` already. It starts from all
-// of them and drops whoever can be spared, in order, so list the best choices last.
+// of them and drops whoever can be spared, in order, so list the best choices last. A returning
+// referee is never dropped.
 pub fn choose(needs: [Need], invited: [Prospect], candidates: [Prospect]) -> List<Prospect> {
   claim every chosen in result { candidates.has(chosen) }
   claim if candidates.all_distinct(it => it.id) { result.all_distinct(it => it.id) }
@@ -55,6 +56,10 @@ pub fn choose(needs: [Need], invited: [Prospect], candidates: [Prospect]) -> Lis
     supply(need, invited) + supply(need, result) >= demand(need) or every candidate in candidates {
       result.has(candidate) or not need.is_served_by(candidate.expertise)
     }
+  }
+
+  claim every candidate in candidates {
+    if candidate.is_returning { result.has(candidate) }
   }
 
   claim has_nobody_to_spare(result, needs, invited)
@@ -90,7 +95,7 @@ pub fn choose(needs: [Need], invited: [Prospect], candidates: [Prospect]) -> Lis
 }
 
 fn can_spare(candidate: Prospect, needs: [Need], spare: [Int]) -> Bool {
-  every i, need in needs {
+  not candidate.is_returning and every i, need in needs {
     spare[i] >= candidate.chance or not need.is_served_by(candidate.expertise)
   }
 }
@@ -100,10 +105,10 @@ pub spec fn estimate(accepted: Int, refused: Int) -> Int {
   max((1000 * (accepted + 1)).ceil_div(max(accepted + refused, 0) + 3), 50)
 }
 
-// Without any one of them, a need that they serve would fall short.
+// Without any one of them who isn't returning, a need that they serve would fall short.
 pub spec fn has_nobody_to_spare(wave: [Prospect], needs: [Need], invited: [Prospect]) -> Bool {
   every chosen in wave {
-    any need in needs {
+    chosen.is_returning or any need in needs {
       need.is_served_by(chosen.expertise)
         and supply(need, invited) + supply(need, wave) - chosen.chance < demand(need)
     }

@@ -36,6 +36,14 @@ test "a subject that nobody knows doesn't draw in people who can't help" {
   expect choose([:reader("ants"), :seats(1)], [], experts(9, "bees", 500)).size == 2
 }
 
+test "returning referees are all asked, however they rank, and others only as needed" {
+  returning = experts(2, "ants", certain).map(it => Prospect { ..it, is_returning: true })
+  candidates = returning + experts(9, "bees", 500)
+  expect ids(choose([:seats(1)], [], candidates)) == ["ants 0", "ants 1"]
+  expect ids(choose([each(Need.seats(3), Need.reader("bees"))], [], candidates))
+    == ["ants 0", "ants 1", "bees 7", "bees 8"]
+}
+
 test "when there are too few, all of them are asked" {
   expect choose([:seats(3)], [], experts(4, "bees", 100)).size == 4
 }
