@@ -356,7 +356,14 @@ fn Journal.check_referees(self) {
 
     shown = @clients[who].get("/me/offers")
     listed = List.filled_by(shown.int_at("items.size"), i => shown.text_at("items.{i}.manuscript"))
-    expect listed == @model.papers.filter(it => it.stage_of(who) == "offered").map(it => it.id)
+    offered = @model.papers.filter(it => it.stage_of(who) == "offered")
+    expect listed == offered.map(it => it.id)
+    for i, paper in offered {
+      own = @model.earlier_rounds(paper)
+        .filter_map(it => (it.round, try (try it.invitations.get(who)).comments))
+      expect shown.int_at("items.{i}.round") == paper.round
+      expect scene.reports_at(shown, "items.{i}.earlier_reports") == own
+    }
   }
 }
 

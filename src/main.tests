@@ -13,7 +13,7 @@ import ./last_release
 import ./papers
 import ./scene {
   answer, report, at_stage, candidate, enroll, enter, identify, new_editor, link_account, log_in,
-  manuscript_form, new_referee, newcomer, put_coauthors, put_person, revise, sign_up,
+  manuscript_form, new_referee, newcomer, put_coauthors, put_person, reports_at, revise, sign_up,
 }
 import ./workplaces
 
@@ -1064,6 +1064,37 @@ test "an earlier round's author has a conflict, but their colleague doesn't" {
   })
 }
 
+test "a referee sees their own reports on the earlier rounds, and nobody else's" {
+  after_first_round((chief, first, referees) => {
+    (ann, di) = (referees["ann"], referees["di"])
+    second = fill_second_round(chief, first, referees)
+    review = ann.get("/me/offers/{second}")
+    expect review.int_at("round") == 2
+      and reports_at(review, "earlier_reports") == [(1, "ann on round 1")]
+    expect review.text_at("earlier_reports.0.recommendation") == "minor_revision"
+    expect di.get("/me/offers/{second}").json_at("earlier_reports") == "[]"
+
+    for name in ["ann", "di"] {
+      expect report(referees[name], second, "{name} on round 2").status() == 204
+    }
+
+    _ = revise(chief, second)
+    offers = ann.get("/me/offers")
+    expect offers.int_at("items.0.round") == 3
+    expect reports_at(offers, "items.0.earlier_reports")
+      == [(1, "ann on round 1"), (2, "ann on round 2")]
+
+    reported = ann.get("/me/offers?stage=reported")
+    for i in 0..2 {
+      expect reported.int_at("items.{i}.earlier_reports.size") == i
+    }
+
+    kill()
+    start([])
+    expect ann.get("/me/offers").body == offers.body
+  })
+}
+
 test "an editor can't revise a paper to list themselves, and sees no round of one that does" {
   after_first_round((chief, first, _) => {
     eve = appoint_eve(chief)
@@ -1336,6 +1367,24 @@ test "nobody else can tell that a referee has reported, not even on the same pan
     outsiders = [bo, author, anonymous()]
     _ = worlds.secretly(owner: ann, outsiders, () => report(ann, id))
     pry(outsiders, id)
+  })
+}
+
+test "nobody else on a revision can tell that a referee reported on the earlier round" {
+  two_worlds.run(with_server, worlds => {
+    chief = log_in("chief")
+    ann = new_referee(chief, "ann", ["bees"])
+    (first, outsiders) = manuscript_with_outsiders(chief)
+    expect answer(ann, first, "accept").status() == 204
+    expect report(outsiders[1], first).status() == 204
+    _ = worlds.secretly(owner: ann, outsiders, () => report(ann, first, "Unsound."))
+
+    second = revise(chief, first, ["zed", "author"], panel_size: 4)
+    for referee in outsiders[..2] {
+      expect referee.get("/me/offers/{second}").int_at("round") == 2
+    }
+
+    pry(outsiders, second)
   })
 }
 

@@ -1,5 +1,6 @@
 // The referees' routes, for their own offers and reviews. In a path, :id is the manuscript's.
 import error
+import format
 import json { Json }
 import server/http { Request, Response, SignedIn }
 import server/verbs { Verbs }
@@ -19,6 +20,7 @@ pub fn add_routes(edit router: http.Router<Text>) {
 // It names the authors, so that a referee can decline over a conflict that the records lack.
 pub data OfferView is Json {
   manuscript: Text,
+  round: Int,
   stage: Stage,
   answer_by: Moment?,
   title: Text,
@@ -27,7 +29,10 @@ pub data OfferView is Json {
   authors: List<Text>,
   link: Text?,
   report: Report?,
+  earlier_reports: List<EarlierReport>,
 }
+
+pub data EarlierReport is Json { round: Int, report: format.Flat<Report> }
 
 // Returns none once the referee may no longer see the manuscript.
 fn view(state: State, id: Str, referee: Str, now: Moment) -> OfferView? {
@@ -41,6 +46,7 @@ fn view(state: State, id: Str, referee: Str, now: Moment) -> OfferView? {
   manuscript = state.manuscript(id)
   OfferView {
     manuscript: id,
+    round: manuscript.round(),
     stage: invitation.stage,
     answer_by: if invitation.stage is :offered { invitation.deadline() } else { none },
     title: manuscript.title,
@@ -49,7 +55,26 @@ fn view(state: State, id: Str, referee: Str, now: Moment) -> OfferView? {
     authors: manuscript.authors.map(author => state.person(author).name),
     link: if invitation.stage is :accepted { manuscript.link } else { none },
     report: state.reports.get((id, referee)),
+    earlier_reports: reports_on(state, manuscript.earlier_rounds, referee),
   }
+}
+
+fn reports_on(state: State, rounds: [Text], referee: Str) -> List<EarlierReport> {
+  claim every it in result { is_own_report(state, rounds, referee, it) }
+
+  var found = List<EarlierReport>()
+  for at, id in rounds {
+    if state.reports.get((id, referee)) is some(own) {
+      found.push(EarlierReport { round: at + 1, report: format.Flat { value: own } })
+    }
+  }
+
+  found
+}
+
+spec fn is_own_report(state: State, rounds: [Text], referee: Text, shown: EarlierReport) -> Bool {
+  1 <= shown.round <= rounds.size
+    and state.reports.row((rounds[shown.round - 1], referee)) == shown.report.value
 }
 
 // The paper is on offer to the referee, or they've accepted it. The link only comes while their
@@ -63,6 +88,9 @@ spec fn may_see(state: State, referee: Text, shown: OfferView, now: Moment) -> B
     and shown.abstract == manuscript.abstract
     and shown.link == (if invitation.stage is :accepted { manuscript.link } else { none })
     and shown.report == state.reports.row((shown.manuscript, referee))
+    and every it in shown.earlier_reports {
+      is_own_report(state, manuscript.earlier_rounds, referee, it)
+    }
 }
 
 spec fn is_meant_for(state: State, account: Text, shown: OfferView, now: Moment) -> Bool {

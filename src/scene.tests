@@ -156,6 +156,13 @@ pub fn report(referee: TestClient, id: Str, comments: Str = "Sound.") -> Reply {
   referee.post("/me/offers/{id}/report", body)
 }
 
+// The round and the comments of each report in a list of earlier ones.
+pub fn reports_at(reply: Reply, path: Str) -> List<(Int, Text)> {
+  List.filled_by(reply.int_at("{path}.size"), i => {
+    (reply.int_at("{path}.{i}.round"), reply.text_at("{path}.{i}.comments"))
+  })
+}
+
 // Expects each of the editors' routes for this manuscript to answer as for an unknown id.
 pub fn expect_hidden(editor: TestClient, id: Str, referee: Str) {
   unknown = try_each_route(editor, "unknown", referee)
