@@ -1,9 +1,23 @@
-// Saves data as the last release did, under its looser rules.
+// Saves data as earlier releases did, before rounds and under looser rules.
 import server/rules { no_caller }
 import server/saved_state { Tx }
 import server/store
 import ./old_rows { PersonV2 }
-import ./state { Invitation, Limit, Manuscript, Referee, Search, Stage }
+import ./panel { PanelSize }
+import ./state { Invitation, Limit, Referee, Report, Search, Stage }
+
+data Manuscript {
+  title: Text,
+  abstract: Text,
+  link: Text?,
+  subjects: List<Text>,
+  authors: List<Text>,
+  panel_size: PanelSize,
+  entered_at: Moment,
+  is_closed: Bool = false,
+}
+
+Manuscript is store.Row { version = 2 }
 
 type OldState {
   people: store.Table<Text, PersonV2> = store.Table(),
@@ -11,6 +25,7 @@ type OldState {
   manuscripts: store.Table<Text, Manuscript> = store.Table(),
   searches: store.Table<Text, Search> = store.Table(),
   invitations: store.Table<(Text, Text), Invitation> = store.Table(),
+  reports: store.Table<(Text, Text), Report> = store.Table(),
 }
 
 OldState is store.Tables
@@ -21,9 +36,15 @@ OldState is saved_state.Stored {
 
 const database = saved_state.Database<OldState>.new()
 
+// With the argument "reported", it saves a paper that's ready to be revised.
 pub fn main() {
+  is_reported = Env.args()[0] == "reported"
   with saved_state.Store = database.open() {
-    database.change(no_caller(), (state, tx) => state.fill(tx.now))
+    database.change(no_caller(), (state, tx) => if is_reported {
+      state.fill_first_round(tx.now)
+    } else {
+      state.fill(tx.now)
+    })
   }
 }
 
@@ -47,20 +68,43 @@ fn OldState.fill(edit self, now: Moment) {
   @enter("eels", "zed", [("di", :declined)], now)
 }
 
+fn OldState.fill_first_round(edit self, now: Moment) {
+  @people.put("zed", PersonV2 { name: "Zed", workplaces: ["lima"] })
+  for id in ["ann", "bo", "cy", "di", "ed", "flo", "gus"] {
+    @enroll(id, "oslo", ["bees"], limit: 3)
+  }
+
+  @enter("bees", "zed", [("ann", :reported), ("bo", :reported), ("cy", :declined)], now, seats: 2)
+  for id in ["ann", "bo"] {
+    @reports.put(("bees", id), Report {
+      recommendation: :major_revision,
+      comments: "{id} on round 1",
+      sent_at: now,
+    })
+  }
+}
+
 fn OldState.enroll(edit self, id: Str, workplace: Str, subjects: List<Text>, limit: Limit) {
   @people.put(id, PersonV2 { name: "Someone", workplaces: [workplace] })
   @referees.put(id, Referee { subjects, limit })
 }
 
-// Adds a manuscript with one seat. Its id is its subject.
-fn OldState.enter(edit self, id: Str, author: Str, invited: [(Str, Stage)], now: Moment) {
+// Adds a manuscript, whose id is its subject.
+fn OldState.enter(
+  edit self,
+  id: Str,
+  author: Str,
+  invited: [(Str, Stage)],
+  now: Moment,
+  seats: PanelSize = 1,
+) {
   @manuscripts.put(id, Manuscript {
     title: "On {id}",
     abstract: "",
     link: none,
     subjects: [id],
     authors: [author],
-    panel_size: 1,
+    panel_size: seats,
     entered_at: now,
   })
 

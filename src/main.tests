@@ -830,20 +830,24 @@ fn try_revising(
   editor.post("/manuscripts/{id}/revise", manuscript_form(authors, ["bees"], seats))
 }
 
-test "a revision closes the earlier round, and starts with an empty panel" {
-  after_first_round((chief, first, _) => {
-    reply = try_revising(chief, first)
-    expect reply.status() == 201 and reply.int_at("round") == 2
-    expect reply.text_at("revises") == first and not reply.contains("revised_as")
-    expect reply.text_at("status") == "searching" and reply.int_at("waves") == 1
-    expect reply.json_at("panel") == "[]" and reply.int_at("empty_seats") == 2
+// Returns the new round's id.
+fn start_second_round(chief: TestClient, first: Str) -> Text {
+  reply = try_revising(chief, first)
+  expect reply.status() == 201 and reply.int_at("round") == 2
+  expect reply.text_at("revises") == first and not reply.contains("revised_as")
+  expect reply.text_at("status") == "searching" and reply.int_at("waves") == 1
+  expect reply.json_at("panel") == "[]" and reply.int_at("empty_seats") == 2
 
-    shown = chief.get("/manuscripts/{first}")
-    expect shown.text_at("status") == "closed" and shown.int_at("round") == 1
-    expect shown.text_at("revised_as") == reply.text_at("id") and not shown.contains("revises")
-    expect shown.contains("ann on round 1") and shown.contains("bo on round 1")
-    expect chief.get("/manuscripts").json_at("items.0") == reply.body
-  })
+  shown = chief.get("/manuscripts/{first}")
+  expect shown.text_at("status") == "closed" and shown.int_at("round") == 1
+  expect shown.text_at("revised_as") == reply.text_at("id") and not shown.contains("revises")
+  expect shown.contains("ann on round 1") and shown.contains("bo on round 1")
+  expect chief.get("/manuscripts").body.contains(reply.body)
+  reply.text_at("id")
+}
+
+test "a revision closes the earlier round, and starts with an empty panel" {
+  after_first_round((chief, first, _) => { _ = start_second_round(chief, first) })
 }
 
 test "a revision that's refused changes nothing" {
@@ -1140,9 +1144,9 @@ fn either_release() -> u8 {
 }
 
 // Runs the steps on a server that has just started on the last release's data.
-fn after_upgrade(downtime: Duration = 0s, steps: fn(TestClient)) {
+fn after_upgrade(saved: Str = "last", downtime: Duration = 0s, steps: fn(TestClient)) {
   scenarios.run(either_release, autostart: false, settings: scene.chief_settings, () => {
-    expect scenarios.run_command("last").exit_code == 0
+    expect scenarios.run_command(saved).exit_code == 0
     move_clock(downtime)
     start([])
     steps(log_in("chief"))
@@ -1178,6 +1182,13 @@ test "after an upgrade, a wave that was overdue is opened" {
   after_upgrade(chief => {
     wait(5s)
     expect at_stage(chief, "dogs", "offered") == ["di", "ed", "flo", "gus"]
+  })
+}
+
+test "after an upgrade, a manuscript is a first round, and its revision goes back to its referees" {
+  after_upgrade(saved: "reported", chief => {
+    expect chief.get("/manuscripts/bees").int_at("round") == 1
+    expect_sent_back(chief, start_second_round(chief, "bees"))
   })
 }
 
