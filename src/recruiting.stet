@@ -146,10 +146,10 @@ pub fn Paper.obstacle(self, state: State, id: Str, referee: Referee) -> Obstacle
 
   reviews = state.count(id, :accepted)
   if reviews >= referee.limit { return :at_limit }
-  if @goes_back_to(state, id) { return none }
 
-  // For anyone else, open offers count too, so that they aren't sent more than they could accept.
-  if reviews + state.count(id, :offered) >= referee.limit { return :has_other_offers }
+  // Open offers count too, so that only a returning referee is sent more than they could accept.
+  is_booked = reviews + state.count(id, :offered) >= referee.limit
+  if is_booked and not @goes_back_to(state, id) { return :has_other_offers }
   none
 }
 

@@ -84,6 +84,24 @@ fn largest_manuscript(subjects: List<Text>) -> Text {
     .finish()
 }
 
+// Takes the paper from its first round to its tenth, and has the referee report on each new one.
+fn revise_to_the_limit(chief: web.Client, referee: web.Client, first: Str, form: Str, report: Str) {
+  var id: Text = first
+  for round in 2..=10 {
+    revised =
+      timed(chief, "revise to round {round}", "POST", "/manuscripts/{id}/revise", form).json()
+    if revised.at("open_offers").int() != 181 { panic("a returning referee stands for 20 offers") }
+    id = revised.at("id").text()
+    _ = send(referee, "POST", "/me/offers/{id}/accept")
+    _ = send(referee, "POST", "/me/offers/{id}/report", report)
+  }
+
+  _ = timed(chief, "a tenth round's candidates", "GET", "/manuscripts/{id}/candidates?limit=200")
+  _ = timed(referee, "list reports", "GET", "/me/offers?stage=reported&limit=200")
+  shown = timed(referee, "show a tenth report", "GET", "/me/offers/{id}").json()
+  if shown.at("earlier_reports").items().count() != 9 { panic("an earlier report is missing") }
+}
+
 // A hundred of the largest manuscripts by the same authors, each with 200 open offers, mustn't keep
 // an editor from making any kind of edit to the records of those authors and referees.
 fn edit_busy_people(chief: web.Client) {
@@ -166,6 +184,14 @@ fn main() {
   shown = timed(chief, "show", "GET", "/manuscripts/{id}")
   if not shown.text().contains(comments) { panic("the report is lost") }
   _ = timed(chief, "close", "POST", "/manuscripts/{id}/close")
+  revise_to_the_limit(chief, referee, id, largest_manuscript(subjects), report)
+  _ = timed(
+    chief,
+    "revise an open one",
+    "POST",
+    "/manuscripts/{ids[1]}/revise",
+    largest_manuscript(subjects),
+  )
   edit_busy_people(chief)
   slow_down_busy_referee(chief, referee)
   hide_every_manuscript(chief)
