@@ -15,7 +15,8 @@ import ./people { Authors }
 import ./recruiting
 import ./state { adds_no_reviews, database, Manuscript, Report, Search, Stage, State }
 import ./terms {
-  answers_nothing, asks_no_dropouts, new_offers_fit, has_reader, is_sound, lists_panel, wrote,
+  answers_nothing, asks_no_dropouts, comes_last, new_offers_fit, has_reader, is_sound, lists_panel,
+  wrote,
 }
 
 pub fn add_routes(edit router: http.Router<Text>) {
@@ -142,7 +143,10 @@ fn save(edit state: State, id: Str, manuscript: Manuscript, now: Moment) {
   claim answers_nothing(old state, state)
   claim state.manuscripts.row(id) == manuscript
   claim state.manuscripts.differs_only_at((old state).manuscripts, id)
-  claim if is_sound(old state, time.date(now)) { is_sound(state, time.date(now)) }
+  claim if is_sound(old state, time.date(now)) and comes_last(old state, id, manuscript) {
+    is_sound(state, time.date(now))
+  }
+
   claim new_offers_fit(old state, state) and asks_no_dropouts(old state, state)
 
   former_authors = state.manuscripts.get(id)?.authors else []
@@ -213,11 +217,19 @@ fn page_for(state: State, account: Str, wanted: Wanted, now: Moment) -> Listing<
   claim every item in result.items { not wrote(state, account, item.id) }
 
   page = state.manuscripts.all().reversed().page(wanted.from, wanted.limit, (id, manuscript) => {
-    if access.is_author(state, account, id, manuscript) { return none }
-    id
+    id_unless_own(state, account, id, manuscript)
   })
 
+  prove every id in page.items { not wrote(state, account, id) }
   Listing { items: page.items.map(id => summary(state, id, now)), next: page.next }
+}
+
+fn id_unless_own(state: State, account: Str, id: Str, manuscript: Manuscript) -> Text? {
+  claim if result is some(shown) and state.manuscripts.row(id) == manuscript {
+    not wrote(state, account, shown)
+  }
+
+  if access.is_author(state, account, id, manuscript) { none } else { id }
 }
 
 fn show(editor: Editor, request: Request, id: Str) -> Details {
@@ -279,6 +291,9 @@ fn summary(state: State, id: Str, now: Moment) -> Summary {
 
   paper = recruiting.paper_at(state, id, now)
   needs = paper.needs(state)
+  unread: List<Text> =
+    needs.filter_map(need => if need is :reader(subject) { subject } else { none })
+  prove every subject: Text { unread.has(subject) == needs.has(:reader(subject)) }
   Summary {
     id,
     title: paper.manuscript.title,
@@ -294,11 +309,7 @@ fn summary(state: State, id: Str, now: Moment) -> Summary {
     },
     panel: paper.readers(state).map(reader => reader.id),
     empty_seats: needs.sum(need => if need is :seats(count) { Int(count) } else { 0 }),
-    subjects_without_reader: needs.filter_map(need => if need is :reader(subject) {
-      subject
-    } else {
-      none
-    }),
+    subjects_without_reader: unread,
     open_offers: state.referees_at(id, [:offered]).size,
     waves: state.search(id).waves,
   }

@@ -61,11 +61,20 @@ fn view(state: State, id: Str, referee: Str, now: Moment) -> OfferView? {
 
 fn reports_on(state: State, rounds: [Text], referee: Str) -> List<EarlierReport> {
   claim every it in result { is_own_report(state, rounds, referee, it) }
+  claim result == numbered(rounds.map(id => state.reports.row((id, referee))))
+
+  numbered(rounds.map(id => state.reports.get((id, referee))))
+}
+
+fn numbered(by_round: [Report?]) -> List<EarlierReport> {
+  claim every it in result {
+    1 <= it.round <= by_round.size and by_round[it.round - 1] == it.report.value
+  }
 
   var found = List<EarlierReport>()
-  for at, id in rounds {
-    if state.reports.get((id, referee)) is some(own) {
-      found.push(EarlierReport { round: at + 1, report: format.Flat { value: own } })
+  for at, sent in by_round {
+    if sent is some(value) {
+      found.push(EarlierReport { round: at + 1, report: format.Flat { value } })
     }
   }
 

@@ -247,7 +247,9 @@ pub fn advance(edit state: State, id: Str, now: Moment) {
 
   claim every other: Text {
     every referee: Text {
-      if other != id and holds(state, other, referee) { holds(old state, other, referee) }
+      if other != id and holds(state, other, referee) {
+        state.invitations.row((other, referee)) == (old state).invitations.row((other, referee))
+      }
     }
   }
 

@@ -57,12 +57,12 @@ pub fn coauthorship_is_mutual(before: State, after: State) -> Bool {
 
 // ## Rounds
 
-// A manuscript joins the end of a line, keeps its place, and doesn't change once it's been revised.
+// A manuscript joins the end of a line, keeps its place, and doesn't change once it's closed.
 pub fn rounds_form_a_line(before: State, after: State) -> Bool {
   after.manuscripts.all_changes(before.manuscripts, (id, was, now) => {
     manuscript = now else return false
-    before.later_rounds(id).is_empty() and match was {
-      some(former) => manuscript.earlier_rounds == former.earlier_rounds
+    match was {
+      some(former) => not former.is_closed and manuscript.earlier_rounds == former.earlier_rounds
       none => extends_its_line(after, id, manuscript)
     }
   })

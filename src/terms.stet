@@ -3,7 +3,7 @@
 import time { Date }
 import ./conflicts { includes }
 import ./panel { Need }
-import ./state { State }
+import ./state { Manuscript, State }
 import ./waves { Prospect }
 
 // ## Rounds
@@ -53,6 +53,14 @@ pub spec fn earlier_rounds_are_closed(state: State) -> Bool {
       if precedes(state, earlier, id) { state.manuscripts.row(earlier)?.is_closed == true }
     }
   }
+}
+
+// Whether this would be its paper's latest round, and follow only closed ones.
+pub spec fn comes_last(state: State, id: Text, manuscript: Manuscript) -> Bool {
+  (every later: Text { not precedes(state, id, later) })
+    and every earlier in manuscript.earlier_rounds {
+      earlier != id and state.manuscripts.row(earlier)?.is_closed == true
+    }
 }
 
 // ## Conflicts
