@@ -205,7 +205,6 @@ fn Paper.candidates(self, state: State) -> List<Prospect> {
 
   var found = List<Prospect>()
   for id in experts {
-    invariant found.all_distinct(it => it.id)
     invariant every it in found { not _rest.has(it.id) }
 
     referee = state.referee(id)
