@@ -3,7 +3,8 @@
 An HTTP service that offers a journal's manuscripts to referees in waves. It opens just enough
 offers, judging by who has accepted before, to expect a panel that covers every subject, and opens
 more as people decline or stay silent. It passes over anyone who has a conflict of interest or
-enough to do already. NOTES.md has the rules in detail, and the open questions.
+enough to do already. A revised paper goes back to those who reported on it. NOTES.md has the rules
+in detail.
 
 Colleagues are found by the names of their workplaces, ignoring case, spaces, punctuation and
 accents on Latin letters. Abbreviations and other spellings are still missed: "MIT" doesn't match
@@ -36,10 +37,20 @@ back. Then, in another shell:
     call $ann POST /me/offers/$id/report '{"recommendation":"accept","comments":"They do."}'
     call $chief GET /manuscripts/$id    # one seat is empty, and statistics lacks a reader
 
+When the authors send a revision, enter it as the paper's next round:
+
+    next=$(call $chief POST /manuscripts/$id/revise '{"title":"Bees count to four",
+      "authors":["zed@example.org"],"subjects":["bees"],"panel_size":1}' | field id)
+
+    call $chief GET /manuscripts/$id                 # closed, and revised_as is the new id
+    call $chief GET /manuscripts/$next/candidates    # Ann is returning, and has an offer
+    call $ann GET /me/offers/$next                   # round 2, with her report on round 1
+
 ## Routes
 
 Bodies are JSON, and a field in brackets is optional. A list is `{"items": […], "next": …}`, and
-takes `?limit=` and `?from=NEXT`. An error is `{"error": CODE, "message": …}`.
+takes `?limit=` and `?from=NEXT`. A page of long reports may end before its limit. An error is
+`{"error": CODE, "message": …}`.
 
 | Anyone | |
 |-|-|
@@ -51,7 +62,7 @@ takes `?limit=` and `?from=NEXT`. An error is `{"error": CODE, "message": …}`.
 |-|-|
 | `GET /me` | Their subjects, limit and load |
 | `PUT /me/availability` | `limit`, [`is_paused`] |
-| `GET /me/offers`, `GET /me/offers/:id` | Open offers, or with `?stage=` those `accepted` or `reported` |
+| `GET /me/offers`, `GET /me/offers/:id` | Open offers, or with `?stage=` those `accepted` or `reported`. Each has its `round`, and their own `earlier_reports` on that paper, oldest first and each with its `round` |
 | `POST /me/offers/:id/accept`, `…/decline` | |
 | `POST /me/offers/:id/report` | `comments`, `recommendation` (`accept`, `minor_revision`, `major_revision` or `reject`) |
 
@@ -68,29 +79,33 @@ takes `?limit=` and `?from=NEXT`. An error is `{"error": CODE, "message": …}`.
 | `PUT /referees/:person/account` | `name`, of the account that acts as this referee |
 | `DELETE /referees/:person/account` | Removes that link, if there is one |
 | `POST /manuscripts`, `PUT /manuscripts/:id` | `title`, `authors`, `subjects`, `panel_size`, [`abstract`, `link`] |
-| `GET /manuscripts`, `…/:id` | `status`, `panel`, `empty_seats` and `subjects_without_reader`. The second adds invitations and reports |
-| `GET /manuscripts/:id/candidates` | The `standing` of everyone who knows one of its subjects, or the one in `?subject=` |
+| `POST /manuscripts/:id/revise` | The same fields. Closes this round and returns the next, or gets 409 `already_revised`, or `too_many_rounds` if this is the tenth |
+| `GET /manuscripts`, `…/:id` | `status`, `panel`, `empty_seats`, `subjects_without_reader` and `round`, with `revises` and `revised_as` if there's a round before or after it. The second adds invitations and reports |
+| `GET /manuscripts/:id/candidates` | The `standing` of everyone who knows one of its subjects, or the one in `?subject=`, and whether each `is_returning` |
 | `POST /manuscripts/:id/advance` | Looks for referees now |
 | `DELETE /manuscripts/:id/referees/:person` | Takes back an offer or a review |
 | `POST /manuscripts/:id/close` | Ends the search |
 | `PUT /editors/:name`, `DELETE /editors/:name` | The chief appoints or dismisses an editor |
 | `PUT /editors/:name/person` | The chief says which `person` that account is, or clears it with `null` |
 
-Once the chief has said who an editor is, that person's manuscripts are left out of the editor's
-list, and their routes answer as for an unknown id. Entering or correcting a manuscript so that it
-lists them gets 403 `own_manuscript`. Editors are still trusted with the records of people and
-referees, their counts and links included. So one who tries can work out who has their paper, take
-it away by recording a conflict, or link an account to its referee.
+Once the chief has said who an editor is, every round of a paper that lists that person in any round
+is left out of the editor's list, and its routes answer as for an unknown id. Entering, correcting
+or revising a manuscript so that it lists them gets 403 `own_manuscript`. Editors are still trusted
+with the records of people and referees, their counts and links included. So one who tries can work
+out who has their paper, take it away by recording a conflict, or link an account to its referee.
 
 A candidate who was asked is `offered`, `accepted`, `reported`, `declined`, `expired` or `removed`.
-Anyone else was passed over for one of these reasons:
+The last three carry over to the paper's later rounds. Anyone else who reported on an earlier round
+is returning: they're asked with any wave, needed or not, and their chance counts as 1,000.
+
+A candidate who wasn't asked was passed over for one of these reasons:
 
 | `standing` | Why |
 |-|-|
-| `conflict` | They're an author, a colleague or a recent coauthor. The `conflict` field says whose, and where or when |
+| `conflict` | They're an author of this round or an earlier one, or a colleague or recent coauthor of one of this round's. The `conflict` field says whose, and where or when |
 | `paused` | They've asked for no new offers |
 | `at_limit` | They have as many reviews as their limit allows |
-| `has_other_offers` | Their open offers would take them to their limit |
+| `has_other_offers` | Their open offers would take them to their limit, and they aren't returning |
 | `in_reserve` | They could help, but others ranked higher, or the next wave hasn't been opened yet |
 | `not_needed` | The panel lacks nothing that they would add |
 
@@ -100,11 +115,12 @@ The numbers are those of the rules in NOTES.md. src/terms.stet defines the words
 
 **Proved,** taking the store library's word for how its tables and indexes work
 1. No route or job leaves an offer or an unreported review with someone whom the stored records show
-   to be an author, an author's colleague or a recent coauthor, or with anyone once the manuscript
-   is closed. So a change that brings a conflict takes the paper away, and the guard on conflicts
-   never has to refuse it. This supposes that the clock isn't set back past midnight. That the
-   records are right is only tested: that the routes store what the editor sent, which workplaces
-   match, and that a coauthorship is kept until that very one is removed.
+   to be an author, an author's colleague or a recent coauthor, or an earlier round's author, or
+   with anyone once the manuscript is closed. So a change that brings a conflict takes the paper
+   away, and the guard on conflicts never has to refuse it. This supposes that the clock isn't set
+   back past midnight. That the records are right is only tested: that the routes store what the
+   editor sent, which workplaces match, and that a coauthorship is kept until that very one is
+   removed.
 2. No route or job gives a referee more accepted reviews than their limit, or lowers a limit below
    the reviews that they hold. An acceptance checks that on every call.
 3. A manuscript's `panel` is everyone who has accepted or reported and has no conflict, once each.
@@ -113,24 +129,34 @@ The numbers are those of the rules in NOTES.md. src/terms.stet defines the words
    the routes send this summary is only tested.
 4. A wave goes only to experts who have no conflict, aren't paused, have room under their limit and
    may be asked. With the open offers, it's enough to expect each seat and subject to be filled, or
-   else has every such expert who could help with it. It has nobody twice and nobody to spare. The
-   needs, the candidates and their chances all follow from the stored records. That a wave is opened
-   whenever one is due, as when a chance falls, whom it prefers, and that an offer which is still
-   needed isn't taken back, are only tested.
+   else has every such expert who could help with it. It has every returning referee who can be
+   asked, nobody else to spare and nobody twice, and there's none while the open offers are enough.
+   The needs, the candidates, who is returning and their chances all follow from the stored records.
+   That a wave is opened whenever one is due, as when a chance falls, whom it prefers, and that an
+   offer isn't taken back if it's still needed or is a returning referee's, are only tested.
 5. Only the account that's linked to a referee accepts, declines or reports for them, changes their
    limit or pauses them. Any editor can change which account that is. No route or job changes or
    removes a report. That a report outlasts a crash is only tested.
 6. The offers that a referee is shown are their own open offers, reviews and reports, with the link
-   only while a report is due. Changing another referee's invitation or report makes no difference
-   to `GET /me` or `GET /me/offers/:id`, or to their refusals. That the list of offers, the replies
-   to writes and later waves don't give away who else was asked is only tested. So is that the
-   handlers pass on the real caller. A referee who is also an editor sees all that an editor does.
-7. No route lets someone recorded as a manuscript's author enter, correct or close it, or remove
-   its referee. The list leaves it out, and its details and candidates are refused. That the
-   handlers pass on the real caller, that advancing it and repeating an earlier write are refused,
-   and that the refusals are those of an unknown id, are only tested.
+   only while a report is due. Each earlier report is their own, on the round that it names.
+   Changing another referee's invitation or report makes no difference to `GET /me` or
+   `GET /me/offers/:id`, or to their refusals. That the list of offers, the replies to writes and
+   later waves don't give away who else was asked is only tested. So is that the handlers pass on
+   the real caller, and that the earlier reports are all there, in order. A referee who is also an
+   editor sees all that an editor does.
+7. No route lets someone recorded as an author of any of a paper's rounds enter, correct, revise or
+   close one of them, or remove its referee. The list leaves them all out, and their details and
+   candidates are refused. That the handlers pass on the real caller, that advancing one and
+   repeating an earlier write are refused, and that the refusals are those of an unknown id, are
+   only tested.
 8. No route or job sends an offer to someone who is at their limit, or leaves one open when an
    acceptance or a lower limit brings them to it.
+9. No route or job gives a round a second revision, leaves one open once it's revised, moves one to
+   another place in its line, or changes one that's closed. That a revision follows the round that
+   the editor named, the limit of ten, and the `round`, `revises` and `revised_as` that are shown,
+   are only tested.
+10. No route or job offers a round to someone who declined, didn't answer or was removed in an
+    earlier one. That an offer which ran out is recorded as unanswered is only tested.
 
 **Checked on every change,** which isn't saved if it fails
 - Only editors keep the records, or remove a referee. Only the chief says who an account is.
@@ -141,10 +167,11 @@ The numbers are those of the rules in NOTES.md. src/terms.stet defines the words
   compare those, and every stage, panel and wave, with a plain model of the journal.
 - Signing in, keeping others out of the editors' routes, deadlines, the count of offers in the past
   year, races and crashes.
-- That an upgrade brings earlier data into line with rules 1, 4 and 8.
+- That an upgrade brings earlier data into line with rules 1, 4 and 8, and that its manuscripts can
+  be revised.
 - Size. With 5,000 referees who all know its ten subjects, entering a manuscript by 100 authors
   takes about a quarter of a second, and other writes wait for it. With 20,000 it takes a second,
-  which is about as long as a change may run. Changing the workplace of someone who has a hundred
-  such manuscripts open takes about a tenth of a second. Recording a paper by 100 referees who each
-  hold a hundred of them takes nearly a second, and beyond that it gets 422 and has to be entered in
-  smaller groups.
+  which is about as long as a change may run. Revising one takes a little longer. Changing the
+  workplace of someone who has a hundred such manuscripts open takes about a tenth of a second.
+  Recording a paper by 100 referees who each hold a hundred of them takes nearly a second, and
+  beyond that it gets 422 and has to be entered in smaller groups.
