@@ -1,7 +1,9 @@
 # Notes
 
 ## Open questions about the spec
-None.
+- Should an editor be able to ask someone again who dropped out of an *earlier* round? Their standing
+  in the later round is `declined`, `expired` or `removed` too, but rule 10 forbids the offer, and the
+  ticket for `reinvite` doesn't mention rounds. For now the rule wins, and they get 409 `cannot_ask`.
 
 ## Rules that must always hold
 1. Nobody is offered, or goes on reviewing, a paper by themselves, a current colleague or a recent
@@ -17,7 +19,10 @@ None.
    recorded as an author of any of its paper's rounds, earlier or later.
 8. Nobody whose accepted reviews are at their limit has an open offer.
 9. A paper's rounds form one unbranched line, and only the latest can be open.
-10. Nobody who declined, didn't answer or was removed in one round is offered a later one.
+10. Nobody who declined, didn't answer or was removed in one round is offered a later one. An answer
+    that was canceled while its round was open doesn't count.
+11. Only an editor's request cancels an answer, and only for the referee whom it names.
+12. A request to ask someone again changes nothing if it's refused.
 
 ## Other rules
 
@@ -38,10 +43,23 @@ None.
 - An offer is taken back (`not_needed`) once accepting it would add nothing to the panel. A
   returning referee's stays open for as long as they know one of the subjects, unless it ends in
   another way.
-- Someone who declined, didn't answer or was removed is never asked about that manuscript again.
-  Someone whose offer the service took back may be.
+- No wave asks someone about a manuscript again once they've declined, not answered or been removed.
+  Someone whose offer the service took back may be asked again.
 - The service sends no mail. A referee is sent offers even before they have an account, so an
   editor has to tell them.
+
+**Asking again**
+- An editor may send a new offer to someone who declined this round, didn't answer it or was removed
+  from it, as often as it's needed. An offer counts as unanswered from the moment of its deadline.
+- That cancels the old answer for good, even if the new offer is taken back. It no longer counts in
+  their chance, or keeps them from later waves and rounds.
+- The offer is like any other, with 14 days from the request, but it isn't a wave. It shows the
+  latest wave's number, and ends nobody else's offer.
+- It's refused for someone who has paused, or whose offer would at once be `not_needed`. So a
+  returning referee can be asked again even when the panel is complete.
+- It's also refused for someone who has a conflict (rule 1), is at their limit (rule 8) or dropped
+  out of an earlier round (rule 10), whatever their standing.
+- An unknown referee gets 404 even if the manuscript is closed.
 
 **Rounds**
 - Revising a manuscript closes it, if it's open, and enters the next round in the same step. Each
@@ -61,7 +79,7 @@ None.
 - A limit counts the reviews that a referee has accepted and not yet reported.
 - An editor enters the first limit, and after that only the referee changes it.
 - A new offer goes only to someone whose reviews and open offers together are under their limit.
-  For a returning referee, only the reviews count.
+  For a returning referee, or one whom an editor asks again, only the reviews count.
 - A limit can't be lowered below the reviews that the referee holds. They can pause new offers
   instead. Pausing, or lowering a limit so that room remains, leaves open offers open.
 - When a referee's reviews come to equal their limit, all their open offers are taken back at once
