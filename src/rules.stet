@@ -35,8 +35,9 @@ pub fn author_leaves_manuscript_alone(before: State, after: State, tx: Tx) -> Bo
   after.manuscripts.all_changes(before.manuscripts, (id, _, _) => {
     not is_by(before, tx.user_id, id) and not is_by(after, tx.user_id, id)
   })
-    and after.invitations.all_changes(before.invitations, ((id, _), _, now) => {
-      now?.stage != :removed or not is_by(before, tx.user_id, id)
+    and after.invitations.all_changes(before.invitations, ((id, _), was, now) => {
+      is_by_editor = now?.stage == :removed or cancels_answer(was?.stage, now?.stage)
+      not is_by_editor or not is_by(before, tx.user_id, id)
     })
 }
 
@@ -222,6 +223,21 @@ pub fn editor_removes(before: State, after: State, tx: Tx) -> Bool {
   })
 }
 
+// A change that cancels an answer is an editor's, touches nobody else's invitation and isn't a
+// wave.
+pub fn editor_cancels_one_answer(before: State, after: State, tx: Tx) -> Bool {
+  after.invitations.all_changes(before.invitations, (key, was, now) => {
+    not cancels_answer(was?.stage, now?.stage)
+      or (tx.role >= access.editor_role
+        and after.invitations.all_changes(before.invitations, (other, _, _) => other == key)
+        and after.searches.get(key.0)?.waves == before.searches.get(key.0)?.waves)
+  })
+}
+
+fn cancels_answer(was: Stage?, now: Stage?) -> Bool {
+  was is some(:declined | :expired | :removed) and now == :offered
+}
+
 pub fn stages_are_in_order(before: State, after: State) -> Bool {
   after.invitations.all_changes(
     before.invitations,
@@ -235,8 +251,9 @@ fn may_follow(was: Stage?, now: Stage?) -> Bool {
     none => stage is :offered
     some(:offered) => stage is not :reported
     some(:accepted) => stage is not :offered | :expired | :no_room
-    some(:not_needed | :conflicted | :no_room) => stage is :offered
-    some(:reported | :declined | :expired | :removed) => false
+    some(:not_needed | :conflicted | :no_room | :declined | :expired | :removed) =>
+      stage is :offered
+    some(:reported) => false
   }
 }
 

@@ -39,13 +39,13 @@ fn journal() -> State {
   put_report(edit state, "old", "Sound.")
   state.identities.put("editor and author", "author")
 
-  // Each of this paper's referees is named for how their first round ended.
-  put_manuscript(edit state, "round 1", ["author"])
+  // Each of these two papers' referees is named for how their first round ended.
+  for id in ["stalled", "round 1"] { put_manuscript(edit state, id, ["author"]) }
   close(edit state, "round 1")
   for stage in [Stage.declined, Stage.expired, Stage.removed, Stage.not_needed] {
     move(edit state, stage.name, "oslo")
     state.referees.put(stage.name, Referee { subjects: ["bees"], limit: 1 })
-    put_invitation(edit state, "round 1", stage.name, stage)
+    for id in ["stalled", "round 1"] { put_invitation(edit state, id, stage.name, stage) }
   }
 
   put_revision(edit state, "round 2", ["round 1"], "successor")
@@ -125,6 +125,7 @@ test "no editor changes their own manuscript" {
   expect broken_by(user, state => put_manuscript(edit state, "third", ["bo", "author"])) == broken
   expect broken_by(user, state => put_manuscript(edit state, "first", ["bo"])) == broken
   expect broken_by(user, state => state.set_stage("first", "ann", :removed)) == broken
+  expect broken_by(user, state => state.set_stage("old", "bo", :offered)) == broken
   expect broken_by(user, state => close(edit state, "round 2")) == broken
 }
 
@@ -233,9 +234,28 @@ test "only an editor removes a referee" {
     == if user == "editor" { "" } else { "only an editor removes a referee" }
 }
 
+test "only an editor cancels an answer, and for one referee at a time" {
+  rule = "only an editor cancels an answer, and for one referee at a time"
+  (user, referee) = (each("editor", "bo's account", ""), each("declined", "expired", "removed"))
+  expect broken_by(user, state => state.set_stage("stalled", referee, :offered))
+    == if user == "editor" { "" } else { rule }
+
+  expect broken_by("editor", state => {
+    state.set_stage("stalled", referee, :offered)
+    state.set_stage("old", "bo", :offered)
+  }) == rule
+
+  expect broken_by("editor", state => {
+    state.set_stage("stalled", referee, :offered)
+    state.searches.put("stalled", Search { waves: 1 })
+  }) == rule
+}
+
 test "an invitation goes through its stages in order" {
   rule = "an invitation goes through its stages in order"
-  expect broken_by("editor", state => state.set_stage("old", "bo", :offered)) == rule
+  expect broken_by("editor", state => state.set_stage("old", "bo", :not_needed)) == rule
+  expect broken_by("bo's account", state => state.set_stage("old", "bo", :accepted)) == rule
+  expect broken_by("editor", state => state.set_stage("old", "ann", :offered)) == rule
   expect broken_by("editor", state => state.set_stage("first", "ann", :no_room)) == rule
   expect broken_by("editor", state => state.invitations.remove(("old", "bo"))) == rule
   expect broken_by("bo's account", state => put_invitation(edit state, "first", "bo", :accepted))

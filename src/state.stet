@@ -106,7 +106,7 @@ pub SearchIndexes is store.Indexes<Text, Search> {
   fn add_keys(edit self, _id: Text, search: Search) { @next_look.add(search.next_look) }
 }
 
-// Someone can be asked again only if it was the service that took the offer back.
+// A wave can ask someone again only if it was the service that took the offer back.
 pub table Stage | may_ask_again: Bool {
   offered       | false
   accepted      | false
@@ -238,6 +238,11 @@ pub State is saved_state.Stored {
       rules.stages_are_in_order(before, after),
     )
     tx.guard_rule("only an editor removes a referee", rules.editor_removes(before, after, tx))
+
+    tx.guard_rule(
+      "only an editor cancels an answer, and for one referee at a time",
+      rules.editor_cancels_one_answer(before, after, tx),
+    )
 
     final_reports =
       tx.keeps_rule("a report is never changed or removed", rules.reports_are_final(before, after))
