@@ -28,6 +28,7 @@ pub fn add_routes(edit router: http.Router<Text>) {
   router.write("POST /manuscripts/:id/advance", advance)
   router.write("POST /manuscripts/:id/close", close)
   router.write("DELETE /manuscripts/:id/referees/:person", remove_referee)
+  router.write("POST /manuscripts/:id/referees/:person/reinvite", reinvite)
 }
 
 type Title = Text where not it.is_blank() and it.size <= 1000, "must be 1 to 1,000 bytes"
@@ -204,6 +205,18 @@ fn remove_referee(editor: Editor, request: Request, id: Str, person: PersonId) -
 
     state.set_stage(id, person, :removed)
     recruiting.advance(edit state, id, tx.now)
+    http.json_of(200, summary(state, id, tx.now))
+  })
+}
+
+fn reinvite(editor: Editor, request: Request, id: Str, person: PersonId) -> Response {
+  write_to(id, request, editor, (state, tx) => {
+    _ = error.found(state.referees.get(person))
+    _ = still_open(state, tx.user_id, id)
+    recruiting.ask_again(edit state, id, person, tx.now) catch refusal {
+      fail error.conflict(refusal.reason, code: "cannot_ask")
+    }
+
     http.json_of(200, summary(state, id, tx.now))
   })
 }

@@ -1,5 +1,6 @@
 // Keeps enough offers open for each manuscript. The decisions are made in conflicts.stet,
 // panel.stet and waves.stet, and this module gives them the stored facts and saves their answers.
+import error
 import time { Date }
 import server/jobs
 import ./conflicts { Author, Byline, Conflict }
@@ -343,16 +344,19 @@ fn Paper.invited(self, state: State) -> List<Prospect> {
   state.referees_at(@id, [:offered]).map(id => @prospect(state, id, state.referee(id)))
 }
 
-// Takes back each offer whose acceptance would add nothing. A returning referee is wanted whatever
-// the panel needs, so long as they know one of the subjects.
+// A returning referee is wanted whatever the panel needs, so long as they know one of the subjects.
+fn is_wanted(invitee: Prospect, needs: [Need]) -> Bool {
+  not invitee.expertise.is_empty()
+    and (invitee.is_returning or needs.any(need => need.is_served_by(invitee.expertise)))
+}
+
+// Takes back each offer whose acceptance would add nothing.
 fn Paper.withdraw_needless(self, edit state: State, needs: [Need]) {
   claim only_withdraws(old state, state)
   claim adds_no_reviews(old state, state)
 
   for invitee in @invited(state) {
-    helps = not invitee.expertise.is_empty()
-      and (invitee.is_returning or needs.any(need => need.is_served_by(invitee.expertise)))
-    if not helps { state.set_stage(@id, invitee.id, :not_needed) }
+    if not is_wanted(invitee, needs) { state.set_stage(@id, invitee.id, :not_needed) }
   }
 }
 
@@ -439,6 +443,41 @@ fn Paper.next_look(self, state: State, needs: [Need], now: Moment) -> Moment? {
   var times = state.referees_at(@id, [:offered]).map(id => state.invitation(@id, id).deadline())
   if not waves.is_enough(needs, @invited(state)) { times.push(now + retry_after) }
   times.min()
+}
+
+// ## Asking again
+
+// Why an editor can't ask a referee again.
+pub table Refusal | reason: error.Sentence {
+  offered         | "they have an open offer of that manuscript already"
+  accepted        | "they have accepted that manuscript already"
+  reported        | "they have reported on that manuscript already"
+  paused          | "they have paused new offers"
+  no_answer       | "they haven't declined, let an offer expire or been removed, so only a wave asks them"
+  not_needed      | "the panel lacks nothing that they would add"
+}
+
+fn Paper.refusal(self, state: State, id: Str, now: Moment) -> Refusal? {
+  referee = state.referee(id)
+  stage = state.invitations.get((@id, id)).map(invitation => invitation.stage_at(now))
+  if stage == :offered { return :offered }
+  if stage == :accepted { return :accepted }
+  if stage == :reported { return :reported }
+  if referee.is_paused { return :paused }
+  if stage is not some(:declined | :expired | :removed) { return :no_answer }
+  if not is_wanted(@prospect(state, id, referee), @needs(state)) { return :not_needed }
+  none
+}
+
+// Puts a new offer in place of the referee's old answer. It doesn't call `advance`, which might
+// open a wave, so it has to see to the new deadline itself.
+pub fn ask_again(edit state: State, id: Str, referee: Str, now: Moment) {
+  if paper_at(state, id, now).refusal(state, referee, now) is some(refusal) { fail refusal }
+
+  search = state.search(id)
+  state.offer(id, referee, search.waves, now)
+  deadline = state.invitation(id, referee).deadline()
+  state.look_at(id, min(search.next_look else deadline, deadline))
 }
 
 // ## When a referee's room or chance changes

@@ -121,6 +121,10 @@ pub fn revise(
   reply.text_at("id")
 }
 
+pub fn reinvite(editor: TestClient, id: Str, referee: Str) -> Reply {
+  editor.post("/manuscripts/{id}/referees/{referee}/reinvite", "")
+}
+
 // The referees whose invitation to review the manuscript is at this stage.
 pub fn at_stage(editor: TestClient, id: Str, stage: Str) -> List<Text> {
   reply = editor.get("/manuscripts/{id}")
@@ -178,6 +182,7 @@ fn try_each_route(editor: TestClient, id: Str, referee: Str) -> List<(Int, Text)
     editor.post("/manuscripts/{id}/revise", manuscript_form([referee], ["bees"], 1)),
     editor.post("/manuscripts/{id}/advance", ""),
     editor.delete("/manuscripts/{id}/referees/{referee}"),
+    reinvite(editor, id, referee),
     editor.post("/manuscripts/{id}/close", ""),
   ]
   replies.map(reply => (Int(reply.status()), copy reply.body))
