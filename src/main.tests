@@ -1295,6 +1295,83 @@ test "only an editor asks again, and not during a pause, an open offer or after 
   })
 }
 
+test "a referee who declined isn't asked again while they have a conflict" {
+  after_first_wave((chief, id, referees) => {
+    expect answer(referees["ann"], id, "decline").status() == 204
+    put_coauthors(chief, ["ann", "zed"], "2026-01-01")
+    expect candidate(chief, id, "ann", "standing") == "declined"
+    expect_cannot_ask(chief, id, "ann", "conflict")
+
+    expect chief.delete("/coauthorships/ann/zed").status() == 204
+    expect reinvite(chief, id, "ann").status() == 200
+  })
+}
+
+test "a referee who declined isn't asked again while they're at their limit" {
+  after_first_wave((chief, id, referees) => {
+    (ann, other) = (referees["ann"], enter(chief, ["zed"], ["bees"], 2))
+    expect answer(ann, id, "decline").status() == 204
+    expect answer(ann, other, "accept").status() == 204
+    expect ann.put("/me/availability", `{"limit":1}`).status() == 200
+    expect_cannot_ask(chief, id, "ann", "limit")
+
+    expect report(ann, other).status() == 204
+    expect reinvite(chief, id, "ann").status() == 200
+  })
+}
+
+test "a referee who no longer knows any of the subjects isn't asked again" {
+  after_first_wave((chief, id, referees) => {
+    expect answer(referees["ann"], id, "decline").status() == 204
+    expect chief.put("/referees/ann/subjects", `{"subjects":["cats"]}`).status() == 200
+    expect_cannot_ask(chief, id, "ann", "lacks nothing")
+  })
+}
+
+test "someone who dropped out of an earlier round isn't asked again" {
+  after_first_round((chief, first, _) => {
+    second = revise(chief, first)
+    expect candidate(chief, second, "cy", "standing") == "declined"
+    expect_cannot_ask(chief, second, "cy", "earlier round")
+    expect reinvite(chief, first, "cy").text_at("error") == "closed"
+  })
+}
+
+test "an answer that was canceled doesn't keep a referee from the next round" {
+  after_first_wave((chief, id, referees) => {
+    for name in ["ann", "bo"] { expect answer(referees[name], id, "decline").status() == 204 }
+    expect reinvite(chief, id, "ann").status() == 200
+    expect at_stage(chief, revise(chief, id), "offered") == ["ann", "cy"]
+  })
+}
+
+test "a returning referee is asked again for a complete panel, and that offer runs out too" {
+  after_first_round((chief, first, referees) => {
+    second = fill_second_round(chief, first, referees)
+    expect reinvite(chief, second, "bo").text_at("status") == "complete"
+    wait(14 * day - minute)
+    expect at_stage(chief, second, "offered") == ["bo"]
+    wait(2 * minute)
+    expect at_stage(chief, second, "expired") == ["bo"]
+  })
+}
+
+test "a referee can be asked again from their deadline, even if that wasn't saved yet" {
+  after_first_wave((chief, id, referees) => {
+    wait(14 * day - minute)
+    expect_cannot_ask(chief, id, "ann", "open offer")
+    set_disk_fault(:full)
+    wait(2 * minute)
+    set_disk_fault(:ok)
+    expect candidate(chief, id, "ann", "standing") == "offered"
+    expect reinvite(chief, id, "ann").status() == 200
+    expect referees["ann"].get("/me/offers/{id}").is_time_near("answer_by", 14 * day)
+
+    wait(hour)
+    expect at_stage(chief, id, "expired") == ["bo", "cy"]
+  })
+}
+
 // ## Upgrading
 
 fn either_release() -> u8 {

@@ -452,7 +452,10 @@ pub table Refusal | reason: error.Sentence {
   offered         | "they have an open offer of that manuscript already"
   accepted        | "they have accepted that manuscript already"
   reported        | "they have reported on that manuscript already"
+  dropped_out     | "they declined, didn't answer or were removed in an earlier round"
+  conflict        | "they have a conflict of interest"
   paused          | "they have paused new offers"
+  at_limit        | "they have as many reviews as their limit allows"
   no_answer       | "they haven't declined, let an offer expire or been removed, so only a wave asks them"
   not_needed      | "the panel lacks nothing that they would add"
 }
@@ -463,7 +466,12 @@ fn Paper.refusal(self, state: State, id: Str, now: Moment) -> Refusal? {
   if stage == :offered { return :offered }
   if stage == :accepted { return :accepted }
   if stage == :reported { return :reported }
+
+  // Someone who dropped out keeps that standing whatever else is in the way, so look at it all.
+  if @dropped_out_as(state, id) is not none { return :dropped_out }
+  if @conflict(state, id) is not none { return :conflict }
   if referee.is_paused { return :paused }
+  if state.count(id, :accepted) >= referee.limit { return :at_limit }
   if stage is not some(:declined | :expired | :removed) { return :no_answer }
   if not is_wanted(@prospect(state, id, referee), @needs(state)) { return :not_needed }
   none
