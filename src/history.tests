@@ -20,6 +20,8 @@ pub type Step =
   | decline(u8)
   | report(u8)
   | remove(u8)
+  | reinvite_dropout(u8)
+  | reinvite_anyone(u8, Who)
   | enter(Draft)
   | correct(u8, Draft)
   | revise(u8, Draft?)  // With no draft, the new round is like the last.
@@ -116,6 +118,8 @@ fn Journal.take_step(edit self, step: Step) {
       expect @chief.delete("/manuscripts/{@model.papers[at].id}/referees/{who}").status() == 200
       @model.papers[at].invitations[who].stage = "removed"
     }
+    :reinvite_dropout(pick) => if @pick_dropout(pick) is some((at, who)) { @reinvite(at, who) }
+    :reinvite_anyone(pick, who) => @reinvite(pick % @model.papers.size, people[who])
     :enter(draft) => {
       (authors, subjects, seats) = (draft.authors(), draft.topics.subjects(), 1 + draft.extra_seats)
       id = scene.enter(@chief, authors, subjects, seats)
@@ -168,6 +172,33 @@ fn Journal.pick(self, stage: Str, pick: Int) -> (Int, Text)? {
 
 fn Journal.pick_offer_or_review(self, pick: Int) -> (Int, Text)? {
   @pick(if pick % 2 == 0 { "offered" } else { "accepted" }, pick / 2)
+}
+
+// This includes those who dropped out of an earlier round.
+fn Journal.pick_dropout(self, pick: Int) -> (Int, Text)? {
+  var choices = List<(Int, Text)>()
+  for at, paper in @model.papers {
+    for who in people {
+      if @model.standing(paper, who) is "declined" | "expired" | "removed" {
+        choices.push((at, who))
+      }
+    }
+  }
+
+  if choices.is_empty() { none } else { choices[pick % choices.size] }
+}
+
+fn Journal.reinvite(edit self, at: Int, who: Str) {
+  paper = @model.papers[at]
+  wave = @chief.get("/manuscripts/{paper.id}").int_at("waves")
+  reply = scene.reinvite(@chief, paper.id, who)
+  if @model.may_be_asked_again(paper, who) {
+    expect reply.status() == 200 and reply.int_at("waves") == wave
+    @model.papers[at].invitations[who] = Invitation { stage: "offered", wave }
+  } else {
+    expect reply.status() == 409
+    expect reply.text_at("error") == if paper.is_closed { "closed" } else { "cannot_ask" }
+  }
 }
 
 fn Journal.correct(edit self, at: Int, draft: Draft) {
@@ -259,6 +290,7 @@ fn Journal.check_manuscripts(edit self) {
     for i, who in paper.invitations.keys().sorted() {
       expect shown.text_at("invitations.{i}.referee") == who
       expect shown.text_at("invitations.{i}.stage") == paper.stage_of(who)
+      expect shown.int_at("invitations.{i}.wave") == paper.invitations[who].wave
       if paper.invitations[who].comments is some(comments) {
         expect shown.text_at("invitations.{i}.report.comments") == comments
       }

@@ -1536,6 +1536,55 @@ test "of three revisions at once, one succeeds" {
   })
 }
 
+test "of three requests at once to ask a referee again, one succeeds" {
+  after_first_wave((chief, id, referees) => {
+    expect answer(referees["ann"], id, "decline").status() == 204
+    statuses =
+      simulate(only: [], () => tasks.map_index(3, _ => reinvite(chief, id, "ann").status()))
+    expect statuses.sorted() == [200, 409, 409]
+  })
+}
+
+test "asking again leaves no offer open if it races the last acceptance or a limit of 0" {
+  fills_panel = each(false, true)
+  after_first_wave((chief, id, referees) => {
+    expect answer(referees["ann"], id, "decline").status() == 204
+    expect answer(referees["bo"], id, "accept").status() == 204
+    (asked, rival) = simulate(
+      only: [],
+      () => tasks.all(
+        () => reinvite(chief, id, "ann"),
+        () => if fills_panel {
+          answer(referees["cy"], id, "accept")
+        } else {
+          referees["ann"].put("/me/availability", `{"limit":0}`)
+        },
+      ),
+    )
+
+    expect rival.status() == if fills_panel { 204 } else { 200 }
+    if asked.status() == 200 {
+      expect at_stage(chief, id, if fills_panel { "not_needed" } else { "no_room" }) == ["ann"]
+    } else {
+      expect asked.text_at("error") == "cannot_ask" and at_stage(chief, id, "declined") == ["ann"]
+    }
+  })
+}
+
+test "whatever fails, a referee who was asked again has the offer, and a repeat cancels no more" {
+  after_first_wave((chief, id, referees) => {
+    (ann, repeater) = (referees["ann"], chief.with_header("idempotency-key", "k"))
+    expect answer(ann, id, "decline").status() == 204
+    reply = simulate(() => reinvite(repeater, id, "ann"))
+    if reply.end is :status(200) { expect candidate(chief, id, "ann", "standing") == "offered" }
+
+    expect reinvite(repeater, id, "ann").status() == 200
+    expect answer(ann, id, "decline").status() == 204
+    expect reinvite(repeater, id, "ann").status() == 200
+    expect at_stage(chief, id, "declined") == ["ann"]
+  })
+}
+
 test "whatever fails, a round is closed together with its revision, which a repeat doesn't add to" {
   with_journal(chief => {
     enroll(chief, "ann", ["bees"])
@@ -1656,6 +1705,17 @@ test "nobody else can tell that a referee was asked" {
   })
 }
 
+test "nobody else can tell that a referee was asked again" {
+  two_worlds.run(with_server, worlds => {
+    chief = log_in("chief")
+    ann = new_referee(chief, "ann", ["bees"])
+    (id, outsiders) = manuscript_with_outsiders(chief)
+    expect answer(ann, id, "decline").status() == 204
+    _ = worlds.secretly(owner: ann, outsiders, () => reinvite(chief, id, "ann"))
+    pry(outsiders, id)
+  })
+}
+
 type Ending = accepts | declines | is_removed | has_a_conflict
 
 test "nobody else can tell what became of a referee's offer" {
@@ -1717,6 +1777,16 @@ test "the rules hold after every step of any history that starts with a revision
   set_time_limit(5m)
   opening: List<history.Step> = [:report(0), :revise(0, none)]
   with_server(() => history.play(opening + steps))
+}
+
+// Few would otherwise ask someone again after something else has changed.
+test "the rules hold when those who dropped out are asked again, whatever happened in between" (
+  steps: [history.Step; 4],
+) {
+  set_time_limit(5m)
+  opening: List<history.Step> = [:decline(0), :remove(0), :decline(1)]
+  ending: List<history.Step> = [:reinvite_dropout(2), :reinvite_dropout(1), :reinvite_dropout(0)]
+  with_server(() => history.play(opening + steps + ending))
 }
 
 test "the rules hold through months in which nobody answers" {

@@ -188,6 +188,16 @@ pub fn Model.may_be_asked(self, paper: Paper, who: Str) -> Bool {
   }
 }
 
+// Whether an editor may send a new offer in place of their answer to this round.
+pub fn Model.may_be_asked_again(self, paper: Paper, who: Str) -> Bool {
+  if paper.stage_of(who) is not "declined" | "expired" | "removed" { return false }
+
+  // It has to be an offer that the service wouldn't take straight back.
+  var trial = copy paper
+  trial.invitations[who] = Invitation { stage: "offered", wave: 0 }
+  not @people[who].is_paused and @reason_to_withdraw(trial, who) is none
+}
+
 // Whether offers to these people would be too few to expect a need that `who` could meet, or any
 // need at all if `who` is returning.
 pub fn Model.is_wanted(self, paper: Paper, who: Str, offered: [Text]) -> Bool {

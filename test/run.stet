@@ -140,6 +140,7 @@ fn slow_down_busy_referee(chief: web.Client, referee: web.Client) {
   if referee.get("/me").json().at("open_offers").int() < 100 { panic("the referee isn't busy") }
   id = referee.get("/me/offers").json().at("items").item(0).at("manuscript").text()
   _ = timed(referee, "decline one of many", "POST", "/me/offers/{id}/decline")
+  _ = timed(chief, "ask a busy one again", "POST", "/manuscripts/{id}/referees/referee0/reinvite")
   reply = timed(referee, "leave no room", "PUT", "/me/availability", `{"limit":0}`)
   if reply.json().at("open_offers").int() != 0 { panic("an offer has no room") }
   _ = timed(chief, "unlink", "DELETE", "/referees/referee0/account")
@@ -167,6 +168,8 @@ fn main() {
   }
 
   id = ids[0]
+  _ = timed(referee, "decline", "POST", "/me/offers/{id}/decline")
+  _ = timed(chief, "ask again", "POST", "/manuscripts/{id}/referees/referee0/reinvite")
   _ = timed(referee, "accept", "POST", "/me/offers/{id}/accept")
   comments = "c".repeat(100_000)
   report = json.object().put("recommendation", "reject").put("comments", comments).finish()
