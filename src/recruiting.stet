@@ -11,7 +11,7 @@ import ./terms {
   answers_nothing, are_colleagues, holds, is_open, keeps_records, only_withdraws, can_be_asked,
   describes, has_chance, has_expertise, has_reader, is_candidate, is_impartial, is_qualified,
   lists_panel, would_help, new_offers_fit, has_room, is_offered, wrote_earlier_round,
-  has_dropped_out, asks_no_dropouts, is_returning,
+  has_dropped_out, asks_no_dropouts, is_returning, can_be_asked_again, is_of_use,
 }
 import ./waves { demand, has_nobody_to_spare, Prospect, supply }
 
@@ -298,6 +298,7 @@ fn Paper.expire_offers(self, edit state: State, now: Moment) {
 // Takes the manuscript back from these referees, for this reason.
 fn withdraw(edit state: State, id: Str, referees: [Text], reason: Stage) {
   require reason is :conflicted | :not_needed
+  proved require every referee in referees { holds(state, id, referee) }
   claim only_withdraws(old state, state)
   claim adds_no_reviews(old state, state)
   claim every referee: Text {
@@ -461,6 +462,10 @@ pub table Refusal | reason: error.Sentence {
 }
 
 fn Paper.refusal(self, state: State, id: Str, now: Moment) -> Refusal? {
+  proved require @is_drawn_from(state) and @today == time.date(now)
+  claim (result is none)
+    == (can_be_asked_again(state, @id, id, now) and is_of_use(state, @id, id, @needs(state)))
+
   referee = state.referee(id)
   stage = state.invitations.get((@id, id)).map(invitation => invitation.stage_at(now))
   if stage == :offered { return :offered }
@@ -473,13 +478,37 @@ fn Paper.refusal(self, state: State, id: Str, now: Moment) -> Refusal? {
   if referee.is_paused { return :paused }
   if state.count(id, :accepted) >= referee.limit { return :at_limit }
   if stage is not some(:declined | :expired | :removed) { return :no_answer }
-  if not is_wanted(@prospect(state, id, referee), @needs(state)) { return :not_needed }
+
+  invitee = @prospect(state, id, referee)
+  prove if invitee.expertise.first() is some(subject) { is_qualified(state, @id, id, subject) }
+  if not is_wanted(invitee, @needs(state)) { return :not_needed }
   none
 }
 
 // Puts a new offer in place of the referee's old answer. It doesn't call `advance`, which might
 // open a wave, so it has to see to the new deadline itself.
 pub fn ask_again(edit state: State, id: Str, referee: Str, now: Moment) {
+  spec needs = paper_at(old state, id, now).needs(old state)
+  claim succeeds
+    == (can_be_asked_again(old state, id, referee, now)
+      and is_of_use(old state, id, referee, needs))
+  claim if fails { identical(state, old state) }
+  claim keeps_records(old state, state) and adds_no_reviews(old state, state)
+  claim new_offers_fit(old state, state) and asks_no_dropouts(old state, state)
+
+  // The referee has a new offer, under the latest wave's number, and no other invitation changes.
+  claim if succeeds {
+    state.invitations.row((id, referee)) is some(it)
+      and it.stage is :offered
+      and it.offered_at == now
+      and (old state).searches.row(id)?.waves == it.wave
+      and state.searches.row(id)?.waves == it.wave
+  }
+
+  claim if succeeds {
+    state.invitations.differs_only_at((old state).invitations, (id, referee))
+  }
+
   if paper_at(state, id, now).refusal(state, referee, now) is some(refusal) { fail refusal }
 
   search = state.search(id)
@@ -519,6 +548,9 @@ pub fn recheck_room(edit state: State, referee: Str, now: Moment) {
 // longer have enough offers. This has `keep_advancing` look at each.
 pub fn recheck_chances(before: State, edit after: State, now: Moment) {
   claim identical(after, State { ..old after, searches: after.searches })
+  claim every id: Text {
+    after.searches.row(id)?.waves == (old after).searches.row(id)?.waves
+  }
 
   var due = Set<Text>()
   for id in referees_with_changed_invitations(before, after) {

@@ -239,10 +239,11 @@ pub State is saved_state.Stored {
     )
     tx.guard_rule("only an editor removes a referee", rules.editor_removes(before, after, tx))
 
-    tx.guard_rule(
+    cancels_one = tx.keeps_rule(
       "only an editor cancels an answer, and for one referee at a time",
       rules.editor_cancels_one_answer(before, after, tx),
     )
+    proved require cancels_one
 
     final_reports =
       tx.keeps_rule("a report is never changed or removed", rules.reports_are_final(before, after))
@@ -332,6 +333,10 @@ pub fn State.manuscripts_at(self, referee: Str, stages: [Stage]) -> List<Text> {
     if @invitations.row((manuscript, referee)) is some(it) and stages.has(it.stage) {
       result.has(manuscript)
     }
+  }
+
+  claim every manuscript in result {
+    @invitations.row((manuscript, referee)) is some(it) and stages.has(it.stage)
   }
 
   var found = List<Text>()

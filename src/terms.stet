@@ -153,9 +153,10 @@ pub spec fn only_withdraws(before: State, after: State) -> Bool {
   }
 }
 
-// Whether an edit accepted, declined or reported on nobody's behalf, and removed nobody.
+// Whether an edit accepted, declined or reported on nobody's behalf, removed nobody and canceled no
+// answer.
 pub spec fn answers_nothing(before: State, after: State) -> Bool {
-  every key: (Text, Text) {
+  cancels_nothing(before, after) and every key: (Text, Text) {
     if after.invitations.row(key)?.stage is some(:accepted | :declined | :reported | :removed) {
       after.invitations.row(key) == before.invitations.row(key)
     }
@@ -245,6 +246,36 @@ pub spec fn describes(state: State, id: Text, prospect: Prospect) -> Bool {
     } else {
       has_chance(state, prospect.id, prospect.chance)
     }
+}
+
+// ## Asking again
+
+// Whether an editor may send the referee a new offer in place of their answer.
+pub spec fn can_be_asked_again(state: State, id: Text, referee: Text, now: Moment) -> Bool {
+  today = time.date(now)
+  state.invitations.row((id, referee)) is some(invitation)
+    and (invitation.stage is :declined | :expired | :removed
+      or (invitation.stage is :offered and now >= invitation.offered_at + 14 * 24h))
+    and state.referees.row(referee)?.is_paused == false
+    and has_room(state, referee)
+    and not has_dropped_out(state, id, referee)
+    and is_impartial(state, id, referee, today)
+}
+
+// Whether the referee knows one of the subjects, and is returning or could meet one of these needs.
+pub spec fn is_of_use(state: State, id: Text, referee: Text, needs: [Need]) -> Bool {
+  (any subject: Text { is_qualified(state, id, referee, subject) })
+    and (is_returning(state, id, referee)
+      or any need in needs { would_help(state, id, referee, need) })
+}
+
+// Whether an edit left every invitation that was declined, expired or removed as it was.
+pub spec fn cancels_nothing(before: State, after: State) -> Bool {
+  every key: (Text, Text) {
+    if before.invitations.row(key)?.stage is some(:declined | :expired | :removed) {
+      after.invitations.row(key) == before.invitations.row(key)
+    }
+  }
 }
 
 // ## Room
