@@ -84,6 +84,7 @@ takes `?limit=` and `?from=NEXT`. A page of long reports may end before its limi
 | `GET /manuscripts/:id/candidates` | The `standing` of everyone who knows one of its subjects, or the one in `?subject=`, and whether each `is_returning` |
 | `POST /manuscripts/:id/advance` | Looks for referees now |
 | `DELETE /manuscripts/:id/referees/:person` | Takes back an offer or a review |
+| `POST /manuscripts/:id/referees/:person/reinvite` | Cancels a referee's `declined`, `expired` or `removed`, and sends them a new offer. Or gets 409 `cannot_ask`, with a message that says why |
 | `POST /manuscripts/:id/close` | Ends the search |
 | `PUT /editors/:name`, `DELETE /editors/:name` | The chief appoints or dismisses an editor |
 | `PUT /editors/:name/person` | The chief says which `person` that account is, or clears it with `null` |
@@ -97,6 +98,10 @@ out who has their paper, take it away by recording a conflict, or link an accoun
 A candidate who was asked is `offered`, `accepted`, `reported`, `declined`, `expired` or `removed`.
 The last three carry over to the paper's later rounds. Anyone else who reported on an earlier round
 is returning: they're asked with any wave, needed or not, and their chance counts as 1,000.
+
+An editor can ask again someone who is `declined`, `expired` or `removed`, unless that's from an
+earlier round, they have a conflict, are paused or at their limit, or wouldn't be needed. The offer
+has 14 days like any other, but isn't a wave, and the old answer no longer counts.
 
 A candidate who wasn't asked was passed over for one of these reasons:
 
@@ -145,10 +150,10 @@ The numbers are those of the rules in NOTES.md. src/terms.stet defines the words
    the real caller, and that the earlier reports are all there, in order. A referee who is also an
    editor sees all that an editor does.
 7. No route lets someone recorded as an author of any of a paper's rounds enter, correct, revise or
-   close one of them, or remove its referee. The list leaves them all out, and their details and
-   candidates are refused. That the handlers pass on the real caller, that advancing one and
-   repeating an earlier write are refused, and that the refusals are those of an unknown id, are
-   only tested.
+   close one of them, remove its referee or cancel a recorded answer. The list leaves them all out,
+   and their details and candidates are refused. That the handlers pass on the real caller, that
+   advancing one and repeating an earlier write are refused, and that the refusals are those of an
+   unknown id, are only tested.
 8. No route or job sends an offer to someone who is at their limit, or leaves one open when an
    acceptance or a lower limit brings them to it.
 9. No route or job gives a round a second revision, leaves one open once it's revised, moves one to
@@ -156,7 +161,16 @@ The numbers are those of the rules in NOTES.md. src/terms.stet defines the words
    the editor named, the limit of ten, and the `round`, `revises` and `revised_as` that are shown,
    are only tested.
 10. No route or job offers a round to someone who declined, didn't answer or was removed in an
-    earlier one. That an offer which ran out is recorded as unanswered is only tested.
+    earlier one, unless that answer was canceled. That an offer which ran out is recorded as
+    unanswered is only tested.
+11. No route or job puts an offer in place of a recorded `declined`, `expired` or `removed`, except
+    in an editor's change that touches no other invitation and leaves `waves` as it is. Asking again
+    succeeds exactly when the referee dropped out of this round and no earlier one, has no conflict,
+    isn't paused, has room under their limit, knows one of the subjects, and is needed or returning.
+    Their offer dates from the request. That the route passes on the referee whom it names, its 404,
+    its `closed` and its messages, and that the new offer expires on time, are only tested.
+12. When asking again is refused with `cannot_ask`, nothing has changed. The route's other refusals
+    come before any edit, which is only tested.
 
 **Checked on every change,** which isn't saved if it fails
 - Only editors keep the records, or remove a referee. Only the chief says who an account is.
