@@ -118,59 +118,60 @@ A candidate who wasn't asked was passed over for one of these reasons:
 
 The numbers are those of the rules in NOTES.md. src/terms.stet defines the words that the claims use.
 
-**Proved,** taking the store library's word for how its tables and indexes work
-1. No route or job leaves an offer or an unreported review with someone whom the stored records show
-   to be an author, an author's colleague or a recent coauthor, or an earlier round's author, or
-   with anyone once the manuscript is closed. So a change that brings a conflict takes the paper
-   away, and the guard on conflicts never has to refuse it. This supposes that the clock isn't set
-   back past midnight. That the records are right is only tested: that the routes store what the
-   editor sent, which workplaces match, and that a coauthorship is kept until that very one is
-   removed.
-2. No route or job gives a referee more accepted reviews than their limit, or lowers a limit below
-   the reviews that they hold. An acceptance checks that on every call.
-3. A manuscript's `panel` is everyone who has accepted or reported and has no conflict, once each.
-   An open manuscript is `complete` exactly when they fill its seats and each subject is known to
-   one of them. `empty_seats` and `subjects_without_reader` follow from the stored records too. That
-   the routes send this summary is only tested.
-4. A wave goes only to experts who have no conflict, aren't paused, have room under their limit and
-   may be asked. With the open offers, it's enough to expect each seat and subject to be filled, or
-   else has every such expert who could help with it. It has every returning referee who can be
-   asked, nobody else to spare and nobody twice, and there's none while the open offers are enough.
-   The needs, the candidates, who is returning and their chances all follow from the stored records.
-   That a wave is opened whenever one is due, as when a chance falls, whom it prefers, and that an
-   offer isn't taken back if it's still needed or is a returning referee's, are only tested.
+**Proved**
+
+The proofs are about what's stored, and take the store library's word for how its tables work. It's
+only tested that a route acts for the real caller, on the manuscript and the referee that were
+named, that it stores what was sent, such as a report's words or a decline, and that it replies with
+what was worked out.
+
+1. Nobody has an offer or an unreported review of a paper if the records show them to be its author,
+   an author's colleague or recent coauthor, or an earlier round's author. Nobody has one of a closed
+   manuscript. So a change that brings a conflict also takes the paper away. This supposes that the
+   clock isn't set back past midnight. Which workplaces match is only tested, and some that should
+   don't (REVIEWS.md). That a coauthorship is kept until that very one is removed is only tested.
+2. A referee never has more accepted reviews than their limit, even by lowering it. For an
+   acceptance, that's checked on every call.
+3. A manuscript's `panel` is everyone who has accepted or reported and has no conflict today, once
+   each. An open manuscript is `complete` exactly when they fill its seats and each subject is known
+   to one of them. `empty_seats` and `subjects_without_reader` say exactly what's lacking.
+4. A wave asks only experts who are free: they have no conflict, aren't paused, have room under their
+   limit, and haven't already got the paper or dropped out of it. With the open offers, it's enough
+   to expect each seat and subject to be filled, or else it asks every free expert who could help.
+   It asks every returning referee who is free, nobody else who could be spared, and nobody twice.
+   There's no wave while the open offers are enough. That a wave is opened whenever one is due, whom
+   it prefers, and which offers are taken back as `not_needed`, are only tested.
 5. Only the account that's linked to a referee accepts, declines or reports for them, changes their
-   limit or pauses them. Any editor can change which account that is. No route or job changes or
-   removes a report. That a report outlasts a crash is only tested.
-6. The offers that a referee is shown are their own open offers, reviews and reports, with the link
-   only while a report is due. Each earlier report is their own, on the round that it names.
-   Changing another referee's invitation or report makes no difference to `GET /me` or
-   `GET /me/offers/:id`, or to their refusals. That the list of offers, the replies to writes and
-   later waves don't give away who else was asked is only tested. So is that the handlers pass on
-   the real caller, and that the earlier reports are all there, in order. A referee who is also an
-   editor sees all that an editor does.
-7. No route lets someone recorded as an author of any of a paper's rounds enter, correct, revise or
-   close one of them, remove its referee or cancel a recorded answer. The list leaves them all out,
-   and their details and candidates are refused. That the handlers pass on the real caller, that
-   advancing one and repeating an earlier write are refused, and that the refusals are those of an
-   unknown id, are only tested.
-8. No route or job sends an offer to someone who is at their limit, or leaves one open when an
-   acceptance or a lower limit brings them to it.
-9. No route or job gives a round a second revision, leaves one open once it's revised, moves one to
-   another place in its line, or changes one that's closed. That a revision follows the round that
-   the editor named, the limit of ten, and the `round`, `revises` and `revised_as` that are shown,
-   are only tested.
-10. No route or job offers a round to someone who declined, didn't answer or was removed in an
-    earlier one, unless that answer was canceled. That an offer which ran out is recorded as
-    unanswered is only tested.
-11. No route or job puts an offer in place of a recorded `declined`, `expired` or `removed`, except
-    in an editor's change that touches no other invitation and leaves `waves` as it is. Asking again
-    succeeds exactly when the referee dropped out of this round and no earlier one, has no conflict,
-    isn't paused, has room under their limit, knows one of the subjects, and is needed or returning.
-    Their offer dates from the request. That the route passes on the referee whom it names, its 404,
-    its `closed` and its messages, and that the new offer expires on time, are only tested.
-12. When asking again is refused with `cannot_ask`, nothing has changed. The route's other refusals
-    come before any edit, which is only tested.
+   limit or pauses them. But any editor can change which account that is. A report is never changed
+   or removed. That it outlasts a crash is only tested.
+6. A referee is shown only their own open offers, reviews and reports, with the link only while a
+   report is due. Each earlier report is their own, on the round that it names. That those are all
+   there, in order, is only tested. Another referee's invitation or report makes no difference to
+   `GET /me` or `GET /me/offers/:id`. That the list of offers, the replies to writes and later waves
+   don't give away who else was asked is only tested. A referee who is also an editor sees all that
+   an editor does.
+7. Once the chief has said that an editor is an author of any round of a paper, that editor can't
+   enter, correct, revise or close a round of it, remove a referee or cancel a recorded answer. Its
+   rounds are left out of their list, and they're refused the details and candidates. That they
+   can't advance it or repeat an earlier write, and that it looks like an unknown id, are only
+   tested. Nothing stops them from linking their account to one of its referees, and then reading or
+   writing that referee's report.
+8. Nobody who is at their limit is sent an offer, or keeps one when an acceptance or a lower limit
+   brings them to it.
+9. A round is revised at most once, is closed once it's revised, and keeps its place among the
+   paper's rounds. A closed round is never corrected or reopened, though the panel that it shows
+   still follows today's records. The limit of ten rounds, and the `round`, `revises` and
+   `revised_as` that are shown, are only tested.
+10. Nobody who is recorded as `declined`, `expired` or `removed` in one round is offered a later one.
+    That an offer which runs out is recorded as `expired` is only tested.
+11. Only an editor can replace a recorded `declined`, `expired` or `removed` with an offer, and doing
+    so touches no other invitation and isn't a wave. For an open manuscript, asking again succeeds
+    exactly when the referee dropped out of this round and no earlier one, has no conflict, isn't
+    paused, has fewer reviews than their limit, knows one of the subjects, and is needed or
+    returning. The offer dates from the request. That it expires on time, the route's 404 and
+    `closed`, and its messages, are only tested.
+12. When asking again is refused with `cannot_ask`, nothing has changed. For the route's other
+    refusals, that's only tested.
 
 **Checked on every change,** which isn't saved if it fails
 - Only editors keep the records, or remove a referee. Only the chief says who an account is.
