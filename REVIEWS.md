@@ -79,3 +79,67 @@ I saw each of these happen. They look deliberate, or the notes allow them, but t
 9. **Should each open manuscript protect its own coauthorship?** NOTES.md says so. But when a pair
    had two open manuscripts from one day, one of the two coauthorships could be removed. The
    conflict stood, since the other couldn't be.
+
+## 2027-01-08, a second review, at 25e2379
+
+I looked where the review above didn't, and found one small bug. The code is the same, so that
+review's bugs and questions still stand.
+
+### What I tried
+- Accounts: odd and look-alike names, tokens after a logout, a new password and a kill, a second
+  chief, and an idempotency key used for another request or after a dismissal.
+- Input: odd ids and dates, malformed JSON, paging by the longest id, and 9,400 characters in a
+  workplace, each in both cases, decomposed, and saved again as it was shown.
+- The data folder: each file cut short, corrupted or removed, and the folder reached through a link,
+  replaced while in use, or opened by two servers. Nothing was lost without a warning.
+- Data from 0b9c30a, 8a812da and 8d5803b, and from 9d47902 through each of those in turn. Going back
+  to the old release either worked or was refused, and harmed nothing.
+- 1,000 manuscripts by 100 authors, all on offer to the same three referees, and a kill while their
+  next waves were being opened. Among 120,000 experts, entering or declining one took under a second.
+- Ten rounds with the longest reports, read back after a kill.
+- On a simulated clock: two papers that want one referee, and a clock that's put right.
+
+### Bugs
+
+**1. Leaving an author off a manuscript, and putting them back, records the paper twice.** Enter a
+manuscript by Zed and Yan. Correct it with `PUT /manuscripts/:id` to list only Zed, and then correct
+it to list both again.
+
+- The right answer to `GET /coauthorships/zed/yan` is one date. README.md says that it gives the
+  papers that they wrote together, and only one was entered. NOTES.md says that a correction doesn't
+  undo its coauthorship, and that an editor can remove that once the manuscript is closed.
+- It gave `["2027-01-08","2027-01-08"]`. After closing, `DELETE /coauthorships/zed/yan` got 409
+  `several_papers`. With `?on=2027-01-08` it got 204, yet Yan was still passed over for Zed's next
+  paper, with the standing `conflict`. The model in src/papers.tests counts it twice too.
+
+### For the owner to decide
+I saw each of these happen. They look deliberate, or the notes allow them, but they could hurt.
+
+1. **Should a panel count people who know none of the subjects?** Ann and Bo, who know only bees,
+   accepted a paper with three seats. Its subject was then corrected to ants. When one expert in ants
+   accepted, it was `complete`, and the two other experts' offers were taken back.
+2. **Should there be a way to remove a chief?** Starting with a new CHIEF_NAME made a second chief,
+   who got 403 on dismissing the first. So a chief who has left keeps every right.
+3. **Is an editor's own paper hidden well enough?** The chief cleared their own `person`, and then
+   read who had reported on their paper, and what. An editor whose account was linked to the author
+   as a referee, but whom the chief hadn't identified, could open their own too.
+4. **Should an editor who referees a paper see the other reports first?** One who had accepted, and
+   not yet reported, read Ann's report through `GET /manuscripts/:id`.
+5. **Should broad experts get all the work?** Over 30 papers on bees and statistics, each reported
+   on before the next came, all 63 offers went to the three people who know both. One wrote 30 reports
+   under a limit of 1. None of the 40 who know one subject was asked. SPEC.md wants to avoid overuse.
+6. **Should a waiting paper come before a new one?** One had waited ten days for its only expert. She
+   became free, and a paper that was entered ten minutes later got her, before the hourly look.
+7. **Should accepting and never reporting lower a chance?** A referee accepted five papers and was
+   removed from all five, and still had a newcomer's 334.
+8. **Should an editor be able to correct an enrollment?** A mistyped `earlier_refusals` of 2020 gave
+   a chance of 50, and no route changes that count or removes the referee.
+9. **Should a misplaced date stop a removal?** A pair's only paper was from 2026. Removing one with
+   `?on=2020-01-01` got 404, but `?date=2020-01-01`, or that date in the body, removed the real one.
+10. **Should look-alike names be treated as one?** Beside the editor `ed`, a stranger could join as
+    `еd`, with a Cyrillic е. A colleague was offered the paper when the workplaces differed only by
+    Đ (U+0110) and Ð (U+00D0), by the Persian and Arabic yeh (U+06CC, U+064A), or by an Arabic
+    stretching stroke (U+0640).
+11. **Should the hourly look outlast a wrong clock?** The clock ran two days fast, and was put right.
+    A paper with nobody to ask still hadn't been offered to a new expert three hours later. It had
+    been once the two days had passed.
