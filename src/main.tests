@@ -610,6 +610,60 @@ test "an account that's unlinked loses its access, and the referee keeps their w
   })
 }
 
+// Runs the steps once Ann has reported on a paper with two seats, and Bo has an offer of it. The
+// editor ed is its author. The steps are given the chief, ed, the paper's id, Ann and Bo.
+fn with_author_as_editor(steps: fn(TestClient, TestClient, Str, TestClient, TestClient)) {
+  with_journal(chief => {
+    ed = new_editor(chief, "ed")
+    expect identify(chief, "ed", "zed").status() == 204
+    (ann, bo) = (newcomer(chief, "ann", ["bees"]), newcomer(chief, "bo", ["bees"]))
+    id = enter(chief, ["zed"], ["bees"], 2)
+    expect answer(ann, id, "accept").status() == 204 and report(ann, id).status() == 204
+    steps(chief, ed, id, ann, bo)
+  })
+}
+
+test "an editor can't borrow the referees of their own paper" {
+  with_author_as_editor((_, ed, id, ann, bo) => {
+    _ = sign_up("second")
+    for referee in ["ann", "bo"] {
+      for name in ["ed", "second"] { expect link_account(ed, referee, name).status() == 403 }
+      expect ed.delete("/referees/{referee}/account").status() == 403
+    }
+
+    expect ann.get("/me/offers/{id}").text_at("report.comments") == "Sound."
+    expect answer(bo, id, "accept").status() == 204
+    refused = ed.get("/me/offers")
+    expect refused.status() == 403 and refused.text_at("error") == "not_a_referee"
+
+    // These change nothing, or are refused whoever asks.
+    expect link_account(ed, "ann", "ann").status() == 200
+    expect link_account(ed, "nobody", "ed").status() == 404
+    expect ed.delete("/referees/nobody/account").status() == 404
+    expect link_account(ed, "ann", "nobody").text_at("error") == "unknown_account"
+    expect link_account(ed, "ann", "bo").text_at("error") == "account_in_use"
+  })
+}
+
+test "only the chief links a referee who has reported, but any editor makes a first link" {
+  with_author_as_editor((chief, ed, id, _, _) => {
+    (newer, di) = (sign_up("ann2"), sign_up("di"))
+    for editor in [chief, ed] {
+      expect editor.delete("/referees/ann/account").status() == 200
+    }
+
+    expect link_account(ed, "ann", "ann2").status() == 403
+    expect link_account(chief, "ann", "ann2").status() == 200
+    expect newer.get("/me/offers/{id}").text_at("report.comments") == "Sound."
+
+    enroll(ed, "di", ["bees"])
+    expect link_account(ed, "di", "di").status() == 200
+    expect link_account(ed, "di", "ann").status() == 403
+    expect ed.delete("/referees/di/account").status() == 403
+    expect di.get("/me").text_at("person") == "di"
+  })
+}
+
 test "closing a manuscript frees its referees and keeps its reports" {
   with_journal(chief => {
     (ann, bo) = (new_referee(chief, "ann", ["bees"]), new_referee(chief, "bo", ["bees"]))
