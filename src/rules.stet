@@ -30,6 +30,15 @@ pub fn chief_identifies(before: State, after: State, tx: Tx) -> Bool {
   after.identities.all_changes(before.identities, (_, _, _) => tx.role >= access.chief_role)
 }
 
+// Anyone else may only give an account to a referee who has neither an account nor a report.
+pub fn chief_relinks(before: State, after: State, tx: Tx) -> Bool {
+  after.referees.all_changes(before.referees, (id, was, now) => {
+    tx.role >= access.chief_role
+      or now?.account == was?.account
+      or (was?.account is none and after.count(id, :reported) == 0)
+  })
+}
+
 // A conflict or a wave may still follow from what its author does to other records.
 pub fn author_leaves_manuscript_alone(before: State, after: State, tx: Tx) -> Bool {
   after.manuscripts.all_changes(before.manuscripts, (id, _, _) => {

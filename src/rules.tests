@@ -42,7 +42,7 @@ fn journal() -> State {
   // Each of these two papers' referees is named for how their first round ended.
   for id in ["stalled", "round 1"] { put_manuscript(edit state, id, ["author"]) }
   close(edit state, "round 1")
-  for stage in [Stage.declined, Stage.expired, Stage.removed, Stage.not_needed] {
+  for stage in [Stage.declined, Stage.expired, Stage.removed, Stage.not_needed, Stage.reported] {
     move(edit state, stage.name, "oslo")
     state.referees.put(stage.name, Referee { subjects: ["bees"], limit: 1 })
     for id in ["stalled", "round 1"] { put_invitation(edit state, id, stage.name, stage) }
@@ -94,6 +94,10 @@ fn edit_referee(edit state: State, id: Str, change: fn(edit Referee)) {
   expect state.referees.update(id, change)
 }
 
+fn link(edit state: State, id: Str, account: Text?) {
+  edit_referee(edit state, id, it => it.account = account)
+}
+
 test "only an editor keeps the records" {
   rule = "only an editor keeps the records"
   expect broken_by("editor", state => move(edit state, "ann", "oslo")) == ""
@@ -117,6 +121,20 @@ test "only the chief says who an account is" {
   user = each("chief", "editor")
   expect broken_by(user, state => state.identities.put("editor", "ann"))
     == if user == "chief" { "" } else { "only the chief says who an account is" }
+}
+
+test "only the chief takes a referee's account away, or hands on their reports" {
+  user = each("chief", "editor")
+  broken = if user == "chief" {
+    ""
+  } else {
+    "only the chief takes a referee's account away, or hands on their reports"
+  }
+
+  expect broken_by(user, state => link(edit state, "bo", none)) == broken
+  expect broken_by(user, state => link(edit state, "bo", "new account")) == broken
+  expect broken_by(user, state => link(edit state, "reported", "new account")) == broken
+  expect broken_by(user, state => link(edit state, "declined", "new account")) == ""
 }
 
 test "no editor changes their own manuscript" {

@@ -208,6 +208,12 @@ pub State is saved_state.Stored {
     )
     tx.guard_rule("coauthorship goes both ways", rules.coauthorship_is_mutual(before, after))
 
+    keeps_links = tx.keeps_rule(
+      "only the chief takes a referee's account away, or hands on their reports",
+      rules.chief_relinks(before, after, tx),
+    )
+    proved require keeps_links
+
     leaves_own_alone = tx.keeps_rule(
       "no editor changes their own manuscript",
       rules.author_leaves_manuscript_alone(before, after, tx),
