@@ -23,6 +23,8 @@
     that was canceled while its round was open doesn't count.
 11. Only an editor's request cancels an answer, and only for the referee whom it names.
 12. A request to ask someone again changes nothing if it's refused.
+13. Only the chief can take a referee's account away, or give an account the reports that another
+    account wrote.
 
 ## Other rules
 
@@ -112,19 +114,22 @@
 **Access**
 - Anyone can make an account, which opens nothing until an editor links it to a referee or the
   chief makes it an editor's. The editor has to find out whose account it is first.
-- An editor may link any account to a referee, even their own, or remove the link. Removing it ends
-  the account's access at once, and leaves the referee's offers, reviews and reports.
+- Any editor may link an account, even their own, to a referee who has none and has never reported.
+  That includes one whose link the chief has removed. Any other change of a link is for the chief,
+  and another editor gets 403, unless the request changes nothing or is refused for another reason.
+- Removing a link ends the account's access at once, and leaves the referee's offers, reviews and
+  reports.
 - Only the chief says which person an account is, the chief's own included. That outlasts dismissal
   and reappointment, and may come before the appointment. Several accounts may be one person. A link
   to a referee doesn't say who an account is.
 - To an editor, a manuscript that lists their person as an author doesn't exist, open or closed, and
   nor do its other rounds. They can't enter, correct or revise one so that it lists them. Their
   colleagues' papers stay visible.
-- Editors are trusted with the records of people and referees, their counts and links included.
+- Editors are trusted with the records of people and referees, their counts included.
   What an editor does to those, or to another manuscript, still brings their own paper any conflict
   or wave that follows from it. Rule 7 is about the paper that a request names, so entering another
   can make two people coauthors, and take the editor's own paper from one of them.
-- A referee who forgets their password makes a new account, and an editor links that instead.
+- A referee who forgets their password makes a new account, and the chief links that instead.
 - A referee can tell that their own offer was taken back, or that it came late, and so guess that
   someone has answered. They can't tell who.
 - A referee sees the authors' names with an offer, and the link to the full text only between

@@ -76,8 +76,8 @@ takes `?limit=` and `?from=NEXT`. A page of long reports may end before its limi
 | `POST /referees` | `person`, `subjects`, `limit`, [`earlier_acceptances`, `earlier_refusals`] |
 | `GET /referees`, `…/:person` | |
 | `PUT /referees/:person/subjects` | `subjects` |
-| `PUT /referees/:person/account` | `name`, of the account that acts as this referee |
-| `DELETE /referees/:person/account` | Removes that link, if there is one |
+| `PUT /referees/:person/account` | `name`, of the account that acts as this referee. Only the chief replaces a link, or links a referee who has ever reported |
+| `DELETE /referees/:person/account` | The chief removes that link, if there is one |
 | `POST /manuscripts`, `PUT /manuscripts/:id` | `title`, `authors`, `subjects`, `panel_size`, [`abstract`, `link`] |
 | `POST /manuscripts/:id/revise` | The same fields. Closes this round and returns the next, or gets 409 `already_revised`, or `too_many_rounds` if this is the tenth |
 | `GET /manuscripts`, `…/:id` | `status`, `panel`, `empty_seats`, `subjects_without_reader` and `round`, with `revises` and `revised_as` if there's a round before or after it. The second adds invitations and reports |
@@ -92,8 +92,12 @@ takes `?limit=` and `?from=NEXT`. A page of long reports may end before its limi
 Once the chief has said who an editor is, every round of a paper that lists that person in any round
 is left out of the editor's list, and its routes answer as for an unknown id. Entering, correcting
 or revising a manuscript so that it lists them gets 403 `own_manuscript`. Editors are still trusted
-with the records of people and referees, their counts and links included. So one who tries can work
-out who has their paper, take it away by recording a conflict, or link an account to its referee.
+with the records of people and referees, their counts included. So one who tries can work out who
+has their paper, or take it away by recording a conflict.
+
+The chief is trusted with all links, and every editor with the first link of a referee. So an editor
+can still act as a referee who has no account and has never reported, even on their own paper. Only
+the chief can undo that link.
 
 A candidate who was asked is `offered`, `accepted`, `reported`, `declined`, `expired` or `removed`.
 The last three carry over to the paper's later rounds. Anyone else who reported on an earlier round
@@ -142,8 +146,8 @@ what was worked out.
    There's no wave while the open offers are enough. That a wave is opened whenever one is due, whom
    it prefers, and which offers are taken back as `not_needed`, are only tested.
 5. Only the account that's linked to a referee accepts, declines or reports for them, changes their
-   limit or pauses them. But any editor can change which account that is. A report is never changed
-   or removed. That it outlasts a crash is only tested.
+   limit or pauses them. A report is never changed or removed. That it outlasts a crash is only
+   tested.
 6. A referee is shown only their own open offers, reviews and reports, with the link only while a
    report is due. Each earlier report is their own, on the round that it names. That those are all
    there, in order, is only tested. Another referee's invitation or report makes no difference to
@@ -154,8 +158,8 @@ what was worked out.
    enter, correct, revise or close a round of it, remove a referee or cancel a recorded answer. Its
    rounds are left out of their list, and they're refused the details and candidates. That they
    can't advance it or repeat an earlier write, and that it looks like an unknown id, are only
-   tested. Nothing stops them from linking their account to one of its referees, and then reading or
-   writing that referee's report.
+   tested. They can still make the first link of one of its referees, and then report in that
+   referee's name.
 8. Nobody who is at their limit is sent an offer, or keeps one when an acceptance or a lower limit
    brings them to it.
 9. A round is revised at most once, is closed once it's revised, and keeps its place among the
@@ -172,6 +176,8 @@ what was worked out.
     `closed`, and its messages, are only tested.
 12. When asking again is refused with `cannot_ask`, nothing has changed. For the route's other
     refusals, that's only tested.
+13. Only the chief replaces or removes a referee's link, or links a referee who has reported. That
+    another editor gets 403, and can make a first link, is only tested.
 
 **Checked on every change,** which isn't saved if it fails
 - Only editors keep the records, or remove a referee. Only the chief says who an account is.

@@ -15,6 +15,15 @@ pub fn require_chief(editor: Editor) {
   if editor.role < chief_role { fail error.forbidden("only the chief editor may do that") }
 }
 
+// Whoever is linked reads the referee's reports and answers in their name. So only the chief may
+// change the link of one who has an account, or has ever reported.
+pub fn require_may_link(state: State, role: Int, referee: Str) {
+  is_new = state.referee(referee).account is none and state.count(referee, :reported) == 0
+  if not is_new and role < chief_role {
+    fail error.forbidden("only the chief editor may change that referee's account")
+  }
+}
+
 // Whether the account is an author of this manuscript, or of another round of its paper.
 pub fn is_author(state: State, account: Str, id: Str, manuscript: Manuscript) -> Bool {
   claim if state.manuscripts.row(id) == manuscript { result == wrote(state, account, id) }

@@ -260,8 +260,12 @@ fn Journal.set_availability(edit self, who: Str, limit: Int, is_paused: Bool) {
 }
 
 fn Journal.unlink_and_relink(self, who: Str) {
+  expect @editor.delete("/referees/{who}/account").status() == 403
+  expect scene.link_account(@editor, who, "eve").status() == 403
   expect @chief.delete("/referees/{who}/account").status() == 200
   expect @clients[who].get("/me/offers").status() == 403
+  expect scene.link_account(@editor, who, who).status()
+    == if @model.count(who, "reported") == 0 { 200 } else { 403 }
   expect scene.link_account(@chief, who, who).status() == 200
 }
 

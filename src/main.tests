@@ -1581,6 +1581,20 @@ test "an acceptance that races a new conflict doesn't stand" {
   })
 }
 
+test "when two editors make a referee's first link at once, one does" {
+  with_journal(chief => {
+    names = ["ed", "eve"]
+    editors = names.map(name => new_editor(chief, name))
+    enroll(chief, "ann", ["bees"])
+    statuses = simulate(only: [], () => {
+      tasks.map_index(2, i => link_account(editors[i], "ann", names[i]).status())
+    })
+
+    expect statuses.sorted() == [200, 403]
+    expect editors.map(editor => editor.get("/me").status()) == statuses
+  })
+}
+
 test "of three revisions at once, one succeeds" {
   with_journal(chief => {
     id = enter(chief, ["zed"], ["bees"], 1)

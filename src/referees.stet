@@ -2,6 +2,7 @@
 import error
 import json { Json }
 import server/http { Request, Response, SignedIn }
+import server/saved_state { Tx }
 import server/verbs { Verbs }
 import ./access { Editor }
 import ./names { Label, Name, PersonId }
@@ -107,30 +108,31 @@ data AccountForm is Json { name: Name }
 // Lets that account act as the referee, in place of any that did before.
 fn set_account(editor: Editor, request: Request, person: PersonId, form: AccountForm) -> Response {
   database.write(request, editor, (state, tx) => {
-    var referee = error.found(state.referees.get(person))
+    referee = error.found(state.referees.get(person))
     member = tx.members.by_name(form.name)
       else fail error.bad_request("no account has that name", code: "unknown_account")
-    if referee.account is some(former) and former != member.id {
-      tx.withhold_stored_responses(former)
-    }
-
-    referee.account = member.id
-    if state.referees.has_conflict(person, referee) {
+    if state.referees.has_conflict(person, Referee { ..referee, account: member.id }) {
       fail error.conflict("that account is another referee's", code: "account_in_use")
     }
 
-    state.referees.put(person, referee)
+    link(edit state, edit tx, person, referee, member.id)
     http.json_of(200, view(state, person))
   })
 }
 
 fn remove_account(editor: Editor, request: Request, person: PersonId) -> Response {
   database.write(request, editor, (state, tx) => {
-    referee = error.found(state.referees.get(person))
-    if referee.account is some(former) { tx.withhold_stored_responses(former) }
-    state.referees.put(person, Referee { ..referee, account: none })
+    link(edit state, edit tx, person, error.found(state.referees.get(person)), none)
     http.json_of(200, view(state, person))
   })
+}
+
+fn link(edit state: State, edit tx: Tx, id: Str, referee: Referee, account: Text?) {
+  if referee.account == account { return }
+
+  access.require_may_link(state, tx.role, id)
+  if referee.account is some(former) { tx.withhold_stored_responses(former) }
+  state.referees.put(id, Referee { ..referee, account })
 }
 
 // ## For the referee
