@@ -11,6 +11,7 @@ import server/two_worlds
 import ./history
 import ./last_release
 import ./papers
+import ./recent_release
 import ./scene {
   answer, report, at_stage, candidate, enroll, enter, identify, new_editor, link_account, log_in,
   manuscript_form, new_referee, newcomer, put_coauthors, put_person, reinvite, reports_at, revise,
@@ -246,6 +247,11 @@ test "workplaces match despite spaces, punctuation and accents, and keep their s
     ("St. Mary's", "St Marys", "st. mary's"),
     ("Max-Planck-Institut", "Max Planck Institut", "max-planck-institut"),
     ("Tromsø", "Tromso", "tromsø"),
+    ("Xi'an University", "Xi\u{2b9}an University", "xi'an university"),
+    ("University of Hawai\u{2bd}i", "University of Hawaii", "university of hawai'i"),
+    ("Universitas \u{2bf}Aisyiyah", "Universitas 'Aisyiyah", "universitas 'aisyiyah"),
+    ("Oslo University", "Oslo University\u{1a}", "oslo university"),
+    ("Acme™ Labs", "AcmeTM Labs", "acmetm labs"),
   )
   with_journal(chief => {
     shown = candidates_at(chief, zed_at, ann_at)
@@ -256,8 +262,14 @@ test "workplaces match despite spaces, punctuation and accents, and keep their s
 }
 
 test "workplaces that differ in anything else don't match" {
-  (zed_at, ann_at) =
-    each(("Paris 1", "Paris 11"), ("東京大学", "京都大学"), ("Zürich", "Zuerich"), ("?", "-"))
+  (zed_at, ann_at) = each(
+    ("Paris 1", "Paris 11"),
+    ("東京大学", "京都大学"),
+    ("Zürich", "Zuerich"),
+    ("?", "-"),
+    ("Acme™ Labs", "Acme Labs"),
+    ("Oslo", "\u{41e}slo"),
+  )
   with_journal(chief => {
     expect candidates_at(chief, zed_at, ann_at).text_at("items.0.standing") == "offered"
   })
@@ -268,6 +280,18 @@ test "spaces, punctuation and accents count in subjects, unlike workplaces" {
   with_journal(chief => {
     enroll(chief, "ann", [known])
     expect at_stage(chief, enter(chief, ["zed"], [wanted], 1), "offered").is_empty()
+  })
+}
+
+test "the style of a quote doesn't matter in a subject, but having one does" {
+  (known, wanted, bare) = each(
+    (`"dark" matter`, "«dark» matter", "dark matter"),
+    ("'dark' energy", "‚dark‘ energy", "dark energy"),
+  )
+  with_journal(chief => {
+    enroll(chief, "ann", [known])
+    enroll(chief, "bo", [bare])
+    expect at_stage(chief, enter(chief, ["zed"], [wanted], 1), "offered") == ["ann"]
   })
 }
 
@@ -1429,10 +1453,16 @@ test "a referee can be asked again from their deadline, even if that wasn't save
 // ## Upgrading
 
 fn either_release() -> u8 {
-  if Env.args().is_empty() { main() } else { last_release.main() }
+  if Env.args().is_empty() {
+    main()
+  } else if Env.args()[0] == "recent" {
+    recent_release.main()
+  } else {
+    last_release.main()
+  }
 }
 
-// Runs the steps on a server that has just started on the last release's data.
+// Runs the steps on a server that has just started on an earlier release's data.
 fn after_upgrade(saved: Str = "last", downtime: Duration = 0s, steps: fn(TestClient)) {
   scenarios.run(either_release, autostart: false, settings: scene.chief_settings, () => {
     expect scenarios.run_command(saved).exit_code == 0
@@ -1448,6 +1478,15 @@ test "after an upgrade, a colleague who was missed has lost the paper" {
     shown = chief.get("/manuscripts/ants")
     expect shown.int_at("empty_seats") == 1
     expect shown.text_at("invitations.0.conflict.workplace") == "université laval"
+  })
+}
+
+test "after an upgrade, stored workplaces and subjects match whatever their apostrophes and quotes" {
+  after_upgrade(saved: "recent", chief => {
+    expect at_stage(chief, "ants", "conflicted") == ["ann"]
+    expect chief.get("/manuscripts/ants").int_at("empty_seats") == 1
+    expect chief.get("/referees/bo").text_at("subjects.0") == `"dark" matter`
+    expect at_stage(chief, enter(chief, ["zed"], [`"dark" matter`], 1), "offered") == ["bo"]
   })
 }
 

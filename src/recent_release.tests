@@ -1,0 +1,69 @@
+// Saves data as a release did that had rounds, and knew fewer styles of apostrophe and quote.
+import server/rules { no_caller }
+import server/saved_state { Tx }
+import server/store
+import ./names { Workplace }
+import ./state { Invitation, Manuscript, Person, Referee, Search, Stage }
+
+type OldState {
+  people: store.Table<Text, Person> = store.Table(),
+  referees: store.Table<Text, Referee> = store.Table(),
+  manuscripts: store.Table<Text, Manuscript> = store.Table(),
+  searches: store.Table<Text, Search> = store.Table(),
+  invitations: store.Table<(Text, Text), Invitation> = store.Table(),
+  mended_to: Int = 0,
+}
+
+OldState is store.Tables
+
+OldState is saved_state.Stored {
+  fn rules(_before: OldState, _after: OldState, edit _tx: Tx) {}
+}
+
+const database = saved_state.Database<OldState>.new()
+
+pub fn main() {
+  with saved_state.Store = database.open() {
+    database.change(no_caller(), (state, tx) => state.fill(tx.now))
+  }
+}
+
+fn OldState.fill(edit self, now: Moment) {
+  @mended_to = 1
+  @employ("zed", "xi'an university", match_key: "xianuniversity")
+
+  // Ann is a colleague of Zed's who was missed.
+  @enroll("ann", "ants")
+  @employ("ann", "xi\u{2b9}an university", match_key: "xi\u{2b9}anuniversity")
+  @enter("ants", ["zed"], [("ann", :accepted)], now)
+
+  @enroll("bo", "«dark» matter")
+}
+
+fn OldState.employ(edit self, id: Str, spelling: Str, match_key: Str) {
+  @people.put(id, Person { name: "Someone", workplaces: [Workplace { spelling, match_key }] })
+}
+
+fn OldState.enroll(edit self, id: Str, subject: Str) {
+  @employ(id, "oslo", match_key: "oslo")
+  @referees.put(id, Referee { subjects: [subject], limit: 3 })
+}
+
+// Adds a manuscript with one seat, whose id is its subject.
+fn OldState.enter(edit self, id: Str, authors: List<Text>, invited: [(Str, Stage)], now: Moment) {
+  @manuscripts.put(id, Manuscript {
+    title: "On {id}",
+    abstract: "",
+    link: none,
+    subjects: [id],
+    authors,
+    panel_size: 1,
+    entered_at: now,
+  })
+
+  has_offers = invited.any(((_, stage)) => stage is :offered)
+  @searches.put(id, Search { waves: 1, next_look: if has_offers { now + 14 * 24h } else { none } })
+  for (referee, stage) in invited {
+    @invitations.put((id, referee), Invitation { stage, wave: 1, offered_at: now })
+  }
+}
