@@ -20,7 +20,9 @@ const parts: List<List<Text>> = [
   ["कु"],
 ]
 
-const gaps = ",, ,\u{3000},-,\u{2013},. ,; , & ,',/,(,・,«,+, | ".split(',').map(gap => copy gap)
+const gaps =
+  ",, ,\u{3000},-,\u{2013},. ,; , & ,',\u{2b9},\u{2ba},\u{2bf},\u{1a},/,(,・,«,+, | ".split(',')
+    .map(gap => copy gap)
 
 // Each u8 picks from what there is.
 pub data Typing { way: u8, gap: u8 }
