@@ -103,6 +103,9 @@
 - Workplaces and subjects are compared without regard to case, extra spaces, invisible characters,
   full-width letters or the style of an apostrophe, a quote or a dash. The Turkish ı and İ count as
   i. They're stored in that plain spelling, in lower case.
+- U+02B9, U+02BB to U+02BF and ‚ ‛ ‹ › count as ', and U+02BA and « » ‟ as ". A control character
+  that isn't a space is invisible. A name with nothing visible in it is refused, though one that's
+  stored already is kept.
 - Workplaces, but not subjects, also match when they differ only in spaces, punctuation or accents
   on Latin letters, with ø, ł and đ counting as o, l and d. A symbol counts as punctuation, so
   "Canal+" matches "Canal". One that's all punctuation is compared by its plain spelling. Each is

@@ -10,6 +10,10 @@ Colleagues are found by the names of their workplaces, ignoring case, spaces, pu
 accents on Latin letters. Abbreviations and other spellings are still missed: "MIT" doesn't match
 its full name, and "Zürich" doesn't match "Zuerich". So give each workplace one name.
 
+In workplaces and subjects, invisible characters and the style of an apostrophe or a quote don't
+matter. A symbol that stands for letters counts as those letters, so "Acme™" matches "AcmeTM" and
+not "Acme". Look-alike letters, such as a Latin and a Cyrillic O, don't match.
+
 ## Running it
 
     stet build
@@ -132,8 +136,8 @@ what was worked out.
 1. Nobody has an offer or an unreported review of a paper if the records show them to be its author,
    an author's colleague or recent coauthor, or an earlier round's author. Nobody has one of a closed
    manuscript. So a change that brings a conflict also takes the paper away. This supposes that the
-   clock isn't set back past midnight. Which workplaces match is only tested, and some that should
-   don't (REVIEWS.md). That a coauthorship is kept until that very one is removed is only tested.
+   clock isn't set back past midnight. Which workplaces match is only tested. So is that a
+   coauthorship is kept until that very one is removed.
 2. A referee never has more accepted reviews than their limit, even by lowering it. For an
    acceptance, that's checked on every call.
 3. A manuscript's `panel` is everyone who has accepted or reported and has no conflict today, once

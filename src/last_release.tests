@@ -2,9 +2,9 @@
 import server/rules { no_caller }
 import server/saved_state { Tx }
 import server/store
-import ./old_rows { PersonV2 }
+import ./old_rows { PersonV2, RefereeV2 }
 import ./panel { PanelSize }
-import ./state { Invitation, Limit, Referee, Report, Search, Stage }
+import ./state { Invitation, Limit, Report, Search, Stage }
 
 data Manuscript {
   title: Text,
@@ -21,7 +21,7 @@ Manuscript is store.Row { version = 2 }
 
 type OldState {
   people: store.Table<Text, PersonV2> = store.Table(),
-  referees: store.Table<Text, Referee> = store.Table(),
+  referees: store.Table<Text, RefereeV2> = store.Table(),
   manuscripts: store.Table<Text, Manuscript> = store.Table(),
   searches: store.Table<Text, Search> = store.Table(),
   invitations: store.Table<(Text, Text), Invitation> = store.Table(),
@@ -86,7 +86,7 @@ fn OldState.fill_first_round(edit self, now: Moment) {
 
 fn OldState.enroll(edit self, id: Str, workplace: Str, subjects: List<Text>, limit: Limit) {
   @people.put(id, PersonV2 { name: "Someone", workplaces: [workplace] })
-  @referees.put(id, Referee { subjects, limit })
+  @referees.put(id, RefereeV2 { subjects, limit })
 }
 
 // Adds a manuscript, whose id is its subject.

@@ -36,16 +36,21 @@ pub fn key(label: Str) -> Text {
   for char in unicode.nfkd(folded).chars {
     // The Turkish capital İ folds to an i with a second dot.
     if char == dot_above and plain.ends_with("i") { continue }
-    if not unicode.is_default_ignorable(char) { plain.push_char(plainly_typed(char)) }
+    if not is_invisible(char) { plain.push_char(plainly_typed(char)) }
   }
 
   unicode.nfc(plain.words().list().join(" "))
 }
 
+fn is_invisible(char: Char) -> Bool {
+  unicode.is_default_ignorable(char) or (unicode.category(char) is :control and not char.is_space())
+}
+
 fn plainly_typed(char: Char) -> Char {
   match char {
-    '‘' | '’' | 'ʻ' | 'ʼ' | '`' => '\''
-    '“' | '”' | '„' => '"'
+    '‘' | '’' | '‚' | '‛' | '‹' | '›' | '`' => '\''
+    '\u{2b9}' | '\u{2bb}'..='\u{2bf}' => '\''  // letters that look like an apostrophe
+    '“' | '”' | '„' | '\u{201f}' | '«' | '»' | '\u{2ba}' => '"'
     '\u{2010}'..='\u{2015}' | '\u{2212}' => '-'  // hyphens, dashes and the minus sign
     'ı' => 'i'                                   // Its capital is I.
     else => if char.is_space() { ' ' } else { char }
@@ -56,7 +61,7 @@ expect keys(["Oslo  University ", "oslo\u{a0}university", "MIT"]) == ["oslo univ
 expect keys(["\u{c9}cole", "e\u{301}cole"]).size == 1
 expect PersonId.of("Ann") is none and PersonId.of("ann@example.org") is not none
 expect Name.of(" \u{a0}") is none
-expect Label.of(" \u{200b}") is none
+expect Label.of(" \u{200b}\u{1a}") is none
 
 // ## Workplaces
 

@@ -5,7 +5,7 @@ import ./recruiting
 import ./state { database }
 
 // Raise this when `mend` has something new to do.
-const revision = 1
+const revision = 2
 
 // Call this before serving, so that no request finds a rule broken. It leaves every open manuscript
 // due for a look. If it's cut short, the next start does it again.

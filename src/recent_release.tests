@@ -3,12 +3,13 @@ import server/rules { no_caller }
 import server/saved_state { Tx }
 import server/store
 import ./names { Workplace }
-import ./state { Invitation, Manuscript, Person, Referee, Search, Stage }
+import ./old_rows { ManuscriptV2, PersonV3, RefereeV2 }
+import ./state { Invitation, Search, Stage }
 
 type OldState {
-  people: store.Table<Text, Person> = store.Table(),
-  referees: store.Table<Text, Referee> = store.Table(),
-  manuscripts: store.Table<Text, Manuscript> = store.Table(),
+  people: store.Table<Text, PersonV3> = store.Table(),
+  referees: store.Table<Text, RefereeV2> = store.Table(),
+  manuscripts: store.Table<Text, ManuscriptV2> = store.Table(),
   searches: store.Table<Text, Search> = store.Table(),
   invitations: store.Table<(Text, Text), Invitation> = store.Table(),
   mended_to: Int = 0,
@@ -41,17 +42,17 @@ fn OldState.fill(edit self, now: Moment) {
 }
 
 fn OldState.employ(edit self, id: Str, spelling: Str, match_key: Str) {
-  @people.put(id, Person { name: "Someone", workplaces: [Workplace { spelling, match_key }] })
+  @people.put(id, PersonV3 { name: "Someone", workplaces: [Workplace { spelling, match_key }] })
 }
 
 fn OldState.enroll(edit self, id: Str, subject: Str) {
   @employ(id, "oslo", match_key: "oslo")
-  @referees.put(id, Referee { subjects: [subject], limit: 3 })
+  @referees.put(id, RefereeV2 { subjects: [subject], limit: 3 })
 }
 
 // Adds a manuscript with one seat, whose id is its subject.
 fn OldState.enter(edit self, id: Str, authors: List<Text>, invited: [(Str, Stage)], now: Moment) {
-  @manuscripts.put(id, Manuscript {
+  @manuscripts.put(id, ManuscriptV2 {
     title: "On {id}",
     abstract: "",
     link: none,

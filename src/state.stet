@@ -16,8 +16,8 @@ import ./terms { is_sound, is_written_by }
 pub data Person { name: Name, workplaces: List<Workplace> }
 
 pub Person is store.Row {
-  version = 3
-  fn upgrade(take old: old_rows.PersonV2) -> Person { old.upgraded() }
+  version = 4
+  fn upgrade(take old: old_rows.PersonV3) -> Person { old.upgraded() }
 }
 
 pub type Limit = Int where 0 <= it <= 1000
@@ -34,8 +34,8 @@ pub data Referee {
 }
 
 pub Referee is store.Row {
-  version = 2
-  fn upgrade(take old: old_rows.RefereeV1) -> Referee { old.upgraded() }
+  version = 3
+  fn upgrade(take old: old_rows.RefereeV2) -> Referee { old.upgraded() }
 }
 
 pub data RefereeIndexes { account: store.Index<Text>, subject: store.Index<Text> }
@@ -70,8 +70,8 @@ pub data Manuscript {
 pub fn Manuscript.round(self) -> Int { @earlier_rounds.size + 1 }
 
 pub Manuscript is store.Row {
-  version = 2
-  fn upgrade(take old: old_rows.ManuscriptV1) -> Manuscript { old.upgraded() }
+  version = 3
+  fn upgrade(take old: old_rows.ManuscriptV2) -> Manuscript { old.upgraded() }
 }
 
 pub data ManuscriptIndexes { author: store.Index<Text>, earlier_round: store.Index<Text> }
