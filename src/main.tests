@@ -511,6 +511,23 @@ test "an offer with no room goes to someone else, isn't a refusal, and may be ma
   })
 }
 
+test "changing a limit leaves a pause as it is" {
+  with_journal(chief => {
+    ann = newcomer(chief, "ann", ["bees"])
+    expect ann.put("/me/availability", `{"limit":3,"is_paused":true}`).status() == 200
+    reply = ann.put("/me/availability", `{"limit":1}`)
+    expect reply.int_at("limit") == 1 and reply.json_at("is_paused") == "true"
+    expect ann.put("/me/availability", `{"limit":1,"is_paused":null}`).status() == 400
+    id = enter(chief, ["zed"], ["bees"], 1)
+    expect candidate(chief, id, "ann", "standing") == "paused"
+
+    expect ann.put("/me/availability", `{"limit":1,"is_paused":false}`).status() == 200
+    expect ann.put("/me/availability", `{"limit":2}`).json_at("is_paused") == "false"
+    expect chief.post("/manuscripts/{id}/advance", "").status() == 200
+    expect at_stage(chief, id, "offered") == ["ann"]
+  })
+}
+
 test "pausing leaves an offer open, and a limit of 0 takes it back" {
   with_journal(chief => {
     ann = newcomer(chief, "ann", ["ants"])
