@@ -30,7 +30,7 @@ pub type Step =
   | write_together(Who, Who)
   | remove_coauthorship(u8)
   | retrain(Who, Topics)
-  | set_availability(Who, limit: Few, is_paused: Bool)
+  | set_availability(Who, limit: Few, is_paused: Bool?)
   | unlink_and_relink(Who)
   | identify_editor(Who?)
   | wait_a_week
@@ -250,12 +250,14 @@ fn Journal.remove_coauthorship(edit self, pick: Int) {
   if not is_needed { _ = @model.coauthorships.remove(at) }
 }
 
-fn Journal.set_availability(edit self, who: Str, limit: Int, is_paused: Bool) {
+fn Journal.set_availability(edit self, who: Str, limit: Int, is_paused: Bool?) {
   fits = @model.count(who, "accepted") <= limit
-  body = json.object().put("limit", limit).put("is_paused", is_paused).finish()
+  form = json.object().put("limit", limit)
+  body = if is_paused is some(said) { form.put("is_paused", said).finish() } else { form.finish() }
   expect @clients[who].put("/me/availability", body).status() == if fits { 200 } else { 409 }
   if fits {
-    @model.people[who] = Person { ..@model.people[who], limit, is_paused }
+    @model.people[who].limit = limit
+    if is_paused is some(said) { @model.people[who].is_paused = said }
   }
 }
 
@@ -384,11 +386,13 @@ fn Journal.check_candidates(self, paper: Paper) {
   }
 }
 
-// Each referee is within their limit, and is shown their own open offers and no others.
+// Each referee is within their limit, is paused if that's what they last said, and is shown their
+// own open offers and no others.
 fn Journal.check_referees(self) {
   for who, person in @model.people {
     expect @model.count(who, "accepted") <= person.limit
     expect @model.count(who, "accepted") < person.limit or @model.count(who, "offered") == 0
+    expect @clients[who].get("/me").json_at("is_paused") == "{person.is_paused}"
 
     shown = @clients[who].get("/me/offers")
     listed = List.filled_by(shown.int_at("items.size"), i => shown.text_at("items.{i}.manuscript"))

@@ -1913,6 +1913,17 @@ test "the rules hold when those who dropped out are asked again, whatever happen
   with_server(() => history.play(opening + steps + ending))
 }
 
+// Few would otherwise come back to a referee who has paused.
+test "a pause lasts until the referee ends it, whatever happens in between" (
+  steps: [history.Step; 4],
+  limit: history.Few,
+) {
+  set_time_limit(5m)
+  opening: List<history.Step> = [:set_availability(1, 2, true)]
+  ending: List<history.Step> = [:set_availability(1, limit, none), :set_availability(1, 2, false)]
+  with_server(() => history.play(opening + steps + ending))
+}
+
 test "the rules hold through months in which nobody answers" {
   set_time_limit(5m)
   with_server(() => history.play([history.Step.wait_a_week; 16]))
