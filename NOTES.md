@@ -25,6 +25,7 @@
 12. A request to ask someone again changes nothing if it's refused.
 13. Only the chief can take a referee's account away, or give an account the reports that another
     account wrote.
+14. A pause ends only when the referee says so.
 
 ## Other rules
 

@@ -65,7 +65,7 @@ takes `?limit=` and `?from=NEXT`. A page of long reports may end before its limi
 | A referee | |
 |-|-|
 | `GET /me` | Their subjects, limit and load |
-| `PUT /me/availability` | `limit`, [`is_paused`] |
+| `PUT /me/availability` | `limit`, [`is_paused`]. Leaving that out leaves a pause as it is |
 | `GET /me/offers`, `GET /me/offers/:id` | Open offers, or with `?stage=` those `accepted` or `reported`. Each has its `round`, and their own `earlier_reports` on that paper, oldest first and each with its `round` |
 | `POST /me/offers/:id/accept`, `…/decline` | |
 | `POST /me/offers/:id/report` | `comments`, `recommendation` (`accept`, `minor_revision`, `major_revision` or `reject`) |
@@ -182,6 +182,8 @@ what was worked out.
     refusals, that's only tested.
 13. Only the chief replaces or removes a referee's link, or links a referee who has reported. That
     another editor gets 403, and can make a first link, is only tested.
+14. Only a request from the referee's own account ends their pause. That it has to say
+    `"is_paused":false`, and that an upgrade keeps a pause, are only tested.
 
 **Checked on every change,** which isn't saved if it fails
 - Only editors keep the records, or remove a referee. Only the chief says who an account is.

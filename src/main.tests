@@ -581,7 +581,7 @@ test "a manuscript with too few referees tries again within the hour, or when an
     id = enter(chief, ["zed"], ["bees"], 1)
     expect at_stage(chief, id, "offered").is_empty()
 
-    expect ann.put("/me/availability", `{"limit":2}`).status() == 200
+    expect ann.put("/me/availability", `{"limit":2,"is_paused":false}`).status() == 200
     wait(hour + minute)
     expect at_stage(chief, id, "offered") == ["ann"]
 
@@ -1095,7 +1095,7 @@ test "a returning referee who was paused is asked when the offers next fall shor
   after_first_round((chief, first, referees) => {
     expect referees["ann"].put("/me/availability", `{"limit":3,"is_paused":true}`).status() == 200
     second = revise(chief, first)
-    expect referees["ann"].put("/me/availability", `{"limit":3}`).status() == 200
+    expect referees["ann"].put("/me/availability", `{"limit":3,"is_paused":false}`).status() == 200
     expect chief.post("/manuscripts/{second}/advance", "").status() == 200
     expect at_stage(chief, second, "offered") == ["bo", "di", "ed", "flo"]
 
@@ -1381,7 +1381,7 @@ test "only an editor asks again, and not during a pause, an open offer or after 
     expect reinvite(chief, "unknown", "ann").status() == 404
     expect reinvite(ann, id, "ann").status() == 403
 
-    expect ann.put("/me/availability", `{"limit":3}`).status() == 200
+    expect ann.put("/me/availability", `{"limit":3,"is_paused":false}`).status() == 200
     expect chief.post("/manuscripts/{id}/close", "").status() == 200
     refusal = reinvite(chief, id, "ann")
     expect refusal.status() == 409 and refusal.text_at("error") == "closed"

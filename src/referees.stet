@@ -144,7 +144,9 @@ pub fn record_for(state: State, account: Str) -> RefereeView {
   view(state, access.referee_for(state, account))
 }
 
-data Availability is Json { limit: Limit, is_paused: Bool = false }
+// Leaving out `is_paused` leaves the pause as it is.
+data Availability { limit: Limit, is_paused: Bool? = none }
+Availability is Json { null_is_none = false }
 
 fn set_availability(caller: SignedIn<Text>, request: Request, form: Availability) -> Response {
   database.write(request, caller, (state, tx) => {
@@ -155,7 +157,7 @@ fn set_availability(caller: SignedIn<Text>, request: Request, form: Availability
 
     var referee = state.referee(id)
     referee.limit = form.limit
-    referee.is_paused = form.is_paused
+    if form.is_paused is some(is_paused) { referee.is_paused = is_paused }
     state.referees.put(id, referee)
     recruiting.recheck_room(edit state, id, tx.now)
     http.json_of(200, view(state, id))
