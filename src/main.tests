@@ -15,7 +15,7 @@ import ./recent_release
 import ./scene {
   answer, report, at_stage, candidate, enroll, enter, identify, new_editor, link_account, log_in,
   manuscript_form, new_referee, newcomer, put_coauthors, put_person, reinvite, reports_at, revise,
-  sign_up,
+  sign_up, until,
 }
 import ./workplaces
 
@@ -868,6 +868,80 @@ test "a report is kept, but its writer is off the panel for as long as they have
   })
 }
 
+// Runs the steps once Ann has reported on a paper with one seat, and a conflict that ends on
+// 2027-03-04 has had it offered to three others. The steps are given the chief, its id and Bo.
+fn while_conflict_lasts(steps: fn(TestClient, Str, TestClient)) {
+  with_journal(chief => {
+    ann = newcomer(chief, "ann", ["bees"])
+    id = enter(chief, ["zed"], ["bees"], 1)
+    expect answer(ann, id, "accept").status() == 204 and report(ann, id).status() == 204
+    others = ["bo", "cy", "di"].map(name => newcomer(chief, name, ["bees"]))
+    put_coauthors(chief, ["ann", "zed"], "2023-03-03")
+    wait(5s)
+    expect at_stage(chief, id, "offered") == ["bo", "cy", "di"]
+    steps(chief, id, others[0])
+  })
+}
+
+fn stay_down(from: Str, to: Str) {
+  wait(until(from))
+  kill()
+  wait(until(to))
+  start([])
+  wait(5s)
+}
+
+test "offers are taken back when a conflict lapses and so completes the panel" {
+  is_down = each(false, true)
+  while_conflict_lasts((chief, id, bo) => {
+    if is_down {
+      stay_down("2027-03-02T12:00", "2027-03-06T12:00")
+    } else {
+      wait(until("2027-03-03T23:59"))
+      expect at_stage(chief, id, "offered") == ["bo", "cy", "di"]
+      wait(2 * minute)
+    }
+
+    shown = chief.get("/manuscripts/{id}")
+    expect shown.text_at("status") == "complete" and shown.json_at("panel") == `["ann"]`
+    expect shown.int_at("open_offers") == 0
+    expect at_stage(chief, id, "not_needed") == ["bo", "cy", "di"]
+    expect answer(bo, id, "accept").status() == 409
+
+    wait(until("2027-03-20T12:00"))
+    for name in ["bo", "cy", "di"] {
+      expect chief.get("/referees/{name}").int_at("acceptance_per_thousand") == 334
+    }
+  })
+}
+
+test "an offer expires if the service is down from before a conflict lapses until its deadline" {
+  while_conflict_lasts((chief, id, _) => {
+    stay_down("2027-03-02T12:00", "2027-03-16T12:00")
+    expect at_stage(chief, id, "expired") == ["bo", "cy", "di"]
+  })
+}
+
+test "when a conflict lapses, an offer stays open if it still adds a reader" {
+  with_journal(chief => {
+    ann = newcomer(chief, "ann", ["bees"])
+    _ = (newcomer(chief, "bo", ["bees"]), newcomer(chief, "cy", ["ants"]))
+    id = enter(chief, ["zed"], ["bees", "ants"], 1)
+    expect answer(ann, id, "accept").status() == 204 and report(ann, id).status() == 204
+    expect at_stage(chief, id, "not_needed") == ["bo"]
+    put_coauthors(chief, ["ann", "zed"], "2023-03-03")
+    wait(5s)
+    expect at_stage(chief, id, "offered") == ["bo", "cy"]
+
+    // This puts off the hourly look until well after midnight.
+    wait(until("2027-03-03T23:55"))
+    expect chief.post("/manuscripts/{id}/advance", "").int_at("open_offers") == 2
+    wait(6 * minute)
+    expect at_stage(chief, id, "not_needed") == ["bo"] and at_stage(chief, id, "offered") == ["cy"]
+    expect chief.get("/manuscripts/{id}").json_at("subjects_without_reader") == `["ants"]`
+  })
+}
+
 test "a panel isn't complete once its reader turns out not to know the subject" {
   with_journal(chief => {
     ann = new_referee(chief, "ann", ["ants", "bees"])
@@ -1520,6 +1594,19 @@ test "after an upgrade, an offer stays open if a conflict has made room for it" 
   after_upgrade(chief => {
     expect at_stage(chief, "cats", "offered") == ["ann"]
     expect chief.get("/manuscripts/cats").int_at("waves") == 1
+  })
+}
+
+test "after an upgrade, a stored offer is taken back when a conflict lapses, or if it has already" {
+  is_late = each(false, true)
+  after_upgrade(saved: "recent", downtime: if is_late { 5 * day } else { 0s }, chief => {
+    if not is_late {
+      wait(until("2027-03-03T23:59"))
+      expect at_stage(chief, "bees", "offered") == ["di", "ed", "flo"]
+    }
+
+    wait(minute + 5s)
+    expect at_stage(chief, "bees", "not_needed") == ["di", "ed", "flo"]
   })
 }
 

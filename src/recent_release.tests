@@ -1,13 +1,16 @@
 // Saves data as a release did that had rounds, and knew fewer styles of apostrophe and quote.
+import time { Date }
 import server/rules { no_caller }
 import server/saved_state { Tx }
 import server/store
+import ./conflicts { Coauthors }
 import ./names { Workplace }
 import ./old_rows { ManuscriptV2, PersonV3, RefereeV2 }
 import ./state { Invitation, Search, Stage }
 
 type OldState {
   people: store.Table<Text, PersonV3> = store.Table(),
+  coauthors: Coauthors = store.Table(),
   referees: store.Table<Text, RefereeV2> = store.Table(),
   manuscripts: store.Table<Text, ManuscriptV2> = store.Table(),
   searches: store.Table<Text, Search> = store.Table(),
@@ -39,6 +42,21 @@ fn OldState.fill(edit self, now: Moment) {
   @enter("ants", ["zed"], [("ann", :accepted)], now)
 
   @enroll("bo", "«dark» matter")
+
+  // Cy is off this panel until 2027-03-04, and nothing is due until the offers run out.
+  for id in ["cy", "di", "ed", "flo"] { @enroll(id, "bees") }
+  @write_together("cy", "zed", Date { year: 2023, month: 3, day: 3 })
+  @enter(
+    "bees",
+    ["zed"],
+    [("cy", :reported), ("di", :offered), ("ed", :offered), ("flo", :offered)],
+    now,
+  )
+}
+
+fn OldState.write_together(edit self, one: Str, other: Str, on: Date) {
+  @coauthors.put((one, other), on)
+  @coauthors.put((other, one), on)
 }
 
 fn OldState.employ(edit self, id: Str, spelling: Str, match_key: Str) {

@@ -1,8 +1,14 @@
 // The steps that the tests of the running server share.
 import json
+import time
 import server/scenarios { Reply, TestClient, anonymous, as_user }
 
 pub const chief_settings: [Str] = ["CHIEF_NAME=chief", "CHIEF_PASSWORD=chief password"]
+
+// How long it is until this time, which is in UTC and written as 2027-03-04T00:01.
+pub fn until(when: Str) -> Duration {
+  (time.parse("{when}:00Z") else panic("that's a time")) - Clock.now()
+}
 
 pub fn sign_up(name: Str) -> TestClient {
   as_user(name).with_login(anonymous().post("/join", "name={name}&password={name}+password", :form))
