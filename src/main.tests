@@ -9,6 +9,7 @@ import server/scenarios {
 }
 import server/two_worlds
 import ./history
+import ./lapses
 import ./last_release
 import ./papers
 import ./recent_release
@@ -2020,6 +2021,13 @@ test "the rules hold through months in which nobody answers" {
 test "the rules hold when a conflict with an author turns out to be a mistake" {
   who = each(1..7)
   with_server(() => history.play([:accept(0), :write_together(0, who), :remove_coauthorship(1)]))
+}
+
+test "an offer is open for just as long as it adds something, however conflicts lapse" (
+  story: lapses.Story,
+) {
+  set_time_limit(5m)
+  with_server(() => lapses.play(story))
 }
 
 test "two people are coauthors as of their latest paper that wasn't removed" (steps: papers.Steps) {
