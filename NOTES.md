@@ -94,6 +94,9 @@
 - A panel may be larger than required, when its seats are taken and a subject still lacks a reader.
 - A conflict that comes up later takes back an offer or an accepted review at once (`conflicted`).
   A report is kept, but its writer doesn't count toward the panel while the conflict lasts.
+- When that conflict ends, each offer that then adds nothing is `not_needed` within seconds. A
+  coauthorship lapses at midnight UTC. If the service is down then, this happens when it starts, but
+  an offer that's past its deadline by then expires.
 - After an upgrade, colleagues who were missed lose the paper before any request is served.
 - A manuscript's authors become coauthors on the day that it's entered. Correcting its authors
   doesn't undo that. An editor can remove that coauthorship, but not while the manuscript is open

@@ -47,6 +47,15 @@ pub fn is_recent(day: Date, today: Date) -> Bool {
   (Int(day.year) + 4, day.month, day.day) >= (Int(today.year), today.month, today.day)
 }
 
+// The first day on which `day` isn't recent, unless that's past the end of the calendar.
+pub fn lapses_on(day: Date) -> Date? {
+  claim every today: Date {
+    is_recent(day, today) == (result is not some(lapsed) or today < lapsed)
+  }
+
+  (try day.plus_months(48)).plus_days(1)
+}
+
 pub spec fn is_independent(
   referee: Str,
   workplaces: [Workplace],

@@ -28,3 +28,7 @@ test "recent means 48 months by the calendar" (on: Date, days_off: i8) {
   today = last_day.plus_days(days_off) else return
   expect is_recent(on, today) == (days_off <= 0)
 }
+
+expect lapses_on(day("2023-03-03")) == day("2027-03-04")
+expect lapses_on(day("2096-02-29")) == day("2100-03-01")
+expect lapses_on(day("9995-12-31")) is none

@@ -923,6 +923,15 @@ test "an offer expires if the service is down from before a conflict lapses unti
   })
 }
 
+test "a conflict that outlasts the calendar, or nearly, doesn't hold up the search" {
+  on = each("9995-12-30", "9999-12-31")
+  while_conflict_lasts((chief, id, _) => {
+    put_coauthors(chief, ["ann", "zed"], on)
+    wait(15 * day)
+    expect at_stage(chief, id, "expired") == ["bo", "cy", "di"]
+  })
+}
+
 test "when a conflict lapses, an offer stays open if it still adds a reader" {
   with_journal(chief => {
     ann = newcomer(chief, "ann", ["bees"])

@@ -443,6 +443,16 @@ fn Paper.open_wave(self, edit state: State, now: Moment) {
 fn Paper.next_look(self, state: State, needs: [Need], now: Moment) -> Moment? {
   var times = state.referees_at(@id, [:offered]).map(id => state.invitation(@id, id).deadline())
   if not waves.is_enough(needs, @invited(state)) { times.push(now + retry_after) }
+
+  // Someone who has reported may rejoin the panel when a coauthorship lapses, with no edit to say
+  // so. If they have another conflict too, the look on that day finds it.
+  for id in state.referees_at(@id, [:reported]) {
+    if @conflict(state, id) is some(:coauthor(_, last_on))
+        and conflicts.lapses_on(last_on) is some(day) {
+      times.push(day.start_of_day())
+    }
+  }
+
   times.min()
 }
 

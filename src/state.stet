@@ -91,8 +91,8 @@ pub ManuscriptIndexes is store.Indexes<Text, Manuscript> {
   }
 }
 
-// How far the search for a manuscript's referees has got. It's next looked at when an offer
-// runs out, or sooner if there were too few people to ask.
+// How far the search for a manuscript's referees has got. It's next looked at when an offer runs
+// out or a conflict lapses, or sooner if there were too few people to ask.
 pub data Search { waves: Int = 0, next_look: Moment? = none }
 
 pub Search is store.Row {
