@@ -981,6 +981,70 @@ test "removing a mistaken coauthorship leaves the pair's real paper" {
   })
 }
 
+// Corrects the manuscript to list these authors.
+fn list_authors(chief: TestClient, id: Str, authors: List<Text>) {
+  expect chief.put("/manuscripts/{id}", manuscript_form(authors, ["bees"], 1)).status() == 200
+}
+
+fn leave_yan_off_and_put_back(chief: TestClient, id: Str) {
+  list_authors(chief, id, ["zed"])
+  list_authors(chief, id, ["zed", "yan"])
+}
+
+fn papers_with_yan(chief: TestClient) -> Int {
+  chief.get("/coauthorships/zed/yan").int_at("dates.size")
+}
+
+test "a manuscript counts once for two authors, however often one is left off and put back" {
+  with_journal(chief => {
+    _ = newcomer(chief, "yan", ["bees"])
+    id = enter(chief, ["zed", "yan"], ["bees"], 1)
+    for _ in 0..2 { leave_yan_off_and_put_back(chief, id) }
+    expect papers_with_yan(chief) == 1
+
+    list_authors(chief, id, ["zed"])
+    expect chief.delete("/coauthorships/zed/yan").status() == 204
+    list_authors(chief, id, ["zed", "yan"])
+    expect papers_with_yan(chief) == 1
+
+    expect chief.post("/manuscripts/{id}/close", "").status() == 200
+    expect chief.delete("/coauthorships/zed/yan").status() == 204
+    expect at_stage(chief, enter(chief, ["zed"], ["bees"], 1), "offered") == ["yan"]
+    for _ in 0..2 { _ = enter(chief, ["zed", "yan"], ["bees"], 1) }
+    expect papers_with_yan(chief) == 2
+  })
+}
+
+test "a manuscript is recorded again if it may be the one of its day's papers that was removed" {
+  is_left_off = each(false, true)
+  with_journal(chief => {
+    put_person(chief, "yan", "Quito")
+    id = enter(chief, ["zed", "yan"], ["bees"], 1)
+    put_coauthors(chief, ["zed", "yan"], "2027-03-01")
+    if is_left_off { list_authors(chief, id, ["zed"]) }
+    expect chief.delete("/coauthorships/zed/yan?on=2027-03-01").status() == 204
+    for _ in 0..2 { leave_yan_off_and_put_back(chief, id) }
+    expect papers_with_yan(chief) == if is_left_off { 2 } else { 1 }
+  })
+}
+
+test "one removal is made up for once, whichever of two manuscripts it was" {
+  is_left_off = each(false, true)
+  with_journal(chief => {
+    put_person(chief, "yan", "Quito")
+    ids = List.filled_by(2, _ => enter(chief, ["zed", "yan"], ["bees"], 1))
+    if is_left_off {
+      for id in ids { list_authors(chief, id, ["zed"]) }
+    }
+
+    expect chief.delete("/coauthorships/zed/yan?on=2027-03-01").status() == 204
+    for id in ids {
+      leave_yan_off_and_put_back(chief, id)
+      expect papers_with_yan(chief) == 2
+    }
+  })
+}
+
 // ## Revisions
 
 // Runs the steps after a first round that Cy declined, and that Ann and Bo reported on. Di, Ed, Flo
@@ -1617,6 +1681,17 @@ test "after an upgrade, a stored offer is taken back when a conflict lapses, or 
 
     wait(minute + 5s)
     expect at_stage(chief, "bees", "not_needed") == ["di", "ed", "flo"]
+  })
+}
+
+// The first release kept only a pair's latest paper, so a manuscript's own may be missing.
+test "after an upgrade, putting an author back records a stored manuscript only if it's missing" {
+  id = each("cats", "dogs")
+  after_upgrade(saved: "recent", chief => {
+    for _ in 0..2 { leave_yan_off_and_put_back(chief, id) }
+    doubled = `"2027-03-01","2027-03-01"`
+    expect chief.get("/coauthorships/zed/yan").json_at("dates")
+      == if id == "cats" { "[{doubled}]" } else { "[{doubled},\"2027-02-28\"]" }
   })
 }
 

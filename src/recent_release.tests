@@ -11,6 +11,7 @@ import ./state { Invitation, Search, Stage }
 type OldState {
   people: store.Table<Text, PersonV3> = store.Table(),
   coauthors: Coauthors = store.Table(),
+  earlier_papers: store.Table<(Text, Text, Date), Size> = store.Table(),
   referees: store.Table<Text, RefereeV2> = store.Table(),
   manuscripts: store.Table<Text, ManuscriptV2> = store.Table(),
   searches: store.Table<Text, Search> = store.Table(),
@@ -42,6 +43,13 @@ fn OldState.fill(edit self, now: Moment) {
   @enter("ants", ["zed"], [("ann", :accepted)], now)
 
   @enroll("bo", "«dark» matter")
+
+  // Yan and Zed's paper on cats was recorded twice, and their earlier one on dogs not at all.
+  @employ("yan", "quito", match_key: "quito")
+  @enter("cats", ["zed", "yan"], [], now)
+  @enter("dogs", ["zed", "yan"], [], now - 24h)
+  @write_together("yan", "zed", time.date(now))
+  @earlier_papers.put(("yan", "zed", time.date(now)), 1)
 
   // Cy is off this panel until 2027-03-04, and nothing is due until the offers run out.
   for id in ["cy", "di", "ed", "flo"] { @enroll(id, "bees") }
