@@ -125,7 +125,7 @@ fn Journal.take_step(edit self, step: Step) {
       id = scene.enter(@chief, authors, subjects, seats)
       entered_on = @chief.get("/manuscripts/{id}").text_at("entered_at").first_bytes(10)
       @model.papers.push(Paper { id, first_id: id, authors, subjects, seats, entered_on })
-      @model.write_together(authors, entered_on)
+      @model.write_together(authors, entered_on, id)
     }
     :correct(pick, draft) => @correct(pick % @model.papers.size, draft)
     :revise(pick, draft) => @revise(pick % @model.papers.size, draft)
@@ -209,7 +209,9 @@ fn Journal.correct(edit self, at: Int, draft: Draft) {
   if paper.is_closed { return }
 
   @model.papers[at] = Paper { ..paper, authors, subjects, seats }
-  if authors.sorted() != paper.authors.sorted() { @model.write_together(authors, paper.entered_on) }
+  if authors.sorted() != paper.authors.sorted() {
+    @model.write_together(authors, paper.entered_on, paper.id)
+  }
 }
 
 // Revises the latest round of the paper that has a round at this position.
@@ -235,7 +237,7 @@ fn Journal.revise(edit self, at: Int, draft: Draft?) {
   entered_on = @chief.get("/manuscripts/{id}").text_at("entered_at").first_bytes(10)
   (first_id, round) = (former.first_id, former.round + 1)
   @model.papers.push(Paper { id, first_id, round, authors, subjects, seats, entered_on })
-  @model.write_together(authors, entered_on)
+  @model.write_together(authors, entered_on, id)
 }
 
 fn Journal.remove_coauthorship(edit self, pick: Int) {
@@ -247,7 +249,7 @@ fn Journal.remove_coauthorship(edit self, pick: Int) {
   expect @chief.delete("/coauthorships/{mistake.people[0]}/{mistake.people[1]}?on={mistake.on}")
       .status()
     == if is_needed { 409 } else { 204 }
-  if not is_needed { _ = @model.coauthorships.remove(at) }
+  if not is_needed { @model.remove_coauthorship(at) }
 }
 
 fn Journal.set_availability(edit self, who: Str, limit: Int, is_paused: Bool?) {

@@ -2119,6 +2119,20 @@ test "two people are coauthors as of their latest paper that wasn't removed" (st
   with_server(() => papers.play(steps))
 }
 
+// Few would otherwise put an author back after removing one of that day's papers.
+test "a manuscript counts once for each pair, through any corrections and removals" (
+  changes: [(u8, papers.Who?, u8?); 8],
+) {
+  set_time_limit(5m)
+  var steps: List<papers.Step> = [:enter(none), :enter(none), :add(without: 0, 2)]
+  for (manuscript, without, removal) in changes {
+    steps.push(:correct(manuscript, without))
+    if removal is some(pick) { steps.push(:remove(pick)) }
+  }
+
+  with_server(() => papers.play(steps))
+}
+
 test "two people are colleagues exactly when their workplaces match" (pairs: workplaces.Pairs) {
   set_time_limit(5m)
   with_server(() => workplaces.play(pairs))

@@ -1,5 +1,6 @@
 // A slow, plain model of the journal, written from SPEC.md and NOTES.md. It uses none of the
 // server's code. It doesn't choose waves, but can say whether one is right.
+import ./tally { Tally }
 
 pub data Person {
   lab: Text,
@@ -35,6 +36,7 @@ pub data Model {
   people: Map<Text, Person> = Map(),
   papers: List<Paper> = [],
   coauthorships: List<Coauthorship> = [],
+  tallies: Map<Coauthorship, Tally> = Map(),
   editor_is: Text? = none,  // the person, for the one editor who isn't the chief
 }
 
@@ -73,19 +75,35 @@ pub fn Model.is_returning(self, paper: Paper, who: Str) -> Bool {
 
 // ## Conflicts
 
-pub fn Model.write_together(edit self, people: [Text], on: Str) {
-  if people.size == 2 {
-    @coauthorships.push(Coauthorship { people: people.sorted(), on })
+pub fn Model.write_together(edit self, people: [Text], on: Str, manuscript: Str? = none) {
+  if people.size != 2 { return }
+
+  coauthorship = Coauthorship { people: people.sorted(), on }
+  if @tallies.get_or_insert(coauthorship, Tally {}).record(manuscript) {
+    @coauthorships.push(coauthorship)
   }
 }
 
-// Whether it's all that is left to record an open manuscript.
-pub fn Model.is_needed(self, coauthorship: Coauthorship) -> Bool {
-  @coauthorships.count(it => it == coauthorship) == 1 and @papers.any(paper => {
+pub fn Model.remove_coauthorship(edit self, at: Int) {
+  coauthorship = @coauthorships.remove(at)
+  open = @open_like(coauthorship)
+  @tallies[coauthorship].remove(open)
+}
+
+// The open manuscripts by those people, from that day.
+fn Model.open_like(self, coauthorship: Coauthorship) -> List<Text> {
+  same = @papers.filter(paper => {
     not paper.is_closed
       and paper.authors.sorted() == coauthorship.people
       and paper.entered_on == coauthorship.on
   })
+
+  same.map(paper => paper.id)
+}
+
+// Whether it's all that is left to record an open manuscript.
+pub fn Model.is_needed(self, coauthorship: Coauthorship) -> Bool {
+  @coauthorships.count(it => it == coauthorship) == 1 and not @open_like(coauthorship).is_empty()
 }
 
 pub fn Model.has_conflict(self, paper: Paper, who: Str) -> Bool {

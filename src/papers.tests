@@ -3,6 +3,7 @@
 import json
 import server/scenarios { TestClient }
 import ./scene
+import ./tally { Tally }
 
 const people: [Str] = ["ann", "bo", "cy"]
 const today = "2027-03-01"
@@ -24,7 +25,12 @@ pub type Steps = [Step; 16]
 type Pair = (Text, Text)
 data Manuscript { id: Text, pairs: List<Pair> }
 
-data Records { chief: TestClient, papers: List<(Pair, Text)> = [], open: List<Manuscript> = [] }
+data Records {
+  chief: TestClient,
+  papers: List<(Pair, Text)> = [],
+  open: List<Manuscript> = [],
+  tallies: Map<(Pair, Text), Tally> = Map(),
+}
 
 pub fn play(steps: [Step]) {
   var records = Records { chief: scene.log_in("chief") }
@@ -53,12 +59,12 @@ fn Records.take_step(edit self, step: Step) {
   match step {
     :add(without, day) => {
       scene.put_coauthors(@chief, authors(without), days[day])
-      for pair in pairs(without) { @papers.push((pair, days[day])) }
+      for pair in pairs(without) { @record(pair, days[day], none) }
     }
     :enter(without) => {
       id = scene.enter(@chief, authors(without), ["bees"], 1)
       @open.push(Manuscript { id, pairs: pairs(without) })
-      for pair in pairs(without) { @papers.push((pair, today)) }
+      for pair in pairs(without) { @record(pair, today, id) }
     }
     :correct(pick, without) => if not @open.is_empty() { @correct(pick % @open.size, without) }
     :close(pick) => if not @open.is_empty() {
@@ -69,12 +75,15 @@ fn Records.take_step(edit self, step: Step) {
   }
 }
 
-// It's still one paper, so it only adds one for those who weren't its authors together.
+fn Records.record(edit self, pair: Pair, on: Str, manuscript: Str?) {
+  if @tallies.get_or_insert((pair, on), Tally {}).record(manuscript) { @papers.push((pair, on)) }
+}
+
 fn Records.correct(edit self, at: Int, without: Who?) {
-  form = scene.manuscript_form(authors(without), ["bees"], 1)
-  expect @chief.put("/manuscripts/{@open[at].id}", form).status() == 200
+  (id, form) = (copy @open[at].id, scene.manuscript_form(authors(without), ["bees"], 1))
+  expect @chief.put("/manuscripts/{id}", form).status() == 200
   for pair in pairs(without) {
-    if not @open[at].pairs.has(pair) { @papers.push((pair, today)) }
+    if not @open[at].pairs.has(pair) { @record(pair, today, id) }
   }
 
   @open[at].pairs = pairs(without)
@@ -83,13 +92,15 @@ fn Records.correct(edit self, at: Int, without: Who?) {
 // Two authors of an open manuscript have to be left a paper on its day.
 fn Records.remove(edit self, at: Int) {
   (pair, on) = @papers[at]
-  is_needed = on == today
-    and @open.any(manuscript => manuscript.pairs.has(pair))
-    and @papers.count(paper => paper == (pair, on)) == 1
+  joint = @open.filter(it => on == today and it.pairs.has(pair)).map(it => it.id)
+  is_needed = not joint.is_empty() and @papers.count(paper => paper == (pair, on)) == 1
   (one, other) = if at % 2 == 0 { pair } else { (pair.1, pair.0) }
   expect @chief.delete("/coauthorships/{one}/{other}?on={on}").status()
     == if is_needed { 409 } else { 204 }
-  if not is_needed { _ = @papers.remove(at) }
+  if is_needed { return }
+
+  @tallies[(pair, on)].remove(joint)
+  _ = @papers.remove(at)
 }
 
 // The days of the papers that these two wrote together, latest first.
