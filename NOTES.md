@@ -100,7 +100,11 @@
 - After an upgrade, colleagues who were missed lose the paper before any request is served.
 - A manuscript's authors become coauthors on the day that it's entered. Correcting its authors
   doesn't undo that. An editor can remove that coauthorship, but not while the manuscript is open
-  and lists both people.
+  and lists both people. If they have several open from one day, one paper has to be left.
+- A manuscript counts once for each pair, however often it's corrected. Putting an author back
+  records it again only if an editor removed a paper of that day which may have been this one, and
+  each removal is made up for once. Doubles from earlier releases stay, and an author who was left
+  off under one of those is recorded again on being put back.
 - Removing a coauthorship leaves the pair's other papers, even on the same day. One that's entered
   twice has to be removed twice. Data from the first release has only each pair's latest paper.
 - Authors and coauthors have to be recorded as people first. Editors give each person one id.

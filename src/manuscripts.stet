@@ -8,6 +8,7 @@ import server/saved_state { Edit, Tx }
 import server/verbs { Verbs }
 import ./access { Editor }
 import ./candidates { ConflictView }
+import ./corrections
 import ./names { Label, PersonId }
 import ./paging { Listing, Wanted }
 import ./panel { PanelSize }
@@ -154,11 +155,9 @@ fn save(edit state: State, id: Str, manuscript: Manuscript, now: Moment) {
   state.manuscripts.put(id, manuscript)
 
   // Writing this manuscript makes its authors coauthors, whether or not it's ever published.
-  state.record_coauthors(
-    manuscript.authors,
-    time.date(manuscript.entered_at),
-    counted: former_authors,
-  )
+  on = time.date(manuscript.entered_at)
+  recorded = corrections.relist(edit state, id, on, former_authors, manuscript.authors)
+  state.record_coauthors(manuscript.authors, on, former_authors, recorded)
   recruiting.recheck_referees(edit state, manuscript.authors, now)
   recruiting.advance(edit state, id, now)
 }

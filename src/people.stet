@@ -5,6 +5,7 @@ import time { Date }
 import server/http { Request, Response }
 import server/verbs { Verbs }
 import ./access { Editor }
+import ./corrections
 import ./names { Label, Name, PersonId }
 import ./paging { Listing, Wanted }
 import ./recruiting
@@ -133,22 +134,25 @@ fn remove_coauthorship(
     on = which.on else error.found(days.first())
     _ = error.found(days.find(on))
     state.remove_paper(person, other, on)
-    if not has_open_manuscripts_recorded(state, person, other) {
+
+    // They have to be left a paper on the day of each open manuscript that they wrote together.
+    (joint, left) = (open_manuscripts_by(state, person, other), state.paper_days(person, other))
+    if not joint.all(((_, day)) => left.has(day)) {
       fail error.conflict("they're both authors of an open manuscript", code: "joint_manuscript")
     }
 
+    same_day = joint.filter(((_, day)) => day == on).map(((id, _)) => id)
+    corrections.note_removal(edit state, person, other, on, same_day)
     recruiting.recheck_referees(edit state, [person, other], tx.now)
     http.empty(204)
   })
 }
 
-// Whether the two have a paper on the day of each open manuscript that they wrote together.
-fn has_open_manuscripts_recorded(state: State, one: Str, other: Str) -> Bool {
-  days = state.paper_days(one, other)
-  state.manuscripts_by(one).all(id => {
+// The id and the day of each open manuscript that lists them both.
+fn open_manuscripts_by(state: State, one: Str, other: Str) -> List<(Text, Date)> {
+  state.manuscripts_by(one).filter_map(id => {
     manuscript = state.manuscript(id)
-    manuscript.is_closed
-      or not manuscript.authors.has(other)
-      or days.has(time.date(manuscript.entered_at))
+    if manuscript.is_closed or not manuscript.authors.has(other) { return none }
+    (id, time.date(manuscript.entered_at))
   })
 }

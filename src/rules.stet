@@ -14,6 +14,7 @@ pub fn editor_keeps_records(before: State, after: State, tx: Tx) -> Bool {
   after.people.all_changes(before.people, (_, _, _) => is_editor)
     and after.coauthors.all_changes(before.coauthors, (_, _, _) => is_editor)
     and after.earlier_papers.all_changes(before.earlier_papers, (_, _, _) => is_editor)
+    and after.removable_papers.all_changes(before.removable_papers, (_, _, _) => is_editor)
     and after.manuscripts.all_changes(before.manuscripts, (_, _, _) => is_editor)
     and after.referees.all_changes(before.referees, (_, was, now) => {
       is_editor or differs_only_in_availability(was, now)

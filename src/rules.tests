@@ -105,6 +105,10 @@ test "only an editor keeps the records" {
   expect broken_by("ann's account", state => put_manuscript(edit state, "third", ["bo"])) == rule
   expect broken_by(
     "ann's account",
+    state => state.removable_papers.put(("ann", "author", time.date(today), "first"), 0),
+  ) == rule
+  expect broken_by(
+    "ann's account",
     state => state.record_coauthors(["author", "coauthor"], time.date(today)),
   ) == rule
   expect broken_by(

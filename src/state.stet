@@ -158,6 +158,9 @@ pub type State {
   // How many papers two people wrote on each day, apart from the latest one, which `coauthors` has.
   // The lesser id comes first.
   pub earlier_papers: store.Table<(Text, Text, Date), Size> = store.Table(),
+  // For two people, a day and a manuscript whose paper an editor is free to remove, how many
+  // removals might have been that one. corrections.stet keeps it.
+  pub removable_papers: store.Table<(Text, Text, Date, Text), Size> = store.Table(),
   // A referee has the same id as their person.
   pub referees: store.Table<Text, Referee, store.InMemory, RefereeIndexes> = store.Table(),
   pub manuscripts: store.Table<Text, Manuscript, store.InMemory, ManuscriptIndexes> = store.Table(),
@@ -192,6 +195,7 @@ pub State is saved_state.Stored {
       people: _,
       coauthors: _,
       earlier_papers: _,
+      removable_papers: _,
       referees: _,
       manuscripts: _,
       searches: _,
@@ -420,8 +424,14 @@ pub fn State.set_stage(edit self, manuscript: Str, referee: Str, stage: Stage) {
 }
 
 // Adds a paper for each two of these people, unless both are among those who are `counted` for it
-// already. An older paper never hides a newer one.
-pub fn State.record_coauthors(edit self, people: [Text], on: Date, counted: [Text] = []) {
+// already, or they're a pair who have it `recorded`. An older paper never hides a newer one.
+pub fn State.record_coauthors(
+  edit self,
+  people: [Text],
+  on: Date,
+  counted: [Text] = [],
+  recorded: Set<(Text, Text)> = Set(),
+) {
   claim identical(self, State {
     ..old self,
     coauthors: @coauthors,
@@ -437,7 +447,10 @@ pub fn State.record_coauthors(edit self, people: [Text], on: Date, counted: [Tex
 
       if person == other or (counted.has(person) and counted.has(other)) { continue }
       if @coauthors.get((person, other)) is some(latest) {
-        if person < other { @add_earlier_paper((person, other, min(latest, on))) }
+        if person < other and not recorded.has((person, other)) {
+          @add_earlier_paper((person, other, min(latest, on)))
+        }
+
         if latest >= on { continue }
       }
 
@@ -469,7 +482,7 @@ pub fn State.remove_paper(edit self, one: Str, other: Str, on: Date) {
   }
 }
 
-fn in_order(one: Str, other: Str) -> (Text, Text) {
+pub fn in_order(one: Str, other: Str) -> (Text, Text) {
   if one < other { (one, other) } else { (other, one) }
 }
 
