@@ -74,12 +74,12 @@ fn fill(chief: web.Client) {
   })
 }
 
-fn largest_manuscript(subjects: List<Text>) -> Text {
+fn largest_manuscript(subjects: List<Text>, by: Str = "author") -> Text {
   json.object()
     .put("title", "t".repeat(1000))
     .put("abstract", "a".repeat(10_000))
     .put("subjects", subjects)
-    .put("authors", numbered(author_count, "author"))
+    .put("authors", numbered(author_count, by))
     .put("panel_size", 10)
     .finish()
 }
@@ -135,6 +135,26 @@ fn edit_busy_people(chief: web.Client) {
   }
 }
 
+// Each correction leaves off every pair of authors, and the second puts the first ones back.
+fn swap_every_author(chief: web.Client, id: Str, subjects: List<Text>) {
+  for other in numbered(author_count, "other") {
+    _ = send(chief, "PUT", "/people/{other}", person(other))
+  }
+
+  before = chief.get("/coauthorships/author0/author99").text()
+  for by in ["other", "author"] {
+    _ = timed(
+      chief,
+      "swap every author",
+      "PUT",
+      "/manuscripts/{id}",
+      largest_manuscript(subjects, by),
+    )
+  }
+
+  if chief.get("/coauthorships/author0/author99").text() != before { panic("a paper counts twice") }
+}
+
 // The referee has an offer of each of those manuscripts, so each of these steps touches them all.
 fn slow_down_busy_referee(chief: web.Client, referee: web.Client) {
   if referee.get("/me").json().at("open_offers").int() < 100 { panic("the referee isn't busy") }
@@ -175,6 +195,7 @@ fn main() {
   report = json.object().put("recommendation", "reject").put("comments", comments).finish()
   _ = timed(referee, "report", "POST", "/me/offers/{id}/report", report)
   _ = timed(chief, "correct", "PUT", "/manuscripts/{id}", largest_manuscript(subjects))
+  swap_every_author(chief, id, subjects)
   _ = timed(chief, "move an author", "PUT", "/people/author0", person("referee1"))
   paper = json.object().put("people", numbered(100, "referee")).put("on", "2001-01-01").finish()
   _ = timed(chief, "add coauthors", "POST", "/coauthorships", paper)
