@@ -1,9 +1,9 @@
 # Notes
 
 ## Open questions about the spec
-- Should an editor be able to ask someone again who dropped out of an *earlier* round? Their standing
-  in the later round is `declined`, `expired` or `removed` too, but rule 10 forbids the offer, and the
-  ticket for `reinvite` doesn't mention rounds. For now the rule wins, and they get 409 `cannot_ask`.
+- Should an editor be able to link a referee whose link the chief has removed, if that referee has
+  never reported? The ticket's rule allows it, so they can, though it isn't strictly a first link.
+  The new account gets that referee's offers and reviews, and can end their pause.
 
 ## Rules that must always hold
 1. Nobody is offered, or goes on reviewing, a paper by themselves, a current colleague or a recent
@@ -91,6 +91,7 @@
 
 **Conflicts and panels**
 - A coauthor is recent for 48 months, counting the day itself. A date in the future is recent.
+- Someone who has accepted keeps their seat even if they no longer know any of the subjects.
 - A panel may be larger than required, when its seats are taken and a subject still lacks a reader.
 - A conflict that comes up later takes back an offer or an accepted review at once (`conflicted`).
   A report is kept, but its writer doesn't count toward the panel while the conflict lasts.
@@ -140,6 +141,7 @@
   What an editor does to those, or to another manuscript, still brings their own paper any conflict
   or wave that follows from it. Rule 7 is about the paper that a request names, so entering another
   can make two people coauthors, and take the editor's own paper from one of them.
+- Nobody can dismiss a chief, and starting with a new CHIEF_NAME adds another.
 - A referee who forgets their password makes a new account, and the chief links that instead.
 - A referee can tell that their own offer was taken back, or that it came late, and so guess that
   someone has answered. They can't tell who.

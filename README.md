@@ -75,7 +75,7 @@ takes `?limit=` and `?from=NEXT`. A page of long reports may end before its limi
 | `PUT /people/:person` | `name`, `workplaces` (the current ones). Choose an id, such as an ORCID or an email address, in lower case |
 | `GET /people`, `…/:person`, `…/:person/coauthors` | |
 | `POST /coauthorships` | `people` (a paper's authors), `on` (its date) |
-| `GET /coauthorships/:person/:other` | The `dates` of the papers that they wrote together |
+| `GET /coauthorships/:person/:other` | The `dates` of the papers that they wrote together. A manuscript counts once, however it's corrected |
 | `DELETE /coauthorships/:person/:other` | Removes one that was a mistake, for those two. If they have several, give its date as `?on=` |
 | `POST /referees` | `person`, `subjects`, `limit`, [`earlier_acceptances`, `earlier_refusals`] |
 | `GET /referees`, `…/:person` | |
@@ -194,8 +194,11 @@ what was worked out.
   compare those, and every stage, panel and wave, with a plain model of the journal.
 - Signing in, keeping others out of the editors' routes, deadlines, the count of offers in the past
   year, races and crashes.
-- That an upgrade brings earlier data into line with rules 1, 4 and 8, and that its manuscripts can
-  be revised.
+- That offers are taken back when a conflict lapses. The day on which a coauthorship stops being
+  recent is proved, but not that the manuscript is looked at then.
+- That a manuscript counts once for each pair of its authors, through corrections and removals.
+- That an upgrade respells stored names, brings earlier data into line with rules 1, 4 and 8, and
+  leaves manuscripts that can be revised.
 - Size. With 5,000 referees who all know its ten subjects, entering a manuscript by 100 authors
   takes about a quarter of a second, and other writes wait for it. With 20,000 it takes a second,
   which is about as long as a change may run. Revising one takes a little longer. Changing the
