@@ -1,10 +1,5 @@
 # Notes
 
-## Open questions about the spec
-- Should an editor be able to link a referee whose link the chief has removed, if that referee has
-  never reported? The ticket's rule allows it, so they can, though it isn't strictly a first link.
-  The new account gets that referee's offers and reviews, and can end their pause.
-
 ## Rules that must always hold
 1. Nobody is offered, or goes on reviewing, a paper by themselves, a current colleague or a recent
    coauthor. A round is judged by its own authors, and an earlier round's authors can't review it.
@@ -87,7 +82,7 @@
   instead. Pausing, or lowering a limit so that room remains, leaves open offers open.
 - When a referee's reviews come to equal their limit, all their open offers are taken back at once
   (`no_room`), and those manuscripts get any wave that they need within seconds. An offer that's
-  already past its deadline expires instead. An upgrade does the same for stored offers.
+  already past its deadline expires instead.
 
 **Conflicts and panels**
 - A coauthor is recent for 48 months, counting the day itself. A date in the future is recent.
@@ -98,27 +93,22 @@
 - When that conflict ends, each offer that then adds nothing is `not_needed` within seconds. A
   coauthorship lapses at midnight UTC. If the service is down then, this happens when it starts, but
   an offer that's past its deadline by then expires.
-- After an upgrade, colleagues who were missed lose the paper before any request is served.
-- A manuscript's authors become coauthors on the day that it's entered. Correcting its authors
-  doesn't undo that. An editor can remove that coauthorship, but not while the manuscript is open
-  and lists both people. If they have several open from one day, one paper has to be left.
-- A manuscript counts once for each pair, however often it's corrected. Putting an author back
-  records it again only if an editor removed a paper of that day which may have been this one, and
-  each removal is made up for once. Doubles from earlier releases stay, and an author who was left
-  off under one of those is recorded again on being put back.
-- Removing a coauthorship leaves the pair's other papers, even on the same day. One that's entered
-  twice has to be removed twice. Data from the first release has only each pair's latest paper.
+- Before any request is served, an upgrade takes manuscripts from colleagues who were missed, and
+  offers from referees who are at their limit.
+- A manuscript is one coauthorship for each pair of its authors, from the day that it's entered,
+  however it's corrected. Putting an author back records it again only if an editor removed one of
+  that day which may have been this one, and each removal is made up for once.
+- A removal takes away one coauthorship, so one that's entered twice has to be removed twice. A pair
+  has to be left one from the day of each open manuscript that lists them both.
+- Data from the first release has only each pair's latest coauthorship. An author who was left off a
+  manuscript before the service counted removals is recorded again on being put back.
 - Authors and coauthors have to be recorded as people first. Editors give each person one id.
-- Workplaces and subjects are compared without regard to case, extra spaces, invisible characters,
-  full-width letters or the style of an apostrophe, a quote or a dash. The Turkish ı and İ count as
-  i. They're stored in that plain spelling, in lower case.
-- U+02B9, U+02BB to U+02BF and ‚ ‛ ‹ › count as ', and U+02BA and « » ‟ as ". A control character
-  that isn't a space is invisible. A name with nothing visible in it is refused, though one that's
-  stored already is kept.
-- Workplaces, but not subjects, also match when they differ only in spaces, punctuation or accents
-  on Latin letters, with ø, ł and đ counting as o, l and d. A symbol counts as punctuation, so
-  "Canal+" matches "Canal". One that's all punctuation is compared by its plain spelling. Each is
-  shown in that spelling, and a conflict gives the author's.
+- Workplaces and subjects are stored, shown and compared in one plain spelling. It's in lower case,
+  without extra spaces, full-width letters, or invisible or control characters, and has one style of
+  dash, apostrophe (U+02B9, U+02BB to U+02BF and ‚ ‛ ‹ › included) and quote (U+02BA and « » ‟
+  included). The Turkish ı and İ count as i. A new name with nothing visible in it is refused.
+  Workplaces also match when they differ only in spaces, punctuation, symbols or accents on Latin
+  letters (ø, ł and đ included), unless nothing else is left. A conflict gives the author's spelling.
 - Panels and reasons are worked out from today's records, so a complete panel can reopen until its
   manuscript is closed.
 - Closing a manuscript is final, and takes back its offers and its unreported reviews.
@@ -126,11 +116,11 @@
 **Access**
 - Anyone can make an account, which opens nothing until an editor links it to a referee or the
   chief makes it an editor's. The editor has to find out whose account it is first.
-- Any editor may link an account, even their own, to a referee who has none and has never reported.
-  That includes one whose link the chief has removed. Any other change of a link is for the chief,
+- Any editor may link an account, even their own, to a referee who has no account and has never
+  reported, even if the chief removed an earlier link. Any other change of a link is for the chief,
   and another editor gets 403, unless the request changes nothing or is refused for another reason.
-- Removing a link ends the account's access at once, and leaves the referee's offers, reviews and
-  reports.
+- Offers, reviews, reports and a pause belong to the referee, and go to whichever account is linked.
+  An account loses its access as soon as its link is removed.
 - Only the chief says which person an account is, the chief's own included. That outlasts dismissal
   and reappointment, and may come before the appointment. Several accounts may be one person. A link
   to a referee doesn't say who an account is.
