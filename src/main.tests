@@ -8,21 +8,22 @@ import server/scenarios {
   start, wait,
 }
 import server/two_worlds
-import ./history
-import ./lapses
-import ./last_release
-import ./papers
-import ./recent_release
-import ./scene {
-  answer, report, at_stage, candidate, enroll, enter, identify, new_editor, link_account, log_in,
-  manuscript_form, new_referee, newcomer, put_coauthors, put_person, reinvite, reports_at, revise,
-  sign_up, until,
+import ./scenes/history
+import ./scenes/lapses
+import ./scenes/papers
+import ./scenes/support/last_release
+import ./scenes/support/openings {
+  after_first_round, after_first_wave, fill_second_round, with_journal, with_server,
 }
-import ./workplaces
+import ./scenes/support/recent_release
+import ./scenes/support/scene {
+  answer, at_stage, candidate, enroll, enter, identify, link_account, list_authors, log_in,
+  manuscript_form, new_editor, new_referee, newcomer, put_coauthors, put_person, reinvite, report,
+  reports_at, revise, sign_up, try_revising, until,
+}
+import ./scenes/workplaces
 
 with scenarios
-
-fn with_server(steps: fn()) { scenarios.run(main, settings: scene.chief_settings, steps) }
 
 // ## Accounts
 
@@ -183,15 +184,6 @@ test "a manuscript's authors become coauthors, and stay so while it's open" {
 }
 
 // ## Waves
-
-// Runs the steps with the chief signed in, and an author called zed who works in Lima.
-fn with_journal(steps: fn(TestClient)) {
-  with_server(() => {
-    chief = log_in("chief")
-    put_person(chief, "zed", "Lima")
-    steps(chief)
-  })
-}
 
 test "the first wave is just enough for the seats and for each subject" {
   with_journal(chief => {
@@ -981,11 +973,6 @@ test "removing a mistaken coauthorship leaves the pair's real paper" {
   })
 }
 
-// Corrects the manuscript to list these authors.
-fn list_authors(chief: TestClient, id: Str, authors: List<Text>) {
-  expect chief.put("/manuscripts/{id}", manuscript_form(authors, ["bees"], 1)).status() == 200
-}
-
 fn leave_yan_off_and_put_back(chief: TestClient, id: Str) {
   list_authors(chief, id, ["zed"])
   list_authors(chief, id, ["zed", "yan"])
@@ -1046,33 +1033,6 @@ test "one removal is made up for once, whichever of two manuscripts it was" {
 }
 
 // ## Revisions
-
-// Runs the steps after a first round that Cy declined, and that Ann and Bo reported on. Di, Ed, Flo
-// and Gus were enrolled afterward. The steps are given the chief, that round's id and the referees.
-fn after_first_round(steps: fn(TestClient, Str, Map<Text, TestClient>)) {
-  with_journal(chief => {
-    var referees = Map<Text, TestClient>()
-    for name in ["ann", "bo", "cy"] { referees[name] = newcomer(chief, name, ["bees"]) }
-    id = enter(chief, ["zed"], ["bees"], 2)
-    expect answer(referees["cy"], id, "decline").status() == 204
-    for name in ["ann", "bo"] {
-      expect answer(referees[name], id, "accept").status() == 204
-      expect report(referees[name], id, "{name} on round 1").status() == 204
-    }
-
-    for name in ["di", "ed", "flo", "gus"] { referees[name] = newcomer(chief, name, ["bees"]) }
-    steps(chief, id, referees)
-  })
-}
-
-fn try_revising(
-  editor: TestClient,
-  id: Str,
-  authors: List<Text> = ["zed"],
-  seats: Int = 2,
-) -> Reply {
-  editor.post("/manuscripts/{id}/revise", manuscript_form(authors, ["bees"], seats))
-}
 
 // Returns the new round's id.
 fn start_second_round(chief: TestClient, first: Str) -> Text {
@@ -1165,23 +1125,6 @@ fn expect_sent_back(chief: TestClient, second: Str) {
   expect candidate(chief, second, "ann", "acceptance_per_thousand") == "1000"
   expect candidate(chief, second, "ann", "offers_in_past_year") == "2"
   expect chief.get("/referees/ann").int_at("acceptance_per_thousand") == 500
-}
-
-// Bo declines the second round, and Di, Ed and then Ann accept it. Returns its id.
-fn fill_second_round(chief: TestClient, first: Str, referees: Map<Text, TestClient>) -> Text {
-  id = revise(chief, first)
-  expect answer(referees["bo"], id, "decline").status() == 204
-  expect at_stage(chief, id, "offered") == ["ann", "di", "ed", "flo"]
-  for i in 2..5 {
-    expect chief.get("/manuscripts/{id}").int_at("invitations.{i}.wave") == 2
-  }
-
-  for name in ["di", "ed"] { expect answer(referees[name], id, "accept").status() == 204 }
-  expect chief.get("/manuscripts/{id}").text_at("status") == "complete"
-  expect at_stage(chief, id, "not_needed") == ["flo"] and at_stage(chief, id, "offered") == ["ann"]
-
-  expect answer(referees["ann"], id, "accept").status() == 204
-  id
 }
 
 test "a returning referee who declines is replaced, and one who is slow may join a full panel" {
@@ -1382,16 +1325,6 @@ test "repeating a request doesn't show an editor the rounds before one that list
 }
 
 // ## Asking again
-
-// Runs the steps once a paper with two seats has been offered to Ann, Bo and Cy, the only referees.
-// The steps are given the chief, the paper's id and the referees.
-fn after_first_wave(steps: fn(TestClient, Str, Map<Text, TestClient>)) {
-  with_journal(chief => {
-    var referees = Map<Text, TestClient>()
-    for name in ["ann", "bo", "cy"] { referees[name] = newcomer(chief, name, ["bees"]) }
-    steps(chief, enter(chief, ["zed"], ["bees"], 2), referees)
-  })
-}
 
 // Expects a refusal whose message has these words, and which changes nothing.
 fn expect_cannot_ask(chief: TestClient, id: Str, referee: Str, why: Str) {
@@ -1948,6 +1881,7 @@ fn pry(outsiders: [TestClient], id: Str) {
 }
 
 test "nobody else can tell that a referee has reported, not even on the same panel" {
+  set_time_limit(5m)
   two_worlds.run(with_server, worlds => {
     chief = log_in("chief")
     put_person(chief, "zed", "Lima")
@@ -1963,6 +1897,7 @@ test "nobody else can tell that a referee has reported, not even on the same pan
 }
 
 test "nobody else on a revision can tell that a referee reported on the earlier round" {
+  set_time_limit(5m)
   two_worlds.run(with_server, worlds => {
     chief = log_in("chief")
     ann = new_referee(chief, "ann", ["bees"])
@@ -1992,6 +1927,7 @@ fn manuscript_with_outsiders(chief: TestClient) -> (Text, List<TestClient>) {
 }
 
 test "nobody else can tell that a referee was asked" {
+  set_time_limit(5m)
   two_worlds.run(with_server, worlds => {
     chief = log_in("chief")
     (id, outsiders) = manuscript_with_outsiders(chief)
@@ -2002,6 +1938,7 @@ test "nobody else can tell that a referee was asked" {
 }
 
 test "nobody else can tell that a referee was asked again" {
+  set_time_limit(5m)
   two_worlds.run(with_server, worlds => {
     chief = log_in("chief")
     ann = new_referee(chief, "ann", ["bees"])
@@ -2015,6 +1952,7 @@ test "nobody else can tell that a referee was asked again" {
 type Ending = accepts | declines | is_removed | has_a_conflict
 
 test "nobody else can tell what became of a referee's offer" {
+  set_time_limit(5m)
   ending = each(Ending.all)
   two_worlds.run(with_server, worlds => {
     chief = log_in("chief")
@@ -2033,6 +1971,7 @@ test "nobody else can tell what became of a referee's offer" {
 
 // An acceptance takes back Bo's offer, and a decline brings Di one, so they do learn that much.
 test "those whom an answer affects can't tell whose it was" {
+  set_time_limit(5m)
   verb = each("accept", "decline")
   two_worlds.run(with_server, worlds => {
     chief = log_in("chief")

@@ -2,8 +2,8 @@
 // a plain list of every paper that wasn't removed.
 import json
 import server/scenarios { TestClient }
-import ./scene
-import ./tally { Tally }
+import ./support/scene { enter }
+import ./support/tally { Tally }
 
 const people: [Str] = ["ann", "bo", "cy"]
 const today = "2027-03-01"

@@ -1,7 +1,7 @@
 // Draws conflicts for two referees who have reported, and lets the days pass with no request that
 // writes. Seconds after each midnight, exactly those who would still add something have an offer.
 import server/scenarios { TestClient, kill, start, wait }
-import ./scene
+import ./support/scene
 
 const subjects: List<Text> = ["ants", "bees"]
 

@@ -2,9 +2,9 @@
 import server/rules { no_caller }
 import server/saved_state { Tx }
 import server/store
-import ./old_rows { PersonV2, RefereeV2 }
-import ./panel { PanelSize }
-import ./state { Invitation, Limit, Report, Search, Stage }
+import /src/old_rows { PersonV2, RefereeV2 }
+import /src/panel { PanelSize }
+import /src/state { Invitation, Limit, Report, Search, Stage }
 
 data Manuscript {
   title: Text,

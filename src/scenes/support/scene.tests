@@ -1,4 +1,4 @@
-// The steps that the tests of the running server share.
+// The requests and checks that scenes about several topics share.
 import json
 import time
 import server/scenarios { Reply, TestClient, anonymous, as_user }
@@ -112,6 +112,20 @@ pub fn enter(
   reply = editor.post("/manuscripts", manuscript_form(authors, subjects, panel_size))
   expect reply.status() == 201
   reply.text_at("id")
+}
+
+// Corrects the manuscript to list these authors.
+pub fn list_authors(chief: TestClient, id: Str, authors: List<Text>) {
+  expect chief.put("/manuscripts/{id}", manuscript_form(authors, ["bees"], 1)).status() == 200
+}
+
+pub fn try_revising(
+  editor: TestClient,
+  id: Str,
+  authors: List<Text> = ["zed"],
+  seats: Int = 2,
+) -> Reply {
+  editor.post("/manuscripts/{id}/revise", manuscript_form(authors, ["bees"], seats))
 }
 
 // Revises a manuscript, and returns the id of the new round.

@@ -1,7 +1,7 @@
 // Draws two workplaces from parts that can be written in several ways, and checks that the running
 // server takes those who work there for colleagues exactly when the parts are the same.
 import server/scenarios { TestClient }
-import ./scene
+import ./support/scene
 
 // The ways in one row are the same part, and those in different rows aren't.
 const parts: List<List<Text>> = [

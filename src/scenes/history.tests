@@ -2,8 +2,8 @@
 // each new wave, and that editors and referees are shown what the model holds.
 import json
 import server/scenarios { Reply, TestClient, day, wait }
-import ./model { Invitation, Model, Paper, Person }
-import ./scene
+import ./support/model { Invitation, Model, Paper, Person }
+import ./support/scene { enter, report, revise }
 
 const people: [Str] = ["p0", "p1", "p2", "p3", "p4", "p5", "p6"]
 

@@ -3,10 +3,10 @@ import time { Date }
 import server/rules { no_caller }
 import server/saved_state { Tx }
 import server/store
-import ./conflicts { Coauthors }
-import ./names { Workplace }
-import ./old_rows { ManuscriptV2, PersonV3, RefereeV2 }
-import ./state { Invitation, Search, Stage }
+import /src/conflicts { Coauthors }
+import /src/names { Workplace }
+import /src/old_rows { ManuscriptV2, PersonV3, RefereeV2 }
+import /src/state { Invitation, Search, Stage }
 
 type OldState {
   people: store.Table<Text, PersonV3> = store.Table(),
