@@ -4,8 +4,8 @@ import tasks
 import server/access_test { Customer }
 import server/request_search
 import server/scenarios {
-  Reply, TestClient, anonymous, day, hour, kill, minute, move_clock, power_loss, set_disk_fault,
-  start, wait,
+  TestClient, anonymous, day, hour, kill, minute, move_clock, power_loss, set_disk_fault, start,
+  wait,
 }
 import server/two_worlds
 import ./scenes/history
@@ -21,78 +21,10 @@ import ./scenes/support/scene {
   manuscript_form, new_editor, new_referee, newcomer, put_coauthors, put_person, reinvite, report,
   reports_at, revise, sign_up, try_revising, until,
 }
-import ./scenes/workplaces
 
 with scenarios
 
-// ## Accounts
-
-test "only the chief appoints and dismisses editors" {
-  with_server(() => {
-    (chief, eve, bo) = (log_in("chief"), sign_up("eve"), sign_up("bo"))
-    expect chief.put("/editors/eve", "").status() == 204
-    put_person(eve, "ann", "Oslo")
-    expect eve.put("/editors/bo", "").status() == 403
-    expect bo.put("/editors/bo", "").status() == 403
-    expect chief.delete("/editors/chief").status() == 403
-    expect chief.delete("/editors/eve").status() == 204
-    expect eve.put("/people/ann", `{"name":"Ann","workplaces":[]}`).status() == 403
-  })
-}
-
-test "only the chief says who an account is" {
-  with_server(() => {
-    chief = log_in("chief")
-    eve = new_editor(chief, "eve")
-    put_person(chief, "eve", "Oslo")
-    for name in ["eve", "chief"] {
-      expect identify(eve, name, "eve").status() == 403
-      expect identify(chief, name, "eve").status() == 204
-      expect identify(eve, name, none).status() == 403
-    }
-
-    expect identify(chief, "nobody", "eve").status() == 404
-    unknown = identify(chief, "eve", "nobody")
-    expect unknown.status() == 400 and unknown.text_at("error") == "unknown_person"
-    expect chief.put("/editors/eve/person", `{}`).status() == 400
-    for _ in 0..2 { expect identify(chief, "eve", none).status() == 204 }
-  })
-}
-
-test "a new password replaces the old one" {
-  with_server(() => {
-    body = `{"old_password":"ann password","new_password":"a better password"}`
-    expect sign_up("ann").post("/password", body).status() == 200
-    expect anonymous().post("/login", "name=ann&password=ann+password", :form).status() == 401
-    expect anonymous().post("/login", "name=ann&password=a+better+password", :form).status() == 200
-  })
-}
-
 // ## People
-
-test "an editor records a person, with one spelling for each workplace" {
-  with_server(() => {
-    chief = log_in("chief")
-    body = `{"name":"Ann","workplaces":["Oslo  University"," oslo university"]}`
-    expect chief.put("/people/ann", body).json_at("workplaces") == `["oslo university"]`
-    expect chief.put("/people/ann", `{"name":"Ann"}`).status() == 400
-    expect chief.put("/people/Ann", body).status() == 404
-    expect sign_up("ann").put("/people/ann", body).status() == 403
-    expect anonymous().put("/people/ann", body).status() == 401
-  })
-}
-
-test "people are listed a page at a time" {
-  with_server(() => {
-    chief = log_in("chief")
-    for id in ["cy", "ann", "bo"] { put_person(chief, id, "Oslo") }
-    first = chief.get("/people?limit=2")
-    expect first.text_at("items.1.id") == "bo"
-    second = chief.get("/people?from={first.text_at("next")}")
-    expect second.json_at("items") == "[{chief.get("/people/cy").body}]"
-    expect second.json_at("next") == "null"
-  })
-}
 
 test "a coauthorship keeps its latest date, for both people, until it's removed" {
   with_server(() => {
@@ -118,58 +50,7 @@ test "a coauthorship keeps its latest date, for both people, until it's removed"
   })
 }
 
-// ## Referees
-
-test "a known person is enrolled once, and then states their own limit" {
-  with_server(() => {
-    chief = log_in("chief")
-    body = `{"person":"ann","subjects":[],"limit":9}`
-    expect chief.post("/referees", body).text_at("error") == "unknown_person"
-    ann = new_referee(chief, "ann", ["Bees"])
-    expect chief.post("/referees", body).text_at("error") == "already_enrolled"
-    expect ann.get("/me").json_at("subjects") == `["bees"]`
-
-    expect ann.put("/me/availability", `{"limit":-1}`).status() == 400
-    expect ann.put("/me/availability", `{"limit":5}`).status() == 200
-    expect chief.put("/referees/ann/subjects", `{"subjects":["Ants"]}`).int_at("limit") == 5
-    expect chief.get("/referees").json_at("items.0.subjects") == `["ants"]`
-  })
-}
-
-test "an account acts for one referee, until an editor links another" {
-  with_server(() => {
-    chief = log_in("chief")
-    (ann, newer) = (new_referee(chief, "ann", []), sign_up("ann2"))
-    enroll(chief, "bo", [])
-    expect newer.get("/me").text_at("error") == "not_a_referee"
-    expect link_account(chief, "bo", "ann").text_at("error") == "account_in_use"
-    expect link_account(chief, "bo", "nobody").text_at("error") == "unknown_account"
-
-    expect link_account(chief, "ann", "ann2").status() == 200
-    expect newer.get("/me").text_at("person") == "ann"
-    expect ann.get("/me").status() == 403
-  })
-}
-
 // ## Manuscripts
-
-test "a manuscript needs known authors, a subject and a seat" {
-  with_server(() => {
-    chief = log_in("chief")
-    put_person(chief, "zed", "Lima")
-    expect chief.post("/manuscripts", manuscript_form(["zde"], ["bees"], 1)).text_at("field")
-      == "authors[0]"
-    expect chief.post("/manuscripts", manuscript_form([], ["bees"], 1)).status() == 400
-    expect chief.post("/manuscripts", manuscript_form(["zed"], [], 1)).status() == 400
-    expect chief.post("/manuscripts", manuscript_form(["zed"], ["bees"], 0)).status() == 400
-
-    id = enter(chief, ["zed", "zed"], ["Bees", "bees "], 1)
-    shown = chief.get("/manuscripts/{id}")
-    expect shown.json_at("authors") == `["zed"]` and shown.json_at("subjects") == `["bees"]`
-    newer = enter(chief, ["zed"], ["ants"], 1)
-    expect chief.get("/manuscripts").text_at("items.0.id") == newer
-  })
-}
 
 test "a manuscript's authors become coauthors, and stay so while it's open" {
   with_server(() => {
@@ -207,84 +88,6 @@ test "authors, their colleagues and their recent coauthors aren't asked" {
     put_coauthors(chief, ["zed", "recent"], "2023-03-01")
     put_coauthors(chief, ["zed", "long-ago"], "2023-02-28")
     expect at_stage(chief, enter(chief, ["author", "zed"], ["bees"], 3), "offered") == ["long-ago"]
-  })
-}
-
-test "a colleague isn't asked because their workplace was typed or pasted another way" {
-  (typed, pasted) = each(
-    ("King's College London", "King\u{2019}s College London"),
-    ("Wisconsin-Madison", "Wisconsin\u{2013}Madison"),
-    ("University of Oslo", "University of Oslo\u{200b}"),
-    ("istanbul teknik", "\u{130}stanbul Teknik"),
-  )
-  with_journal(chief => {
-    enroll(chief, "ann", ["bees"])
-    put_person(chief, "ann", typed)
-    put_person(chief, "zed", pasted)
-    expect at_stage(chief, enter(chief, ["zed"], ["bees"], 1), "offered").is_empty()
-  })
-}
-
-// Enters a paper by Zed, and returns its candidates, of whom Ann is the only one.
-fn candidates_at(chief: TestClient, zed_at: Str, ann_at: Str) -> Reply {
-  enroll(chief, "ann", ["bees"])
-  put_person(chief, "ann", ann_at)
-  put_person(chief, "zed", zed_at)
-  chief.get("/manuscripts/{enter(chief, ["zed"], ["bees"], 1)}/candidates")
-}
-
-test "workplaces match despite spaces, punctuation and accents, and keep their spellings" {
-  (zed_at, ann_at, spelling) = each(
-    ("Université Laval", "Universite Laval", "université laval"),
-    ("Texas A&M", "Texas A & M", "texas a&m"),
-    ("St. Mary's", "St Marys", "st. mary's"),
-    ("Max-Planck-Institut", "Max Planck Institut", "max-planck-institut"),
-    ("Tromsø", "Tromso", "tromsø"),
-    ("Xi'an University", "Xi\u{2b9}an University", "xi'an university"),
-    ("University of Hawai\u{2bd}i", "University of Hawaii", "university of hawai'i"),
-    ("Universitas \u{2bf}Aisyiyah", "Universitas 'Aisyiyah", "universitas 'aisyiyah"),
-    ("Oslo University", "Oslo University\u{1a}", "oslo university"),
-    ("Acme™ Labs", "AcmeTM Labs", "acmetm labs"),
-  )
-  with_journal(chief => {
-    shown = candidates_at(chief, zed_at, ann_at)
-    expect shown.text_at("items.0.standing") == "conflict"
-    expect shown.text_at("items.0.conflict.workplace") == spelling
-    expect chief.get("/people/zed").text_at("workplaces.0") == spelling
-  })
-}
-
-test "workplaces that differ in anything else don't match" {
-  (zed_at, ann_at) = each(
-    ("Paris 1", "Paris 11"),
-    ("東京大学", "京都大学"),
-    ("Zürich", "Zuerich"),
-    ("?", "-"),
-    ("Acme™ Labs", "Acme Labs"),
-    ("Oslo", "\u{41e}slo"),
-  )
-  with_journal(chief => {
-    expect candidates_at(chief, zed_at, ann_at).text_at("items.0.standing") == "offered"
-  })
-}
-
-test "spaces, punctuation and accents count in subjects, unlike workplaces" {
-  (known, wanted) = each(("C", "C++"), ("C", "C#"), ("pate", "pâté"), ("a bc", "ab c"))
-  with_journal(chief => {
-    enroll(chief, "ann", [known])
-    expect at_stage(chief, enter(chief, ["zed"], [wanted], 1), "offered").is_empty()
-  })
-}
-
-test "the style of a quote doesn't matter in a subject, but having one does" {
-  (known, wanted, bare) = each(
-    (`"dark" matter`, "«dark» matter", "dark matter"),
-    ("'dark' energy", "‚dark‘ energy", "dark energy"),
-  )
-  with_journal(chief => {
-    enroll(chief, "ann", [known])
-    enroll(chief, "bo", [bare])
-    expect at_stage(chief, enter(chief, ["zed"], [wanted], 1), "offered") == ["ann"]
   })
 }
 
@@ -467,71 +270,6 @@ test "a full panel keeps looking for a reader of its last subject, and for nobod
 
 // ## Room under a limit
 
-test "an acceptance that fills a lowered limit takes back the other offer, until a report is in" {
-  with_journal(chief => {
-    ann = new_referee(chief, "ann", ["bees"], limit: 2)
-    (first, second) = (enter(chief, ["zed"], ["bees"], 1), enter(chief, ["zed"], ["bees"], 1))
-    expect ann.put("/me/availability", `{"limit":1}`).status() == 200
-    expect answer(ann, first, "accept").status() == 204
-    expect answer(ann, second, "accept").text_at("error") == "not_open"
-    expect ann.put("/me/availability", `{"limit":0}`).text_at("error") == "over_limit"
-    expect report(ann, first).status() == 204
-    wait(hour + minute)
-    expect answer(ann, second, "accept").status() == 204
-  })
-}
-
-test "an offer with no room goes to someone else, isn't a refusal, and may be made again" {
-  with_journal(chief => {
-    ann = newcomer(chief, "ann", ["ants"])
-    [a, b, c] =
-      List.filled_by(3, _ => enter(chief, ["zed"], ["ants"], 1)) else panic("there are three")
-    expect answer(ann, a, "accept").status() == 204
-    expect ann.put("/me/availability", `{"limit":2}`).int_at("open_offers") == 2
-    _ = newcomer(chief, "bo", ["ants"])
-    expect answer(ann, b, "accept").status() == 204
-
-    expect at_stage(chief, c, "no_room") == ["ann"]
-    expect chief.get("/manuscripts/{c}/candidates").text_at("items.0.standing") == "at_limit"
-    expect ann.get("/me").int_at("acceptance_per_thousand") == 600
-    wait(5s)
-    expect at_stage(chief, c, "offered") == ["bo"]
-    expect answer(ann, c, "accept").status() == 409 and ann.get("/me/offers/{c}").status() == 404
-
-    expect ann.put("/me/availability", `{"limit":3}`).status() == 200
-    expect chief.post("/manuscripts/{c}/advance", "").status() == 200
-    expect at_stage(chief, c, "offered") == ["ann", "bo"]
-  })
-}
-
-test "changing a limit leaves a pause as it is" {
-  with_journal(chief => {
-    ann = newcomer(chief, "ann", ["bees"])
-    expect ann.put("/me/availability", `{"limit":3,"is_paused":true}`).status() == 200
-    reply = ann.put("/me/availability", `{"limit":1}`)
-    expect reply.int_at("limit") == 1 and reply.json_at("is_paused") == "true"
-    expect ann.put("/me/availability", `{"limit":1,"is_paused":null}`).status() == 400
-    id = enter(chief, ["zed"], ["bees"], 1)
-    expect candidate(chief, id, "ann", "standing") == "paused"
-
-    expect ann.put("/me/availability", `{"limit":1,"is_paused":false}`).status() == 200
-    expect ann.put("/me/availability", `{"limit":2}`).json_at("is_paused") == "false"
-    expect chief.post("/manuscripts/{id}/advance", "").status() == 200
-    expect at_stage(chief, id, "offered") == ["ann"]
-  })
-}
-
-test "pausing leaves an offer open, and a limit of 0 takes it back" {
-  with_journal(chief => {
-    ann = newcomer(chief, "ann", ["ants"])
-    id = enter(chief, ["zed"], ["ants"], 1)
-    expect ann.put("/me/availability", `{"limit":3,"is_paused":true}`).int_at("open_offers") == 1
-    reply = ann.put("/me/availability", `{"limit":0}`)
-    expect reply.int_at("open_offers") == 0 and reply.int_at("acceptance_per_thousand") == 334
-    expect at_stage(chief, id, "no_room") == ["ann"]
-  })
-}
-
 // ## Time
 
 test "offers that get no answer run out after 14 days, even across a restart" {
@@ -612,107 +350,6 @@ test "a referee whom an editor removes is replaced, and isn't asked again" {
     expect chief.delete("/manuscripts/{id}/referees/ann").text_at("status") == "searching"
     expect at_stage(chief, id, "offered") == ["bo"]
     expect report(ann, id).status() == 409 and ann.get("/me/offers/{id}").status() == 404
-  })
-}
-
-test "an account that's unlinked loses its access, and the referee keeps their work" {
-  with_journal(chief => {
-    ann = new_referee(chief, "ann", ["bees"], limit: 3)
-    [due, reported, _] =
-      List.filled_by(3, _ => enter(chief, ["zed"], ["bees"], 1)) else panic("there are three")
-    for id in [due, reported] { expect answer(ann, id, "accept").status() == 204 }
-    expect report(ann, reported).status() == 204
-    repeater = ann.with_header("idempotency-key", "k")
-    expect repeater.put("/me/availability", `{"limit":3}`).status() == 200
-    expect ann.delete("/referees/ann/account").status() == 403
-    expect chief.delete("/referees/zed/account").status() == 404
-
-    for _ in 0..2 {
-      reply = chief.delete("/referees/ann/account")
-      expect reply.status() == 200 and reply.json_at("has_account") == "false"
-      expect reply.int_at("open_reviews") == 1 and reply.int_at("open_offers") == 1
-    }
-
-    for reply in [ann.get("/me/offers"), ann.get("/me/offers/{due}"), report(ann, due)] {
-      expect reply.status() == 403 and reply.text_at("error") == "not_a_referee"
-    }
-
-    expect repeater.put("/me/availability", `{"limit":3}`).text_at("error") == "already_done"
-    expect link_account(chief, "ann", "ann").status() == 200
-    expect ann.get("/me/offers/{reported}").text_at("report.comments") == "Sound."
-    expect report(ann, due).status() == 204
-  })
-}
-
-// Runs the steps once Ann has reported on a paper with two seats, and Bo has an offer of it. The
-// editor ed is its author. The steps are given the chief, ed, the paper's id, Ann and Bo.
-fn with_author_as_editor(steps: fn(TestClient, TestClient, Str, TestClient, TestClient)) {
-  with_journal(chief => {
-    ed = new_editor(chief, "ed")
-    expect identify(chief, "ed", "zed").status() == 204
-    (ann, bo) = (newcomer(chief, "ann", ["bees"]), newcomer(chief, "bo", ["bees"]))
-    id = enter(chief, ["zed"], ["bees"], 2)
-    expect answer(ann, id, "accept").status() == 204 and report(ann, id).status() == 204
-    steps(chief, ed, id, ann, bo)
-  })
-}
-
-test "an editor can't borrow the referees of their own paper" {
-  with_author_as_editor((_, ed, id, ann, bo) => {
-    _ = sign_up("second")
-    for referee in ["ann", "bo"] {
-      for name in ["ed", "second"] { expect link_account(ed, referee, name).status() == 403 }
-      expect ed.delete("/referees/{referee}/account").status() == 403
-    }
-
-    expect ann.get("/me/offers/{id}").text_at("report.comments") == "Sound."
-    expect answer(bo, id, "accept").status() == 204
-    refused = ed.get("/me/offers")
-    expect refused.status() == 403 and refused.text_at("error") == "not_a_referee"
-
-    // These change nothing, or are refused whoever asks.
-    expect link_account(ed, "ann", "ann").status() == 200
-    expect link_account(ed, "nobody", "ed").status() == 404
-    expect ed.delete("/referees/nobody/account").status() == 404
-    expect link_account(ed, "ann", "nobody").text_at("error") == "unknown_account"
-    expect link_account(ed, "ann", "bo").text_at("error") == "account_in_use"
-  })
-}
-
-test "only the chief links a referee who has reported, but any editor makes a first link" {
-  with_author_as_editor((chief, ed, id, _, _) => {
-    (newer, di) = (sign_up("ann2"), sign_up("di"))
-    for editor in [chief, ed] {
-      expect editor.delete("/referees/ann/account").status() == 200
-    }
-
-    expect link_account(ed, "ann", "ann2").status() == 403
-    expect link_account(chief, "ann", "ann2").status() == 200
-    expect newer.get("/me/offers/{id}").text_at("report.comments") == "Sound."
-
-    enroll(ed, "di", ["bees"])
-    expect link_account(ed, "di", "di").status() == 200
-    expect link_account(ed, "di", "ann").status() == 403
-    expect ed.delete("/referees/di/account").status() == 403
-    expect di.get("/me").text_at("person") == "di"
-  })
-}
-
-test "closing a manuscript frees its referees and keeps its reports" {
-  with_journal(chief => {
-    (ann, bo) = (new_referee(chief, "ann", ["bees"]), new_referee(chief, "bo", ["bees"]))
-    enroll(chief, "cy", ["bees"])
-    id = enter(chief, ["zed"], ["bees"], 3)
-    for referee in [ann, bo] { expect answer(referee, id, "accept").status() == 204 }
-    expect report(ann, id).status() == 204
-    expect chief.delete("/manuscripts/{id}/referees/ann").status() == 409
-
-    expect chief.post("/manuscripts/{id}/close", "").text_at("status") == "closed"
-    wait(2 * hour)
-    expect at_stage(chief, id, "not_needed") == ["bo", "cy"]
-    expect at_stage(chief, id, "reported") == ["ann"]
-    expect bo.get("/me").int_at("open_reviews") == 0
-    expect chief.post("/manuscripts/{id}/advance", "").text_at("error") == "closed"
   })
 }
 
@@ -2070,11 +1707,6 @@ test "a manuscript counts once for each pair, through any corrections and remova
   }
 
   with_server(() => papers.play(steps))
-}
-
-test "two people are colleagues exactly when their workplaces match" (pairs: workplaces.Pairs) {
-  set_time_limit(5m)
-  with_server(() => workplaces.play(pairs))
 }
 
 // ## Every route

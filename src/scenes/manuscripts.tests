@@ -1,0 +1,44 @@
+// Entering, correcting and closing a manuscript.
+import server/scenarios { hour, wait }
+import ./support/openings { with_journal, with_server }
+import ./support/scene {
+  answer, at_stage, enroll, enter, log_in, manuscript_form, new_referee, put_person, report,
+}
+
+with scenarios
+
+test "a manuscript needs known authors, a subject and a seat" {
+  with_server(() => {
+    chief = log_in("chief")
+    put_person(chief, "zed", "Lima")
+    expect chief.post("/manuscripts", manuscript_form(["zde"], ["bees"], 1)).text_at("field")
+      == "authors[0]"
+    expect chief.post("/manuscripts", manuscript_form([], ["bees"], 1)).status() == 400
+    expect chief.post("/manuscripts", manuscript_form(["zed"], [], 1)).status() == 400
+    expect chief.post("/manuscripts", manuscript_form(["zed"], ["bees"], 0)).status() == 400
+
+    id = enter(chief, ["zed", "zed"], ["Bees", "bees "], 1)
+    shown = chief.get("/manuscripts/{id}")
+    expect shown.json_at("authors") == `["zed"]` and shown.json_at("subjects") == `["bees"]`
+    newer = enter(chief, ["zed"], ["ants"], 1)
+    expect chief.get("/manuscripts").text_at("items.0.id") == newer
+  })
+}
+
+test "closing a manuscript frees its referees and keeps its reports" {
+  with_journal(chief => {
+    (ann, bo) = (new_referee(chief, "ann", ["bees"]), new_referee(chief, "bo", ["bees"]))
+    enroll(chief, "cy", ["bees"])
+    id = enter(chief, ["zed"], ["bees"], 3)
+    for referee in [ann, bo] { expect answer(referee, id, "accept").status() == 204 }
+    expect report(ann, id).status() == 204
+    expect chief.delete("/manuscripts/{id}/referees/ann").status() == 409
+
+    expect chief.post("/manuscripts/{id}/close", "").text_at("status") == "closed"
+    wait(2 * hour)
+    expect at_stage(chief, id, "not_needed") == ["bo", "cy"]
+    expect at_stage(chief, id, "reported") == ["ann"]
+    expect bo.get("/me").int_at("open_reviews") == 0
+    expect chief.post("/manuscripts/{id}/advance", "").text_at("error") == "closed"
+  })
+}
