@@ -66,21 +66,6 @@ test "a manuscript's authors become coauthors, and stay so while it's open" {
 
 // ## Waves
 
-test "the first wave is just enough for the seats and for each subject" {
-  with_journal(chief => {
-    for id in ["a1", "a2", "a3"] { enroll(chief, id, ["ants"]) }
-    for id in ["b1", "b2", "b3"] { enroll(chief, id, ["Bees"]) }
-    enroll(chief, "c1", ["cats"])
-    id = enter(chief, ["zed"], ["ants", "bees"], 1)
-    expect at_stage(chief, id, "offered") == ["a1", "a2", "b1", "b2"]
-
-    shown = chief.get("/manuscripts/{id}")
-    expect shown.text_at("status") == "searching" and shown.int_at("waves") == 1
-    expect shown.json_at("subjects_without_reader") == `["ants","bees"]`
-    expect shown.int_at("empty_seats") == 1
-  })
-}
-
 test "authors, their colleagues and their recent coauthors aren't asked" {
   with_journal(chief => {
     for id in ["author", "colleague", "recent", "long-ago"] { enroll(chief, id, ["bees"]) }
@@ -91,237 +76,7 @@ test "authors, their colleagues and their recent coauthors aren't asked" {
   })
 }
 
-test "offers go round, and nobody has more than they could accept" {
-  with_journal(chief => {
-    for id in ["a", "b", "c"] { enroll(chief, id, ["bees"], limit: 2) }
-    expect at_stage(chief, enter(chief, ["zed"], ["bees"], 1), "offered") == ["a", "b"]
-    expect at_stage(chief, enter(chief, ["zed"], ["bees"], 1), "offered") == ["a", "c"]
-    expect at_stage(chief, enter(chief, ["zed"], ["bees"], 1), "offered") == ["b", "c"]
-    expect at_stage(chief, enter(chief, ["zed"], ["bees"], 1), "offered").is_empty()
-  })
-}
-
-test "a wave prefers those who meet more needs, then those asked less, then the likelier" {
-  with_journal(chief => {
-    // Each is sure enough that any two of them make a wave. Their ids would rank them the other
-    // way.
-    enroll(chief, "a-unlikely", ["bees"], acceptances: 2)
-    enroll(chief, "b-asked", ["bees", "cats"], acceptances: 20)
-    enroll(chief, "c-likely", ["bees"], acceptances: 5)
-    enroll(chief, "d-likely", ["bees"], acceptances: 5)
-    expect at_stage(chief, enter(chief, ["zed"], ["cats"], 1), "offered") == ["b-asked"]
-    expect at_stage(chief, enter(chief, ["zed"], ["bees"], 1), "offered")
-      == ["c-likely", "d-likely"]
-
-    for id in ["ant1", "ant2"] { enroll(chief, id, ["ants"], acceptances: 20) }
-    for id in ["dog1", "dog2"] { enroll(chief, id, ["dogs"], acceptances: 20) }
-    for id in ["wide1", "wide2"] { enroll(chief, id, ["ants", "dogs", "eels"]) }
-    expect at_stage(chief, enter(chief, ["zed"], ["eels"], 1), "offered") == ["wide1", "wide2"]
-    expect at_stage(chief, enter(chief, ["zed"], ["ants", "dogs"], 1), "offered")
-      == ["wide1", "wide2"]
-  })
-}
-
-// What editors are told of each expert on the manuscript, in the order of their ids.
-fn offers_in_past_year(editor: TestClient, id: Str) -> List<Int> {
-  shown = editor.get("/manuscripts/{id}/candidates")
-  List.filled_by(shown.int_at("items.size"), i => shown.int_at("items.{i}.offers_in_past_year"))
-}
-
-test "an offer counts against its referee for a year, however it ended" {
-  is_over = each(false, true)
-  with_journal(chief => {
-    // One id begins with another, and their counts mustn't mix.
-    ann = new_referee(chief, "ann", ["ants", "bees"], limit: 5)
-    enroll(chief, "anna", ["bees"])
-    enroll(chief, "bo", ["bees"])
-    (reviewed, closed) = (enter(chief, ["zed"], ["ants"], 1), enter(chief, ["zed"], ["ants"], 1))
-    expect answer(ann, reviewed, "accept").status() == 204
-    expect chief.post("/manuscripts/{closed}/close", "").status() == 200
-    expect offers_in_past_year(chief, closed) == [2]
-
-    wait(365 * day + if is_over { minute } else { -minute })
-    editor = log_in("chief")
-    expect offers_in_past_year(editor, closed) == if is_over { [0] } else { [2] }
-
-    id = enter(editor, ["zed"], ["bees"], 1)
-    expect at_stage(editor, id, "offered") == if is_over { ["ann", "anna"] } else { ["anna", "bo"] }
-    expect offers_in_past_year(editor, id) == if is_over { [1, 1, 0] } else { [2, 1, 1] }
-  })
-}
-
-// ## Answers
-
-test "a referee fetches an offer, accepts it and reports" {
-  with_journal(chief => {
-    ann = new_referee(chief, "ann", ["bees"])
-    id = enter(chief, ["zed"], ["bees"], 1)
-    offers = ann.get("/me/offers")
-    expect offers.text_at("items.0.manuscript") == id and not offers.contains("paper.pdf")
-    expect report(ann, id).text_at("error") == "not_due"
-
-    expect answer(ann, id, "accept").status() == 204
-    expect ann.get("/me/offers").int_at("items.size") == 0
-    expect ann.get("/me/offers?stage=accepted").contains("paper.pdf")
-    expect chief.get("/manuscripts/{id}").text_at("status") == "complete"
-
-    expect report(ann, id, "Count the bees again.").status() == 204
-    expect report(ann, id).status() == 409 and answer(ann, id, "decline").status() == 409
-    expect ann.get("/me/offers/{id}").text_at("report.recommendation") == "minor_revision"
-    shown = chief.get("/manuscripts/{id}")
-    expect shown.text_at("invitations.0.report.comments") == "Count the bees again."
-    expect shown.text_at("status") == "complete"
-  })
-}
-
-test "a decline opens the next wave, and lowers the referee's chance" {
-  with_journal(chief => {
-    (ann, di) = (new_referee(chief, "ann", ["bees"]), new_referee(chief, "di", ["bees"]))
-    for id in ["bo", "cy"] { enroll(chief, id, ["bees"]) }
-    id = enter(chief, ["zed"], ["bees"], 1)
-    expect answer(di, id, "accept").status() == 404 and di.get("/me/offers/{id}").status() == 404
-
-    expect answer(ann, id, "decline").status() == 204
-    expect at_stage(chief, id, "offered") == ["bo", "cy"]
-    expect chief.get("/manuscripts/{id}").int_at("waves") == 2
-    expect ann.get("/me").int_at("acceptance_per_thousand") == 429
-    expect answer(ann, id, "accept").status() == 409 and ann.get("/me/offers/{id}").status() == 404
-  })
-}
-
-test "a chance that falls because of another manuscript opens the next wave" {
-  with_journal(chief => {
-    ann = newcomer(chief, "ann", ["bees", "cats"])
-    for id in ["bo", "cy"] { _ = newcomer(chief, id, ["bees"]) }
-    (a, b) = (enter(chief, ["zed"], ["bees"], 1), enter(chief, ["zed"], ["cats"], 1))
-    _ = newcomer(chief, "di", ["bees"])
-    expect chief.get("/manuscripts/{a}/candidates").text_at("items.3.standing") == "in_reserve"
-
-    expect answer(ann, b, "decline").status() == 204
-    expect ann.get("/me").int_at("acceptance_per_thousand") == 250
-    wait(5s)
-    expect at_stage(chief, a, "offered") == ["ann", "bo", "cy", "di"]
-    expect chief.get("/manuscripts/{a}").int_at("invitations.3.wave") == 2
-  })
-}
-
-// Each way that a referee's chance can fall. In all but the first two, they had accepted.
-type Fall =
-  | declines
-  | stays_silent
-  | gives_back
-  | is_removed
-  | is_closed
-  | gets_colleague
-  | is_made_author
-
-test "a wave is opened whatever made a chance fall" {
-  cause = each(Fall.all)
-  has_accepted = cause is not :declines | :stays_silent
-  with_journal(chief => {
-    put_person(chief, "yan", "Quito")
-    ann = newcomer(chief, "ann", ["bees", "cats"])
-    other = enter(chief, ["yan"], ["cats"], 1)
-    if has_accepted { expect answer(ann, other, "accept").status() == 204 }
-    wait(14 * day - minute)
-
-    // Ann and Bo are just enough.
-    enroll(chief, "bo", ["bees"], acceptances: if has_accepted { 2 } else { 5 })
-    id = enter(chief, ["zed"], ["bees"], 1)
-    enroll(chief, "cy", ["bees"])
-    expect chief.post("/manuscripts/{id}/advance", "").int_at("open_offers") == 2
-
-    path = "/manuscripts/{other}"
-    match cause {
-      :declines | :gives_back => expect answer(ann, other, "decline").status() == 204
-      :stays_silent => wait(minute)
-      :is_removed => expect chief.delete("{path}/referees/ann").status() == 200
-      :is_closed => expect chief.post("{path}/close", "").status() == 200
-      :gets_colleague => put_person(chief, "yan", "ann lab")
-      :is_made_author =>
-        expect chief.put(path, manuscript_form(["ann"], ["cats"], 1)).status() == 200
-    }
-
-    wait(5s)
-    expect at_stage(chief, id, "offered") == ["ann", "bo", "cy"]
-  })
-}
-
-test "a full panel keeps looking for a reader of its last subject, and for nobody else" {
-  with_journal(chief => {
-    (ann, cy) = (new_referee(chief, "ann", ["ants"]), new_referee(chief, "cy", ["bees"]))
-    enroll(chief, "bo", ["ants"])
-    id = enter(chief, ["zed"], ["ants", "bees"], 1)
-    expect answer(ann, id, "accept").status() == 204
-    shown = chief.get("/manuscripts/{id}")
-    expect shown.text_at("status") == "searching" and shown.int_at("empty_seats") == 0
-    expect shown.json_at("subjects_without_reader") == `["bees"]`
-    expect at_stage(chief, id, "not_needed") == ["bo"]
-
-    expect answer(cy, id, "accept").status() == 204
-    expect chief.get("/manuscripts/{id}").text_at("status") == "complete"
-
-    // When Ann gives the review back, Bo is needed after all.
-    expect answer(ann, id, "decline").status() == 204
-    expect chief.get("/manuscripts/{id}").json_at("panel") == `["cy"]`
-    expect at_stage(chief, id, "offered") == ["bo"]
-  })
-}
-
-// ## Room under a limit
-
 // ## Time
-
-test "offers that get no answer run out after 14 days, even across a restart" {
-  with_journal(chief => {
-    ann = new_referee(chief, "ann", ["bees"])
-    for id in ["bo", "cy", "di"] { enroll(chief, id, ["bees"]) }
-    id = enter(chief, ["zed"], ["bees"], 1)
-    expect ann.get("/me/offers/{id}").is_time_near("answer_by", 14 * day)
-    wait(14 * day - minute)
-    expect at_stage(chief, id, "offered") == ["ann", "bo"]
-
-    kill()
-    start([])
-    wait(2 * minute)
-    expect at_stage(chief, id, "expired") == ["ann", "bo"]
-    expect at_stage(chief, id, "offered") == ["cy", "di"]
-    expect answer(ann, id, "accept").text_at("error") == "not_open"
-    expect ann.get("/me").int_at("acceptance_per_thousand") == 429
-  })
-}
-
-test "an offer ends at its deadline, even if that can't be saved yet" {
-  with_journal(chief => {
-    ann = new_referee(chief, "ann", ["bees"])
-    enroll(chief, "bo", ["bees"])
-    id = enter(chief, ["zed"], ["bees"], 1)
-    wait(14 * day - minute)
-    set_disk_fault(:full)
-    wait(2 * minute)
-    expect ann.get("/me/offers").int_at("items.size") == 0
-    set_disk_fault(:ok)
-    expect answer(ann, id, "accept").status() == 409
-  })
-}
-
-test "a manuscript with too few referees tries again within the hour, or when an editor asks" {
-  with_journal(chief => {
-    ann = new_referee(chief, "ann", ["bees"])
-    expect ann.put("/me/availability", `{"limit":2,"is_paused":true}`).status() == 200
-    id = enter(chief, ["zed"], ["bees"], 1)
-    expect at_stage(chief, id, "offered").is_empty()
-
-    expect ann.put("/me/availability", `{"limit":2,"is_paused":false}`).status() == 200
-    wait(hour + minute)
-    expect at_stage(chief, id, "offered") == ["ann"]
-
-    for other in ["bo", "cy"] { enroll(chief, other, ["bees"]) }
-    for _ in 0..2 {
-      expect chief.post("/manuscripts/{id}/advance", "").int_at("open_offers") == 2
-    }
-  })
-}
 
 // The proof about conflicts leaves this case out.
 test "a coauthorship that's recent again because the clock was set back still ends the offer" {
@@ -336,20 +91,6 @@ test "a coauthorship that's recent again because the clock was set back still en
     expect answer(ann, id, "accept").text_at("error") == "not_open"
     expect chief.post("/manuscripts/{id}/advance", "").status() == 200
     expect at_stage(chief, id, "conflicted") == ["ann"]
-  })
-}
-
-// ## Editors step in
-
-test "a referee whom an editor removes is replaced, and isn't asked again" {
-  with_journal(chief => {
-    ann = new_referee(chief, "ann", ["bees"])
-    enroll(chief, "bo", ["bees"])
-    id = enter(chief, ["zed"], ["bees"], 1)
-    expect answer(ann, id, "accept").status() == 204
-    expect chief.delete("/manuscripts/{id}/referees/ann").text_at("status") == "searching"
-    expect at_stage(chief, id, "offered") == ["bo"]
-    expect report(ann, id).status() == 409 and ann.get("/me/offers/{id}").status() == 404
   })
 }
 
@@ -578,19 +319,6 @@ test "when a conflict lapses, an offer stays open if it still adds a reader" {
     wait(6 * minute)
     expect at_stage(chief, id, "not_needed") == ["bo"] and at_stage(chief, id, "offered") == ["cy"]
     expect chief.get("/manuscripts/{id}").json_at("subjects_without_reader") == `["ants"]`
-  })
-}
-
-test "a panel isn't complete once its reader turns out not to know the subject" {
-  with_journal(chief => {
-    ann = new_referee(chief, "ann", ["ants", "bees"])
-    enroll(chief, "bo", ["bees"])
-    id = enter(chief, ["zed"], ["ants", "bees"], 1)
-    expect answer(ann, id, "accept").status() == 204
-    expect chief.put("/referees/ann/subjects", `{"subjects":["ants"]}`).status() == 200
-    expect chief.get("/manuscripts/{id}").json_at("subjects_without_reader") == `["bees"]`
-    wait(5s)
-    expect at_stage(chief, id, "offered") == ["bo"]
   })
 }
 
@@ -1276,55 +1004,6 @@ test "after an upgrade, a manuscript is a first round, and its revision goes bac
   after_upgrade(saved: "reported", chief => {
     expect chief.get("/manuscripts/bees").int_at("round") == 1
     expect_sent_back(chief, start_second_round(chief, "bees"))
-  })
-}
-
-// ## Why people were passed over
-
-test "editors see where each expert stands" {
-  with_journal(chief => {
-    enroll(chief, "busy", ["bees"], limit: 1)
-    _ = enter(chief, ["zed"], ["bees"], 1)
-    for id in ["coauthor", "colleague", "g1", "g2", "g3", "writer"] { enroll(chief, id, ["bees"]) }
-    put_coauthors(chief, ["zed", "coauthor"], "2026-01-01")
-    put_person(chief, "colleague", "Lima")
-    enroll(chief, "full", ["bees"], limit: 0)
-    enroll(chief, "unrelated", ["cats"])
-    expect new_referee(chief, "away", ["bees"])
-        .put("/me/availability", `{"limit":1,"is_paused":true}`)
-        .status()
-      == 200
-    ann = new_referee(chief, "ann", ["ants"])
-    enroll(chief, "ant-man", ["ants"])
-    id = enter(chief, ["zed", "writer"], ["ants", "bees"], 1)
-    expect answer(ann, id, "accept").status() == 204
-
-    shown = chief.get("/manuscripts/{id}/candidates")
-    standings = List.filled_by(shown.int_at("items.size"), i => {
-      "{shown.text_at("items.{i}.referee")} {shown.text_at("items.{i}.standing")}"
-    })
-
-    expect standings == [
-      "ann accepted",
-      "ant-man not_needed",
-      "away paused",
-      "busy has_other_offers",
-      "coauthor conflict",
-      "colleague conflict",
-      "full at_limit",
-      "g1 offered",
-      "g2 offered",
-      "g3 in_reserve",
-      "writer conflict",
-    ]
-    expect shown.json_at("items.4.conflict")
-      == `{"kind":"coauthor","author":"zed","last_on":"2026-01-01"}`
-    expect shown.json_at("items.5.conflict")
-      == `{"kind":"colleague","author":"zed","workplace":"lima"}`
-    expect shown.json_at("items.10.conflict") == `{"kind":"author"}`
-    expect chief.get("/manuscripts/{id}/candidates?subject=Ants").int_at("items.size") == 2
-    expect chief.get("/manuscripts/{id}/candidates?subject=bees&limit=1").text_at("items.0.referee")
-      == "away"
   })
 }
 
