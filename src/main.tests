@@ -8,91 +8,20 @@ import server/scenarios {
   wait,
 }
 import server/two_worlds
+import ./scenes/coauthorships { leave_yan_off_and_put_back }
 import ./scenes/history
-import ./scenes/lapses
-import ./scenes/papers
 import ./scenes/support/last_release
 import ./scenes/support/openings {
   after_first_round, after_first_wave, fill_second_round, with_journal, with_server,
 }
 import ./scenes/support/recent_release
 import ./scenes/support/scene {
-  answer, at_stage, candidate, enroll, enter, identify, link_account, list_authors, log_in,
-  manuscript_form, new_editor, new_referee, newcomer, put_coauthors, put_person, reinvite, report,
-  reports_at, revise, sign_up, try_revising, until,
+  answer, at_stage, candidate, enroll, enter, identify, link_account, log_in, manuscript_form,
+  new_editor, new_referee, newcomer, put_coauthors, put_person, reinvite, report, reports_at,
+  revise, sign_up, try_revising, until,
 }
 
 with scenarios
-
-// ## People
-
-test "a coauthorship keeps its latest date, for both people, until it's removed" {
-  with_server(() => {
-    chief = log_in("chief")
-    for id in ["ann", "bo"] { put_person(chief, id, "Oslo") }
-    put_coauthors(chief, ["ann", "bo"], "2026-05-01")
-    put_coauthors(chief, ["bo", "ann"], "2001-01-01")
-    expect chief.get("/people/bo/coauthors").json_at("items")
-      == `[{"person":"ann","last_on":"2026-05-01"}]`
-
-    mistyped = chief.post("/coauthorships", `{"people":["ann","boo"],"on":"2026-05-01"}`)
-    expect mistyped.status() == 400 and mistyped.text_at("field") == "people[1]"
-    expect chief.post("/coauthorships", `{"people":["ann","ann"],"on":"2026-05-01"}`).status()
-      == 400
-
-    expect chief.delete("/coauthorships/bo/ann").text_at("error") == "several_papers"
-    expect chief.delete("/coauthorships/bo/ann?on=2026-05-02").status() == 404
-    expect chief.delete("/coauthorships/bo/ann?on=2026-05-01").status() == 204
-    expect chief.get("/people/ann/coauthors").text_at("items.0.last_on") == "2001-01-01"
-    expect chief.delete("/coauthorships/bo/ann").status() == 204
-    expect chief.delete("/coauthorships/bo/ann").status() == 404
-    expect chief.get("/people/ann/coauthors").int_at("items.size") == 0
-  })
-}
-
-// ## Manuscripts
-
-test "a manuscript's authors become coauthors, and stay so while it's open" {
-  with_server(() => {
-    chief = log_in("chief")
-    for id in ["ann", "zed"] { put_person(chief, id, "{id} lab") }
-    id = enter(chief, ["ann", "zed"], ["bees"], 1)
-    expect chief.get("/people/ann/coauthors").text_at("items.0.last_on") == "2027-03-01"
-    expect chief.delete("/coauthorships/ann/zed").text_at("error") == "joint_manuscript"
-    expect chief.post("/manuscripts/{id}/close", "").status() == 200
-    expect chief.delete("/coauthorships/ann/zed").status() == 204
-  })
-}
-
-// ## Waves
-
-test "authors, their colleagues and their recent coauthors aren't asked" {
-  with_journal(chief => {
-    for id in ["author", "colleague", "recent", "long-ago"] { enroll(chief, id, ["bees"]) }
-    put_person(chief, "colleague", " LIMA")
-    put_coauthors(chief, ["zed", "recent"], "2023-03-01")
-    put_coauthors(chief, ["zed", "long-ago"], "2023-02-28")
-    expect at_stage(chief, enter(chief, ["author", "zed"], ["bees"], 3), "offered") == ["long-ago"]
-  })
-}
-
-// ## Time
-
-// The proof about conflicts leaves this case out.
-test "a coauthorship that's recent again because the clock was set back still ends the offer" {
-  with_journal(chief => {
-    ann = new_referee(chief, "ann", ["bees"])
-    put_coauthors(chief, ["zed", "ann"], "2023-03-01")
-    wait(day)
-    id = enter(chief, ["zed"], ["bees"], 1)
-    expect at_stage(chief, id, "offered") == ["ann"]
-
-    move_clock(-day)
-    expect answer(ann, id, "accept").text_at("error") == "not_open"
-    expect chief.post("/manuscripts/{id}/advance", "").status() == 200
-    expect at_stage(chief, id, "conflicted") == ["ann"]
-  })
-}
 
 // ## Editors' own papers
 
@@ -187,213 +116,6 @@ test "an editor who races being made an author removes nobody from their own man
     came_first = corrected.int_at("open_offers") == 0
     expect removal.status() == if came_first { 200 } else { 404 }
     expect at_stage(chief, id, if came_first { "removed" } else { "offered" }) == ["ann"]
-  })
-}
-
-// ## When the records change
-
-type NewConflict = referee_moves | author_moves | old_paper_found | joint_manuscript | made_author
-
-test "a conflict that comes up later takes the paper away at once, and someone else is asked" {
-  (cause, has_accepted) = (each(NewConflict.all), each(false, true))
-  with_journal(chief => {
-    ann = new_referee(chief, "ann", ["bees"])
-    for id in ["bo", "cy"] { enroll(chief, id, ["bees"]) }
-    id = enter(chief, ["zed"], ["bees"], 1)
-    if has_accepted { expect answer(ann, id, "accept").status() == 204 }
-
-    match cause {
-      :referee_moves => put_person(chief, "ann", "Lima")
-      :author_moves => put_person(chief, "zed", "ann lab")
-      :old_paper_found => put_coauthors(chief, ["zed", "ann"], "2025-01-01")
-      :joint_manuscript => _ = enter(chief, ["ann", "zed"], ["ants"], 1)
-      :made_author =>
-        expect chief.put("/manuscripts/{id}", manuscript_form(["ann"], ["bees"], 1)).status() == 200
-    }
-
-    expect ann.get("/me/offers/{id}").status() == 404 and answer(ann, id, "accept").status() == 409
-    expect at_stage(chief, id, "conflicted") == ["ann"]
-    wait(5s)
-    expect at_stage(chief, id, "offered") == ["bo", "cy"]
-  })
-}
-
-test "a report is kept, but its writer is off the panel for as long as they have a conflict" {
-  with_journal(chief => {
-    ann = new_referee(chief, "ann", ["bees"])
-    enroll(chief, "bo", ["bees"])
-    id = enter(chief, ["zed"], ["bees"], 1)
-    expect answer(ann, id, "accept").status() == 204 and report(ann, id).status() == 204
-
-    put_coauthors(chief, ["zed", "ann"], "2025-01-01")
-    shown = chief.get("/manuscripts/{id}")
-    expect shown.text_at("status") == "searching" and shown.contains("Sound.")
-    expect shown.text_at("invitations.0.conflict.kind") == "coauthor"
-    wait(5s)
-    expect at_stage(chief, id, "offered") == ["bo"]
-
-    expect chief.delete("/coauthorships/zed/ann").status() == 204
-    wait(5s)
-    expect chief.get("/manuscripts/{id}").text_at("status") == "complete"
-    expect at_stage(chief, id, "offered").is_empty()
-  })
-}
-
-// Runs the steps once Ann has reported on a paper with one seat, and a conflict that ends on
-// 2027-03-04 has had it offered to three others. The steps are given the chief, its id and Bo.
-fn while_conflict_lasts(steps: fn(TestClient, Str, TestClient)) {
-  with_journal(chief => {
-    ann = newcomer(chief, "ann", ["bees"])
-    id = enter(chief, ["zed"], ["bees"], 1)
-    expect answer(ann, id, "accept").status() == 204 and report(ann, id).status() == 204
-    others = ["bo", "cy", "di"].map(name => newcomer(chief, name, ["bees"]))
-    put_coauthors(chief, ["ann", "zed"], "2023-03-03")
-    wait(5s)
-    expect at_stage(chief, id, "offered") == ["bo", "cy", "di"]
-    steps(chief, id, others[0])
-  })
-}
-
-fn stay_down(from: Str, to: Str) {
-  wait(until(from))
-  kill()
-  wait(until(to))
-  start([])
-  wait(5s)
-}
-
-test "offers are taken back when a conflict lapses and so completes the panel" {
-  is_down = each(false, true)
-  while_conflict_lasts((chief, id, bo) => {
-    if is_down {
-      stay_down("2027-03-02T12:00", "2027-03-06T12:00")
-    } else {
-      wait(until("2027-03-03T23:59"))
-      expect at_stage(chief, id, "offered") == ["bo", "cy", "di"]
-      wait(2 * minute)
-    }
-
-    shown = chief.get("/manuscripts/{id}")
-    expect shown.text_at("status") == "complete" and shown.json_at("panel") == `["ann"]`
-    expect shown.int_at("open_offers") == 0
-    expect at_stage(chief, id, "not_needed") == ["bo", "cy", "di"]
-    expect answer(bo, id, "accept").status() == 409
-
-    wait(until("2027-03-20T12:00"))
-    for name in ["bo", "cy", "di"] {
-      expect chief.get("/referees/{name}").int_at("acceptance_per_thousand") == 334
-    }
-  })
-}
-
-test "an offer expires if the service is down from before a conflict lapses until its deadline" {
-  while_conflict_lasts((chief, id, _) => {
-    stay_down("2027-03-02T12:00", "2027-03-16T12:00")
-    expect at_stage(chief, id, "expired") == ["bo", "cy", "di"]
-  })
-}
-
-test "a conflict that outlasts the calendar, or nearly, doesn't hold up the search" {
-  on = each("9995-12-30", "9999-12-31")
-  while_conflict_lasts((chief, id, _) => {
-    put_coauthors(chief, ["ann", "zed"], on)
-    wait(15 * day)
-    expect at_stage(chief, id, "expired") == ["bo", "cy", "di"]
-  })
-}
-
-test "when a conflict lapses, an offer stays open if it still adds a reader" {
-  with_journal(chief => {
-    ann = newcomer(chief, "ann", ["bees"])
-    _ = (newcomer(chief, "bo", ["bees"]), newcomer(chief, "cy", ["ants"]))
-    id = enter(chief, ["zed"], ["bees", "ants"], 1)
-    expect answer(ann, id, "accept").status() == 204 and report(ann, id).status() == 204
-    expect at_stage(chief, id, "not_needed") == ["bo"]
-    put_coauthors(chief, ["ann", "zed"], "2023-03-03")
-    wait(5s)
-    expect at_stage(chief, id, "offered") == ["bo", "cy"]
-
-    // This puts off the hourly look until well after midnight.
-    wait(until("2027-03-03T23:55"))
-    expect chief.post("/manuscripts/{id}/advance", "").int_at("open_offers") == 2
-    wait(6 * minute)
-    expect at_stage(chief, id, "not_needed") == ["bo"] and at_stage(chief, id, "offered") == ["cy"]
-    expect chief.get("/manuscripts/{id}").json_at("subjects_without_reader") == `["ants"]`
-  })
-}
-
-test "removing a mistaken coauthorship leaves the pair's real paper" {
-  is_manuscript = each(false, true)
-  with_journal(chief => {
-    enroll(chief, "ann", ["bees"])
-    if is_manuscript {
-      _ = enter(chief, ["ann", "zed"], ["ants"], 1)
-    } else {
-      put_coauthors(chief, ["ann", "zed"], "2026-05-01")
-    }
-
-    put_coauthors(chief, ["ann", "zed"], "2062-05-01")
-    expect chief.delete("/coauthorships/ann/zed?on=2062-05-01").status() == 204
-    expect at_stage(chief, enter(chief, ["zed"], ["bees"], 1), "offered").is_empty()
-  })
-}
-
-fn leave_yan_off_and_put_back(chief: TestClient, id: Str) {
-  list_authors(chief, id, ["zed"])
-  list_authors(chief, id, ["zed", "yan"])
-}
-
-fn papers_with_yan(chief: TestClient) -> Int {
-  chief.get("/coauthorships/zed/yan").int_at("dates.size")
-}
-
-test "a manuscript counts once for two authors, however often one is left off and put back" {
-  with_journal(chief => {
-    _ = newcomer(chief, "yan", ["bees"])
-    id = enter(chief, ["zed", "yan"], ["bees"], 1)
-    for _ in 0..2 { leave_yan_off_and_put_back(chief, id) }
-    expect papers_with_yan(chief) == 1
-
-    list_authors(chief, id, ["zed"])
-    expect chief.delete("/coauthorships/zed/yan").status() == 204
-    list_authors(chief, id, ["zed", "yan"])
-    expect papers_with_yan(chief) == 1
-
-    expect chief.post("/manuscripts/{id}/close", "").status() == 200
-    expect chief.delete("/coauthorships/zed/yan").status() == 204
-    expect at_stage(chief, enter(chief, ["zed"], ["bees"], 1), "offered") == ["yan"]
-    for _ in 0..2 { _ = enter(chief, ["zed", "yan"], ["bees"], 1) }
-    expect papers_with_yan(chief) == 2
-  })
-}
-
-test "a manuscript is recorded again if it may be the one of its day's papers that was removed" {
-  is_left_off = each(false, true)
-  with_journal(chief => {
-    put_person(chief, "yan", "Quito")
-    id = enter(chief, ["zed", "yan"], ["bees"], 1)
-    put_coauthors(chief, ["zed", "yan"], "2027-03-01")
-    if is_left_off { list_authors(chief, id, ["zed"]) }
-    expect chief.delete("/coauthorships/zed/yan?on=2027-03-01").status() == 204
-    for _ in 0..2 { leave_yan_off_and_put_back(chief, id) }
-    expect papers_with_yan(chief) == if is_left_off { 2 } else { 1 }
-  })
-}
-
-test "one removal is made up for once, whichever of two manuscripts it was" {
-  is_left_off = each(false, true)
-  with_journal(chief => {
-    put_person(chief, "yan", "Quito")
-    ids = List.filled_by(2, _ => enter(chief, ["zed", "yan"], ["bees"], 1))
-    if is_left_off {
-      for id in ids { list_authors(chief, id, ["zed"]) }
-    }
-
-    expect chief.delete("/coauthorships/zed/yan?on=2027-03-01").status() == 204
-    for id in ids {
-      leave_yan_off_and_put_back(chief, id)
-      expect papers_with_yan(chief) == 2
-    }
   })
 }
 
@@ -1360,32 +1082,6 @@ test "the rules hold through months in which nobody answers" {
 test "the rules hold when a conflict with an author turns out to be a mistake" {
   who = each(1..7)
   with_server(() => history.play([:accept(0), :write_together(0, who), :remove_coauthorship(1)]))
-}
-
-test "an offer is open for just as long as it adds something, however conflicts lapse" (
-  story: lapses.Story,
-) {
-  set_time_limit(5m)
-  with_server(() => lapses.play(story))
-}
-
-test "two people are coauthors as of their latest paper that wasn't removed" (steps: papers.Steps) {
-  set_time_limit(5m)
-  with_server(() => papers.play(steps))
-}
-
-// Few would otherwise put an author back after removing one of that day's papers.
-test "a manuscript counts once for each pair, through any corrections and removals" (
-  changes: [(u8, papers.Who?, u8?); 8],
-) {
-  set_time_limit(5m)
-  var steps: List<papers.Step> = [:enter(none), :enter(none), :add(without: 0, 2)]
-  for (manuscript, without, removal) in changes {
-    steps.push(:correct(manuscript, without))
-    if removal is some(pick) { steps.push(:remove(pick)) }
-  }
-
-  with_server(() => papers.play(steps))
 }
 
 // ## Every route

@@ -1,0 +1,265 @@
+// How two people's coauthorships are recorded, counted and removed.
+import json
+import server/scenarios { TestClient }
+import ./support/openings { with_journal, with_server }
+import ./support/scene {
+  at_stage, enroll, enter, list_authors, log_in, manuscript_form, newcomer, put_coauthors,
+  put_person,
+}
+import ./support/tally { Tally }
+
+with scenarios
+
+pub fn leave_yan_off_and_put_back(chief: TestClient, id: Str) {
+  list_authors(chief, id, ["zed"])
+  list_authors(chief, id, ["zed", "yan"])
+}
+
+fn papers_with_yan(chief: TestClient) -> Int {
+  chief.get("/coauthorships/zed/yan").int_at("dates.size")
+}
+
+test "a coauthorship keeps its latest date, for both people, until it's removed" {
+  with_server(() => {
+    chief = log_in("chief")
+    for id in ["ann", "bo"] { put_person(chief, id, "Oslo") }
+    put_coauthors(chief, ["ann", "bo"], "2026-05-01")
+    put_coauthors(chief, ["bo", "ann"], "2001-01-01")
+    expect chief.get("/people/bo/coauthors").json_at("items")
+      == `[{"person":"ann","last_on":"2026-05-01"}]`
+
+    mistyped = chief.post("/coauthorships", `{"people":["ann","boo"],"on":"2026-05-01"}`)
+    expect mistyped.status() == 400 and mistyped.text_at("field") == "people[1]"
+    expect chief.post("/coauthorships", `{"people":["ann","ann"],"on":"2026-05-01"}`).status()
+      == 400
+
+    expect chief.delete("/coauthorships/bo/ann").text_at("error") == "several_papers"
+    expect chief.delete("/coauthorships/bo/ann?on=2026-05-02").status() == 404
+    expect chief.delete("/coauthorships/bo/ann?on=2026-05-01").status() == 204
+    expect chief.get("/people/ann/coauthors").text_at("items.0.last_on") == "2001-01-01"
+    expect chief.delete("/coauthorships/bo/ann").status() == 204
+    expect chief.delete("/coauthorships/bo/ann").status() == 404
+    expect chief.get("/people/ann/coauthors").int_at("items.size") == 0
+  })
+}
+
+test "a manuscript's authors become coauthors, and stay so while it's open" {
+  with_server(() => {
+    chief = log_in("chief")
+    for id in ["ann", "zed"] { put_person(chief, id, "{id} lab") }
+    id = enter(chief, ["ann", "zed"], ["bees"], 1)
+    expect chief.get("/people/ann/coauthors").text_at("items.0.last_on") == "2027-03-01"
+    expect chief.delete("/coauthorships/ann/zed").text_at("error") == "joint_manuscript"
+    expect chief.post("/manuscripts/{id}/close", "").status() == 200
+    expect chief.delete("/coauthorships/ann/zed").status() == 204
+  })
+}
+
+test "removing a mistaken coauthorship leaves the pair's real paper" {
+  is_manuscript = each(false, true)
+  with_journal(chief => {
+    enroll(chief, "ann", ["bees"])
+    if is_manuscript {
+      _ = enter(chief, ["ann", "zed"], ["ants"], 1)
+    } else {
+      put_coauthors(chief, ["ann", "zed"], "2026-05-01")
+    }
+
+    put_coauthors(chief, ["ann", "zed"], "2062-05-01")
+    expect chief.delete("/coauthorships/ann/zed?on=2062-05-01").status() == 204
+    expect at_stage(chief, enter(chief, ["zed"], ["bees"], 1), "offered").is_empty()
+  })
+}
+
+test "a manuscript counts once for two authors, however often one is left off and put back" {
+  with_journal(chief => {
+    _ = newcomer(chief, "yan", ["bees"])
+    id = enter(chief, ["zed", "yan"], ["bees"], 1)
+    for _ in 0..2 { leave_yan_off_and_put_back(chief, id) }
+    expect papers_with_yan(chief) == 1
+
+    list_authors(chief, id, ["zed"])
+    expect chief.delete("/coauthorships/zed/yan").status() == 204
+    list_authors(chief, id, ["zed", "yan"])
+    expect papers_with_yan(chief) == 1
+
+    expect chief.post("/manuscripts/{id}/close", "").status() == 200
+    expect chief.delete("/coauthorships/zed/yan").status() == 204
+    expect at_stage(chief, enter(chief, ["zed"], ["bees"], 1), "offered") == ["yan"]
+    for _ in 0..2 { _ = enter(chief, ["zed", "yan"], ["bees"], 1) }
+    expect papers_with_yan(chief) == 2
+  })
+}
+
+test "a manuscript is recorded again if it may be the one of its day's papers that was removed" {
+  is_left_off = each(false, true)
+  with_journal(chief => {
+    put_person(chief, "yan", "Quito")
+    id = enter(chief, ["zed", "yan"], ["bees"], 1)
+    put_coauthors(chief, ["zed", "yan"], "2027-03-01")
+    if is_left_off { list_authors(chief, id, ["zed"]) }
+    expect chief.delete("/coauthorships/zed/yan?on=2027-03-01").status() == 204
+    for _ in 0..2 { leave_yan_off_and_put_back(chief, id) }
+    expect papers_with_yan(chief) == if is_left_off { 2 } else { 1 }
+  })
+}
+
+test "one removal is made up for once, whichever of two manuscripts it was" {
+  is_left_off = each(false, true)
+  with_journal(chief => {
+    put_person(chief, "yan", "Quito")
+    ids = List.filled_by(2, _ => enter(chief, ["zed", "yan"], ["bees"], 1))
+    if is_left_off {
+      for id in ids { list_authors(chief, id, ["zed"]) }
+    }
+
+    expect chief.delete("/coauthorships/zed/yan?on=2027-03-01").status() == 204
+    for id in ids {
+      leave_yan_off_and_put_back(chief, id)
+      expect papers_with_yan(chief) == 2
+    }
+  })
+}
+
+// ## Generated histories
+//
+// These play any mix of coauthorships, manuscripts and removals against the server and a model.
+
+const people: [Str] = ["ann", "bo", "cy"]
+const today = "2027-03-01"
+const days: [Str] = ["2001-01-01", "2026-05-01", today, "2062-05-01"]
+
+type Who = Int where 0 <= it < 3
+type Day = Int where 0 <= it < 4
+
+// A paper is by all three people, or by all but one. A u8 picks from what there is.
+type Step =
+  | add(without: Who?, Day)
+  | enter(without: Who?)
+  | correct(u8, without: Who?)
+  | close(u8)
+  | remove(u8)
+
+type Pair = (Text, Text)
+data Manuscript { id: Text, pairs: List<Pair> }
+
+data Records {
+  chief: TestClient,
+  papers: List<(Pair, Text)> = [],
+  open: List<Manuscript> = [],
+  tallies: Map<(Pair, Text), Tally> = Map(),
+}
+
+fn play(steps: [Step]) {
+  var records = Records { chief: log_in("chief") }
+  for id in people { put_person(records.chief, id, "{id} lab") }
+  for step in steps {
+    records.take_step(step)
+    records.check()
+  }
+}
+
+fn authors(without: Who?) -> List<Text> {
+  var found = List<Text>()
+  for who, id in people {
+    if without != who { found.push(id) }
+  }
+
+  found
+}
+
+fn pairs(without: Who?) -> List<Pair> {
+  ids = authors(without)
+  ids.flat_map(one => ids.filter(other => one < other).map(other => (one, other)))
+}
+
+fn Records.take_step(edit self, step: Step) {
+  match step {
+    :add(without, day) => {
+      put_coauthors(@chief, authors(without), days[day])
+      for pair in pairs(without) { @record(pair, days[day], none) }
+    }
+    :enter(without) => {
+      id = enter(@chief, authors(without), ["bees"], 1)
+      @open.push(Manuscript { id, pairs: pairs(without) })
+      for pair in pairs(without) { @record(pair, today, id) }
+    }
+    :correct(pick, without) => if not @open.is_empty() { @correct(pick % @open.size, without) }
+    :close(pick) => if not @open.is_empty() {
+      closed = @open.remove(pick % @open.size)
+      expect @chief.post("/manuscripts/{closed.id}/close", "").status() == 200
+    }
+    :remove(pick) => if not @papers.is_empty() { @remove(pick % @papers.size) }
+  }
+}
+
+fn Records.record(edit self, pair: Pair, on: Str, manuscript: Str?) {
+  if @tallies.get_or_insert((pair, on), Tally {}).record(manuscript) { @papers.push((pair, on)) }
+}
+
+fn Records.correct(edit self, at: Int, without: Who?) {
+  (id, form) = (copy @open[at].id, manuscript_form(authors(without), ["bees"], 1))
+  expect @chief.put("/manuscripts/{id}", form).status() == 200
+  for pair in pairs(without) {
+    if not @open[at].pairs.has(pair) { @record(pair, today, id) }
+  }
+
+  @open[at].pairs = pairs(without)
+}
+
+// Two authors of an open manuscript have to be left a paper on its day.
+fn Records.remove(edit self, at: Int) {
+  (pair, on) = @papers[at]
+  joint = @open.filter(it => on == today and it.pairs.has(pair)).map(it => it.id)
+  is_needed = not joint.is_empty() and @papers.count(paper => paper == (pair, on)) == 1
+  (one, other) = if at % 2 == 0 { pair } else { (pair.1, pair.0) }
+  expect @chief.delete("/coauthorships/{one}/{other}?on={on}").status()
+    == if is_needed { 409 } else { 204 }
+  if is_needed { return }
+
+  @tallies[(pair, on)].remove(joint)
+  _ = @papers.remove(at)
+}
+
+// The days of the papers that these two wrote together, latest first.
+fn Records.days_of(self, one: Str, other: Str) -> List<Text> {
+  shared = @papers.filter(((pair, _)) => pair == (one, other) or pair == (other, one))
+  shared.map(((_, on)) => on).sorted().reversed()
+}
+
+// Conflicts are judged by `last_on`, which has to be the day of the pair's latest paper.
+fn Records.check(self) {
+  for person in people {
+    expected = people.filter_map(other => {
+      last_on = try @days_of(person, other).first()
+      json.object().put("person", other).put("last_on", last_on).finish()
+    })
+
+    expect @chief.get("/people/{person}/coauthors").json_at("items") == "[{expected.join(",")}]"
+  }
+
+  for (one, other) in pairs(none) {
+    (shown, dates) = (@chief.get("/coauthorships/{other}/{one}"), @days_of(one, other))
+    expect shown.status() == if dates.is_empty() { 404 } else { 200 }
+    if not dates.is_empty() { expect shown.json_at("dates") == json.encode(dates) }
+  }
+}
+
+test "two people are coauthors as of their latest paper that wasn't removed" (steps: [Step; 16]) {
+  set_time_limit(5m)
+  with_server(() => play(steps))
+}
+
+// Few would otherwise put an author back after removing one of that day's
+test "a manuscript counts once for each pair, through any corrections and removals" (
+  changes: [(u8, Who?, u8?); 8],
+) {
+  set_time_limit(5m)
+  var steps: List<Step> = [:enter(none), :enter(none), :add(without: 0, 2)]
+  for (manuscript, without, removal) in changes {
+    steps.push(:correct(manuscript, without))
+    if removal is some(pick) { steps.push(:remove(pick)) }
+  }
+
+  with_server(() => play(steps))
+}
