@@ -3,19 +3,22 @@
 import json
 import server/scenarios { Reply, TestClient, day, wait }
 import ./support/model { Invitation, Model, Paper, Person }
+import ./support/openings { with_server }
 import ./support/scene { enter, report, revise }
+
+with scenarios
 
 const people: [Str] = ["p0", "p1", "p2", "p3", "p4", "p5", "p6"]
 
 // There are few of everything, so that steps often touch the same things.
-pub type Who = Int where 0 <= it < 7
-pub type Few = Int where 0 <= it < 3
-pub type Topics = ants | bees | both
+type Who = Int where 0 <= it < 7
+type Few = Int where 0 <= it < 3
+type Topics = ants | bees | both
 
-pub data Draft { author: Who, coauthor: Who?, topics: Topics, extra_seats: Few }
+data Draft { author: Who, coauthor: Who?, topics: Topics, extra_seats: Few }
 
 // A u8 picks from the offers, reviews, manuscripts or coauthorships that there are.
-pub type Step =
+type Step =
   | accept(u8)
   | decline(u8)
   | report(u8)
@@ -35,8 +38,6 @@ pub type Step =
   | identify_editor(Who?)
   | wait_a_week
 
-pub type Steps = [Step; 24]
-
 data Journal {
   chief: TestClient,
   editor: TestClient,
@@ -44,7 +45,7 @@ data Journal {
   model: Model = Model {},
 }
 
-pub fn play(steps: [Step]) {
+fn play(steps: [Step]) {
   chief = scene.log_in("chief")
   var journal = Journal { chief, editor: scene.new_editor(chief, "eve") }
   for i, id in people {
@@ -421,4 +422,52 @@ fn Journal.check_editor(self) {
   }
 
   expect scene.listed(@editor) == others
+}
+
+// ## Histories
+
+test "the rules hold after every step of any history" (steps: [Step; 24]) {
+  set_time_limit(5m)
+  with_server(() => play(steps))
+}
+
+// Few generated histories would otherwise have a returning referee for long.
+test "the rules hold after every step of any history that starts with a revision" (
+  steps: [Step; 10],
+) {
+  set_time_limit(5m)
+  opening: List<Step> = [:report(0), :revise(0, none)]
+  with_server(() => play(opening + steps))
+}
+
+// Few would otherwise ask someone again after something else has changed.
+test "the rules hold when those who dropped out are asked again, whatever happened in between" (
+  steps: [Step; 4],
+) {
+  set_time_limit(5m)
+  opening: List<Step> = [:decline(0), :remove(0), :decline(1)]
+  ending: List<Step> = [:reinvite_dropout(2), :reinvite_dropout(1), :reinvite_dropout(0)]
+  with_server(() => play(opening + steps + ending))
+}
+
+// Few would otherwise come back to a referee who has paused.
+test "a pause lasts until the referee ends it, whatever happens in between" (
+  steps: [Step; 4],
+  limit: Few,
+) {
+  set_time_limit(5m)
+  opening: List<Step> = [:set_availability(1, 2, true)]
+  ending: List<Step> = [:set_availability(1, limit, none), :set_availability(1, 2, false)]
+  with_server(() => play(opening + steps + ending))
+}
+
+test "the rules hold through months in which nobody answers" {
+  set_time_limit(5m)
+  with_server(() => play([Step.wait_a_week; 16]))
+}
+
+// Generated histories seldom remove the very coauthorship that kept someone off a paper.
+test "the rules hold when a conflict with an author turns out to be a mistake" {
+  who = each(1..7)
+  with_server(() => play([:accept(0), :write_together(0, who), :remove_coauthorship(1)]))
 }
