@@ -2,7 +2,8 @@
 import server/scenarios { TestClient, day, hour, kill, minute, set_disk_fault, start, wait }
 import ./support/openings { after_first_round, after_first_wave, fill_second_round }
 import ./support/scene {
-  answer, at_stage, candidate, enter, newcomer, put_coauthors, reinvite, report, revise,
+  answer, at_stage, candidate, enroll_with_account, enter, put_coauthors, reinvite, report, revise,
+  set_availability,
 }
 
 with scenarios
@@ -44,12 +45,12 @@ test "asking a referee again cancels their decline, and they go on like any othe
 
 test "asking again shows the latest wave's number, and doesn't open another" {
   after_first_wave((chief, id, referees) => {
-    _ = newcomer(chief, "di", ["bees"])
+    _ = enroll_with_account(chief, "di", ["bees"], limit: 3, earlier: none)
     expect answer(referees["ann"], id, "decline").status() == 204
     expect chief.get("/manuscripts/{id}").int_at("invitations.3.wave") == 2
 
     // A wave would ask Ed, who has to wait for the hourly look.
-    _ = newcomer(chief, "ed", ["bees"])
+    _ = enroll_with_account(chief, "ed", ["bees"], limit: 3, earlier: none)
     expect_cannot_ask(chief, id, "ed", "only a wave")
     reply = reinvite(chief, id, "ann")
     expect reply.int_at("open_offers") == 4 and reply.int_at("waves") == 2
@@ -118,7 +119,7 @@ test "a referee's other offers don't keep them from being asked again" {
   after_first_wave((chief, id, referees) => {
     ann = referees["ann"]
     expect answer(ann, id, "decline").status() == 204
-    expect ann.put("/me/availability", `{"limit":1}`).status() == 200
+    expect set_availability(ann, limit: 1).status() == 200
     other = enter(chief, ["zed"], ["bees"], 2)
     expect reinvite(chief, id, "ann").status() == 200
     expect ann.get("/me").int_at("open_offers") == 2
@@ -132,7 +133,7 @@ test "only an editor asks again, and not during a pause, an open offer or after 
   after_first_wave((chief, id, referees) => {
     (ann, bo) = (referees["ann"], referees["bo"])
     expect answer(ann, id, "decline").status() == 204
-    expect ann.put("/me/availability", `{"limit":3,"is_paused":true}`).status() == 200
+    expect set_availability(ann, limit: 3, is_paused: true).status() == 200
     expect_cannot_ask(chief, id, "ann", "paused")
 
     answer_by = bo.get("/me/offers/{id}").text_at("answer_by")
@@ -143,7 +144,7 @@ test "only an editor asks again, and not during a pause, an open offer or after 
     expect reinvite(chief, "unknown", "ann").status() == 404
     expect reinvite(ann, id, "ann").status() == 403
 
-    expect ann.put("/me/availability", `{"limit":3,"is_paused":false}`).status() == 200
+    expect set_availability(ann, limit: 3, is_paused: false).status() == 200
     expect chief.post("/manuscripts/{id}/close", "").status() == 200
     refusal = reinvite(chief, id, "ann")
     expect refusal.status() == 409 and refusal.text_at("error") == "closed"
@@ -169,7 +170,7 @@ test "a referee who declined isn't asked again while they're at their limit" {
     (ann, other) = (referees["ann"], enter(chief, ["zed"], ["bees"], 2))
     expect answer(ann, id, "decline").status() == 204
     expect answer(ann, other, "accept").status() == 204
-    expect ann.put("/me/availability", `{"limit":1}`).status() == 200
+    expect set_availability(ann, limit: 1).status() == 200
     expect_cannot_ask(chief, id, "ann", "limit")
 
     expect report(ann, other).status() == 204

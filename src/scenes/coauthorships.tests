@@ -3,8 +3,8 @@ import json
 import server/scenarios { TestClient }
 import ./support/openings { with_journal, with_server }
 import ./support/scene {
-  at_stage, enroll, enter, list_authors, log_in, manuscript_form, newcomer, put_coauthors,
-  put_person,
+  at_stage, enroll, enroll_with_account, enter, list_authors, log_in, manuscript_form,
+  put_coauthors, put_person,
 }
 import ./support/tally { Tally }
 
@@ -73,7 +73,7 @@ test "removing a mistaken coauthorship leaves the pair's real paper" {
 
 test "a manuscript counts once for two authors, however often one is left off and put back" {
   with_journal(chief => {
-    _ = newcomer(chief, "yan", ["bees"])
+    _ = enroll_with_account(chief, "yan", ["bees"], limit: 3, earlier: none)
     id = enter(chief, ["zed", "yan"], ["bees"], 1)
     for _ in 0..2 { leave_yan_off_and_put_back(chief, id) }
     expect papers_with_yan(chief) == 1

@@ -2,7 +2,8 @@
 import server/scenarios { day, move_clock, wait }
 import ./support/openings { with_journal }
 import ./support/scene {
-  answer, at_stage, enroll, enter, manuscript_form, new_referee, put_coauthors, put_person, report,
+  answer, at_stage, enroll, enroll_with_account, enter, manuscript_form, put_coauthors, put_person,
+  report,
 }
 
 with scenarios
@@ -22,7 +23,7 @@ test "authors, their colleagues and their recent coauthors aren't asked" {
 test "a conflict that comes up later takes the paper away at once, and someone else is asked" {
   (cause, has_accepted) = (each(NewConflict.all), each(false, true))
   with_journal(chief => {
-    ann = new_referee(chief, "ann", ["bees"])
+    ann = enroll_with_account(chief, "ann", ["bees"])
     for id in ["bo", "cy"] { enroll(chief, id, ["bees"]) }
     id = enter(chief, ["zed"], ["bees"], 1)
     if has_accepted { expect answer(ann, id, "accept").status() == 204 }
@@ -45,7 +46,7 @@ test "a conflict that comes up later takes the paper away at once, and someone e
 
 test "a report is kept, but its writer is off the panel for as long as they have a conflict" {
   with_journal(chief => {
-    ann = new_referee(chief, "ann", ["bees"])
+    ann = enroll_with_account(chief, "ann", ["bees"])
     enroll(chief, "bo", ["bees"])
     id = enter(chief, ["zed"], ["bees"], 1)
     expect answer(ann, id, "accept").status() == 204 and report(ann, id).status() == 204
@@ -67,7 +68,7 @@ test "a report is kept, but its writer is off the panel for as long as they have
 // The proof about conflicts leaves this case out.
 test "a coauthorship that's recent again because the clock was set back still ends the offer" {
   with_journal(chief => {
-    ann = new_referee(chief, "ann", ["bees"])
+    ann = enroll_with_account(chief, "ann", ["bees"])
     put_coauthors(chief, ["zed", "ann"], "2023-03-01")
     wait(day)
     id = enter(chief, ["zed"], ["bees"], 1)

@@ -2,7 +2,8 @@
 import server/scenarios { power_loss, start }
 import ./support/openings { after_first_wave, with_journal }
 import ./support/scene {
-  answer, at_stage, candidate, enroll, enter, new_referee, reinvite, report, revise, try_revising,
+  answer, at_stage, candidate, enroll, enroll_with_account, enter, reinvite, report, revise,
+  try_revising,
 }
 
 with scenarios
@@ -39,7 +40,7 @@ test "whatever fails, a round is closed together with its revision, which a repe
 
 test "whatever fails, a decline is saved together with the wave that it opens" {
   with_journal(chief => {
-    ann = new_referee(chief, "ann", ["bees"]).with_header("idempotency-key", "k")
+    ann = enroll_with_account(chief, "ann", ["bees"]).with_header("idempotency-key", "k")
     for id in ["bo", "cy", "di"] { enroll(chief, id, ["bees"]) }
     id = enter(chief, ["zed"], ["bees"], 1)
     reply = simulate(() => answer(ann, id, "decline"))
@@ -55,7 +56,7 @@ test "whatever fails, a decline is saved together with the wave that it opens" {
 
 test "whatever fails, a report that was acknowledged is kept, and a repeat doesn't change it" {
   with_journal(chief => {
-    ann = new_referee(chief, "ann", ["bees"])
+    ann = enroll_with_account(chief, "ann", ["bees"])
     id = enter(chief, ["zed"], ["bees"], 1)
     expect answer(ann, id, "accept").status() == 204
     reply = simulate(() => report(ann, id, "First thoughts."))

@@ -4,7 +4,7 @@ import json
 import server/scenarios { Reply, TestClient, day, wait }
 import ./support/model { Invitation, Model, Paper, Person }
 import ./support/openings { with_server }
-import ./support/scene { enter, report, revise }
+import ./support/scene { Answers, enter, report, revise, set_availability }
 
 with scenarios
 
@@ -85,9 +85,8 @@ fn Draft.authors(self) -> List<Text> {
 }
 
 fn Journal.enroll(edit self, id: Str, knows: List<Text>, acceptances: Int) {
-  @clients[id] = scene.sign_up(id)
-  scene.enroll(@chief, id, knows, limit: 2, acceptances: acceptances)
-  expect scene.link_account(@chief, id, id).status() == 200
+  earlier = Answers { accepted: acceptances, refused: 1 }
+  @clients[id] = scene.enroll_with_account(@chief, id, knows, limit: 2, earlier)
   @model.people[id] = Person {
     lab: "{id} lab",
     knows,
@@ -255,9 +254,8 @@ fn Journal.remove_coauthorship(edit self, pick: Int) {
 
 fn Journal.set_availability(edit self, who: Str, limit: Int, is_paused: Bool?) {
   fits = @model.count(who, "accepted") <= limit
-  form = json.object().put("limit", limit)
-  body = if is_paused is some(said) { form.put("is_paused", said).finish() } else { form.finish() }
-  expect @clients[who].put("/me/availability", body).status() == if fits { 200 } else { 409 }
+  reply = scene.set_availability(@clients[who], limit, is_paused)
+  expect reply.status() == if fits { 200 } else { 409 }
   if fits {
     @model.people[who].limit = limit
     if is_paused is some(said) { @model.people[who].is_paused = said }

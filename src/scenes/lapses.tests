@@ -2,7 +2,8 @@
 import server/scenarios { TestClient, day, kill, minute, start, wait }
 import ./support/openings { with_journal, with_server }
 import ./support/scene {
-  answer, at_stage, enroll, enter, log_in, newcomer, put_coauthors, put_person, report, until,
+  Answers, answer, at_stage, enroll, enroll_with_account, enter, log_in, put_coauthors, put_person,
+  report, until,
 }
 
 with scenarios
@@ -11,10 +12,12 @@ with scenarios
 // 2027-03-04 has had it offered to three others. The steps are given the chief, its id and Bo.
 fn while_conflict_lasts(steps: fn(TestClient, Str, TestClient)) {
   with_journal(chief => {
-    ann = newcomer(chief, "ann", ["bees"])
+    ann = enroll_with_account(chief, "ann", ["bees"], limit: 3, earlier: none)
     id = enter(chief, ["zed"], ["bees"], 1)
     expect answer(ann, id, "accept").status() == 204 and report(ann, id).status() == 204
-    others = ["bo", "cy", "di"].map(name => newcomer(chief, name, ["bees"]))
+    others = ["bo", "cy", "di"].map(
+      name => enroll_with_account(chief, name, ["bees"], limit: 3, earlier: none)
+    )
     put_coauthors(chief, ["ann", "zed"], "2023-03-03")
     wait(5s)
     expect at_stage(chief, id, "offered") == ["bo", "cy", "di"]
@@ -72,8 +75,9 @@ test "a conflict that outlasts the calendar, or nearly, doesn't hold up the sear
 
 test "when a conflict lapses, an offer stays open if it still adds a reader" {
   with_journal(chief => {
-    ann = newcomer(chief, "ann", ["bees"])
-    _ = (newcomer(chief, "bo", ["bees"]), newcomer(chief, "cy", ["ants"]))
+    ann = enroll_with_account(chief, "ann", ["bees"], limit: 3, earlier: none)
+    _ = enroll_with_account(chief, "bo", ["bees"], limit: 3, earlier: none)
+    _ = enroll_with_account(chief, "cy", ["ants"], limit: 3, earlier: none)
     id = enter(chief, ["zed"], ["bees", "ants"], 1)
     expect answer(ann, id, "accept").status() == 204 and report(ann, id).status() == 204
     expect at_stage(chief, id, "not_needed") == ["bo"]
@@ -116,7 +120,9 @@ fn Story.seats(self) -> Int {
 // Returns the manuscript's id.
 fn Story.set_up(self, chief: TestClient) -> Text {
   for author in ["yan", "zed"] { put_person(chief, author, "Lima") }
-  readers = subjects.map(subject => newcomer(chief, "{subject}-reader", [subject]))
+  readers = subjects.map(
+    subject => enroll_with_account(chief, "{subject}-reader", [subject], limit: 3, earlier: none)
+  )
   id = enter(chief, ["yan", "zed"], subjects, @seats())
   for reader in readers {
     expect answer(reader, id, "accept").status() == 204
@@ -138,7 +144,7 @@ fn Story.set_up(self, chief: TestClient) -> Text {
   // Each of these is certain to accept, so the offers are always enough, and there's no hourly
   // look.
   for subject in subjects {
-    enroll(chief, "{subject}-spare", [subject], acceptances: 100_000)
+    enroll(chief, "{subject}-spare", [subject], earlier: Answers { accepted: 100_000, refused: 1 })
   }
 
   expect chief.post("/manuscripts/{id}/advance", "").status() == 200

@@ -2,8 +2,8 @@
 import server/scenarios { TestClient }
 import ./support/openings { with_journal, with_server }
 import ./support/scene {
-  answer, enroll, enter, identify, link_account, log_in, new_editor, new_referee, newcomer, report,
-  sign_up,
+  answer, enroll, enroll_with_account, enter, identify, link_account, log_in, new_editor, report,
+  set_availability, sign_up,
 }
 
 with scenarios
@@ -14,7 +14,8 @@ fn with_author_as_editor(steps: fn(TestClient, TestClient, Str, TestClient, Test
   with_journal(chief => {
     ed = new_editor(chief, "ed")
     expect identify(chief, "ed", "zed").status() == 204
-    (ann, bo) = (newcomer(chief, "ann", ["bees"]), newcomer(chief, "bo", ["bees"]))
+    ann = enroll_with_account(chief, "ann", ["bees"], limit: 3, earlier: none)
+    bo = enroll_with_account(chief, "bo", ["bees"], limit: 3, earlier: none)
     id = enter(chief, ["zed"], ["bees"], 2)
     expect answer(ann, id, "accept").status() == 204 and report(ann, id).status() == 204
     steps(chief, ed, id, ann, bo)
@@ -24,7 +25,7 @@ fn with_author_as_editor(steps: fn(TestClient, TestClient, Str, TestClient, Test
 test "an account acts for one referee, until an editor links another" {
   with_server(() => {
     chief = log_in("chief")
-    (ann, newer) = (new_referee(chief, "ann", []), sign_up("ann2"))
+    (ann, newer) = (enroll_with_account(chief, "ann", []), sign_up("ann2"))
     enroll(chief, "bo", [])
     expect newer.get("/me").text_at("error") == "not_a_referee"
     expect link_account(chief, "bo", "ann").text_at("error") == "account_in_use"
@@ -38,13 +39,13 @@ test "an account acts for one referee, until an editor links another" {
 
 test "an account that's unlinked loses its access, and the referee keeps their work" {
   with_journal(chief => {
-    ann = new_referee(chief, "ann", ["bees"], limit: 3)
+    ann = enroll_with_account(chief, "ann", ["bees"], limit: 3)
     [due, reported, _] =
       List.filled_by(3, _ => enter(chief, ["zed"], ["bees"], 1)) else panic("there are three")
     for id in [due, reported] { expect answer(ann, id, "accept").status() == 204 }
     expect report(ann, reported).status() == 204
     repeater = ann.with_header("idempotency-key", "k")
-    expect repeater.put("/me/availability", `{"limit":3}`).status() == 200
+    expect set_availability(repeater, limit: 3).status() == 200
     expect ann.delete("/referees/ann/account").status() == 403
     expect chief.delete("/referees/zed/account").status() == 404
 
@@ -58,7 +59,7 @@ test "an account that's unlinked loses its access, and the referee keeps their w
       expect reply.status() == 403 and reply.text_at("error") == "not_a_referee"
     }
 
-    expect repeater.put("/me/availability", `{"limit":3}`).text_at("error") == "already_done"
+    expect set_availability(repeater, limit: 3).text_at("error") == "already_done"
     expect link_account(chief, "ann", "ann").status() == 200
     expect ann.get("/me/offers/{reported}").text_at("report.comments") == "Sound."
     expect report(ann, due).status() == 204

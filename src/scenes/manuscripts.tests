@@ -2,7 +2,7 @@
 import server/scenarios { hour, wait }
 import ./support/openings { with_journal, with_server }
 import ./support/scene {
-  answer, at_stage, enroll, enter, log_in, manuscript_form, new_referee, put_person, report,
+  answer, at_stage, enroll, enroll_with_account, enter, log_in, manuscript_form, put_person, report,
 }
 
 with scenarios
@@ -27,7 +27,8 @@ test "a manuscript needs known authors, a subject and a seat" {
 
 test "closing a manuscript frees its referees and keeps its reports" {
   with_journal(chief => {
-    (ann, bo) = (new_referee(chief, "ann", ["bees"]), new_referee(chief, "bo", ["bees"]))
+    ann = enroll_with_account(chief, "ann", ["bees"])
+    bo = enroll_with_account(chief, "bo", ["bees"])
     enroll(chief, "cy", ["bees"])
     id = enter(chief, ["zed"], ["bees"], 3)
     for referee in [ann, bo] { expect answer(referee, id, "accept").status() == 204 }

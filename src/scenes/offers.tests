@@ -1,13 +1,13 @@
 // How an offer goes, up to its report, its deadline or its removal.
 import server/scenarios { day, kill, minute, set_disk_fault, start, wait }
 import ./support/openings { with_journal }
-import ./support/scene { answer, at_stage, enroll, enter, new_referee, report }
+import ./support/scene { answer, at_stage, enroll, enroll_with_account, enter, report }
 
 with scenarios
 
 test "a referee fetches an offer, accepts it and reports" {
   with_journal(chief => {
-    ann = new_referee(chief, "ann", ["bees"])
+    ann = enroll_with_account(chief, "ann", ["bees"])
     id = enter(chief, ["zed"], ["bees"], 1)
     offers = ann.get("/me/offers")
     expect offers.text_at("items.0.manuscript") == id and not offers.contains("paper.pdf")
@@ -29,7 +29,7 @@ test "a referee fetches an offer, accepts it and reports" {
 
 test "offers that get no answer run out after 14 days, even across a restart" {
   with_journal(chief => {
-    ann = new_referee(chief, "ann", ["bees"])
+    ann = enroll_with_account(chief, "ann", ["bees"])
     for id in ["bo", "cy", "di"] { enroll(chief, id, ["bees"]) }
     id = enter(chief, ["zed"], ["bees"], 1)
     expect ann.get("/me/offers/{id}").is_time_near("answer_by", 14 * day)
@@ -48,7 +48,7 @@ test "offers that get no answer run out after 14 days, even across a restart" {
 
 test "an offer ends at its deadline, even if that can't be saved yet" {
   with_journal(chief => {
-    ann = new_referee(chief, "ann", ["bees"])
+    ann = enroll_with_account(chief, "ann", ["bees"])
     enroll(chief, "bo", ["bees"])
     id = enter(chief, ["zed"], ["bees"], 1)
     wait(14 * day - minute)
@@ -62,7 +62,7 @@ test "an offer ends at its deadline, even if that can't be saved yet" {
 
 test "a referee whom an editor removes is replaced, and isn't asked again" {
   with_journal(chief => {
-    ann = new_referee(chief, "ann", ["bees"])
+    ann = enroll_with_account(chief, "ann", ["bees"])
     enroll(chief, "bo", ["bees"])
     id = enter(chief, ["zed"], ["bees"], 1)
     expect answer(ann, id, "accept").status() == 204

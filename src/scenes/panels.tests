@@ -1,13 +1,14 @@
 // When a panel is complete.
 import server/scenarios { wait }
 import ./support/openings { with_journal }
-import ./support/scene { answer, at_stage, enroll, enter, new_referee }
+import ./support/scene { answer, at_stage, enroll, enroll_with_account, enter }
 
 with scenarios
 
 test "a full panel keeps looking for a reader of its last subject, and for nobody else" {
   with_journal(chief => {
-    (ann, cy) = (new_referee(chief, "ann", ["ants"]), new_referee(chief, "cy", ["bees"]))
+    ann = enroll_with_account(chief, "ann", ["ants"])
+    cy = enroll_with_account(chief, "cy", ["bees"])
     enroll(chief, "bo", ["ants"])
     id = enter(chief, ["zed"], ["ants", "bees"], 1)
     expect answer(ann, id, "accept").status() == 204
@@ -28,7 +29,7 @@ test "a full panel keeps looking for a reader of its last subject, and for nobod
 
 test "a panel isn't complete once its reader turns out not to know the subject" {
   with_journal(chief => {
-    ann = new_referee(chief, "ann", ["ants", "bees"])
+    ann = enroll_with_account(chief, "ann", ["ants", "bees"])
     enroll(chief, "bo", ["bees"])
     id = enter(chief, ["zed"], ["ants", "bees"], 1)
     expect answer(ann, id, "accept").status() == 204

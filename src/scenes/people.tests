@@ -1,7 +1,7 @@
 // The editors' records of people and referees.
 import server/scenarios { anonymous }
 import ./support/openings { with_server }
-import ./support/scene { log_in, new_referee, put_person, sign_up }
+import ./support/scene { enroll_with_account, log_in, put_person, set_availability, sign_up }
 
 with scenarios
 
@@ -34,12 +34,12 @@ test "a known person is enrolled once, and then states their own limit" {
     chief = log_in("chief")
     body = `{"person":"ann","subjects":[],"limit":9}`
     expect chief.post("/referees", body).text_at("error") == "unknown_person"
-    ann = new_referee(chief, "ann", ["Bees"])
+    ann = enroll_with_account(chief, "ann", ["Bees"])
     expect chief.post("/referees", body).text_at("error") == "already_enrolled"
     expect ann.get("/me").json_at("subjects") == `["bees"]`
 
-    expect ann.put("/me/availability", `{"limit":-1}`).status() == 400
-    expect ann.put("/me/availability", `{"limit":5}`).status() == 200
+    expect set_availability(ann, limit: -1).status() == 400
+    expect set_availability(ann, limit: 5).status() == 200
     expect chief.put("/referees/ann/subjects", `{"subjects":["Ants"]}`).int_at("limit") == 5
     expect chief.get("/referees").json_at("items.0.subjects") == `["ants"]`
   })

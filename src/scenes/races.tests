@@ -3,17 +3,17 @@ import tasks
 import server/scenarios
 import ./support/openings { after_first_wave, with_journal }
 import ./support/scene {
-  answer, at_stage, enroll, enter, link_account, new_editor, new_referee, put_person, reinvite,
-  try_revising,
+  answer, at_stage, enroll, enroll_with_account, enter, link_account, new_editor, put_person,
+  reinvite, set_availability, try_revising,
 }
 
 with scenarios
 
 test "of three acceptances at once, only as many succeed as the limit allows" {
   with_journal(chief => {
-    ann = new_referee(chief, "ann", ["bees"], limit: 3)
+    ann = enroll_with_account(chief, "ann", ["bees"], limit: 3)
     ids = List.filled_by(3, _ => enter(chief, ["zed"], ["bees"], 1))
-    expect ann.put("/me/availability", `{"limit":2}`).status() == 200
+    expect set_availability(ann, limit: 2).status() == 200
     statuses =
       simulate(only: [], () => tasks.map_index(3, i => answer(ann, ids[i], "accept").status()))
     expect statuses.sorted() == [204, 204, 409]
@@ -22,12 +22,12 @@ test "of three acceptances at once, only as many succeed as the limit allows" {
 
 test "an offer that races a limit of 0 doesn't stay open" {
   with_journal(chief => {
-    ann = new_referee(chief, "ann", ["bees"])
+    ann = enroll_with_account(chief, "ann", ["bees"])
     (id, lowered) = simulate(
       only: [],
       () => tasks.all(
         () => enter(chief, ["zed"], ["bees"], 1),
-        () => ann.put("/me/availability", `{"limit":0}`),
+        () => set_availability(ann, limit: 0),
       ),
     )
 
@@ -37,7 +37,10 @@ test "an offer that races a limit of 0 doesn't stay open" {
 
 test "when two referees accept the last seat at once, one gets it" {
   with_journal(chief => {
-    referees = [new_referee(chief, "ann", ["bees"]), new_referee(chief, "bo", ["bees"])]
+    referees = [
+      enroll_with_account(chief, "ann", ["bees"]),
+      enroll_with_account(chief, "bo", ["bees"]),
+    ]
     id = enter(chief, ["zed"], ["bees"], 1)
     statuses =
       simulate(only: [], () => tasks.map_index(2, i => answer(referees[i], id, "accept").status()))
@@ -48,7 +51,7 @@ test "when two referees accept the last seat at once, one gets it" {
 
 test "an acceptance that races a new conflict doesn't stand" {
   with_journal(chief => {
-    ann = new_referee(chief, "ann", ["bees"])
+    ann = enroll_with_account(chief, "ann", ["bees"])
     id = enter(chief, ["zed"], ["bees"], 1)
     _ = simulate(only: [], () => tasks.map_index(2, i => {
       if i == 0 { _ = answer(ann, id, "accept") } else { put_person(chief, "ann", "Lima") }
@@ -102,7 +105,7 @@ test "asking again leaves no offer open if it races the last acceptance or a lim
         () => if fills_panel {
           answer(referees["cy"], id, "accept")
         } else {
-          referees["ann"].put("/me/availability", `{"limit":0}`)
+          set_availability(referees["ann"], limit: 0)
         },
       ),
     )

@@ -2,8 +2,8 @@
 import server/scenarios { Reply, TestClient, day, kill, start, wait }
 import ./support/openings { after_first_round, fill_second_round, with_journal }
 import ./support/scene {
-  answer, at_stage, candidate, enter, manuscript_form, new_referee, newcomer, put_person, report,
-  reports_at, revise, try_revising,
+  answer, at_stage, candidate, enroll_with_account, enter, manuscript_form, put_person, report,
+  reports_at, revise, set_availability, try_revising,
 }
 
 with scenarios
@@ -45,7 +45,7 @@ test "a revision closes the earlier round, and starts with an empty panel" {
 test "a revision that's refused changes nothing" {
   after_first_round((chief, first, _) => {
     before = chief.get("/manuscripts").body
-    expect try_revising(chief, first, seats: 0).status() == 400
+    expect try_revising(chief, first, panel_size: 0).status() == 400
     expect try_revising(chief, first, ["nobody"]).text_at("error") == "unknown_person"
     expect chief.get("/manuscripts").body == before
   })
@@ -85,7 +85,7 @@ test "a revision's authors become coauthors on its day, and correcting it keeps 
 
 test "a review that a revision takes back makes room for the new round" {
   with_journal(chief => {
-    ann = new_referee(chief, "ann", ["bees"], limit: 1)
+    ann = enroll_with_account(chief, "ann", ["bees"], limit: 1)
     first = enter(chief, ["zed"], ["bees"], 1)
     expect answer(ann, first, "accept").status() == 204
     expect at_stage(chief, revise(chief, first), "offered") == ["ann"]
@@ -166,7 +166,7 @@ test "a returning referee is asked despite their other offers, but not at their 
   has_accepted = each(false, true)
   after_first_round((chief, first, referees) => {
     ann = referees["ann"]
-    expect ann.put("/me/availability", `{"limit":1}`).status() == 200
+    expect set_availability(ann, limit: 1).status() == 200
     expect chief.put("/referees/ann/subjects", `{"subjects":["bees","cats"]}`).status() == 200
     other = enter(chief, ["zed"], ["cats"], 2)
     if has_accepted { expect answer(ann, other, "accept").status() == 204 }
@@ -195,9 +195,9 @@ test "a returning referee isn't asked about a round that their colleague has joi
 
 test "a returning referee who was paused is asked when the offers next fall short" {
   after_first_round((chief, first, referees) => {
-    expect referees["ann"].put("/me/availability", `{"limit":3,"is_paused":true}`).status() == 200
+    expect set_availability(referees["ann"], limit: 3, is_paused: true).status() == 200
     second = revise(chief, first)
-    expect referees["ann"].put("/me/availability", `{"limit":3,"is_paused":false}`).status() == 200
+    expect set_availability(referees["ann"], limit: 3, is_paused: false).status() == 200
     expect chief.post("/manuscripts/{second}/advance", "").status() == 200
     expect at_stage(chief, second, "offered") == ["bo", "di", "ed", "flo"]
 
@@ -252,7 +252,7 @@ test "someone who dropped out of one round isn't asked about a later one, though
 
 test "an earlier round's author has a conflict, but their colleague doesn't" {
   after_first_round((chief, first, _) => {
-    _ = newcomer(chief, "zed", ["bees"])
+    _ = enroll_with_account(chief, "zed", ["bees"], limit: 3, earlier: none)
     put_person(chief, "yan", "Quito")
     second = revise(chief, first, ["yan"])
     put_person(chief, "di", "zed lab")

@@ -4,8 +4,8 @@ import server/scenarios { TestClient, anonymous }
 import server/two_worlds
 import ./support/openings { with_server }
 import ./support/scene {
-  answer, at_stage, enroll, enter, identify, link_account, log_in, new_referee, put_person,
-  reinvite, report, revise, sign_up, try_revising,
+  Answers, answer, at_stage, enroll_with_account, enter, identify, log_in, put_person, reinvite,
+  report, revise, try_revising,
 }
 
 with scenarios
@@ -16,8 +16,9 @@ type Ending = accepts | declines | is_removed | has_a_conflict
 // its other referees: one with an offer, one who has accepted, an author and a stranger.
 fn manuscript_with_outsiders(chief: TestClient) -> (Text, List<TestClient>) {
   put_person(chief, "zed", "Lima")
-  (bo, cy) = (new_referee(chief, "bo", ["bees"]), new_referee(chief, "cy", ["bees"]))
-  author = new_referee(chief, "author", ["bees"])
+  bo = enroll_with_account(chief, "bo", ["bees"])
+  cy = enroll_with_account(chief, "cy", ["bees"])
+  author = enroll_with_account(chief, "author", ["bees"])
   id = enter(chief, ["zed", "author"], ["bees"], 4)
   expect answer(cy, id, "accept").status() == 204
   (id, [bo, cy, author, anonymous()])
@@ -43,8 +44,9 @@ test "nobody else can tell that a referee has reported, not even on the same pan
   two_worlds.run(with_server, worlds => {
     chief = log_in("chief")
     put_person(chief, "zed", "Lima")
-    (ann, bo) = (new_referee(chief, "ann", ["bees"]), new_referee(chief, "bo", ["bees"]))
-    author = new_referee(chief, "author", ["bees"])
+    ann = enroll_with_account(chief, "ann", ["bees"])
+    bo = enroll_with_account(chief, "bo", ["bees"])
+    author = enroll_with_account(chief, "author", ["bees"])
     id = enter(chief, ["zed", "author"], ["bees"], 2)
     for referee in [ann, bo] { expect answer(referee, id, "accept").status() == 204 }
     expect not bo.get("/me/offers/{id}").body.contains("ann")
@@ -58,7 +60,7 @@ test "nobody else on a revision can tell that a referee reported on the earlier 
   set_time_limit(5m)
   two_worlds.run(with_server, worlds => {
     chief = log_in("chief")
-    ann = new_referee(chief, "ann", ["bees"])
+    ann = enroll_with_account(chief, "ann", ["bees"])
     (first, outsiders) = manuscript_with_outsiders(chief)
     expect answer(ann, first, "accept").status() == 204
     expect report(outsiders[1], first).status() == 204
@@ -78,7 +80,7 @@ test "nobody else can tell that a referee was asked" {
   two_worlds.run(with_server, worlds => {
     chief = log_in("chief")
     (id, outsiders) = manuscript_with_outsiders(chief)
-    ann = new_referee(chief, "ann", ["bees"])
+    ann = enroll_with_account(chief, "ann", ["bees"])
     _ = worlds.secretly(owner: ann, outsiders, () => chief.post("/manuscripts/{id}/advance", ""))
     pry(outsiders, id)
   })
@@ -88,7 +90,7 @@ test "nobody else can tell that a referee was asked again" {
   set_time_limit(5m)
   two_worlds.run(with_server, worlds => {
     chief = log_in("chief")
-    ann = new_referee(chief, "ann", ["bees"])
+    ann = enroll_with_account(chief, "ann", ["bees"])
     (id, outsiders) = manuscript_with_outsiders(chief)
     expect answer(ann, id, "decline").status() == 204
     _ = worlds.secretly(owner: ann, outsiders, () => reinvite(chief, id, "ann"))
@@ -101,7 +103,7 @@ test "nobody else can tell what became of a referee's offer" {
   ending = each(Ending.all)
   two_worlds.run(with_server, worlds => {
     chief = log_in("chief")
-    ann = new_referee(chief, "ann", ["bees"])
+    ann = enroll_with_account(chief, "ann", ["bees"])
     (id, outsiders) = manuscript_with_outsiders(chief)
     _ = worlds.secretly(owner: ann, outsiders, () => match ending {
       :accepts => answer(ann, id, "accept")
@@ -122,10 +124,7 @@ test "those whom an answer affects can't tell whose it was" {
     chief = log_in("chief")
     put_person(chief, "zed", "Lima")
     [ann, bo, cy, di] = ["ann", "bo", "cy", "di"].map(name => {
-      enroll(chief, name, ["bees"], acceptances: 1)
-      client = sign_up(name)
-      expect link_account(chief, name, name).status() == 200
-      client
+      enroll_with_account(chief, name, ["bees"], earlier: Answers { accepted: 1, refused: 1 })
     }) else panic("there are four")
 
     id = enter(chief, ["zed"], ["bees"], 1)

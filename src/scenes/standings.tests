@@ -1,7 +1,9 @@
 // What editors are told about why people were passed over.
 import server/scenarios
 import ./support/openings { with_journal }
-import ./support/scene { answer, enroll, enter, new_referee, put_coauthors, put_person }
+import ./support/scene {
+  answer, enroll, enroll_with_account, enter, put_coauthors, put_person, set_availability,
+}
 
 with scenarios
 
@@ -14,11 +16,9 @@ test "editors see where each expert stands" {
     put_person(chief, "colleague", "Lima")
     enroll(chief, "full", ["bees"], limit: 0)
     enroll(chief, "unrelated", ["cats"])
-    expect new_referee(chief, "away", ["bees"])
-        .put("/me/availability", `{"limit":1,"is_paused":true}`)
-        .status()
-      == 200
-    ann = new_referee(chief, "ann", ["ants"])
+    away = enroll_with_account(chief, "away", ["bees"])
+    expect set_availability(away, limit: 1, is_paused: true).status() == 200
+    ann = enroll_with_account(chief, "ann", ["ants"])
     enroll(chief, "ant-man", ["ants"])
     id = enter(chief, ["zed", "writer"], ["ants", "bees"], 1)
     expect answer(ann, id, "accept").status() == 204

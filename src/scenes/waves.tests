@@ -2,7 +2,8 @@
 import server/scenarios { TestClient, day, hour, minute, wait }
 import ./support/openings { with_journal }
 import ./support/scene {
-  answer, at_stage, enroll, enter, log_in, manuscript_form, new_referee, newcomer, put_person,
+  Answers, answer, at_stage, enroll, enroll_with_account, enter, log_in, manuscript_form,
+  put_person, set_availability,
 }
 
 with scenarios
@@ -44,16 +45,17 @@ test "a wave prefers those who meet more needs, then those asked less, then the 
   with_journal(chief => {
     // Each is sure enough that any two of them make a wave. Their ids would rank them the other
     // way.
-    enroll(chief, "a-unlikely", ["bees"], acceptances: 2)
-    enroll(chief, "b-asked", ["bees", "cats"], acceptances: 20)
-    enroll(chief, "c-likely", ["bees"], acceptances: 5)
-    enroll(chief, "d-likely", ["bees"], acceptances: 5)
+    (likely, keen) = (Answers { accepted: 5, refused: 1 }, Answers { accepted: 20, refused: 1 })
+    enroll(chief, "a-unlikely", ["bees"])
+    enroll(chief, "b-asked", ["bees", "cats"], earlier: keen)
+    enroll(chief, "c-likely", ["bees"], earlier: likely)
+    enroll(chief, "d-likely", ["bees"], earlier: likely)
     expect at_stage(chief, enter(chief, ["zed"], ["cats"], 1), "offered") == ["b-asked"]
     expect at_stage(chief, enter(chief, ["zed"], ["bees"], 1), "offered")
       == ["c-likely", "d-likely"]
 
-    for id in ["ant1", "ant2"] { enroll(chief, id, ["ants"], acceptances: 20) }
-    for id in ["dog1", "dog2"] { enroll(chief, id, ["dogs"], acceptances: 20) }
+    for id in ["ant1", "ant2"] { enroll(chief, id, ["ants"], earlier: keen) }
+    for id in ["dog1", "dog2"] { enroll(chief, id, ["dogs"], earlier: keen) }
     for id in ["wide1", "wide2"] { enroll(chief, id, ["ants", "dogs", "eels"]) }
     expect at_stage(chief, enter(chief, ["zed"], ["eels"], 1), "offered") == ["wide1", "wide2"]
     expect at_stage(chief, enter(chief, ["zed"], ["ants", "dogs"], 1), "offered")
@@ -65,7 +67,7 @@ test "an offer counts against its referee for a year, however it ended" {
   is_over = each(false, true)
   with_journal(chief => {
     // One id begins with another, and their counts mustn't mix.
-    ann = new_referee(chief, "ann", ["ants", "bees"], limit: 5)
+    ann = enroll_with_account(chief, "ann", ["ants", "bees"], limit: 5)
     enroll(chief, "anna", ["bees"])
     enroll(chief, "bo", ["bees"])
     (reviewed, closed) = (enter(chief, ["zed"], ["ants"], 1), enter(chief, ["zed"], ["ants"], 1))
@@ -97,7 +99,8 @@ type Fall =
 
 test "a decline opens the next wave, and lowers the referee's chance" {
   with_journal(chief => {
-    (ann, di) = (new_referee(chief, "ann", ["bees"]), new_referee(chief, "di", ["bees"]))
+    ann = enroll_with_account(chief, "ann", ["bees"])
+    di = enroll_with_account(chief, "di", ["bees"])
     for id in ["bo", "cy"] { enroll(chief, id, ["bees"]) }
     id = enter(chief, ["zed"], ["bees"], 1)
     expect answer(di, id, "accept").status() == 404 and di.get("/me/offers/{id}").status() == 404
@@ -112,10 +115,13 @@ test "a decline opens the next wave, and lowers the referee's chance" {
 
 test "a chance that falls because of another manuscript opens the next wave" {
   with_journal(chief => {
-    ann = newcomer(chief, "ann", ["bees", "cats"])
-    for id in ["bo", "cy"] { _ = newcomer(chief, id, ["bees"]) }
+    ann = enroll_with_account(chief, "ann", ["bees", "cats"], limit: 3, earlier: none)
+    for id in ["bo", "cy"] {
+      _ = enroll_with_account(chief, id, ["bees"], limit: 3, earlier: none)
+    }
+
     (a, b) = (enter(chief, ["zed"], ["bees"], 1), enter(chief, ["zed"], ["cats"], 1))
-    _ = newcomer(chief, "di", ["bees"])
+    _ = enroll_with_account(chief, "di", ["bees"], limit: 3, earlier: none)
     expect chief.get("/manuscripts/{a}/candidates").text_at("items.3.standing") == "in_reserve"
 
     expect answer(ann, b, "decline").status() == 204
@@ -131,13 +137,14 @@ test "a wave is opened whatever made a chance fall" {
   has_accepted = cause is not :declines | :stays_silent
   with_journal(chief => {
     put_person(chief, "yan", "Quito")
-    ann = newcomer(chief, "ann", ["bees", "cats"])
+    ann = enroll_with_account(chief, "ann", ["bees", "cats"], limit: 3, earlier: none)
     other = enter(chief, ["yan"], ["cats"], 1)
     if has_accepted { expect answer(ann, other, "accept").status() == 204 }
     wait(14 * day - minute)
 
     // Ann and Bo are just enough.
-    enroll(chief, "bo", ["bees"], acceptances: if has_accepted { 2 } else { 5 })
+    accepted = if has_accepted { 2 } else { 5 }
+    enroll(chief, "bo", ["bees"], earlier: Answers { accepted, refused: 1 })
     id = enter(chief, ["zed"], ["bees"], 1)
     enroll(chief, "cy", ["bees"])
     expect chief.post("/manuscripts/{id}/advance", "").int_at("open_offers") == 2
@@ -160,12 +167,12 @@ test "a wave is opened whatever made a chance fall" {
 
 test "a manuscript with too few referees tries again within the hour, or when an editor asks" {
   with_journal(chief => {
-    ann = new_referee(chief, "ann", ["bees"])
-    expect ann.put("/me/availability", `{"limit":2,"is_paused":true}`).status() == 200
+    ann = enroll_with_account(chief, "ann", ["bees"])
+    expect set_availability(ann, limit: 2, is_paused: true).status() == 200
     id = enter(chief, ["zed"], ["bees"], 1)
     expect at_stage(chief, id, "offered").is_empty()
 
-    expect ann.put("/me/availability", `{"limit":2,"is_paused":false}`).status() == 200
+    expect set_availability(ann, limit: 2, is_paused: false).status() == 200
     wait(hour + minute)
     expect at_stage(chief, id, "offered") == ["ann"]
 

@@ -2,7 +2,7 @@
 // simulated network, disk and clock.
 import server/scenarios { TestClient }
 import /src/main
-import ./scene { answer, at_stage, enter, log_in, newcomer, put_person, report, revise }
+import ./scene { answer, at_stage, enroll_with_account, enter, log_in, put_person, report, revise }
 
 pub fn with_server(steps: fn()) {
   scenarios.run(main.main, settings: scene.chief_settings, steps)
@@ -17,12 +17,19 @@ pub fn with_journal(steps: fn(TestClient)) {
   })
 }
 
-// Runs the steps once a paper with two seats has been offered to Ann, Bo and Cy, the only referees.
-// The steps are given the chief, the paper's id and the referees.
+// Adds referees who know bees, and have a limit of 3 and no earlier answers.
+fn enroll_experts(chief: TestClient, names: [Str], edit referees: Map<Text, TestClient>) {
+  for name in names {
+    referees[name] = enroll_with_account(chief, name, ["bees"], limit: 3, earlier: none)
+  }
+}
+
+// Runs the steps once a manuscript with two seats has been offered to Ann, Bo and Cy, the only
+// referees. The steps are given the chief, the manuscript's id and the referees.
 pub fn after_first_wave(steps: fn(TestClient, Str, Map<Text, TestClient>)) {
   with_journal(chief => {
     var referees = Map<Text, TestClient>()
-    for name in ["ann", "bo", "cy"] { referees[name] = newcomer(chief, name, ["bees"]) }
+    enroll_experts(chief, ["ann", "bo", "cy"], edit referees)
     steps(chief, enter(chief, ["zed"], ["bees"], 2), referees)
   })
 }
@@ -32,7 +39,7 @@ pub fn after_first_wave(steps: fn(TestClient, Str, Map<Text, TestClient>)) {
 pub fn after_first_round(steps: fn(TestClient, Str, Map<Text, TestClient>)) {
   with_journal(chief => {
     var referees = Map<Text, TestClient>()
-    for name in ["ann", "bo", "cy"] { referees[name] = newcomer(chief, name, ["bees"]) }
+    enroll_experts(chief, ["ann", "bo", "cy"], edit referees)
     id = enter(chief, ["zed"], ["bees"], 2)
     expect answer(referees["cy"], id, "decline").status() == 204
     for name in ["ann", "bo"] {
@@ -40,7 +47,7 @@ pub fn after_first_round(steps: fn(TestClient, Str, Map<Text, TestClient>)) {
       expect report(referees[name], id, "{name} on round 1").status() == 204
     }
 
-    for name in ["di", "ed", "flo", "gus"] { referees[name] = newcomer(chief, name, ["bees"]) }
+    enroll_experts(chief, ["di", "ed", "flo", "gus"], edit referees)
     steps(chief, id, referees)
   })
 }

@@ -10,6 +10,8 @@ pub fn until(when: Str) -> Duration {
   (time.parse("{when}:00Z") else panic("that's a time")) - Clock.now()
 }
 
+// ## Accounts
+
 pub fn sign_up(name: Str) -> TestClient {
   as_user(name).with_login(anonymous().post("/join", "name={name}&password={name}+password", :form))
 }
@@ -33,6 +35,8 @@ pub fn identify(chief: TestClient, name: Str, person: Str?) -> Reply {
   )
 }
 
+// ## People and referees
+
 pub fn put_person(editor: TestClient, id: Str, workplace: Str) {
   workplaces: List<Text> = [workplace]
   body = json.object().put("name", "Dr {id}").put("workplaces", workplaces).finish()
@@ -44,53 +48,64 @@ pub fn put_coauthors(editor: TestClient, people: List<Text>, on: Str) {
   expect editor.post("/coauthorships", body).status() == 204
 }
 
-// Enrolls a referee who works alone and has no account. They've refused once before, so with two
-// acceptances their chance is a half.
+// How a referee answered before they were enrolled.
+pub data Answers { accepted: Int, refused: Int }
+
+const even_chance = Answers { accepted: 2, refused: 1 }
+
+// Enrolls a referee who works alone, at "{id} lab". Their chance is 500 in a thousand by default,
+// and 334 with `earlier: none`.
 pub fn enroll(
   editor: TestClient,
   id: Str,
   subjects: List<Text>,
   limit: Int = 2,
-  acceptances: Int = 2,
+  earlier: Answers? = even_chance,
 ) {
   put_person(editor, id, "{id} lab")
-  body = json.object()
-    .put("person", id)
-    .put("subjects", subjects)
-    .put("limit", limit)
-    .put("earlier_acceptances", acceptances)
-    .put("earlier_refusals", 1)
-    .finish()
+  var form = json.object().put("person", id).put("subjects", subjects).put("limit", limit)
+  if earlier is some(it) {
+    form = form.put("earlier_acceptances", it.accepted).put("earlier_refusals", it.refused)
+  }
 
-  expect editor.post("/referees", body).status() == 201
+  expect editor.post("/referees", form.finish()).status() == 201
+}
+
+// Also gives them an account, and returns them signed in.
+pub fn enroll_with_account(
+  editor: TestClient,
+  id: Str,
+  subjects: List<Text>,
+  limit: Int = 2,
+  earlier: Answers? = even_chance,
+) -> TestClient {
+  referee = sign_up(id)
+  enroll(editor, id, subjects, limit, earlier)
+  expect link_account(editor, id, id).status() == 200
+  referee
+}
+
+pub fn set_availability(referee: TestClient, limit: Int, is_paused: Bool? = none) -> Reply {
+  var form = json.object().put("limit", limit)
+  if is_paused is some(said) { form = form.put("is_paused", said) }
+  referee.put("/me/availability", form.finish())
 }
 
 pub fn link_account(editor: TestClient, id: Str, name: Str) -> Reply {
   editor.put("/referees/{id}/account", json.object().put("name", name).finish())
 }
 
-// Enrolls a referee, and returns them signed in.
-pub fn new_referee(
-  editor: TestClient,
-  id: Str,
-  subjects: List<Text>,
-  limit: Int = 2,
-) -> TestClient {
-  referee = sign_up(id)
-  enroll(editor, id, subjects, limit)
-  expect link_account(editor, id, id).status() == 200
-  referee
+// `verb` is "accept" or "decline".
+pub fn answer(referee: TestClient, id: Str, verb: Str) -> Reply {
+  referee.post("/me/offers/{id}/{verb}", "")
 }
 
-// The same for one who has no earlier answers, and a limit of 3.
-pub fn newcomer(editor: TestClient, id: Str, subjects: List<Text>) -> TestClient {
-  referee = sign_up(id)
-  put_person(editor, id, "{id} lab")
-  body = json.object().put("person", id).put("subjects", subjects).put("limit", 3).finish()
-  expect editor.post("/referees", body).status() == 201
-  expect link_account(editor, id, id).status() == 200
-  referee
+pub fn report(referee: TestClient, id: Str, comments: Str = "Sound.") -> Reply {
+  body = json.object().put("recommendation", "minor_revision").put("comments", comments).finish()
+  referee.post("/me/offers/{id}/report", body)
 }
+
+// ## Manuscripts
 
 pub fn manuscript_form(authors: List<Text>, subjects: List<Text>, panel_size: Int) -> Text {
   json.object()
@@ -123,9 +138,10 @@ pub fn try_revising(
   editor: TestClient,
   id: Str,
   authors: List<Text> = ["zed"],
-  seats: Int = 2,
+  subjects: List<Text> = ["bees"],
+  panel_size: Int = 2,
 ) -> Reply {
-  editor.post("/manuscripts/{id}/revise", manuscript_form(authors, ["bees"], seats))
+  editor.post("/manuscripts/{id}/revise", manuscript_form(authors, subjects, panel_size))
 }
 
 // Revises a manuscript, and returns the id of the new round.
@@ -136,7 +152,7 @@ pub fn revise(
   subjects: List<Text> = ["bees"],
   panel_size: Int = 2,
 ) -> Text {
-  reply = editor.post("/manuscripts/{id}/revise", manuscript_form(authors, subjects, panel_size))
+  reply = try_revising(editor, id, authors, subjects, panel_size)
   expect reply.status() == 201
   reply.text_at("id")
 }
@@ -144,6 +160,8 @@ pub fn revise(
 pub fn reinvite(editor: TestClient, id: Str, referee: Str) -> Reply {
   editor.post("/manuscripts/{id}/referees/{referee}/reinvite", "")
 }
+
+// ## What's shown
 
 // The referees whose invitation to review the manuscript is at this stage.
 pub fn at_stage(editor: TestClient, id: Str, stage: Str) -> List<Text> {
@@ -168,16 +186,6 @@ pub fn candidate(editor: TestClient, id: Str, referee: Str, field: Str) -> Text 
   }
 
   panic("they aren't a candidate")
-}
-
-// `verb` is "accept" or "decline".
-pub fn answer(referee: TestClient, id: Str, verb: Str) -> Reply {
-  referee.post("/me/offers/{id}/{verb}", "")
-}
-
-pub fn report(referee: TestClient, id: Str, comments: Str = "Sound.") -> Reply {
-  body = json.object().put("recommendation", "minor_revision").put("comments", comments).finish()
-  referee.post("/me/offers/{id}/report", body)
 }
 
 // The round and the comments of each report in a list of earlier ones.
