@@ -1,7 +1,7 @@
 // Signing in, and what the chief says about accounts.
-import server/scenarios { anonymous }
+import server/scenarios { anonymous, kill, start }
 import ./support/openings { with_server }
-import ./support/scene { identify, log_in, new_editor, put_person, sign_up }
+import ./support/scene { enroll_with_account, identify, log_in, new_editor, put_person, sign_up }
 
 with scenarios
 
@@ -43,5 +43,18 @@ test "a new password replaces the old one" {
     expect sign_up("ann").post("/password", body).status() == 200
     expect anonymous().post("/login", "name=ann&password=ann+password", :form).status() == 401
     expect anonymous().post("/login", "name=ann&password=a+better+password", :form).status() == 200
+  })
+}
+
+test "logging out ends that session alone, even after a restart" {
+  with_server(() => {
+    first = enroll_with_account(log_in("chief"), "ann", ["bees"], limit: 3, earlier: none)
+    second = log_in("ann")
+    expect first.post("/logout", "").status() == 204
+    expect first.get("/me").status() == 401 and second.get("/me").status() == 200
+
+    kill()
+    start([])
+    expect first.get("/me").status() == 401 and second.get("/me").status() == 200
   })
 }

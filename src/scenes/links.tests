@@ -106,3 +106,19 @@ test "only the chief links a referee who has reported, but any editor makes a fi
     expect di.get("/me").text_at("person") == "di"
   })
 }
+
+test "any editor links a referee whose link was removed, if they've never reported" {
+  with_journal(chief => {
+    ann = enroll_with_account(chief, "ann", ["bees"], limit: 3, earlier: none)
+    id = enter(chief, ["zed"], ["bees"], 1)
+    expect answer(ann, id, "accept").status() == 204
+    expect set_availability(ann, limit: 3, is_paused: true).status() == 200
+    expect chief.delete("/referees/ann/account").status() == 200
+
+    newer = sign_up("ann2")
+    linked = link_account(new_editor(chief, "ed"), "ann", "ann2")
+    expect linked.status() == 200
+    expect linked.json_at("is_paused") == "true" and linked.int_at("open_reviews") == 1
+    expect report(ann, id).status() == 403 and report(newer, id).status() == 204
+  })
+}

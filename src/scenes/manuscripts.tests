@@ -43,3 +43,23 @@ test "closing a manuscript frees its referees and keeps its reports" {
     expect chief.post("/manuscripts/{id}/advance", "").text_at("error") == "closed"
   })
 }
+
+test "a correction clears an abstract or a link that it leaves out" {
+  with_journal(chief => {
+    ann = enroll_with_account(chief, "ann", ["bees"], limit: 3, earlier: none)
+    fields = `"title":"Bees","authors":["zed"],"subjects":["bees"],"panel_size":1`
+    extras = `"abstract":"We counted.","link":"https://example.org/a.pdf"`
+    id = chief.post("/manuscripts", "\{{fields},{extras}}").text_at("id")
+    expect answer(ann, id, "accept").status() == 204
+    review = ann.get("/me/offers/{id}")
+    expect review.text_at("abstract") == "We counted."
+    expect review.text_at("link") == "https://example.org/a.pdf"
+
+    expect chief.put("/manuscripts/{id}", "\{{fields}}").status() == 200
+    for shown in [ann.get("/me/offers/{id}"), chief.get("/manuscripts/{id}")] {
+      expect shown.text_at("abstract") == "" and not shown.body.contains(`"link"`)
+    }
+
+    expect at_stage(chief, id, "accepted") == ["ann"]
+  })
+}

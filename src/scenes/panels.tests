@@ -1,7 +1,10 @@
 // When a panel is complete.
 import server/scenarios { wait }
 import ./support/openings { with_journal }
-import ./support/scene { answer, at_stage, enroll, enroll_with_account, enter }
+import ./support/scene {
+  answer, at_stage, candidate, enroll, enroll_with_account, enter, manuscript_form, put_person,
+  report,
+}
 
 with scenarios
 
@@ -37,5 +40,45 @@ test "a panel isn't complete once its reader turns out not to know the subject" 
     expect chief.get("/manuscripts/{id}").json_at("subjects_without_reader") == `["bees"]`
     wait(5s)
     expect at_stage(chief, id, "offered") == ["bo"]
+  })
+}
+
+test "a reader keeps their seat when the subject is corrected to one that they don't know" {
+  with_journal(chief => {
+    ann = enroll_with_account(chief, "ann", ["bees"], limit: 3, earlier: none)
+    bo = enroll_with_account(chief, "bo", ["ants"], limit: 3, earlier: none)
+    id = enter(chief, ["zed"], ["bees"], 2)
+    expect answer(ann, id, "accept").status() == 204
+
+    corrected = chief.put("/manuscripts/{id}", manuscript_form(["zed"], ["ants"], 2))
+    expect corrected.json_at("panel") == `["ann"]` and corrected.int_at("empty_seats") == 1
+    expect corrected.json_at("subjects_without_reader") == `["ants"]`
+    expect chief.get("/manuscripts/{id}/candidates").int_at("items.size") == 1
+    expect candidate(chief, id, "bo", "standing") == "offered"
+
+    expect answer(bo, id, "accept").status() == 204
+    shown = chief.get("/manuscripts/{id}")
+    expect shown.text_at("status") == "complete" and shown.json_at("panel") == `["ann","bo"]`
+  })
+}
+
+test "a closed manuscript's panel follows today's records" {
+  with_journal(chief => {
+    ann = enroll_with_account(chief, "ann", ["bees"], limit: 3, earlier: none)
+    id = enter(chief, ["zed"], ["bees"], 1)
+    expect answer(ann, id, "accept").status() == 204 and report(ann, id).status() == 204
+    expect chief.post("/manuscripts/{id}/close", "").status() == 200
+
+    put_person(chief, "ann", "Lima")
+    shown = chief.get("/manuscripts/{id}")
+    expect shown.text_at("status") == "closed" and shown.json_at("panel") == "[]"
+    expect shown.int_at("empty_seats") == 1
+    expect shown.json_at("subjects_without_reader") == `["bees"]`
+    expect shown.text_at("invitations.0.stage") == "reported"
+    expect shown.text_at("invitations.0.report.comments") == "Sound."
+    expect shown.text_at("invitations.0.conflict.kind") == "colleague"
+
+    put_person(chief, "ann", "Oslo")
+    expect chief.get("/manuscripts/{id}").json_at("panel") == `["ann"]`
   })
 }
