@@ -1,12 +1,12 @@
 // How two people's coauthorships are recorded, counted and removed.
 import json
 import server/scenarios { TestClient }
+import ./support/coauthor_model { Coauthorships, Pair, pairs }
 import ./support/openings { with_journal, with_server }
 import ./support/scene {
   at_stage, enroll, enroll_with_account, enter, list_authors, log_in, manuscript_form,
   put_coauthors, put_person,
 }
-import ./support/tally { Tally }
 
 with scenarios
 
@@ -140,14 +140,12 @@ type Step =
   | close(u8)
   | remove(u8)
 
-type Pair = (Text, Text)
 data Manuscript { id: Text, pairs: List<Pair> }
 
 data Records {
   chief: TestClient,
-  papers: List<(Pair, Text)> = [],
   open: List<Manuscript> = [],
-  tallies: Map<(Pair, Text), Tally> = Map(),
+  model: Coauthorships = Coauthorships {},
 }
 
 fn play(steps: [Step]) {
@@ -168,63 +166,53 @@ fn authors(without: Who?) -> List<Text> {
   found
 }
 
-fn pairs(without: Who?) -> List<Pair> {
-  ids = authors(without)
-  ids.flat_map(one => ids.filter(other => one < other).map(other => (one, other)))
-}
-
 fn Records.take_step(edit self, step: Step) {
   match step {
     :add(without, day) => {
       put_coauthors(@chief, authors(without), days[day])
-      for pair in pairs(without) { @record(pair, days[day], none) }
+      for pair in pairs(authors(without)) { @model.record(pair, days[day], none) }
     }
     :enter(without) => {
       id = enter(@chief, authors(without), ["bees"], 1)
-      @open.push(Manuscript { id, pairs: pairs(without) })
-      for pair in pairs(without) { @record(pair, today, id) }
+      @open.push(Manuscript { id, pairs: pairs(authors(without)) })
+      for pair in pairs(authors(without)) { @model.record(pair, today, id) }
     }
     :correct(pick, without) => if not @open.is_empty() { @correct(pick % @open.size, without) }
     :close(pick) => if not @open.is_empty() {
       closed = @open.remove(pick % @open.size)
       expect @chief.post("/manuscripts/{closed.id}/close", "").status() == 200
     }
-    :remove(pick) => if not @papers.is_empty() { @remove(pick % @papers.size) }
+    :remove(pick) => @remove(pick)
   }
-}
-
-fn Records.record(edit self, pair: Pair, on: Str, manuscript: Str?) {
-  if @tallies.get_or_insert((pair, on), Tally {}).record(manuscript) { @papers.push((pair, on)) }
 }
 
 fn Records.correct(edit self, at: Int, without: Who?) {
   (id, form) = (copy @open[at].id, manuscript_form(authors(without), ["bees"], 1))
   expect @chief.put("/manuscripts/{id}", form).status() == 200
-  for pair in pairs(without) {
-    if not @open[at].pairs.has(pair) { @record(pair, today, id) }
+  for pair in pairs(authors(without)) {
+    if not @open[at].pairs.has(pair) { @model.record(pair, today, id) }
   }
 
-  @open[at].pairs = pairs(without)
+  @open[at].pairs = pairs(authors(without))
 }
 
-// Two authors of an open manuscript have to be left a paper on its day.
-fn Records.remove(edit self, at: Int) {
-  (pair, on) = @papers[at]
+fn Records.remove(edit self, pick: Int) {
+  recorded = @model.list()
+  if recorded.is_empty() { return }
+
+  mistake = recorded[pick % recorded.size]
+  (pair, on) = (mistake.pair, mistake.on)
   joint = @open.filter(it => on == today and it.pairs.has(pair)).map(it => it.id)
-  is_needed = not joint.is_empty() and @papers.count(paper => paper == (pair, on)) == 1
-  (one, other) = if at % 2 == 0 { pair } else { (pair.1, pair.0) }
-  expect @chief.delete("/coauthorships/{one}/{other}?on={on}").status()
-    == if is_needed { 409 } else { 204 }
-  if is_needed { return }
-
-  @tallies[(pair, on)].remove(joint)
-  _ = @papers.remove(at)
+  (one, other) = if pick % 2 == 0 { pair } else { (pair.1, pair.0) }
+  reply = @chief.delete("/coauthorships/{one}/{other}?on={on}")
+  is_removed = @model.remove(mistake, joint)
+  expect reply.status() == if is_removed { 204 } else { 409 }
 }
 
-// The days of the papers that these two wrote together, latest first.
+// The day of each of their coauthorships, latest first.
 fn Records.days_of(self, one: Str, other: Str) -> List<Text> {
-  shared = @papers.filter(((pair, _)) => pair == (one, other) or pair == (other, one))
-  shared.map(((_, on)) => on).sorted().reversed()
+  shared = @model.list().filter(it => it.pair == (one, other) or it.pair == (other, one))
+  shared.map(it => it.on).sorted().reversed()
 }
 
 // Conflicts are judged by `last_on`, which has to be the day of the pair's latest paper.
@@ -238,7 +226,7 @@ fn Records.check(self) {
     expect @chief.get("/people/{person}/coauthors").json_at("items") == "[{expected.join(",")}]"
   }
 
-  for (one, other) in pairs(none) {
+  for (one, other) in pairs(authors(none)) {
     (shown, dates) = (@chief.get("/coauthorships/{other}/{one}"), @days_of(one, other))
     expect shown.status() == if dates.is_empty() { 404 } else { 200 }
     if not dates.is_empty() { expect shown.json_at("dates") == json.encode(dates) }

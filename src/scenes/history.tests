@@ -241,15 +241,13 @@ fn Journal.revise(edit self, at: Int, draft: Draft?) {
 }
 
 fn Journal.remove_coauthorship(edit self, pick: Int) {
-  if @model.coauthorships.is_empty() { return }
+  recorded = @model.coauthorships.list()
+  if recorded.is_empty() { return }
 
-  at = pick % @model.coauthorships.size
-  mistake = @model.coauthorships[at]
-  is_needed = @model.is_needed(mistake)
-  expect @chief.delete("/coauthorships/{mistake.people[0]}/{mistake.people[1]}?on={mistake.on}")
-      .status()
-    == if is_needed { 409 } else { 204 }
-  if not is_needed { @model.remove_coauthorship(at) }
+  mistake = recorded[pick % recorded.size]
+  reply = @chief.delete("/coauthorships/{mistake.pair.0}/{mistake.pair.1}?on={mistake.on}")
+  is_removed = @model.remove_coauthorship(mistake)
+  expect reply.status() == if is_removed { 204 } else { 409 }
 }
 
 fn Journal.set_availability(edit self, who: Str, limit: Int, is_paused: Bool?) {

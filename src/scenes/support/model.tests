@@ -1,6 +1,6 @@
 // A slow, plain model of the journal, written from SPEC.md and NOTES.md. It uses none of the
 // server's code. It doesn't choose waves, but can say whether one is right.
-import ./tally { Tally }
+import ./coauthor_model { Coauthorship, Coauthorships, pairs }
 
 pub data Person {
   lab: Text,
@@ -25,9 +25,6 @@ pub data Paper {
   round: Int = 1,
 }
 
-// One paper by two people, whose ids are in order.
-pub data Coauthorship { people: List<Text>, on: Text }
-
 // The panel lacks this many people who know one of these subjects.
 pub data Need { subjects: List<Text>, people: Int }
 
@@ -35,8 +32,7 @@ pub data Need { subjects: List<Text>, people: Int }
 pub data Model {
   people: Map<Text, Person> = Map(),
   papers: List<Paper> = [],
-  coauthorships: List<Coauthorship> = [],
-  tallies: Map<Coauthorship, Tally> = Map(),
+  coauthorships: Coauthorships = Coauthorships {},
   editor_is: Text? = none,  // the person, for the one editor who isn't the chief
 }
 
@@ -76,41 +72,25 @@ pub fn Model.is_returning(self, paper: Paper, who: Str) -> Bool {
 // ## Conflicts
 
 pub fn Model.write_together(edit self, people: [Text], on: Str, manuscript: Str? = none) {
-  if people.size != 2 { return }
-
-  coauthorship = Coauthorship { people: people.sorted(), on }
-  if @tallies.get_or_insert(coauthorship, Tally {}).record(manuscript) {
-    @coauthorships.push(coauthorship)
-  }
+  for pair in pairs(people) { @coauthorships.record(pair, on, manuscript) }
 }
 
-pub fn Model.remove_coauthorship(edit self, at: Int) {
-  coauthorship = @coauthorships.remove(at)
-  open = @open_like(coauthorship)
-  @tallies[coauthorship].remove(open)
-}
-
-// The open manuscripts by those people, from that day.
-fn Model.open_like(self, coauthorship: Coauthorship) -> List<Text> {
-  same = @papers.filter(paper => {
+// Returns false if the service should refuse.
+pub fn Model.remove_coauthorship(edit self, mistake: Coauthorship) -> Bool {
+  open = @papers.filter(paper => {
     not paper.is_closed
-      and paper.authors.sorted() == coauthorship.people
-      and paper.entered_on == coauthorship.on
+      and pairs(paper.authors).has(mistake.pair)
+      and paper.entered_on == mistake.on
   })
 
-  same.map(paper => paper.id)
-}
-
-// Whether it's all that is left to record an open manuscript.
-pub fn Model.is_needed(self, coauthorship: Coauthorship) -> Bool {
-  @coauthorships.count(it => it == coauthorship) == 1 and not @open_like(coauthorship).is_empty()
+  @coauthorships.remove(mistake, open.map(paper => paper.id))
 }
 
 pub fn Model.has_conflict(self, paper: Paper, who: Str) -> Bool {
   @earlier_rounds(paper).any(it => it.authors.has(who)) or paper.authors.any(author => {
     author == who
       or @people[author].lab == @people[who].lab
-      or @coauthorships.any(it => it.people.has(who) and it.people.has(author))
+      or @coauthorships.list().any(it => it.pair == (who, author) or it.pair == (author, who))
   })
 }
 
