@@ -8,7 +8,7 @@ import server/saved_state { Edit, Tx }
 import server/verbs { Verbs }
 import ./access { Editor }
 import ./candidates { ConflictView }
-import ./corrections
+import ./coauthorships
 import ./names { Label, PersonId }
 import ./paging { Listing, Wanted }
 import ./panel { PanelSize }
@@ -156,8 +156,7 @@ fn save(edit state: State, id: Str, manuscript: Manuscript, now: Moment) {
 
   // Writing this manuscript makes its authors coauthors, whether or not it's ever published.
   on = time.date(manuscript.entered_at)
-  recorded = corrections.relist(edit state, id, on, former_authors, manuscript.authors)
-  state.record_coauthors(manuscript.authors, on, former_authors, recorded)
+  coauthorships.record_manuscript(edit state, id, on, former_authors, manuscript.authors)
   recruiting.recheck_referees(edit state, manuscript.authors, now)
   recruiting.advance(edit state, id, now)
 }

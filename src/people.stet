@@ -5,7 +5,7 @@ import time { Date }
 import server/http { Request, Response }
 import server/verbs { Verbs }
 import ./access { Editor }
-import ./corrections
+import ./coauthorships
 import ./names { Label, Name, PersonId }
 import ./paging { Listing, Wanted }
 import ./recruiting
@@ -98,61 +98,32 @@ fn add_coauthorship(editor: Editor, request: Request, form: CoauthorshipForm) ->
   database.write(request, editor, (state, tx) => {
     coauthors = known(state, "people", form.people)
     error.check(coauthors.size >= 2, "a coauthorship takes two people")
-    state.record_coauthors(coauthors, form.on)
+    coauthorships.record(edit state, coauthors, form.on)
     recruiting.recheck_referees(edit state, coauthors, tx.now)
     http.empty(204)
   })
 }
 
-data SharedPapers is Json { dates: List<Date> }
+data CoauthorshipDates is Json { dates: List<Date> }
 
-fn show_coauthorship(_: Editor, person: PersonId, other: PersonId) -> SharedPapers {
-  dates = database.state().paper_days(person, other)
+fn show_coauthorship(_: Editor, person: PersonId, other: PersonId) -> CoauthorshipDates {
+  dates = coauthorships.days(database.state(), person, other)
   _ = error.found(dates.first())
-  SharedPapers { dates }
+  CoauthorshipDates { dates }
 }
 
-data WhichPaper is http.Query { on: Date? = none }
+data WhichDay is http.Query { on: Date? = none }
 
-// Removes one of the pair's papers. If they have several, the editor has to say which.
 fn remove_coauthorship(
   editor: Editor,
   request: Request,
   person: PersonId,
   other: PersonId,
-  which: WhichPaper,
+  which: WhichDay,
 ) -> Response {
   database.write(request, editor, (state, tx) => {
-    days = state.paper_days(person, other)
-    if which.on is none and days.size > 1 {
-      fail error.conflict(
-        "they have several papers, so give its date as ?on=",
-        code: "several_papers",
-      )
-    }
-
-    on = which.on else error.found(days.first())
-    _ = error.found(days.find(on))
-    state.remove_paper(person, other, on)
-
-    // They have to be left a paper on the day of each open manuscript that they wrote together.
-    (joint, left) = (open_manuscripts_by(state, person, other), state.paper_days(person, other))
-    if not joint.all(((_, day)) => left.has(day)) {
-      fail error.conflict("they're both authors of an open manuscript", code: "joint_manuscript")
-    }
-
-    same_day = joint.filter(((_, day)) => day == on).map(((id, _)) => id)
-    corrections.note_removal(edit state, person, other, on, same_day)
+    coauthorships.remove(edit state, person, other, which.on)
     recruiting.recheck_referees(edit state, [person, other], tx.now)
     http.empty(204)
-  })
-}
-
-// The id and the day of each open manuscript that lists them both.
-fn open_manuscripts_by(state: State, one: Str, other: Str) -> List<(Text, Date)> {
-  state.manuscripts_by(one).filter_map(id => {
-    manuscript = state.manuscript(id)
-    if manuscript.is_closed or not manuscript.authors.has(other) { return none }
-    (id, time.date(manuscript.entered_at))
   })
 }

@@ -2,6 +2,7 @@
 // rule were weakened.
 import time
 import server/saved_state
+import ./coauthorships
 import ./state { Invitation, Manuscript, Person, Referee, Report, Search, Stage }
 
 const today = Moment.from_seconds(1_800_000_000)  // 2027-01-15
@@ -23,7 +24,7 @@ fn journal() -> State {
   }
 
   move(edit state, "colleague", "authors-lab")
-  state.record_coauthors(["author", "coauthor"], time.date(today))
+  coauthorships.record(edit state, ["author", "coauthor"], time.date(today))
   for id in ["ann", "bo", "cy", "colleague", "coauthor", "author"] {
     state.referees.put(id, Referee { subjects: ["bees"], limit: 1, account: "{id}'s account" })
   }
@@ -109,7 +110,7 @@ test "only an editor keeps the records" {
   ) == rule
   expect broken_by(
     "ann's account",
-    state => state.record_coauthors(["author", "coauthor"], time.date(today)),
+    state => coauthorships.record(edit state, ["author", "coauthor"], time.date(today)),
   ) == rule
   expect broken_by(
     "ann's account",
@@ -153,7 +154,7 @@ test "no editor changes their own manuscript" {
 
 test "coauthorship goes both ways" {
   on = time.date(today)
-  expect broken_by("editor", state => state.record_coauthors(["ann", "bo"], on)) == ""
+  expect broken_by("editor", state => coauthorships.record(edit state, ["ann", "bo"], on)) == ""
   expect broken_by("editor", state => state.coauthors.put(("ann", "bo"), on))
     == "coauthorship goes both ways"
 }
@@ -215,8 +216,10 @@ test "no change to the records leaves someone holding a paper that they have a c
   expect broken_by("editor", state => move(edit state, "ann", "author's lab")) == conflict_rule
   expect broken_by("editor", state => move(edit state, "author", "bo's lab")) == conflict_rule
   expect broken_by("editor", state => put_manuscript(edit state, "first", ["ann"])) == conflict_rule
-  expect broken_by("editor", state => state.record_coauthors(["author", "ann"], time.date(today)))
-    == conflict_rule
+  expect broken_by(
+    "editor",
+    state => coauthorships.record(edit state, ["author", "ann"], time.date(today)),
+  ) == conflict_rule
 }
 
 test "nobody has more reviews than their limit" {

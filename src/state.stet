@@ -154,12 +154,10 @@ pub IdentityIndexes is store.Indexes<Text, Text> {
 
 pub type State {
   pub people: store.Table<Text, Person> = store.Table(),
+  // coauthorships.stet keeps these three, and says what they mean. Their names are stored, and in
+  // them a "paper" is a coauthorship.
   pub coauthors: Coauthors = store.Table(),
-  // How many papers two people wrote on each day, apart from the latest one, which `coauthors` has.
-  // The lesser id comes first.
   pub earlier_papers: store.Table<(Text, Text, Date), Size> = store.Table(),
-  // For two people, a day and a manuscript whose paper an editor is free to remove, how many
-  // removals might have been that one. corrections.stet keeps it.
   pub removable_papers: store.Table<(Text, Text, Date, Text), Size> = store.Table(),
   // A referee has the same id as their person.
   pub referees: store.Table<Text, Referee, store.InMemory, RefereeIndexes> = store.Table(),
@@ -421,102 +419,6 @@ pub fn State.set_stage(edit self, manuscript: Str, referee: Str, stage: Stage) {
   var invitation = @invitation(manuscript, referee)
   invitation.stage = stage
   @invitations.put((manuscript, referee), invitation)
-}
-
-// Adds a paper for each two of these people, unless both are among those who are `counted` for it
-// already, or they're a pair who have it `recorded`. An older paper never hides a newer one.
-pub fn State.record_coauthors(
-  edit self,
-  people: [Text],
-  on: Date,
-  counted: [Text] = [],
-  recorded: Set<(Text, Text)> = Set(),
-) {
-  claim identical(self, State {
-    ..old self,
-    coauthors: @coauthors,
-    earlier_papers: @earlier_papers,
-  })
-
-  claim records_pairs(old @coauthors, @coauthors, people, people, counted, on)
-
-  for person in people {
-    spec before = @coauthors
-    for at, other in people {
-      invariant records_pairs(before, @coauthors, [person], people[..at], counted, on)
-
-      if person == other or (counted.has(person) and counted.has(other)) { continue }
-      if @coauthors.get((person, other)) is some(latest) {
-        if person < other and not recorded.has((person, other)) {
-          @add_earlier_paper((person, other, min(latest, on)))
-        }
-
-        if latest >= on { continue }
-      }
-
-      @coauthors.put((person, other), on)
-    }
-  }
-}
-
-// The day of each paper that these two wrote together, latest first.
-pub fn State.paper_days(self, one: Str, other: Str) -> List<Date> {
-  latest = @coauthors.get((one, other)) else return []
-  earlier = @earlier_papers.all().under(in_order(one, other)).reversed().to_list()
-  [latest] + earlier.flat_map((((_, _, on), count)) => List.filled(count, on))
-}
-
-// Forgets one paper that these two wrote on that day, and keeps their others.
-pub fn State.remove_paper(edit self, one: Str, other: Str, on: Date) {
-  days = @paper_days(one, other)
-  (first, second) = in_order(one, other)
-  if days.first() != on {
-    @take_earlier_paper((first, second, on))
-  } else if days.get(1) is some(next) {
-    @take_earlier_paper((first, second, next))
-    @coauthors.put((one, other), next)
-    @coauthors.put((other, one), next)
-  } else {
-    @coauthors.remove((one, other))
-    @coauthors.remove((other, one))
-  }
-}
-
-pub fn in_order(one: Str, other: Str) -> (Text, Text) {
-  if one < other { (one, other) } else { (other, one) }
-}
-
-fn State.add_earlier_paper(edit self, key: (Text, Text, Date)) {
-  @earlier_papers.put(key, (@earlier_papers.get(key) else 0) + 1)
-}
-
-fn State.take_earlier_paper(edit self, key: (Text, Text, Date)) {
-  count = @earlier_papers.get(key) else panic("they have no such paper")
-  if count > 1 { @earlier_papers.put(key, count - 1) } else { @earlier_papers.remove(key) }
-}
-
-// Whether each of `people` is now a coauthor of each of `others`, unless both were `counted`, and
-// no other pair has changed.
-spec fn records_pairs(
-  before: Coauthors,
-  after: Coauthors,
-  people: [Text],
-  others: [Text],
-  counted: [Text],
-  on: Date,
-) -> Bool {
-  every pair: (Text, Text) {
-    is_counted = counted.has(pair.0) and counted.has(pair.1)
-    if people.has(pair.0) and others.has(pair.1) and pair.0 != pair.1 and not is_counted {
-      after.row(pair) == latest_of(before.row(pair), on)
-    } else {
-      after.row(pair) == before.row(pair)
-    }
-  }
-}
-
-spec fn latest_of(recorded: Date?, on: Date) -> Date {
-  if recorded is some(day) and day >= on { day } else { on }
 }
 
 // Whether an edit left the referees alone, and gave none of them a review. The proof of their
