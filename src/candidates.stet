@@ -5,10 +5,11 @@ import server/http { Request }
 import server/verbs { Verbs }
 import ./access { Editor }
 import ./conflicts { Conflict }
+import ./dossiers { Dossier, dossier_at }
 import ./names { Label }
 import ./paging { Listing, Wanted }
 import ./panel { Need }
-import ./recruiting { Paper }
+import ./recruiting
 import ./state { database, Referee, State }
 import ./terms { wrote }
 
@@ -52,18 +53,18 @@ fn page_for(
 
   _ = access.manuscript_for(state, account, id)
   subject = filter.subject.map(name => names.key(name))
-  paper = recruiting.paper_at(state, id, now)
-  needs = paper.needs(state)
+  dossier = dossier_at(state, id, now)
+  needs = dossier.needs(state)
   page = state.referees.all().page(wanted.from, wanted.limit, (person, referee) => {
-    subjects = paper.known_to(referee)
+    subjects = dossier.known_to(referee)
     if subjects.is_empty() or (subject is some(key) and not subjects.has(key)) { return none }
 
-    prospect = paper.prospect(state, person, referee)
+    prospect = recruiting.prospect(state, dossier, person, referee)
     CandidateView {
       referee: person,
-      standing: standing(state, paper, needs, person, referee),
+      standing: standing(state, dossier, needs, person, referee),
       is_returning: prospect.is_returning,
-      conflict: paper.conflict(state, person).map(conflict => conflict_view(conflict)),
+      conflict: dossier.conflict(state, person).map(conflict => conflict_view(conflict)),
       subjects,
       offers_in_past_year: recruiting.recent_offers(state, person, now),
       acceptance_per_thousand: prospect.chance,
@@ -73,8 +74,8 @@ fn page_for(
   Listing { items: page.items, next: page.next }
 }
 
-fn standing(state: State, paper: Paper, needs: [Need], id: Str, referee: Referee) -> Str {
-  match paper.obstacle(state, id, referee) {
+fn standing(state: State, dossier: Dossier, needs: [Need], id: Str, referee: Referee) -> Str {
+  match recruiting.obstacle(state, dossier, id, referee) {
     some(:already_asked(stage)) => stage.name
     some(:conflict(_)) => "conflict"
     some(:paused) => "paused"
@@ -82,7 +83,7 @@ fn standing(state: State, paper: Paper, needs: [Need], id: Str, referee: Referee
     some(:has_other_offers) => "has_other_offers"
     none => {
       could_help = needs.any(need => need.is_served_by(referee.subjects))
-      if could_help and not paper.manuscript.is_closed { "in_reserve" } else { "not_needed" }
+      if could_help and not dossier.manuscript.is_closed { "in_reserve" } else { "not_needed" }
     }
   }
 }

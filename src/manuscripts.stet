@@ -9,6 +9,7 @@ import server/verbs { Verbs }
 import ./access { Editor }
 import ./candidates { ConflictView }
 import ./coauthorships
+import ./dossiers { dossier_at }
 import ./names { Label, PersonId }
 import ./paging { Listing, Wanted }
 import ./panel { PanelSize }
@@ -300,25 +301,25 @@ fn summary(state: State, id: Str, now: Moment) -> Summary {
       == (manuscript.subjects.has(subject) and not has_reader(state, id, subject, today))
   }
 
-  paper = recruiting.paper_at(state, id, now)
-  needs = paper.needs(state)
+  dossier = dossier_at(state, id, now)
+  needs = dossier.needs(state)
   unread: List<Text> =
     needs.filter_map(need => if need is :reader(subject) { subject } else { none })
   prove every subject: Text { unread.has(subject) == needs.has(:reader(subject)) }
   Summary {
     id,
-    title: paper.manuscript.title,
-    round: paper.manuscript.round(),
-    revises: paper.manuscript.earlier_rounds.last(),
+    title: dossier.manuscript.title,
+    round: dossier.manuscript.round(),
+    revises: dossier.manuscript.earlier_rounds.last(),
     revised_as: state.later_rounds(id).first(),
-    status: if paper.manuscript.is_closed {
+    status: if dossier.manuscript.is_closed {
       :closed
     } else if needs.is_empty() {
       :complete
     } else {
       :searching
     },
-    panel: paper.readers(state).map(reader => reader.id),
+    panel: dossier.readers(state).map(reader => reader.id),
     empty_seats: needs.sum(need => if need is :seats(count) { Int(count) } else { 0 }),
     subjects_without_reader: unread,
     open_offers: state.referees_at(id, [:offered]).size,
@@ -337,14 +338,14 @@ data InvitationView is Json {
 }
 
 fn invitations(state: State, id: Str, now: Moment) -> List<InvitationView> {
-  paper = recruiting.paper_at(state, id, now)
+  dossier = dossier_at(state, id, now)
   state.invitations.all().under(id).to_list().map((((_, referee), invitation)) => InvitationView {
     referee,
     stage: invitation.stage,
     wave: invitation.wave,
     offered_at: invitation.offered_at,
-    subjects: paper.known_to(state.referee(referee)),
-    conflict: paper.conflict(state, referee).map(conflict => candidates.conflict_view(conflict)),
+    subjects: dossier.known_to(state.referee(referee)),
+    conflict: dossier.conflict(state, referee).map(conflict => candidates.conflict_view(conflict)),
     report: state.reports.get((id, referee)),
   })
 }

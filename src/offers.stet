@@ -5,6 +5,7 @@ import json { Json }
 import server/http { Request, Response, SignedIn }
 import server/verbs { Verbs }
 import ./access
+import ./dossiers { dossier_at }
 import ./paging { Listing, Wanted }
 import ./recruiting
 import ./state { database, Recommendation, Report, Stage, State }
@@ -164,9 +165,7 @@ fn accept(caller: SignedIn<Text>, request: Request, id: Str) -> Response {
   database.write(request, caller, (state, tx) => {
     referee = access.referee_for(state, tx.user_id)
     if stage_of(state, id, referee, tx.now) is not :offered { fail not_open() }
-    if recruiting.paper_at(state, id, tx.now).conflict(state, referee) is not none {
-      fail not_open()
-    }
+    if dossier_at(state, id, tx.now).conflict(state, referee) is not none { fail not_open() }
 
     if state.count(referee, :accepted) >= state.referee(referee).limit {
       panic("a referee at their limit has an open offer")

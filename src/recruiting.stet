@@ -3,15 +3,15 @@
 import error
 import time { Date }
 import server/jobs
-import ./conflicts { Author, Byline, Conflict }
+import ./conflicts { Conflict }
+import ./dossiers { Dossier, dossier_at }
 import ./names
-import ./panel { Need, PanelSize, Reader }
-import ./state { adds_no_reviews, database, Invitation, Manuscript, Referee, Search, Stage, State }
+import ./panel { Need }
+import ./state { adds_no_reviews, database, Referee, Search, Stage, State }
 import ./terms {
-  answers_nothing, are_colleagues, holds, is_open, keeps_records, only_withdraws, can_be_asked,
-  describes, has_chance, has_expertise, has_reader, is_candidate, is_impartial, is_qualified,
-  lists_panel, would_help, new_offers_fit, has_room, is_offered, wrote_earlier_round,
-  has_dropped_out, asks_no_dropouts, is_returning, can_be_asked_again, is_of_use,
+  answers_nothing, are_colleagues, asks_no_dropouts, can_be_asked, can_be_asked_again, describes,
+  has_chance, has_room, holds, is_candidate, is_impartial, is_of_use, is_offered, is_open,
+  is_qualified, is_returning, keeps_records, new_offers_fit, only_withdraws, would_help,
 }
 import ./waves { demand, has_nobody_to_spare, Prospect, supply }
 
@@ -20,129 +20,22 @@ const year = 365 * 24h
 // How soon to look again when there were too few people to ask.
 const retry_after = 1h
 
-// A manuscript, with what it takes to judge a referee for it on one day.
-pub data Paper {
-  id: Text,
-  manuscript: Manuscript,
-  byline: Byline,
-  earlier_authors: Set<Text>,
-  today: Date,
-}
-
-pub fn paper_at(state: State, id: Str, now: Moment) -> Paper {
-  claim result.id == id and result.today == time.date(now) and result.is_drawn_from(state)
-
-  manuscript = state.manuscript(id)
-  authors = manuscript.authors.map(author => Author {
-    id: author,
-    workplaces: state.person(author).workplaces,
-  })
-
-  earlier_authors =
-    Set.of(manuscript.earlier_rounds.flat_map(round => state.manuscript(round).authors))
-  Paper { id, manuscript, byline: Byline(authors), earlier_authors, today: time.date(now) }
-}
-
-pub spec fn Paper.is_drawn_from(self, state: State) -> Bool {
-  state.manuscripts.row(@id) == @manuscript
-    and (every person: Text {
-      @earlier_authors.has(person) == wrote_earlier_round(state, @id, person)
-    })
-    and @byline.authors.size == @manuscript.authors.size
-    and every i, author in @byline.authors {
-      author.id == @manuscript.authors[i]
-        and state.people.row(author.id)?.workplaces == author.workplaces
-    }
-}
-
-pub fn Paper.conflict(self, state: State, referee: Str) -> Conflict? {
-  claim if @is_drawn_from(state) {
-    (result is none) == is_impartial(state, @id, referee, @today)
-  }
-
-  if @earlier_authors.has(referee) { return :author }
-  conflicts.find(referee, state.person(referee).workplaces, @byline, state.coauthors, @today)
-}
-
-// The manuscript's subjects that the referee is qualified to read.
-pub fn Paper.known_to(self, referee: Referee) -> List<Text> {
-  claim every subject: Text {
-    result.has(subject) == (@manuscript.subjects.has(subject) and referee.subjects.has(subject))
-  }
-
-  @manuscript.subjects.filter(subject => referee.subjects.has(subject))
-}
-
-// ## The panel
-
-pub fn Paper.readers(self, state: State) -> List<Reader> {
-  claim if @is_drawn_from(state) {
-    lists_panel(state, @id, @today, result.map(reader => reader.id))
-  }
-
-  claim if @is_drawn_from(state) {
-    every reader in result { has_expertise(state, @id, reader.id, reader.expertise) }
-  }
-
-  state.referees_at(@id, [:accepted, :reported])
-    .filter(id => @conflict(state, id) is none)
-    .map(id => Reader { id, expertise: @known_to(state.referee(id)) })
-}
-
-pub fn Paper.needs(self, state: State) -> List<Need> {
-  claim if @is_drawn_from(state) {
-    every subject: Text {
-      result.has(:reader(subject))
-        == (@manuscript.subjects.has(subject) and not has_reader(state, @id, subject, @today))
-    }
-  }
-
-  claim every empty: PanelSize {
-    result.has(:seats(empty)) == (@readers(state).size + empty == @manuscript.panel_size)
-  }
-
-  panel.needs(@manuscript.panel_size, @manuscript.subjects, @readers(state))
-}
-
-// ## Earlier rounds
-
-// How the referee dropped out of an earlier round, if they did.
-fn Paper.dropped_out_as(self, state: State, referee: Str) -> Stage? {
-  claim if @is_drawn_from(state) { (result is not none) == has_dropped_out(state, @id, referee) }
-
-  for round in @manuscript.earlier_rounds {
-    stage = state.invitations.get((round, referee))?.stage
-    if stage is some(:declined | :expired | :removed) { return stage }
-  }
-
-  none
-}
-
-fn Paper.goes_back_to(self, state: State, referee: Str) -> Bool {
-  claim if @is_drawn_from(state) { result == is_returning(state, @id, referee) }
-
-  has_reported = @manuscript.earlier_rounds.any(
-    round => state.invitations.get((round, referee))?.stage == :reported
-  )
-  has_reported and @dropped_out_as(state, referee) is none
-}
-
 // ## Who can be asked
 
 pub type Obstacle = already_asked(Stage) | paused | at_limit | has_other_offers | conflict(Conflict)
 
 // Why this referee can't be sent an offer, if they can't.
-pub fn Paper.obstacle(self, state: State, id: Str, referee: Referee) -> Obstacle? {
-  claim if @is_drawn_from(state) and state.referees.row(id) == referee {
-    (result is none) == can_be_asked(state, @id, id, @today)
+pub fn obstacle(state: State, dossier: Dossier, id: Str, referee: Referee) -> Obstacle? {
+  claim if dossier.is_drawn_from(state) and state.referees.row(id) == referee {
+    (result is none) == can_be_asked(state, dossier.id, id, dossier.today)
   }
 
-  if state.invitations.get((@id, id)) is some(earlier) and not earlier.stage.may_ask_again {
+  if state.invitations.get((dossier.id, id)) is some(earlier) and not earlier.stage.may_ask_again {
     return :already_asked(earlier.stage)
   }
 
-  if @dropped_out_as(state, id) is some(stage) { return :already_asked(stage) }
-  if @conflict(state, id) is some(conflict) { return :conflict(conflict) }
+  if dossier.dropped_out_as(state, id) is some(stage) { return :already_asked(stage) }
+  if dossier.conflict(state, id) is some(conflict) { return :conflict(conflict) }
   if referee.is_paused { return :paused }
 
   reviews = state.count(id, :accepted)
@@ -150,7 +43,7 @@ pub fn Paper.obstacle(self, state: State, id: Str, referee: Referee) -> Obstacle
 
   // Open offers count too, so that only a returning referee is sent more than they could accept.
   is_booked = reviews + state.count(id, :offered) >= referee.limit
-  if is_booked and not @goes_back_to(state, id) { return :has_other_offers }
+  if is_booked and not dossier.goes_back_to(state, id) { return :has_other_offers }
   none
 }
 
@@ -166,50 +59,52 @@ pub fn recent_offers(state: State, id: Str, now: Moment) -> Size {
   state.offers_since(id, now - year)
 }
 
-pub fn Paper.prospect(self, state: State, id: Str, referee: Referee) -> Prospect {
+pub fn prospect(state: State, dossier: Dossier, id: Str, referee: Referee) -> Prospect {
   claim result.id == id
-  claim if @is_drawn_from(state) and state.referees.row(id) == referee {
-    describes(state, @id, result)
+  claim if dossier.is_drawn_from(state) and state.referees.row(id) == referee {
+    describes(state, dossier.id, result)
   }
 
-  is_back = @goes_back_to(state, id)
+  is_back = dossier.goes_back_to(state, id)
   chance = if is_back { waves.certain } else { chance_of(state, id, referee) }
-  Prospect { id, expertise: @known_to(referee), chance, is_returning: is_back }
+  Prospect { id, expertise: dossier.known_to(referee), chance, is_returning: is_back }
 }
 
-fn Paper.experts(self, state: State) -> Set<Text> {
-  proved require @is_drawn_from(state)
+fn find_experts(state: State, dossier: Dossier) -> Set<Text> {
+  proved require dossier.is_drawn_from(state)
   claim every referee: Text {
-    result.has(referee) == any subject: Text { is_qualified(state, @id, referee, subject) }
+    result.has(referee) == any subject: Text { is_qualified(state, dossier.id, referee, subject) }
   }
 
   var found = Set<Text>()
-  for subject in @manuscript.subjects { found.extend(state.experts_in(subject)) }
+  for subject in dossier.manuscript.subjects { found.extend(state.experts_in(subject)) }
   found
 }
 
 // Those who know one of the subjects and can be asked.
-fn Paper.candidates(self, state: State) -> List<Prospect> {
-  proved require @is_drawn_from(state)
+fn find_candidates(state: State, dossier: Dossier) -> List<Prospect> {
+  proved require dossier.is_drawn_from(state)
   claim result.all_distinct(it => it.id)
   claim every it in result {
-    is_candidate(state, @id, it.id, @today) and describes(state, @id, it)
+    is_candidate(state, dossier.id, it.id, dossier.today) and describes(state, dossier.id, it)
   }
 
   claim every referee: Text {
-    if is_candidate(state, @id, referee, @today) {
+    if is_candidate(state, dossier.id, referee, dossier.today) {
       any it in result { it.id == referee }
     }
   }
 
-  experts = @experts(state)
+  experts = find_experts(state, dossier)
 
   var found = List<Prospect>()
   for id in experts {
     invariant every it in found { not _rest.has(it.id) }
 
     referee = state.referee(id)
-    if @obstacle(state, id, referee) is none { found.push(@prospect(state, id, referee)) }
+    if obstacle(state, dossier, id, referee) is none {
+      found.push(prospect(state, dossier, id, referee))
+    }
   }
 
   found
@@ -253,19 +148,19 @@ pub fn advance(edit state: State, id: Str, now: Moment) {
     }
   }
 
-  paper = paper_at(state, id, now)
-  paper.expire_offers(edit state, now)
-  if paper.manuscript.is_closed {
+  dossier = dossier_at(state, id, now)
+  expire_offers(edit state, dossier, now)
+  if dossier.manuscript.is_closed {
     withdraw(edit state, id, state.holders(id), :not_needed)
     state.look_at(id, none)
     return
   }
 
-  paper.withdraw_conflicted(edit state, state.holders(id))
-  needs = paper.needs(state)
-  paper.withdraw_needless(edit state, needs)
-  paper.open_wave(edit state, now)
-  state.look_at(id, paper.next_look(state, needs, now))
+  withdraw_conflicted(edit state, dossier, state.holders(id))
+  needs = dossier.needs(state)
+  withdraw_needless(edit state, dossier, needs)
+  open_wave(edit state, dossier, now)
+  state.look_at(id, next_look(state, dossier, needs, now))
 }
 
 spec fn offers_are_impartial(before: State, after: State, today: Date) -> Bool {
@@ -286,12 +181,14 @@ pub fn keep_advancing() {
   )
 }
 
-fn Paper.expire_offers(self, edit state: State, now: Moment) {
+fn expire_offers(edit state: State, dossier: Dossier, now: Moment) {
   claim only_withdraws(old state, state)
   claim adds_no_reviews(old state, state)
 
-  for id in state.referees_at(@id, [:offered]) {
-    if state.invitation(@id, id).stage_at(now) is :expired { state.set_stage(@id, id, :expired) }
+  for id in state.referees_at(dossier.id, [:offered]) {
+    if state.invitation(dossier.id, id).stage_at(now) is :expired {
+      state.set_stage(dossier.id, id, :expired)
+    }
   }
 }
 
@@ -315,34 +212,37 @@ fn withdraw(edit state: State, id: Str, referees: [Text], reason: Stage) {
   }
 }
 
-fn Paper.withdraw_conflicted(self, edit state: State, suspects: [Text]) {
-  proved require @is_drawn_from(state)
+fn withdraw_conflicted(edit state: State, dossier: Dossier, suspects: [Text]) {
+  proved require dossier.is_drawn_from(state)
   claim only_withdraws(old state, state)
   claim adds_no_reviews(old state, state)
 
   // It takes the paper from every suspect who has a conflict, and from nobody else.
   claim every referee: Text {
-    holds(state, @id, referee)
-      == (holds(old state, @id, referee)
-        and (not suspects.has(referee) or is_impartial(old state, @id, referee, @today)))
+    holds(state, dossier.id, referee)
+      == (holds(old state, dossier.id, referee)
+        and (not suspects.has(referee)
+          or is_impartial(old state, dossier.id, referee, dossier.today)))
   }
 
-  conflicted =
-    state.holders(@id).filter(id => suspects.has(id) and @conflict(state, id) is not none)
-  withdraw(edit state, @id, conflicted, :conflicted)
+  conflicted = state.holders(dossier.id)
+    .filter(id => suspects.has(id) and dossier.conflict(state, id) is not none)
+  withdraw(edit state, dossier.id, conflicted, :conflicted)
 }
 
-fn Paper.invited(self, state: State) -> List<Prospect> {
+fn invitees(state: State, dossier: Dossier) -> List<Prospect> {
   claim result.all_distinct(it => it.id)
-  claim if @is_drawn_from(state) {
-    every it in result { describes(state, @id, it) }
+  claim if dossier.is_drawn_from(state) {
+    every it in result { describes(state, dossier.id, it) }
   }
 
   claim every referee: Text {
-    result.any(it => it.id == referee) == (state.invitations.row((@id, referee))?.stage == :offered)
+    result.any(it => it.id == referee)
+      == (state.invitations.row((dossier.id, referee))?.stage == :offered)
   }
 
-  state.referees_at(@id, [:offered]).map(id => @prospect(state, id, state.referee(id)))
+  state.referees_at(dossier.id, [:offered])
+    .map(id => prospect(state, dossier, id, state.referee(id)))
 }
 
 // A returning referee is wanted whatever the panel needs, so long as they know one of the subjects.
@@ -352,53 +252,57 @@ fn is_wanted(invitee: Prospect, needs: [Need]) -> Bool {
 }
 
 // Takes back each offer whose acceptance would add nothing.
-fn Paper.withdraw_needless(self, edit state: State, needs: [Need]) {
+fn withdraw_needless(edit state: State, dossier: Dossier, needs: [Need]) {
   claim only_withdraws(old state, state)
   claim adds_no_reviews(old state, state)
 
-  for invitee in @invited(state) {
-    if not is_wanted(invitee, needs) { state.set_stage(@id, invitee.id, :not_needed) }
+  for invitee in invitees(state, dossier) {
+    if not is_wanted(invitee, needs) { state.set_stage(dossier.id, invitee.id, :not_needed) }
   }
 }
 
 // Whom to ask now. It's nobody if the offers that are open are enough to expect a panel.
-fn Paper.next_wave(self, state: State, now: Moment) -> List<Prospect> {
-  proved require @is_drawn_from(state)
+fn next_wave(state: State, dossier: Dossier, now: Moment) -> List<Prospect> {
+  proved require dossier.is_drawn_from(state)
   claim result.all_distinct(it => it.id)
   claim every it in result {
-    is_candidate(state, @id, it.id, @today) and describes(state, @id, it)
+    is_candidate(state, dossier.id, it.id, dossier.today) and describes(state, dossier.id, it)
   }
 
-  claim has_nobody_to_spare(result, @needs(state), @invited(state))
+  claim has_nobody_to_spare(result, dossier.needs(state), invitees(state, dossier))
 
   // Unless the open offers are enough, every returning referee who can be asked is.
-  claim if waves.is_enough(@needs(state), @invited(state)) {
+  claim if waves.is_enough(dossier.needs(state), invitees(state, dossier)) {
     result.is_empty()
   } else {
     every referee: Text {
-      if is_candidate(state, @id, referee, @today) and is_returning(state, @id, referee) {
+      if is_candidate(state, dossier.id, referee, dossier.today)
+          and is_returning(state, dossier.id, referee) {
         any it in result { it.id == referee }
       }
     }
   }
 
   // Each need can be expected to be met, or else everyone who could help is asked.
-  claim every need in @needs(state) {
-    supply(need, @invited(state)) + supply(need, result) >= demand(need) or every referee: Text {
-      if is_candidate(state, @id, referee, @today) and would_help(state, @id, referee, need) {
-        any it in result { it.id == referee }
+  claim every need in dossier.needs(state) {
+    supply(need, invitees(state, dossier)) + supply(need, result) >= demand(need)
+      or every referee: Text {
+        if is_candidate(state, dossier.id, referee, dossier.today)
+            and would_help(state, dossier.id, referee, need) {
+          any it in result { it.id == referee }
+        }
       }
-    }
   }
 
-  (needs, invited) = (@needs(state), @invited(state))
+  (needs, invited) = (dossier.needs(state), invitees(state, dossier))
   if waves.is_enough(needs, invited) { return [] }
 
-  candidates = @candidates(state)
+  candidates = find_candidates(state, dossier)
   in_order = ranked(state, needs, candidates, now)
   prove every need in needs {
     every referee: Text {
-      if is_candidate(state, @id, referee, @today) and would_help(state, @id, referee, need) {
+      if is_candidate(state, dossier.id, referee, dossier.today)
+          and would_help(state, dossier.id, referee, need) {
         any it in in_order { it.id == referee and need.is_served_by(it.expertise) }
       }
     }
@@ -407,47 +311,51 @@ fn Paper.next_wave(self, state: State, now: Moment) -> List<Prospect> {
   waves.choose(needs, invited, in_order)
 }
 
-fn Paper.open_wave(self, edit state: State, now: Moment) {
-  proved require @is_drawn_from(state)
-  claim offers_are_impartial(old state, state, @today)
+fn open_wave(edit state: State, dossier: Dossier, now: Moment) {
+  proved require dossier.is_drawn_from(state)
+  claim offers_are_impartial(old state, state, dossier.today)
   claim new_offers_fit(old state, state) and asks_no_dropouts(old state, state)
   claim keeps_records(old state, state) and answers_nothing(old state, state)
   claim adds_no_reviews(old state, state)
 
   // The wave is sent its offers, and no other invitation changes.
-  spec chosen = @next_wave(old state, now)
-  claim every it in chosen { state.invitations.row((@id, it.id))?.stage == :offered }
-  claim every key: (Text, Text) {
-    state.invitations.row(key) == (old state).invitations.row(key)
-      or (key.0 == @id and any it in chosen { it.id == key.1 })
+  spec chosen = next_wave(old state, dossier, now)
+  claim every it in chosen {
+    state.invitations.row((dossier.id, it.id))?.stage == :offered
   }
 
-  wave = @next_wave(state, now)
+  claim every key: (Text, Text) {
+    state.invitations.row(key) == (old state).invitations.row(key)
+      or (key.0 == dossier.id and any it in chosen { it.id == key.1 })
+  }
+
+  wave = next_wave(state, dossier, now)
   prove every it in wave { has_room(state, it.id) }
   if wave.is_empty() { return }
 
-  number = state.search(@id).waves + 1
-  state.searches.put(@id, Search { ..state.search(@id), waves: number })
+  number = state.search(dossier.id).waves + 1
+  state.searches.put(dossier.id, Search { ..state.search(dossier.id), waves: number })
   for done, invitee in wave {
-    invariant every it in wave[..done] { is_offered(state, @id, it.id) }
+    invariant every it in wave[..done] { is_offered(state, dossier.id, it.id) }
     invariant adds_no_reviews(old state, state)
     invariant every key: (Text, Text) {
       state.invitations.row(key) == (old state).invitations.row(key)
-        or (key.0 == @id and any it in wave[..done] { it.id == key.1 })
+        or (key.0 == dossier.id and any it in wave[..done] { it.id == key.1 })
     }
 
-    state.offer(@id, invitee.id, number, now)
+    state.offer(dossier.id, invitee.id, number, now)
   }
 }
 
-fn Paper.next_look(self, state: State, needs: [Need], now: Moment) -> Moment? {
-  var times = state.referees_at(@id, [:offered]).map(id => state.invitation(@id, id).deadline())
-  if not waves.is_enough(needs, @invited(state)) { times.push(now + retry_after) }
+fn next_look(state: State, dossier: Dossier, needs: [Need], now: Moment) -> Moment? {
+  var times =
+    state.referees_at(dossier.id, [:offered]).map(id => state.invitation(dossier.id, id).deadline())
+  if not waves.is_enough(needs, invitees(state, dossier)) { times.push(now + retry_after) }
 
   // Someone who has reported may rejoin the panel when a coauthorship lapses, with no edit to say
   // so. If they have another conflict too, the look on that day finds it.
-  for id in state.referees_at(@id, [:reported]) {
-    if @conflict(state, id) is some(:coauthor(_, last_on))
+  for id in state.referees_at(dossier.id, [:reported]) {
+    if dossier.conflict(state, id) is some(:coauthor(_, last_on))
         and conflicts.lapses_on(last_on) is some(day) {
       times.push(day.start_of_day())
     }
@@ -471,34 +379,38 @@ pub table Refusal | reason: error.Sentence {
   not_needed      | "the panel lacks nothing that they would add"
 }
 
-fn Paper.refusal(self, state: State, id: Str, now: Moment) -> Refusal? {
-  proved require @is_drawn_from(state) and @today == time.date(now)
+fn refusal(state: State, dossier: Dossier, id: Str, now: Moment) -> Refusal? {
+  proved require dossier.is_drawn_from(state) and dossier.today == time.date(now)
   claim (result is none)
-    == (can_be_asked_again(state, @id, id, now) and is_of_use(state, @id, id, @needs(state)))
+    == (can_be_asked_again(state, dossier.id, id, now)
+      and is_of_use(state, dossier.id, id, dossier.needs(state)))
 
   referee = state.referee(id)
-  stage = state.invitations.get((@id, id)).map(invitation => invitation.stage_at(now))
+  stage = state.invitations.get((dossier.id, id)).map(invitation => invitation.stage_at(now))
   if stage == :offered { return :offered }
   if stage == :accepted { return :accepted }
   if stage == :reported { return :reported }
 
   // Someone who dropped out keeps that standing whatever else is in the way, so look at it all.
-  if @dropped_out_as(state, id) is not none { return :dropped_out }
-  if @conflict(state, id) is not none { return :conflict }
+  if dossier.dropped_out_as(state, id) is not none { return :dropped_out }
+  if dossier.conflict(state, id) is not none { return :conflict }
   if referee.is_paused { return :paused }
   if state.count(id, :accepted) >= referee.limit { return :at_limit }
   if stage is not some(:declined | :expired | :removed) { return :no_answer }
 
-  invitee = @prospect(state, id, referee)
-  prove if invitee.expertise.first() is some(subject) { is_qualified(state, @id, id, subject) }
-  if not is_wanted(invitee, @needs(state)) { return :not_needed }
+  invitee = prospect(state, dossier, id, referee)
+  prove if invitee.expertise.first() is some(subject) {
+    is_qualified(state, dossier.id, id, subject)
+  }
+
+  if not is_wanted(invitee, dossier.needs(state)) { return :not_needed }
   none
 }
 
 // Puts a new offer in place of the referee's old answer. It doesn't call `advance`, which might
 // open a wave, so it has to see to the new deadline itself.
 pub fn ask_again(edit state: State, id: Str, referee: Str, now: Moment) {
-  spec needs = paper_at(old state, id, now).needs(old state)
+  spec needs = dossier_at(old state, id, now).needs(old state)
   claim succeeds
     == (can_be_asked_again(old state, id, referee, now)
       and is_of_use(old state, id, referee, needs))
@@ -519,7 +431,7 @@ pub fn ask_again(edit state: State, id: Str, referee: Str, now: Moment) {
     state.invitations.differs_only_at((old state).invitations, (id, referee))
   }
 
-  if paper_at(state, id, now).refusal(state, referee, now) is some(refusal) { fail refusal }
+  if refusal(state, dossier_at(state, id, now), referee, now) is some(reason) { fail reason }
 
   search = state.search(id)
   state.offer(id, referee, search.waves, now)
@@ -654,6 +566,7 @@ pub fn recheck(edit state: State, id: Str, suspects: [Text], now: Moment) {
 
   if state.manuscript(id).is_closed { return }
 
-  paper_at(state, id, now).withdraw_conflicted(edit state, suspects)
+  dossier = dossier_at(state, id, now)
+  withdraw_conflicted(edit state, dossier, suspects)
   state.look_at(id, now)
 }
