@@ -6,10 +6,11 @@ import server/verbs { Verbs }
 import ./access { Editor }
 import ./conflicts { Conflict }
 import ./dossiers { Dossier, dossier_at }
+import ./eligibility
 import ./names { Label }
 import ./paging { Listing, Wanted }
 import ./panel { Need }
-import ./recruiting
+import ./prospects
 import ./state { database, Referee, State }
 import ./terms { wrote }
 
@@ -59,14 +60,14 @@ fn page_for(
     subjects = dossier.known_to(referee)
     if subjects.is_empty() or (subject is some(key) and not subjects.has(key)) { return none }
 
-    prospect = recruiting.prospect(state, dossier, person, referee)
+    prospect = prospects.prospect(state, dossier, person, referee)
     CandidateView {
       referee: person,
       standing: standing(state, dossier, needs, person, referee),
       is_returning: prospect.is_returning,
       conflict: dossier.conflict(state, person).map(conflict => conflict_view(conflict)),
       subjects,
-      offers_in_past_year: recruiting.recent_offers(state, person, now),
+      offers_in_past_year: prospects.recent_offers(state, person, now),
       acceptance_per_thousand: prospect.chance,
     }
   })
@@ -75,11 +76,11 @@ fn page_for(
 }
 
 fn standing(state: State, dossier: Dossier, needs: [Need], id: Str, referee: Referee) -> Str {
-  match recruiting.obstacle(state, dossier, id, referee) {
-    some(:already_asked(stage)) => stage.name
-    some(:conflict(_)) => "conflict"
-    some(:paused) => "paused"
-    some(:at_limit) => "at_limit"
+  match eligibility.obstacle(state, dossier, id, referee) {
+    some(:already_asked(stage) | :barred(:dropped_out(stage))) => stage.name
+    some(:barred(:conflict(_))) => "conflict"
+    some(:barred(:paused)) => "paused"
+    some(:barred(:at_limit)) => "at_limit"
     some(:has_other_offers) => "has_other_offers"
     none => {
       could_help = needs.any(need => need.is_served_by(referee.subjects))

@@ -15,6 +15,7 @@ import ./paging { Listing, Wanted }
 import ./panel { PanelSize }
 import ./people { Authors }
 import ./recruiting
+import ./reinviting
 import ./state { adds_no_reviews, database, Manuscript, Report, Search, Stage, State }
 import ./terms {
   answers_nothing, asks_no_dropouts, comes_last, new_offers_fit, has_reader, is_sound, lists_panel,
@@ -212,7 +213,7 @@ fn reinvite(editor: Editor, request: Request, id: Str, person: PersonId) -> Resp
   write_to(id, request, editor, (state, tx) => {
     _ = error.found(state.referees.get(person))
     _ = still_open(state, tx.user_id, id)
-    recruiting.ask_again(edit state, id, person, tx.now) catch refusal {
+    reinviting.ask_again(edit state, id, person, tx.now) catch refusal {
       fail error.conflict(refusal.reason, code: "cannot_ask")
     }
 

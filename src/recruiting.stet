@@ -1,74 +1,25 @@
 // Keeps enough offers open for each manuscript. The decisions are made in conflicts.stet,
 // panel.stet and waves.stet, and this module gives them the stored facts and saves their answers.
-import error
 import time { Date }
 import server/jobs
-import ./conflicts { Conflict }
+import ./conflicts
 import ./dossiers { Dossier, dossier_at }
+import ./eligibility
 import ./names
 import ./panel { Need }
-import ./state { adds_no_reviews, database, Referee, Search, Stage, State }
+import ./prospects { chance_of, invitees, is_wanted, prospect, recent_offers }
+import ./state { adds_no_reviews, database, Search, Stage, State }
 import ./terms {
-  answers_nothing, are_colleagues, asks_no_dropouts, can_be_asked, can_be_asked_again, describes,
-  has_chance, has_room, holds, is_candidate, is_impartial, is_of_use, is_offered, is_open,
-  is_qualified, is_returning, keeps_records, new_offers_fit, only_withdraws, would_help,
+  answers_nothing, are_colleagues, asks_no_dropouts, describes, has_room, holds, is_candidate,
+  is_impartial, is_offered, is_open, is_qualified, is_returning, keeps_records, new_offers_fit,
+  only_withdraws, would_help,
 }
 import ./waves { demand, has_nobody_to_spare, Prospect, supply }
-
-const year = 365 * 24h
 
 // How soon to look again when there were too few people to ask.
 const retry_after = 1h
 
 // ## Who can be asked
-
-pub type Obstacle = already_asked(Stage) | paused | at_limit | has_other_offers | conflict(Conflict)
-
-// Why this referee can't be sent an offer, if they can't.
-pub fn obstacle(state: State, dossier: Dossier, id: Str, referee: Referee) -> Obstacle? {
-  claim if dossier.is_drawn_from(state) and state.referees.row(id) == referee {
-    (result is none) == can_be_asked(state, dossier.id, id, dossier.today)
-  }
-
-  if state.invitations.get((dossier.id, id)) is some(earlier) and not earlier.stage.may_ask_again {
-    return :already_asked(earlier.stage)
-  }
-
-  if dossier.dropped_out_as(state, id) is some(stage) { return :already_asked(stage) }
-  if dossier.conflict(state, id) is some(conflict) { return :conflict(conflict) }
-  if referee.is_paused { return :paused }
-
-  reviews = state.count(id, :accepted)
-  if reviews >= referee.limit { return :at_limit }
-
-  // Open offers count too, so that only a returning referee is sent more than they could accept.
-  is_booked = reviews + state.count(id, :offered) >= referee.limit
-  if is_booked and not dossier.goes_back_to(state, id) { return :has_other_offers }
-  none
-}
-
-pub fn chance_of(state: State, id: Str, referee: Referee) -> waves.Chance {
-  claim if state.referees.row(id) == referee { has_chance(state, id, result) }
-
-  accepted = referee.earlier_acceptances + state.count(id, :accepted) + state.count(id, :reported)
-  refused = referee.earlier_refusals + state.count(id, :declined) + state.count(id, :expired)
-  waves.chance(u32(accepted), u32(refused))
-}
-
-pub fn recent_offers(state: State, id: Str, now: Moment) -> Size {
-  state.offers_since(id, now - year)
-}
-
-pub fn prospect(state: State, dossier: Dossier, id: Str, referee: Referee) -> Prospect {
-  claim result.id == id
-  claim if dossier.is_drawn_from(state) and state.referees.row(id) == referee {
-    describes(state, dossier.id, result)
-  }
-
-  is_back = dossier.goes_back_to(state, id)
-  chance = if is_back { waves.certain } else { chance_of(state, id, referee) }
-  Prospect { id, expertise: dossier.known_to(referee), chance, is_returning: is_back }
-}
 
 fn find_experts(state: State, dossier: Dossier) -> Set<Text> {
   proved require dossier.is_drawn_from(state)
@@ -102,7 +53,7 @@ fn find_candidates(state: State, dossier: Dossier) -> List<Prospect> {
     invariant every it in found { not _rest.has(it.id) }
 
     referee = state.referee(id)
-    if obstacle(state, dossier, id, referee) is none {
+    if eligibility.obstacle(state, dossier, id, referee) is none {
       found.push(prospect(state, dossier, id, referee))
     }
   }
@@ -230,27 +181,6 @@ fn withdraw_conflicted(edit state: State, dossier: Dossier, suspects: [Text]) {
   withdraw(edit state, dossier.id, conflicted, :conflicted)
 }
 
-fn invitees(state: State, dossier: Dossier) -> List<Prospect> {
-  claim result.all_distinct(it => it.id)
-  claim if dossier.is_drawn_from(state) {
-    every it in result { describes(state, dossier.id, it) }
-  }
-
-  claim every referee: Text {
-    result.any(it => it.id == referee)
-      == (state.invitations.row((dossier.id, referee))?.stage == :offered)
-  }
-
-  state.referees_at(dossier.id, [:offered])
-    .map(id => prospect(state, dossier, id, state.referee(id)))
-}
-
-// A returning referee is wanted whatever the panel needs, so long as they know one of the subjects.
-fn is_wanted(invitee: Prospect, needs: [Need]) -> Bool {
-  not invitee.expertise.is_empty()
-    and (invitee.is_returning or needs.any(need => need.is_served_by(invitee.expertise)))
-}
-
 // Takes back each offer whose acceptance would add nothing.
 fn withdraw_needless(edit state: State, dossier: Dossier, needs: [Need]) {
   claim only_withdraws(old state, state)
@@ -362,81 +292,6 @@ fn next_look(state: State, dossier: Dossier, needs: [Need], now: Moment) -> Mome
   }
 
   times.min()
-}
-
-// ## Asking again
-
-// Why an editor can't ask a referee again.
-pub table Refusal | reason: error.Sentence {
-  offered         | "they have an open offer of that manuscript already"
-  accepted        | "they have accepted that manuscript already"
-  reported        | "they have reported on that manuscript already"
-  dropped_out     | "they declined, didn't answer or were removed in an earlier round"
-  conflict        | "they have a conflict of interest"
-  paused          | "they have paused new offers"
-  at_limit        | "they have as many reviews as their limit allows"
-  no_answer       | "they haven't declined, let an offer expire or been removed, so only a wave asks them"
-  not_needed      | "the panel lacks nothing that they would add"
-}
-
-fn refusal(state: State, dossier: Dossier, id: Str, now: Moment) -> Refusal? {
-  proved require dossier.is_drawn_from(state) and dossier.today == time.date(now)
-  claim (result is none)
-    == (can_be_asked_again(state, dossier.id, id, now)
-      and is_of_use(state, dossier.id, id, dossier.needs(state)))
-
-  referee = state.referee(id)
-  stage = state.invitations.get((dossier.id, id)).map(invitation => invitation.stage_at(now))
-  if stage == :offered { return :offered }
-  if stage == :accepted { return :accepted }
-  if stage == :reported { return :reported }
-
-  // Someone who dropped out keeps that standing whatever else is in the way, so look at it all.
-  if dossier.dropped_out_as(state, id) is not none { return :dropped_out }
-  if dossier.conflict(state, id) is not none { return :conflict }
-  if referee.is_paused { return :paused }
-  if state.count(id, :accepted) >= referee.limit { return :at_limit }
-  if stage is not some(:declined | :expired | :removed) { return :no_answer }
-
-  invitee = prospect(state, dossier, id, referee)
-  prove if invitee.expertise.first() is some(subject) {
-    is_qualified(state, dossier.id, id, subject)
-  }
-
-  if not is_wanted(invitee, dossier.needs(state)) { return :not_needed }
-  none
-}
-
-// Puts a new offer in place of the referee's old answer. It doesn't call `advance`, which might
-// open a wave, so it has to see to the new deadline itself.
-pub fn ask_again(edit state: State, id: Str, referee: Str, now: Moment) {
-  spec needs = dossier_at(old state, id, now).needs(old state)
-  claim succeeds
-    == (can_be_asked_again(old state, id, referee, now)
-      and is_of_use(old state, id, referee, needs))
-  claim if fails { identical(state, old state) }
-  claim keeps_records(old state, state) and adds_no_reviews(old state, state)
-  claim new_offers_fit(old state, state) and asks_no_dropouts(old state, state)
-
-  // The referee has a new offer, under the latest wave's number, and no other invitation changes.
-  claim if succeeds {
-    state.invitations.row((id, referee)) is some(it)
-      and it.stage is :offered
-      and it.offered_at == now
-      and (old state).searches.row(id)?.waves == it.wave
-      and state.searches.row(id)?.waves == it.wave
-  }
-
-  claim if succeeds {
-    state.invitations.differs_only_at((old state).invitations, (id, referee))
-  }
-
-  if refusal(state, dossier_at(state, id, now), referee, now) is some(reason) { fail reason }
-
-  search = state.search(id)
-  state.offer(id, referee, search.waves, now)
-  deadline = state.invitation(id, referee).deadline()
-  state.look_at(id, min(search.next_look else deadline, deadline))
 }
 
 // ## When a referee's room or chance changes

@@ -8,6 +8,7 @@ import ./access { Editor }
 import ./names { Label, Name, PersonId }
 import ./paging { Listing, Wanted }
 import ./people
+import ./prospects
 import ./recruiting
 import ./state { database, EarlierCount, Limit, Referee, State }
 
@@ -43,7 +44,7 @@ fn view(state: State, id: Str) -> RefereeView {
     has_account: referee.account is not none,
     open_offers: state.count(id, :offered),
     open_reviews: state.count(id, :accepted),
-    acceptance_per_thousand: recruiting.chance_of(state, id, referee),
+    acceptance_per_thousand: prospects.chance_of(state, id, referee),
   }
 }
 
