@@ -2,7 +2,7 @@
 //
 // NOTES.md lists what must never happen, and `State.rules` checks every change against that. The
 // decisions are made in conflicts.stet, panel.stet and waves.stet, and recruiting.stet acts on
-// them.
+// them. AGENTS.md says where everything else is.
 
 import cores
 import settings

@@ -10,6 +10,7 @@ import ./access { Editor }
 import ./candidates { ConflictView }
 import ./coauthorships
 import ./dossiers { dossier_at }
+import ./follow_up
 import ./names { Label, PersonId }
 import ./paging { Listing, Wanted }
 import ./panel { PanelSize }
@@ -159,7 +160,7 @@ fn save(edit state: State, id: Str, manuscript: Manuscript, now: Moment) {
   // Writing this manuscript makes its authors coauthors, whether or not it's ever published.
   on = time.date(manuscript.entered_at)
   coauthorships.record_manuscript(edit state, id, on, former_authors, manuscript.authors)
-  recruiting.recheck_referees(edit state, manuscript.authors, now)
+  follow_up.after_referee_change(edit state, manuscript.authors, now)
   recruiting.advance(edit state, id, now)
 }
 

@@ -7,8 +7,9 @@ import server/verbs { Verbs }
 import ./access
 import ./dossiers { dossier_at }
 import ./paging { Listing, Wanted }
-import ./recruiting
+import ./follow_up
 import ./state { database, Recommendation, Report, Stage, State }
+import ./recruiting
 
 pub fn add_routes(edit router: http.Router<Text>) {
   router.read("GET /me/offers", list)
@@ -172,7 +173,7 @@ fn accept(caller: SignedIn<Text>, request: Request, id: Str) -> Response {
     }
 
     state.set_stage(id, referee, :accepted)
-    recruiting.recheck_room(edit state, referee, tx.now)
+    follow_up.after_room_change(edit state, referee, tx.now)
     recruiting.advance(edit state, id, tx.now)
     http.empty(204)
   })

@@ -1,7 +1,7 @@
 // Brings an earlier release's data into line with today's rules, which only judge what a change
 // edits.
 import server/rules { no_caller }
-import ./recruiting
+import ./follow_up
 import ./state { database }
 
 // Raise this when `mend` has something new to do.
@@ -14,13 +14,13 @@ pub fn mend() {
 
   for id in database.state().manuscripts.all().keys() {
     database.change(no_caller(), (state, tx) => {
-      recruiting.recheck(edit state, id, state.holders(id), tx.now)
+      follow_up.settle_conflicts(edit state, id, state.holders(id), tx.now)
     })
   }
 
   // This comes second, since losing a paper to a conflict makes room.
   for id in database.state().referees.all().keys() {
-    database.change(no_caller(), (state, tx) => recruiting.recheck_room(edit state, id, tx.now))
+    database.change(no_caller(), (state, tx) => follow_up.after_room_change(edit state, id, tx.now))
   }
 
   database.change(no_caller(), (state, _) => state.mended_to = revision)

@@ -6,9 +6,9 @@ import server/http { Request, Response }
 import server/verbs { Verbs }
 import ./access { Editor }
 import ./coauthorships
+import ./follow_up
 import ./names { Label, Name, PersonId }
 import ./paging { Listing, Wanted }
-import ./recruiting
 import ./state { database, Person, State }
 
 pub fn add_routes(edit router: http.Router<Text>) {
@@ -46,8 +46,8 @@ fn save(editor: Editor, request: Request, person: PersonId, form: PersonForm) ->
   record = Person { name: form.name, workplaces: names.workplaces(names.keys(form.workplaces)) }
   database.write(request, editor, (state, tx) => {
     state.people.put(person, record)
-    recruiting.recheck_referees(edit state, [person], tx.now)
-    recruiting.recheck_author(edit state, person, tx.now)
+    follow_up.after_referee_change(edit state, [person], tx.now)
+    follow_up.after_author_move(edit state, person, tx.now)
     http.json_of(200, view(person, record))
   })
 }
@@ -99,7 +99,7 @@ fn add_coauthorship(editor: Editor, request: Request, form: CoauthorshipForm) ->
     coauthors = known(state, "people", form.people)
     error.check(coauthors.size >= 2, "a coauthorship takes two people")
     coauthorships.record(edit state, coauthors, form.on)
-    recruiting.recheck_referees(edit state, coauthors, tx.now)
+    follow_up.after_referee_change(edit state, coauthors, tx.now)
     http.empty(204)
   })
 }
@@ -123,7 +123,7 @@ fn remove_coauthorship(
 ) -> Response {
   database.write(request, editor, (state, tx) => {
     coauthorships.remove(edit state, person, other, which.on)
-    recruiting.recheck_referees(edit state, [person, other], tx.now)
+    follow_up.after_referee_change(edit state, [person, other], tx.now)
     http.empty(204)
   })
 }

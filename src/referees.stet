@@ -5,11 +5,11 @@ import server/http { Request, Response, SignedIn }
 import server/saved_state { Tx }
 import server/verbs { Verbs }
 import ./access { Editor }
+import ./follow_up
 import ./names { Label, Name, PersonId }
 import ./paging { Listing, Wanted }
 import ./people
 import ./prospects
-import ./recruiting
 import ./state { database, EarlierCount, Limit, Referee, State }
 
 pub fn add_routes(edit router: http.Router<Text>) {
@@ -99,7 +99,7 @@ fn set_subjects(
     var referee = error.found(state.referees.get(person))
     referee.subjects = names.keys(form.subjects)
     state.referees.put(person, referee)
-    recruiting.recheck_referees(edit state, [person], tx.now)
+    follow_up.after_referee_change(edit state, [person], tx.now)
     http.json_of(200, view(state, person))
   })
 }
@@ -160,7 +160,7 @@ fn set_availability(caller: SignedIn<Text>, request: Request, form: Availability
     referee.limit = form.limit
     if form.is_paused is some(is_paused) { referee.is_paused = is_paused }
     state.referees.put(id, referee)
-    recruiting.recheck_room(edit state, id, tx.now)
+    follow_up.after_room_change(edit state, id, tx.now)
     http.json_of(200, view(state, id))
   })
 }

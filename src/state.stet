@@ -5,10 +5,10 @@ import time { Date }
 import server/saved_state { Tx }
 import server/store
 import ./conflicts { Coauthors }
+import ./follow_up
 import ./names { Name, Workplace }
 import ./old_rows
 import ./panel { PanelSize }
-import ./recruiting
 import ./rules
 import ./terms { is_sound, is_written_by }
 
@@ -182,7 +182,7 @@ pub State is saved_state.Stored {
 
   // Many routes and jobs can lower a chance, so it's noticed here and not in each of them.
   fn add_to_change(before: State, edit after: State, edit tx: Tx) {
-    recruiting.recheck_chances(before, edit after, tx.now)
+    follow_up.after_invitation_changes(before, edit after, tx.now)
   }
 
   // This runs after every change, whichever route or job made it. If a rule is broken, nothing is
