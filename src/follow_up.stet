@@ -6,9 +6,10 @@ import ./dossiers { dossier_at }
 import ./names
 import ./prospects { chance_of }
 import ./recruiting
-import ./state { adds_no_reviews, State }
+import ./state { State }
 import ./terms {
-  are_colleagues, has_room, holds, is_impartial, is_offered, is_open, only_withdraws,
+  adds_no_reviews, are_colleagues, has_room, holds, is_impartial, is_offered, is_open,
+  only_withdraws,
 }
 
 // ## When a referee's room or chance changes

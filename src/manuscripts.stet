@@ -17,10 +17,10 @@ import ./panel { PanelSize }
 import ./people { Authors }
 import ./recruiting
 import ./reinviting
-import ./state { adds_no_reviews, database, Manuscript, Report, Search, Stage, State }
+import ./state { database, Manuscript, Report, Search, Stage, State }
 import ./terms {
-  answers_nothing, asks_no_dropouts, comes_last, new_offers_fit, has_reader, is_sound, lists_panel,
-  wrote,
+  adds_no_reviews, answers_nothing, asks_no_dropouts, comes_last, has_reader, is_sound, lists_panel,
+  new_offers_fit, wrote,
 }
 
 pub fn add_routes(edit router: http.Router<Text>) {

@@ -6,10 +6,10 @@ import server/http { Request, Response, SignedIn }
 import server/verbs { Verbs }
 import ./access
 import ./dossiers { dossier_at }
-import ./paging { Listing, Wanted }
 import ./follow_up
-import ./state { database, Recommendation, Report, Stage, State }
+import ./paging { Listing, Wanted }
 import ./recruiting
+import ./state { database, Recommendation, Report, Stage, State }
 
 pub fn add_routes(edit router: http.Router<Text>) {
   router.read("GET /me/offers", list)
@@ -88,8 +88,8 @@ spec fn is_own_report(state: State, rounds: [Text], referee: Text, shown: Earlie
     and state.reports.row((rounds[shown.round - 1], referee)) == shown.report.value
 }
 
-// The paper is on offer to the referee, or they've accepted it. The link only comes while their
-// report is due, and any report is their own.
+// The manuscript is on offer to the referee, or they've accepted it. The link only comes while
+// their report is due, and any report is their own.
 spec fn may_see(state: State, referee: Text, shown: OfferView, now: Moment) -> Bool {
   state.invitations.row((shown.manuscript, referee)) is some(invitation)
     and (invitation.stage is :accepted | :reported

@@ -18,7 +18,7 @@ pub fn mend() {
     })
   }
 
-  // This comes second, since losing a paper to a conflict makes room.
+  // This comes second, since losing a manuscript to a conflict makes room.
   for id in database.state().referees.all().keys() {
     database.change(no_caller(), (state, tx) => follow_up.after_room_change(edit state, id, tx.now))
   }

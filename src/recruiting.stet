@@ -1,16 +1,16 @@
 // Keeps enough offers open for each manuscript. It ends those that are over, sends the wave that
 // selection.stet chooses, and plans when to look at the manuscript again.
-import time { Date }
+import time
 import server/jobs
 import ./conflicts
 import ./dossiers { Dossier, dossier_at }
 import ./panel { Need }
 import ./prospects { invitees, is_wanted }
 import ./selection
-import ./state { adds_no_reviews, database, Search, Stage, State }
+import ./state { database, Search, Stage, State }
 import ./terms {
-  answers_nothing, asks_no_dropouts, has_room, holds, is_impartial, is_offered, is_open,
-  keeps_records, new_offers_fit, only_withdraws,
+  adds_no_reviews, answers_nothing, asks_no_dropouts, has_room, holds, is_impartial, is_offered,
+  is_open, keeps_records, new_offers_fit, offers_are_impartial, only_withdraws,
 }
 import ./waves
 
@@ -51,15 +51,6 @@ pub fn advance(edit state: State, id: Str, now: Moment) {
   withdraw_needless(edit state, dossier, needs)
   open_wave(edit state, dossier, now)
   state.look_at(id, next_look(state, dossier, needs, now))
-}
-
-spec fn offers_are_impartial(before: State, after: State, today: Date) -> Bool {
-  every key: (Text, Text) {
-    if after.invitations.row(key)?.stage == :offered
-        and after.invitations.row(key) != before.invitations.row(key) {
-      is_impartial(before, key.0, key.1, today)
-    }
-  }
 }
 
 // Advances each manuscript when its time comes, for as long as the server runs.
@@ -109,7 +100,7 @@ pub fn withdraw_conflicted(edit state: State, dossier: Dossier, suspects: [Text]
   claim only_withdraws(old state, state)
   claim adds_no_reviews(old state, state)
 
-  // It takes the paper from every suspect who has a conflict, and from nobody else.
+  // It takes the manuscript from every suspect who has a conflict, and from nobody else.
   claim every referee: Text {
     holds(state, dossier.id, referee)
       == (holds(old state, dossier.id, referee)

@@ -1,8 +1,10 @@
 // An editor cancels a referee's answer, and asks them again. eligibility.stet says when they may.
 import ./dossiers { dossier_at }
 import ./eligibility
-import ./state { adds_no_reviews, State }
-import ./terms { asks_no_dropouts, can_be_asked_again, is_of_use, keeps_records, new_offers_fit }
+import ./state { State }
+import ./terms {
+  adds_no_reviews, asks_no_dropouts, can_be_asked_again, is_of_use, keeps_records, new_offers_fit,
+}
 
 // Puts a new offer in place of the referee's old answer. It doesn't call `recruiting.advance`,
 // which might open a wave, so it has to see to the new deadline itself.

@@ -10,7 +10,7 @@ import ./names { Name, Workplace }
 import ./old_rows
 import ./panel { PanelSize }
 import ./rules
-import ./terms { is_sound, is_written_by }
+import ./terms { adds_no_reviews, is_sound, is_written_by }
 
 // An author, a referee or both. `workplaces` are the current ones.
 pub data Person { name: Name, workplaces: List<Workplace> }
@@ -277,8 +277,8 @@ pub State is saved_state.Stored {
     )
     proved require spares_dropouts
 
-    // Every change takes a paper away from anyone whom it gives a conflict, so that guard never has
-    // to refuse an editor's correction.
+    // Every change takes a manuscript away from anyone whom it gives a conflict, so that guard
+    // never has to refuse an editor's correction.
     if not tx.skips_proof {
       spec today = time.date(tx.now)
       proved require if is_sound(before, today) { is_sound(after, today) }
@@ -419,20 +419,4 @@ pub fn State.set_stage(edit self, manuscript: Str, referee: Str, stage: Stage) {
   var invitation = @invitation(manuscript, referee)
   invitation.stage = stage
   @invitations.put((manuscript, referee), invitation)
-}
-
-// Whether an edit left the referees alone, and gave none of them a review. The proof of their
-// limits uses this to pass over everything but an acceptance.
-pub spec fn adds_no_reviews(before: State, after: State) -> Bool {
-  identical(after.referees, before.referees)
-    and (every key: (Text, Text) {
-      if after.invitations.row(key)?.stage == :accepted {
-        after.invitations.row(key) == before.invitations.row(key)
-      }
-    })
-    and every id: Text { review_count(after, id) <= review_count(before, id) }
-}
-
-spec fn review_count(state: State, referee: Text) -> Int {
-  state.invitations.rows_with(it => it.stage, (referee, "accepted")).size()
 }

@@ -95,9 +95,9 @@ pub spec fn is_open(state: State, id: Text) -> Bool {
   state.manuscripts.row(id)?.is_closed == false
 }
 
-// Nobody holds a paper that they have a conflict with, or one that's closed. A coauthorship is only
-// looked up one way round, so it has to be stored both ways. Earlier rounds have to be closed, so
-// that their authors can't change.
+// Nobody holds a manuscript that they have a conflict with, or one that's closed. A coauthorship is
+// only looked up one way round, so it has to be stored both ways. Earlier rounds have to be closed,
+// so that their authors can't change.
 pub spec fn is_sound(state: State, today: Date) -> Bool {
   coauthors_are_mutual(state) and earlier_rounds_are_closed(state) and every id: Text {
     every referee: Text {
@@ -163,6 +163,33 @@ pub spec fn answers_nothing(before: State, after: State) -> Bool {
   }
 }
 
+// Whether an edit left the referees alone, and gave none of them a review. The proof of their
+// limits uses this to pass over everything but an acceptance.
+pub spec fn adds_no_reviews(before: State, after: State) -> Bool {
+  identical(after.referees, before.referees)
+    and (every key: (Text, Text) {
+      if after.invitations.row(key)?.stage == :accepted {
+        after.invitations.row(key) == before.invitations.row(key)
+      }
+    })
+    and every id: Text { review_count(after, id) <= review_count(before, id) }
+}
+
+// Unlike `stage_count`, this has no ceiling.
+spec fn review_count(state: State, referee: Text) -> Int {
+  state.invitations.rows_with(it => it.stage, (referee, "accepted")).size()
+}
+
+// Whether an edit sent no offer to anyone who has a conflict.
+pub spec fn offers_are_impartial(before: State, after: State, today: Date) -> Bool {
+  every key: (Text, Text) {
+    if after.invitations.row(key)?.stage == :offered
+        and after.invitations.row(key) != before.invitations.row(key) {
+      is_impartial(before, key.0, key.1, today)
+    }
+  }
+}
+
 // ## Panels
 
 // Whether this is one of the manuscript's subjects, and the referee knows it.
@@ -200,7 +227,7 @@ pub spec fn has_reader(state: State, id: Text, subject: Text, today: Date) -> Bo
 
 // How many of the referee's invitations are at the stage with this name. The store counts no higher
 // than 2^50.
-spec fn tally(state: State, referee: Text, stage: Text) -> Int {
+spec fn stage_count(state: State, referee: Text, stage: Text) -> Int {
   min(state.invitations.rows_with(it => it.stage, (referee, stage)).size(), 1 << 50)
 }
 
@@ -208,9 +235,10 @@ spec fn tally(state: State, referee: Text, stage: Text) -> Int {
 pub spec fn can_be_asked(state: State, id: Text, referee: Text, today: Date) -> Bool {
   state.referees.row(referee) is some(record)
     and not record.is_paused
-    and tally(state, referee, "accepted") < record.limit
+    and stage_count(state, referee, "accepted") < record.limit
     and (is_returning(state, id, referee)
-      or tally(state, referee, "accepted") + tally(state, referee, "offered") < record.limit)
+      or stage_count(state, referee, "accepted") + stage_count(state, referee, "offered")
+        < record.limit)
     and state.invitations.row((id, referee))?.stage is none
       | some(:conflicted | :not_needed | :no_room)
     and not has_dropped_out(state, id, referee)
@@ -231,10 +259,11 @@ pub spec fn would_help(state: State, id: Text, referee: Text, need: Need) -> Boo
 pub spec fn has_chance(state: State, referee: Text, chance: Int) -> Bool {
   record = state.referees.row(referee) else return false
   accepted = record.earlier_acceptances
-    + tally(state, referee, "accepted")
-    + tally(state, referee, "reported")
-  refused =
-    record.earlier_refusals + tally(state, referee, "declined") + tally(state, referee, "expired")
+    + stage_count(state, referee, "accepted")
+    + stage_count(state, referee, "reported")
+  refused = record.earlier_refusals
+    + stage_count(state, referee, "declined")
+    + stage_count(state, referee, "expired")
   chance == waves.estimate(accepted, refused)
 }
 
@@ -285,7 +314,8 @@ pub spec fn is_offered(state: State, id: Text, referee: Text) -> Bool {
 }
 
 pub spec fn has_room(state: State, referee: Text) -> Bool {
-  state.referees.row(referee) is some(record) and tally(state, referee, "accepted") < record.limit
+  state.referees.row(referee) is some(record)
+    and stage_count(state, referee, "accepted") < record.limit
 }
 
 // Whether everyone whom an edit sent an offer has room for it.

@@ -120,8 +120,8 @@ fn edit_busy_people(chief: web.Client) {
   _ = timed(chief, "retrain", "PUT", "/referees/referee4/subjects", `{"subjects":["bees","ants"]}`)
   for on in ["2002-02-02", "2999-01-01"] {
     people: List<Text> = ["author2", "referee5"]
-    paper = json.object().put("people", people).put("on", on).finish()
-    _ = timed(chief, "add busy coauthors", "POST", "/coauthorships", paper)
+    coauthorship = json.object().put("people", people).put("on", on).finish()
+    _ = timed(chief, "add busy coauthors", "POST", "/coauthorships", coauthorship)
   }
 
   _ = timed(chief, "remove one", "DELETE", "/coauthorships/author2/referee5?on=2002-02-02")
@@ -130,7 +130,7 @@ fn edit_busy_people(chief: web.Client) {
     invitations = chief.get("/manuscripts/{id}").json().at("invitations").items()
     ended = invitations.filter(it => it.at("stage").text() == "conflicted")
     if ended.map(it => it.at("referee").text()) != ["referee2", "referee3", "referee5"] {
-      panic("just the new colleagues and the new coauthor lose the paper")
+      panic("just the new colleagues and the new coauthor lose the manuscript")
     }
   }
 }
@@ -152,7 +152,9 @@ fn swap_every_author(chief: web.Client, id: Str, subjects: List<Text>) {
     )
   }
 
-  if chief.get("/coauthorships/author0/author99").text() != before { panic("a paper counts twice") }
+  if chief.get("/coauthorships/author0/author99").text() != before {
+    panic("a manuscript counts twice")
+  }
 }
 
 // The referee has an offer of each of those manuscripts, so each of these steps touches them all.
@@ -197,8 +199,9 @@ fn main() {
   _ = timed(chief, "correct", "PUT", "/manuscripts/{id}", largest_manuscript(subjects))
   swap_every_author(chief, id, subjects)
   _ = timed(chief, "move an author", "PUT", "/people/author0", person("referee1"))
-  paper = json.object().put("people", numbered(100, "referee")).put("on", "2001-01-01").finish()
-  _ = timed(chief, "add coauthors", "POST", "/coauthorships", paper)
+  coauthorship =
+    json.object().put("people", numbered(100, "referee")).put("on", "2001-01-01").finish()
+  _ = timed(chief, "add coauthors", "POST", "/coauthorships", coauthorship)
   _ = timed(chief, "candidates", "GET", "/manuscripts/{id}/candidates?limit=200")
   _ = timed(chief, "referees", "GET", "/referees?limit=200")
   _ = timed(chief, "manuscripts", "GET", "/manuscripts?limit=200")

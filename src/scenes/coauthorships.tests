@@ -15,7 +15,7 @@ pub fn leave_yan_off_and_put_back(chief: TestClient, id: Str) {
   list_authors(chief, id, ["zed", "yan"])
 }
 
-fn papers_with_yan(chief: TestClient) -> Int {
+fn coauthorships_with_yan(chief: TestClient) -> Int {
   chief.get("/coauthorships/zed/yan").int_at("dates.size")
 }
 
@@ -55,7 +55,7 @@ test "a manuscript's authors become coauthors, and stay so while it's open" {
   })
 }
 
-test "removing a mistaken coauthorship leaves the pair's real paper" {
+test "removing a mistaken coauthorship leaves the pair's real one" {
   is_manuscript = each(false, true)
   with_journal(chief => {
     enroll(chief, "ann", ["bees"])
@@ -76,22 +76,22 @@ test "a manuscript counts once for two authors, however often one is left off an
     _ = enroll_with_account(chief, "yan", ["bees"], limit: 3, earlier: none)
     id = enter(chief, ["zed", "yan"], ["bees"], 1)
     for _ in 0..2 { leave_yan_off_and_put_back(chief, id) }
-    expect papers_with_yan(chief) == 1
+    expect coauthorships_with_yan(chief) == 1
 
     list_authors(chief, id, ["zed"])
     expect chief.delete("/coauthorships/zed/yan").status() == 204
     list_authors(chief, id, ["zed", "yan"])
-    expect papers_with_yan(chief) == 1
+    expect coauthorships_with_yan(chief) == 1
 
     expect chief.post("/manuscripts/{id}/close", "").status() == 200
     expect chief.delete("/coauthorships/zed/yan").status() == 204
     expect at_stage(chief, enter(chief, ["zed"], ["bees"], 1), "offered") == ["yan"]
     for _ in 0..2 { _ = enter(chief, ["zed", "yan"], ["bees"], 1) }
-    expect papers_with_yan(chief) == 2
+    expect coauthorships_with_yan(chief) == 2
   })
 }
 
-test "a manuscript is recorded again if it may be the one of its day's papers that was removed" {
+test "a manuscript is recorded again if it may be the coauthorship that was removed" {
   is_left_off = each(false, true)
   with_journal(chief => {
     put_person(chief, "yan", "Quito")
@@ -100,7 +100,7 @@ test "a manuscript is recorded again if it may be the one of its day's papers th
     if is_left_off { list_authors(chief, id, ["zed"]) }
     expect chief.delete("/coauthorships/zed/yan?on=2027-03-01").status() == 204
     for _ in 0..2 { leave_yan_off_and_put_back(chief, id) }
-    expect papers_with_yan(chief) == if is_left_off { 2 } else { 1 }
+    expect coauthorships_with_yan(chief) == if is_left_off { 2 } else { 1 }
   })
 }
 
@@ -116,7 +116,7 @@ test "one removal is made up for once, whichever of two manuscripts it was" {
     expect chief.delete("/coauthorships/zed/yan?on=2027-03-01").status() == 204
     for id in ids {
       leave_yan_off_and_put_back(chief, id)
-      expect papers_with_yan(chief) == 2
+      expect coauthorships_with_yan(chief) == 2
     }
   })
 }
@@ -132,7 +132,7 @@ const days: [Str] = ["2001-01-01", "2026-05-01", today, "2062-05-01"]
 type Who = Int where 0 <= it < 3
 type Day = Int where 0 <= it < 4
 
-// A paper is by all three people, or by all but one. A u8 picks from what there is.
+// The authors are all three people, or all but one. A u8 picks from what there is.
 type Step =
   | add(without: Who?, Day)
   | enter(without: Who?)
@@ -215,7 +215,7 @@ fn Records.days_of(self, one: Str, other: Str) -> List<Text> {
   shared.map(it => it.on).sorted().reversed()
 }
 
-// Conflicts are judged by `last_on`, which has to be the day of the pair's latest paper.
+// Conflicts are judged by `last_on`, which has to be the day of the pair's latest coauthorship.
 fn Records.check(self) {
   for person in people {
     expected = people.filter_map(other => {
@@ -233,7 +233,7 @@ fn Records.check(self) {
   }
 }
 
-test "two people are coauthors as of their latest paper that wasn't removed" (steps: [Step; 16]) {
+test "a pair's coauthorships are those that were recorded and not removed" (steps: [Step; 16]) {
   set_time_limit(5m)
   with_server(() => play(steps))
 }

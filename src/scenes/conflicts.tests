@@ -8,7 +8,12 @@ import ./support/scene {
 
 with scenarios
 
-type NewConflict = referee_moves | author_moves | old_paper_found | joint_manuscript | made_author
+type NewConflict =
+  | referee_moves
+  | author_moves
+  | coauthorship_found
+  | joint_manuscript
+  | made_author
 
 test "authors, their colleagues and their recent coauthors aren't asked" {
   with_journal(chief => {
@@ -20,7 +25,7 @@ test "authors, their colleagues and their recent coauthors aren't asked" {
   })
 }
 
-test "a conflict that comes up later takes the paper away at once, and someone else is asked" {
+test "a conflict that comes up later takes the manuscript away at once, and someone else is asked" {
   (cause, has_accepted) = (each(NewConflict.all), each(false, true))
   with_journal(chief => {
     ann = enroll_with_account(chief, "ann", ["bees"])
@@ -31,7 +36,7 @@ test "a conflict that comes up later takes the paper away at once, and someone e
     match cause {
       :referee_moves => put_person(chief, "ann", "Lima")
       :author_moves => put_person(chief, "zed", "ann lab")
-      :old_paper_found => put_coauthors(chief, ["zed", "ann"], "2025-01-01")
+      :coauthorship_found => put_coauthors(chief, ["zed", "ann"], "2025-01-01")
       :joint_manuscript => _ = enter(chief, ["ann", "zed"], ["ants"], 1)
       :made_author =>
         expect chief.put("/manuscripts/{id}", manuscript_form(["ann"], ["bees"], 1)).status() == 200

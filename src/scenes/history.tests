@@ -2,7 +2,7 @@
 // each new wave, and that editors and referees are shown what the model holds.
 import json
 import server/scenarios { Reply, TestClient, day, wait }
-import ./support/model { Invitation, Model, Paper, Person }
+import ./support/model { Invitation, Manuscript, Model, Person }
 import ./support/openings { with_server }
 import ./support/scene { Answers, enter, report, revise, set_availability }
 
@@ -101,39 +101,40 @@ fn Journal.enroll(edit self, id: Str, knows: List<Text>, acceptances: Int) {
 fn Journal.take_step(edit self, step: Step) {
   match step {
     :accept(pick) => if @pick("offered", pick) is some((at, who)) {
-      expect scene.answer(@clients[who], @model.papers[at].id, "accept").status() == 204
-      @model.papers[at].invitations[who].stage = "accepted"
+      expect scene.answer(@clients[who], @model.manuscripts[at].id, "accept").status() == 204
+      @model.manuscripts[at].invitations[who].stage = "accepted"
     }
     :decline(pick) => if @pick_offer_or_review(pick) is some((at, who)) {
-      expect scene.answer(@clients[who], @model.papers[at].id, "decline").status() == 204
-      @model.papers[at].invitations[who].stage = "declined"
+      expect scene.answer(@clients[who], @model.manuscripts[at].id, "decline").status() == 204
+      @model.manuscripts[at].invitations[who].stage = "declined"
     }
     :report(pick) => if @pick("accepted", pick) is some((at, who)) {
-      comments = "What {who} thinks of paper {at}"
-      expect scene.report(@clients[who], @model.papers[at].id, comments).status() == 204
-      @model.papers[at].invitations[who].stage = "reported"
-      @model.papers[at].invitations[who].comments = comments
+      comments = "What {who} thinks of manuscript {at}"
+      expect scene.report(@clients[who], @model.manuscripts[at].id, comments).status() == 204
+      @model.manuscripts[at].invitations[who].stage = "reported"
+      @model.manuscripts[at].invitations[who].comments = comments
     }
     :remove(pick) => if @pick_offer_or_review(pick) is some((at, who)) {
-      expect @chief.delete("/manuscripts/{@model.papers[at].id}/referees/{who}").status() == 200
-      @model.papers[at].invitations[who].stage = "removed"
+      expect @chief.delete("/manuscripts/{@model.manuscripts[at].id}/referees/{who}").status()
+        == 200
+      @model.manuscripts[at].invitations[who].stage = "removed"
     }
     :reinvite_dropout(pick) => if @pick_dropout(pick) is some((at, who)) { @reinvite(at, who) }
-    :reinvite_anyone(pick, who) => @reinvite(pick % @model.papers.size, people[who])
+    :reinvite_anyone(pick, who) => @reinvite(pick % @model.manuscripts.size, people[who])
     :enter(draft) => {
       (authors, subjects, seats) = (draft.authors(), draft.topics.subjects(), 1 + draft.extra_seats)
       id = scene.enter(@chief, authors, subjects, seats)
       entered_on = @chief.get("/manuscripts/{id}").text_at("entered_at").first_bytes(10)
-      @model.papers.push(Paper { id, first_id: id, authors, subjects, seats, entered_on })
+      @model.manuscripts.push(Manuscript { id, first_id: id, authors, subjects, seats, entered_on })
       @model.write_together(authors, entered_on, id)
     }
-    :correct(pick, draft) => @correct(pick % @model.papers.size, draft)
-    :revise(pick, draft) => @revise(pick % @model.papers.size, draft)
+    :correct(pick, draft) => @correct(pick % @model.manuscripts.size, draft)
+    :revise(pick, draft) => @revise(pick % @model.manuscripts.size, draft)
     :close(pick) => {
-      edit paper = @model.papers[pick % @model.papers.size]
-      expect @chief.post("/manuscripts/{paper.id}/close", "").status()
-        == if paper.is_closed { 409 } else { 200 }
-      paper.is_closed = true
+      edit manuscript = @model.manuscripts[pick % @model.manuscripts.size]
+      expect @chief.post("/manuscripts/{manuscript.id}/close", "").status()
+        == if manuscript.is_closed { 409 } else { 200 }
+      manuscript.is_closed = true
     }
     :move(who, lab) => {
       // These are the labs that the first three people start in.
@@ -163,8 +164,8 @@ fn Journal.take_step(edit self, step: Step) {
 // A manuscript's position, and a referee whose invitation to it is at this stage.
 fn Journal.pick(self, stage: Str, pick: Int) -> (Int, Text)? {
   var choices = List<(Int, Text)>()
-  for at, paper in @model.papers {
-    for who in paper.at_stage(stage) { choices.push((at, who)) }
+  for at, manuscript in @model.manuscripts {
+    for who in manuscript.at_stage(stage) { choices.push((at, who)) }
   }
 
   if choices.is_empty() { none } else { choices[pick % choices.size] }
@@ -177,9 +178,9 @@ fn Journal.pick_offer_or_review(self, pick: Int) -> (Int, Text)? {
 // This includes those who dropped out of an earlier round.
 fn Journal.pick_dropout(self, pick: Int) -> (Int, Text)? {
   var choices = List<(Int, Text)>()
-  for at, paper in @model.papers {
+  for at, manuscript in @model.manuscripts {
     for who in people {
-      if @model.standing(paper, who) is "declined" | "expired" | "removed" {
+      if @model.standing(manuscript, who) is "declined" | "expired" | "removed" {
         choices.push((at, who))
       }
     }
@@ -189,34 +190,35 @@ fn Journal.pick_dropout(self, pick: Int) -> (Int, Text)? {
 }
 
 fn Journal.reinvite(edit self, at: Int, who: Str) {
-  paper = @model.papers[at]
-  wave = @chief.get("/manuscripts/{paper.id}").int_at("waves")
-  reply = scene.reinvite(@chief, paper.id, who)
-  if @model.may_be_asked_again(paper, who) {
+  manuscript = @model.manuscripts[at]
+  wave = @chief.get("/manuscripts/{manuscript.id}").int_at("waves")
+  reply = scene.reinvite(@chief, manuscript.id, who)
+  if @model.may_be_asked_again(manuscript, who) {
     expect reply.status() == 200 and reply.int_at("waves") == wave
-    @model.papers[at].invitations[who] = Invitation { stage: "offered", wave }
+    @model.manuscripts[at].invitations[who] = Invitation { stage: "offered", wave }
   } else {
     expect reply.status() == 409
-    expect reply.text_at("error") == if paper.is_closed { "closed" } else { "cannot_ask" }
+    expect reply.text_at("error") == if manuscript.is_closed { "closed" } else { "cannot_ask" }
   }
 }
 
 fn Journal.correct(edit self, at: Int, draft: Draft) {
   (authors, subjects, seats) = (draft.authors(), draft.topics.subjects(), 1 + draft.extra_seats)
-  paper = @model.papers[at]
-  reply = @chief.put("/manuscripts/{paper.id}", scene.manuscript_form(authors, subjects, seats))
-  expect reply.status() == if paper.is_closed { 409 } else { 200 }
-  if paper.is_closed { return }
+  manuscript = @model.manuscripts[at]
+  reply =
+    @chief.put("/manuscripts/{manuscript.id}", scene.manuscript_form(authors, subjects, seats))
+  expect reply.status() == if manuscript.is_closed { 409 } else { 200 }
+  if manuscript.is_closed { return }
 
-  @model.papers[at] = Paper { ..paper, authors, subjects, seats }
-  if authors.sorted() != paper.authors.sorted() {
-    @model.write_together(authors, paper.entered_on, paper.id)
+  @model.manuscripts[at] = Manuscript { ..manuscript, authors, subjects, seats }
+  if authors.sorted() != manuscript.authors.sorted() {
+    @model.write_together(authors, manuscript.entered_on, manuscript.id)
   }
 }
 
 // Revises the latest round of the paper that has a round at this position.
 fn Journal.revise(edit self, at: Int, draft: Draft?) {
-  former = @model.rounds(@model.papers[at]).last() else panic("a paper has a round")
+  former = @model.rounds(@model.manuscripts[at]).last() else panic("a manuscript has a round")
   (authors, subjects, seats) = if draft is some(it) {
     (it.authors(), it.topics.subjects(), 1 + it.extra_seats)
   } else {
@@ -226,17 +228,17 @@ fn Journal.revise(edit self, at: Int, draft: Draft?) {
   form = scene.manuscript_form(authors, subjects, seats)
   reply = @chief.post("/manuscripts/{former.id}/revise", form)
   expect reply.status() == if former.round == 10 { 409 } else { 201 }
-  expect @chief.post("/manuscripts/{@model.papers[at].id}/revise", form).status() == 409
+  expect @chief.post("/manuscripts/{@model.manuscripts[at].id}/revise", form).status() == 409
   if former.round == 10 { return }
 
-  for edit paper in @model.papers {
-    if paper.id == former.id { paper.is_closed = true }
+  for edit manuscript in @model.manuscripts {
+    if manuscript.id == former.id { manuscript.is_closed = true }
   }
 
   id = reply.text_at("id")
   entered_on = @chief.get("/manuscripts/{id}").text_at("entered_at").first_bytes(10)
   (first_id, round) = (former.first_id, former.round + 1)
-  @model.papers.push(Paper { id, first_id, round, authors, subjects, seats, entered_on })
+  @model.manuscripts.push(Manuscript { id, first_id, round, authors, subjects, seats, entered_on })
   @model.write_together(authors, entered_on, id)
 }
 
@@ -272,8 +274,8 @@ fn Journal.unlink_and_relink(self, who: Str) {
 
 fn Journal.wait_a_week(edit self) {
   wait(7 * day)
-  for edit paper in @model.papers {
-    for who in paper.invitations.keys() { paper.invitations[who].weeks_old += 1 }
+  for edit manuscript in @model.manuscripts {
+    for who in manuscript.invitations.keys() { manuscript.invitations[who].weeks_old += 1 }
   }
 
   // A session lasts 30 days, and a history can be longer.
@@ -286,29 +288,29 @@ fn Journal.wait_a_week(edit self) {
 
 // The model learns of new offers here. Everything else that editors see, it has to predict.
 fn Journal.check_manuscripts(edit self) {
-  for at in 0..@model.papers.size {
-    shown = @chief.get("/manuscripts/{@model.papers[at].id}")
+  for at in 0..@model.manuscripts.size {
+    shown = @chief.get("/manuscripts/{@model.manuscripts[at].id}")
     @take_new_offers(at, shown)
 
-    paper = @model.papers[at]
-    expect shown.int_at("invitations.size") == paper.invitations.size
-    for i, who in paper.invitations.keys().sorted() {
+    manuscript = @model.manuscripts[at]
+    expect shown.int_at("invitations.size") == manuscript.invitations.size
+    for i, who in manuscript.invitations.keys().sorted() {
       expect shown.text_at("invitations.{i}.referee") == who
-      expect shown.text_at("invitations.{i}.stage") == paper.stage_of(who)
-      expect shown.int_at("invitations.{i}.wave") == paper.invitations[who].wave
-      if paper.invitations[who].comments is some(comments) {
+      expect shown.text_at("invitations.{i}.stage") == manuscript.stage_of(who)
+      expect shown.int_at("invitations.{i}.wave") == manuscript.invitations[who].wave
+      if manuscript.invitations[who].comments is some(comments) {
         expect shown.text_at("invitations.{i}.report.comments") == comments
       }
 
-      expect not (paper.is_held_by(who) and @model.has_conflict(paper, who))
+      expect not (manuscript.is_held_by(who) and @model.has_conflict(manuscript, who))
     }
 
-    expect shown.int_at("round") == paper.round
-    expect shown.text_at("status") == @model.status(paper)
-    expect shown.json_at("panel") == json.encode(@model.panel(paper))
-    expect shown.int_at("empty_seats") == @model.empty_seats(paper)
-    expect shown.json_at("subjects_without_reader") == json.encode(@model.unread(paper))
-    expect shown.int_at("open_offers") == paper.at_stage("offered").size
+    expect shown.int_at("round") == manuscript.round
+    expect shown.text_at("status") == @model.status(manuscript)
+    expect shown.json_at("panel") == json.encode(@model.panel(manuscript))
+    expect shown.int_at("empty_seats") == @model.empty_seats(manuscript)
+    expect shown.json_at("subjects_without_reader") == json.encode(@model.unread(manuscript))
+    expect shown.int_at("open_offers") == manuscript.at_stage("offered").size
   }
 }
 
@@ -319,21 +321,23 @@ fn Journal.take_new_offers(edit self, at: Int, shown: Reply) {
   for i in 0..shown.int_at("invitations.size") {
     who = shown.text_at("invitations.{i}.referee")
     if shown.text_at("invitations.{i}.stage") != "offered" { continue }
-    if @model.papers[at].stage_of(who) == "offered" { continue }
+    if @model.manuscripts[at].stage_of(who) == "offered" { continue }
 
-    expect @model.may_be_asked(@model.papers[at], who)
+    expect @model.may_be_asked(@model.manuscripts[at], who)
     wave = shown.int_at("invitations.{i}.wave")
-    @model.papers[at].invitations[who] = Invitation { stage: "offered", wave }
+    @model.manuscripts[at].invitations[who] = Invitation { stage: "offered", wave }
     invited.push(who)
   }
 
-  paper = @model.papers[at]
+  manuscript = @model.manuscripts[at]
   for who in invited {
-    last_wave = paper.invitations[who].wave - if @model.is_returning(paper, who) { 1 } else { 0 }
-    others = paper.at_stage("offered")
-      .filter(other => { other != who and paper.invitations[other].wave <= last_wave })
+    last_wave = manuscript.invitations[who].wave
+      - if @model.is_returning(manuscript, who) { 1 } else { 0 }
+    others = manuscript.at_stage("offered").filter(other => {
+      other != who and manuscript.invitations[other].wave <= last_wave
+    })
 
-    expect @model.is_wanted(paper, who, others)
+    expect @model.is_wanted(manuscript, who, others)
   }
 }
 
@@ -342,46 +346,49 @@ fn Journal.take_new_offers(edit self, at: Int, shown: Reply) {
 // manuscript.
 fn Journal.check_unprompted_waves(self, before: Model) {
   var freed = Set<Text>()
-  for at, was in before.papers {
+  for at, was in before.manuscripts {
     for who in people {
-      if was.is_held_by(who) and not @model.papers[at].is_held_by(who) { freed.add(who) }
+      if was.is_held_by(who) and not @model.manuscripts[at].is_held_by(who) { freed.add(who) }
     }
   }
 
-  for at, paper in @model.papers {
-    is_unchanged = before.papers.get(at) is some(was)
-      and before.needs(was) == @model.needs(paper)
-      and was.at_stage("offered") == paper.at_stage("offered")
-      and paper.at_stage("offered").all(who => @model.chance(paper, who) >= before.chance(was, who))
-    if not is_unchanged { expect @model.overlooked(paper).all(who => freed.has(who)) }
+  for at, manuscript in @model.manuscripts {
+    is_unchanged = before.manuscripts.get(at) is some(was)
+      and before.needs(was) == @model.needs(manuscript)
+      and was.at_stage("offered") == manuscript.at_stage("offered")
+      and manuscript.at_stage("offered")
+        .all(who => @model.chance(manuscript, who) >= before.chance(was, who))
+    if not is_unchanged {
+      expect @model.overlooked(manuscript).all(who => freed.has(who))
+    }
   }
 }
 
 // After a look, the open offers are enough to expect a panel, or nobody is left who could help.
 fn Journal.check_prompted_waves(edit self) {
-  for paper in @model.papers {
-    expect @chief.post("/manuscripts/{paper.id}/advance", "").status()
-      == if paper.is_closed { 409 } else { 200 }
+  for manuscript in @model.manuscripts {
+    expect @chief.post("/manuscripts/{manuscript.id}/advance", "").status()
+      == if manuscript.is_closed { 409 } else { 200 }
   }
 
   @check_manuscripts()
-  for paper in @model.papers {
-    expect @model.overlooked(paper).is_empty()
-    @check_candidates(paper)
+  for manuscript in @model.manuscripts {
+    expect @model.overlooked(manuscript).is_empty()
+    @check_candidates(manuscript)
   }
 }
 
-fn Journal.check_candidates(self, paper: Paper) {
-  shown = @chief.get("/manuscripts/{paper.id}/candidates")
-  experts = people.filter(who => @model.knows_any(who, paper.subjects))
+fn Journal.check_candidates(self, manuscript: Manuscript) {
+  shown = @chief.get("/manuscripts/{manuscript.id}/candidates")
+  experts = people.filter(who => @model.knows_any(who, manuscript.subjects))
   expect shown.int_at("items.size") == experts.size
   for i, who in experts {
     expect shown.text_at("items.{i}.referee") == who
-    expect shown.text_at("items.{i}.standing") == @model.standing(paper, who)
-    expect shown.int_at("items.{i}.acceptance_per_thousand") == @model.chance(paper, who)
-    expect shown.json_at("items.{i}.is_returning") == "{@model.is_returning(paper, who)}"
+    expect shown.text_at("items.{i}.standing") == @model.standing(manuscript, who)
+    expect shown.int_at("items.{i}.acceptance_per_thousand") == @model.chance(manuscript, who)
+    expect shown.json_at("items.{i}.is_returning") == "{@model.is_returning(manuscript, who)}"
     expect shown.int_at("items.{i}.offers_in_past_year")
-      == @model.papers.count(it => it.invitations.has(who))
+      == @model.manuscripts.count(it => it.invitations.has(who))
   }
 }
 
@@ -395,12 +402,12 @@ fn Journal.check_referees(self) {
 
     shown = @clients[who].get("/me/offers")
     listed = List.filled_by(shown.int_at("items.size"), i => shown.text_at("items.{i}.manuscript"))
-    offered = @model.papers.filter(it => it.stage_of(who) == "offered")
+    offered = @model.manuscripts.filter(it => it.stage_of(who) == "offered")
     expect listed == offered.map(it => it.id)
-    for i, paper in offered {
-      own = @model.earlier_rounds(paper)
+    for i, manuscript in offered {
+      own = @model.earlier_rounds(manuscript)
         .filter_map(it => (it.round, try (try it.invitations.get(who)).comments))
-      expect shown.int_at("items.{i}.round") == paper.round
+      expect shown.int_at("items.{i}.round") == manuscript.round
       expect scene.reports_at(shown, "items.{i}.earlier_reports") == own
     }
   }
@@ -409,11 +416,11 @@ fn Journal.check_referees(self) {
 // The editor sees every manuscript but the rounds of their own papers.
 fn Journal.check_editor(self) {
   var others = List<Text>()
-  for paper in @model.papers {
-    if @model.editor_is is some(who) and @model.rounds(paper).any(it => it.authors.has(who)) {
-      scene.expect_hidden(@editor, paper.id, paper.at_stage("offered").first() else who)
+  for manuscript in @model.manuscripts {
+    if @model.editor_is is some(who) and @model.rounds(manuscript).any(it => it.authors.has(who)) {
+      scene.expect_hidden(@editor, manuscript.id, manuscript.at_stage("offered").first() else who)
     } else {
-      others.push(paper.id)
+      others.push(manuscript.id)
     }
   }
 
@@ -462,7 +469,7 @@ test "the rules hold through months in which nobody answers" {
   with_server(() => play([Step.wait_a_week; 16]))
 }
 
-// Generated histories seldom remove the very coauthorship that kept someone off a paper.
+// Generated histories seldom remove the very coauthorship that kept someone off a manuscript.
 test "the rules hold when a conflict with an author turns out to be a mistake" {
   who = each(1..7)
   with_server(() => play([:accept(0), :write_together(0, who), :remove_coauthorship(1)]))

@@ -8,7 +8,7 @@ import ./support/scene {
 
 with scenarios
 
-// Runs the steps once Ann has reported on a paper with one seat, and a conflict that ends on
+// Runs the steps once Ann has reported on a manuscript with one seat, and a conflict that ends on
 // 2027-03-04 has had it offered to three others. The steps are given the chief, its id and Bo.
 fn while_conflict_lasts(steps: fn(TestClient, Str, TestClient)) {
   with_journal(chief => {
@@ -103,7 +103,7 @@ const subjects: List<Text> = ["ants", "bees"]
 
 type Day = Int where 0 <= it < 5
 
-// For each author, the last day on which a paper with them is recent, counting from 2027-03-01.
+// For each author, the last day on which their coauthorship is recent, counting from 2027-03-01.
 data Ties { with_zed: Day?, with_yan: Day?, is_colleague: Bool }
 
 // The first of the `ties` is for the reader of ants, and the second for that of bees.

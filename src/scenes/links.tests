@@ -8,8 +8,8 @@ import ./support/scene {
 
 with scenarios
 
-// Runs the steps once Ann has reported on a paper with two seats, and Bo has an offer of it. The
-// editor ed is its author. The steps are given the chief, ed, the paper's id, Ann and Bo.
+// Runs the steps once Ann has reported on a manuscript with two seats, and Bo has an offer of it.
+// The editor ed is its author. The steps are given the chief, ed, its id, Ann and Bo.
 fn with_author_as_editor(steps: fn(TestClient, TestClient, Str, TestClient, TestClient)) {
   with_journal(chief => {
     ed = new_editor(chief, "ed")

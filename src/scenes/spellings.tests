@@ -5,7 +5,7 @@ import ./support/scene { at_stage, enroll, enter, log_in, put_person }
 
 with scenarios
 
-// Enters a paper by Zed, and returns its candidates, of whom Ann is the only one.
+// Enters a manuscript by Zed, and returns its candidates, of whom Ann is the only one.
 fn candidates_at(chief: TestClient, zed_at: Str, ann_at: Str) -> Reply {
   enroll(chief, "ann", ["bees"])
   put_person(chief, "ann", ann_at)

@@ -79,7 +79,7 @@ fn ready_to_revise() -> Journal {
   journal
 }
 
-test "after an upgrade, a colleague who was missed has lost the paper" {
+test "after an upgrade, a colleague who was missed has lost the manuscript" {
   after_upgrade(:without_rounds, under_looser_rules(), chief => {
     expect at_stage(chief, "ants", "conflicted") == ["ann"]
     shown = chief.get("/manuscripts/ants")
