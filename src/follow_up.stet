@@ -58,6 +58,8 @@ pub fn after_invitation_changes(before: State, edit after: State, now: Moment) {
   for id in due { after.look_at(id, now) }
 }
 
+// `all_changes` is meant for testing rows, but it's also the store's only way to visit just the
+// keys that a change edited. Answering true keeps it going.
 fn referees_with_changed_invitations(before: State, after: State) -> Set<Text> {
   var referees = Set<Text>()
   _ = after.invitations.all_changes(before.invitations, ((_, referee), _, _) => {

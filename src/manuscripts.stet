@@ -135,6 +135,8 @@ fn withhold_from_new_authors(state: State, edit tx: Tx, former: Manuscript, late
 }
 
 fn add(edit state: State, id: Str, manuscript: Manuscript, now: Moment) {
+  // The store never repeats an id, but a proof doesn't know that. For `save` to keep the rounds in
+  // line, it has to be shown that no manuscript has this id, or names it as an earlier round.
   if state.manuscripts.has(id) or not state.later_rounds(id).is_empty() {
     panic("a new id is in use")
   }
@@ -212,7 +214,9 @@ fn remove_referee(editor: Editor, request: Request, id: Str, person: PersonId) -
 
 fn reinvite(editor: Editor, request: Request, id: Str, person: PersonId) -> Response {
   write_to(id, request, editor, (state, tx) => {
-    _ = error.found(state.referees.get(person))
+    // This comes first, so that an unknown referee gets 404 even if the manuscript is closed.
+    if not state.referees.has(person) { fail error.not_found() }
+
     _ = still_open(state, tx.user_id, id)
     reinviting.ask_again(edit state, id, person, tx.now) catch refusal {
       fail error.conflict(refusal.reason, code: "cannot_ask")

@@ -166,8 +166,13 @@ fn accept(caller: SignedIn<Text>, request: Request, id: Str) -> Response {
   database.write(request, caller, (state, tx) => {
     referee = access.referee_for(state, tx.user_id)
     if stage_of(state, id, referee, tx.now) is not :offered { fail not_open() }
+
+    // Every edit that brings a conflict takes the offer back. But a clock that's set back can make
+    // a coauthorship recent again, with no edit.
     if dossier_at(state, id, tx.now).conflict(state, referee) is not none { fail not_open() }
 
+    // Rule 8 in NOTES.md excludes this. The proof of rule 2 starts from any rows at all, so it
+    // can't assume that, and needs this test.
     if state.count(referee, :accepted) >= state.referee(referee).limit {
       panic("a referee at their limit has an open offer")
     }

@@ -81,7 +81,8 @@ fn list_coauthors(
   wanted: Wanted,
 ) -> Listing<CoauthorView> {
   database.read(request, state => {
-    _ = error.found(state.people.get(person))
+    if not state.people.has(person) { fail error.not_found() }
+
     rows = state.coauthors.all().under(person)
     page = rows.page(wanted.from, wanted.limit, ((_, other), last_on) => CoauthorView {
       person: other,
@@ -108,7 +109,7 @@ data CoauthorshipDates is Json { dates: List<Date> }
 
 fn show_coauthorship(_: Editor, person: PersonId, other: PersonId) -> CoauthorshipDates {
   dates = coauthorships.days(database.state(), person, other)
-  _ = error.found(dates.first())
+  if dates.is_empty() { fail error.not_found() }
   CoauthorshipDates { dates }
 }
 

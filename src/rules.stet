@@ -163,11 +163,13 @@ pub fn has_no_conflicts(before: State, after: State, tx: Tx) -> Bool {
     and after.people.all_changes(before.people, (id, _, _) => {
       holds_fairly(after, id, tx.now) and no_colleague_holds_work_by(after, id)
     })
-    and people_with_new_coauthors(before, after).all(id => holds_fairly(after, id, tx.now))
+    and people_with_changed_coauthors(before, after).all(id => holds_fairly(after, id, tx.now))
 }
 
-// One paper changes a row for every pair of its authors, so this names each of them just once.
-fn people_with_new_coauthors(before: State, after: State) -> Set<Text> {
+// One manuscript changes a row for every pair of its authors, so testing each row would test each
+// person up to 99 times. This collects the people first. `all_changes` is the store's only way to
+// visit just the keys that a change edited, and answering true keeps it going.
+fn people_with_changed_coauthors(before: State, after: State) -> Set<Text> {
   var people = Set<Text>()
   _ = after.coauthors.all_changes(before.coauthors, ((person, _), _, _) => {
     people.add(person)
