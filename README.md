@@ -1,27 +1,26 @@
 # Finding Enough Referees
 
-An HTTP service that offers a journal's manuscripts to referees in waves. It opens just enough
-offers, judging by who has accepted before, to expect a panel that covers every subject, and opens
-more as people decline or stay silent. It passes over anyone who has a conflict of interest or
-enough to do already. A revised paper goes back to those who reported on it. NOTES.md has the rules
-in detail.
+This is an HTTP service that finds referees for a journal. Most people who are asked to review
+decline or never answer, so it offers each manuscript in waves. It opens just enough offers, judging
+by who has accepted before, to expect a panel that covers every subject, and opens more as people
+decline or stay silent. It passes over anyone who has a conflict of interest or enough to do
+already. A revised paper goes back to those who reported on it.
 
-Colleagues are found by the names of their workplaces, ignoring case, spaces, punctuation and
-accents on Latin letters. Abbreviations and other spellings are still missed: "MIT" doesn't match
-its full name, and "Zürich" doesn't match "Zuerich". So give each workplace one name.
+A *paper* goes through one or more rounds, and each round is a *manuscript* with its own id and
+panel. A *coauthorship* is one work that two people wrote together, here or anywhere else.
 
-In workplaces and subjects, invisible characters and the style of an apostrophe or a quote don't
-matter. A symbol that stands for letters counts as those letters, so "Acme™" matches "AcmeTM" and
-not "Acme". Look-alike letters, such as a Latin and a Cyrillic O, don't match.
+NOTES.md has the rules in detail, and AGENTS.md says where things are in the code.
 
 ## Running it
+
+Build the server and start it:
 
     stet build
     CHIEF_NAME=chief CHIEF_PASSWORD='a long password' tmp/main
 
 That makes the chief editor's account, listens on 127.0.0.1:8080 and keeps its data in data/. HOST,
-PORT and DATA change those. It upgrades an earlier release's data, so keep a backup if you may go
-back. Then, in another shell:
+PORT and DATA change those. In another shell, this enrolls Ann as a referee, enters a manuscript by
+Zed, and has her review it:
 
     call() { curl -s -H "Authorization: Bearer $1" -X "$2" "127.0.0.1:8080$3" ${4:+--json} ${4:+"$4"}; echo; }
     field() { sed "s/.*\"$1\":\"\([^\"]*\)\".*/\1/"; }
@@ -74,8 +73,8 @@ takes `?limit=` and `?from=NEXT`. A page of long reports may end before its limi
 |-|-|
 | `PUT /people/:person` | `name`, `workplaces` (the current ones). Choose an id, such as an ORCID or an email address, in lower case |
 | `GET /people`, `…/:person`, `…/:person/coauthors` | |
-| `POST /coauthorships` | `people` (a paper's authors), `on` (its date) |
-| `GET /coauthorships/:person/:other` | The `dates` of the papers that they wrote together. A manuscript counts once, however it's corrected |
+| `POST /coauthorships` | `people` (a work's authors), `on` (its date) |
+| `GET /coauthorships/:person/:other` | The `dates` of their coauthorships, latest first |
 | `DELETE /coauthorships/:person/:other` | Removes one that was a mistake, for those two. If they have several, give its date as `?on=` |
 | `POST /referees` | `person`, `subjects`, `limit`, [`earlier_acceptances`, `earlier_refusals`] |
 | `GET /referees`, `…/:person` | |
@@ -95,13 +94,9 @@ takes `?limit=` and `?from=NEXT`. A page of long reports may end before its limi
 
 Once the chief has said who an editor is, every round of a paper that lists that person in any round
 is left out of the editor's list, and its routes answer as for an unknown id. Entering, correcting
-or revising a manuscript so that it lists them gets 403 `own_manuscript`. Editors are still trusted
-with the records of people and referees, their counts included. So one who tries can work out who
-has their paper, or take it away by recording a conflict.
+or revising a manuscript so that it lists them gets 403 `own_manuscript`.
 
-The chief is trusted with all links, and every editor with the first link of a referee. So an editor
-can still act as a referee who has no account and has never reported, even on their own paper. Only
-the chief can undo that link.
+## Where a candidate stands
 
 A candidate who was asked is `offered`, `accepted`, `reported`, `declined`, `expired` or `removed`.
 The last three carry over to the paper's later rounds. Anyone else who reported on an earlier round
@@ -122,86 +117,126 @@ A candidate who wasn't asked was passed over for one of these reasons:
 | `in_reserve` | They could help, but others ranked higher, or the next wave hasn't been opened yet |
 | `not_needed` | The panel lacks nothing that they would add |
 
-## How sure it is
+## Limits
 
-The numbers are those of the rules in NOTES.md. src/terms.stet defines the words that the claims use.
+**Finding conflicts**
+- Colleagues are found by the names of their workplaces, so give each workplace one name. Case,
+  spaces, punctuation and accents on Latin letters don't matter, but "MIT" doesn't match its full
+  name, "Zürich" doesn't match "Zuerich", and a Latin O doesn't match a Cyrillic one. A symbol that
+  stands for letters counts as those, so "Acme™" matches "AcmeTM" and not "Acme".
+- Data from the first release has only each pair's latest coauthorship. If you remove that one, no
+  earlier one takes its place.
 
-**Proved**
+**Choosing referees**
+- The service sends no mail. A referee is sent offers even before they have an account, so an editor
+  has to tell them.
+- Waves prefer those who know more of a paper's subjects, so broad experts can get most of the work.
+- A new manuscript can take a freed referee before a waiting one does, since one that's short of
+  referees looks again only every hour.
+- Spaces, punctuation and accents do matter in a subject, so "C" isn't "C++".
 
-The proofs are about what's stored, and take the store library's word for how its tables work. It's
-only tested that a route acts for the real caller, on the manuscript and the referee that were
-named, that it stores what was sent, such as a report's words or a decline, and that it replies with
-what was worked out.
+**Correcting mistakes**
+- An enrollment's `earlier_acceptances` and `earlier_refusals` can't be corrected.
+- Correcting a manuscript clears an `abstract` or `link` that's left out.
+- Removing a coauthorship ignores a date that isn't given as `?on=`. If the pair has only one, it's
+  removed, whatever its date.
+- Starting the server upgrades an earlier release's data, so keep a backup if you may go back.
 
-1. Nobody has an offer or an unreported review of a paper if the records show them to be its author,
-   an author's colleague or recent coauthor, or an earlier round's author. Nobody has one of a closed
-   manuscript. So a change that brings a conflict also takes the paper away. This supposes that the
-   clock isn't set back past midnight. Which workplaces match is only tested. So is that a
-   coauthorship is kept until that very one is removed.
-2. A referee never has more accepted reviews than their limit, even by lowering it. For an
-   acceptance, that's checked on every call.
+**Whom it trusts**
+- The chief can clear their own `person`, and then see their own paper. Nobody can dismiss a chief,
+  and starting with a new CHIEF_NAME adds another.
+- Editors are trusted with the records of people and referees, their counts included. So one who
+  tries can work out who has their paper, or take it away by recording a conflict.
+- Any editor can link an account to a referee who has none and has never reported. They can then
+  report in that referee's name, even on their own paper. Only the chief can undo the link.
+- A referee who is also an editor sees all that an editor does.
+
+**Sizes**
+- A paper has up to ten rounds. A manuscript has up to 100 authors, 10 subjects and 10 seats, and
+  its `link` has to begin with `https://`.
+- A person has up to 10 workplaces, and a referee has up to 50 subjects and a limit of up to 1,000.
+- A name, a workplace or a subject has up to 200 bytes, a title 1,000, a link 2,000, an abstract
+  10,000 and a report 100,000. A request has up to 256 KiB, and `?limit=` is from 1 to 200.
+- With 5,000 referees who all know its ten subjects, entering a manuscript by 100 authors takes
+  about a quarter of a second, and other writes wait for it. With 20,000 it takes a second, which is
+  about as long as a change may run. Revising one takes a little longer. Changing the workplace of
+  someone who has a hundred such manuscripts open takes about a tenth of a second.
+- Recording a work by 100 referees who each hold a hundred such manuscripts takes nearly a second.
+  Beyond that it gets 422, and has to be entered in smaller groups.
+
+## What's proved
+
+`stet prove --thorough` proves these for every input. The numbers are those of the rules in
+NOTES.md, and src/terms.stet defines the claims' words for the stored records. The proofs are about
+what's stored. They start from an empty journal, and assume that the store library's tables work as
+it says.
+
+1. Nobody has an offer or an unreported review of a manuscript if the records show them to be its
+   author, an author's colleague or recent coauthor, or an earlier round's author. Nobody has one of
+   a closed manuscript. So a change that brings a conflict also takes the manuscript away. This
+   supposes that the clock isn't set back past midnight.
+2. Nothing but an acceptance could leave a referee with more accepted reviews than their limit, not
+   even lowering it. An acceptance is checked against the limit on every call.
 3. A manuscript's `panel` is everyone who has accepted or reported and has no conflict today, once
    each. An open manuscript is `complete` exactly when they fill its seats and each subject is known
    to one of them. `empty_seats` and `subjects_without_reader` say exactly what's lacking.
-4. A wave asks only experts who are free: they have no conflict, aren't paused, have room under their
-   limit, and haven't already got the paper or dropped out of it. With the open offers, it's enough
-   to expect each seat and subject to be filled, or else it asks every free expert who could help.
-   It asks every returning referee who is free, nobody else who could be spared, and nobody twice.
-   There's no wave while the open offers are enough. That a wave is opened whenever one is due, whom
-   it prefers, and which offers are taken back as `not_needed`, are only tested.
+4. A wave asks only experts who are free: they have no conflict, aren't paused, have room under
+   their limit, and haven't already got the manuscript or dropped out of its paper. With the open
+   offers, it's enough to expect each seat and subject to be filled, or else it asks every free
+   expert who could help. It asks every returning referee who is free, nobody else who could be
+   spared, and nobody twice. There's no wave while the open offers are enough.
 5. Only the account that's linked to a referee accepts, declines or reports for them, changes their
-   limit or pauses them. A report is never changed or removed. That it outlasts a crash is only
-   tested.
-6. A referee is shown only their own open offers, reviews and reports, with the link only while a
-   report is due. Each earlier report is their own, on the round that it names. That those are all
-   there, in order, is only tested. Another referee's invitation or report makes no difference to
-   `GET /me` or `GET /me/offers/:id`. That the list of offers, the replies to writes and later waves
-   don't give away who else was asked is only tested. A referee who is also an editor sees all that
-   an editor does.
+   limit or pauses them. A report is never changed or removed.
+6. A referee's routes show only their own open offers, reviews and reports, with the link only while
+   a report is due. Each earlier report is their own, on the round that it names. Another referee's
+   invitation or report makes no difference to `GET /me` or `GET /me/offers/:id`.
 7. Once the chief has said that an editor is an author of any round of a paper, that editor can't
    enter, correct, revise or close a round of it, remove a referee or cancel a recorded answer. Its
-   rounds are left out of their list, and they're refused the details and candidates. That they
-   can't advance it or repeat an earlier write, and that it looks like an unknown id, are only
-   tested. They can still make the first link of one of its referees, and then report in that
-   referee's name.
+   rounds are left out of their list, and they're refused the details and candidates.
 8. Nobody who is at their limit is sent an offer, or keeps one when an acceptance or a lower limit
    brings them to it.
 9. A round is revised at most once, is closed once it's revised, and keeps its place among the
-   paper's rounds. A closed round is never corrected or reopened, though the panel that it shows
-   still follows today's records. The limit of ten rounds, and the `round`, `revises` and
-   `revised_as` that are shown, are only tested.
+   paper's rounds. A closed round is never corrected or reopened.
 10. Nobody who is recorded as `declined`, `expired` or `removed` in one round is offered a later one.
-    That an offer which runs out is recorded as `expired` is only tested.
 11. Only an editor can replace a recorded `declined`, `expired` or `removed` with an offer, and doing
     so touches no other invitation and isn't a wave. For an open manuscript, asking again succeeds
     exactly when the referee dropped out of this round and no earlier one, has no conflict, isn't
     paused, has fewer reviews than their limit, knows one of the subjects, and is needed or
-    returning. The offer dates from the request. That it expires on time, the route's 404 and
-    `closed`, and its messages, are only tested.
-12. When asking again is refused with `cannot_ask`, nothing has changed. For the route's other
-    refusals, that's only tested.
-13. Only the chief replaces or removes a referee's link, or links a referee who has reported. That
-    another editor gets 403, and can make a first link, is only tested.
-14. Only a request from the referee's own account ends their pause. That it has to say
-    `"is_paused":false`, and that an upgrade keeps a pause, are only tested.
+    returning. The offer dates from the request.
+12. When asking again is refused with `cannot_ask`, nothing has changed.
+13. Only the chief replaces or removes a referee's link, or links a referee who has reported.
+14. Only a request from the referee's own account ends their pause.
 
-**Checked on every change,** which isn't saved if it fails
+## What's checked on every change
+
+These aren't proved, but the server tests them as it runs, and saves no change that breaks one.
 - Only editors keep the records, or remove a referee. Only the chief says who an account is.
 - An invitation goes through its stages in order, and has a report exactly when it's `reported`.
 
-**Only tested**
-- That valid requests are accepted, and the reasons that editors are given. Generated histories
-  compare those, and every stage, panel and wave, with a plain model of the journal.
-- Signing in, keeping others out of the editors' routes, deadlines, the count of offers in the past
-  year, races and crashes.
-- That offers are taken back when a conflict lapses. The day on which a coauthorship stops being
-  recent is proved, but not that the manuscript is looked at then.
-- That a manuscript counts once for each pair of its authors, through corrections and removals.
-- That an upgrade respells stored names, brings earlier data into line with rules 1, 4 and 8, and
-  leaves manuscripts that can be revised.
-- Size. With 5,000 referees who all know its ten subjects, entering a manuscript by 100 authors
-  takes about a quarter of a second, and other writes wait for it. With 20,000 it takes a second,
-  which is about as long as a change may run. Revising one takes a little longer. Changing the
-  workplace of someone who has a hundred such manuscripts open takes about a tenth of a second.
-  Recording a paper by 100 referees who each hold a hundred of them takes nearly a second, and
-  beyond that it gets 422 and has to be entered in smaller groups.
+## What's only tested
+
+`stet test --thorough --scripts` runs the tests. Generated histories compare every stage, panel,
+wave and standing with a plain model of the journal, and test/run.stet sends the largest requests to
+the built server. Only tests make sure of the following.
+
+- **Requests.** Signing in works, and others are kept out of the editors' routes. A route accepts a
+  valid request, and acts for the real caller. It acts on the manuscript and the referee that were
+  named. It stores what was sent, such as a report's words. Its reply, or its error's code and
+  message, says what was worked out.
+- **Races and crashes.** Requests that arrive together keep the rules, and a report outlasts a crash.
+- **Conflicts (rule 1).** The right workplaces match. A coauthorship is kept until that very one is
+  removed. A manuscript counts once for each pair of its authors, through corrections and removals.
+- **Waves (rule 4).** A wave is opened whenever one is due, and prefers the right people. The right
+  offers are taken back as `not_needed`. Editors are given the right standings and counts.
+- **Time (rules 10 and 11).** An offer runs out at its deadline, and is recorded as `expired`. A
+  manuscript is looked at again on the day that a conflict lapses.
+- **What a referee sees (rule 6).** Their earlier reports are all there, in order. Their list of
+  offers, the replies to their writes and later waves don't give away who else was asked.
+- **An editor's own paper (rule 7).** It looks like an unknown id. They can't advance it, or see it
+  by repeating an earlier write.
+- **Rounds (rule 9).** A paper stops at ten, and `round`, `revises` and `revised_as` are right.
+- **Asking again (rule 12).** The refusals other than `cannot_ask` change nothing either.
+- **Links (rule 13).** Any editor can link a referee who has no account and has never reported.
+- **Pauses (rule 14).** Ending one takes `"is_paused":false`, and an upgrade keeps it.
+- **Upgrades.** An upgrade respells stored names, brings earlier data into line with rules 1, 4 and
+  8, and leaves manuscripts that can be revised.
