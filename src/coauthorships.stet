@@ -42,17 +42,12 @@ pub fn days(state: State, one: Str, other: Str) -> List<Date> {
   [latest] + earlier.flat_map((((_, _, on), count)) => List.filled(count, on))
 }
 
-fn latest_day(state: State, pair: Pair) -> Date? {
-  latest = state.coauthors.get(pair)
-
-  // `State.rules` keeps the two rows equal. The claims below are about any rows at all, and about
-  // both ways round, so their proofs need this test.
-  if state.coauthors.get((pair.1, pair.0)) != latest { panic("a coauthorship goes only one way") }
-  latest
-}
-
 fn has_one_on(state: State, pair: Pair, on: Date) -> Bool {
-  latest = latest_day(state, pair) else return false
+  latest = state.coauthors.get(pair) else return false
+
+  // `State.rules` keeps the two rows equal. But a proof starts from any rows at all, so the claim
+  // of `record_manuscript` needs this test to skip a pair both ways round.
+  if state.coauthors.get((pair.1, pair.0)) != latest { panic("a coauthorship goes only one way") }
   latest == on or (latest > on and state.earlier_papers.has((pair.0, pair.1, on)))
 }
 
@@ -66,13 +61,15 @@ pub fn record(edit state: State, people: [Text], on: Date) {
     earlier_papers: state.earlier_papers,
   })
 
-  claim records_pairs((old state).coauthors, state.coauthors, people, [], on)
+  claim records_pairs((old state).coauthors, state.coauthors, people, people, [], on)
 
-  listed = pairs(people, not_among: [])
-  for done, pair in listed {
-    invariant updates((old state).coauthors, state.coauthors, listed[..done], on)
+  for one in people {
+    spec before = state.coauthors
+    for done, other in people {
+      invariant records_pairs(before, state.coauthors, [one], people[..done], [], on)
 
-    add(edit state, pair, on)
+      if one != other { add_one_way(edit state, one, other, on) }
+    }
   }
 }
 
@@ -80,7 +77,7 @@ pub fn record(edit state: State, people: [Text], on: Date) {
 // which is empty if it's new. Those who are left off keep their coauthorship.
 pub fn record_manuscript(edit state: State, id: Str, on: Date, former: [Text], authors: [Text]) {
   claim keeps_other_tables(old state, state)
-  claim records_pairs((old state).coauthors, state.coauthors, authors, former, on)
+  claim records_pairs((old state).coauthors, state.coauthors, authors, authors, former, on)
 
   for pair in pairs(former, not_among: authors) { open_doubt(edit state, pair, on, id) }
 
@@ -89,24 +86,25 @@ pub fn record_manuscript(edit state: State, id: Str, on: Date, former: [Text], a
     invariant updates((old state).coauthors, state.coauthors, listed[..done], on)
 
     is_on_record = settle_doubt(edit state, pair, on, id)
-    if not is_on_record { add(edit state, pair, on) }
+    if is_on_record { continue }
+
+    add_one_way(edit state, pair.0, pair.1, on)
+    add_one_way(edit state, pair.1, pair.0, on)
   }
 }
 
-// An older coauthorship never hides a newer one.
-fn add(edit state: State, pair: Pair, on: Date) {
-  if latest_day(state, pair) is some(latest) {
-    key = (pair.0, pair.1, min(latest, on))
-    state.earlier_papers.put(key, (state.earlier_papers.get(key) else 0) + 1)
+// Call this both ways round for each coauthorship. An older one never hides a newer one.
+fn add_one_way(edit state: State, one: Str, other: Str, on: Date) {
+  if state.coauthors.get((one, other)) is some(latest) {
+    if one < other { add_earlier(edit state, (one, other, min(latest, on))) }
     if latest >= on { return }
   }
 
-  set_latest(edit state, pair, on)
+  state.coauthors.put((one, other), on)
 }
 
-fn set_latest(edit state: State, pair: Pair, on: Date) {
-  state.coauthors.put(pair, on)
-  state.coauthors.put((pair.1, pair.0), on)
+fn add_earlier(edit state: State, key: (Text, Text, Date)) {
+  state.earlier_papers.put(key, (state.earlier_papers.get(key) else 0) + 1)
 }
 
 // ## Removing
@@ -136,10 +134,11 @@ pub fn remove(edit state: State, one: Str, other: Str, which_day: Date?) {
 
   pair = in_order(one, other)
   if at > 0 {
-    remove_earlier(edit state, pair, on)
+    remove_earlier(edit state, (pair.0, pair.1, on))
   } else if left.first() is some(next) {
-    remove_earlier(edit state, pair, next)
-    set_latest(edit state, pair, next)
+    remove_earlier(edit state, (pair.0, pair.1, next))
+    state.coauthors.put((one, other), next)
+    state.coauthors.put((other, one), next)
   } else {
     state.coauthors.remove((one, other))
     state.coauthors.remove((other, one))
@@ -158,8 +157,7 @@ fn open_manuscripts_by(state: State, one: Str, other: Str) -> List<(Text, Date)>
   })
 }
 
-fn remove_earlier(edit state: State, pair: Pair, on: Date) {
-  key = (pair.0, pair.1, on)
+fn remove_earlier(edit state: State, key: (Text, Text, Date)) {
   count = state.earlier_papers.get(key) else panic("they have no such coauthorship")
   if count > 1 {
     state.earlier_papers.put(key, count - 1)
@@ -230,17 +228,18 @@ spec fn lists(people: [Text], pair: (Text, Text)) -> Bool {
   people.has(pair.0) and people.has(pair.1)
 }
 
-// Whether each two of `people` are now coauthors as of that day or later, unless both are `former`
-// ones, and no other pair has changed.
+// Whether each of `people` is now a coauthor of each of `others`, unless both are `former` authors,
+// and no other pair has changed.
 spec fn records_pairs(
   before: Coauthors,
   after: Coauthors,
   people: [Text],
+  others: [Text],
   former: [Text],
   on: Date,
 ) -> Bool {
   every key: (Text, Text) {
-    if key.0 != key.1 and lists(people, key) and not lists(former, key) {
+    if people.has(key.0) and others.has(key.1) and key.0 != key.1 and not lists(former, key) {
       after.row(key) == latest_of(before.row(key), on)
     } else {
       after.row(key) == before.row(key)
