@@ -35,7 +35,7 @@
   manuscript counts once, from the later offer.
 - A wave is opened within seconds of the open offers falling short, whether an offer ended, the
   needs changed or a chance fell.
-- An offer is over at the moment of its deadline. An accepted review has no deadline, and the
+- An offer is over exactly 14 days after it's sent. An accepted review has no deadline, and the
   referee can still decline it.
 - An offer is taken back (`not_needed`) once accepting it would add nothing to the panel. For a
   returning referee, that's only once they know none of the subjects. A wave may again ask anyone

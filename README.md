@@ -140,6 +140,7 @@ A candidate who wasn't asked was passed over for one of these reasons:
 - Correcting a manuscript clears an `abstract` or `link` that's left out.
 - Removing a coauthorship ignores a date that isn't given as `?on=`. If the pair has only one, it's
   removed, whatever its date.
+- A password can't be reset. A referee who forgets theirs makes a new account, which the chief links.
 - Starting the server upgrades an earlier release's data, so keep a backup if you may go back.
 
 **Whom it trusts**
@@ -175,8 +176,8 @@ it says.
    author, an author's colleague or recent coauthor, or an earlier round's author. Nobody has one of
    a closed manuscript. So a change that brings a conflict also takes the manuscript away. This
    supposes that the clock isn't set back past midnight.
-2. Nothing but an acceptance could leave a referee with more accepted reviews than their limit, not
-   even lowering it. An acceptance is checked against the limit on every call.
+2. A referee never has more accepted reviews than their limit, even by lowering it. For an
+   acceptance, that holds because it's checked on every call.
 3. A manuscript's `panel` is everyone who has accepted or reported and has no conflict today, once
    each. An open manuscript is `complete` exactly when they fill its seats and each subject is known
    to one of them. `empty_seats` and `subjects_without_reader` say exactly what's lacking.
